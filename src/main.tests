@@ -1,0 +1,74 @@
+// These tests run the real server on a simulated network, disk and clock. Each begins just after
+// 09:00 UTC on 2027-03-01.
+import json
+import server/scenarios { Reply, TestClient, anonymous, as_user, kill, start }
+
+with scenarios
+
+fn with_server(scenario: fn()) {
+  scenarios.run(main, settings: ["ADMIN_NAME=head", "ADMIN_PASSWORD=head password"], scenario)
+}
+
+fn try_login(name: Str, password: Str) -> Reply {
+  anonymous().post("/login", json.object().put("name", name).put("password", password).finish())
+}
+
+fn log_in(name: Str) -> TestClient { as_user(name).with_login(try_login(name, "{name} password")) }
+
+// A mold that takes 30 seconds to pour.
+fn mold_json(
+  part: Str = "pump casing",
+  grade: Str = "FG260",
+  kg: Int = 40,
+  wall_mm: Int = 10,
+  min_c: Int = 1350,
+  max_c: Int = 1450,
+  x_m: Int = 0,
+) -> Text {
+  json.object()
+    .put("part", part)
+    .put("grade", grade)
+    .put("weight_kg", kg)
+    .put("min_c", min_c)
+    .put("max_c", max_c)
+    .put("wall_mm", wall_mm)
+    .put("pour_seconds", 30)
+    .object("position", json.object().put("x_m", x_m).put("y_m", 0))
+    .finish()
+}
+
+// ## Molds
+
+test "a mold is saved once for each idempotency key, even across a crash" {
+  with_server(() => {
+    head = log_in("head").with_header("idempotency-key", "k")
+    first = head.post("/molds", mold_json())
+    expect first.status() == 201 and first.json_at("weight_kg") == "40.00"
+
+    kill()
+    start([])
+    expect head.post("/molds", mold_json()).text_at("id") == first.text_at("id")
+    expect anonymous().post("/molds", mold_json()).status() == 401
+  })
+}
+
+test "a mold that makes no sense is refused" {
+  with_server(() => {
+    head = log_in("head")
+    for body in [
+      mold_json(part: " "),
+      mold_json(grade: "fg 260"),
+      mold_json(grade: ""),
+      mold_json(kg: 0),
+      mold_json(kg: 500_001),
+      mold_json(wall_mm: 0),
+      mold_json(min_c: 1451),
+      mold_json(max_c: 14_500),
+      mold_json(x_m: 10_001),
+      mold_json().replace(`"weight_kg":40`, `"weight_kg":40.001`),
+      mold_json().replace(`"pour_seconds":30`, `"pour_seconds":0`),
+    ] {
+      expect head.post("/molds", body).status() == 400
+    }
+  })
+}

@@ -15,6 +15,15 @@ fn try_login(name: Str, password: Str) -> Reply {
 
 fn log_in(name: Str) -> TestClient { as_user(name).with_login(try_login(name, "{name} password")) }
 
+fn person_json(name: Str, role: Str) -> Text {
+  json.object().put("name", name).put("password", "{name} password").put("role", role).finish()
+}
+
+fn hire(head: TestClient, name: Str, role: Str) -> TestClient {
+  expect head.post("/people", person_json(name, role)).status() == 201
+  log_in(name)
+}
+
 // A mold that takes 30 seconds to pour.
 fn mold_json(
   part: Str = "pump casing",
@@ -35,6 +44,45 @@ fn mold_json(
     .put("pour_seconds", 30)
     .object("position", json.object().put("x_m", x_m).put("y_m", 0))
     .finish()
+}
+
+// ## People
+
+test "only a supervisor manages accounts, and a crew can't report a mold" {
+  with_server(() => {
+    head = log_in("head")
+    (molder, crew) = (hire(head, "mala", "molder"), hire(head, "kumar", "crew"))
+    for worker in [molder, crew] {
+      expect worker.post("/people", person_json("friend", "supervisor")).status() == 403
+      expect worker.get("/people").status() == 403
+    }
+
+    expect head.get("/people").text_at("people.2.role") == "crew"
+    expect molder.post("/molds", mold_json()).status() == 201
+    expect crew.post("/molds", mold_json()).status() == 403
+  })
+}
+
+test "the head supervisor can shut out another, but not the other way around" {
+  with_server(() => {
+    head = log_in("head")
+    deputy = hire(head, "devi", "supervisor")
+    people = deputy.get("/people")
+    expect deputy.delete("/people/{people.text_at("people.0.id")}").status() == 403
+    expect head.delete("/people/{people.text_at("people.1.id")}").status() == 204
+    expect deputy.get("/people").status() == 401
+    expect try_login("devi", "devi password").status() == 403
+  })
+}
+
+test "people can change their own password" {
+  with_server(() => {
+    molder = hire(log_in("head"), "mala", "molder")
+    change = `{"old_password":"mala password","new_password":"green sand 42"}`
+    expect molder.put("/password", change).status() == 200
+    expect try_login("mala", "mala password").status() == 401
+    expect try_login("mala", "green sand 42").text_at("role") == "molder"
+  })
 }
 
 // ## Molds

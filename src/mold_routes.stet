@@ -3,6 +3,7 @@ import format
 import json { Json }
 import server/http { Created, Reply, Request, Response, SignedIn }
 import server/verbs { Verbs }
+import ./access
 import ./mold { Mold, Needs, Part }
 import ./state { database }
 
@@ -29,6 +30,7 @@ fn view(id: Str, stored: Mold) -> MoldView {
 }
 
 fn report(caller: SignedIn<Text>, request: Request, new: NewMold) -> Response {
+  access.permit(caller, :report_mold)
   database.write(request, caller, (state, tx) => {
     id = tx.new_id()
     reported = Mold {

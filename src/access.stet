@@ -1,0 +1,36 @@
+// Who may do what. Everyone works on one floor, so anyone who's signed in may look at its molds and
+// ladles.
+import error
+import server/http { SignedIn }
+
+// The members library stores a role as its rank.
+pub table Role | rank: Int {
+  molder       | 0
+  crew         | 1
+  supervisor   | 2
+}
+
+// The supervisor from the server's settings outranks the others, and so can manage their accounts.
+pub const head_rank = 3
+
+pub table role_of(rank: Int) -> Role {
+  2 or 3 => :supervisor
+  1      => :crew
+  else   => :molder
+}
+
+claim every role: Role { role_of(role.rank) == role }
+
+pub type Action = report_mold
+
+pub table may(role: Role, action: Action) -> Bool {
+  :supervisor | _            => true
+  :molder     | :report_mold => true
+  _           | _            => false
+}
+
+pub fn permit(caller: SignedIn<Text>, action: Action) {
+  if not may(role_of(caller.role), action) {
+    fail error.forbidden("Your role doesn't allow that.", code: "not_allowed")
+  }
+}

@@ -21,12 +21,13 @@ pub table role_of(rank: Int) -> Role {
 
 claim every role: Role { role_of(role.rank) == role }
 
-pub type Action = report_mold
+pub type Action = report_mold | withdraw_mold
 
 pub table may(role: Role, action: Action) -> Bool {
-  :supervisor | _            => true
-  :molder     | :report_mold => true
-  _           | _            => false
+  :supervisor | _              => true
+  :molder     | :report_mold   => true
+  _           | :withdraw_mold => true  // Whoever sees that a mold is damaged can stop it.
+  _           | _              => false
 }
 
 pub fn permit(caller: SignedIn<Text>, action: Action) {

@@ -120,3 +120,25 @@ test "a mold that makes no sense is refused" {
     }
   })
 }
+
+// Returns the new mold's id.
+fn report(molder: TestClient, body: Str) -> Text { molder.post("/molds", body).text_at("id") }
+
+test "molds are listed oldest first, in pages, and a withdrawn one is no longer ready" {
+  with_server(() => {
+    head = log_in("head")
+    ids = List.filled_by(3, _ => report(head, mold_json()))
+    for _ in 0..2 { expect head.delete("/molds/{ids[1]}").status() == 204 }
+    expect head.get("/molds/{ids[1]}").text_at("status") == "withdrawn"
+    expect head.get("/molds").int_at("items.size") == 3
+    expect head.get("/molds?status=withdrawn").int_at("items.size") == 1
+
+    first = head.get("/molds?status=ready&limit=1")
+    second = head.get("/molds?status=ready&limit=1&cursor={first.text_at("next")}")
+    expect first.text_at("items.0.id") == ids[0] and second.text_at("items.0.id") == ids[2]
+    expect second.json_at("next") == "null"
+
+    expect head.get("/molds/nothing").status() == 404
+    expect head.delete("/molds/nothing").status() == 404
+  })
+}

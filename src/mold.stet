@@ -17,4 +17,6 @@ pub data Needs {
   position: Position,
 } where min_c <= max_c, "min_c can't be above max_c"
 
-pub data Mold { part: Part, needs: Needs, reported_by: Text, reported_at: Moment }
+pub type Fate = waiting | withdrawn
+
+pub data Mold { part: Part, needs: Needs, reported_by: Text, reported_at: Moment, fate: Fate }

@@ -1,18 +1,29 @@
-// The routes by which molders report their molds.
+// The routes that report, list and withdraw molds.
+import error
 import format
 import json { Json }
 import server/http { Created, Reply, Request, Response, SignedIn }
 import server/verbs { Verbs }
 import ./access
+import ./dispatch
 import ./mold { Mold, Needs, Part }
+import ./paging { Page, PageSize }
 import ./state { database }
 
-pub fn add_routes(edit router: http.Router<Text>) { router.write("POST /molds", report) }
+pub fn add_routes(edit router: http.Router<Text>) {
+  router.write("POST /molds", report)
+  router.read("GET /molds", list)
+  router.read("GET /molds/:id", show)
+  router.write("DELETE /molds/:id", withdraw)
+}
 
 data NewMold is Json { part: Part, needs: format.Flat<Needs> }
 
+type Status = ready | withdrawn
+
 data MoldView is Json {
   id: Text,
+  status: Status,
   part: Text,
   needs: format.Flat<Needs>,
   reported_by: Text,
@@ -22,6 +33,10 @@ data MoldView is Json {
 fn view(id: Str, stored: Mold) -> MoldView {
   MoldView {
     id,
+    status: match stored.fate {
+      :waiting => :ready
+      :withdrawn => :withdrawn
+    },
     part: stored.part,
     needs: format.Flat(stored.needs),
     reported_by: stored.reported_by,
@@ -38,9 +53,41 @@ fn report(caller: SignedIn<Text>, request: Request, new: NewMold) -> Response {
       needs: new.needs.value,
       reported_by: tx.user_id,
       reported_at: tx.now,
+      fate: :waiting,
     }
 
     state.molds.insert(id, reported)
     Created(view(id, reported)).respond()
+  })
+}
+
+data Wanted is http.Query {
+  status: Status? = none,
+  cursor: Text = "",
+  limit: PageSize = paging.usual_size,
+}
+
+fn list(_: SignedIn<Text>, request: Request, wanted: Wanted) -> Page<MoldView> {
+  database.read(request, state => {
+    page = if wanted.status is some(status) {
+      rows = state.molds.all_with_key(it => it.is_waiting, status is :ready)
+      rows.page(wanted.cursor, wanted.limit, (id, stored) => view(id, stored))
+    } else {
+      state.molds.all().page(wanted.cursor, wanted.limit, (id, stored) => view(id, stored))
+    }
+
+    paging.reply(page)
+  })
+}
+
+fn show(_: SignedIn<Text>, request: Request, id: Str) -> MoldView {
+  database.read(request, state => view(id, error.found(state.molds.get(id))))
+}
+
+fn withdraw(caller: SignedIn<Text>, request: Request, id: Str) -> Response {
+  access.permit(caller, :withdraw_mold)
+  database.write(request, caller, (state, _) => {
+    dispatch.withdraw_mold(edit state, id)
+    http.empty(204)
   })
 }

@@ -1,0 +1,43 @@
+// These tests break each rule in `State.rules` on purpose. The routes never do, so nothing else
+// would notice if a rule were weakened or removed.
+import ./samples
+
+// Returns the name or the message of the rule that an edit breaks, or "" if it breaks none.
+fn broken_by(before: State, make_edit: fn(edit State)) -> Text {
+  var after = copy before, tx = saved_state.fake_tx("kumar", Moment.epoch())
+  make_edit(edit after)
+  saved_state.run_rules(before, after, edit tx)
+  if tx.broken_rule is some(broken) { "{broken.text()}" } else { "" }
+}
+
+fn with_molds(count: Int) -> State {
+  var state = State {}
+  for i in 0..count { state.molds.insert("m{i}", samples.waiting_mold()) }
+  state
+}
+
+fn State.set_fate(edit self, id: Str, fate: mold.Fate) {
+  expect @molds.update(id, it => { it.fate = fate })
+}
+
+test "a mold's needs never change, and its fate is settled once" {
+  rule = "a mold's needs never change, and its fate is settled once"
+  var floor = with_molds(1)
+  expect broken_by(floor, state => state.set_fate("m0", :withdrawn)) == ""
+  expect broken_by(floor, state => state.molds.remove("m0")) == rule
+  expect broken_by(floor, state => {
+    _ = state.molds.update("m0", it => { it.needs.weight_kg = 41 })
+  }) == rule
+
+  floor.set_fate("m0", :withdrawn)
+  expect broken_by(floor, state => state.set_fate("m0", :waiting)) == rule
+}
+
+test "at most 10,000 molds wait at once" {
+  var floor = with_molds(10_000)
+  add_one = broken_by(floor, state => state.molds.insert("new", samples.waiting_mold()))
+  expect add_one.starts_with("Too many molds")
+
+  floor.set_fate("m0", :withdrawn)
+  expect broken_by(floor, state => state.molds.insert("new", samples.waiting_mold())) == ""
+}

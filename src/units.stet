@@ -25,3 +25,6 @@ pub type Metres = Int where -10_000 <= it <= 10_000
 
 // A place on the foundry's floor, measured along its aisles from any fixed corner.
 pub data Position { x_m: Metres, y_m: Metres }
+
+// Runs are planned in whole seconds, counted from 1970. The range is that of a Moment.
+pub type Second = Int where -576_460_752_304 <= it <= 576_460_752_303

@@ -1,0 +1,44 @@
+// Predicts a ladle's temperature, as a straight line from its latest reading. The arithmetic is in
+// whole numbers, so nothing is rounded into a mold's range.
+import ./units { Celsius, Second }
+
+pub type Degrees = Decimal(1)
+
+// Degrees Celsius a minute.
+pub type CoolingRate = Degrees where 0.1 <= it <= 500
+
+pub data Cooling { read_c: Celsius, read_at: Second, rate: CoolingRate }
+
+// A rate is in tenths of a degree a minute, so each second takes a whole number of these off.
+const parts_per_degree = 600
+
+// The claims' own definition of "the predicted temperature is within this range".
+pub spec fn Cooling.is_between(self, min_c: Int, max_c: Int, at: Int) -> Bool {
+  lost_tenths_times_60 = @rate.units * (at - @read_at)
+  (@read_c - max_c) * 10 * 60 <= lost_tenths_times_60 <= (@read_c - min_c) * 10 * 60
+}
+
+// The seconds in which iron is neither too hot nor too cold. There are none if `closes < opens`.
+pub data Window { opens: Int, closes: Int }
+
+pub fn Cooling.window(self, min_c: Celsius, max_c: Celsius) -> Window {
+  claim every at: Int {
+    (result.opens <= at <= result.closes) == @is_between(min_c, max_c, at)
+  }
+
+  Window {
+    opens: @read_at + ((@read_c - max_c) * parts_per_degree).ceil_div(@rate.units),
+    closes: @read_at + ((@read_c - min_c) * parts_per_degree).floor_div(@rate.units),
+  }
+}
+
+// The prediction for people to read, rounded down to a tenth of a degree.
+pub fn Cooling.predicted(self, at: Second) -> Degrees {
+  claim every min_c: Celsius {
+    every max_c: Celsius {
+      if @is_between(min_c, max_c, at) { min_c * 10 <= result.units <= max_c * 10 }
+    }
+  }
+
+  Degrees.units(@read_c * 10 - (@rate.units * (at - @read_at)).ceil_div(60))
+}

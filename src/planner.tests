@@ -1,0 +1,56 @@
+import ./samples { needs }
+
+// 100 kg at 1450 °C, which loses a degree every 6 seconds, and is carried a metre a second.
+const ladle = Outset {
+  grade: "FG260",
+  iron_kg: 100,
+  cooling: Cooling { read_c: 1450, read_at: 0, rate: 10 },
+  pace: 60,
+  start: Spot { position: Position { x_m: 0, y_m: 0 }, free_at: 0 },
+}
+
+fn numbered(molds: [Needs]) -> List<Candidate> {
+  List.filled_by(molds.size, i => Candidate { mold_id: "{i}", needs: molds[i] })
+}
+
+// Shows each stop as the mold's place in the list, and its time.
+fn run_for(molds: [Needs], outset: Outset = ladle) -> Text {
+  plan(outset, numbered(molds)).map(stop => "{stop.mold_id}@{stop.arrives_at}").join(" ")
+}
+
+expect run_for([]) == ""
+expect run_for([needs(grade: "SG500/7"), needs()]) == "1@0"
+
+test "the thinnest goes first, then the one that needs the hottest iron, the nearest and the oldest" {
+  expect run_for([needs(wall_mm: 20), needs(wall_mm: 4, x_m: 10)]) == "1@10 0@50"
+  expect run_for([needs(), needs(min_c: 1400, x_m: 10)]) == "1@10 0@50"
+  expect run_for([needs(x_m: 10), needs(x_m: 5)]) == "1@5 0@40"
+  expect run_for([needs(), needs(), needs()]) == "0@0 1@30"
+}
+
+test "a mold is only planned if it can be filled to the top" {
+  expect run_for([needs(kg: 100)]) == "0@0"
+  expect run_for([needs(kg: 100.01)]) == ""
+  expect run_for([needs(kg: 60, wall_mm: 3), needs(kg: 60, wall_mm: 4), needs(kg: 40)])
+    == "0@0 2@30"
+}
+
+test "walking and pouring both cool the iron" {
+  expect run_for([needs(min_c: 1440, x_m: 60)]) == "0@60"
+  expect run_for([needs(min_c: 1440, x_m: 61)]) == ""
+  expect run_for([needs(wall_mm: 3), needs(min_c: 1440, x_m: 30)]) == "0@0 1@60"
+  expect run_for([needs(wall_mm: 3), needs(min_c: 1440, x_m: 31)]) == "0@0"
+}
+
+test "a crew waits for iron that's too hot, and meanwhile pours what won't make it late" {
+  thin = needs(wall_mm: 3, max_c: 1440)
+  expect run_for([thin]) == "0@60"
+  expect run_for([thin, needs(min_c: 1445, x_m: 15)]) == "1@15 0@60"
+  expect run_for([thin, needs(min_c: 1445, x_m: 16)]) == "0@60"
+  expect run_for([thin, needs(kg: 61, min_c: 1445)]) == "0@60"
+}
+
+test "a run has at most 500 stops" {
+  slow = Outset { ..ladle, cooling: Cooling { ..ladle.cooling, rate: 0.1 } }
+  expect plan(slow, numbered(List.filled(501, needs(kg: 0.1)))).size == 500
+}

@@ -46,6 +46,18 @@ pub spec fn is_walkable(outset: Outset, stops: [Stop]) -> Bool {
   }
 }
 
+spec fn is_among(stop: Stop, candidates: [Candidate]) -> Bool {
+  any it in candidates { it.mold_id == stop.mold_id and it.needs == stop.needs }
+}
+
+// Whether there's no time at which a crew could pour this mold, even if it went straight there.
+spec fn is_out_of_reach(outset: Outset, needs: Needs) -> Bool {
+  needs.weight_kg > outset.iron_kg or every at: Int {
+    not (suits(outset.grade, outset.cooling, needs, at)
+      and can_walk(outset.start.position, needs.position, outset.pace, at - outset.start.free_at))
+  }
+}
+
 // ## Planning
 
 // `candidates` come oldest first, which settles ties.
@@ -57,9 +69,29 @@ pub fn plan(outset: Outset, candidates: [Candidate]) -> List<Stop> {
   claim result.sum(stop => stop.needs.weight_kg.units) <= outset.iron_kg.units
   claim is_walkable(outset, result)
 
+  // The needs that were checked are the mold's own.
+  claim every stop in result { is_among(stop, candidates) }
+
+  // A crew is never left idle while there's a mold that it could pour.
+  claim if result.is_empty() {
+    every candidate in candidates { is_out_of_reach(outset, candidate.needs) }
+  }
+
   var draft = Draft { outset, stops: [], spare_kg: outset.iron_kg }
   by_demand = candidates.sorted_by(candidate => demand(candidate.needs))
-  for equals in by_demand.chunks_by(candidate => demand(candidate.needs)) { draft.add_all(equals) }
+  groups = by_demand.chunks_by(candidate => demand(candidate.needs))
+  for done, equals in groups {
+    invariant draft.outset == outset
+    invariant every stop in draft.stops { is_among(stop, candidates) }
+    invariant if draft.stops.is_empty() {
+      every group in groups[..done] {
+        every candidate in group { is_out_of_reach(outset, candidate.needs) }
+      }
+    }
+
+    draft.add_all(equals)
+  }
+
   draft.stops
 }
 
@@ -75,8 +107,24 @@ type Draft { outset: Outset, stops: List<Stop>, spare_kg: Amount }
 
 // Adds as many as it can of some molds that are equally demanding.
 fn Draft.add_all(edit self, equals: [Candidate]) {
+  claim @outset == old @outset and @stops.size >= old @stops.size
+  claim every stop in @stops { (old @stops).has(stop) or is_among(stop, equals) }
+  claim if @stops.is_empty() {
+    every it in equals { is_out_of_reach(@outset, it.needs) }
+  }
+
   var left = equals.filter(candidate => @can_fill(candidate.needs))
-  while @add_soonest(@stops.size, edit left) {}
+  while @add_soonest(@stops.size, edit left) {
+    invariant if @stops.is_empty() {
+      every it in equals {
+        left.has(it) or it.needs.grade != @outset.grade or it.needs.weight_kg > @outset.iron_kg
+      }
+    }
+  }
+
+  prove if @stops.is_empty() {
+    every it in equals { is_out_of_reach(@outset, it.needs) }
+  }
 
   // The rest may fit into a wait for the iron to cool.
   var slot: Size = 0
@@ -89,6 +137,13 @@ fn Draft.add_all(edit self, equals: [Candidate]) {
 // into the run. Returns false if none fits.
 fn Draft.add_soonest(edit self, slot: Size, edit left: List<Candidate>) -> Bool {
   require slot <= @stops.size
+  claim @outset == old @outset and @stops.size == old @stops.size + if result { 1 } else { 0 }
+  claim every stop in @stops { (old @stops).has(stop) or is_among(stop, old left) }
+  claim every it in left { (old left).has(it) }
+  claim if not result { left == old left }
+  claim if @stops.is_empty() {
+    every it in left { is_out_of_reach(@outset, it.needs) }
+  }
 
   if @stops.size >= max_stops { return false }
   index = left.find_min_by(candidate => @arrival(slot, candidate.needs) else Int.max_value())

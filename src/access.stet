@@ -21,11 +21,12 @@ pub table role_of(rank: Int) -> Role {
 
 claim every role: Role { role_of(role.rank) == role }
 
-pub type Action = report_mold | withdraw_mold
+pub type Action = report_mold | withdraw_mold | claim_work
 
 pub table may(role: Role, action: Action) -> Bool {
   :supervisor | _              => true
   :molder     | :report_mold   => true
+  :crew       | :claim_work    => true
   _           | :withdraw_mold => true  // Whoever sees that a mold is damaged can stop it.
   _           | _              => false
 }

@@ -10,12 +10,14 @@ import server/members
 import server/saved_state
 import ./access
 import ./accounts
+import ./ladle_routes
 import ./mold_routes
 import ./state { database }
 
 fn add_routes(edit router: http.Router<Text>) {
   accounts.add_routes(edit router)
   mold_routes.add_routes(edit router)
+  ladle_routes.add_routes(edit router)
   router.health("/healthz", () => true)
 }
 

@@ -1,7 +1,8 @@
 // These tests run the real server on a simulated network, disk and clock. Each begins just after
 // 09:00 UTC on 2027-03-01.
 import json
-import server/scenarios { Reply, TestClient, anonymous, as_user, kill, start }
+import tasks
+import server/scenarios { Reply, TestClient, anonymous, as_user, kill, start, wait }
 
 with scenarios
 
@@ -140,5 +141,89 @@ test "molds are listed oldest first, in pages, and a withdrawn one is no longer 
 
     expect head.get("/molds/nothing").status() == 404
     expect head.delete("/molds/nothing").status() == 404
+  })
+}
+
+// ## Claiming work
+
+data Shift { head: TestClient, molder: TestClient, crew: TestClient, other_crew: TestClient }
+
+// The scene begins at exactly 09:01:00.
+fn with_shift(scene: fn(Shift)) {
+  with_server(() => {
+    head = log_in("head")
+    shift = Shift {
+      head,
+      molder: hire(head, "mala", "molder"),
+      crew: hire(head, "kumar", "crew"),
+      other_crew: hire(head, "selvi", "crew"),
+    }
+
+    wait(Clock.now().round_up(1m) - Clock.now())
+    scene(shift)
+  })
+}
+
+// A ladle that loses a degree every 6 seconds, and is carried 50 metres a minute.
+fn ladle_json(grade: Str = "FG260", kg: Int = 100, celsius: Int = 1450) -> Text {
+  json.object()
+    .put("grade", grade)
+    .put("weight_kg", kg)
+    .put("temperature_c", celsius)
+    .object("position", json.object().put("x_m", 0).put("y_m", 0))
+    .finish()
+}
+
+fn run_of(ladle: Reply) -> List<Text> {
+  List.filled_by(ladle.int_at("run.size"), i => ladle.text_at("run.{i}.mold_id"))
+}
+
+test "a crew is given the molds that suit its ladle, thinnest first" {
+  with_shift(Shift { molder, crew, .. } => {
+    thick = report(molder, mold_json(wall_mm: 25, x_m: 25))
+    thin = report(molder, mold_json(wall_mm: 4, min_c: 1420, x_m: 50))
+    _ = report(molder, mold_json(grade: "SG500/7"))
+    _ = report(molder, mold_json(kg: 101, wall_mm: 3))
+    _ = report(molder, mold_json(wall_mm: 3, min_c: 1441, x_m: 50))
+
+    expect molder.post("/ladles", ladle_json()).status() == 403
+    ladle = crew.post("/ladles", ladle_json())
+    expect ladle.status() == 201 and run_of(ladle) == [thin, thick]
+    expect ladle.text_at("run.0.arrive_at") == "2027-03-01T09:02:00.000Z"
+    expect ladle.json_at("run.0.predicted_c") == "1440.0"
+    expect ladle.text_at("run.0.pour_by") == "2027-03-01T09:04:00.000Z"
+    expect ladle.text_at("run.1.arrive_at") == "2027-03-01T09:03:00.000Z"
+    expect ladle.json_at("spare_kg") == "20.00"
+
+    expect molder.get("/molds/{thin}").text_at("ladle_id") == ladle.text_at("id")
+    expect molder.get("/molds?status=assigned").int_at("items.size") == 2
+    expect molder.get("/molds?status=ready").int_at("items.size") == 3
+
+    wait(181s)
+    kill()
+    start([])
+    later = crew.get("/ladles/{ladle.text_at("id")}")
+    expect run_of(later) == [thin, thick]
+    expect later.json_at("run.0.is_overdue") == "true"
+    expect later.json_at("run.1.is_overdue") == "false"
+  })
+}
+
+test "crews that claim at the same time share the molds between them" {
+  with_shift(Shift { molder, crew, other_crew, .. } => {
+    molds = List.filled_by(3, _ => report(molder, mold_json()))
+    crews = [crew, other_crew]
+    ladles = simulate(only: [], () => tasks.map(crews, it => it.post("/ladles", ladle_json())))
+    expect (run_of(ladles[0]) + run_of(ladles[1])).sorted() == molds
+  })
+}
+
+test "a withdrawn mold leaves its run, and the other stops keep their times" {
+  with_shift(Shift { molder, crew, .. } => {
+    (first, second) = (report(molder, mold_json()), report(molder, mold_json()))
+    ladle = crew.post("/ladles", ladle_json())
+    expect crew.delete("/molds/{first}").status() == 204
+    after = crew.get("/ladles/{ladle.text_at("id")}")
+    expect run_of(after) == [second] and after.json_at("run.0") == ladle.json_at("run.1")
   })
 }

@@ -8,7 +8,7 @@ import ./access
 import ./dispatch
 import ./mold { Mold, Needs, Part }
 import ./paging { Page, PageSize }
-import ./state { database }
+import ./state { database, State }
 
 pub fn add_routes(edit router: http.Router<Text>) {
   router.write("POST /molds", report)
@@ -19,24 +19,29 @@ pub fn add_routes(edit router: http.Router<Text>) {
 
 data NewMold is Json { part: Part, needs: format.Flat<Needs> }
 
-type Status = ready | withdrawn
+type Status = ready | assigned | withdrawn
 
 data MoldView is Json {
   id: Text,
   status: Status,
+  ladle_id: Text?,
   part: Text,
   needs: format.Flat<Needs>,
   reported_by: Text,
   reported_at: Moment,
 }
 
-fn view(id: Str, stored: Mold) -> MoldView {
+fn view(state: State, id: Str, stored: Mold) -> MoldView {
+  ladle_id = state.ladle_assigned(id)
+  status: Status = match stored.fate {
+    :waiting => if ladle_id is none { :ready } else { :assigned }
+    :withdrawn => :withdrawn
+  }
+
   MoldView {
     id,
-    status: match stored.fate {
-      :waiting => :ready
-      :withdrawn => :withdrawn
-    },
+    status,
+    ladle_id,
     part: stored.part,
     needs: format.Flat(stored.needs),
     reported_by: stored.reported_by,
@@ -57,7 +62,7 @@ fn report(caller: SignedIn<Text>, request: Request, new: NewMold) -> Response {
     }
 
     state.molds.insert(id, reported)
-    Created(view(id, reported)).respond()
+    Created(view(state, id, reported)).respond()
   })
 }
 
@@ -70,10 +75,13 @@ data Wanted is http.Query {
 fn list(_: SignedIn<Text>, request: Request, wanted: Wanted) -> Page<MoldView> {
   database.read(request, state => {
     page = if wanted.status is some(status) {
-      rows = state.molds.all_with_key(it => it.is_waiting, status is :ready)
-      rows.page(wanted.cursor, wanted.limit, (id, stored) => view(id, stored))
+      rows = state.molds.all_with_key(it => it.is_waiting, status is :ready | :assigned)
+      rows.page(wanted.cursor, wanted.limit, (id, stored) => {
+        shown = view(state, id, stored)
+        if shown.status == status { shown } else { none }
+      })
     } else {
-      state.molds.all().page(wanted.cursor, wanted.limit, (id, stored) => view(id, stored))
+      state.molds.all().page(wanted.cursor, wanted.limit, (id, stored) => view(state, id, stored))
     }
 
     paging.reply(page)
@@ -81,7 +89,7 @@ fn list(_: SignedIn<Text>, request: Request, wanted: Wanted) -> Page<MoldView> {
 }
 
 fn show(_: SignedIn<Text>, request: Request, id: Str) -> MoldView {
-  database.read(request, state => view(id, error.found(state.molds.get(id))))
+  database.read(request, state => view(state, id, error.found(state.molds.get(id))))
 }
 
 fn withdraw(caller: SignedIn<Text>, request: Request, id: Str) -> Response {

@@ -26,23 +26,19 @@ pub spec fn suits(grade: Grade, cooling: Cooling, needs: Needs, at: Int) -> Bool
   needs.grade == grade and cooling.is_between(needs.min_c, needs.max_c, at)
 }
 
-// Whether a crew that has made the first `done` stops can be at `position` by `at`.
-spec fn can_reach(outset: Outset, stops: [Stop], done: Int, position: Position, at: Int) -> Bool {
-  if stops.get(done - 1) is some(last) {
-    can_walk(
-      last.needs.position,
-      position,
-      outset.pace,
-      at - last.arrives_at - last.needs.pour_seconds,
-    )
-  } else {
-    can_walk(outset.start.position, position, outset.pace, at - outset.start.free_at)
-  }
+// Whether a crew can finish pouring at one stop, and then walk to the next in time.
+spec fn can_follow(last: Stop, next: Stop, pace: Pace) -> Bool {
+  seconds = next.arrives_at - last.arrives_at - last.needs.pour_seconds
+  can_walk(last.needs.position, next.needs.position, pace, seconds)
 }
 
-pub spec fn is_walkable(outset: Outset, stops: [Stop]) -> Bool {
+pub spec fn is_walkable(start: Spot, pace: Pace, stops: [Stop]) -> Bool {
   every i, stop in stops {
-    can_reach(outset, stops, i, stop.needs.position, stop.arrives_at)
+    if i == 0 {
+      can_walk(start.position, stop.needs.position, pace, stop.arrives_at - start.free_at)
+    } else {
+      can_follow(stops[i - 1], stop, pace)
+    }
   }
 }
 
@@ -67,7 +63,7 @@ pub fn plan(outset: Outset, candidates: [Candidate]) -> List<Stop> {
   }
 
   claim result.sum(stop => stop.needs.weight_kg.units) <= outset.iron_kg.units
-  claim is_walkable(outset, result)
+  claim is_walkable(outset.start, outset.pace, result)
 
   // The needs that were checked are the mold's own.
   claim every stop in result { is_among(stop, candidates) }
@@ -103,7 +99,7 @@ type Draft { outset: Outset, stops: List<Stop>, spare_kg: Amount }
     suits(@outset.grade, @outset.cooling, stop.needs, stop.arrives_at)
   }
   claim @stops.sum(stop => stop.needs.weight_kg.units) + @spare_kg.units == @outset.iron_kg.units
-  claim is_walkable(@outset, @stops)
+  claim is_walkable(@outset.start, @outset.pace, @stops)
 
 // Adds as many as it can of some molds that are equally demanding.
 fn Draft.add_all(edit self, equals: [Candidate]) {

@@ -1,5 +1,8 @@
 // Values that several modules' tests start from.
+import ./cooling { Cooling }
+import ./ladle { Ladle, Tap }
 import ./mold { Mold, Needs, Wall }
+import ./planner { Candidate, Spot }
 import ./units { Celsius, Grade, Metres, Position, Weight }
 
 // A mold that takes 30 seconds to pour.
@@ -23,4 +26,21 @@ pub fn waiting_mold() -> Mold {
     reported_at: Moment.epoch(),
     fate: :waiting,
   }
+}
+
+// 100 kg at 1450 °C, with a run that's planned over these molds.
+pub fn ladle_for(mold_ids: [Str], mold_needs: Needs = needs()) -> Ladle {
+  tap = Tap {
+    crew_id: "kumar",
+    claimed_at: Moment.epoch(),
+    label: none,
+    grade: "FG260",
+    weight_kg: 100,
+    pace: 60,
+  }
+
+  start = Spot { position: Position { x_m: 0, y_m: 0 }, free_at: 0 }
+  var full = Ladle(tap, Cooling { read_c: 1450, read_at: 0, rate: 10 }, start)
+  full.replan(mold_ids.map(mold_id => Candidate { mold_id, needs: mold_needs }), 0)
+  full
 }

@@ -1,6 +1,7 @@
 // The stored data, and the rules that every change to it has to follow.
 import server/saved_state { Tx }
 import server/store
+import ./ladle { Ladle }
 import ./mold { Mold }
 
 // A quota, which bounds the work of planning a run.
@@ -12,8 +13,33 @@ pub MoldIndexes is store.Indexes<Text, Mold> {
   fn add_keys(edit self, _id: Text, mold: Mold) { @is_waiting.add(mold.fate is :waiting) }
 }
 
-pub type State { pub molds: store.Table<Text, Mold, store.InMemory, MoldIndexes> = store.Table() }
+pub data LadleIndexes { mold: store.Index<Text> }
+
+pub LadleIndexes is store.Indexes<Text, Ladle> {
+  fn add_keys(edit self, _id: Text, ladle: Ladle) {
+    // The store refuses any change that would put a mold in two runs.
+    for stop in ladle.run { @mold.add_unique(stop.mold_id) }
+  }
+}
+
+pub type State {
+  pub molds: store.Table<Text, Mold, store.InMemory, MoldIndexes> = store.Table(),
+  pub ladles: store.Table<Text, Ladle, store.InMemory, LadleIndexes> = store.Table(),
+}
+
 pub State is store.Tables
+
+// A mold is assigned just while it's in a ladle's run. Its own row doesn't repeat that.
+pub fn State.ladle_assigned(self, mold_id: Str) -> Text? {
+  (ladle_id, _) = try @ladles.find(it => it.mold, mold_id)
+  ladle_id
+}
+
+fn State.has_true_stops(self, ladle: Ladle) -> Bool {
+  Set.of(ladle.run.map(stop => stop.mold_id)).size == ladle.run.size and ladle.run.all(stop => {
+    @molds.get(stop.mold_id) is some(mold) and mold.fate is :waiting and mold.needs == stop.needs
+  })
+}
 
 pub const database = saved_state.Database<State>.new()
 
@@ -21,7 +47,7 @@ pub State is saved_state.Stored {
   keeps_members = true
 
   fn rules(before: State, after: State, edit tx: Tx) {
-    State { molds } = after  // A new table won't compile until it's listed here.
+    State { molds, ladles } = after  // A new table won't compile until it's listed here.
 
     only_fate_changes = molds.all_changes(before.molds, (_, old_mold, new_mold) => {
       was = old_mold else return true
@@ -29,6 +55,17 @@ pub State is saved_state.Stored {
     })
 
     tx.guard_rule("a mold's needs never change, and its fate is settled once", only_fate_changes)
+
+    // This can be broken by a change to either table.
+    stops_are_true = ladles.all_changes(before.ladles, (_, _, new_ladle) => {
+      after.has_true_stops(new_ladle else return true)
+    })
+
+    settled_are_skipped = molds.all_changes(before.molds, (id, _, new_mold) => {
+      new_mold?.fate == :waiting or ladles.count_by(it => it.mold, id) == 0
+    })
+
+    tx.guard_rule("a run has only waiting molds, once each", stops_are_true and settled_are_skipped)
 
     tx.guard_rule(
       "at most 10,000 molds wait at once",

@@ -41,3 +41,22 @@ test "at most 10,000 molds wait at once" {
   floor.set_fate("m0", :withdrawn)
   expect broken_by(floor, state => state.molds.insert("new", samples.waiting_mold())) == ""
 }
+
+test "a run has only waiting molds, once each, and no mold is in two runs" {
+  rule = "a run has only waiting molds, once each"
+  var floor = with_molds(2)
+  floor.set_fate("m1", :withdrawn)
+  expect broken_by(floor, state => state.ladles.insert("a", samples.ladle_for(["m0"]))) == ""
+  for wrong in [
+    samples.ladle_for(["m1"]),
+    samples.ladle_for(["missing"]),
+    samples.ladle_for(["m0", "m0"]),
+    samples.ladle_for(["m0"], samples.needs(kg: 1)),
+  ] {
+    expect broken_by(floor, state => state.ladles.insert("a", wrong)) == rule
+  }
+
+  floor.ladles.insert("a", samples.ladle_for(["m0"]))
+  expect broken_by(floor, state => state.set_fate("m0", :withdrawn)) == rule
+  expect floor.ladles.has_conflict("b", samples.ladle_for(["m0"]))
+}

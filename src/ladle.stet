@@ -1,0 +1,68 @@
+// One filling of a ladle, from the crew's claim until it's empty. Only this module can change one,
+// and each change has to keep the claims below.
+import server/store
+import ./cooling { Cooling }
+import ./planner { Candidate, Outset, Spot, Stop }
+import ./units { Amount, Grade, Second, Weight }
+import ./walking { Pace }
+
+pub type Label = Text where not it.is_blank() and it.size <= 200, "must be 1 to 200 bytes of text"
+
+// What a crew's claim settles for good. `label` is the foundry's own name, such as a heat number.
+pub data Tap {
+  crew_id: Text,
+  claimed_at: Moment,
+  label: Label?,
+  grade: Grade,
+  weight_kg: Weight,
+  pace: Pace,
+}
+
+pub type Ladle {
+  pub readonly tap: Tap,
+  pub readonly cooling: Cooling,
+  pub readonly start: Spot,  // where and when the run begins
+  pub readonly run: List<Stop> = [],
+  pub readonly remaining_kg: Amount,
+}
+  // Each mold has the ladle's grade, and the iron is within its range on arrival.
+  claim every stop in @run {
+    planner.suits(@tap.grade, @cooling, stop.needs, stop.arrives_at)
+  }
+
+  // Those arrivals leave time for the walking and pouring before them.
+  claim planner.is_walkable(@start, @tap.pace, @run)
+
+  // There's enough iron to fill every mold in the run.
+  claim @run.sum(stop => stop.needs.weight_kg.units) <= @remaining_kg.units
+
+pub Ladle is store.Row
+
+pub fn Ladle.new(take tap: Tap, cooling: Cooling, start: Spot) -> Ladle {
+  Ladle { remaining_kg: tap.weight_kg, tap, cooling, start }
+}
+
+// The iron that no mold in the run needs.
+pub fn Ladle.spare_kg(self) -> Amount { @remaining_kg - @run.sum(stop => stop.needs.weight_kg) }
+
+// Replaces the run with one that sets out now, from where the crew was last known to be.
+pub fn Ladle.replan(edit self, candidates: [Candidate], now: Second) {
+  claim @start.free_at >= now
+
+  // A clock that's set back doesn't make the iron hotter again.
+  @start.free_at = max(now, @start.free_at)
+  outset = Outset {
+    grade: @tap.grade,
+    iron_kg: @remaining_kg,
+    cooling: @cooling,
+    pace: @tap.pace,
+    start: @start,
+  }
+
+  @run = planner.plan(outset, candidates)
+}
+
+// Takes a mold out of the run. The other stops keep their times, since the crew is acting on them.
+pub fn Ladle.skip(edit self, mold_id: Str) {
+  if @run.find_where(stop => stop.mold_id == mold_id) is some(index) { _ = @run.remove(index) }
+}

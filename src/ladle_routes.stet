@@ -1,0 +1,53 @@
+// The routes by which a crew claims work and reports on its ladle.
+import error
+import json { Json }
+import server/http { Created, Reply, Request, Response, SignedIn }
+import server/verbs { Verbs }
+import ./access
+import ./cooling { Cooling, CoolingRate }
+import ./dispatch
+import ./ladle { Label, Ladle, Tap }
+import ./ladle_view { LadleView }
+import ./planner { Spot }
+import ./state { database }
+import ./units { Celsius, Grade, Position, Weight }
+import ./walking { Pace }
+
+pub fn add_routes(edit router: http.Router<Text>) {
+  router.write("POST /ladles", claim_work)
+  router.read("GET /ladles/:id", show)
+}
+
+data NewLadle is Json {
+  grade: Grade,
+  weight_kg: Weight,
+  temperature_c: Celsius,
+  position: Position,
+  label: Label? = none,
+  cooling_c_per_min: CoolingRate = 10,
+  walk_m_per_min: Pace = 50,
+}
+
+fn claim_work(caller: SignedIn<Text>, request: Request, new: NewLadle) -> Response {
+  access.permit(caller, :claim_work)
+  database.write(request, caller, (state, tx) => {
+    (id, now) = (tx.new_id(), tx.now.seconds())
+    tap = Tap {
+      crew_id: tx.user_id,
+      claimed_at: tx.now,
+      label: new.label,
+      grade: new.grade,
+      weight_kg: new.weight_kg,
+      pace: new.walk_m_per_min,
+    }
+
+    reading = Cooling { read_c: new.temperature_c, read_at: now, rate: new.cooling_c_per_min }
+    full = Ladle(tap, reading, Spot { position: new.position, free_at: now })
+    Created(ladle_view.of(id, dispatch.open_ladle(edit state, id, full, now), tx.now)).respond()
+  })
+}
+
+fn show(_: SignedIn<Text>, request: Request, id: Str) -> LadleView {
+  now = Clock.now()
+  database.read(request, state => ladle_view.of(id, error.found(state.ladles.get(id)), now))
+}

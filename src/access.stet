@@ -36,3 +36,10 @@ pub fn permit(caller: SignedIn<Text>, action: Action) {
     fail error.forbidden("Your role doesn't allow that.", code: "not_allowed")
   }
 }
+
+// A supervisor can report on any ladle, as when its crew has gone home.
+pub fn permit_report(caller: SignedIn<Text>, crew_id: Str) {
+  if caller.id != crew_id and role_of(caller.role) is not :supervisor {
+    fail error.forbidden("That's another crew's ladle.", code: "not_your_ladle")
+  }
+}

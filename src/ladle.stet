@@ -1,9 +1,10 @@
 // One filling of a ladle, from the crew's claim until it's empty. Only this module can change one,
 // and each change has to keep the claims below.
+import error
 import server/store
 import ./cooling { Cooling }
 import ./planner { Candidate, Outset, Spot, Stop }
-import ./units { Amount, Grade, Second, Weight }
+import ./units { Amount, Grade, Position, Second, Weight }
 import ./walking { Pace }
 
 pub type Label = Text where not it.is_blank() and it.size <= 200, "must be 1 to 200 bytes of text"
@@ -24,7 +25,11 @@ pub type Ladle {
   pub readonly start: Spot,  // where and when the run begins
   pub readonly run: List<Stop> = [],
   pub readonly remaining_kg: Amount,
+  pub readonly poured_kg: Amount = 0,
 }
+  // Every kilogram is accounted for.
+  claim @tap.weight_kg == @poured_kg + @remaining_kg
+
   // Each mold has the ladle's grade, and the iron is within its range on arrival.
   claim every stop in @run {
     planner.suits(@tap.grade, @cooling, stop.needs, stop.arrives_at)
@@ -65,4 +70,22 @@ pub fn Ladle.replan(edit self, candidates: [Candidate], now: Second) {
 // Takes a mold out of the run. The other stops keep their times, since the crew is acting on them.
 pub fn Ladle.skip(edit self, mold_id: Str) {
   if @run.find_where(stop => stop.mold_id == mold_id) is some(index) { _ = @run.remove(index) }
+}
+
+// Books iron that went into a mold. This empties the run, which has to be planned again.
+pub fn Ladle.pour(edit self, kg: Weight, position: Position) {
+  claim fails == (kg > old @remaining_kg)
+  claim if succeeds {
+    @poured_kg == old @poured_kg + kg and @remaining_kg == old @remaining_kg - kg
+  }
+
+  if kg > @remaining_kg { fail not_enough_iron() }
+  @run = []
+  @start.position = position
+  @remaining_kg -= kg
+  @poured_kg += kg
+}
+
+fn not_enough_iron() -> error.Error {
+  error.conflict("That's more iron than the ladle has left.", code: "not_enough_iron")
 }

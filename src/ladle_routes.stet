@@ -2,20 +2,22 @@
 import error
 import json { Json }
 import server/http { Created, Reply, Request, Response, SignedIn }
+import server/saved_state
 import server/verbs { Verbs }
 import ./access
 import ./cooling { Cooling, CoolingRate }
-import ./dispatch
+import ./dispatch { Pour }
 import ./ladle { Label, Ladle, Tap }
 import ./ladle_view { LadleView }
 import ./planner { Spot }
-import ./state { database }
+import ./state { database, State }
 import ./units { Celsius, Grade, Position, Weight }
 import ./walking { Pace }
 
 pub fn add_routes(edit router: http.Router<Text>) {
   router.write("POST /ladles", claim_work)
   router.read("GET /ladles/:id", show)
+  router.write("POST /ladles/:id/pours", report_pours)
 }
 
 data NewLadle is Json {
@@ -43,11 +45,37 @@ fn claim_work(caller: SignedIn<Text>, request: Request, new: NewLadle) -> Respon
 
     reading = Cooling { read_c: new.temperature_c, read_at: now, rate: new.cooling_c_per_min }
     full = Ladle(tap, reading, Spot { position: new.position, free_at: now })
-    Created(ladle_view.of(id, dispatch.open_ladle(edit state, id, full, now), tx.now)).respond()
+    Created(ladle_view.of(id, dispatch.save_replanned(edit state, id, full, now), tx.now)).respond()
   })
 }
 
 fn show(_: SignedIn<Text>, request: Request, id: Str) -> LadleView {
   now = Clock.now()
   database.read(request, state => ladle_view.of(id, error.found(state.ladles.get(id)), now))
+}
+
+// Every report on a ladle goes through here, and gets the ladle as it is afterward.
+fn report(
+  caller: SignedIn<Text>,
+  request: Request,
+  id: Str,
+  apply: saved_state.EditWith<State, Ladle, Ladle>,
+) -> Response {
+  database.write(request, caller, (state, tx) => {
+    ladle = error.found(state.ladles.get(id))
+    access.permit_report(caller, ladle.tap.crew_id)
+    http.json_of(200, ladle_view.of(id, apply(edit state, edit tx, ladle), tx.now))
+  })
+}
+
+type PourList = List<Pour> where not it.is_empty(), "can't be empty"
+data Pours is Json { pours: PourList }
+
+fn report_pours(caller: SignedIn<Text>, request: Request, id: Str, body: Pours) -> Response {
+  report(
+    caller,
+    request,
+    id,
+    (state, tx, _) => dispatch.record_pours(edit state, id, body.pours, tx.now),
+  )
 }

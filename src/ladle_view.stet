@@ -29,6 +29,7 @@ pub data LadleView {
   claimed_at: Moment,
   grade: Text,
   weight_kg: Kg,
+  poured_kg: Kg,
   remaining_kg: Kg,
   spare_kg: Kg,
   reading: ReadingView,
@@ -45,6 +46,7 @@ pub fn of(id: Str, stored: Ladle, now: Moment) -> LadleView {
     claimed_at: stored.tap.claimed_at,
     grade: stored.tap.grade,
     weight_kg: stored.tap.weight_kg,
+    poured_kg: stored.poured_kg,
     remaining_kg: stored.remaining_kg,
     spare_kg: stored.spare_kg(),
     reading: ReadingView {

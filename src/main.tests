@@ -227,3 +227,81 @@ test "a withdrawn mold leaves its run, and the other stops keep their times" {
     expect run_of(after) == [second] and after.json_at("run.0") == ladle.json_at("run.1")
   })
 }
+
+// ## Pouring
+
+// Returns the path of the crew's new ladle.
+fn claim_ladle(crew: TestClient, body: Str = ladle_json()) -> Text {
+  "/ladles/{crew.post("/ladles", body).text_at("id")}"
+}
+
+// `more` is added to each pour's fields.
+fn pours_json(mold_ids: [Str], more: Str = "") -> Text {
+  pours = mold_ids.map(id => "\{\"mold_id\":\"{id}\"{more}}")
+  "\{\"pours\":[{pours.join(",")}]}"
+}
+
+fn expect_refusal(reply: Reply, code: Str) {
+  expect reply.status() == 409 and reply.text_at("error") == code
+}
+
+test "a pour makes a casting, and the run goes on from that mold" {
+  with_shift(Shift { molder, crew, .. } => {
+    first = report(molder, mold_json(wall_mm: 4, x_m: 50))
+    second = report(molder, mold_json(x_m: 75))
+    ladle = claim_ladle(crew)
+    wait(100s)
+    after = crew.post("{ladle}/pours", pours_json([first]))
+    expect after.json_at("poured_kg") == "40.00" and after.json_at("remaining_kg") == "60.00"
+    expect run_of(after) == [second]
+    expect after.text_at("run.0.arrive_at") == "2027-03-01T09:03:10.000Z"
+
+    casting = molder.get("/molds/{first}")
+    expect casting.text_at("status") == "poured"
+    expect casting.text_at("ladle_id") == after.text_at("id")
+    expect_refusal(crew.post("{ladle}/pours", pours_json([first])), "not_waiting")
+    expect_refusal(molder.delete("/molds/{first}"), "already_poured")
+  })
+}
+
+test "a mold that takes more than its weight can cost the next one its place" {
+  with_shift(Shift { molder, crew, .. } => {
+    (first, second) = (report(molder, mold_json()), report(molder, mold_json()))
+    ladle = claim_ladle(crew)
+    expect run_of(crew.post("{ladle}/pours", pours_json([first], `,"kg":60.01`))) == []
+    expect molder.get("/molds/{second}").text_at("status") == "ready"
+  })
+}
+
+test "a report with one bad pour saves none of them" {
+  with_shift(Shift { molder, crew, other_crew, head } => {
+    molds = List.filled_by(3, _ => report(molder, mold_json()))
+    ductile = report(molder, mold_json(grade: "SG500/7"))
+    ladle = claim_ladle(crew)
+    (before, path) = (crew.get(ladle).body, "{ladle}/pours")
+    expect_refusal(crew.post(path, pours_json([molds[0], molds[2]])), "not_in_run")
+    expect_refusal(crew.post(path, pours_json([molds[0], molds[0]])), "not_waiting")
+    expect_refusal(crew.post(path, pours_json([molds[0], "nothing"])), "unknown_mold")
+    expect_refusal(crew.post(path, pours_json([ductile], `,"off_run":true`)), "wrong_grade")
+    both = [Str(molds[0]), molds[1]]
+    expect_refusal(crew.post(path, pours_json(both, `,"kg":50.01`)), "not_enough_iron")
+    expect crew.post(path, pours_json([])).status() == 400
+    for stranger in [molder, other_crew] {
+      expect stranger.post(path, pours_json(both)).status() == 403
+    }
+
+    expect crew.get(ladle).body == before
+    expect head.post(path, pours_json(both)).json_at("poured_kg") == "80.00"
+  })
+}
+
+test "a mold that was filled off the run is recorded, and no other crew goes to it" {
+  with_shift(Shift { molder, crew, other_crew, .. } => {
+    ladle = claim_ladle(crew)
+    filled = report(molder, mold_json())
+    other_ladle = claim_ladle(other_crew)
+    after = crew.post("{ladle}/pours", pours_json([filled], `,"off_run":true`))
+    expect molder.get("/molds/{filled}").text_at("ladle_id") == after.text_at("id")
+    expect run_of(other_crew.get(other_ladle)) == []
+  })
+}

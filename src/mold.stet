@@ -1,4 +1,5 @@
 // A mold, and what it asks of the ladle that fills it.
+import ./cooling { Degrees }
 import ./units { Celsius, Grade, Position, Weight }
 
 pub type Part = Text where not it.is_blank() and it.size <= 200, "must be 1 to 200 bytes of text"
@@ -17,6 +18,20 @@ pub data Needs {
   position: Position,
 } where min_c <= max_c, "min_c can't be above max_c"
 
-pub type Fate = waiting | withdrawn
+// `planned_c` is none if the mold wasn't in the ladle's run. `in_window` says whether the pour was
+// reported while the iron could still have been within the mold's range.
+pub data Casting {
+  ladle_id: Text,
+  poured_kg: Weight,
+  reported_at: Moment,
+  planned_c: Degrees?,
+  in_window: Bool,
+}
+
+pub type Fate = waiting | poured(Casting) | withdrawn
 
 pub data Mold { part: Part, needs: Needs, reported_by: Text, reported_at: Moment, fate: Fate }
+
+pub fn Mold.casting(self) -> Casting? {
+  if @fate is :poured(casting) { casting } else { none }
+}

@@ -19,7 +19,7 @@ pub fn add_routes(edit router: http.Router<Text>) {
 
 data NewMold is Json { part: Part, needs: format.Flat<Needs> }
 
-type Status = ready | assigned | withdrawn
+type Status = ready | assigned | poured | withdrawn
 
 data MoldView is Json {
   id: Text,
@@ -32,9 +32,10 @@ data MoldView is Json {
 }
 
 fn view(state: State, id: Str, stored: Mold) -> MoldView {
-  ladle_id = state.ladle_assigned(id)
+  ladle_id = stored.casting()?.ladle_id else state.ladle_assigned(id)
   status: Status = match stored.fate {
     :waiting => if ladle_id is none { :ready } else { :assigned }
+    :poured(_) => :poured
     :withdrawn => :withdrawn
   }
 

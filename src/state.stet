@@ -67,6 +67,23 @@ pub State is saved_state.Stored {
 
     tx.guard_rule("a run has only waiting molds, once each", stops_are_true and settled_are_skipped)
 
+    castings_add_up = molds.totals_match(
+      before.molds,
+      key: mold => mold.casting()?.ladle_id else "",
+      amount: mold => mold.casting()?.poured_kg.units else 0,
+      totals: ladles,
+      totals_before: before.ladles,
+      total: ladle => ladle.poured_kg.units,
+    )
+    tx.guard_rule("what a ladle has poured is the weight of its castings", castings_add_up)
+
+    tap_is_fixed = ladles.all_changes(before.ladles, (_, old_ladle, new_ladle) => {
+      was = old_ladle else return true
+      new_ladle is some(now) and now.tap == was.tap
+    })
+
+    tx.guard_rule("a ladle keeps its crew, its grade and its first weight", tap_is_fixed)
+
     tx.guard_rule(
       "at most 10,000 molds wait at once",
       molds.count_by(it => it.is_waiting, true) <= max_waiting_molds,

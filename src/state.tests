@@ -60,3 +60,36 @@ test "a run has only waiting molds, once each, and no mold is in two runs" {
   expect broken_by(floor, state => state.set_fate("m0", :withdrawn)) == rule
   expect floor.ladles.has_conflict("b", samples.ladle_for(["m0"]))
 }
+
+test "what a ladle has poured is the weight of its castings" {
+  rule = "what a ladle has poured is the weight of its castings"
+  var floor = with_molds(1), drawn = samples.ladle_for([])
+  floor.ladles.insert("a", drawn)
+  drawn.pour(40, samples.needs().position)
+  casting = mold.Casting {
+    ladle_id: "a",
+    poured_kg: 40,
+    reported_at: Moment.epoch(),
+    planned_c: none,
+    in_window: true,
+  }
+
+  expect broken_by(floor, state => state.ladles.put("a", drawn)) == rule
+  expect broken_by(floor, state => state.set_fate("m0", :poured(casting))) == rule
+  stray = mold.Casting { ..casting, ladle_id: "missing" }
+  expect broken_by(floor, state => state.set_fate("m0", :poured(stray))) == rule
+  expect broken_by(floor, state => {
+    state.ladles.put("a", drawn)
+    state.set_fate("m0", :poured(casting))
+  }) == ""
+}
+
+test "a ladle keeps its crew, its grade and its first weight" {
+  rule = "a ladle keeps its crew, its grade and its first weight"
+  var floor = State {}
+  full = samples.ladle_for([])
+  floor.ladles.insert("a", full)
+  heavier = Ladle(ladle.Tap { ..full.tap, weight_kg: 101 }, full.cooling, full.start)
+  expect broken_by(floor, state => state.ladles.put("a", heavier)) == rule
+  expect broken_by(floor, state => state.ladles.remove("a")) == rule
+}

@@ -72,6 +72,15 @@ pub fn Ladle.skip(edit self, mold_id: Str) {
   if @run.find_where(stop => stop.mold_id == mold_id) is some(index) { _ = @run.remove(index) }
 }
 
+// Predicts from a fresh reading. This empties the run, which has to be planned again.
+pub fn Ladle.take_reading(edit self, cooling: Cooling, position: Position) {
+  claim @cooling == cooling
+
+  @run = []
+  @cooling = cooling
+  @start = Spot { position, free_at: cooling.read_at }
+}
+
 // Books iron that went into a mold. This empties the run, which has to be planned again.
 pub fn Ladle.pour(edit self, kg: Weight, position: Position) {
   claim fails == (kg > old @remaining_kg)

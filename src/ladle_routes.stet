@@ -18,6 +18,8 @@ pub fn add_routes(edit router: http.Router<Text>) {
   router.write("POST /ladles", claim_work)
   router.read("GET /ladles/:id", show)
   router.write("POST /ladles/:id/pours", report_pours)
+  router.write("POST /ladles/:id/readings", report_reading)
+  router.write("POST /ladles/:id/replan", replan)
 }
 
 data NewLadle is Json {
@@ -77,5 +79,35 @@ fn report_pours(caller: SignedIn<Text>, request: Request, id: Str, body: Pours) 
     request,
     id,
     (state, tx, _) => dispatch.record_pours(edit state, id, body.pours, tx.now),
+  )
+}
+
+// What's left out stays as it was.
+data Reading is Json {
+  temperature_c: Celsius,
+  position: Position? = none,
+  cooling_c_per_min: CoolingRate? = none,
+}
+
+fn report_reading(caller: SignedIn<Text>, request: Request, id: Str, body: Reading) -> Response {
+  report(caller, request, id, (state, tx, stored) => {
+    now = tx.now.seconds()
+    rate = body.cooling_c_per_min else stored.cooling.rate
+    var ladle = stored
+    ladle.take_reading(
+      Cooling { read_c: body.temperature_c, read_at: now, rate },
+      body.position else stored.start.position,
+    )
+    dispatch.save_replanned(edit state, id, ladle, now)
+  })
+}
+
+// For a crew that's been held up, or has iron to spare and hopes for new molds.
+fn replan(caller: SignedIn<Text>, request: Request, id: Str) -> Response {
+  report(
+    caller,
+    request,
+    id,
+    (state, tx, ladle) => dispatch.save_replanned(edit state, id, ladle, tx.now.seconds()),
   )
 }

@@ -305,3 +305,47 @@ test "a mold that was filled off the run is recorded, and no other crew goes to 
     expect run_of(other_crew.get(other_ladle)) == []
   })
 }
+
+// ## Readings
+
+test "a colder reading cuts the run short, and a hotter one extends it" {
+  with_shift(Shift { molder, crew, .. } => {
+    // Each takes 5 degrees to pour, so iron at 1450 reaches three of them.
+    molds = List.filled_by(5, _ => report(molder, mold_json(kg: 10, min_c: 1440, max_c: 1480)))
+    ladle = claim_ladle(crew)
+    expect run_of(crew.get(ladle)) == molds[..3]
+
+    expect run_of(crew.post("{ladle}/readings", `{"temperature_c":1444}`)) == molds[..1]
+    expect molder.get("/molds/{molds[1]}").text_at("status") == "ready"
+
+    wait(1m)
+    hotter = crew.post("{ladle}/readings", `{"temperature_c":1460}`)
+    expect run_of(hotter) == molds and hotter.json_at("run.4.predicted_c") == "1440.0"
+    expect hotter.text_at("reading.taken_at") == "2027-03-01T09:02:00.000Z"
+  })
+}
+
+test "a reading can correct the crew's position and the rate of cooling" {
+  with_shift(Shift { molder, crew, .. } => {
+    far = report(molder, mold_json(min_c: 1440, x_m: 100))
+    path = "{claim_ladle(crew)}/readings"
+    expect run_of(crew.post(path, `{"temperature_c":1450}`)) == []
+    expect run_of(crew.post(path, `{"temperature_c":1450,"cooling_c_per_min":5}`)) == [far]
+    expect run_of(crew.post(path, `{"temperature_c":1449}`)) == []
+    expect run_of(crew.post(path, `{"temperature_c":1445,"position":{"x_m":50,"y_m":0}}`)) == [far]
+  })
+}
+
+test "a silent crew keeps its molds until its run is planned again" {
+  with_shift(Shift { molder, crew, other_crew, head } => {
+    held = report(molder, mold_json())
+    ladle = claim_ladle(crew)
+    wait(1h)
+    other_ladle = claim_ladle(other_crew)
+    expect run_of(other_crew.get(other_ladle)) == []
+
+    expect other_crew.post("{ladle}/replan", "").status() == 403
+    expect run_of(head.post("{ladle}/replan", "")) == []
+    expect run_of(other_crew.post("{other_ladle}/replan", "")) == [held]
+  })
+}

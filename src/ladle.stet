@@ -26,9 +26,13 @@ pub type Ladle {
   pub readonly run: List<Stop> = [],
   pub readonly remaining_kg: Amount,
   pub readonly poured_kg: Amount = 0,
+  pub readonly spilled_kg: Amount = 0,
+  pub readonly returned_kg: Amount = 0,
+  pub readonly closed_at: Moment? = none,
 }
   // Every kilogram is accounted for.
-  claim @tap.weight_kg == @poured_kg + @remaining_kg
+  claim @tap.weight_kg == @poured_kg + @spilled_kg + @returned_kg + @remaining_kg
+  claim if @closed_at is not none { @tap.weight_kg == @poured_kg + @spilled_kg + @returned_kg }
 
   // Each mold has the ladle's grade, and the iron is within its range on arrival.
   claim every stop in @run {
@@ -94,6 +98,44 @@ pub fn Ladle.pour(edit self, kg: Weight, position: Position) {
   @remaining_kg -= kg
   @poured_kg += kg
 }
+
+// Books iron that was lost. This empties the run, which has to be planned again.
+pub fn Ladle.spill(edit self, kg: Weight) {
+  claim fails == (kg > old @remaining_kg)
+  claim if succeeds {
+    @spilled_kg == old @spilled_kg + kg and @remaining_kg == old @remaining_kg - kg
+  }
+
+  if kg > @remaining_kg { fail not_enough_iron() }
+  @run = []
+  @remaining_kg -= kg
+  @spilled_kg += kg
+}
+
+// The crew has to account for exactly what's left, so that no difference is booked unseen.
+pub fn Ladle.close(edit self, returned_kg: Amount, spilled_kg: Amount, now: Moment) {
+  claim succeeds == (returned_kg + spilled_kg == old @remaining_kg)
+  claim if succeeds {
+    @returned_kg == old @returned_kg + returned_kg and @spilled_kg == old @spilled_kg + spilled_kg
+  }
+
+  claim if succeeds { @closed_at == now and @run.is_empty() }
+
+  if returned_kg + spilled_kg != @remaining_kg {
+    fail error.conflict(
+      "What's returned and spilled has to add up to the {@remaining_kg} kg that's left.",
+      code: "unbalanced",
+    )
+  }
+
+  @run = []
+  @remaining_kg = 0
+  @returned_kg += returned_kg
+  @spilled_kg += spilled_kg
+  @closed_at = now
+}
+
+pub fn Ladle.is_open(self) -> Bool { @closed_at is none }
 
 fn not_enough_iron() -> error.Error {
   error.conflict("That's more iron than the ladle has left.", code: "not_enough_iron")

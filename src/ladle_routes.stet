@@ -11,7 +11,7 @@ import ./ladle { Label, Ladle, Tap }
 import ./ladle_view { LadleView }
 import ./planner { Spot }
 import ./state { database, State }
-import ./units { Celsius, Grade, Position, Weight }
+import ./units { Amount, Celsius, Grade, Position, Weight }
 import ./walking { Pace }
 
 pub fn add_routes(edit router: http.Router<Text>) {
@@ -20,6 +20,8 @@ pub fn add_routes(edit router: http.Router<Text>) {
   router.write("POST /ladles/:id/pours", report_pours)
   router.write("POST /ladles/:id/readings", report_reading)
   router.write("POST /ladles/:id/replan", replan)
+  router.write("POST /ladles/:id/spills", report_spill)
+  router.write("POST /ladles/:id/close", close)
 }
 
 data NewLadle is Json {
@@ -35,6 +37,10 @@ data NewLadle is Json {
 fn claim_work(caller: SignedIn<Text>, request: Request, new: NewLadle) -> Response {
   access.permit(caller, :claim_work)
   database.write(request, caller, (state, tx) => {
+    if state.ladles.count_by(it => it.open_crew, tx.user_id) > 0 {
+      fail error.conflict("Close your last ladle first.", code: "ladle_open")
+    }
+
     (id, now) = (tx.new_id(), tx.now.seconds())
     tap = Tap {
       crew_id: tx.user_id,
@@ -66,6 +72,10 @@ fn report(
   database.write(request, caller, (state, tx) => {
     ladle = error.found(state.ladles.get(id))
     access.permit_report(caller, ladle.tap.crew_id)
+    if not ladle.is_open() {
+      fail error.conflict("That ladle is closed.", code: "ladle_closed")
+    }
+
     http.json_of(200, ladle_view.of(id, apply(edit state, edit tx, ladle), tx.now))
   })
 }
@@ -110,4 +120,25 @@ fn replan(caller: SignedIn<Text>, request: Request, id: Str) -> Response {
     id,
     (state, tx, ladle) => dispatch.save_replanned(edit state, id, ladle, tx.now.seconds()),
   )
+}
+
+data Spill is Json { kg: Weight }
+
+fn report_spill(caller: SignedIn<Text>, request: Request, id: Str, body: Spill) -> Response {
+  report(caller, request, id, (state, tx, stored) => {
+    var ladle = stored
+    ladle.spill(body.kg)
+    dispatch.save_replanned(edit state, id, ladle, tx.now.seconds())
+  })
+}
+
+data Closing is Json { returned_kg: Amount, spilled_kg: Amount = 0 }
+
+fn close(caller: SignedIn<Text>, request: Request, id: Str, body: Closing) -> Response {
+  report(caller, request, id, (state, tx, stored) => {
+    var ladle = stored
+    ladle.close(body.returned_kg, body.spilled_kg, tx.now)
+    state.ladles.put(id, ladle)
+    ladle
+  })
 }

@@ -27,9 +27,12 @@ pub data LadleView {
   label: Text?,
   crew_id: Text,
   claimed_at: Moment,
+  closed_at: Moment?,
   grade: Text,
   weight_kg: Kg,
   poured_kg: Kg,
+  spilled_kg: Kg,
+  returned_kg: Kg,
   remaining_kg: Kg,
   spare_kg: Kg,
   reading: ReadingView,
@@ -44,9 +47,12 @@ pub fn of(id: Str, stored: Ladle, now: Moment) -> LadleView {
     label: stored.tap.label,
     crew_id: stored.tap.crew_id,
     claimed_at: stored.tap.claimed_at,
+    closed_at: stored.closed_at,
     grade: stored.tap.grade,
     weight_kg: stored.tap.weight_kg,
     poured_kg: stored.poured_kg,
+    spilled_kg: stored.spilled_kg,
+    returned_kg: stored.returned_kg,
     remaining_kg: stored.remaining_kg,
     spare_kg: stored.spare_kg(),
     reading: ReadingView {

@@ -349,3 +349,57 @@ test "a silent crew keeps its molds until its run is planned again" {
     expect run_of(other_crew.post("{other_ladle}/replan", "")) == [held]
   })
 }
+
+// ## Spilling and closing
+
+test "a spill drops the molds that can no longer be filled, thickest first" {
+  with_shift(Shift { molder, crew, .. } => {
+    (thick, thin) = (report(molder, mold_json()), report(molder, mold_json(wall_mm: 4)))
+    path = "{claim_ladle(crew)}/spills"
+    expect run_of(crew.post(path, `{"kg":20}`)) == [thin, thick]
+    expect run_of(crew.post(path, `{"kg":0.01}`)) == [thin]
+    expect_refusal(crew.post(path, `{"kg":80}`), "not_enough_iron")
+    expect crew.post(path, `{"kg":-1}`).status() == 400
+  })
+}
+
+test "a ladle closes only when its kilograms add up, and its molds go to the next" {
+  with_shift(Shift { molder, crew, .. } => {
+    (first, second) = (report(molder, mold_json()), report(molder, mold_json()))
+    ladle = claim_ladle(crew)
+    expect crew.post("{ladle}/pours", pours_json([first])).status() == 200
+    expect crew.post("{ladle}/spills", `{"kg":2.5}`).status() == 200
+    expect_refusal(crew.post("/ladles", ladle_json()), "ladle_open")
+    for wrong in [`{"returned_kg":57.49}`, `{"returned_kg":57.5,"spilled_kg":0.01}`] {
+      refusal = crew.post("{ladle}/close", wrong)
+      expect_refusal(refusal, "unbalanced")
+      expect refusal.contains("57.50 kg")
+    }
+
+    closed = crew.post("{ladle}/close", `{"returned_kg":56,"spilled_kg":1.5}`)
+    expect closed.json_at("poured_kg") == "40.00" and closed.json_at("spilled_kg") == "4.00"
+    expect closed.json_at("returned_kg") == "56.00" and closed.json_at("remaining_kg") == "0.00"
+    expect run_of(closed) == []
+    expect_refusal(crew.post("{ladle}/close", `{"returned_kg":0}`), "ladle_closed")
+    expect_refusal(crew.post("{ladle}/pours", pours_json([second])), "ladle_closed")
+    expect run_of(crew.post("/ladles", ladle_json())) == [second]
+  })
+}
+
+test "when a pour races with a close, just one of them is booked" {
+  with_shift(Shift { molder, crew, head, .. } => {
+    only = report(molder, mold_json())
+    ladle = claim_ladle(crew)
+    statuses = simulate(only: [], () => tasks.map_index(2, i => {
+      if i == 0 {
+        return crew.post("{ladle}/pours", pours_json([only])).status()
+      }
+
+      head.post("{ladle}/close", `{"returned_kg":100}`).status()
+    }))
+
+    expect statuses.sorted() == [200, 409]
+    expected = if statuses[0] == 200 { "poured" } else { "ready" }
+    expect molder.get("/molds/{only}").text_at("status") == expected
+  })
+}

@@ -13,12 +13,13 @@ pub MoldIndexes is store.Indexes<Text, Mold> {
   fn add_keys(edit self, _id: Text, mold: Mold) { @is_waiting.add(mold.fate is :waiting) }
 }
 
-pub data LadleIndexes { mold: store.Index<Text> }
+pub data LadleIndexes { mold: store.Index<Text>, open_crew: store.Index<Text> }
 
 pub LadleIndexes is store.Indexes<Text, Ladle> {
   fn add_keys(edit self, _id: Text, ladle: Ladle) {
     // The store refuses any change that would put a mold in two runs.
     for stop in ladle.run { @mold.add_unique(stop.mold_id) }
+    if ladle.is_open() { @open_crew.add_unique(ladle.tap.crew_id) }
   }
 }
 
@@ -83,6 +84,9 @@ pub State is saved_state.Stored {
     })
 
     tx.guard_rule("a ladle keeps its crew, its grade and its first weight", tap_is_fixed)
+
+    closed_is_final = ladles.all_old_rows(before.ladles, ladle => ladle.is_open())
+    tx.guard_rule("a closed ladle never changes", closed_is_final)
 
     tx.guard_rule(
       "at most 10,000 molds wait at once",

@@ -93,3 +93,11 @@ test "a ladle keeps its crew, its grade and its first weight" {
   expect broken_by(floor, state => state.ladles.put("a", heavier)) == rule
   expect broken_by(floor, state => state.ladles.remove("a")) == rule
 }
+
+test "a closed ladle never changes" {
+  var floor = State {}, closed = samples.ladle_for([])
+  closed.close(100, 0, Moment.epoch())
+  floor.ladles.insert("a", closed)
+  expect broken_by(floor, state => state.ladles.put("a", samples.ladle_for([])))
+    == "a closed ladle never changes"
+}

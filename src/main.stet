@@ -12,12 +12,14 @@ import ./access
 import ./accounts
 import ./ladle_routes
 import ./mold_routes
+import ./report_routes
 import ./state { database }
 
 fn add_routes(edit router: http.Router<Text>) {
   accounts.add_routes(edit router)
   mold_routes.add_routes(edit router)
   ladle_routes.add_routes(edit router)
+  report_routes.add_routes(edit router)
   router.health("/healthz", () => true)
 }
 

@@ -403,3 +403,57 @@ test "when a pour races with a close, just one of them is booked" {
     expect molder.get("/molds/{only}").text_at("status") == expected
   })
 }
+
+// ## The supervisor's reports
+
+test "the supervisor sees each casting's ladle, and which castings are suspect" {
+  with_shift(Shift { molder, crew, other_crew, head } => {
+    molds = List.filled_by(3, _ => report(molder, mold_json()))
+    first = claim_ladle(crew, ladle_json().replace(`"grade"`, `"label":"heat 17","grade"`))
+    second = claim_ladle(other_crew)
+    wait(630s)  // The iron left the molds' range one pour ago.
+    _ = other_crew.post("{second}/pours", pours_json([molds[2]], `,"kg":39`))
+    wait(1s)
+    first_id = crew.post("{first}/pours", pours_json([molds[0], molds[1]])).text_at("id")
+
+    all = head.get("/castings")
+    expect all.int_at("items.size") == 3 and all.text_at("items.0.mold_id") == molds[2]
+    expect "/ladles/{all.text_at("items.0.ladle_id")}" == second
+    expect all.json_at("items.0.is_short") == "true" and all.json_at("items.0.in_window") == "true"
+
+    one = head.get("/castings?ladle_id={first_id}")
+    expect one.int_at("items.size") == 2 and one.text_at("items.0.mold_id") == molds[1]
+    expect one.text_at("items.0.ladle_label") == "heat 17"
+    expect one.json_at("items.0.planned_c") == "1445.0"
+    expect one.json_at("items.0.is_short") == "false"
+    expect one.json_at("items.0.in_window") == "false"
+  })
+}
+
+test "the supervisor sees the leftover metal of each grade, for any period" {
+  with_shift(Shift { molder, crew, other_crew, head } => {
+    molds = List.filled_by(2, _ => report(molder, mold_json()))
+    first = claim_ladle(crew)
+    _ = crew.post("{first}/pours", pours_json([molds[0]]))
+    _ = crew.post("{first}/close", `{"returned_kg":57,"spilled_kg":3}`)
+    wait(1m)
+    _ = claim_ladle(other_crew, ladle_json(grade: "SG500/7", kg: 70))
+    _ = claim_ladle(crew, ladle_json(kg: 50))
+
+    all = head.get("/leftovers")
+    expect all.json_at("grades.0")
+      == `{"grade":"FG260","ladles":2,"weight_kg":150.00,"poured_kg":40.00,"spilled_kg":3.00,`
+        + `"returned_kg":57.00,"planned_kg":40.00,"spare_kg":10.00}`
+    expect all.json_at("grades.1.spare_kg") == "70.00"
+    expect head.get("/leftovers?to=2027-03-01T09:02:00Z").json_at("grades.0.weight_kg") == "100.00"
+    expect head.get("/leftovers?from=2027-03-01T09:02:00Z").json_at("grades.0.weight_kg") == "50.00"
+    expect head.get("/leftovers?from=2028-01-01T00:00:00Z&to=2027-01-01T00:00:00Z")
+        .json_at("grades")
+      == "[]"
+
+    expect head.get("/ladles").int_at("items.size") == 3
+    expect head.get("/ladles?status=open").int_at("items.size") == 2
+    expect head.get("/ladles?status=closed").json_at("items.0.returned_kg") == "57.00"
+    for path in ["/ladles", "/castings", "/leftovers"] { expect crew.get(path).status() == 403 }
+  })
+}

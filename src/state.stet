@@ -7,19 +7,32 @@ import ./mold { Mold }
 // A quota, which bounds the work of planning a run.
 pub const max_waiting_molds = 10_000
 
-pub data MoldIndexes { is_waiting: store.Index<Bool> }
-
-pub MoldIndexes is store.Indexes<Text, Mold> {
-  fn add_keys(edit self, _id: Text, mold: Mold) { @is_waiting.add(mold.fate is :waiting) }
+pub data MoldIndexes {
+  is_waiting: store.Index<Bool>,
+  source: store.Index<(Text, Moment)>,  // a casting's ladle, and when it was reported
 }
 
-pub data LadleIndexes { mold: store.Index<Text>, open_crew: store.Index<Text> }
+pub MoldIndexes is store.Indexes<Text, Mold> {
+  fn add_keys(edit self, _id: Text, mold: Mold) {
+    @is_waiting.add(mold.fate is :waiting)
+    if mold.fate is :poured(casting) { @source.add((casting.ladle_id, casting.reported_at)) }
+  }
+}
+
+pub data LadleIndexes {
+  mold: store.Index<Text>,
+  open_crew: store.Index<Text>,
+  is_open: store.Index<Bool>,
+  claimed_at: store.Index<Moment>,
+}
 
 pub LadleIndexes is store.Indexes<Text, Ladle> {
   fn add_keys(edit self, _id: Text, ladle: Ladle) {
     // The store refuses any change that would put a mold in two runs.
     for stop in ladle.run { @mold.add_unique(stop.mold_id) }
     if ladle.is_open() { @open_crew.add_unique(ladle.tap.crew_id) }
+    @is_open.add(ladle.is_open())
+    @claimed_at.add(ladle.tap.claimed_at)
   }
 }
 

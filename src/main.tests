@@ -2,6 +2,8 @@
 // 09:00 UTC on 2027-03-01.
 import json
 import tasks
+import server/access_test { Customer }
+import server/request_search
 import server/scenarios { Reply, TestClient, anonymous, as_user, kill, start, wait }
 
 with scenarios
@@ -456,4 +458,72 @@ test "the supervisor sees the leftover metal of each grade, for any period" {
     expect head.get("/ladles?status=closed").json_at("items.0.returned_kg") == "57.00"
     for path in ["/ladles", "/castings", "/leftovers"] { expect crew.get(path).status() == 403 }
   })
+}
+
+// ## Failures, strangers and generated requests
+
+test "nobody but its crew or a supervisor can report on a ladle" {
+  with_shift(Shift { molder, crew, other_crew, .. } => {
+    ladle = claim_ladle(crew)
+    for stranger in [molder, other_crew] {
+      expect stranger.post("{ladle}/readings", `{"temperature_c":1400}`).status() == 403
+      expect stranger.post("{ladle}/spills", `{"kg":1}`).status() == 403
+      expect stranger.post("{ladle}/close", `{"returned_kg":100}`).status() == 403
+    }
+  })
+}
+
+// This runs many times, each with a crash, a power loss or a disk fault at another point.
+test "whatever fails, an acknowledged report is kept, and a retry books its iron once" {
+  with_shift(Shift { molder, crew, head, .. } => {
+    poured = report(molder, mold_json())
+    ladle = claim_ladle(crew)
+    pour = crew.with_header("idempotency-key", "pour")
+    spill = crew.with_header("idempotency-key", "spill")
+    (pour_reply, spill_reply) = simulate(() => {
+      (pour.post("{ladle}/pours", pours_json([poured])), spill.post("{ladle}/spills", `{"kg":5}`))
+    })
+
+    saved = crew.get(ladle)
+    is_booked = saved.json_at("poured_kg") == "40.00"
+    expect is_booked == (head.get("/castings").int_at("items.size") == 1)
+    if pour_reply.end is :status(200) { expect is_booked }
+    if spill_reply.end is :status(200) { expect saved.json_at("spilled_kg") == "5.00" }
+
+    expect pour.post("{ladle}/pours", pours_json([poured])).status() == 200
+    expect spill.post("{ladle}/spills", `{"kg":5}`).status() == 200
+    expect crew.get(ladle).json_at("remaining_kg") == "55.00"
+  })
+}
+
+// Takes a molder and a crew through every route, so that the next two tests can copy the requests.
+fn set_up_team(name: Str) -> Customer {
+  head = log_in("head")
+  (molder, crew) = (hire(head, "{name}-molder", "molder"), hire(head, "{name}-crew", "crew"))
+  molds = List.filled_by(4, _ => report(molder, mold_json(part: "{name} casing")))
+  finished = claim_ladle(crew)
+  _ = crew.post("{finished}/pours", pours_json([molds[0]]))
+  _ = crew.post("{finished}/close", `{"returned_kg":60}`)
+  ladle = claim_ladle(crew)
+  _ = crew.post("{ladle}/readings", `{"temperature_c":1440}`)
+  _ = crew.post("{ladle}/spills", `{"kg":1}`)
+  _ = crew.post("{ladle}/replan", "")
+  _ = molder.delete("/molds/{molds[1]}")
+  Customer {
+    people: [crew, molder],
+    staff: [head],
+    staff_only: ["/people/*", "GET /ladles", "/castings", "/leftovers"],
+    refused: [(molder, "POST /ladles/*"), (crew, "POST /molds")],
+  }
+}
+
+// Everyone works on one floor, so molds and the sight of a ladle are shared.
+test "no route lets a stranger in, or lets someone act outside their role or their ladle" {
+  set_time_limit(5m)
+  access_test.run(with_server, set_up_team, [:shared("/molds/*"), :shared("GET /ladles/:id")])
+}
+
+// This sends thousands of requests, and fails if one breaks a rule in state.stet or gets a 500.
+test "no sequence of requests breaks a rule" (seed: request_search.Seed) {
+  request_search.run(with_server, seed, set_up_team)
 }

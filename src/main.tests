@@ -525,5 +525,6 @@ test "no route lets a stranger in, or lets someone act outside their role or the
 
 // This sends thousands of requests, and fails if one breaks a rule in state.stet or gets a 500.
 test "no sequence of requests breaks a rule" (seed: request_search.Seed) {
+  set_time_limit(5m)
   request_search.run(with_server, seed, set_up_team)
 }

@@ -14,6 +14,10 @@
   required. A molder should allow for a long pour in the mold's lowest temperature.
 - **What happens to the molds of a crew that goes silent?** It keeps them, since it may have poured
   them, until it or a supervisor reports on the ladle.
+- **Can a report be corrected?** Not a pour, a spill or a close, so a mistyped weight stays in the
+  books. A wrong reading is mended by sending another.
+- **What if a ladle held more than its crew claimed?** We refuse to book more than the claimed
+  weight, and have no way to top a ladle up.
 
 ## Rules that must always hold
 
@@ -26,3 +30,19 @@
 5. Two crews are never sent to the same mold, and nobody is sent to one that's poured or withdrawn.
 6. Every casting names the ladle that it came from, and that record never changes.
 7. A thinner, more demanding casting never loses its iron or its turn to an easier one.
+
+## Other rules
+
+- Among equally demanding molds, the one that can be started soonest goes first, and then the oldest.
+- A mold stays with the ladle that it's assigned to, even if a later ladle would suit it better.
+- A new run starts from the time of the report, at the crew's last known position: that of its
+  claim, its last pour, or a reading that gave one.
+- Nobody else's new mold or claim changes a crew's run. A mold that's withdrawn, or that another
+  crew has filled, is just taken out, and the other stops keep their times.
+- A ladle is opened even if no mold suits it, since its iron still has to be accounted for.
+- A pour is recorded even if it's early, late or short, since it has happened. The casting is marked.
+- A pour of the wrong grade, or into a withdrawn mold, isn't a casting. Report that iron as a spill.
+- Runs are planned in whole seconds, and a report counts as made at the start of its second.
+- Nothing is ever deleted. A withdrawn mold and a disabled account stay on record, and neither can
+  be brought back. Someone who forgets their password needs a new account.
+- Only the supervisor from the server's settings can disable another supervisor.

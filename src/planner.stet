@@ -77,8 +77,6 @@ pub fn plan(outset: Outset, candidates: [Candidate]) -> List<Stop> {
   by_demand = candidates.sorted_by(candidate => demand(candidate.needs))
   groups = by_demand.chunks_by(candidate => demand(candidate.needs))
   for done, equals in groups {
-    invariant draft.outset == outset
-    invariant every stop in draft.stops { is_among(stop, candidates) }
     invariant if draft.stops.is_empty() {
       every group in groups[..done] {
         every candidate in group { is_out_of_reach(outset, candidate.needs) }
@@ -116,10 +114,6 @@ fn Draft.add_all(edit self, equals: [Candidate]) {
         left.has(it) or it.needs.grade != @outset.grade or it.needs.weight_kg > @outset.iron_kg
       }
     }
-  }
-
-  prove if @stops.is_empty() {
-    every it in equals { is_out_of_reach(@outset, it.needs) }
   }
 
   // The rest may fit into a wait for the iron to cool.

@@ -497,18 +497,22 @@ test "whatever fails, an acknowledged report is kept, and a retry books its iron
 }
 
 // Takes a molder and a crew through every route, so that the next two tests can copy the requests.
+// The molder has to finish first, or the access test can't try the crew's one-off requests as them.
 fn set_up_team(name: Str) -> Customer {
   head = log_in("head")
   (molder, crew) = (hire(head, "{name}-molder", "molder"), hire(head, "{name}-crew", "crew"))
-  molds = List.filled_by(4, _ => report(molder, mold_json(part: "{name} casing")))
-  finished = claim_ladle(crew)
+  molds = List.filled_by(5, _ => report(molder, mold_json(part: "{name} casing")))
+  _ = molder.delete("/molds/{molds[4]}")
+
+  // Both ladles are left with 99 kg, so that a copy of this close can work on the open one.
+  finished = claim_ladle(crew, ladle_json(kg: 139))
   _ = crew.post("{finished}/pours", pours_json([molds[0]]))
-  _ = crew.post("{finished}/close", `{"returned_kg":60}`)
+  _ = crew.post("{finished}/close", `{"returned_kg":99}`)
   ladle = claim_ladle(crew)
   _ = crew.post("{ladle}/readings", `{"temperature_c":1440}`)
   _ = crew.post("{ladle}/spills", `{"kg":1}`)
   _ = crew.post("{ladle}/replan", "")
-  _ = molder.delete("/molds/{molds[1]}")
+  _ = crew.delete("/molds/{molds[1]}")
   Customer {
     people: [crew, molder],
     staff: [head],

@@ -1,10 +1,15 @@
 // What happens on the floor, as changes to the State. These use no ports.
 import error
-import ./ladle { Ladle }
+import json { Json }
+import ./cooling { Cooling, CoolingRate }
+import ./ladle { Label, Ladle, Tap }
 import ./mold { Casting, Fate, Mold }
-import ./planner { Candidate }
+import ./planner { Candidate, Spot }
 import ./state { State }
-import ./units { Second, Weight }
+import ./units { Amount, Celsius, Grade, Position, Second, Weight }
+import ./walking { Pace }
+
+// ## Molds
 
 pub fn withdraw_mold(edit state: State, id: Str) {
   mold = error.found(state.molds.get(id))
@@ -24,9 +29,73 @@ fn settle(edit state: State, id: Str, mold: Mold, take fate: Fate) {
   state.molds.put(id, Mold { ..mold, fate })
 }
 
-// Gives a ladle a new run, and returns it as it's saved. Molds that it drops are free for others.
-pub fn save_replanned(edit state: State, id: Str, take ladle: Ladle, now: Second) -> Ladle {
-  ladle.replan(candidates(state, id), now)
+// ## A crew's reports
+// Each of these returns the ladle as it's saved.
+
+pub data NewLadle is Json {
+  grade: Grade,
+  weight_kg: Weight,
+  temperature_c: Celsius,
+  position: Position,
+  label: Label? = none,
+  cooling_c_per_min: CoolingRate = 10,
+  walk_m_per_min: Pace = 50,
+}
+
+pub fn claim_work(edit state: State, id: Str, crew_id: Str, new: NewLadle, now: Moment) -> Ladle {
+  if state.ladles.count_by(it => it.open_crew, crew_id) > 0 {
+    fail error.conflict("Close your last ladle first.", code: "ladle_open")
+  }
+
+  tap = Tap {
+    crew_id,
+    claimed_at: now,
+    label: new.label,
+    grade: new.grade,
+    weight_kg: new.weight_kg,
+    pace: new.walk_m_per_min,
+  }
+
+  second = now.seconds()
+  reading = Cooling { read_c: new.temperature_c, read_at: second, rate: new.cooling_c_per_min }
+  full = Ladle(tap, reading, Spot { position: new.position, free_at: second })
+  save_replanned(edit state, id, full, second)
+}
+
+// What's left out stays as it was.
+pub data Reading is Json {
+  temperature_c: Celsius,
+  position: Position? = none,
+  cooling_c_per_min: CoolingRate? = none,
+}
+
+pub fn record_reading(edit state: State, id: Str, reading: Reading, now: Moment) -> Ladle {
+  var ladle = find_open(state, id)
+  rate = reading.cooling_c_per_min else ladle.cooling.rate
+  ladle.take_reading(
+    Cooling { read_c: reading.temperature_c, read_at: now.seconds(), rate },
+    reading.position else ladle.start.position,
+  )
+  save_replanned(edit state, id, ladle, now.seconds())
+}
+
+// For a crew that's been held up, or has iron to spare and hopes for new molds.
+pub fn replan(edit state: State, id: Str, now: Moment) -> Ladle {
+  ladle = find_open(state, id)
+  save_replanned(edit state, id, ladle, now.seconds())
+}
+
+pub fn record_spill(edit state: State, id: Str, kg: Weight, now: Moment) -> Ladle {
+  var ladle = find_open(state, id)
+  ladle.spill(kg)
+  save_replanned(edit state, id, ladle, now.seconds())
+}
+
+pub data Closing is Json { returned_kg: Amount, spilled_kg: Amount = 0 }
+
+pub fn close(edit state: State, id: Str, closing: Closing, now: Moment) -> Ladle {
+  var ladle = find_open(state, id)
+  ladle.close(closing.returned_kg, closing.spilled_kg, now)
   state.ladles.put(id, ladle)
   ladle
 }
@@ -37,7 +106,7 @@ pub data Pour { mold_id: Text, kg: Weight? = none, off_run: Bool = false }
 
 // Turns each mold into a casting from this ladle, and plans the rest of the run from the last one.
 pub fn record_pours(edit state: State, ladle_id: Str, pours: [Pour], now: Moment) -> Ladle {
-  planned = error.found(state.ladles.get(ladle_id))
+  planned = find_open(state, ladle_id)
   var drawn = copy planned
   for pour in pours {
     mold = state.molds.get(pour.mold_id)
@@ -78,6 +147,24 @@ fn cast(ladle_id: Str, ladle: Ladle, mold: Mold, pour: Pour, now: Moment) -> Cas
     planned_c: stop.map(it => ladle.cooling.predicted(it.arrives_at)),
     in_window: window.opens <= now.seconds() <= window.closes + needs.pour_seconds,
   }
+}
+
+fn find_open(state: State, id: Str) -> Ladle {
+  ladle = error.found(state.ladles.get(id))
+  if not ladle.is_open() {
+    fail error.conflict("That ladle is closed.", code: "ladle_closed")
+  }
+
+  ladle
+}
+
+// ## Planning
+
+// Gives a ladle a new run, and returns it as it's saved. Molds that it drops are free for others.
+fn save_replanned(edit state: State, id: Str, take ladle: Ladle, now: Second) -> Ladle {
+  ladle.replan(candidates(state, id), now)
+  state.ladles.put(id, ladle)
+  ladle
 }
 
 // The molds that a ladle may be given, oldest first: those that wait, and aren't in another's run.

@@ -1,7 +1,6 @@
 // Generated shifts, in which three ladles compete for molds. The books are kept here too, from the
 // steps alone, and compared after each one.
 import server/saved_state
-import ./cooling { Cooling }
 import ./samples
 import ./units { Kg }
 
@@ -48,10 +47,7 @@ fn apply(edit state: State, edit books: Books, edit now: Moment, step: Step) {
       books.pour("{ladle}", pour.mold_id, 7)
     }
     :read(ladle, celsius) => {
-      var read = state.ladle("{ladle}")
-      cooling = Cooling { read_c: 1410 + celsius, read_at: now.seconds(), rate: 10 }
-      read.take_reading(cooling, read.start.position)
-      _ = save_replanned(edit state, "{ladle}", read, now.seconds())
+      _ = record_reading(edit state, "{ladle}", Reading { temperature_c: 1410 + celsius }, now)
     }
     :wait(seconds) => now += seconds * 1s
   }

@@ -18,6 +18,11 @@ pub spec fn Cooling.is_between(self, min_c: Int, max_c: Int, at: Int) -> Bool {
   (@read_c - max_c) * 10 * 60 <= lost_tenths_times_60 <= (@read_c - min_c) * 10 * 60
 }
 
+// For claims: whether this is the reading that a crew reported at `now`.
+pub spec fn Cooling.is_reading(self, celsius: Int, rate: CoolingRate, now: Moment) -> Bool {
+  @read_c == celsius and @rate == rate and @read_at == now.seconds()
+}
+
 // The seconds in which iron is neither too hot nor too cold. There are none if `closes < opens`.
 pub data Window { opens: Int, closes: Int }
 

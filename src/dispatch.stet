@@ -30,7 +30,12 @@ fn settle(edit state: State, id: Str, mold: Mold, take fate: Fate) {
 }
 
 // ## A crew's reports
-// Each of these returns the ladle as it's saved.
+// Each of these returns the ladle as it's saved. A Ladle's own claims start from what's stored in
+// it, and the claims here tie that to what the crew reported.
+
+spec fn has_open(state: State, id: Str) -> Bool {
+  state.ladles.row(id) is some(ladle) and ladle.closed_at is none
+}
 
 pub data NewLadle is Json {
   grade: Grade,
@@ -43,6 +48,28 @@ pub data NewLadle is Json {
 }
 
 pub fn claim_work(edit state: State, id: Str, crew_id: Str, new: NewLadle, now: Moment) -> Ladle {
+  claim fails == ((old state).ladles.count_by(it => it.open_crew, crew_id) > 0)
+  claim if succeeds { state.ladles.row(id) == result }
+  claim if succeeds {
+    result.tap.crew_id == crew_id
+      and result.tap.grade == new.grade
+      and result.tap.pace == new.walk_m_per_min
+      and result.tap.weight_kg == new.weight_kg
+      and result.remaining_kg == new.weight_kg
+      and result.cooling.is_reading(new.temperature_c, new.cooling_c_per_min, now)
+      and result.start == Spot { position: new.position, free_at: now.seconds() }
+      and result.closed_at is none
+  }
+
+  // However slow a crew says that it is, it's never sent where it can't get in time.
+  claim if succeeds {
+    planner.is_walkable(
+      Spot { position: new.position, free_at: now.seconds() },
+      new.walk_m_per_min,
+      result.run,
+    )
+  }
+
   if state.ladles.count_by(it => it.open_crew, crew_id) > 0 {
     fail error.conflict("Close your last ladle first.", code: "ladle_open")
   }
@@ -70,6 +97,17 @@ pub data Reading is Json {
 }
 
 pub fn record_reading(edit state: State, id: Str, reading: Reading, now: Moment) -> Ladle {
+  claim succeeds == has_open(old state, id)
+  claim if succeeds { state.ladles.row(id) == result }
+  claim if succeeds and (old state).ladles.row(id) is some(was) {
+    rate = reading.cooling_c_per_min else was.cooling.rate
+    result.cooling.is_reading(reading.temperature_c, rate, now)
+      and result.start.position == (reading.position else was.start.position)
+      and result.start.free_at == now.seconds()
+      and result.has_booked(was, poured: 0, spilled: 0, returned: 0)
+      and result.closed_at is none
+  }
+
   var ladle = find_open(state, id)
   rate = reading.cooling_c_per_min else ladle.cooling.rate
   ladle.take_reading(
@@ -81,11 +119,28 @@ pub fn record_reading(edit state: State, id: Str, reading: Reading, now: Moment)
 
 // For a crew that's been held up, or has iron to spare and hopes for new molds.
 pub fn replan(edit state: State, id: Str, now: Moment) -> Ladle {
+  claim succeeds == has_open(old state, id)
+  claim if succeeds { state.ladles.row(id) == result }
+  claim if succeeds and (old state).ladles.row(id) is some(was) {
+    result.resumes(was, was.start.position, now)
+      and result.has_booked(was, poured: 0, spilled: 0, returned: 0)
+  }
+
   ladle = find_open(state, id)
   save_replanned(edit state, id, ladle, now.seconds())
 }
 
 pub fn record_spill(edit state: State, id: Str, kg: Weight, now: Moment) -> Ladle {
+  claim if succeeds { has_open(old state, id) and state.ladles.row(id) == result }
+  claim if (old state).ladles.row(id) is some(was) and was.closed_at is none {
+    succeeds == (kg <= was.remaining_kg)
+  }
+
+  claim if succeeds and (old state).ladles.row(id) is some(was) {
+    result.resumes(was, was.start.position, now)
+      and result.has_booked(was, poured: 0, spilled: kg.units, returned: 0)
+  }
+
   var ladle = find_open(state, id)
   ladle.spill(kg)
   save_replanned(edit state, id, ladle, now.seconds())
@@ -94,6 +149,17 @@ pub fn record_spill(edit state: State, id: Str, kg: Weight, now: Moment) -> Ladl
 pub data Closing is Json { returned_kg: Amount, spilled_kg: Amount = 0 }
 
 pub fn close(edit state: State, id: Str, closing: Closing, now: Moment) -> Ladle {
+  claim if succeeds { has_open(old state, id) and state.ladles.row(id) == result }
+  claim if (old state).ladles.row(id) is some(was) and was.closed_at is none {
+    succeeds == (closing.returned_kg + closing.spilled_kg == was.remaining_kg)
+  }
+
+  claim if succeeds and (old state).ladles.row(id) is some(was) {
+    result.has_booked(was, poured: 0, closing.spilled_kg.units, closing.returned_kg.units)
+      and result.closed_at == now
+      and result.run.is_empty()
+  }
+
   var ladle = find_open(state, id)
   ladle.close(closing.returned_kg, closing.spilled_kg, now)
   state.ladles.put(id, ladle)

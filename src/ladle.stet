@@ -47,6 +47,23 @@ pub type Ladle {
 
 pub Ladle is store.Row
 
+// For claims: whether this is the same filling as `was`, with these amounts booked since.
+pub spec fn Ladle.has_booked(self, was: Ladle, poured: Int, spilled: Int, returned: Int) -> Bool {
+  @tap == was.tap
+    and @poured_kg.units == was.poured_kg.units + poured
+    and @spilled_kg.units == was.spilled_kg.units + spilled
+    and @returned_kg.units == was.returned_kg.units + returned
+}
+
+// For claims: whether the run sets out from `position` at `now`, on the same reading as `was`. It
+// never sets out earlier than the last run did, which would count the iron as hotter again.
+pub spec fn Ladle.resumes(self, was: Ladle, position: Position, now: Moment) -> Bool {
+  @cooling == was.cooling
+    and @closed_at is none
+    and @start.position == position
+    and @start.free_at == max(now.seconds(), was.start.free_at)
+}
+
 pub fn Ladle.new(take tap: Tap, cooling: Cooling, start: Spot) -> Ladle {
   Ladle { remaining_kg: tap.weight_kg, tap, cooling, start }
 }
@@ -56,7 +73,8 @@ pub fn Ladle.spare_kg(self) -> Amount { @remaining_kg - @run.sum(stop => stop.ne
 
 // Replaces the run with one that sets out now, from where the crew was last known to be.
 pub fn Ladle.replan(edit self, candidates: [Candidate], now: Second) {
-  claim @start.free_at >= now
+  claim @start.free_at == max(now, old @start.free_at) and @start.position == old @start.position
+  claim self == Ladle { ..old self, start: @start, run: @run }
 
   // A clock that's set back doesn't make the iron hotter again.
   @start.free_at = max(now, @start.free_at)

@@ -4,7 +4,7 @@ import json
 import tasks
 import server/access_test { Customer }
 import server/request_search
-import server/scenarios { Reply, TestClient, anonymous, as_user, kill, start, wait }
+import server/scenarios { Reply, TestClient, anonymous, as_user, kill, move_clock, start, wait }
 
 with scenarios
 
@@ -211,6 +211,18 @@ test "a crew is given the molds that suit its ladle, thinnest first" {
   })
 }
 
+test "a run is planned from the crew's own place, pace and rate of cooling" {
+  with_shift(Shift { molder, crew, .. } => {
+    near = report(molder, mold_json(min_c: 1440, x_m: 70))
+    _ = report(molder, mold_json(wall_mm: 4, min_c: 1440, x_m: 71))
+    body = `{"grade":"FG260","weight_kg":100,"temperature_c":1450,"position":{"x_m":30,"y_m":10},`
+      + `"walk_m_per_min":25,"cooling_c_per_min":5}`
+    ladle = crew.post("/ladles", body)
+    expect run_of(ladle) == [near]
+    expect ladle.text_at("run.0.arrive_at") == "2027-03-01T09:03:00.000Z"
+  })
+}
+
 test "crews that claim at the same time share the molds between them" {
   with_shift(Shift { molder, crew, other_crew, .. } => {
     molds = List.filled_by(3, _ => report(molder, mold_json()))
@@ -335,6 +347,42 @@ test "a reading can correct the crew's position and the rate of cooling" {
     expect run_of(crew.post(path, `{"temperature_c":1450,"cooling_c_per_min":5}`)) == [far]
     expect run_of(crew.post(path, `{"temperature_c":1449}`)) == []
     expect run_of(crew.post(path, `{"temperature_c":1445,"position":{"x_m":50,"y_m":0}}`)) == [far]
+  })
+}
+
+test "a reading, a spill or a replan leaves the crew where it last poured" {
+  with_shift(Shift { molder, crew, .. } => {
+    first = report(molder, mold_json(wall_mm: 4, x_m: 100))
+    _ = report(molder, mold_json(x_m: 0))
+    ladle = claim_ladle(crew)
+    wait(150s)
+    expect crew.post("{ladle}/pours", pours_json([first])).status() == 200
+
+    // The other mold is two minutes back along the aisle.
+    for reply in [
+      crew.post("{ladle}/readings", `{"temperature_c":1425}`),
+      crew.post("{ladle}/spills", `{"kg":1}`),
+      crew.post("{ladle}/replan", ""),
+    ] {
+      expect reply.text_at("run.0.arrive_at") == "2027-03-01T09:05:30.000Z"
+    }
+  })
+}
+
+test "setting the clock back doesn't make the iron hotter, and a fresh reading starts afresh" {
+  with_shift(Shift { molder, crew, .. } => {
+    only = report(molder, mold_json(min_c: 1440))
+    ladle = claim_ladle(crew)
+    wait(5m)
+    expect run_of(crew.post("{ladle}/replan", "")) == []
+
+    move_clock(-270s)  // The store itself hides a step back of up to a minute.
+    expect run_of(crew.post("{ladle}/replan", "")) == []
+    expect run_of(crew.post("{ladle}/spills", `{"kg":1}`)) == []
+
+    fresh = crew.post("{ladle}/readings", `{"temperature_c":1441}`)
+    expect run_of(fresh) == [only]
+    expect fresh.text_at("run.0.arrive_at") == "2027-03-01T09:01:30.000Z"
   })
 }
 

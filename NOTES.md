@@ -37,6 +37,8 @@
 - A mold stays with the ladle that it's assigned to, even if a later ladle would suit it better.
 - A new run starts from the time of the report, at the crew's last known position: that of its
   claim, its last pour, or a reading that gave one.
+- If the server's clock is set back, a ladle's time stands still at its latest report, both for its
+  run and for marking castings, until the clock catches up or the crew sends a fresh reading.
 - Nobody else's new mold or claim changes a crew's run. A mold that's withdrawn, or that another
   crew has filled, is just taken out, and the other stops keep their times.
 - A ladle is opened even if no mold suits it, since its iron still has to be accounted for.

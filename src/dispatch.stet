@@ -206,12 +206,13 @@ fn cast(ladle_id: Str, ladle: Ladle, mold: Mold, pour: Pour, now: Moment) -> Cas
   }
 
   window = ladle.cooling.window(needs.min_c, needs.max_c)
+  at = ladle.time_at(now.seconds())
   Casting {
     ladle_id,
     poured_kg: pour.kg else needs.weight_kg,
     reported_at: now,
     planned_c: stop.map(it => ladle.cooling.predicted(it.arrives_at)),
-    in_window: window.opens <= now.seconds() <= window.closes + needs.pour_seconds,
+    in_window: window.opens <= at <= window.closes + needs.pour_seconds,
   }
 }
 

@@ -71,13 +71,15 @@ pub fn Ladle.new(take tap: Tap, cooling: Cooling, start: Spot) -> Ladle {
 // The iron that no mold in the run needs.
 pub fn Ladle.spare_kg(self) -> Amount { @remaining_kg - @run.sum(stop => stop.needs.weight_kg) }
 
+// The time to predict from. A clock that's set back doesn't make the iron hotter again.
+pub fn Ladle.time_at(self, now: Second) -> Second { max(now, @start.free_at) }
+
 // Replaces the run with one that sets out now, from where the crew was last known to be.
 pub fn Ladle.replan(edit self, candidates: [Candidate], now: Second) {
   claim @start.free_at == max(now, old @start.free_at) and @start.position == old @start.position
   claim self == Ladle { ..old self, start: @start, run: @run }
 
-  // A clock that's set back doesn't make the iron hotter again.
-  @start.free_at = max(now, @start.free_at)
+  @start.free_at = @time_at(now)
   outset = Outset {
     grade: @tap.grade,
     iron_kg: @remaining_kg,

@@ -480,6 +480,37 @@ test "the supervisor sees each casting's ladle, and which castings are suspect" 
   })
 }
 
+// Reports a pour, and returns its casting's `in_window`.
+fn pour_is_in_window(head: TestClient, ladle: Str, mold_id: Str) -> Bool {
+  expect head.post("{ladle}/pours", pours_json([mold_id], `,"off_run":true`)).status() == 200
+  all = head.get("/castings")
+  ids = List.filled_by(all.int_at("items.size"), i => all.text_at("items.{i}.mold_id"))
+  index = ids.find(mold_id) else panic("the casting isn't listed")
+  all.json_at("items.{index}.in_window") == "true"
+}
+
+test "a casting is marked if it's reported while the iron is too hot" {
+  with_shift(Shift { molder, crew, head, .. } => {
+    molds = List.filled_by(2, _ => report(molder, mold_json(max_c: 1440)))
+    ladle = claim_ladle(crew)
+    wait(59s)
+    expect not pour_is_in_window(head, ladle, molds[0])
+    wait(1s)
+    expect pour_is_in_window(head, ladle, molds[1])
+  })
+}
+
+test "setting the clock back doesn't clear a casting whose iron was known to be too cold" {
+  with_shift(Shift { molder, crew, head, .. } => {
+    cold = report(molder, mold_json(min_c: 1440))
+    ladle = claim_ladle(crew)
+    wait(5m)
+    expect run_of(crew.post("{ladle}/replan", "")) == []
+    move_clock(-270s)
+    expect not pour_is_in_window(head, ladle, cold)
+  })
+}
+
 test "the supervisor sees the leftover metal of each grade, for any period" {
   with_shift(Shift { molder, crew, other_crew, head } => {
     molds = List.filled_by(2, _ => report(molder, mold_json()))

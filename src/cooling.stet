@@ -18,6 +18,15 @@ pub spec fn Cooling.is_between(self, min_c: Int, max_c: Int, at: Int) -> Bool {
   (@read_c - max_c) * 10 * 60 <= lost_tenths_times_60 <= (@read_c - min_c) * 10 * 60
 }
 
+// The same for each end of a range by itself.
+pub spec fn Cooling.is_above(self, max_c: Int, at: Int) -> Bool {
+  @read_c * 10 * 60 - @rate.units * (at - @read_at) > max_c * 10 * 60
+}
+
+pub spec fn Cooling.is_below(self, min_c: Int, at: Int) -> Bool {
+  @read_c * 10 * 60 - @rate.units * (at - @read_at) < min_c * 10 * 60
+}
+
 // For claims: whether this is the reading that a crew reported at `now`.
 pub spec fn Cooling.is_reading(self, celsius: Int, rate: CoolingRate, now: Moment) -> Bool {
   @read_c == celsius and @rate == rate and @read_at == now.seconds()
@@ -30,6 +39,9 @@ pub fn Cooling.window(self, min_c: Celsius, max_c: Celsius) -> Window {
   claim every at: Int {
     (result.opens <= at <= result.closes) == @is_between(min_c, max_c, at)
   }
+
+  claim every at: Int { (at < result.opens) == @is_above(max_c, at) }
+  claim every at: Int { (at > result.closes) == @is_below(min_c, at) }
 
   Window {
     opens: @read_at + ((@read_c - max_c) * parts_per_degree).ceil_div(@rate.units),

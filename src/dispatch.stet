@@ -3,7 +3,7 @@ import error
 import json { Json }
 import ./cooling { Cooling, CoolingRate }
 import ./ladle { Label, Ladle, Tap }
-import ./mold { Casting, Fate, Mold }
+import ./mold { Casting, Fate, Mold, Needs }
 import ./planner { Candidate, Spot }
 import ./state { State }
 import ./units { Amount, Celsius, Grade, Position, Second, Weight }
@@ -170,11 +170,62 @@ pub fn close(edit state: State, id: Str, closing: Closing, now: Moment) -> Ladle
 // it isn't in the run, as when it was dropped before the crew could report it.
 pub data Pour { mold_id: Text, kg: Weight? = none, off_run: Bool = false }
 
+// Whether a casting is a true record of a pour from this ladle.
+spec fn is_record_of(
+  casting: Casting,
+  pour: Pour,
+  needs: Needs,
+  ladle: Ladle,
+  now: Moment,
+) -> Bool {
+  at = max(now.seconds(), ladle.start.free_at)
+  was_too_hot = ladle.cooling.is_above(needs.max_c, at)
+  was_too_cold = ladle.cooling.is_below(needs.min_c, at - needs.pour_seconds)
+  needs.grade == ladle.tap.grade
+    and casting.poured_kg == (pour.kg else needs.weight_kg)
+    and casting.reported_at == now
+    and casting.in_window == not (was_too_hot or was_too_cold)
+}
+
+spec fn is_booked(state: State, pour: Pour, ladle_id: Str, ladle: Ladle, now: Moment) -> Bool {
+  state.molds.row(pour.mold_id) is some(mold)
+    and mold.fate is :poured(casting)
+    and casting.ladle_id == ladle_id
+    and is_record_of(casting, pour, mold.needs, ladle, now)
+}
+
+// Where the crew is once it has made these pours.
+spec fn position_after(state: State, ladle: Ladle, pours: [Pour]) -> Position {
+  last = pours.last() else return ladle.start.position
+  state.molds.row(last.mold_id)?.needs.position else ladle.start.position
+}
+
 // Turns each mold into a casting from this ladle, and plans the rest of the run from the last one.
 pub fn record_pours(edit state: State, ladle_id: Str, pours: [Pour], now: Moment) -> Ladle {
+  claim if succeeds {
+    has_open(old state, ladle_id) and state.ladles.row(ladle_id) == result
+  }
+
+  claim if succeeds and (old state).ladles.row(ladle_id) is some(was) {
+    every pour in pours { is_booked(state, pour, ladle_id, was, now) }
+  }
+
+  claim if succeeds and (old state).ladles.row(ladle_id) is some(was) {
+    result.resumes(was, position_after(state, was, pours), now)
+      and result.has_booked(was, result.poured_kg.units - was.poured_kg.units, 0, 0)
+  }
+
+  // No other mold becomes a casting.
+  claim every id: Text {
+    state.molds.row(id) == (old state).molds.row(id) or any pour in pours { pour.mold_id == id }
+  }
+
   planned = find_open(state, ladle_id)
   var drawn = copy planned
-  for pour in pours {
+  for done, pour in pours {
+    invariant every earlier in pours[..done] { is_booked(state, earlier, ladle_id, planned, now) }
+    invariant drawn.start.position == position_after(state, planned, pours[..done])
+
     mold = state.molds.get(pour.mold_id)
       else fail error.conflict("There's no such mold.", code: "unknown_mold")
     casting = cast(ladle_id, planned, mold, pour, now)
@@ -186,9 +237,12 @@ pub fn record_pours(edit state: State, ladle_id: Str, pours: [Pour], now: Moment
 }
 
 fn cast(ladle_id: Str, ladle: Ladle, mold: Mold, pour: Pour, now: Moment) -> Casting {
-  claim if succeeds { result.ladle_id == ladle_id }
+  claim succeeds
+    == (mold.fate is :waiting
+      and mold.needs.grade == ladle.tap.grade
+      and (pour.off_run or any it in ladle.run { it.mold_id == pour.mold_id }))
   claim if succeeds {
-    mold.fate is :waiting and mold.needs.grade == ladle.tap.grade
+    result.ladle_id == ladle_id and is_record_of(result, pour, mold.needs, ladle, now)
   }
 
   needs = mold.needs

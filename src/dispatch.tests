@@ -1,87 +1,320 @@
-// Generated shifts, in which three ladles compete for molds. The books are kept here too, from the
-// steps alone, and compared after each one.
+// Generated shifts, in which three crews compete for molds. The books are kept here too, from the
+// reports alone. They say which reports have to be refused, and every run is judged against them.
 import server/saved_state
+import ./planner { Outset, Stop }
 import ./samples
+import ./small_floors { Few, SmallLadle, SmallMold, Span, has_room, has_time, is_harder }
 import ./units { Kg }
 
-type Few = Int where 0 <= it <= 2
-type Span = Int where 0 <= it <= 60
+type Crew = kumar | selvi | raja
 
+// A step that names a crew is about its latest ladle, which may be closed.
 type Step =
-  | add_mold(kg: Span, wall: Few, min_c: Span, x_m: Span)
+  | add_mold(SmallMold)
   | withdraw(mold: Span)
-  | pour_next(ladle: Few, kg: Span)
-  | pour_off_run(ladle: Few, mold: Span)
-  | read(ladle: Few, celsius: Span)
+  | claim_work(Crew, SmallLadle, x: Span)
+  | pour_next(Crew, count: Few, extra: Span)
+  | pour_off_run(Crew, mold: Span, is_confirmed: Bool)
+  | read(Crew, heat: Span, x: Span?, rate: Span?)
+  | spill(Crew, size: Span)
+  | replan(Crew)
+  | close(Crew, spilled_share: Few, is_miscounted: Bool)
   | wait(seconds: Span)
+  | set_clock_back(seconds: Span)
 
-type Books { sources: Map<Text, Text> = Map(), poured: Map<Text, Kg> = Map(), molds: Int = 0 }
+// ## The books
 
-fn Books.pour(edit self, ladle_id: Str, mold_id: Str, kg: Kg) {
-  expect not @sources.has(mold_id)
-  @sources[mold_id] = ladle_id
-  @poured.get_or_insert(ladle_id, 0) += kg
+data BookedMold { needs: Needs, is_waiting: Bool = true, source: Text? = none, kg: Kg? = none }
+
+// `outset` is what the crew's reports say of its iron, its place and its time.
+data BookedLadle {
+  outset: Outset,
+  poured_kg: Kg = 0,
+  spilled_kg: Kg = 0,
+  returned_kg: Kg = 0,
+  is_open: Bool = true,
 }
 
-fn State.ladle(self, id: Str) -> Ladle { @ladles.get(id) else panic("the test made three") }
+type Shift {
+  state: State = State {},
+  now: Moment = Moment.epoch(),
+  molds: Map<Text, BookedMold> = Map(),
+  ladles: Map<Text, BookedLadle> = Map(),
+  latest: Map<Crew, Text> = Map(),
+}
 
-// Fails where the server would refuse the request.
-fn apply(edit state: State, edit books: Books, edit now: Moment, step: Step) {
-  match step {
-    :add_mold(kg, wall, min_c, x_m) => {
-      wall_mm = mold.Millimetres.units(30 + wall)
-      needs = samples.needs("FG260", Kg.units(100 + kg * 100), wall_mm, 1390 + min_c, 1450, x_m)
-      state.molds.insert("m{books.molds}", Mold { ..samples.waiting_mold(), needs })
-      books.molds += 1
-    }
-    :withdraw(number) => withdraw_mold(edit state, "m{number % 8}")
-    :pour_next(ladle, extra) => {
-      stop = state.ladle("{ladle}").run.first() else return
-      kg = stop.needs.weight_kg + Kg.units(extra * 10)
-      _ = record_pours(edit state, "{ladle}", [Pour { mold_id: stop.mold_id, kg }], now)
-      books.pour("{ladle}", stop.mold_id, kg)
-    }
-    :pour_off_run(ladle, number) => {
-      pour = Pour { mold_id: "m{number % 8}", kg: 7, off_run: true }
-      _ = record_pours(edit state, "{ladle}", [pour], now)
-      books.pour("{ladle}", pour.mold_id, 7)
-    }
-    :read(ladle, celsius) => {
-      _ = record_reading(edit state, "{ladle}", Reading { temperature_c: 1410 + celsius }, now)
-    }
-    :wait(seconds) => now += seconds * 1s
+fn Shift.run(self, id: Str) -> List<Stop> { @state.ladles.get(id)?.run else [] }
+
+// The id of one of the molds so far, or of the next, which doesn't exist yet.
+fn Shift.pick_mold(self, number: Int) -> Text { "m{(number % (@molds.size + 1)).zero_pad(3)}" }
+
+fn place(x: Span) -> Position { Position { x_m: x - 20, y_m: 2 } }
+
+// Makes a change as the server would, and returns whether it was saved. The refusal's code, or ""
+// for none, has to be the one that's expected.
+fn Shift.attempt(
+  edit self,
+  expected: Str,
+  change: fn(edit State, Moment) fails error.Error,
+) -> Bool {
+  var after = copy @state, tx = saved_state.fake_tx("kumar", @now)
+  change(edit after, @now) catch e {
+    expect expected == if e.status == 404 { "not_found" } else { e.code }
+    return false
+  }
+
+  expect expected == ""
+  saved_state.run_rules(@state, after, edit tx)
+  expect tx.broken_rule is none
+  @state = after
+  true
+}
+
+// The same for a report on a ladle, which is refused first of all if that's closed.
+fn Shift.report(
+  edit self,
+  id: Str,
+  expected: Str,
+  change: fn(edit State, Moment) -> Ladle fails error.Error,
+) -> Bool {
+  refusal = if @ladles[id].is_open { expected } else { "ladle_closed" }
+  if not @attempt(refusal, (state, now) => { _ = change(edit state, now) }) { return false }
+  edit start = @ladles[id].outset.start
+  start.free_at = max(start.free_at, @now.seconds())
+  true
+}
+
+// ## Steps
+// Those that return a Bool say whether the ladle was given a new run.
+
+fn Shift.add_mold(edit self, needs: Needs) {
+  id = @pick_mold(@molds.size)
+  _ = @attempt("", (state, _) => state.molds.insert(id, Mold { ..samples.waiting_mold(), needs }))
+  @molds[id] = BookedMold { needs }
+}
+
+fn Shift.withdraw(edit self, id: Str) {
+  refusal = match @molds.get(id) {
+    none => "not_found"
+    some(booked) => if booked.source is none { "" } else { "already_poured" }
+  }
+
+  if @attempt(refusal, (state, _) => withdraw_mold(edit state, id)) {
+    @molds[id].is_waiting = false
   }
 }
 
-fn expect_agreement(state: State, books: Books) {
+fn Shift.claim_work(edit self, crew: Crew, small: SmallLadle, position: Position) -> Bool {
+  var outset = small.outset()
+  outset.cooling.read_at = @now.seconds()
+  outset.start = Spot { position, free_at: @now.seconds() }
+  if small.late % 5 == 4 { outset.grade = "SG500/7" }
+  new = NewLadle {
+    grade: outset.grade,
+    weight_kg: max(outset.iron_kg, 1),
+    temperature_c: outset.cooling.read_c,
+    position,
+    cooling_c_per_min: outset.cooling.rate,
+    walk_m_per_min: outset.pace,
+  }
+
+  id = "l{@ladles.size}"
+  is_busy = @latest.get(crew) is some(last) and @ladles[last].is_open
+  is_saved = @attempt(if is_busy { "ladle_open" } else { "" }, (state, now) => {
+    _ = claim_work(edit state, id, crew.name, new, now)
+  })
+
+  if not is_saved { return false }
+  @ladles[id] = BookedLadle { outset: Outset { ..outset, iron_kg: new.weight_kg } }
+  @latest[crew] = id
+  true
+}
+
+fn Shift.pour_refusal(self, id: Str, pours: [Pour]) -> Text {
+  outset = @ladles[id].outset
+  var left_kg: Kg = outset.iron_kg
+  for pour in pours {
+    booked = @molds.get(pour.mold_id) else return "unknown_mold"
+    if not booked.is_waiting { return "not_waiting" }
+    if booked.needs.grade != outset.grade { return "wrong_grade" }
+    is_in_run = @run(id).any(stop => stop.mold_id == pour.mold_id)
+    if not is_in_run and not pour.off_run { return "not_in_run" }
+    left_kg -= pour.kg else booked.needs.weight_kg
+    if left_kg < 0 { return "not_enough_iron" }
+  }
+
+  ""
+}
+
+fn Shift.pour(edit self, id: Str, pours: [Pour]) -> Bool {
+  refusal = @pour_refusal(id, pours)
+  if not @report(id, refusal, (state, now) => record_pours(edit state, id, pours, now)) {
+    return false
+  }
+
+  for pour in pours {
+    needs = @molds[pour.mold_id].needs
+    kg = pour.kg else needs.weight_kg
+    @molds[pour.mold_id] = BookedMold { needs, is_waiting: false, source: id, kg }
+    edit booked = @ladles[id]
+    booked.poured_kg += kg
+    booked.outset.iron_kg -= kg
+    booked.outset.start.position = needs.position
+  }
+
+  true
+}
+
+fn Shift.read(edit self, id: Str, reading: Reading) -> Bool {
+  if not @report(id, "", (state, now) => record_reading(edit state, id, reading, now)) {
+    return false
+  }
+
+  edit outset = @ladles[id].outset
+  outset.cooling.read_c = reading.temperature_c
+  outset.cooling.read_at = @now.seconds()
+  outset.start.free_at = @now.seconds()
+  if reading.cooling_c_per_min is some(rate) { outset.cooling.rate = rate }
+  if reading.position is some(position) { outset.start.position = position }
+  true
+}
+
+fn Shift.spill(edit self, id: Str, kg: Weight) -> Bool {
+  refusal = if kg > @ladles[id].outset.iron_kg { "not_enough_iron" } else { "" }
+  if not @report(id, refusal, (state, now) => record_spill(edit state, id, kg, now)) {
+    return false
+  }
+
+  @ladles[id].spilled_kg += kg
+  @ladles[id].outset.iron_kg -= kg
+  true
+}
+
+fn Shift.close(edit self, id: Str, spilled_share: Few, is_miscounted: Bool) {
+  left_kg = @ladles[id].outset.iron_kg
+  spilled_kg = Kg.units(left_kg.units * spilled_share / 3)
+  returned_kg = left_kg - spilled_kg + Kg.units(if is_miscounted { 1 } else { 0 })
+  (closing, refusal) =
+    (Closing { returned_kg, spilled_kg }, if is_miscounted { "unbalanced" } else { "" })
+  if not @report(id, refusal, (state, now) => close(edit state, id, closing, now)) { return }
+
+  edit booked = @ladles[id]
+  booked.spilled_kg += spilled_kg
+  booked.returned_kg += returned_kg
+  booked.outset.iron_kg = 0
+  booked.is_open = false
+}
+
+// Returns the crew that was given a new run, if any was.
+fn Shift.apply(edit self, step: Step) -> Crew? {
+  match step {
+    :add_mold(small) => @add_mold(small.needs())
+    :withdraw(number) => @withdraw(@pick_mold(number))
+    :claim_work(crew, small, x) => if @claim_work(crew, small, place(x)) { return crew }
+    :pour_next(crew, count, extra) => {
+      pours = @run(@latest[crew]).first_items(count + 1).map(stop => {
+        kg = stop.needs.weight_kg + Kg.units(extra * 50 - 400)
+        Pour { mold_id: stop.mold_id, kg: if extra == 0 { none } else { kg } }
+      })
+
+      if not pours.is_empty() and @pour(@latest[crew], pours) { return crew }
+    }
+    :pour_off_run(crew, number, off_run) => {
+      if @pour(@latest[crew], [Pour { mold_id: @pick_mold(number), off_run }]) { return crew }
+    }
+    :read(crew, heat, x, rate) => {
+      reading = Reading {
+        temperature_c: 1460 - heat,
+        position: x.map(it => place(it)),
+        cooling_c_per_min: rate.map(it => cooling.Degrees.units(30 + it * 7)),
+      }
+
+      if @read(@latest[crew], reading) { return crew }
+    }
+    :spill(crew, size) => if @spill(@latest[crew], Kg.units(1 + size * 200)) { return crew }
+    :replan(crew) => {
+      id = @latest[crew]
+      if @report(id, "", (state, now) => replan(edit state, id, now)) { return crew }
+    }
+    :close(crew, share, is_miscounted) => @close(@latest[crew], share, is_miscounted)
+    :wait(seconds) => @now += seconds * 1500ms
+    :set_clock_back(seconds) => @now -= seconds * 3s
+  }
+
+  none
+}
+
+// ## What has to hold after each step
+
+fn Shift.expect_agreement(self) {
   var assigned = Set<Text>()
-  for (id, ladle) in state.ladles.all().to_list() {
-    expect ladle.remaining_kg == 100 - (books.poured.get(id) else 0)
-    for stop in ladle.run {
-      expect not assigned.has(stop.mold_id) and state.molds.get(stop.mold_id)?.fate == :waiting
+  for id, booked in @ladles {
+    saved = @state.ladles.get(id) else panic("the ladle wasn't saved")
+    expect saved.poured_kg == booked.poured_kg and saved.spilled_kg == booked.spilled_kg
+    expect saved.returned_kg == booked.returned_kg and saved.remaining_kg == booked.outset.iron_kg
+    expect saved.is_open() == booked.is_open
+    expect_pourable(booked.outset, saved.run)
+    for stop in saved.run {
+      expect not assigned.has(stop.mold_id)
+      expect @molds[stop.mold_id].is_waiting and @molds[stop.mold_id].needs == stop.needs
       assigned.add(stop.mold_id)
     }
   }
 
-  for (id, stored) in state.molds.all().to_list() {
-    expect stored.casting()?.ladle_id == books.sources.get(id)
+  for id, booked in @molds {
+    saved = @state.molds.get(id) else panic("the mold wasn't saved")
+    expect (saved.fate is :waiting) == booked.is_waiting
+    expect saved.casting()?.ladle_id == booked.source and saved.casting()?.poured_kg == booked.kg
   }
 }
 
-test "on any shift, no mold is in two runs, and the castings match what was poured" (
+fn expect_pourable(outset: Outset, run: [Stop]) {
+  expect run.sum(stop => stop.needs.weight_kg) <= outset.iron_kg
+  var crew = outset.start
+  for Stop { needs, arrives_at, .. } in run {
+    parts = small_floors.parts_left(outset.cooling, arrives_at)
+    expect needs.grade == outset.grade and needs.min_c * 600 <= parts <= needs.max_c * 600
+    expect has_time(crew.position, needs.position, outset.pace, arrives_at - crew.free_at)
+    crew = Spot { position: needs.position, free_at: arrives_at + needs.pour_seconds }
+  }
+}
+
+// A mold that's free is only left out of a new run if those at least as demanding leave no room.
+fn Shift.expect_nothing_passed_over(self, ladle_id: Str) {
+  assigned = Set.of(@ladles.keys().flat_map(id => @run(id).map(stop => stop.mold_id)))
+  for id, booked in @molds {
+    if not booked.is_waiting or assigned.has(id) { continue }
+    rivals = @run(ladle_id).filter(stop => not is_harder(booked.needs, stop.needs))
+    expect not has_room(@ladles[ladle_id].outset, rivals, booked.needs)
+  }
+}
+
+fn Shift.take_step(edit self, step: Step) {
+  runs_before = Map.of(@ladles.keys(), id => (id, @run(id)))
+  replanned = @apply(step).map(crew => @latest[crew])
+  @expect_agreement()
+  if replanned is some(id) { @expect_nothing_passed_over(id) }
+
+  // Any other crew's run only loses the molds that no longer wait.
+  for id, run in runs_before {
+    if replanned == id or not @ladles[id].is_open { continue }
+    expect @run(id) == run.filter(stop => @molds[stop.mold_id].is_waiting)
+  }
+}
+
+test "on any shift, each run suits what its crew reported, and the books match the reports" (
+  molds: [SmallMold; 10],
+  ladles: [SmallLadle; 3],
   steps: List<Step>,
 ) {
-  var state = State {}, books = Books {}, now = Moment.epoch()
-  for id in ["0", "1", "2"] { state.ladles.insert(id, samples.ladle_for([])) }
-  for step in steps {
-    var after = copy state, tx = saved_state.fake_tx("kumar", now)
-    apply(edit after, edit books, edit now, step) catch error.Error { status: 404 | 409, .. } {
-      continue
-    }
+  var shift = Shift {}
+  for small in molds { shift.take_step(:add_mold(small)) }
+  for i, crew in Crew.all { shift.take_step(:claim_work(crew, ladles[i], 20)) }
+  for step in steps { shift.take_step(step) }
 
-    saved_state.run_rules(state, after, edit tx)
-    expect tx.broken_rule is none
-    state = after
-    expect_agreement(state, books)
+  // Whatever has happened, each crew can empty its ladle and start another.
+  for i, crew in Crew.all {
+    shift.take_step(:close(crew, 0, false))
+    shift.take_step(:claim_work(crew, ladles[i], 20))
   }
 }

@@ -1,4 +1,5 @@
 import ./samples { needs }
+import ./small_floors { SmallLadle, SmallMold, has_room, is_harder }
 
 // 100 kg at 1450 °C, which loses a degree every 6 seconds, and is carried a metre a second.
 const ladle = Outset {
@@ -56,75 +57,6 @@ test "a run has at most 500 stops" {
 }
 
 // ## Generated floors
-
-// These ranges are small, so that molds often tie, and compete for iron and for time.
-type Few = Int where 0 <= it <= 3
-type Span = Int where 0 <= it <= 40
-
-data SmallMold { wall: Few, size: Few, coldest: Span, width: Span, x: Span, y: Few, other: Few }
-data SmallLadle { iron: Span, heat: Span, rate: Span, pace: Span, late: Span }
-
-fn SmallMold.needs(self) -> Needs {
-  Needs {
-    grade: if @other == 3 { "SG500/7" } else { "FG260" },
-    weight_kg: units.Kg.units(500 + @size * 750),
-    min_c: 1400 + @coldest / 8 * 8,
-    max_c: 1400 + @coldest / 8 * 8 + @width,
-    wall_mm: mold.Millimetres.units(30 + @wall * 10),
-    pour_seconds: 5 + @size * 4,
-    position: Position { x_m: @x - 20, y_m: @y },
-  }
-}
-
-fn SmallLadle.outset(self) -> Outset {
-  Outset {
-    grade: "FG260",
-    iron_kg: units.Kg.units(10_000 - @iron * 250),
-    cooling: Cooling {
-      read_c: 1460 - @heat,
-      read_at: 0,
-      rate: cooling.Degrees.units(30 + @rate * 7),
-    },
-    pace: 100 - @pace * 2,
-    start: Spot { position: Position { x_m: 0, y_m: 0 }, free_at: @late },
-  }
-}
-
-fn is_harder(a: Needs, b: Needs) -> Bool {
-  a.wall_mm < b.wall_mm or (a.wall_mm == b.wall_mm and a.min_c > b.min_c)
-}
-
-fn has_time(from: Position, to: Position, pace: Int, seconds: Int) -> Bool {
-  ((from.x_m - to.x_m).abs() + (from.y_m - to.y_m).abs()) * 60 <= pace * seconds
-}
-
-// Whether a mold could be added anywhere in a run without moving another stop. This tries every
-// second, and calls nothing of the planner's.
-fn has_room(outset: Outset, run: [Stop], extra: Needs) -> Bool {
-  if extra.grade != outset.grade { return false }
-  if run.sum(stop => stop.needs.weight_kg) + extra.weight_kg > outset.iron_kg { return false }
-
-  for at in 0..=1200 {
-    sixtieths = outset.cooling.read_c * 600 - outset.cooling.rate.units * at
-    if not (extra.min_c * 600 <= sixtieths <= extra.max_c * 600) { continue }
-    is_clear = run.all(stop => {
-      gap = if stop.arrives_at <= at {
-        at - stop.arrives_at - stop.needs.pour_seconds
-      } else {
-        stop.arrives_at - at - extra.pour_seconds
-      }
-
-      has_time(stop.needs.position, extra.position, outset.pace, gap)
-    })
-
-    since_start = at - outset.start.free_at
-    if is_clear and has_time(outset.start.position, extra.position, outset.pace, since_start) {
-      return true
-    }
-  }
-
-  false
-}
 
 test "a mold is left out only if those at least as demanding leave no room for it" (
   small: SmallLadle,

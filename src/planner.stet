@@ -1,6 +1,8 @@
 // Orders a ladle's run. The most demanding molds are planned first, and their times are then fixed.
 // Easier ones get the iron that's left, either afterward or while the crew would otherwise be
 // waiting for the iron to cool.
+part proofs/planner
+
 import ./cooling { Cooling }
 import ./mold { Needs }
 import ./units { Amount, Grade, Position, Second }
@@ -54,6 +56,67 @@ spec fn is_out_of_reach(outset: Outset, needs: Needs) -> Bool {
   }
 }
 
+// ## What makes a run fair to thin, demanding castings
+
+// Whether `a` is thinner than `b`, or is as thin and needs hotter iron.
+spec fn outranks(a: Needs, b: Needs) -> Bool {
+  a.wall_mm < b.wall_mm or (a.wall_mm == b.wall_mm and a.min_c > b.min_c)
+}
+
+// Whether a crew that went straight to a mold could start it at this time.
+spec fn is_reachable(outset: Outset, needs: Needs, at: Int) -> Bool {
+  suits(outset.grade, outset.cooling, needs, at)
+    and can_walk(outset.start.position, needs.position, outset.pace, at - outset.start.free_at)
+}
+
+// Whether there's time to pour a mold at `at` after a stop, or before it.
+spec fn fits_after(stop: Stop, needs: Needs, at: Int, pace: Pace) -> Bool {
+  seconds = at - stop.arrives_at - stop.needs.pour_seconds
+  can_walk(stop.needs.position, needs.position, pace, seconds)
+}
+
+spec fn fits_before(stop: Stop, needs: Needs, at: Int, pace: Pace) -> Bool {
+  can_walk(needs.position, stop.needs.position, pace, stop.arrives_at - at - needs.pour_seconds)
+}
+
+spec fn clashes(stop: Stop, needs: Needs, at: Int, pace: Pace) -> Bool {
+  not fits_after(stop, needs, at, pace) and not fits_before(stop, needs, at, pace)
+}
+
+// Whether the stops that are at least as demanding as a mold leave it no iron, no time or no place
+// in the run. Easier stops aren't counted, so they can't be the reason.
+pub spec fn is_crowded_out(outset: Outset, stops: [Stop], needs: Needs) -> Bool {
+  opaque
+  rivals_kg = stops.sum(it => if outranks(needs, it.needs) { 0 } else { it.needs.weight_kg.units })
+  rivals_kg + needs.weight_kg.units > outset.iron_kg.units
+    or stops.count(it => not outranks(needs, it.needs)) >= max_stops
+    or every at: Int {
+      not is_reachable(outset, needs, at) or any it in stops {
+        not outranks(needs, it.needs) and clashes(it, needs, at, outset.pace)
+      }
+    }
+}
+
+// Whether a stop couldn't start a second sooner: the iron would be too hot, or the crew would still
+// be on its way, either from the start or from an earlier stop that's at least as demanding.
+pub spec fn is_prompt(outset: Outset, stops: [Stop], stop: Stop) -> Bool {
+  not is_reachable(outset, stop.needs, stop.arrives_at - 1) or any it in stops {
+    not outranks(stop.needs, it.needs)
+      and fits_after(it, stop.needs, stop.arrives_at, outset.pace)
+      and not fits_after(it, stop.needs, stop.arrives_at - 1, outset.pace)
+  }
+}
+
+spec fn has_rival(stops: [Stop], needs: Needs) -> Bool {
+  any it in stops { not outranks(needs, it.needs) }
+}
+
+spec fn is_planned(candidate: Candidate, stops: [Stop]) -> Bool {
+  any it in stops {
+    it.mold_id == candidate.mold_id and it.needs == candidate.needs
+  }
+}
+
 // ## Planning
 
 // `candidates` come oldest first, which settles ties.
@@ -73,17 +136,43 @@ pub fn plan(outset: Outset, candidates: [Candidate]) -> List<Stop> {
     every candidate in candidates { is_out_of_reach(outset, candidate.needs) }
   }
 
+  // A mold never loses its iron to an easier one, nor its turn.
+  claim every it in candidates {
+    is_planned(it, result) or is_crowded_out(outset, result, it.needs)
+  }
+
+  claim every stop in result { is_prompt(outset, result, stop) }
+
+  // A ladle is never spent only on molds that are easier than one it could have poured.
+  claim every it in candidates {
+    is_out_of_reach(outset, it.needs) or has_rival(result, it.needs)
+  }
+
   var draft = Draft { outset, stops: [], spare_kg: outset.iron_kg }
   by_demand = candidates.sorted_by(candidate => demand(candidate.needs))
   groups = by_demand.chunks_by(candidate => demand(candidate.needs))
+  proof groups_are_in_order(by_demand)
+  prove every it in candidates {
+    any group in groups { group.has(it) }
+  }
+
+  prove every group in groups {
+    every it in group { candidates.has(it) }
+  }
+
   for done, equals in groups {
-    invariant if draft.stops.is_empty() {
-      every group in groups[..done] {
-        every candidate in group { is_out_of_reach(outset, candidate.needs) }
-      }
-    }
+    invariant every stop in draft.stops { is_among(stop, candidates) }
+    invariant every group in groups[..done] { draft.has_settled(group) }
+    invariant every j in done..groups.size { are_next(groups[j], draft.stops) }
 
     draft.add_all(equals)
+  }
+
+  prove draft.has_settled(candidates)
+  prove every it in candidates {
+    is_out_of_reach(outset, it.needs) or has_rival(draft.stops, it.needs)
+  } by {
+    crowding_takes_a_rival(outset, draft.stops, it.needs)
   }
 
   draft.stops
@@ -98,28 +187,35 @@ type Draft { outset: Outset, stops: List<Stop>, spare_kg: Amount }
   }
   claim @stops.sum(stop => stop.needs.weight_kg.units) + @spare_kg.units == @outset.iron_kg.units
   claim is_walkable(@outset.start, @outset.pace, @stops)
+  claim every stop in @stops { is_prompt(@outset, @stops, stop) }
 
 // Adds as many as it can of some molds that are equally demanding.
 fn Draft.add_all(edit self, equals: [Candidate]) {
-  claim @outset == old @outset and @stops.size >= old @stops.size
-  claim every stop in @stops { (old @stops).has(stop) or is_among(stop, equals) }
-  claim if @stops.is_empty() {
-    every it in equals { is_out_of_reach(@outset, it.needs) }
-  }
+  proved require are_next(equals, @stops)
+  claim @builds_on(old self, equals)
+  claim @has_settled(equals)
 
   var left = equals.filter(candidate => @can_fill(candidate.needs))
   while @add_soonest(@stops.size, edit left) {
-    invariant if @stops.is_empty() {
-      every it in equals {
-        left.has(it) or it.needs.grade != @outset.grade or it.needs.weight_kg > @outset.iron_kg
-      }
-    }
+    invariant @builds_on(old self, equals) and @has_left(left, equals)
   }
 
   // The rest may fit into a wait for the iron to cool.
   var slot: Size = 0
   while slot < @stops.size and not left.is_empty() {
+    invariant @builds_on(old self, equals) and @has_left(left, equals)
+    invariant every it in left { @shuts_out(@stops.size, it.needs) }
+    invariant every it in left {
+      every k in 0..slot { @shuts_out(k, it.needs) }
+    }
+
     if not @add_soonest(slot, edit left) { slot += 1 }
+  }
+
+  prove every it in equals {
+    if left.has(it) or not @can_fill(it.needs) { is_crowded_out(@outset, @stops, it.needs) }
+  } by {
+    shut_out_everywhere(self, it.needs)
   }
 }
 
@@ -127,12 +223,16 @@ fn Draft.add_all(edit self, equals: [Candidate]) {
 // into the run. Returns false if none fits.
 fn Draft.add_soonest(edit self, slot: Size, edit left: List<Candidate>) -> Bool {
   require slot <= @stops.size
-  claim @outset == old @outset and @stops.size == old @stops.size + if result { 1 } else { 0 }
-  claim every stop in @stops { (old @stops).has(stop) or is_among(stop, old left) }
+  proved require are_next(left, @stops)
+  claim @builds_on(old self, old left)
+  claim @stops.size == old @stops.size + if result { 1 } else { 0 }
+  claim every k in 0..slot { @stops[k] == (old @stops)[k] }
+  claim if slot < old @stops.size { @stops.last() == (old @stops).last() }
   claim every it in left { (old left).has(it) }
-  claim if not result { left == old left }
-  claim if @stops.is_empty() {
-    every it in left { is_out_of_reach(@outset, it.needs) }
+  claim every it in old left { left.has(it) or is_planned(it, @stops) }
+  claim if not result { self == old self and left == old left }
+  claim if not result {
+    every it in left { @shuts_out(slot, it.needs) }
   }
 
   if @stops.size >= max_stops { return false }
@@ -142,6 +242,12 @@ fn Draft.add_soonest(edit self, slot: Size, edit left: List<Candidate>) -> Bool 
   Candidate { mold_id, needs } = left.remove(index)
   @spare_kg -= needs.weight_kg
   @stops.insert(slot, Stop { mold_id, needs, arrives_at })
+  prove every other: Needs {
+    if is_crowded_out(@outset, old @stops, other) { is_crowded_out(@outset, @stops, other) }
+  } by {
+    stays_crowded_out(@outset, old @stops, slot, @stops[slot], other)
+  }
+
   true
 }
 
@@ -153,6 +259,7 @@ fn Draft.can_fill(self, needs: Needs) -> Bool {
 // delaying the next one.
 fn Draft.arrival(self, slot: Size, needs: Needs) -> Int? {
   require slot <= @stops.size
+  claim if result is none { @shuts_out(slot, needs) }
 
   if not @can_fill(needs) { return none }
   from = if slot == 0 { @outset.start } else { @stops[slot - 1].end() }

@@ -1,0 +1,137 @@
+// Why `plan` is fair to thin castings. Molds are tried hardest first, so every stop so far is a
+// rival of the mold in hand. One that fits no gap is crowded out, and later stops can't undo that.
+part of planner
+
+// Whether some molds are equally demanding, and no stop so far is easier than they are.
+spec fn are_next(molds: [Candidate], stops: [Stop]) -> Bool {
+  every it in molds {
+    (every stop in stops { not outranks(it.needs, stop.needs) })
+      and (every other in molds { not outranks(it.needs, other.needs) })
+  }
+}
+
+// Whether this draft is `was` with stops added for some of these molds.
+spec fn Draft.builds_on(self, was: Draft, molds: [Candidate]) -> Bool {
+  @outset == was.outset
+    and @spare_kg <= was.spare_kg
+    and @stops.size >= was.stops.size
+    and (every stop in was.stops { @stops.has(stop) })
+    and (every stop in @stops { was.stops.has(stop) or is_among(stop, molds) })
+    and every needs: Needs {
+      if is_crowded_out(@outset, was.stops, needs) { is_crowded_out(@outset, @stops, needs) }
+    }
+}
+
+// Whether `left` is those of `equals` that are still to be tried.
+spec fn Draft.has_left(self, left: [Candidate], equals: [Candidate]) -> Bool {
+  are_next(equals, @stops) and (every it in left { equals.has(it) }) and every it in equals {
+    left.has(it) or is_planned(it, @stops) or not @can_fill(it.needs)
+  }
+}
+
+spec fn Draft.has_settled(self, molds: [Candidate]) -> Bool {
+  every it in molds {
+    is_planned(it, @stops) or is_crowded_out(@outset, @stops, it.needs)
+  }
+}
+
+// Whether there's no time for a mold between two stops. `last` is none at the start of a run,
+// and `next` is none at its end.
+spec fn is_gap_short(outset: Outset, last: Stop?, next: Stop?, needs: Needs) -> Bool {
+  opaque
+  every at: Int {
+    not is_reachable(outset, needs, at)
+      or (last is some(stop) and not fits_after(stop, needs, at, outset.pace))
+      or (next is some(stop) and not fits_before(stop, needs, at, outset.pace))
+  }
+}
+
+// Whether a mold can't go in after the first `slot` stops.
+spec fn Draft.shuts_out(self, slot: Int, needs: Needs) -> Bool {
+  @stops.size >= max_stops
+    or needs.weight_kg > @spare_kg
+    or is_gap_short(@outset, @stops.get(slot - 1), @stops.get(slot), needs)
+}
+
+proof fn shut_out_everywhere(draft: Draft, needs: Needs) {
+  require every stop in draft.stops { not outranks(needs, stop.needs) }
+  require every slot in 0..=draft.stops.size { draft.shuts_out(slot, needs) }
+  claim is_crowded_out(draft.outset, draft.stops, needs)
+
+  if draft.stops.size < max_stops and needs.weight_kg <= draft.spare_kg {
+    prove every at: Int {
+      not is_reachable(draft.outset, needs, at)
+        or any it in draft.stops { clashes(it, needs, at, draft.outset.pace) }
+    } by {
+      finds_clash(draft.outset, draft.stops, needs, at, 0)
+    }
+  }
+}
+
+// A time that's after the first `slot` stops, and in no later gap, has to clash with some stop.
+proof fn finds_clash(outset: Outset, stops: [Stop], needs: Needs, at: Int, slot: Int) {
+  require 0 <= slot <= stops.size
+  require every k in 0..=stops.size { is_gap_short(outset, stops.get(k - 1), stops.get(k), needs) }
+  require slot == 0 or fits_after(stops[slot - 1], needs, at, outset.pace)
+  decreases stops.size - slot
+  claim not is_reachable(outset, needs, at)
+    or any it in stops { clashes(it, needs, at, outset.pace) }
+
+  prove is_gap_short(outset, stops.get(slot - 1), stops.get(slot), needs)
+
+  if slot < stops.size and fits_after(stops[slot], needs, at, outset.pace) {
+    finds_clash(outset, stops, needs, at, slot + 1)
+  }
+}
+
+proof fn stays_crowded_out(outset: Outset, stops: [Stop], slot: Int, stop: Stop, needs: Needs) {
+  require 0 <= slot <= stops.size
+  claim if is_crowded_out(outset, stops, needs) {
+    is_crowded_out(outset, stops[..slot] + [stop] + stops[slot..], needs)
+  }
+}
+
+proof fn crowding_takes_a_rival(outset: Outset, stops: [Stop], needs: Needs) {
+  claim if is_crowded_out(outset, stops, needs) {
+    is_out_of_reach(outset, needs) or has_rival(stops, needs)
+  }
+}
+
+// ## The order of the groups
+
+spec fn is_no_harder(later: [Candidate], earlier: [Candidate]) -> Bool {
+  every a in later {
+    every b in earlier { not outranks(a.needs, b.needs) }
+  }
+}
+
+// Each of the groups is of one demand, and is no harder than those before it.
+spec fn are_in_order(groups: [List<Candidate>]) -> Bool {
+  every j in 0..groups.size {
+    every i in 0..j + 1 { is_no_harder(groups[j], groups[i]) }
+  }
+}
+
+proof fn groups_are_in_order(sorted: [Candidate]) {
+  require every j in 0..sorted.size {
+    every i in 0..j { not outranks(sorted[j].needs, sorted[i].needs) }
+  }
+
+  decreases sorted.size
+
+  spec groups = sorted.chunks_by(candidate => demand(candidate.needs))
+  claim are_in_order(groups)
+  claim every group in groups {
+    every it in group { sorted.has(it) }
+  }
+
+  if sorted.size > 0 {
+    spec rest = sorted[groups[0].size..]
+    groups_are_in_order(rest)
+    prove groups[0] == sorted[..groups[0].size]
+    prove groups[1..] == rest.chunks_by(candidate => demand(candidate.needs))
+    prove is_no_harder(groups[0], groups[0])
+    prove is_no_harder(rest, groups[0])
+    prove every j in 1..groups.size { is_no_harder(groups[j], groups[0]) }
+  }
+}

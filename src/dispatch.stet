@@ -49,7 +49,7 @@ pub data NewLadle is Json {
 
 pub fn claim_work(edit state: State, id: Str, crew_id: Str, new: NewLadle, now: Moment) -> Ladle {
   claim fails == ((old state).ladles.count_by(it => it.open_crew, crew_id) > 0)
-  claim if succeeds { state.ladles.row(id) == result }
+  claim if succeeds { state.ladles.row(id) == result and has_fair_run(state, id) }
   claim if succeeds {
     result.tap.crew_id == crew_id
       and result.tap.grade == new.grade
@@ -98,7 +98,7 @@ pub data Reading is Json {
 
 pub fn record_reading(edit state: State, id: Str, reading: Reading, now: Moment) -> Ladle {
   claim succeeds == has_open(old state, id)
-  claim if succeeds { state.ladles.row(id) == result }
+  claim if succeeds { state.ladles.row(id) == result and has_fair_run(state, id) }
   claim if succeeds and (old state).ladles.row(id) is some(was) {
     rate = reading.cooling_c_per_min else was.cooling.rate
     result.cooling.is_reading(reading.temperature_c, rate, now)
@@ -120,7 +120,7 @@ pub fn record_reading(edit state: State, id: Str, reading: Reading, now: Moment)
 // For a crew that's been held up, or has iron to spare and hopes for new molds.
 pub fn replan(edit state: State, id: Str, now: Moment) -> Ladle {
   claim succeeds == has_open(old state, id)
-  claim if succeeds { state.ladles.row(id) == result }
+  claim if succeeds { state.ladles.row(id) == result and has_fair_run(state, id) }
   claim if succeeds and (old state).ladles.row(id) is some(was) {
     result.resumes(was, was.start.position, now)
       and result.has_booked(was, poured: 0, spilled: 0, returned: 0)
@@ -131,7 +131,8 @@ pub fn replan(edit state: State, id: Str, now: Moment) -> Ladle {
 }
 
 pub fn record_spill(edit state: State, id: Str, kg: Weight, now: Moment) -> Ladle {
-  claim if succeeds { has_open(old state, id) and state.ladles.row(id) == result }
+  claim if succeeds { has_open(old state, id) }
+  claim if succeeds { state.ladles.row(id) == result and has_fair_run(state, id) }
   claim if (old state).ladles.row(id) is some(was) and was.closed_at is none {
     succeeds == (kg <= was.remaining_kg)
   }
@@ -281,8 +282,32 @@ fn find_open(state: State, id: Str) -> Ladle {
 
 // ## Planning
 
+// Whether a mold waits, and no other ladle holds it.
+spec fn is_free_for(state: State, ladle_id: Str, mold_id: Str) -> Bool {
+  state.molds.row(mold_id)?.fate == :waiting
+    and every other: Text { other == ladle_id or not state.is_held_by(other, mold_id) }
+}
+
+// Whether a ladle's run has only free molds, with their true needs. None of them starts late for an
+// easier one's sake, and any other free mold is only left out for ones at least as demanding.
+spec fn has_fair_run(state: State, id: Str) -> Bool {
+  ladle = state.ladles.row(id) else return false
+  (every stop in ladle.run {
+    is_free_for(state, id, stop.mold_id)
+      and state.molds.row(stop.mold_id)?.needs == stop.needs
+      and planner.is_prompt(ladle.outset(), ladle.run, stop)
+  })
+    and every mold_id: Text {
+      if state.molds.row(mold_id) is some(mold) and is_free_for(state, id, mold_id) {
+        ladle.holds(mold_id) or planner.is_crowded_out(ladle.outset(), ladle.run, mold.needs)
+      }
+    }
+}
+
 // Gives a ladle a new run, and returns it as it's saved. Molds that it drops are free for others.
 fn save_replanned(edit state: State, id: Str, take ladle: Ladle, now: Second) -> Ladle {
+  claim has_fair_run(state, id)
+
   ladle.replan(candidates(state, id), now)
   state.ladles.put(id, ladle)
   ladle
@@ -290,6 +315,16 @@ fn save_replanned(edit state: State, id: Str, take ladle: Ladle, now: Second) ->
 
 // The molds that a ladle may be given, oldest first: those that wait, and aren't in another's run.
 fn candidates(state: State, ladle_id: Str) -> List<Candidate> {
+  claim every it in result {
+    is_free_for(state, ladle_id, it.mold_id) and state.molds.row(it.mold_id)?.needs == it.needs
+  }
+
+  claim every mold_id: Text {
+    if is_free_for(state, ladle_id, mold_id) {
+      any it in result { it.mold_id == mold_id }
+    }
+  }
+
   var found = List<Candidate>()
   for row in state.molds.all_with_key(it => it.is_waiting, true) {
     if state.ladle_assigned(row.key()) is some(holder) and holder != ladle_id { continue }

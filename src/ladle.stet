@@ -47,6 +47,21 @@ pub type Ladle {
 
 pub Ladle is store.Row
 
+pub spec fn Ladle.holds(self, mold_id: Str) -> Bool {
+  any stop in @run { stop.mold_id == mold_id }
+}
+
+// For claims: what a run has to be planned from. `replan` builds its own, and is checked by this.
+pub spec fn Ladle.outset(self) -> Outset {
+  Outset {
+    grade: @tap.grade,
+    iron_kg: @remaining_kg,
+    cooling: @cooling,
+    pace: @tap.pace,
+    start: @start,
+  }
+}
+
 // For claims: whether this is the same filling as `was`, with these amounts booked since.
 pub spec fn Ladle.has_booked(self, was: Ladle, poured: Int, spilled: Int, returned: Int) -> Bool {
   @tap == was.tap
@@ -78,6 +93,13 @@ pub fn Ladle.time_at(self, now: Second) -> Second { max(now, @start.free_at) }
 pub fn Ladle.replan(edit self, candidates: [Candidate], now: Second) {
   claim @start.free_at == max(now, old @start.free_at) and @start.position == old @start.position
   claim self == Ladle { ..old self, start: @start, run: @run }
+  claim every stop in @run {
+    planner.is_among(stop, candidates) and planner.is_prompt(@outset(), @run, stop)
+  }
+
+  claim every it in candidates {
+    @holds(it.mold_id) or planner.is_crowded_out(@outset(), @run, it.needs)
+  }
 
   @start.free_at = @time_at(now)
   outset = Outset {

@@ -44,7 +44,7 @@ pub spec fn is_walkable(start: Spot, pace: Pace, stops: [Stop]) -> Bool {
   }
 }
 
-spec fn is_among(stop: Stop, candidates: [Candidate]) -> Bool {
+pub spec fn is_among(stop: Stop, candidates: [Candidate]) -> Bool {
   any it in candidates { it.mold_id == stop.mold_id and it.needs == stop.needs }
 }
 

@@ -28,8 +28,22 @@ pub data LadleIndexes {
 
 pub LadleIndexes is store.Indexes<Text, Ladle> {
   fn add_keys(edit self, _id: Text, ladle: Ladle) {
+    claim every mold_id: Text {
+      @mold.has(mold_id) == ((old self).mold.has(mold_id) or ladle.holds(mold_id))
+    }
+
+    claim every crew_id: Text {
+      @open_crew.has(crew_id)
+        == ((old self).open_crew.has(crew_id) or (ladle.is_open() and ladle.tap.crew_id == crew_id))
+    }
+
     // The store refuses any change that would put a mold in two runs.
-    for stop in ladle.run { @mold.add_unique(stop.mold_id) }
+    for done, stop in ladle.run {
+      invariant every earlier in ladle.run[..done] { @mold.has(earlier.mold_id) }
+
+      @mold.add_unique(stop.mold_id)
+    }
+
     if ladle.is_open() { @open_crew.add_unique(ladle.tap.crew_id) }
     @is_open.add(ladle.is_open())
     @claimed_at.add(ladle.tap.claimed_at)
@@ -43,8 +57,14 @@ pub type State {
 
 pub State is store.Tables
 
+pub spec fn State.is_held_by(self, ladle_id: Str, mold_id: Str) -> Bool {
+  @ladles.row(ladle_id) is some(ladle) and ladle.holds(mold_id)
+}
+
 // A mold is assigned just while it's in a ladle's run. Its own row doesn't repeat that.
 pub fn State.ladle_assigned(self, mold_id: Str) -> Text? {
+  claim every ladle_id: Text { (result == ladle_id) == @is_held_by(ladle_id, mold_id) }
+
   (ladle_id, _) = try @ladles.find(it => it.mold, mold_id)
   ladle_id
 }

@@ -20,8 +20,23 @@ pub fn withdraw_mold(edit state: State, id: Str) {
   }
 }
 
+// Whether a ladle was open and still is, and nothing has been booked to it.
+spec fn has_same_books(state: State, was: State, id: Str) -> Bool {
+  before = was.ladles.row(id) else return false
+  after = state.ladles.row(id) else return false
+  before.closed_at is none and after.closed_at is none and after.has_booked(before, 0, 0, 0)
+}
+
 // Ends a mold's wait, and takes it out of any run that it's in.
 fn settle(edit state: State, id: Str, mold: Mold, take fate: Fate) {
+  claim state.molds.differs_only_at((old state).molds, id)
+  claim state.molds.row(id) == Mold { ..mold, fate }
+  claim state.ladles.has_same_origin((old state).ladles)
+  claim every ladle_id: Text {
+    state.ladles.row(ladle_id) == (old state).ladles.row(ladle_id)
+      or has_same_books(state, old state, ladle_id)
+  }
+
   if state.ladle_assigned(id) is some(ladle_id) {
     _ = state.ladles.update(ladle_id, assigned => assigned.skip(id))
   }
@@ -48,6 +63,7 @@ pub data NewLadle is Json {
 }
 
 pub fn claim_work(edit state: State, id: Str, crew_id: Str, new: NewLadle, now: Moment) -> Ladle {
+  require not state.ladles.has(id)
   claim fails == ((old state).ladles.count_by(it => it.open_crew, crew_id) > 0)
   claim if succeeds { state.ladles.row(id) == result and has_fair_run(state, id) }
   claim if succeeds {
@@ -201,10 +217,40 @@ spec fn position_after(state: State, ladle: Ladle, pours: [Pour]) -> Position {
   state.molds.row(last.mold_id)?.needs.position else ladle.start.position
 }
 
+// Whether the only molds to have changed are waiting ones whose fate is now settled, and any other
+// ladle has only had its run changed.
+spec fn has_only_settled(state: State, was: State, ladle_id: Str) -> Bool {
+  state.molds.has_same_origin(was.molds)
+    and state.ladles.has_same_origin(was.ladles)
+    and (every id: Text {
+      state.molds.row(id) == was.molds.row(id)
+        or (was.molds.row(id) is some(mold)
+          and mold.fate is :waiting
+          and state.molds.row(id) is some(now)
+          and now == Mold { ..mold, fate: now.fate })
+    })
+    and every id: Text {
+      id == ladle_id or state.ladles.row(id) == was.ladles.row(id) or has_same_books(state, was, id)
+    }
+}
+
+// Whether the castings that name this ladle have grown by `units` of a Kg, and no others have.
+spec fn has_cast(state: State, was: State, ladle_id: Str, units: Int) -> Bool {
+  every id: Text {
+    state.molds.sum_change(was.molds, mold => units_from(mold, id))
+      == if id == ladle_id { units } else { 0 }
+  }
+}
+
+spec fn units_from(mold: Mold, ladle_id: Str) -> Int {
+  if mold.fate is :poured(it) and it.ladle_id == ladle_id { it.poured_kg.units } else { 0 }
+}
+
 // Turns each mold into a casting from this ladle, and plans the rest of the run from the last one.
 pub fn record_pours(edit state: State, ladle_id: Str, pours: [Pour], now: Moment) -> Ladle {
+  claim if succeeds { has_open(old state, ladle_id) }
   claim if succeeds {
-    has_open(old state, ladle_id) and state.ladles.row(ladle_id) == result
+    state.ladles.row(ladle_id) == result and has_fair_run(state, ladle_id)
   }
 
   claim if succeeds and (old state).ladles.row(ladle_id) is some(was) {
@@ -214,6 +260,8 @@ pub fn record_pours(edit state: State, ladle_id: Str, pours: [Pour], now: Moment
   claim if succeeds and (old state).ladles.row(ladle_id) is some(was) {
     result.resumes(was, position_after(state, was, pours), now)
       and result.has_booked(was, result.poured_kg.units - was.poured_kg.units, 0, 0)
+      and has_cast(state, old state, ladle_id, result.poured_kg.units - was.poured_kg.units)
+      and has_only_settled(state, old state, ladle_id)
   }
 
   // No other mold becomes a casting.
@@ -226,6 +274,8 @@ pub fn record_pours(edit state: State, ladle_id: Str, pours: [Pour], now: Moment
   for done, pour in pours {
     invariant every earlier in pours[..done] { is_booked(state, earlier, ladle_id, planned, now) }
     invariant drawn.start.position == position_after(state, planned, pours[..done])
+    invariant has_only_settled(state, old state, ladle_id)
+    invariant has_cast(state, old state, ladle_id, drawn.poured_kg.units - planned.poured_kg.units)
 
     mold = state.molds.get(pour.mold_id)
       else fail error.conflict("There's no such mold.", code: "unknown_mold")

@@ -88,7 +88,9 @@ pub State is saved_state.Stored {
       was.fate is :waiting and new_mold is some(now) and now == Mold { ..was, fate: now.fate }
     })
 
-    tx.guard_rule("a mold's needs never change, and its fate is settled once", only_fate_changes)
+    kept_only_fate_changes =
+      tx.keeps_rule("a mold's needs never change, and its fate is settled once", only_fate_changes)
+    proved require kept_only_fate_changes
 
     // This can be broken by a change to either table.
     stops_are_true = ladles.all_changes(before.ladles, (_, _, new_ladle) => {
@@ -101,6 +103,8 @@ pub State is saved_state.Stored {
 
     tx.guard_rule("a run has only waiting molds, once each", stops_are_true and settled_are_skipped)
 
+    // The prover can't follow this through a report of several pours, so it's only guarded here.
+    // `dispatch.record_pours` claims the same in its own words.
     castings_add_up = molds.totals_match(
       before.molds,
       key: mold => mold.casting()?.ladle_id else "",
@@ -116,10 +120,13 @@ pub State is saved_state.Stored {
       new_ladle is some(now) and now.tap == was.tap
     })
 
-    tx.guard_rule("a ladle keeps its crew, its grade and its first weight", tap_is_fixed)
+    kept_tap_is_fixed =
+      tx.keeps_rule("a ladle keeps its crew, its grade and its first weight", tap_is_fixed)
+    proved require kept_tap_is_fixed
 
     closed_is_final = ladles.all_old_rows(before.ladles, ladle => ladle.is_open())
-    tx.guard_rule("a closed ladle never changes", closed_is_final)
+    kept_closed_is_final = tx.keeps_rule("a closed ladle never changes", closed_is_final)
+    proved require kept_closed_is_final
 
     tx.guard_rule(
       "at most 10,000 molds wait at once",

@@ -41,7 +41,39 @@ pub data LadleView {
 
 pub LadleView is Json
 
+spec fn shows(shown: StopView, stop: Stop, iron: Cooling, now: Moment) -> Bool {
+  shown.mold_id == stop.mold_id
+    and shown.position == stop.needs.position
+    and shown.weight_kg == stop.needs.weight_kg
+    and shown.min_c == stop.needs.min_c
+    and shown.max_c == stop.needs.max_c
+    and shown.arrive_at.seconds() == stop.arrives_at
+    and shown.is_overdue == iron.is_below(stop.needs.min_c, now.seconds())
+}
+
 pub fn of(id: Str, stored: Ladle, now: Moment) -> LadleView {
+  claim result.id == id and result.grade == stored.tap.grade
+  claim result.weight_kg == stored.tap.weight_kg
+    and result.poured_kg == stored.poured_kg
+    and result.spilled_kg == stored.spilled_kg
+    and result.returned_kg == stored.returned_kg
+    and result.remaining_kg == stored.remaining_kg
+  claim result.spare_kg.units + stored.run.sum(it => it.needs.weight_kg.units)
+    == stored.remaining_kg.units
+
+  // The crew is shown the stops that were planned, in their order.
+  claim result.run.size == stored.run.size
+  claim every i, shown in result.run { shows(shown, stored.run[i], stored.cooling, now) }
+
+  // A crew that pours whenever it's told that it may has iron within the range that it's shown.
+  claim every shown in result.run {
+    shown.arrive_at <= shown.pour_by and every at: Int {
+      if shown.arrive_at.seconds() <= at <= shown.pour_by.seconds() {
+        stored.cooling.is_between(shown.min_c, shown.max_c, at)
+      }
+    }
+  }
+
   LadleView {
     id,
     label: stored.tap.label,

@@ -58,6 +58,16 @@ data CastingView is Json {
 }
 
 fn casting_view(state: State, mold_id: Str, stored: Mold) -> CastingView? {
+  claim (result is none) == (stored.fate is not :poured(_))
+  claim if result is some(shown) and stored.fate is :poured(casting) {
+    shown.mold_id == mold_id
+      and shown.ladle_id == casting.ladle_id
+      and shown.crew_id == state.ladles.row(casting.ladle_id)?.tap.crew_id
+      and shown.poured_kg == casting.poured_kg
+      and shown.is_short == (casting.poured_kg < stored.needs.weight_kg)
+      and shown.in_window == casting.in_window
+  }
+
   casting = try stored.casting()
   source = state.ladles.get(casting.ladle_id) else panic("a ladle is never removed")
   CastingView {
@@ -111,6 +121,11 @@ spec fn GradeTotals.adds_up(self) -> Bool {
 
 fn GradeTotals.add(edit self, ladle: Ladle) {
   claim if (old self).adds_up() { @adds_up() }
+  claim @poured_kg == old @poured_kg + ladle.poured_kg
+    and @spilled_kg == old @spilled_kg + ladle.spilled_kg
+    and @returned_kg == old @returned_kg + ladle.returned_kg
+    and @planned_kg.units == old @planned_kg.units + ladle.run.sum(it => it.needs.weight_kg.units)
+    and @weight_kg == old @weight_kg + ladle.tap.weight_kg
 
   spare_kg = ladle.spare_kg()
   @ladles += 1

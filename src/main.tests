@@ -223,6 +223,38 @@ test "a run is planned from the crew's own place, pace and rate of cooling" {
   })
 }
 
+test "a mold and a ladle are stored, planned and shown just as they were reported" {
+  with_shift(Shift { molder, crew, head, .. } => {
+    wait(100ms)  // The server's clock can be a millisecond behind the scene's.
+    needs = `"grade":"SG500/7","weight_kg":12.34,"min_c":1380,"max_c":1460,"wall_mm":4.5,`
+      + `"pour_seconds":17,"position":{"x_m":-20,"y_m":35}`
+    ids = List.filled_by(2, _ => report(molder, `{"part":"hub",` + needs + "}"))
+    people = head.get("/people")
+    shown = crew.get("/molds/{ids[0]}")
+    expect shown.body.contains(`"part":"hub",` + needs)
+    expect shown.text_at("reported_by") == people.text_at("people.1.id")
+    expect shown.text_at("reported_at").starts_with("2027-03-01T09:01:00")
+
+    body = `{"grade":"SG500/7","weight_kg":30,"temperature_c":1455,"cooling_c_per_min":7.5,`
+      + `"position":{"x_m":-5,"y_m":0}}`
+    path = claim_ladle(crew, body)
+    ladle = crew.get(path)
+    expect ladle.text_at("crew_id") == people.text_at("people.2.id")
+    expect ladle.json_at("reading")
+      == `{"temperature_c":1455,"taken_at":"2027-03-01T09:01:00.000Z","cooling_c_per_min":7.5}`
+    expect ladle.json_at("run.1")
+      == "\{\"mold_id\":\"{ids[1]}\","
+        + `"position":{"x_m":-20,"y_m":35},"weight_kg":12.34,"wall_mm":4.5,"min_c":1380,`
+        + `"max_c":1460,"arrive_at":"2027-03-01T09:02:17.000Z","predicted_c":1445.3,`
+        + `"pour_by":"2027-03-01T09:11:00.000Z","is_overdue":false}`
+
+    wait(1m)
+    closed = crew.post("{path}/close", `{"returned_kg":30}`)
+    expect closed.text_at("claimed_at").starts_with("2027-03-01T09:01:00")
+    expect closed.text_at("closed_at").starts_with("2027-03-01T09:02:00")
+  })
+}
+
 test "crews that claim at the same time share the molds between them" {
   with_shift(Shift { molder, crew, other_crew, .. } => {
     molds = List.filled_by(3, _ => report(molder, mold_json()))
@@ -273,6 +305,7 @@ test "a pour makes a casting, and the run goes on from that mold" {
     casting = molder.get("/molds/{first}")
     expect casting.text_at("status") == "poured"
     expect casting.text_at("ladle_id") == after.text_at("id")
+    expect molder.get("/molds?status=poured").text_at("items.0.id") == first
     expect_refusal(crew.post("{ladle}/pours", pours_json([first])), "not_waiting")
     expect_refusal(molder.delete("/molds/{first}"), "already_poured")
   })
@@ -317,6 +350,27 @@ test "a mold that was filled off the run is recorded, and no other crew goes to 
     after = crew.post("{ladle}/pours", pours_json([filled], `,"off_run":true`))
     expect molder.get("/molds/{filled}").text_at("ladle_id") == after.text_at("id")
     expect run_of(other_crew.get(other_ladle)) == []
+  })
+}
+
+test "when two crews report a mold while it's being withdrawn, just one of the three is booked" {
+  with_shift(Shift { molder, crew, other_crew, head } => {
+    only = report(molder, mold_json())
+    (crews, ladles) = ([crew, other_crew], [claim_ladle(crew), claim_ladle(other_crew)])
+    statuses = simulate(only: [], () => tasks.map_index(3, i => {
+      if i == 2 { return molder.delete("/molds/{only}").status() }
+      crews[i].post("{ladles[i]}/pours", pours_json([only], `,"off_run":true`)).status()
+    }))
+
+    expect statuses.count(status => status == 409) == 2
+    fate = head.get("/molds/{only}")
+    expect (statuses[2] == 204) == (fate.text_at("status") == "withdrawn")
+    for i, path in ladles {
+      ladle = head.get(path)
+      expect run_of(ladle) == []
+      expect ladle.json_at("poured_kg") == if statuses[i] == 200 { "40.00" } else { "0.00" }
+      expect fate.contains(ladle.text_at("id")) == (statuses[i] == 200)
+    }
   })
 }
 

@@ -29,9 +29,9 @@ pub fn waiting_mold() -> Mold {
 }
 
 // 100 kg at 1450 °C, with a run that's planned over these molds.
-pub fn ladle_for(mold_ids: [Str], mold_needs: Needs = needs()) -> Ladle {
+pub fn ladle_for(mold_ids: [Str], mold_needs: Needs = needs(), crew_id: Str = "kumar") -> Ladle {
   tap = Tap {
-    crew_id: "kumar",
+    crew_id,
     claimed_at: Moment.epoch(),
     label: none,
     grade: "FG260",

@@ -58,7 +58,18 @@ test "a run has only waiting molds, once each, and no mold is in two runs" {
 
   floor.ladles.insert("a", samples.ladle_for(["m0"]))
   expect broken_by(floor, state => state.set_fate("m0", :withdrawn)) == rule
-  expect floor.ladles.has_conflict("b", samples.ladle_for(["m0"]))
+  expect floor.ladles.has_conflict("b", samples.ladle_for(["m0"], crew_id: "selvi"))
+  expect not floor.ladles.has_conflict("b", samples.ladle_for([], crew_id: "selvi"))
+}
+
+test "a crew has one open ladle at most" {
+  var floor = State {}, first = samples.ladle_for([])
+  floor.ladles.insert("a", first)
+  expect floor.ladles.has_conflict("b", samples.ladle_for([]))
+
+  first.close(100, 0, Moment.epoch())
+  floor.ladles.put("a", first)
+  expect not floor.ladles.has_conflict("b", samples.ladle_for([]))
 }
 
 test "what a ladle has poured is the weight of its castings" {

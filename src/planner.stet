@@ -196,9 +196,7 @@ fn Draft.add_all(edit self, equals: [Candidate]) {
   claim @has_settled(equals)
 
   var left = equals.filter(candidate => @can_fill(candidate.needs))
-  while @add_soonest(@stops.size, edit left) {
-    invariant @builds_on(old self, equals) and @has_left(left, equals)
-  }
+  while @add_soonest(@stops.size, edit left) {}
 
   // The rest may fit into a wait for the iron to cool.
   var slot: Size = 0

@@ -77,8 +77,6 @@ proof fn finds_clash(outset: Outset, stops: [Stop], needs: Needs, at: Int, slot:
   claim not is_reachable(outset, needs, at)
     or any it in stops { clashes(it, needs, at, outset.pace) }
 
-  prove is_gap_short(outset, stops.get(slot - 1), stops.get(slot), needs)
-
   if slot < stops.size and fits_after(stops[slot], needs, at, outset.pace) {
     finds_clash(outset, stops, needs, at, slot + 1)
   }
@@ -128,9 +126,7 @@ proof fn groups_are_in_order(sorted: [Candidate]) {
   if sorted.size > 0 {
     spec rest = sorted[groups[0].size..]
     groups_are_in_order(rest)
-    prove groups[0] == sorted[..groups[0].size]
     prove groups[1..] == rest.chunks_by(candidate => demand(candidate.needs))
-    prove is_no_harder(groups[0], groups[0])
     prove is_no_harder(rest, groups[0])
     prove every j in 1..groups.size { is_no_harder(groups[j], groups[0]) }
   }

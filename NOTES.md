@@ -10,6 +10,9 @@
   ones keep coming, even if it needs hotter iron than they do.
 - **May a crew wait for iron that's too hot?** We say yes. Its arrival is planned for when the iron
   has cooled into the mold's range.
+- **Which mold should fill such a wait?** Only one that can't be poured at the end of the run. So a
+  thick mold may go in the wait while a thinner one follows the thinnest, at the time that it would
+  have had anyway. Pouring that thinner one in the wait would give it hotter iron.
 - **Must the iron stay in range until the pour ends?** The spec says "on arrival", so only that is
   required. A molder should allow for a long pour in the mold's lowest temperature.
 - **What happens to the molds of a crew that goes silent?** It keeps them, since it may have poured
@@ -29,7 +32,8 @@
    closed ladle has nothing in it.
 5. Two crews are never sent to the same mold, and nobody is sent to one that's poured or withdrawn.
 6. Every casting names the ladle that it came from, and that record never changes.
-7. A thinner, more demanding casting never loses its iron or its turn to an easier one.
+7. When a run is planned, a thinner, more demanding casting never loses its iron or its turn to an
+   easier one. Every waiting mold that no other ladle holds is considered.
 
 ## Other rules
 

@@ -5,8 +5,9 @@ Molders report molds, a crew claims a run with its ladle, and the supervisor see
 and each casting's ladle. It's a JSON service over HTTP, which saves each change before it replies.
 
 Thin, demanding castings get the iron first. If the iron is still too hot for one, the crew is told
-when to start, and meanwhile pours any easier mold that won't make it late. NOTES.md has the rules,
-and the questions that the foundry should answer, such as how fast its ladles really cool.
+when to start. Meanwhile it pours any easier mold that can't wait until afterward, and won't make it
+late. NOTES.md has the rules, and the questions that the foundry should answer, such as how fast its
+ladles really cool.
 
 ## Running it
 
@@ -79,14 +80,44 @@ A supervisor may use them all. A field with `?` can be left out.
 - Its kilograms equal those poured, spilled, returned and still in it, and none are still in it once
   it's closed.
 
-It's also proved that the planner gives an empty run only if none of the molds offered to it could
-be poured. The prediction is a straight line, and nothing proves that real iron follows it.
+**Proved,** for every claim, reading, pour, spill, replan and close that's accepted:
+- The ladle's grade, kilograms, pace, reading and place are the ones that its crew reported, and
+  what a report leaves out stays as it was. After a pour, the crew is at the last mold that it filled.
+- A new run starts at the time of the report. If the clock has been set back, it starts no earlier
+  than the last run did, unless the report is a fresh reading.
+- A new run has only waiting molds that no other ladle holds. Any such mold that it leaves out is of
+  another grade, or there's no iron, time or room for it beside the stops that are at least as thin
+  and demanding. An easier mold is never the reason.
+- No stop in a new run could start a second sooner, unless the iron would be too hot, or the crew
+  would still be coming from where it set out or from a stop that's at least as demanding.
+- Each pour makes a casting that names its ladle and has the reported weight, and the ladle's
+  `poured_kg` grows by just that much. `in_window` is as it's described above.
+
+**Proved,** for every route, and also checked on every change: a casting's record, a mold's needs, a
+ladle's crew, grade and first weight, and a closed ladle never change.
+
+**Proved** of what's shown: a ladle's kilograms, and its stops' molds, places and arrivals, are the
+stored ones, and the iron is predicted to be in range from each `arrive_at` to its `pour_by`. A
+casting is shown with its own ladle, weight and marks.
+
+**Where the proofs stop:**
+- The prediction is a straight line, and nothing proves that real iron follows it.
+- Thin castings come first when a run is planned. A mold that's reported or freed later, or iron
+  that a withdrawal frees, isn't looked at until the crew's next report.
+- A run isn't proved to be the best one. Another order of equally demanding molds might fit more in.
+- They start once a request has been read and handed to src/dispatch.stet, and end before a reply is
+  written as JSON. They take the store's word for what its tables and indexes do.
 
 **Checked on every change,** which isn't saved if it breaks one of these:
 - No mold is in two runs, or twice in one. A run has only waiting molds, with their true needs.
 - What a ladle has poured is the weight of the castings that name it.
-- A casting's record, a mold's needs, a ladle's first weight and a closed ladle never change.
+- A crew has one open ladle at most, and at most 10,000 molds wait.
 
-**Only tested:** that thin castings come first and no mold that fits is left out, which molds are
-offered to the planner, that requests are read and replies and reports written correctly, who may do
-what, and that reports survive crashes, retries and races.
+**Only tested:**
+- That a valid report of pours is accepted, and which error each refusal gives. Generated shifts
+  compare those, and every run, with books that are kept from the reports alone.
+- That ties go to the mold that can be started soonest and then to the oldest, and that nobody
+  else's report moves a crew's stops.
+- That requests are read and replies written correctly, that a mold is stored as it was reported,
+  and which rows go into each list and total.
+- Who may do what, and that reports survive crashes, retries and races.

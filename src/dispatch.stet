@@ -173,6 +173,8 @@ pub fn close(edit state: State, id: Str, closing: Closing, now: Moment) -> Ladle
 
   claim if succeeds and (old state).ladles.row(id) is some(was) {
     result.has_booked(was, poured: 0, closing.spilled_kg.units, closing.returned_kg.units)
+      and result.cooling == was.cooling
+      and result.start == was.start
       and result.closed_at == now
       and result.run.is_empty()
   }

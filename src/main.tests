@@ -311,6 +311,31 @@ test "a pour makes a casting, and the run goes on from that mold" {
   })
 }
 
+test "a crew that has to wait for the thinnest mold pours the next thinnest before any thick one" {
+  with_shift(Shift { molder, crew, .. } => {
+    // The iron is too hot for the thinnest until 09:02:00, and too cold for the rest after
+    // 09:02:30.
+    thick = List.filled_by(2, _ => report(molder, mold_json(kg: 10, wall_mm: 25, min_c: 1435)))
+    thin = report(molder, mold_json(kg: 10, wall_mm: 4, min_c: 1435))
+    thinnest = report(molder, mold_json(kg: 10, wall_mm: 3, max_c: 1440))
+    ladle = claim_ladle(crew)
+    first_run = run_of(crew.get(ladle))
+
+    // The crew goes where it's sent, and is a second slow over each pour.
+    for seconds in [31s, 60s] {
+      next = run_of(crew.get(ladle))[0]
+      wait(seconds)
+      expect crew.post("{ladle}/pours", pours_json([next])).status() == 200
+    }
+
+    for id in [thin, thinnest] {
+      expect molder.get("/molds/{id}").text_at("status") == "poured"
+    }
+
+    expect first_run == [thin, thick[0], thinnest, thick[1]]
+  })
+}
+
 test "a mold that takes more than its weight can cost the next one its place" {
   with_shift(Shift { molder, crew, .. } => {
     (first, second) = (report(molder, mold_json()), report(molder, mold_json()))

@@ -3,7 +3,7 @@
 import server/saved_state
 import ./planner { Outset, Stop }
 import ./samples
-import ./small_floors { Few, SmallLadle, SmallMold, Span, has_room, has_time, is_harder }
+import ./small_floors { Few, SmallLadle, SmallMold, Span, first_room, has_time, is_harder }
 import ./units { Kg }
 
 type Crew = kumar | selvi | raja
@@ -285,7 +285,7 @@ fn Shift.expect_nothing_passed_over(self, ladle_id: Str) {
   for id, booked in @molds {
     if not booked.is_waiting or assigned.has(id) { continue }
     rivals = @run(ladle_id).filter(stop => not is_harder(booked.needs, stop.needs))
-    expect not has_room(@ladles[ladle_id].outset, rivals, booked.needs)
+    expect first_room(@ladles[ladle_id].outset, rivals, booked.needs) is none
   }
 }
 
@@ -293,7 +293,10 @@ fn Shift.take_step(edit self, step: Step) {
   runs_before = Map.of(@ladles.keys(), id => (id, @run(id)))
   replanned = @apply(step).map(crew => @latest[crew])
   @expect_agreement()
-  if replanned is some(id) { @expect_nothing_passed_over(id) }
+  if replanned is some(id) {
+    @expect_nothing_passed_over(id)
+    small_floors.expect_thin_first(@ladles[id].outset, @run(id))
+  }
 
   // Any other crew's run only loses the molds that no longer wait.
   for id, run in runs_before {

@@ -97,13 +97,16 @@ pub spec fn is_crowded_out(outset: Outset, stops: [Stop], needs: Needs) -> Bool 
     }
 }
 
-// Whether a stop couldn't start a second sooner: the iron would be too hot, or the crew would still
-// be on its way, either from the start or from an earlier stop that's at least as demanding.
+// Whether a stop has the first time that it could have. At any earlier one, the iron would be too
+// hot, the crew couldn't be there yet, or an earlier stop that's at least as demanding would be in
+// the way. Easier stops aren't counted, so they can't be the reason.
 pub spec fn is_prompt(outset: Outset, stops: [Stop], stop: Stop) -> Bool {
-  not is_reachable(outset, stop.needs, stop.arrives_at - 1) or any it in stops {
-    not outranks(stop.needs, it.needs)
-      and fits_after(it, stop.needs, stop.arrives_at, outset.pace)
-      and not fits_after(it, stop.needs, stop.arrives_at - 1, outset.pace)
+  every at: Int {
+    at >= stop.arrives_at or not is_reachable(outset, stop.needs, at) or any it in stops {
+      it.arrives_at < stop.arrives_at
+        and not outranks(stop.needs, it.needs)
+        and clashes(it, stop.needs, at, outset.pace)
+    }
   }
 }
 

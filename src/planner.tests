@@ -1,5 +1,5 @@
 import ./samples { needs }
-import ./small_floors { SmallLadle, SmallMold, has_room, is_harder }
+import ./small_floors { SmallLadle, SmallMold, expect_thin_first, first_room, is_harder }
 
 // 100 kg at 1450 °C, which loses a degree every 6 seconds, and is carried a metre a second.
 const ladle = Outset {
@@ -74,8 +74,15 @@ test "a mold is left out only if those at least as demanding leave no room for i
     times_planned = run.count(stop => stop.mold_id == candidate.mold_id)
     rivals = run.filter(stop => not is_harder(candidate.needs, stop.needs))
     expect times_planned == 1
-      or (times_planned == 0 and not has_room(outset, rivals, candidate.needs))
+      or (times_planned == 0 and first_room(outset, rivals, candidate.needs) is none)
   }
+}
+
+test "no mold is poured later than it has to be, except for others that are at least as demanding" (
+  small: SmallLadle,
+  molds: List<SmallMold>,
+) {
+  expect_thin_first(small.outset(), plan(small.outset(), numbered(molds.map(it => it.needs()))))
 }
 
 test "easier molds change neither which harder ones are poured, nor when" (

@@ -50,11 +50,11 @@ pub fn parts_left(iron: Cooling, at: Int) -> Int {
   iron.read_c * 600 - iron.rate.units * (at - iron.read_at)
 }
 
-// Whether a mold could be added anywhere in a run without moving another stop. This tries every
-// second, and calls nothing of the planner's.
-pub fn has_room(outset: Outset, run: [Stop], extra: Needs) -> Bool {
-  if extra.grade != outset.grade { return false }
-  if run.sum(stop => stop.needs.weight_kg) + extra.weight_kg > outset.iron_kg { return false }
+// The first time at which a mold could be added to a run without moving another stop. This tries
+// every second, and calls nothing of the planner's.
+pub fn first_room(outset: Outset, run: [Stop], extra: Needs) -> Int? {
+  if extra.grade != outset.grade { return none }
+  if run.sum(stop => stop.needs.weight_kg) + extra.weight_kg > outset.iron_kg { return none }
 
   // In 20 minutes, the hottest small ladle is too cold for any small mold.
   for at in outset.cooling.read_at..=outset.cooling.read_at + 1200 {
@@ -72,9 +72,17 @@ pub fn has_room(outset: Outset, run: [Stop], extra: Needs) -> Bool {
 
     since_start = at - outset.start.free_at
     if is_clear and has_time(outset.start.position, extra.position, outset.pace, since_start) {
-      return true
+      return at
     }
   }
 
-  false
+  none
+}
+
+// Each stop has to have the first time that's left by the others that are at least as demanding.
+pub fn expect_thin_first(outset: Outset, run: [Stop]) {
+  for stop in run {
+    rivals = run.filter(it => it.mold_id != stop.mold_id and not is_harder(stop.needs, it.needs))
+    expect first_room(outset, rivals, stop.needs) == stop.arrives_at
+  }
 }

@@ -10,9 +10,10 @@
   ones keep coming, even if it needs hotter iron than they do.
 - **May a crew wait for iron that's too hot?** We say yes. Its arrival is planned for when the iron
   has cooled into the mold's range.
-- **Which mold should fill such a wait?** Only one that can't be poured at the end of the run. So a
-  thick mold may go in the wait while a thinner one follows the thinnest, at the time that it would
-  have had anyway. Pouring that thinner one in the wait would give it hotter iron.
+- **Which mold should fill such a wait?** The thinnest that fits, since thin castings go first. So a
+  thicker mold that could only have been poured in that wait may be left for the next ladle. Keeping
+  the wait for those would fill a few more molds where thick ones need hot iron too, but would give
+  some thin ones the last and coldest of it.
 - **Must the iron stay in range until the pour ends?** The spec says "on arrival", so only that is
   required. A molder should allow for a long pour in the mold's lowest temperature.
 - **What happens to the molds of a crew that goes silent?** It keeps them, since it may have poured

@@ -5,9 +5,8 @@ Molders report molds, a crew claims a run with its ladle, and the supervisor see
 and each casting's ladle. It's a JSON service over HTTP, which saves each change before it replies.
 
 Thin, demanding castings get the iron first. If the iron is still too hot for one, the crew is told
-when to start. Meanwhile it pours any easier mold that can't wait until afterward, and won't make it
-late. NOTES.md has the rules, and the questions that the foundry should answer, such as how fast its
-ladles really cool.
+when to start, and meanwhile pours the most demanding molds that won't make it late. NOTES.md has
+the rules, and the questions that the foundry should answer, such as how fast its ladles really cool.
 
 ## Running it
 
@@ -88,8 +87,9 @@ A supervisor may use them all. A field with `?` can be left out.
 - A new run has only waiting molds that no other ladle holds. Any such mold that it leaves out is of
   another grade, or there's no iron, time or room for it beside the stops that are at least as thin
   and demanding. An easier mold is never the reason.
-- No stop in a new run could start a second sooner, unless the iron would be too hot, or the crew
-  would still be coming from where it set out or from a stop that's at least as demanding.
+- Each stop in a new run has the first time that it could have. At any earlier one, the iron would
+  be too hot, the crew couldn't be there yet, or a stop that's at least as demanding would be in the
+  way. So an easier mold only goes first in a time that a harder one in the run couldn't use.
 - Each pour makes a casting that names its ladle and has the reported weight, and the ladle's
   `poured_kg` grows by just that much. `in_window` is as it's described above.
 

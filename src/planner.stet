@@ -1,5 +1,5 @@
 // Orders a ladle's run. The most demanding molds are planned first, and their times are then fixed.
-// Easier ones get the iron that's left, either afterward or while the crew would otherwise be
+// Each easier one gets the first time that's left, which may be while the crew would otherwise be
 // waiting for the iron to cool.
 part proofs/planner
 
@@ -101,6 +101,7 @@ pub spec fn is_crowded_out(outset: Outset, stops: [Stop], needs: Needs) -> Bool 
 // hot, the crew couldn't be there yet, or an earlier stop that's at least as demanding would be in
 // the way. Easier stops aren't counted, so they can't be the reason.
 pub spec fn is_prompt(outset: Outset, stops: [Stop], stop: Stop) -> Bool {
+  opaque
   every at: Int {
     at >= stop.arrives_at or not is_reachable(outset, stop.needs, at) or any it in stops {
       it.arrives_at < stop.arrives_at
@@ -198,19 +199,13 @@ fn Draft.add_all(edit self, equals: [Candidate]) {
   claim @builds_on(old self, equals)
   claim @has_settled(equals)
 
-  var left = equals.filter(candidate => @can_fill(candidate.needs))
-  while @add_soonest(@stops.size, edit left) {}
-
-  // The rest may fit into a wait for the iron to cool.
-  var slot: Size = 0
-  while slot < @stops.size and not left.is_empty() {
+  var left = equals.filter(candidate => @can_fill(candidate.needs)), slot: Size = 0
+  while slot <= @stops.size and not left.is_empty() {
     invariant @builds_on(old self, equals) and @has_left(left, equals)
-    invariant every it in left { @shuts_out(@stops.size, it.needs) }
-    invariant every it in left {
-      every k in 0..slot { @shuts_out(k, it.needs) }
-    }
+    invariant @has_tried(slot, left)
 
-    if not @add_soonest(slot, edit left) { slot += 1 }
+    @add_soonest(slot, edit left)
+    slot += 1
   }
 
   prove every it in equals {
@@ -221,35 +216,41 @@ fn Draft.add_all(edit self, equals: [Candidate]) {
 }
 
 // Of the molds that fit in after the first `slot` stops, moves the one that can be started soonest
-// into the run. Returns false if none fits.
-fn Draft.add_soonest(edit self, slot: Size, edit left: List<Candidate>) -> Bool {
+// into the run, if there is one. None of the others can then fit in ahead of it.
+fn Draft.add_soonest(edit self, slot: Size, edit left: List<Candidate>) {
   require slot <= @stops.size
-  proved require are_next(left, @stops)
+  proved require are_next(left, @stops) and @has_tried(slot, left)
   claim @builds_on(old self, old left)
-  claim @stops.size == old @stops.size + if result { 1 } else { 0 }
-  claim every k in 0..slot { @stops[k] == (old @stops)[k] }
-  claim if slot < old @stops.size { @stops.last() == (old @stops).last() }
   claim every it in left { (old left).has(it) }
   claim every it in old left { left.has(it) or is_planned(it, @stops) }
-  claim if not result { self == old self and left == old left }
-  claim if not result {
-    every it in left { @shuts_out(slot, it.needs) }
+  claim @has_tried(slot + 1, left)
+
+  if @stops.size >= max_stops { return }
+  index =
+    left.find_min_by(candidate => @arrival(slot, candidate.needs) else Int.max_value()) else return
+  arrives_at = @arrival(slot, left[index].needs) else return
+  prove every it in left {
+    @shuts_out(slot, it.needs)
+      or is_first_after(@outset, @stops.get(slot - 1), it.needs, arrives_at)
   }
 
-  if @stops.size >= max_stops { return false }
-  index = left.find_min_by(candidate => @arrival(slot, candidate.needs) else Int.max_value())
-    else return false
-  arrives_at = @arrival(slot, left[index].needs) else return false
   Candidate { mold_id, needs } = left.remove(index)
   @spare_kg -= needs.weight_kg
   @stops.insert(slot, Stop { mold_id, needs, arrives_at })
+  proof starts_promptly(@outset, old @stops, slot, @stops[slot])
+  prove every it in old @stops { is_prompt(@outset, @stops, it) } by {
+    stays_prompt(@outset, old @stops, slot, @stops[slot], it)
+  }
+
+  prove every it in left { @shuts_out(slot, it.needs) } by {
+    leaves_no_gap(@outset, @stops.get(slot - 1), @stops[slot], (old @stops).get(slot), it.needs)
+  }
+
   prove every other: Needs {
     if is_crowded_out(@outset, old @stops, other) { is_crowded_out(@outset, @stops, other) }
   } by {
     stays_crowded_out(@outset, old @stops, slot, @stops[slot], other)
   }
-
-  true
 }
 
 fn Draft.can_fill(self, needs: Needs) -> Bool {
@@ -261,6 +262,7 @@ fn Draft.can_fill(self, needs: Needs) -> Bool {
 fn Draft.arrival(self, slot: Size, needs: Needs) -> Int? {
   require slot <= @stops.size
   claim if result is none { @shuts_out(slot, needs) }
+  claim if result is some(at) { is_first_after(@outset, @stops.get(slot - 1), needs, at) }
 
   if not @can_fill(needs) { return none }
   from = if slot == 0 { @outset.start } else { @stops[slot - 1].end() }

@@ -51,10 +51,11 @@ test "a crew waits for iron that's too hot, and meanwhile pours what won't make 
   expect run_for([thin, needs(kg: 61, min_c: 1445)]) == "0@60"
 }
 
-test "a wait is only filled by a mold that can't be poured afterward, and it delays no thinner one" {
+test "a wait is filled by the most demanding molds that fit in it" {
   (thinnest, thin) = (needs(kg: 10, wall_mm: 3, max_c: 1440), needs(kg: 10, wall_mm: 4))
-  expect run_for([thinnest, thin]) == "0@60 1@90"
-  expect run_for([thinnest, thin, needs(min_c: 1445)]) == "2@0 0@60 1@90"
+  expect run_for([thinnest, thin]) == "1@0 0@60"
+  expect run_for([thinnest, thin, needs(min_c: 1445)]) == "1@0 2@30 0@60"
+  expect run_for([thinnest, thin, needs(min_c: 1446)]) == "1@0 0@60"
 }
 
 test "a run has at most 500 stops" {

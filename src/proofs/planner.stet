@@ -46,11 +46,27 @@ spec fn is_gap_short(outset: Outset, last: Stop?, next: Stop?, needs: Needs) -> 
   }
 }
 
+// Whether a mold can't be started before `first`, by a crew that comes from `last`.
+spec fn is_first_after(outset: Outset, last: Stop?, needs: Needs, first: Int) -> Bool {
+  every at: Int {
+    at >= first
+      or not is_reachable(outset, needs, at)
+      or (last is some(stop) and not fits_after(stop, needs, at, outset.pace))
+  }
+}
+
 // Whether a mold can't go in after the first `slot` stops.
 spec fn Draft.shuts_out(self, slot: Int, needs: Needs) -> Bool {
   @stops.size >= max_stops
     or needs.weight_kg > @spare_kg
     or is_gap_short(@outset, @stops.get(slot - 1), @stops.get(slot), needs)
+}
+
+// Whether none of these molds can go into any of the run's first `slots` gaps.
+spec fn Draft.has_tried(self, slots: Int, molds: [Candidate]) -> Bool {
+  every it in molds {
+    every slot in 0..slots { @shuts_out(slot, it.needs) }
+  }
 }
 
 proof fn shut_out_everywhere(draft: Draft, needs: Needs) {
@@ -63,22 +79,67 @@ proof fn shut_out_everywhere(draft: Draft, needs: Needs) {
       not is_reachable(draft.outset, needs, at)
         or any it in draft.stops { clashes(it, needs, at, draft.outset.pace) }
     } by {
-      finds_clash(draft.outset, draft.stops, needs, at, 0)
+      finds_clash(draft.outset, draft.stops, needs, at, draft.stops.size)
     }
   }
 }
 
-// A time that's after the first `slot` stops, and in no later gap, has to clash with some stop.
+// A time that's in none of the first `slot` gaps is after those stops, or clashes with one of them.
 proof fn finds_clash(outset: Outset, stops: [Stop], needs: Needs, at: Int, slot: Int) {
   require 0 <= slot <= stops.size
-  require every k in 0..=stops.size { is_gap_short(outset, stops.get(k - 1), stops.get(k), needs) }
-  require slot == 0 or fits_after(stops[slot - 1], needs, at, outset.pace)
-  decreases stops.size - slot
-  claim not is_reachable(outset, needs, at)
-    or any it in stops { clashes(it, needs, at, outset.pace) }
+  require every k in 0..slot { is_gap_short(outset, stops.get(k - 1), stops.get(k), needs) }
+  decreases slot
+  claim slot == 0
+    or not is_reachable(outset, needs, at)
+    or fits_after(stops[slot - 1], needs, at, outset.pace)
+    or any k in 0..slot { clashes(stops[k], needs, at, outset.pace) }
 
-  if slot < stops.size and fits_after(stops[slot], needs, at, outset.pace) {
-    finds_clash(outset, stops, needs, at, slot + 1)
+  if slot > 0 { finds_clash(outset, stops, needs, at, slot - 1) }
+}
+
+proof fn stops_are_in_order(outset: Outset, stops: [Stop], last: Int) {
+  require is_walkable(outset.start, outset.pace, stops) and last < stops.size
+  decreases last
+  claim every k in 0..=last { stops[k].arrives_at <= stops[last].arrives_at }
+
+  if last > 0 { stops_are_in_order(outset, stops, last - 1) }
+}
+
+// A stop that takes the start of the first gap that it fits couldn't have had an earlier time.
+proof fn starts_promptly(outset: Outset, stops: [Stop], slot: Int, new: Stop) {
+  require 0 <= slot <= stops.size and is_walkable(outset.start, outset.pace, stops)
+  require every it in stops { not outranks(new.needs, it.needs) }
+  require every k in 0..slot {
+    is_gap_short(outset, stops.get(k - 1), stops.get(k), new.needs)
+  }
+
+  require is_first_after(outset, stops.get(slot - 1), new.needs, new.arrives_at)
+  require slot == 0 or stops[slot - 1].arrives_at < new.arrives_at
+  claim is_prompt(outset, stops[..slot] + [new] + stops[slot..], new)
+
+  stops_are_in_order(outset, stops, slot - 1)
+  prove every at: Int {
+    at >= new.arrives_at
+      or not is_reachable(outset, new.needs, at)
+      or any k in 0..slot { clashes(stops[k], new.needs, at, outset.pace) }
+  } by {
+    finds_clash(outset, stops, new.needs, at, slot)
+  }
+}
+
+// No mold fits in ahead of the one that can be started soonest.
+proof fn leaves_no_gap(outset: Outset, last: Stop?, new: Stop, next: Stop?, needs: Needs) {
+  require if next is some(stop) { can_follow(new, stop, outset.pace) }
+  claim if is_gap_short(outset, last, next, needs)
+      or is_first_after(outset, last, needs, new.arrives_at) {
+    is_gap_short(outset, last, new, needs)
+  }
+}
+
+proof fn stays_prompt(outset: Outset, stops: [Stop], slot: Int, new: Stop, stop: Stop) {
+  require 0 <= slot <= stops.size
+  claim if is_prompt(outset, stops, stop) {
+    is_prompt(outset, stops[..slot] + [new] + stops[slot..], stop)
   }
 }
 

@@ -86,6 +86,17 @@ test "no mold is poured later than it has to be, except for others that are at l
   expect_thin_first(small.outset(), plan(small.outset(), numbered(molds.map(it => it.needs()))))
 }
 
+test "a crew that pours its first mold on time is given the rest of the same run" (
+  small: SmallLadle,
+  molds: List<SmallMold>,
+) {
+  (outset, candidates) = (small.outset(), numbered(molds.map(it => it.needs())))
+  run = plan(outset, candidates)
+  first = run.first() else return
+  after = Outset { ..outset, iron_kg: outset.iron_kg - first.needs.weight_kg, start: first.end() }
+  expect plan(after, candidates.filter(it => it.mold_id != first.mold_id)) == run[1..]
+}
+
 test "easier molds change neither which harder ones are poured, nor when" (
   small: SmallLadle,
   molds: List<SmallMold>,

@@ -78,6 +78,23 @@ test "the head supervisor can shut out another, but not the other way around" {
   })
 }
 
+// Starts the server again, with this name in its settings.
+fn appoint_head(name: Str) -> TestClient {
+  start(["ADMIN_NAME={name}", "ADMIN_PASSWORD={name} password"])
+  log_in(name)
+}
+
+test "a head supervisor who has been replaced can be shut out" {
+  with_server(() => {
+    leaver = log_in("head")
+    successor = appoint_head("nila")
+    leaver_id = successor.get("/people").text_at("people.0.id")
+    expect successor.delete("/people/{leaver_id}").status() == 204
+    expect leaver.get("/castings").status() == 401
+    expect try_login("head", "head password").status() == 403
+  })
+}
+
 test "people can change their own password" {
   with_server(() => {
     molder = hire(log_in("head"), "mala", "molder")

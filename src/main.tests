@@ -95,6 +95,37 @@ test "a head supervisor who has been replaced can be shut out" {
   })
 }
 
+type StaffChange = new_head | restart | new_worker(access.Role)
+
+test "whoever has come before, the latest head can do every job and shut out anyone else" (
+  changes: [StaffChange; 4],
+) {
+  set_time_limit(2m)
+  with_server(() => {
+    var head = log_in("head"), others = List<TestClient>()
+    for i, change in changes {
+      match change {
+        :new_head => others.push(replace(edit head, appoint_head("head{i}")))
+        :restart => start([])
+        :new_worker(role) => others.push(hire(head, "worker{i}", role.name))
+      }
+    }
+
+    expect head.post("/molds", mold_json()).status() == 201
+    expect head.post("/ladles", ladle_json()).status() == 201
+    head_id = head.get("/molds").text_at("items.0.reported_by")
+    for other in others { expect other.delete("/people/{head_id}").status() == 403 }
+
+    people = head.get("/people")
+    for i in 0..people.int_at("people.size") {
+      id = people.text_at("people.{i}.id")
+      expect head.delete("/people/{id}").status() == if id == head_id { 403 } else { 204 }
+    }
+
+    for other in others { expect other.get("/molds").status() == 401 }
+  })
+}
+
 test "people can change their own password" {
   with_server(() => {
     molder = hire(log_in("head"), "mala", "molder")

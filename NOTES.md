@@ -52,4 +52,5 @@
 - Runs are planned in whole seconds, and a report counts as made at the start of its second.
 - Nothing is ever deleted. A withdrawn mold and a disabled account stay on record, and neither can
   be brought back. Someone who forgets their password needs a new account.
-- Only the supervisor from the server's settings can disable another supervisor.
+- Only a head, who is a supervisor from the server's settings, can disable another supervisor. A head
+  can disable an earlier head, but not a later one, and nobody can disable themselves.

@@ -13,7 +13,8 @@ the rules, and the questions that the foundry should answer, such as how fast it
     stet build
     ADMIN_NAME=head ADMIN_PASSWORD='a long password' tmp/main
 
-Those two settings make the first supervisor's account. It listens on `HOST` and `PORT`
+Those two settings make the head supervisor's account. To replace the head, start it with a new name
+and password, and have the new head disable the old. It listens on `HOST` and `PORT`
 (127.0.0.1:8080), and saves its data in the folder `DATA` (data/). In another shell:
 
     api() { p=$1; shift; curl -s "127.0.0.1:8080$p" -H "Authorization: Bearer $TOKEN" "$@"; echo; }

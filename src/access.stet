@@ -10,13 +10,19 @@ pub table Role | rank: Int {
   supervisor   | 2
 }
 
-// The supervisor from the server's settings outranks the others, and so can manage their accounts.
-pub const head_rank = 3
+// The rank for a new supervisor from the server's settings. They outrank everyone else, even an
+// earlier head, and so can manage their accounts.
+pub fn head_rank(ranks_in_use: [Int]) -> Int {
+  claim role_of(result) is :supervisor
+  claim every rank in ranks_in_use { result > rank }
+  claim every role: Role { result > role.rank }
 
-pub table role_of(rank: Int) -> Role {
-  2 or 3 => :supervisor
-  1      => :crew
-  else   => :molder
+  max(ranks_in_use.max() else 0, Role.supervisor.rank) + 1
+}
+
+pub fn role_of(rank: Int) -> Role {
+  if rank >= Role.supervisor.rank { return :supervisor }
+  if rank == Role.crew.rank { :crew } else { :molder }
 }
 
 claim every role: Role { role_of(role.rank) == role }

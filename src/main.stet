@@ -40,7 +40,8 @@ fn main() {
   // Check the settings first, since opening the data may upgrade it, and that can't be undone.
   http_config.validate(host)
   with saved_state.Store = database.open() {
-    members.add_admin_from_env("ADMIN_NAME", "ADMIN_PASSWORD", database, role: access.head_rank)
+    head_rank = access.head_rank(database.members().list().items.map(member => member.role))
+    members.add_admin_from_env("ADMIN_NAME", "ADMIN_PASSWORD", database, role: head_rank)
     cores.each(config.core_count(port), _ => {
       http.serve(
         host,

@@ -95,7 +95,8 @@ A supervisor may use them all. A field with `?` can be left out.
   `poured_kg` grows by just that much. `in_window` is as it's described above.
 
 **Proved,** for every route, and also checked on every change: a casting's record, a mold's needs, a
-ladle's crew, grade and first weight, and a closed ladle never change.
+ladle's crew, grade and first weight, and a closed ladle never change. Iron that's been booked as
+poured or spilled never comes back into a ladle.
 
 **Proved** of what's shown: a ladle's kilograms, and its stops' molds, places and arrivals, are the
 stored ones, and the iron is predicted to be in range from each `arrive_at` to its `pour_by`. A

@@ -261,6 +261,7 @@ pub fn record_pours(edit state: State, ladle_id: Str, pours: [Pour], now: Moment
 
   claim if succeeds and (old state).ladles.row(ladle_id) is some(was) {
     result.resumes(was, position_after(state, was, pours), now)
+      and result.poured_kg >= was.poured_kg
       and result.has_booked(was, result.poured_kg.units - was.poured_kg.units, 0, 0)
       and has_cast(state, old state, ladle_id, result.poured_kg.units - was.poured_kg.units)
       and has_only_settled(state, old state, ladle_id)

@@ -124,6 +124,15 @@ pub State is saved_state.Stored {
       tx.keeps_rule("a ladle keeps its crew, its grade and its first weight", tap_is_fixed)
     proved require kept_tap_is_fixed
 
+    books_only_grow = ladles.all_changes(before.ladles, (_, old_ladle, new_ladle) => {
+      was = old_ladle else return true
+      new_ladle is some(now) and now.poured_kg >= was.poured_kg and now.spilled_kg >= was.spilled_kg
+    })
+
+    kept_books_only_grow =
+      tx.keeps_rule("iron that's poured or spilled never comes back", books_only_grow)
+    proved require kept_books_only_grow
+
     closed_is_final = ladles.all_old_rows(before.ladles, ladle => ladle.is_open())
     kept_closed_is_final = tx.keeps_rule("a closed ladle never changes", closed_is_final)
     proved require kept_closed_is_final

@@ -105,6 +105,17 @@ test "a ladle keeps its crew, its grade and its first weight" {
   expect broken_by(floor, state => state.ladles.remove("a")) == rule
 }
 
+test "iron that's poured or spilled never comes back" {
+  var floor = State {}, spilled = samples.ladle_for([])
+  floor.ladles.insert("a", spilled)
+  spilled.spill(5)
+  expect broken_by(floor, state => state.ladles.put("a", spilled)) == ""
+
+  floor.ladles.put("a", spilled)
+  expect broken_by(floor, state => state.ladles.put("a", samples.ladle_for([])))
+    == "iron that's poured or spilled never comes back"
+}
+
 test "a closed ladle never changes" {
   var floor = State {}, closed = samples.ladle_for([])
   closed.close(100, 0, Moment.epoch())

@@ -86,8 +86,8 @@ A supervisor may use them all. A field with `?` can be left out.
 - A new run starts at the time of the report. If the clock has been set back, it starts no earlier
   than the last run did, unless the report is a fresh reading.
 - A new run has only waiting molds that no other ladle holds. Any such mold that it leaves out is of
-  another grade, or there's no iron, time or room for it beside the stops that are at least as thin
-  and demanding. An easier mold is never the reason.
+  another grade, or the stops that are at least as thin and demanding leave it no iron or no time, or
+  there are 500 of them. An easier mold is never the reason.
 - Each stop in a new run has the first time that it could have. At any earlier one, the iron would
   be too hot, the crew couldn't be there yet, or a stop that's at least as demanding would be in the
   way. So an easier mold only goes first in a time that a harder one in the run couldn't use.
@@ -99,8 +99,8 @@ ladle's crew, grade and first weight, and a closed ladle never change. Iron that
 poured or spilled never comes back into a ladle.
 
 **Proved** of what's shown: a ladle's kilograms, and its stops' molds, places and arrivals, are the
-stored ones, and the iron is predicted to be in range from each `arrive_at` to its `pour_by`. A
-casting is shown with its own ladle, weight and marks.
+stored ones. The iron is predicted to be in range from each `arrive_at` to its `pour_by`, and too
+cold a second later. A casting is shown with its own part, grade, ladle, weight, time and marks.
 
 **Where the proofs stop:**
 - The prediction is a straight line, and nothing proves that real iron follows it.
@@ -121,5 +121,5 @@ casting is shown with its own ladle, weight and marks.
 - That ties go to the mold that can be started soonest and then to the oldest, and that nobody
   else's report moves a crew's stops.
 - That requests are read and replies written correctly, that a mold is stored as it was reported,
-  and which rows go into each list and total.
+  which rows go into each list and total, and the exact `predicted_c` and `planned_c`.
 - Who may do what, and that reports survive crashes, retries and races.

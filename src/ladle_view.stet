@@ -48,6 +48,8 @@ spec fn shows(shown: StopView, stop: Stop, iron: Cooling, now: Moment) -> Bool {
     and shown.min_c == stop.needs.min_c
     and shown.max_c == stop.needs.max_c
     and shown.arrive_at.seconds() == stop.arrives_at
+    and shown.min_c * 10 <= shown.predicted_c.units <= shown.max_c * 10
+    and iron.is_below(stop.needs.min_c, shown.pour_by.seconds() + 1)
     and shown.is_overdue == iron.is_below(stop.needs.min_c, now.seconds())
 }
 

@@ -638,6 +638,10 @@ test "setting the clock back doesn't clear a casting whose iron was known to be 
   })
 }
 
+fn ladle_weights(page: Reply) -> List<Text> {
+  List.filled_by(page.int_at("items.size"), i => page.json_at("items.{i}.weight_kg"))
+}
+
 test "the supervisor sees the leftover metal of each grade, for any period" {
   with_shift(Shift { molder, crew, other_crew, head } => {
     molds = List.filled_by(2, _ => report(molder, mold_json()))
@@ -659,8 +663,8 @@ test "the supervisor sees the leftover metal of each grade, for any period" {
         .json_at("grades")
       == "[]"
 
-    expect head.get("/ladles").int_at("items.size") == 3
-    expect head.get("/ladles?status=open").int_at("items.size") == 2
+    expect ladle_weights(head.get("/ladles")) == ["50.00", "70.00", "100.00"]
+    expect ladle_weights(head.get("/ladles?status=open")) == ["50.00", "70.00"]
     expect head.get("/ladles?status=closed").json_at("items.0.returned_kg") == "57.00"
     for path in ["/ladles", "/castings", "/leftovers"] { expect crew.get(path).status() == 403 }
   })

@@ -89,7 +89,7 @@ pub spec fn is_crowded_out(outset: Outset, stops: [Stop], needs: Needs) -> Bool 
   opaque
   rivals_kg = stops.sum(it => if outranks(needs, it.needs) { 0 } else { it.needs.weight_kg.units })
   rivals_kg + needs.weight_kg.units > outset.iron_kg.units
-    or stops.count(it => not outranks(needs, it.needs)) >= max_stops
+    or stops.count(it => not outranks(needs, it.needs)) >= 500  // not `max_stops`, which it checks
     or every at: Int {
       not is_reachable(outset, needs, at) or any it in stops {
         not outranks(needs, it.needs) and clashes(it, needs, at, outset.pace)

@@ -61,8 +61,11 @@ fn casting_view(state: State, mold_id: Str, stored: Mold) -> CastingView? {
   claim (result is none) == (stored.fate is not :poured(_))
   claim if result is some(shown) and stored.fate is :poured(casting) {
     shown.mold_id == mold_id
+      and shown.part == stored.part
+      and shown.grade == stored.needs.grade
       and shown.ladle_id == casting.ladle_id
       and shown.crew_id == state.ladles.row(casting.ladle_id)?.tap.crew_id
+      and shown.reported_at == casting.reported_at
       and shown.poured_kg == casting.poured_kg
       and shown.is_short == (casting.poured_kg < stored.needs.weight_kg)
       and shown.in_window == casting.in_window

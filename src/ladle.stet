@@ -115,7 +115,8 @@ pub fn Ladle.replan(edit self, candidates: [Candidate], now: Second) {
 
 // Takes a mold out of the run. The other stops keep their times, since the crew is acting on them.
 pub fn Ladle.skip(edit self, mold_id: Str) {
-  if @run.find_where(stop => stop.mold_id == mold_id) is some(index) { _ = @run.remove(index) }
+  index = @run.find_where(stop => stop.mold_id == mold_id) else panic("the mold is in this run")
+  _ = @run.remove(index)
 }
 
 // Predicts from a fresh reading. This empties the run, which has to be planned again.

@@ -9,11 +9,22 @@
   the mold that needs the hottest iron. So a thick mold can be passed over for as long as thinner
   ones keep coming, even if it needs hotter iron than they do.
 - **May a crew wait for iron that's too hot?** We say yes. Its arrival is planned for when the iron
-  has cooled into the mold's range.
+  has cooled into the mold's range. There's no longest wait and no lowest temperature, so a mold
+  that's mistyped as 135 to 145 °C keeps its iron for two hours. Should those be refused?
 - **Which mold should fill such a wait?** The thinnest that fits, since thin castings go first. So a
   thicker mold that could only have been poured in that wait may be left for the next ladle. Keeping
   the wait for those would fill a few more molds where thick ones need hot iron too, but would give
   some thin ones the last and coldest of it.
+- **May an easier mold go first if that would save it?** Not if it delays a thinner one, even one that
+  has time to spare. So a ladle can fill one mold where the other order would have filled two.
+- **Should a new thin mold change a run that's under way?** It waits for a crew's next report, and by
+  then thicker ones may have had the iron. The alternative is to change a run without telling its crew.
+- **When was a mold poured?** We only know when it was reported, and judge `in_window` by that. So a
+  good casting is marked if it's reported late along with others, and one that was begun too hot isn't
+  if the iron is in range by the report. Crews could send each pour's time instead.
+- **May a crew report a mold that's in another crew's run?** Yes, with `off_run`, since it may have
+  happened. But the first report is final, so a wrong id gives a casting the wrong ladle for good, and
+  the crew that really filled it is refused. It could need a supervisor instead.
 - **Must the iron stay in range until the pour ends?** The spec says "on arrival", so only that is
   required. A molder should allow for a long pour in the mold's lowest temperature.
 - **What happens to the molds of a crew that goes silent?** It keeps them, since it may have poured

@@ -57,7 +57,8 @@ A supervisor may use them all. A field with `?` can be left out.
 
 - **Each reading, pour and spill replies with a new run,** which replaces the old one. So report all
   the molds that you've filled in one request, in the order that you poured them. If you filled one
-  that isn't in the run, confirm it with `"off_run": true`.
+  that isn't in the run, confirm it with `"off_run": true`. Report pours before a reading or a spill,
+  which could otherwise free a mold that you've filled for another crew.
 - **Pour each stop between its `arrive_at` and its `pour_by`.** After that it's marked `is_overdue`,
   and you should take a reading.
 - A casting `is_short` if it got less than its mold's weight. `in_window` is false if it was

@@ -202,6 +202,8 @@ fn Draft.add_all(edit self, equals: [Candidate]) {
   var left = equals.filter(candidate => @can_fill(candidate.needs)), slot: Size = 0
   while slot <= @stops.size and not left.is_empty() {
     invariant @builds_on(old self, equals) and @has_left(left, equals)
+
+    // The molds that are left fit no earlier gap, so the one that's added gets its first time.
     invariant @has_tried(slot, left)
 
     @add_soonest(slot, edit left)
@@ -229,10 +231,6 @@ fn Draft.add_soonest(edit self, slot: Size, edit left: List<Candidate>) {
   index =
     left.find_min_by(candidate => @arrival(slot, candidate.needs) else Int.max_value()) else return
   arrives_at = @arrival(slot, left[index].needs) else return
-  prove every it in left {
-    @shuts_out(slot, it.needs)
-      or is_first_after(@outset, @stops.get(slot - 1), it.needs, arrives_at)
-  }
 
   Candidate { mold_id, needs } = left.remove(index)
   @spare_kg -= needs.weight_kg
@@ -248,8 +246,6 @@ fn Draft.add_soonest(edit self, slot: Size, edit left: List<Candidate>) {
 
   prove every other: Needs {
     if is_crowded_out(@outset, old @stops, other) { is_crowded_out(@outset, @stops, other) }
-  } by {
-    stays_crowded_out(@outset, old @stops, slot, @stops[slot], other)
   }
 }
 

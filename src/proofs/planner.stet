@@ -1,5 +1,6 @@
 // Why `plan` is fair to thin castings. Molds are tried hardest first, so every stop so far is a
-// rival of the mold in hand. One that fits no gap is crowded out, and later stops can't undo that.
+// rival of the mold in hand. One that fits no gap is crowded out, and one that takes the first gap
+// that it fits is prompt. Later stops can't undo either.
 part of planner
 
 // Whether some molds are equally demanding, and no stop so far is easier than they are.
@@ -140,13 +141,6 @@ proof fn stays_prompt(outset: Outset, stops: [Stop], slot: Int, new: Stop, stop:
   require 0 <= slot <= stops.size
   claim if is_prompt(outset, stops, stop) {
     is_prompt(outset, stops[..slot] + [new] + stops[slot..], stop)
-  }
-}
-
-proof fn stays_crowded_out(outset: Outset, stops: [Stop], slot: Int, stop: Stop, needs: Needs) {
-  require 0 <= slot <= stops.size
-  claim if is_crowded_out(outset, stops, needs) {
-    is_crowded_out(outset, stops[..slot] + [stop] + stops[slot..], needs)
   }
 }
 

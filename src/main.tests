@@ -27,7 +27,6 @@ fn hire(head: TestClient, name: Str, role: Str) -> TestClient {
   log_in(name)
 }
 
-// A mold that takes 30 seconds to pour.
 fn mold_json(
   part: Str = "pump casing",
   grade: Str = "FG260",
@@ -36,6 +35,7 @@ fn mold_json(
   min_c: Int = 1350,
   max_c: Int = 1450,
   x_m: Int = 0,
+  pour_seconds: Int = 30,
 ) -> Text {
   json.object()
     .put("part", part)
@@ -44,7 +44,7 @@ fn mold_json(
     .put("min_c", min_c)
     .put("max_c", max_c)
     .put("wall_mm", wall_mm)
-    .put("pour_seconds", 30)
+    .put("pour_seconds", pour_seconds)
     .object("position", json.object().put("x_m", x_m).put("y_m", 0))
     .finish()
 }
@@ -635,6 +635,110 @@ test "setting the clock back doesn't clear a casting whose iron was known to be 
     expect run_of(crew.post("{ladle}/replan", "")) == []
     move_clock(-270s)
     expect not pour_is_in_window(head, ladle, cold)
+  })
+}
+
+// A mold that takes 20 kg and one second.
+fn small_mold(wall_mm: Int = 10, min_c: Int = 1380, max_c: Int = 1460, x_m: Int = 0) -> Text {
+  mold_json(kg: 20, wall_mm: wall_mm, min_c: min_c, max_c: max_c, x_m: x_m, pour_seconds: 1)
+}
+
+// Claims a ladle that loses a degree each second, halfway through the second that begins 09:01:00.
+fn claim_fast_cooling(crew: TestClient) -> Text {
+  wait(500ms)
+  claim_ladle(crew, ladle_json().replace(`"grade"`, `"cooling_c_per_min":60,"grade"`))
+}
+
+// Each pour is a mold's id, and the time of day at which it was begun, if it gives one.
+fn timed_pours_json(pours: [(Str, Str?)]) -> Text {
+  items = pours.map(((id, began)) => {
+    more = if began is some(time) { ",\"began_at\":\"2027-03-01T{time}Z\"" } else { "" }
+    "\{\"mold_id\":\"{id}\"{more}}"
+  })
+
+  "\{\"pours\":[{items.join(",")}]}"
+}
+
+test "molds that were poured on time and reported together are in their windows" {
+  with_shift(Shift { molder, crew, head, .. } => {
+    (a, b) = (report(molder, small_mold(wall_mm: 3, min_c: 1448)), report(molder, small_mold()))
+    ladle = claim_fast_cooling(crew)
+    planned = crew.get(ladle)
+    expect run_of(planned) == [a, b]
+    expect planned.text_at("run.0.arrive_at") == "2027-03-01T09:01:00.000Z"
+    expect planned.text_at("run.1.arrive_at") == "2027-03-01T09:01:01.000Z"
+
+    wait(6s)
+    pours = timed_pours_json([(a, "09:01:00.000"), (b, "09:01:01.000")])
+    expect crew.post("{ladle}/pours", pours).status() == 200
+    kill()
+    start([])
+    all = head.get("/castings")
+    expect all.json_at("items.1.in_window") == "true" and all.json_at("items.0.in_window") == "true"
+    expect all.text_at("items.1.began_at") == "2027-03-01T09:01:00.000Z"
+    expect all.text_at("items.0.began_at") == "2027-03-01T09:01:01.000Z"
+  })
+}
+
+test "a pour is judged by the start of the second in which it began, or else by its report" {
+  (began, shown, in_window): (Str?, Str?, Bool) = each(
+    ("09:01:02.000", "09:01:02.000", true),
+    ("09:01:02.999", "09:01:02.000", true),
+    ("09:01:03.000", "09:01:03.000", false),
+    (none, none, false),
+  )
+
+  with_shift(Shift { molder, crew, head, .. } => {
+    (a, b) = (report(molder, small_mold(wall_mm: 3, min_c: 1448)), report(molder, small_mold()))
+    ladle = claim_fast_cooling(crew)
+    wait(6s)
+    expect crew.post("{ladle}/pours", timed_pours_json([(a, began), (b, none)])).status() == 200
+    all = head.get("/castings")
+    expect all.json_at("items.1.in_window") == "{in_window}"
+    expect all.json_at("items.0.in_window") == "true"
+    expect not all.json_at("items.0").contains("began_at")
+    match shown {
+      some(time) => expect all.text_at("items.1.began_at") == "2027-03-01T{time}Z"
+      none => expect not all.contains("began_at")
+    }
+  })
+}
+
+test "a casting that was begun too hot is marked, going by the latest reading" {
+  (began, is_read_again, in_window) = each(
+    ("09:01:03.000", false, false),
+    ("09:01:04.000", false, true),
+    ("09:01:03.000", true, true),
+  )
+  with_shift(Shift { molder, crew, head, .. } => {
+    c = report(molder, small_mold(min_c: 1400, max_c: 1446))
+    ladle = claim_fast_cooling(crew)
+    wait(6s)
+    if is_read_again {
+      expect crew.post("{ladle}/readings", `{"temperature_c":1440}`).status() == 200
+    }
+
+    expect crew.post("{ladle}/pours", timed_pours_json([(c, began)])).status() == 200
+    expect head.get("/castings").json_at("items.0.in_window") == "{in_window}"
+  })
+}
+
+test "a pour can't have begun before its ladle's claim or after its report" {
+  with_shift(Shift { molder, crew, head, .. } => {
+    (first, second) = (report(molder, small_mold()), report(molder, small_mold()))
+    ladle = claim_fast_cooling(crew)
+    wait(6s)
+    (before, path) = (crew.get(ladle).body, "{ladle}/pours")
+    for wrong in ["09:00:59.000", "09:00:59.999", "09:01:07.000", "10:01:00.000"] {
+      pours = timed_pours_json([(first, "09:01:00.000"), (second, wrong)])
+      expect_refusal(crew.post(path, pours), "bad_time")
+    }
+
+    expect crew.post(path, timed_pours_json([(first, "soon")])).status() == 400
+    expect head.get("/castings").int_at("items.size") == 0 and crew.get(ladle).body == before
+
+    ends = timed_pours_json([(first, "09:01:06.999"), (second, "09:01:00.000")])
+    expect crew.post(path, ends).json_at("poured_kg") == "40.00"
   })
 }
 

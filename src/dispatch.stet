@@ -187,7 +187,26 @@ pub fn close(edit state: State, id: Str, closing: Closing, now: Moment) -> Ladle
 
 // `kg` is the mold's own weight if it's left out. `off_run` confirms that a mold was filled though
 // it isn't in the run, as when it was dropped before the crew could report it.
-pub data Pour { mold_id: Text, kg: Weight? = none, off_run: Bool = false }
+pub data Pour { mold_id: Text, kg: Weight? = none, off_run: Bool = false, began_at: Moment? = none }
+
+// Whether a pour gives no time, or one from the second of the claim to that of the report.
+spec fn has_possible_time(pour: Pour, ladle: Ladle, now: Moment) -> Bool {
+  began = pour.began_at else return true
+  ladle.tap.claimed_at.seconds() <= began.seconds() <= max(now.seconds(), ladle.start.free_at)
+}
+
+// Whether the iron was within a mold's range as its pour began. If the crew didn't say when that
+// was, it could have been up to a pour's length before the report.
+spec fn was_in_window(pour: Pour, needs: Needs, ladle: Ladle, now: Moment) -> Bool {
+  if pour.began_at is some(began) {
+    return ladle.cooling.is_between(needs.min_c, needs.max_c, began.seconds())
+  }
+
+  at = max(now.seconds(), ladle.start.free_at)
+  was_too_hot = ladle.cooling.is_above(needs.max_c, at)
+  was_too_cold = ladle.cooling.is_below(needs.min_c, at - needs.pour_seconds)
+  not (was_too_hot or was_too_cold)
+}
 
 // Whether a casting is a true record of a pour from this ladle.
 spec fn is_record_of(
@@ -197,13 +216,11 @@ spec fn is_record_of(
   ladle: Ladle,
   now: Moment,
 ) -> Bool {
-  at = max(now.seconds(), ladle.start.free_at)
-  was_too_hot = ladle.cooling.is_above(needs.max_c, at)
-  was_too_cold = ladle.cooling.is_below(needs.min_c, at - needs.pour_seconds)
   needs.grade == ladle.tap.grade
     and casting.poured_kg == (pour.kg else needs.weight_kg)
     and casting.reported_at == now
-    and casting.in_window == not (was_too_hot or was_too_cold)
+    and has_possible_time(pour, ladle, now)
+    and casting.in_window == was_in_window(pour, needs, ladle, now)
 }
 
 spec fn is_booked(state: State, pour: Pour, ladle_id: Str, ladle: Ladle, now: Moment) -> Bool {
@@ -294,7 +311,8 @@ fn cast(ladle_id: Str, ladle: Ladle, mold: Mold, pour: Pour, now: Moment) -> Cas
   claim succeeds
     == (mold.fate is :waiting
       and mold.needs.grade == ladle.tap.grade
-      and (pour.off_run or any it in ladle.run { it.mold_id == pour.mold_id }))
+      and (pour.off_run or any it in ladle.run { it.mold_id == pour.mold_id })
+      and has_possible_time(pour, ladle, now))
   claim if succeeds {
     result.ladle_id == ladle_id and is_record_of(result, pour, mold.needs, ladle, now)
   }

@@ -13,7 +13,7 @@ type Step =
   | add_mold(SmallMold)
   | withdraw(mold: Span)
   | claim_work(Crew, SmallLadle, x: Span)
-  | pour_next(Crew, count: Few, extra: Span)
+  | pour_next(Crew, count: Few, extra: Span, ages: [Span?; 4])
   | pour_off_run(Crew, mold: Span, is_confirmed: Bool)
   | read(Crew, heat: Span, x: Span?, rate: Span?)
   | spill(Crew, size: Span)
@@ -24,11 +24,18 @@ type Step =
 
 // ## The books
 
-data BookedMold { needs: Needs, is_waiting: Bool = true, source: Text? = none, kg: Kg? = none }
+data BookedMold {
+  needs: Needs,
+  is_waiting: Bool = true,
+  source: Text? = none,
+  kg: Kg? = none,
+  in_window: Bool? = none,
+}
 
 // `outset` is what the crew's reports say of its iron, its place and its time.
 data BookedLadle {
   outset: Outset,
+  claimed_at: Int,
   poured_kg: Kg = 0,
   spilled_kg: Kg = 0,
   returned_kg: Kg = 0,
@@ -49,6 +56,12 @@ fn Shift.run(self, id: Str) -> List<Stop> { @state.ladles.get(id)?.run else [] }
 fn Shift.pick_mold(self, number: Int) -> Text { "m{(number % (@molds.size + 1)).zero_pad(3)}" }
 
 fn place(x: Span) -> Position { Position { x_m: x - 20, y_m: 2 } }
+
+// A time from just after now back to just before a ladle's claim.
+fn Shift.began_at(self, id: Str, age: Span) -> Moment {
+  since_claim = @now - Moment.from_seconds(@ladles[id].claimed_at)
+  @now + 1s - (since_claim + 1100ms) * age / 40
+}
 
 // Makes a change as the server would, and returns whether it was saved. The refusal's code, or ""
 // for none, has to be the one that's expected.
@@ -125,7 +138,11 @@ fn Shift.claim_work(edit self, crew: Crew, small: SmallLadle, position: Position
   })
 
   if not is_saved { return false }
-  @ladles[id] = BookedLadle { outset: Outset { ..outset, iron_kg: new.weight_kg } }
+  @ladles[id] = BookedLadle {
+    outset: Outset { ..outset, iron_kg: new.weight_kg },
+    claimed_at: @now.seconds(),
+  }
+
   @latest[crew] = id
   true
 }
@@ -139,11 +156,24 @@ fn Shift.pour_refusal(self, id: Str, pours: [Pour]) -> Text {
     if booked.needs.grade != outset.grade { return "wrong_grade" }
     is_in_run = @run(id).any(stop => stop.mold_id == pour.mold_id)
     if not is_in_run and not pour.off_run { return "not_in_run" }
+    if pour.began_at is some(began) {
+      is_too_late = began.seconds() > max(@now.seconds(), outset.start.free_at)
+      if began.seconds() < @ladles[id].claimed_at or is_too_late { return "bad_time" }
+    }
+
     left_kg -= pour.kg else booked.needs.weight_kg
     if left_kg < 0 { return "not_enough_iron" }
   }
 
   ""
+}
+
+// Whether the iron was in range as a pour began. `outset` starts at the time of the report.
+fn is_in_window(outset: Outset, needs: Needs, began_at: Moment?) -> Bool {
+  latest = began_at?.seconds() else outset.start.free_at
+  earliest = if began_at is none { latest - needs.pour_seconds } else { latest }
+  small_floors.parts_left(outset.cooling, latest) <= needs.max_c * 600
+    and small_floors.parts_left(outset.cooling, earliest) >= needs.min_c * 600
 }
 
 fn Shift.pour(edit self, id: Str, pours: [Pour]) -> Bool {
@@ -155,7 +185,8 @@ fn Shift.pour(edit self, id: Str, pours: [Pour]) -> Bool {
   for pour in pours {
     needs = @molds[pour.mold_id].needs
     kg = pour.kg else needs.weight_kg
-    @molds[pour.mold_id] = BookedMold { needs, is_waiting: false, source: id, kg }
+    in_window = is_in_window(@ladles[id].outset, needs, pour.began_at)
+    @molds[pour.mold_id] = BookedMold { needs, is_waiting: false, source: id, kg, in_window }
     edit booked = @ladles[id]
     booked.poured_kg += kg
     booked.outset.iron_kg -= kg
@@ -211,10 +242,15 @@ fn Shift.apply(edit self, step: Step) -> Crew? {
     :add_mold(small) => @add_mold(small.needs())
     :withdraw(number) => @withdraw(@pick_mold(number))
     :claim_work(crew, small, x) => if @claim_work(crew, small, place(x)) { return crew }
-    :pour_next(crew, count, extra) => {
-      pours = @run(@latest[crew]).first_items(count + 1).map(stop => {
-        kg = stop.needs.weight_kg + Kg.units(extra * 50 - 400)
-        Pour { mold_id: stop.mold_id, kg: if extra == 0 { none } else { kg } }
+    :pour_next(crew, count, extra, ages) => {
+      stops = @run(@latest[crew])
+      pours = List.filled_by(min(count + 1, stops.size), i => {
+        kg = stops[i].needs.weight_kg + Kg.units(extra * 50 - 400)
+        Pour {
+          mold_id: stops[i].mold_id,
+          kg: if extra == 0 { none } else { kg },
+          began_at: ages[i].map(age => @began_at(@latest[crew], age)),
+        }
       })
 
       if not pours.is_empty() and @pour(@latest[crew], pours) { return crew }
@@ -265,6 +301,7 @@ fn Shift.expect_agreement(self) {
     saved = @state.molds.get(id) else panic("the mold wasn't saved")
     expect (saved.fate is :waiting) == booked.is_waiting
     expect saved.casting()?.ladle_id == booked.source and saved.casting()?.poured_kg == booked.kg
+    expect saved.casting()?.in_window == booked.in_window
   }
 }
 

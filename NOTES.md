@@ -19,9 +19,6 @@
   has time to spare. So a ladle can fill one mold where the other order would have filled two.
 - **Should a new thin mold change a run that's under way?** It waits for a crew's next report, and by
   then thicker ones may have had the iron. The alternative is to change a run without telling its crew.
-- **When was a mold poured?** We only know when it was reported, and judge `in_window` by that. So a
-  good casting is marked if it's reported late along with others, and one that was begun too hot isn't
-  if the iron is in range by the report. Crews could send each pour's time instead.
 - **May a crew report a mold that's in another crew's run?** Yes, with `off_run`, since it may have
   happened. But the first report is final, so a wrong id gives a casting the wrong ladle for good, and
   the crew that really filled it is refused. It could need a supervisor instead.
@@ -46,6 +43,8 @@
 6. Every casting names the ladle that it came from, and that record never changes.
 7. When a run is planned, a thinner, more demanding casting never loses its iron or its turn to an
    easier one. Every waiting mold that no other ladle holds is considered.
+8. A casting with a `began_at` is `in_window` exactly when the iron is predicted within its range at
+   that second.
 
 ## Other rules
 
@@ -54,7 +53,10 @@
 - A new run starts from the time of the report, at the crew's last known position: that of its
   claim, its last pour, or a reading that gave one.
 - If the server's clock is set back, a ladle's time stands still at its latest report, both for its
-  run and for marking castings, until the clock catches up or the crew sends a fresh reading.
+  run and for marking castings, until the clock catches up or the crew sends a fresh reading. A
+  pour's `began_at` may be as late as that time.
+- The times in a report of pours may come in any order. The next run starts from the time of the
+  report, at the mold that's listed last.
 - Nobody else's new mold or claim changes a crew's run. A mold that's withdrawn, or that another
   crew has filled, is just taken out, and the other stops keep their times.
 - A ladle is opened even if no mold suits it, since its iron still has to be accounted for.

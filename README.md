@@ -44,7 +44,7 @@ A supervisor may use them all. A field with `?` can be left out.
 | `POST /ladles` | crew | Claims a run: `grade`, `weight_kg`, `temperature_c`, `position`, `label?`, `cooling_c_per_min?` (10), `walk_m_per_min?` (50). One open ladle for each account |
 | `GET /ladles/:id` | all staff | The ladle's kilograms and its run |
 | `POST /ladles/:id/readings` | its crew | `temperature_c`, `position?`, `cooling_c_per_min?` |
-| `POST /ladles/:id/pours` | its crew | `pours`, a list of `mold_id`, `kg?` (the mold's weight) and `off_run?` |
+| `POST /ladles/:id/pours` | its crew | `pours`, a list of `mold_id`, `kg?` (the mold's weight), `began_at?` and `off_run?` |
 | `POST /ladles/:id/spills` | its crew | `kg` |
 | `POST /ladles/:id/replan` | its crew | Plans again from now, as after a delay or to pick up new molds |
 | `POST /ladles/:id/close` | its crew | `returned_kg` and `spilled_kg?`, which must add up to `remaining_kg` |
@@ -61,8 +61,12 @@ A supervisor may use them all. A field with `?` can be left out.
   which could otherwise free a mold that you've filled for another crew.
 - **Pour each stop between its `arrive_at` and its `pour_by`.** After that it's marked `is_overdue`,
   and you should take a reading.
-- A casting `is_short` if it got less than its mold's weight. `in_window` is false if it was
-  reported while the iron was predicted too hot, or over a pour's length after it became too cold.
+- **Give each pour's `began_at`,** written like `arrive_at`. Its casting shows that second, and is
+  `in_window` exactly when the iron is predicted within the mold's range then, on the line through
+  the latest reading. A time before the second of the claim, or after that of the report, gets 409
+  `bad_time`. Without a time, `in_window` is false if the pour was reported while the iron was
+  predicted too hot, or over a pour's length after it became too cold.
+- A casting `is_short` if it got less than its mold's weight.
 - Leftover metal is `returned_kg` for closed ladles, and `spare_kg` for what open ones have no mold for.
 - Kilograms have up to two decimal places, and temperatures are whole °C. A grade is in capitals with
   no spaces. A position is `{"x_m", "y_m"}` in whole metres, and crews walk along those two axes.
@@ -93,7 +97,8 @@ A supervisor may use them all. A field with `?` can be left out.
   be too hot, the crew couldn't be there yet, or a stop that's at least as demanding would be in the
   way. So an easier mold only goes first in a time that a harder one in the run couldn't use.
 - Each pour makes a casting that names its ladle and has the reported weight, and the ladle's
-  `poured_kg` grows by just that much. `in_window` is as it's described above.
+  `poured_kg` grows by just that much. Any `began_at` is the reported second, and lies between the
+  claim and the report. `in_window` is as it's described above, with a time or without.
 
 **Proved,** for every route, and also checked on every change: a casting's record, a mold's needs, a
 ladle's crew, grade and first weight, and a closed ladle never change. Iron that's been booked as
@@ -101,7 +106,7 @@ poured or spilled never comes back into a ladle.
 
 **Proved** of what's shown: a ladle's kilograms, and its stops' molds, places and arrivals, are the
 stored ones. The iron is predicted to be in range from each `arrive_at` to its `pour_by`, and too
-cold a second later. A casting is shown with its own part, grade, ladle, weight, time and marks.
+cold a second later. A casting is shown with its own part, grade, ladle, weight, times and marks.
 
 **Where the proofs stop:**
 - The prediction is a straight line, and nothing proves that real iron follows it.

@@ -219,6 +219,7 @@ spec fn is_record_of(
   needs.grade == ladle.tap.grade
     and casting.poured_kg == (pour.kg else needs.weight_kg)
     and casting.reported_at == now
+    and casting.began_at?.seconds() == pour.began_at?.seconds()
     and has_possible_time(pour, ladle, now)
     and casting.in_window == was_in_window(pour, needs, ladle, now)
 }
@@ -331,14 +332,26 @@ fn cast(ladle_id: Str, ladle: Ladle, mold: Mold, pour: Pour, now: Moment) -> Cas
     fail error.conflict("That mold isn't in this ladle's run.", code: "not_in_run")
   }
 
-  window = ladle.cooling.window(needs.min_c, needs.max_c)
   at = ladle.time_at(now.seconds())
+  began = pour.began_at?.seconds()
+  if began is some(second) and not (ladle.tap.claimed_at.seconds() <= second <= at) {
+    fail error.conflict(
+      "A pour can't have begun before its ladle's claim, or after its report.",
+      code: "bad_time",
+    )
+  }
+
+  window = ladle.cooling.window(needs.min_c, needs.max_c)
   Casting {
     ladle_id,
     poured_kg: pour.kg else needs.weight_kg,
     reported_at: now,
     planned_c: stop.map(it => ladle.cooling.predicted(it.arrives_at)),
-    in_window: window.opens <= at <= window.closes + needs.pour_seconds,
+    in_window: match began {
+      some(second) => window.opens <= second <= window.closes
+      none => window.opens <= at <= window.closes + needs.pour_seconds
+    },
+    began_at: began.map(second => Moment.from_seconds(second)),
   }
 }
 

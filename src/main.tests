@@ -742,6 +742,20 @@ test "a pour can't have begun before its ladle's claim or after its report" {
   })
 }
 
+test "after the clock is set back, a crew can still report a pour at the time that it was given" {
+  with_shift(Shift { molder, crew, head, .. } => {
+    only = report(molder, small_mold())
+    ladle = claim_ladle(crew)
+    wait(300500ms)
+    expect crew.post("{ladle}/replan", "").text_at("run.0.arrive_at") == "2027-03-01T09:06:00.000Z"
+    move_clock(-270s)
+    path = "{ladle}/pours"
+    expect_refusal(crew.post(path, timed_pours_json([(only, "09:06:01.000")])), "bad_time")
+    expect crew.post(path, timed_pours_json([(only, "09:06:00.000")])).status() == 200
+    expect head.get("/castings").json_at("items.0.in_window") == "true"
+  })
+}
+
 fn ladle_weights(page: Reply) -> List<Text> {
   List.filled_by(page.int_at("items.size"), i => page.json_at("items.{i}.weight_kg"))
 }

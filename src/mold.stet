@@ -18,14 +18,16 @@ pub data Needs {
   position: Position,
 } where min_c <= max_c, "min_c can't be above max_c"
 
-// `planned_c` is none if the mold wasn't in the ladle's run. `in_window` says whether the pour was
-// reported while the iron could still have been within the mold's range.
+// `planned_c` is none if the mold wasn't in the ladle's run. `in_window` says whether the iron was
+// predicted within the mold's range at `began_at`. If the crew gave no time, it says whether the
+// pour was reported while the iron could still have been.
 pub data Casting {
   ladle_id: Text,
   poured_kg: Weight,
   reported_at: Moment,
   planned_c: Degrees?,
   in_window: Bool,
+  began_at: Moment? = none,  // the start of a second
 }
 
 pub type Fate = waiting | poured(Casting) | withdrawn

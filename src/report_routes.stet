@@ -52,6 +52,7 @@ data CastingView is Json {
   crew_id: Text,
   poured_kg: Kg,
   is_short: Bool,
+  began_at: Moment?,
   reported_at: Moment,
   planned_c: Degrees?,
   in_window: Bool,
@@ -65,6 +66,7 @@ fn casting_view(state: State, mold_id: Str, stored: Mold) -> CastingView? {
       and shown.grade == stored.needs.grade
       and shown.ladle_id == casting.ladle_id
       and shown.crew_id == state.ladles.row(casting.ladle_id)?.tap.crew_id
+      and shown.began_at == casting.began_at
       and shown.reported_at == casting.reported_at
       and shown.poured_kg == casting.poured_kg
       and shown.is_short == (casting.poured_kg < stored.needs.weight_kg)
@@ -82,6 +84,7 @@ fn casting_view(state: State, mold_id: Str, stored: Mold) -> CastingView? {
     crew_id: source.tap.crew_id,
     poured_kg: casting.poured_kg,
     is_short: casting.poured_kg < stored.needs.weight_kg,
+    began_at: casting.began_at,
     reported_at: casting.reported_at,
     planned_c: casting.planned_c,
     in_window: casting.in_window,

@@ -426,6 +426,39 @@ test "a mold that was filled off the run is recorded, and no other crew goes to 
   })
 }
 
+// The path of the ladle that the newest casting names.
+fn source_of_casting(head: TestClient) -> Text {
+  "/ladles/{head.get("/castings").text_at("items.0.ladle_id")}"
+}
+
+test "a mold in another crew's run is left for that crew, unless a supervisor books it" {
+  is_overruled = each(false, true)
+  with_shift(Shift { molder, crew, other_crew, head } => {
+    held = report(molder, small_mold())
+    (ladle, other_ladle) = (claim_ladle(crew), claim_ladle(other_crew))
+    free = report(molder, small_mold())
+    (before, other_before) = (crew.get(ladle).body, other_crew.get(other_ladle).body)
+    path = "{other_ladle}/pours"
+    for reporter in [other_crew, head] {
+      expect_refusal(reporter.post(path, pours_json([held])), "not_in_run")
+    }
+
+    refusal = other_crew.post(path, pours_json([free, held], `,"off_run":true`))
+    expect_refusal(refusal, "in_another_run")
+    expect refusal.text_at("message").contains("supervisor")
+    expect crew.get(ladle).body == before and other_crew.get(other_ladle).body == other_before
+    expect head.get("/castings").int_at("items.size") == 0
+
+    if is_overruled {
+      expect head.post(path, pours_json([held], `,"off_run":true`)).status() == 200
+      expect source_of_casting(head) == other_ladle and run_of(crew.get(ladle)) == []
+    } else {
+      expect crew.post("{ladle}/pours", pours_json([held])).status() == 200
+      expect source_of_casting(head) == ladle
+    }
+  })
+}
+
 test "when two crews report a mold while it's being withdrawn, just one of the three is booked" {
   with_shift(Shift { molder, crew, other_crew, head } => {
     only = report(molder, mold_json())

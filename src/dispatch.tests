@@ -15,6 +15,7 @@ type Step =
   | claim_work(Crew, SmallLadle, x: Span)
   | pour_next(Crew, count: Few, extra: Span, ages: [Span?; 4])
   | pour_off_run(Crew, mold: Span, is_confirmed: Bool)
+  | pour_lost(Crew, mold: Span)  // one that was once in its run, and is now in another's
   | read(Crew, heat: Span, x: Span?, rate: Span?)
   | spill(Crew, size: Span)
   | replan(Crew)
@@ -36,6 +37,7 @@ data BookedMold {
 data BookedLadle {
   outset: Outset,
   claimed_at: Int,
+  ever_in_run: Set<Text> = Set(),
   poured_kg: Kg = 0,
   spilled_kg: Kg = 0,
   returned_kg: Kg = 0,
@@ -51,6 +53,10 @@ type Shift {
 }
 
 fn Shift.run(self, id: Str) -> List<Stop> { @state.ladles.get(id)?.run else [] }
+
+fn Shift.is_in_another_run(self, ladle_id: Str, mold_id: Str) -> Bool {
+  @ladles.keys().any(id => id != ladle_id and @run(id).any(stop => stop.mold_id == mold_id))
+}
 
 // The id of one of the molds so far, or of the next, which doesn't exist yet.
 fn Shift.pick_mold(self, number: Int) -> Text { "m{(number % (@molds.size + 1)).zero_pad(3)}" }
@@ -156,6 +162,10 @@ fn Shift.pour_refusal(self, id: Str, pours: [Pour]) -> Text {
     if booked.needs.grade != outset.grade { return "wrong_grade" }
     is_in_run = @run(id).any(stop => stop.mold_id == pour.mold_id)
     if not is_in_run and not pour.off_run { return "not_in_run" }
+    if @is_in_another_run(id, pour.mold_id) and not @ladles[id].ever_in_run.has(pour.mold_id) {
+      return "in_another_run"
+    }
+
     if pour.began_at is some(began) {
       is_too_late = began.seconds() > max(@now.seconds(), outset.start.free_at)
       if began.seconds() < @ladles[id].claimed_at or is_too_late { return "bad_time" }
@@ -258,6 +268,12 @@ fn Shift.apply(edit self, step: Step) -> Crew? {
     :pour_off_run(crew, number, off_run) => {
       if @pour(@latest[crew], [Pour { mold_id: @pick_mold(number), off_run }]) { return crew }
     }
+    :pour_lost(crew, number) => {
+      id = @latest[crew]
+      lost = @ladles[id].ever_in_run.keys().filter(mold_id => @is_in_another_run(id, mold_id))
+      if lost.is_empty() { return none }
+      if @pour(id, [Pour { mold_id: lost[number % lost.size], off_run: true }]) { return crew }
+    }
     :read(crew, heat, x, rate) => {
       reading = Reading {
         temperature_c: 1460 - heat,
@@ -331,6 +347,7 @@ fn Shift.take_step(edit self, step: Step) {
   replanned = @apply(step).map(crew => @latest[crew])
   @expect_agreement()
   if replanned is some(id) {
+    for stop in copy @run(id) { @ladles[id].ever_in_run.add(stop.mold_id) }
     @expect_nothing_passed_over(id)
     small_floors.expect_thin_first(@ladles[id].outset, @run(id))
   }

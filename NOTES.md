@@ -19,9 +19,6 @@
   has time to spare. So a ladle can fill one mold where the other order would have filled two.
 - **Should a new thin mold change a run that's under way?** It waits for a crew's next report, and by
   then thicker ones may have had the iron. The alternative is to change a run without telling its crew.
-- **May a crew report a mold that's in another crew's run?** Yes, with `off_run`, since it may have
-  happened. But the first report is final, so a wrong id gives a casting the wrong ladle for good, and
-  the crew that really filled it is refused. It could need a supervisor instead.
 - **Must the iron stay in range until the pour ends?** The spec says "on arrival", so only that is
   required. A molder should allow for a long pour in the mold's lowest temperature.
 - **What happens to the molds of a crew that goes silent?** It keeps them, since it may have poured
@@ -45,6 +42,7 @@
    easier one. Every waiting mold that no other ladle holds is considered.
 8. A casting with a `began_at` is `in_window` exactly when the iron is predicted within its range at
    that second.
+9. A crew can never book a mold that's in another ladle's run and has never been in its own ladle's.
 
 ## Other rules
 
@@ -61,6 +59,10 @@
   crew has filled, is just taken out, and the other stops keep their times.
 - A ladle is opened even if no mold suits it, since its iron still has to be accounted for.
 - A pour is recorded even if it's early, late or short, since it has happened. The casting is marked.
+- A report of pours is refused whole, for its first bad pour. Each is tested for `unknown_mold`,
+  `not_waiting`, `wrong_grade`, `not_in_run`, `in_another_run`, `bad_time` and `not_enough_iron`, in
+  that order.
+- A ladle that was saved with no record of its earlier runs counts from its saved run.
 - A pour of the wrong grade, or into a withdrawn mold, isn't a casting. Report that iron as a spill.
 - Runs are planned in whole seconds, and a report counts as made at the start of its second.
 - Nothing is ever deleted. A withdrawn mold and a disabled account stay on record, and neither can

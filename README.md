@@ -59,6 +59,8 @@ A supervisor may use them all. A field with `?` can be left out.
   the molds that you've filled in one request, in the order that you poured them. If you filled one
   that isn't in the run, confirm it with `"off_run": true`. Report pours before a reading or a spill,
   which could otherwise free a mold that you've filled for another crew.
+- A mold that's in another ladle's run, and has never been in yours, gets 409 `in_another_run` even
+  with `off_run`. If you did fill it, ask a supervisor, who can report it on your ladle.
 - **Pour each stop between its `arrive_at` and its `pour_by`.** After that it's marked `is_overdue`,
   and you should take a reading.
 - **Give each pour's `began_at`,** written like `arrive_at`. Its casting shows that second, and is
@@ -96,13 +98,15 @@ A supervisor may use them all. A field with `?` can be left out.
 - Each stop in a new run has the first time that it could have. At any earlier one, the iron would
   be too hot, the crew couldn't be there yet, or a stop that's at least as demanding would be in the
   way. So an easier mold only goes first in a time that a harder one in the run couldn't use.
+- Until it's closed, the ladle remembers each mold that has been in its run, and no other.
 - Each pour makes a casting that names its ladle and has the reported weight, and the ladle's
   `poured_kg` grows by just that much. Any `began_at` is the reported second, and lies between the
   claim and the report. `in_window` is as it's described above, with a time or without.
 
 **Proved,** for every route, and also checked on every change: a casting's record, a mold's needs, a
 ladle's crew, grade and first weight, and a closed ladle never change. Iron that's been booked as
-poured or spilled never comes back into a ladle.
+poured or spilled never comes back into a ladle. Only a supervisor can book a mold that's in another
+ladle's run, unless the ladle that it's booked to remembers it from a run of its own.
 
 **Proved** of what's shown: a ladle's kilograms, and its stops' molds, places and arrivals, are the
 stored ones. The iron is predicted to be in range from each `arrive_at` to its `pour_by`, and too

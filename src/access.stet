@@ -27,7 +27,7 @@ pub fn role_of(rank: Int) -> Role {
 
 claim every role: Role { role_of(role.rank) == role }
 
-pub type Action = report_mold | withdraw_mold | claim_work
+pub type Action = report_mold | withdraw_mold | claim_work | book_others_mold
 
 pub table may(role: Role, action: Action) -> Bool {
   :supervisor | _              => true

@@ -1,6 +1,7 @@
 // What happens on the floor, as changes to the State. These use no ports.
 import error
 import json { Json }
+import ./access { Role }
 import ./cooling { Cooling, CoolingRate }
 import ./ladle { Label, Ladle, Tap }
 import ./mold { Casting, Fate, Mold, Needs }
@@ -33,8 +34,17 @@ fn settle(edit state: State, id: Str, mold: Mold, take fate: Fate) {
   claim state.molds.row(id) == Mold { ..mold, fate }
   claim state.ladles.has_same_origin((old state).ladles)
   claim every ladle_id: Text {
-    state.ladles.row(ladle_id) == (old state).ladles.row(ladle_id)
+    identical(state.ladles.row(ladle_id), (old state).ladles.row(ladle_id))
       or has_same_books(state, old state, ladle_id)
+  }
+
+  // Every other mold stays in the run that it's in.
+  claim every ladle_id: Text {
+    every other: Text {
+      if other != id and (old state).is_held_by(ladle_id, other) {
+        state.is_held_by(ladle_id, other)
+      }
+    }
   }
 
   if state.ladle_assigned(id) is some(ladle_id) {
@@ -75,6 +85,7 @@ pub fn claim_work(edit state: State, id: Str, crew_id: Str, new: NewLadle, now: 
       and result.cooling.is_reading(new.temperature_c, new.cooling_c_per_min, now)
       and result.start == Spot { position: new.position, free_at: now.seconds() }
       and result.closed_at is none
+      and every mold_id: Text { result.has_held(mold_id) == result.holds(mold_id) }
   }
 
   // However slow a crew says that it is, it's never sent where it can't get in time.
@@ -122,6 +133,7 @@ pub fn record_reading(edit state: State, id: Str, reading: Reading, now: Moment)
       and result.start.free_at == now.seconds()
       and result.has_booked(was, poured: 0, spilled: 0, returned: 0)
       and result.closed_at is none
+      and result.remembers(was)
   }
 
   var ladle = find_open(state, id)
@@ -250,7 +262,9 @@ spec fn has_only_settled(state: State, was: State, ladle_id: Str) -> Bool {
           and now == Mold { ..mold, fate: now.fate })
     })
     and every id: Text {
-      id == ladle_id or state.ladles.row(id) == was.ladles.row(id) or has_same_books(state, was, id)
+      id == ladle_id
+        or identical(state.ladles.row(id), was.ladles.row(id))
+        or has_same_books(state, was, id)
     }
 }
 
@@ -267,7 +281,13 @@ spec fn units_from(mold: Mold, ladle_id: Str) -> Int {
 }
 
 // Turns each mold into a casting from this ladle, and plans the rest of the run from the last one.
-pub fn record_pours(edit state: State, ladle_id: Str, pours: [Pour], now: Moment) -> Ladle {
+pub fn record_pours(
+  edit state: State,
+  ladle_id: Str,
+  pours: [Pour],
+  role: Role,
+  now: Moment,
+) -> Ladle {
   claim if succeeds { has_open(old state, ladle_id) }
   claim if succeeds {
     state.ladles.row(ladle_id) == result and has_fair_run(state, ladle_id)
@@ -285,6 +305,13 @@ pub fn record_pours(edit state: State, ladle_id: Str, pours: [Pour], now: Moment
       and has_only_settled(state, old state, ladle_id)
   }
 
+  // A crew never takes a mold from another ladle's run, unless its own has held it.
+  claim if succeeds and role is not :supervisor and (old state).ladles.row(ladle_id) is some(was) {
+    every pour in pours {
+      was.has_held(pour.mold_id) or is_free_for(old state, ladle_id, pour.mold_id)
+    }
+  }
+
   // No other mold becomes a casting.
   claim every id: Text {
     state.molds.row(id) == (old state).molds.row(id) or any pour in pours { pour.mold_id == id }
@@ -295,12 +322,21 @@ pub fn record_pours(edit state: State, ladle_id: Str, pours: [Pour], now: Moment
   for done, pour in pours {
     invariant every earlier in pours[..done] { is_booked(state, earlier, ladle_id, planned, now) }
     invariant drawn.start.position == position_after(state, planned, pours[..done])
+    invariant drawn.remembers(planned) and every id: Text {
+      if drawn.holds(id) { planned.holds(id) }
+    }
+
+    invariant every id: Text {
+      if is_free_for(state, ladle_id, id) { is_free_for(old state, ladle_id, id) }
+    }
+
     invariant has_only_settled(state, old state, ladle_id)
     invariant has_cast(state, old state, ladle_id, drawn.poured_kg.units - planned.poured_kg.units)
 
     mold = state.molds.get(pour.mold_id)
       else fail error.conflict("There's no such mold.", code: "unknown_mold")
-    casting = cast(ladle_id, planned, mold, pour, now)
+    is_taken = state.ladle_assigned(pour.mold_id) is some(holder) and holder != ladle_id
+    casting = cast(ladle_id, planned, mold, pour, is_taken, role, now)
     drawn.pour(casting.poured_kg, mold.needs.position)
     settle(edit state, pour.mold_id, mold, :poured(casting))
   }
@@ -308,11 +344,21 @@ pub fn record_pours(edit state: State, ladle_id: Str, pours: [Pour], now: Moment
   save_replanned(edit state, ladle_id, drawn, now.seconds())
 }
 
-fn cast(ladle_id: Str, ladle: Ladle, mold: Mold, pour: Pour, now: Moment) -> Casting {
+// `is_taken` says whether the mold is in another ladle's run.
+fn cast(
+  ladle_id: Str,
+  ladle: Ladle,
+  mold: Mold,
+  pour: Pour,
+  is_taken: Bool,
+  role: Role,
+  now: Moment,
+) -> Casting {
   claim succeeds
     == (mold.fate is :waiting
       and mold.needs.grade == ladle.tap.grade
       and (pour.off_run or any it in ladle.run { it.mold_id == pour.mold_id })
+      and (not is_taken or ladle.has_held(pour.mold_id) or role is :supervisor)
       and has_possible_time(pour, ladle, now))
   claim if succeeds {
     result.ladle_id == ladle_id and is_record_of(result, pour, mold.needs, ladle, now)
@@ -330,6 +376,13 @@ fn cast(ladle_id: Str, ladle: Ladle, mold: Mold, pour: Pour, now: Moment) -> Cas
 
   if stop is none and not pour.off_run {
     fail error.conflict("That mold isn't in this ladle's run.", code: "not_in_run")
+  }
+
+  if is_taken and not ladle.has_held(pour.mold_id) and not access.may(role, :book_others_mold) {
+    fail error.conflict(
+      "That mold is in another ladle's run. If you did fill it, ask a supervisor to book it.",
+      code: "in_another_run",
+    )
   }
 
   at = ladle.time_at(now.seconds())

@@ -14,7 +14,7 @@ type Step =
   | withdraw(mold: Span)
   | claim_work(Crew, SmallLadle, x: Span)
   | pour_next(Crew, count: Few, extra: Span, ages: [Span?; 4])
-  | pour_off_run(Crew, mold: Span, is_confirmed: Bool)
+  | pour_off_run(Crew, mold: Span, is_confirmed: Bool, by_supervisor: Bool)
   | pour_lost(Crew, mold: Span)  // one that was once in its run, and is now in another's
   | read(Crew, heat: Span, x: Span?, rate: Span?)
   | spill(Crew, size: Span)
@@ -47,6 +47,7 @@ data BookedLadle {
 type Shift {
   state: State = State {},
   now: Moment = Moment.epoch(),
+  role: Role = :crew,  // of whoever takes this step
   molds: Map<Text, BookedMold> = Map(),
   ladles: Map<Text, BookedLadle> = Map(),
   latest: Map<Crew, Text> = Map(),
@@ -76,7 +77,7 @@ fn Shift.attempt(
   expected: Str,
   change: fn(edit State, Moment) fails error.Error,
 ) -> Bool {
-  var after = copy @state, tx = saved_state.fake_tx("kumar", @now)
+  var after = copy @state, tx = saved_state.fake_tx("kumar", @now, @role.rank)
   change(edit after, @now) catch e {
     expect expected == if e.status == 404 { "not_found" } else { e.code }
     return false
@@ -162,10 +163,8 @@ fn Shift.pour_refusal(self, id: Str, pours: [Pour]) -> Text {
     if booked.needs.grade != outset.grade { return "wrong_grade" }
     is_in_run = @run(id).any(stop => stop.mold_id == pour.mold_id)
     if not is_in_run and not pour.off_run { return "not_in_run" }
-    if @is_in_another_run(id, pour.mold_id) and not @ladles[id].ever_in_run.has(pour.mold_id) {
-      return "in_another_run"
-    }
-
+    may_take = @role is :supervisor or @ladles[id].ever_in_run.has(pour.mold_id)
+    if @is_in_another_run(id, pour.mold_id) and not may_take { return "in_another_run" }
     if pour.began_at is some(began) {
       is_too_late = began.seconds() > max(@now.seconds(), outset.start.free_at)
       if began.seconds() < @ladles[id].claimed_at or is_too_late { return "bad_time" }
@@ -187,8 +186,8 @@ fn is_in_window(outset: Outset, needs: Needs, began_at: Moment?) -> Bool {
 }
 
 fn Shift.pour(edit self, id: Str, pours: [Pour]) -> Bool {
-  refusal = @pour_refusal(id, pours)
-  if not @report(id, refusal, (state, now) => record_pours(edit state, id, pours, now)) {
+  (refusal, role) = (@pour_refusal(id, pours), @role)
+  if not @report(id, refusal, (state, now) => record_pours(edit state, id, pours, role, now)) {
     return false
   }
 
@@ -265,7 +264,8 @@ fn Shift.apply(edit self, step: Step) -> Crew? {
 
       if not pours.is_empty() and @pour(@latest[crew], pours) { return crew }
     }
-    :pour_off_run(crew, number, off_run) => {
+    :pour_off_run(crew, number, off_run, by_supervisor) => {
+      if by_supervisor { @role = :supervisor }
       if @pour(@latest[crew], [Pour { mold_id: @pick_mold(number), off_run }]) { return crew }
     }
     :pour_lost(crew, number) => {
@@ -305,6 +305,10 @@ fn Shift.expect_agreement(self) {
     expect saved.poured_kg == booked.poured_kg and saved.spilled_kg == booked.spilled_kg
     expect saved.returned_kg == booked.returned_kg and saved.remaining_kg == booked.outset.iron_kg
     expect saved.is_open() == booked.is_open
+    if booked.is_open {
+      expect @molds.keys().all(it => saved.has_held(it) == booked.ever_in_run.has(it))
+    }
+
     expect_pourable(booked.outset, saved.run)
     for stop in saved.run {
       expect not assigned.has(stop.mold_id)
@@ -344,10 +348,14 @@ fn Shift.expect_nothing_passed_over(self, ladle_id: Str) {
 
 fn Shift.take_step(edit self, step: Step) {
   runs_before = Map.of(@ladles.keys(), id => (id, @run(id)))
+  @role = :crew
   replanned = @apply(step).map(crew => @latest[crew])
-  @expect_agreement()
   if replanned is some(id) {
     for stop in copy @run(id) { @ladles[id].ever_in_run.add(stop.mold_id) }
+  }
+
+  @expect_agreement()
+  if replanned is some(id) {
     @expect_nothing_passed_over(id)
     small_floors.expect_thin_first(@ladles[id].outset, @run(id))
   }

@@ -29,6 +29,7 @@ pub type Ladle {
   pub readonly spilled_kg: Amount = 0,
   pub readonly returned_kg: Amount = 0,
   pub readonly closed_at: Moment? = none,
+  earlier_molds: Set<Text> = Set(),  // those of its earlier runs, which are kept while it's open
 }
   // Every kilogram is accounted for.
   claim @tap.weight_kg == @poured_kg + @spilled_kg + @returned_kg + @remaining_kg
@@ -45,10 +46,18 @@ pub type Ladle {
   // There's enough iron to fill every mold in the run.
   claim @run.sum(stop => stop.needs.weight_kg.units) <= @remaining_kg.units
 
+  // Until it's closed, it remembers each mold that has been in its run, and no other.
+  claim every method except [close] { @remembers(old self) }
+
 pub Ladle is store.Row
 
 pub spec fn Ladle.holds(self, mold_id: Str) -> Bool {
   any stop in @run { stop.mold_id == mold_id }
+}
+
+// Whether a mold is in an open ladle's run, or ever has been.
+pub fn Ladle.has_held(self, mold_id: Str) -> Bool {
+  @earlier_molds.has(mold_id) or @run.any(stop => stop.mold_id == mold_id)
 }
 
 // For claims: what a run has to be planned from. `replan` builds its own, and is checked by this.
@@ -70,6 +79,11 @@ pub spec fn Ladle.has_booked(self, was: Ladle, poured: Int, spilled: Int, return
     and @returned_kg.units == was.returned_kg.units + returned
 }
 
+// For claims: whether this has held just the molds that `was` had, and those now in its run.
+pub spec fn Ladle.remembers(self, was: Ladle) -> Bool {
+  every id: Text { @has_held(id) == (was.has_held(id) or @holds(id)) }
+}
+
 // For claims: whether the run sets out from `position` at `now`, on the same reading as `was`. It
 // never sets out earlier than the last run did, which would count the iron as hotter again.
 pub spec fn Ladle.resumes(self, was: Ladle, position: Position, now: Moment) -> Bool {
@@ -77,6 +91,7 @@ pub spec fn Ladle.resumes(self, was: Ladle, position: Position, now: Moment) -> 
     and @closed_at is none
     and @start.position == position
     and @start.free_at == max(now.seconds(), was.start.free_at)
+    and @remembers(was)
 }
 
 pub fn Ladle.new(take tap: Tap, cooling: Cooling, start: Spot) -> Ladle {
@@ -92,7 +107,13 @@ pub fn Ladle.time_at(self, now: Second) -> Second { max(now, @start.free_at) }
 // Replaces the run with one that sets out now, from where the crew was last known to be.
 pub fn Ladle.replan(edit self, candidates: [Candidate], now: Second) {
   claim @start.free_at == max(now, old @start.free_at) and @start.position == old @start.position
-  claim self == Ladle { ..old self, start: @start, run: @run }
+  claim identical(self, Ladle {
+    ..old self,
+    start: @start,
+    run: @run,
+    earlier_molds: @earlier_molds,
+  })
+
   claim every stop in @run {
     planner.is_among(stop, candidates) and planner.is_prompt(@outset(), @run, stop)
   }
@@ -101,6 +122,7 @@ pub fn Ladle.replan(edit self, candidates: [Candidate], now: Second) {
     @holds(it.mold_id) or planner.is_crowded_out(@outset(), @run, it.needs)
   }
 
+  @clear_run()
   @start.free_at = @time_at(now)
   outset = Outset {
     grade: @tap.grade,
@@ -113,9 +135,15 @@ pub fn Ladle.replan(edit self, candidates: [Candidate], now: Second) {
   @run = planner.plan(outset, candidates)
 }
 
+fn Ladle.clear_run(edit self) {
+  @earlier_molds.extend(@run.map(stop => stop.mold_id))
+  @run = []
+}
+
 // Takes a mold out of the run. The other stops keep their times, since the crew is acting on them.
 pub fn Ladle.skip(edit self, mold_id: Str) {
   index = @run.find_where(stop => stop.mold_id == mold_id) else panic("the mold is in this run")
+  @earlier_molds.add(mold_id)
   _ = @run.remove(index)
 }
 
@@ -123,7 +151,7 @@ pub fn Ladle.skip(edit self, mold_id: Str) {
 pub fn Ladle.take_reading(edit self, cooling: Cooling, position: Position) {
   claim @cooling == cooling
 
-  @run = []
+  @clear_run()
   @cooling = cooling
   @start = Spot { position, free_at: cooling.read_at }
 }
@@ -136,7 +164,7 @@ pub fn Ladle.pour(edit self, kg: Weight, position: Position) {
   }
 
   if kg > @remaining_kg { fail not_enough_iron() }
-  @run = []
+  @clear_run()
   @start.position = position
   @remaining_kg -= kg
   @poured_kg += kg
@@ -150,7 +178,7 @@ pub fn Ladle.spill(edit self, kg: Weight) {
   }
 
   if kg > @remaining_kg { fail not_enough_iron() }
-  @run = []
+  @clear_run()
   @remaining_kg -= kg
   @spilled_kg += kg
 }
@@ -172,6 +200,7 @@ pub fn Ladle.close(edit self, returned_kg: Amount, spilled_kg: Amount, now: Mome
   }
 
   @run = []
+  @earlier_molds.clear()
   @remaining_kg = 0
   @returned_kg += returned_kg
   @spilled_kg += spilled_kg

@@ -419,10 +419,45 @@ test "a mold that was filled off the run is recorded, and no other crew goes to 
   with_shift(Shift { molder, crew, other_crew, .. } => {
     ladle = claim_ladle(crew)
     filled = report(molder, mold_json())
-    other_ladle = claim_ladle(other_crew)
     after = crew.post("{ladle}/pours", pours_json([filled], `,"off_run":true`))
     expect molder.get("/molds/{filled}").text_at("ladle_id") == after.text_at("id")
-    expect run_of(other_crew.get(other_ladle)) == []
+    expect run_of(other_crew.post("/ladles", ladle_json())) == []
+  })
+}
+
+// Has a reading drop the first crew's only mold, which the other is then given. Returns that mold's
+// id, and the paths of the two ladles.
+fn hand_over_mold(shift: Shift) -> (Text, Text, Text) {
+  dropped = report(shift.molder, small_mold(min_c: 1420))
+  ladle = claim_ladle(shift.crew)
+  expect run_of(shift.crew.post("{ladle}/readings", `{"temperature_c":1415}`)) == []
+  other_ladle = claim_ladle(shift.other_crew)
+  expect run_of(shift.other_crew.get(other_ladle)) == [dropped]
+  (dropped, ladle, other_ladle)
+}
+
+test "a crew can report a mold that was dropped from its run and given to another" {
+  with_shift(shift => {
+    (dropped, ladle, other_ladle) = hand_over_mold(shift)
+    kill()
+    start([])
+    path = "{ladle}/pours"
+    expect_refusal(shift.crew.post(path, pours_json([dropped])), "not_in_run")
+    expect shift.crew.post(path, pours_json([dropped], `,"off_run":true`)).status() == 200
+    expect source_of_casting(shift.head) == ladle
+    expect run_of(shift.other_crew.get(other_ladle)) == []
+  })
+}
+
+test "a crew can't report another's mold because its last ladle held it" {
+  with_shift(shift => {
+    (dropped, ladle, _) = hand_over_mold(shift)
+    expect shift.crew.post("{ladle}/close", `{"returned_kg":100}`).status() == 200
+    path = "{claim_ladle(shift.crew)}/pours"
+    expect_refusal(
+      shift.crew.post(path, pours_json([dropped], `,"off_run":true`)),
+      "in_another_run",
+    )
   })
 }
 
@@ -460,9 +495,10 @@ test "a mold in another crew's run is left for that crew, unless a supervisor bo
 }
 
 test "when two crews report a mold while it's being withdrawn, just one of the three is booked" {
-  with_shift(Shift { molder, crew, other_crew, head } => {
-    only = report(molder, mold_json())
-    (crews, ladles) = ([crew, other_crew], [claim_ladle(crew), claim_ladle(other_crew)])
+  with_shift(shift => {
+    Shift { molder, crew, other_crew, head } = shift
+    (only, first, second) = hand_over_mold(shift)
+    (crews, ladles) = ([crew, other_crew], [first, second])
     statuses = simulate(only: [], () => tasks.map_index(3, i => {
       if i == 2 { return molder.delete("/molds/{only}").status() }
       crews[i].post("{ladles[i]}/pours", pours_json([only], `,"off_run":true`)).status()
@@ -474,7 +510,7 @@ test "when two crews report a mold while it's being withdrawn, just one of the t
     for i, path in ladles {
       ladle = head.get(path)
       expect run_of(ladle) == []
-      expect ladle.json_at("poured_kg") == if statuses[i] == 200 { "40.00" } else { "0.00" }
+      expect ladle.json_at("poured_kg") == if statuses[i] == 200 { "20.00" } else { "0.00" }
       expect fate.contains(ladle.text_at("id")) == (statuses[i] == 200)
     }
   })

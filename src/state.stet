@@ -1,6 +1,7 @@
 // The stored data, and the rules that every change to it has to follow.
 import server/saved_state { Tx }
 import server/store
+import ./access
 import ./ladle { Ladle }
 import ./mold { Mold }
 
@@ -75,6 +76,11 @@ fn State.has_true_stops(self, ladle: Ladle) -> Bool {
   })
 }
 
+// Whether a mold is in no run, or has been in this ladle's.
+fn State.may_have_filled(self, ladle_id: Str, mold_id: Str) -> Bool {
+  @ladle_assigned(mold_id) is none or (@ladles.get(ladle_id) is some(it) and it.has_held(mold_id))
+}
+
 pub const database = saved_state.Database<State>.new()
 
 pub State is saved_state.Stored {
@@ -114,6 +120,18 @@ pub State is saved_state.Stored {
       total: ladle => ladle.poured_kg.units,
     )
     tx.guard_rule("what a ladle has poured is the weight of its castings", castings_add_up)
+
+    books_own_molds = access.role_of(tx.role) is :supervisor
+      or molds.all_changes(before.molds, (id, _, new_mold) => {
+        casting = new_mold?.casting() else return true
+        before.may_have_filled(casting.ladle_id, id)
+      })
+
+    kept_books_own_molds = tx.keeps_rule(
+      "a crew only books another ladle's mold if its own has held it",
+      books_own_molds,
+    )
+    proved require kept_books_own_molds
 
     tap_is_fixed = ladles.all_changes(before.ladles, (_, old_ladle, new_ladle) => {
       was = old_ladle else return true

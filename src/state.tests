@@ -3,8 +3,8 @@
 import ./samples
 
 // Returns the name or the message of the rule that an edit breaks, or "" if it breaks none.
-fn broken_by(before: State, make_edit: fn(edit State)) -> Text {
-  var after = copy before, tx = saved_state.fake_tx("kumar", Moment.epoch())
+fn broken_by(before: State, make_edit: fn(edit State), role: access.Role = :crew) -> Text {
+  var after = copy before, tx = saved_state.fake_tx("kumar", Moment.epoch(), role.rank)
   make_edit(edit after)
   saved_state.run_rules(before, after, edit tx)
   if tx.broken_rule is some(broken) { "{broken.text()}" } else { "" }
@@ -72,19 +72,22 @@ test "a crew has one open ladle at most" {
   expect not floor.ladles.has_conflict("b", samples.ladle_for([]))
 }
 
-test "what a ladle has poured is the weight of its castings" {
-  rule = "what a ladle has poured is the weight of its castings"
-  var floor = with_molds(1), drawn = samples.ladle_for([])
-  floor.ladles.insert("a", drawn)
-  drawn.pour(40, samples.needs().position)
-  casting = mold.Casting {
+fn casting_from_a() -> mold.Casting {
+  mold.Casting {
     ladle_id: "a",
     poured_kg: 40,
     reported_at: Moment.epoch(),
     planned_c: none,
     in_window: true,
   }
+}
 
+test "what a ladle has poured is the weight of its castings" {
+  rule = "what a ladle has poured is the weight of its castings"
+  var floor = with_molds(1), drawn = samples.ladle_for([])
+  floor.ladles.insert("a", drawn)
+  drawn.pour(40, samples.needs().position)
+  casting = casting_from_a()
   expect broken_by(floor, state => state.ladles.put("a", drawn)) == rule
   expect broken_by(floor, state => state.set_fate("m0", :poured(casting))) == rule
   stray = mold.Casting { ..casting, ladle_id: "missing" }
@@ -93,6 +96,26 @@ test "what a ladle has poured is the weight of its castings" {
     state.ladles.put("a", drawn)
     state.set_fate("m0", :poured(casting))
   }) == ""
+}
+
+// Books m0 as a casting from ladle "a", and takes it out of ladle "b"'s run.
+fn State.pour_from_a(edit self) {
+  expect @ladles.update("a", it => it.pour(40, samples.needs().position))
+  expect @ladles.update("b", it => it.skip("m0"))
+  @set_fate("m0", :poured(casting_from_a()))
+}
+
+test "a crew only books another ladle's mold if its own has held it" {
+  rule = "a crew only books another ladle's mold if its own has held it"
+  var floor = with_molds(1), dropped = samples.ladle_for(["m0"])
+  floor.ladles.insert("a", samples.ladle_for([]))
+  floor.ladles.insert("b", samples.ladle_for(["m0"], crew_id: "selvi"))
+  expect broken_by(floor, state => state.pour_from_a()) == rule
+  expect broken_by(floor, state => state.pour_from_a(), role: :supervisor) == ""
+
+  dropped.replan([], 0)
+  floor.ladles.put("a", dropped)
+  expect broken_by(floor, state => state.pour_from_a()) == ""
 }
 
 test "a ladle keeps its crew, its grade and its first weight" {

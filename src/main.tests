@@ -172,6 +172,23 @@ test "a mold that makes no sense is refused" {
   })
 }
 
+test "a mold can't ask for iron that would be solid" {
+  with_server(() => {
+    head = log_in("head")
+    for (min_c, max_c) in [(135, 145), (1099, 1400)] {
+      refusal = head.post("/molds", mold_json(min_c: min_c, max_c: max_c))
+      expect refusal.status() == 400 and refusal.text_at("message").contains("min_c")
+    }
+
+    expect head.get("/molds").int_at("items.size") == 0
+    expect head.post("/molds", mold_json(min_c: 1100, max_c: 1400)).status() == 201
+
+    // A ladle's own temperatures have no such floor.
+    ladle = claim_ladle(head, ladle_json(celsius: 0))
+    expect head.post("{ladle}/readings", `{"temperature_c":145}`).status() == 200
+  })
+}
+
 // Returns the new mold's id.
 fn report(molder: TestClient, body: Str) -> Text { molder.post("/molds", body).text_at("id") }
 

@@ -98,6 +98,17 @@ pub State is saved_state.Stored {
       tx.keeps_rule("a mold's needs never change, and its fate is settled once", only_fate_changes)
     proved require kept_only_fate_changes
 
+    // This isn't part of `Needs`, since molds that were saved with a lower range still have to
+    // open.
+    new_molds_are_hot = molds.all_changes(before.molds, (_, old_mold, new_mold) => {
+      added = new_mold else return true
+      old_mold is not none or added.needs.min_c >= 1100
+    })
+
+    kept_new_molds_are_hot =
+      tx.keeps_rule("a new mold takes no iron below 1100 degrees", new_molds_are_hot)
+    proved require kept_new_molds_are_hot
+
     // This can be broken by a change to either table.
     stops_are_true = ladles.all_changes(before.ladles, (_, _, new_ladle) => {
       after.has_true_stops(new_ladle else return true)

@@ -33,6 +33,18 @@ test "a mold's needs never change, and its fate is settled once" {
   expect broken_by(floor, state => state.set_fate("m0", :waiting)) == rule
 }
 
+test "a new mold takes no iron below 1100 degrees" {
+  var floor = State {}
+  hot = Mold { ..samples.waiting_mold(), needs: samples.needs(min_c: 1100) }
+  cold = Mold { ..hot, needs: samples.needs(min_c: 1099) }
+  expect broken_by(floor, state => state.molds.insert("m0", hot)) == ""
+  expect broken_by(floor, state => state.molds.insert("m0", cold))
+    == "a new mold takes no iron below 1100 degrees"
+
+  floor.molds.insert("m0", cold)
+  expect broken_by(floor, state => state.set_fate("m0", :withdrawn)) == ""
+}
+
 test "at most 10,000 molds wait at once" {
   var floor = with_molds(10_000)
   add_one = broken_by(floor, state => state.molds.insert("new", samples.waiting_mold()))

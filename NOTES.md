@@ -9,8 +9,7 @@
   the mold that needs the hottest iron. So a thick mold can be passed over for as long as thinner
   ones keep coming, even if it needs hotter iron than they do.
 - **May a crew wait for iron that's too hot?** We say yes. Its arrival is planned for when the iron
-  has cooled into the mold's range. There's no longest wait and no lowest temperature, so a mold
-  that's mistyped as 135 to 145 °C keeps its iron for two hours. Should those be refused?
+  has cooled into the mold's range. There's no longest wait.
 - **Which mold should fill such a wait?** The thinnest that fits, since thin castings go first. So a
   thicker mold that could only have been poured in that wait may be left for the next ladle. Keeping
   the wait for those would fill a few more molds where thick ones need hot iron too, but would give
@@ -62,6 +61,8 @@
 - A report of pours is refused whole, for its first bad pour. Each is tested for `unknown_mold`,
   `not_waiting`, `wrong_grade`, `not_in_run`, `in_another_run`, `bad_time` and `not_enough_iron`, in
   that order.
+- A saved mold whose `min_c` is below 1100 is planned, poured and withdrawn like any other. Claims and
+  readings may give any temperature from 0 to 2000 °C.
 - A ladle that was saved with no record of its earlier runs counts from its saved run.
 - A pour of the wrong grade, or into a withdrawn mold, isn't a casting. Report that iron as a spill.
 - Runs are planned in whole seconds, and a report counts as made at the start of its second.

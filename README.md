@@ -38,7 +38,7 @@ A supervisor may use them all. A field with `?` can be left out.
 
 | Route | Who | What it takes or does |
 |-|-|-|
-| `POST /molds` | molder | `part`, `grade`, `weight_kg` (with gates and risers), `wall_mm` (thinnest section), `min_c`, `max_c`, `pour_seconds`, `position` |
+| `POST /molds` | molder | `part`, `grade`, `weight_kg` (with gates and risers), `wall_mm` (thinnest section), `min_c` (at least 1100), `max_c`, `pour_seconds`, `position` |
 | `GET /molds`, `GET /molds/:id` | all staff | Oldest first. `?status=` is `ready`, `assigned`, `poured` or `withdrawn` |
 | `DELETE /molds/:id` | all staff | Withdraws a mold that hasn't been poured |
 | `POST /ladles` | crew | Claims a run: `grade`, `weight_kg`, `temperature_c`, `position`, `label?`, `cooling_c_per_min?` (10), `walk_m_per_min?` (50). One open ladle for each account |
@@ -106,7 +106,8 @@ A supervisor may use them all. A field with `?` can be left out.
 **Proved,** for every route, and also checked on every change: a casting's record, a mold's needs, a
 ladle's crew, grade and first weight, and a closed ladle never change. Iron that's been booked as
 poured or spilled never comes back into a ladle. Only a supervisor can book a mold that's in another
-ladle's run, unless the ladle that it's booked to remembers it from a run of its own.
+ladle's run, unless the ladle that it's booked to remembers it from a run of its own. No new mold has
+a `min_c` below 1100.
 
 **Proved** of what's shown: a ladle's kilograms, and its stops' molds, places and arrivals, are the
 stored ones. The iron is predicted to be in range from each `arrive_at` to its `pour_by`, and too

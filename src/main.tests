@@ -178,6 +178,7 @@ test "a mold can't ask for iron that would be solid" {
     for (min_c, max_c) in [(135, 145), (1099, 1400)] {
       refusal = head.post("/molds", mold_json(min_c: min_c, max_c: max_c))
       expect refusal.status() == 400 and refusal.text_at("message").contains("min_c")
+      expect refusal.text_at("field") == "min_c"
     }
 
     expect head.get("/molds").int_at("items.size") == 0

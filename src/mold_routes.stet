@@ -19,6 +19,9 @@ pub fn add_routes(edit router: http.Router<Text>) {
 
 data NewMold is Json { part: Part, needs: format.Flat<Needs> }
 
+// Colder iron would be solid, so a mold that asks for it has been mistyped.
+type Molten = Int where 1100 <= it
+
 type Status = ready | assigned | poured | withdrawn
 
 data MoldView is Json {
@@ -53,6 +56,7 @@ fn view(state: State, id: Str, stored: Mold) -> MoldView {
 fn report(caller: SignedIn<Text>, request: Request, new: NewMold) -> Response {
   access.permit(caller, :report_mold)
   database.write(request, caller, (state, tx) => {
+    _ = error.check_field("min_c", Molten.of(new.needs.value.min_c), "must be at least 1100")
     id = tx.new_id()
     reported = Mold {
       part: new.part,

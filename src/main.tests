@@ -583,6 +583,52 @@ test "a reading, a spill or a replan leaves the crew where it last poured" {
   })
 }
 
+test "a replan sets out from where the crew says that it is, on the same reading" {
+  with_shift(Shift { molder, crew, .. } => {
+    only = report(molder, small_mold(x_m: 50))
+    wait(500ms)
+    claimed = crew.post("/ladles", ladle_json())
+    expect claimed.text_at("run.0.arrive_at") == "2027-03-01T09:02:00.000Z"
+
+    path = "/ladles/{claimed.text_at("id")}/replan"
+    far = crew.post(path, `{"position":{"x_m":-500,"y_m":0}}`)
+    expect run_of(far) == [] and far.json_at("reading") == claimed.json_at("reading")
+    for i, body in [`{"position":{"x_m":50,"y_m":0}}`, "", "\{}"] {
+      wait(1s)
+      near = crew.post(path, body)
+      expect run_of(near) == [only] and near.json_at("reading") == claimed.json_at("reading")
+      expect near.text_at("run.0.arrive_at") == "2027-03-01T09:01:0{i + 1}.000Z"
+      kill()
+      start([])
+    }
+  })
+}
+
+test "a replan whose body makes no sense is refused, and changes nothing" {
+  with_shift(Shift { molder, crew, .. } => {
+    _ = report(molder, small_mold(x_m: 50))
+    ladle = claim_ladle(crew)
+    before = crew.get(ladle).body
+    wait(5s)
+    for body in [
+      `{"nonsense": 1}`,
+      `{"temperature_c":1400}`,
+      `{"position":{"x_m":50}}`,
+      `{"position":{"x_m":10001,"y_m":0}}`,
+      `{"position":`,
+      "[]",
+      "null",
+      " ",
+    ] {
+      expect crew.post("{ladle}/replan", body).status() == 400
+    }
+
+    expect crew.post("{ladle}/replan", "x_m=50", :form).status() == 400
+    expect crew.post("{ladle}/replan", "by the door", :text).status() == 400
+    expect crew.get(ladle).body == before
+  })
+}
+
 test "setting the clock back doesn't make the iron hotter, and a fresh reading starts afresh" {
   with_shift(Shift { molder, crew, .. } => {
     only = report(molder, mold_json(min_c: 1440))

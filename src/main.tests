@@ -5,6 +5,7 @@ import tasks
 import server/access_test { Customer }
 import server/request_search
 import server/scenarios { Reply, TestClient, anonymous, as_user, kill, move_clock, start, wait }
+import ./small_floors
 
 with scenarios
 
@@ -600,6 +601,43 @@ test "a replan sets out from where the crew says that it is, on the same reading
       expect near.text_at("run.0.arrive_at") == "2027-03-01T09:01:0{i + 1}.000Z"
       kill()
       start([])
+    }
+  })
+}
+
+type Report = readings | replan | spills | pours
+
+// The claims begin once a request has been read, so they can't see a route drop part of one.
+test "whichever report gives a position, it's refused or later runs set out from there" (
+  reports: [(Report, small_floors.Span?); 5],
+) {
+  set_time_limit(2m)
+  with_shift(Shift { molder, crew, .. } => {
+    target = report(molder, small_mold(wall_mm: 3))
+    wait(500ms)
+    ladle = claim_ladle(crew, ladle_json(kg: 200))
+    var known_x_m = 0
+    for (kind, x_m) in reports {
+      var fields: List<Text> = match kind {
+        :readings => [`"temperature_c":1450`]
+        :replan => []
+        :spills => [`"kg":1`]
+        :pours => {
+          filled = report(molder, small_mold(min_c: 1460, x_m: 45))  // This never joins the run.
+          ["\"pours\":[\{\"mold_id\":\"{filled}\",\"off_run\":true}]"]
+        }
+      }
+
+      if x_m is some(x) { fields.push("\"position\":\{\"x_m\":{x},\"y_m\":0}") }
+      reply = crew.post("{ladle}/{kind.name}", "\{{fields.join(",")}}")
+      is_refused = x_m is not none and kind is :spills | :pours
+      expect reply.status() == if is_refused { 400 } else { 200 }
+      if is_refused { continue }
+
+      known_x_m = if kind is :pours { 45 } else { x_m else known_x_m }
+      arrival = Moment.from_seconds(Clock.now().seconds() + (known_x_m * 60).ceil_div(50))
+      expect reply.text_at("run.0.mold_id") == target
+      expect reply.text_at("run.0.arrive_at") == "{arrival}"
     }
   })
 }

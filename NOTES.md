@@ -42,13 +42,14 @@
 8. A casting with a `began_at` is `in_window` exactly when the iron is predicted within its range at
    that second.
 9. A crew can never book a mold that's in another ladle's run and has never been in its own ladle's.
+10. Every new run sets out from the crew's last known position.
 
 ## Other rules
 
 - Among equally demanding molds, the one that can be started soonest goes first, and then the oldest.
 - A mold stays with the ladle that it's assigned to, even if a later ladle would suit it better.
 - A new run starts from the time of the report, at the crew's last known position: that of its
-  claim, its last pour, or a reading that gave one.
+  claim, its last pour, or a reading or a replan that gave one.
 - If the server's clock is set back, a ladle's time stands still at its latest report, both for its
   run and for marking castings, until the clock catches up or the crew sends a fresh reading. A
   pour's `began_at` may be as late as that time.

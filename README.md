@@ -46,7 +46,7 @@ A supervisor may use them all. A field with `?` can be left out.
 | `POST /ladles/:id/readings` | its crew | `temperature_c`, `position?`, `cooling_c_per_min?` |
 | `POST /ladles/:id/pours` | its crew | `pours`, a list of `mold_id`, `kg?` (the mold's weight), `began_at?` and `off_run?` |
 | `POST /ladles/:id/spills` | its crew | `kg` |
-| `POST /ladles/:id/replan` | its crew | Plans again from now, as after a delay or to pick up new molds |
+| `POST /ladles/:id/replan` | its crew | `position?`, or no body. Plans again from now, as after a delay or a move, or to pick up new molds |
 | `POST /ladles/:id/close` | its crew | `returned_kg` and `spilled_kg?`, which must add up to `remaining_kg` |
 | `GET /ladles` | supervisor | Newest first. `?status=` is `open` or `closed` |
 | `GET /castings` | supervisor | Each casting and its ladle, newest ladle first. `?ladle_id=` picks one ladle's |

@@ -145,16 +145,26 @@ pub fn record_reading(edit state: State, id: Str, reading: Reading, now: Moment)
   save_replanned(edit state, id, ladle, now.seconds())
 }
 
-// For a crew that's been held up, or has iron to spare and hopes for new molds.
-pub fn replan(edit state: State, id: Str, now: Moment) -> Ladle {
+// For a crew that's been held up or has moved, or has iron to spare and hopes for new molds.
+pub fn replan(edit state: State, id: Str, position: Position?, now: Moment) -> Ladle {
   claim succeeds == has_open(old state, id)
   claim if succeeds { state.ladles.row(id) == result and has_fair_run(state, id) }
   claim if succeeds and (old state).ladles.row(id) is some(was) {
-    result.resumes(was, was.start.position, now)
+    result.resumes(was, position else was.start.position, now)
       and result.has_booked(was, poured: 0, spilled: 0, returned: 0)
   }
 
-  ladle = find_open(state, id)
+  // A crew that gives its position is never sent where it can't get in time.
+  claim if succeeds and position is some(here) {
+    planner.is_walkable(
+      Spot { position: here, free_at: now.seconds() },
+      result.tap.pace,
+      result.run,
+    )
+  }
+
+  var ladle = find_open(state, id)
+  if position is some(here) { ladle.move_to(here) }
   save_replanned(edit state, id, ladle, now.seconds())
 }
 

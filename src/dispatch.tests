@@ -18,7 +18,7 @@ type Step =
   | pour_lost(Crew, mold: Span)  // one that was once in its run, and is now in another's
   | read(Crew, heat: Span, x: Span?, rate: Span?)
   | spill(Crew, size: Span)
-  | replan(Crew)
+  | replan(Crew, x: Span?)
   | close(Crew, spilled_share: Few, is_miscounted: Bool)
   | wait(seconds: Span)
   | set_clock_back(seconds: Span)
@@ -219,6 +219,12 @@ fn Shift.read(edit self, id: Str, reading: Reading) -> Bool {
   true
 }
 
+fn Shift.replan(edit self, id: Str, position: Position?) -> Bool {
+  if not @report(id, "", (state, now) => replan(edit state, id, position, now)) { return false }
+  if position is some(here) { @ladles[id].outset.start.position = here }
+  true
+}
+
 fn Shift.spill(edit self, id: Str, kg: Weight) -> Bool {
   refusal = if kg > @ladles[id].outset.iron_kg { "not_enough_iron" } else { "" }
   if not @report(id, refusal, (state, now) => record_spill(edit state, id, kg, now)) {
@@ -284,10 +290,7 @@ fn Shift.apply(edit self, step: Step) -> Crew? {
       if @read(@latest[crew], reading) { return crew }
     }
     :spill(crew, size) => if @spill(@latest[crew], Kg.units(1 + size * 200)) { return crew }
-    :replan(crew) => {
-      id = @latest[crew]
-      if @report(id, "", (state, now) => replan(edit state, id, now)) { return crew }
-    }
+    :replan(crew, x) => if @replan(@latest[crew], x.map(it => place(it))) { return crew }
     :close(crew, share, is_miscounted) => @close(@latest[crew], share, is_miscounted)
     :wait(seconds) => @now += seconds * 1500ms
     :set_clock_back(seconds) => @now -= seconds * 3s

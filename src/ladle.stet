@@ -156,6 +156,12 @@ pub fn Ladle.take_reading(edit self, cooling: Cooling, position: Position) {
   @start = Spot { position, free_at: cooling.read_at }
 }
 
+// Notes where the crew is. This empties the run, which has to be planned again.
+pub fn Ladle.move_to(edit self, position: Position) {
+  @clear_run()
+  @start.position = position
+}
+
 // Books iron that went into a mold. This empties the run, which has to be planned again.
 pub fn Ladle.pour(edit self, kg: Weight, position: Position) {
   claim fails == (kg > old @remaining_kg)
@@ -164,8 +170,7 @@ pub fn Ladle.pour(edit self, kg: Weight, position: Position) {
   }
 
   if kg > @remaining_kg { fail not_enough_iron() }
-  @clear_run()
-  @start.position = position
+  @move_to(position)
   @remaining_kg -= kg
   @poured_kg += kg
 }

@@ -9,7 +9,7 @@ import ./dispatch { Closing, NewLadle, Pour, Reading }
 import ./ladle { Ladle }
 import ./ladle_view { LadleView }
 import ./state { database, State }
-import ./units { Weight }
+import ./units { Position, Weight }
 
 pub fn add_routes(edit router: http.Router<Text>) {
   router.write("POST /ladles", claim_work)
@@ -61,8 +61,17 @@ fn report_reading(caller: SignedIn<Text>, request: Request, id: Str, body: Readi
   report(caller, request, id, (state, tx) => dispatch.record_reading(edit state, id, body, tx.now))
 }
 
-fn replan(caller: SignedIn<Text>, request: Request, id: Str) -> Response {
-  report(caller, request, id, (state, tx) => dispatch.replan(edit state, id, tx.now))
+data Replan is Json { position: Position? = none }
+
+fn replan(
+  caller: SignedIn<Text>,
+  request: Request,
+  id: Str,
+  sent: http.Body,
+  body: http.Later<Replan>,
+) -> Response {
+  position = if sent.bytes.is_empty() { none } else { body.read().position }
+  report(caller, request, id, (state, tx) => dispatch.replan(edit state, id, position, tx.now))
 }
 
 data Spill is Json { kg: Weight }

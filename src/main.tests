@@ -1011,6 +1011,7 @@ fn set_up_team(name: Str) -> Customer {
   _ = crew.post("{ladle}/readings", `{"temperature_c":1440}`)
   _ = crew.post("{ladle}/spills", `{"kg":1}`)
   _ = crew.post("{ladle}/replan", "")
+  _ = crew.post("{ladle}/replan", `{"position":{"x_m":5,"y_m":0}}`)
   _ = crew.delete("/molds/{molds[1]}")
   Customer {
     people: [crew, molder],

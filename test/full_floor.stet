@@ -11,9 +11,10 @@ type Kg = Decimal(2)
 data Session is Json { token: Text }
 data Saved is Json { id: Text }
 data Stop is Json { mold_id: Text }
+data Pour is Json { mold_id: Text, began_at: Moment }
 data Ladle is Json { id: Text, run: List<Stop>, remaining_kg: Kg }
-data Pours is Json { pours: List<Stop> }
-data Castings is Json { items: List<Stop> }
+data Pours is Json { pours: List<Pour> }
+data Castings is Json { items: List<Pour> }
 
 const waiting_molds = 10_000
 const pourable_molds = 499
@@ -66,11 +67,20 @@ fn main() {
     number => api.post_json<Saved>("/molds", mold_json(number)),
   )
 
+  // A crew's pours are checked against more rules than a supervisor's.
+  _ = api.post_json<Saved>("/people", `{"name":"kumar","password":"a long password","role":"crew"}`)
+  var crew = web.Client { site: web.site(url) }
+  session = crew.post_json<Session>("/login", `{"name":"kumar","password":"a long password"}`)
+  crew.auth = web.bearer_from_secret(copy session.token, url)
+
   began = Clock.monotonic()
-  ladle = api.post_json<Ladle>("/ladles", ladle_json)
+  ladle = crew.post_json<Ladle>("/ladles", ladle_json)
   Console.print("planned {ladle.run.size} stops in {Clock.monotonic() - began}")
   if ladle.run.size != pourable_molds { panic("the run has {ladle.run.size} stops") }
-  _ = api.post_json<Ladle>("/ladles/{ladle.id}/pours", json.encode(Pours { pours: ladle.run }))
+  moved = crew.post_json<Ladle>("/ladles/{ladle.id}/replan", `{"position":{"x_m":6,"y_m":0}}`)
+  began_at = Clock.now()
+  pours = moved.run.map(stop => Pour { mold_id: stop.mold_id, began_at })
+  _ = crew.post_json<Ladle>("/ladles/{ladle.id}/pours", json.encode(Pours { pours }))
 
   // The pours are really on the disk.
   _ = exec.stop(server, :kill, 0s)

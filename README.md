@@ -98,7 +98,7 @@ A supervisor may use them all. A field with `?` can be left out.
 - Each stop in a new run has the first time that it could have. At any earlier one, the iron would
   be too hot, the crew couldn't be there yet, or a stop that's at least as demanding would be in the
   way. So an easier mold only goes first in a time that a harder one in the run couldn't use.
-- Until it's closed, the ladle remembers each mold that has been in its run, and no other.
+- Until it's closed, the ladle remembers each waiting mold that has been in its run, and makes none up.
 - Each pour makes a casting that names its ladle and has the reported weight, and the ladle's
   `poured_kg` grows by just that much. Any `began_at` is the reported second, and lies between the
   claim and the report. `in_window` is as it's described above, with a time or without.

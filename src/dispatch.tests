@@ -309,7 +309,8 @@ fn Shift.expect_agreement(self) {
     expect saved.returned_kg == booked.returned_kg and saved.remaining_kg == booked.outset.iron_kg
     expect saved.is_open() == booked.is_open
     if booked.is_open {
-      expect @molds.keys().all(it => saved.has_held(it) == booked.ever_in_run.has(it))
+      waiting = @molds.keys().filter(it => @molds[it].is_waiting)
+      expect waiting.all(it => saved.has_held(it) == booked.ever_in_run.has(it))
     }
 
     expect_pourable(booked.outset, saved.run)

@@ -29,7 +29,9 @@ pub type Ladle {
   pub readonly spilled_kg: Amount = 0,
   pub readonly returned_kg: Amount = 0,
   pub readonly closed_at: Moment? = none,
-  earlier_molds: Set<Text> = Set(),  // those of its earlier runs, which are kept while it's open
+
+  // The molds of its earlier runs. This is frozen because each lookup copies the ladle.
+  earlier_molds: Frozen<Set<Text>> = Frozen.of(Set()),
 }
   // Every kilogram is accounted for.
   claim @tap.weight_kg == @poured_kg + @spilled_kg + @returned_kg + @remaining_kg
@@ -46,8 +48,8 @@ pub type Ladle {
   // There's enough iron to fill every mold in the run.
   claim @run.sum(stop => stop.needs.weight_kg.units) <= @remaining_kg.units
 
-  // Until it's closed, it remembers each mold that has been in its run, and no other.
-  claim every method except [close] { @remembers(old self) }
+  // Until it's closed, it remembers each waiting mold that has been in its run, and makes none up.
+  claim every method except [skip, close] { @remembers(old self) }
 
 pub Ladle is store.Row
 
@@ -55,7 +57,7 @@ pub spec fn Ladle.holds(self, mold_id: Str) -> Bool {
   any stop in @run { stop.mold_id == mold_id }
 }
 
-// Whether a mold is in an open ladle's run, or ever has been.
+// Whether a waiting mold is in an open ladle's run, or ever has been.
 pub fn Ladle.has_held(self, mold_id: Str) -> Bool {
   @earlier_molds.has(mold_id) or @run.any(stop => stop.mold_id == mold_id)
 }
@@ -136,14 +138,18 @@ pub fn Ladle.replan(edit self, candidates: [Candidate], now: Second) {
 }
 
 fn Ladle.clear_run(edit self) {
-  @earlier_molds.extend(@run.map(stop => stop.mold_id))
+  if @run.is_empty() { return }
+  mold_ids = @run.map(stop => stop.mold_id)
+  @earlier_molds.edit_value(earlier => earlier.extend(mold_ids))
   @run = []
 }
 
-// Takes a mold out of the run. The other stops keep their times, since the crew is acting on them.
+// Takes a mold that no longer waits out of the run. It isn't remembered, since nobody can book it
+// now. The other stops keep their times, since the crew is acting on them.
 pub fn Ladle.skip(edit self, mold_id: Str) {
+  claim every id: Text { id == mold_id or @has_held(id) == (old self).has_held(id) }
+
   index = @run.find_where(stop => stop.mold_id == mold_id) else panic("the mold is in this run")
-  @earlier_molds.add(mold_id)
   _ = @run.remove(index)
 }
 
@@ -205,7 +211,7 @@ pub fn Ladle.close(edit self, returned_kg: Amount, spilled_kg: Amount, now: Mome
   }
 
   @run = []
-  @earlier_molds.clear()
+  @earlier_molds = Frozen.of(Set())
   @remaining_kg = 0
   @returned_kg += returned_kg
   @spilled_kg += spilled_kg

@@ -2,30 +2,7 @@
 
 ## Open questions about the spec
 
-- **How fast does the iron cool?** The spec doesn't say. We draw a straight line from the latest
-  reading, at 10 °C a minute unless the crew gives its ladle's own rate. The foundry should measure
-  its ladles.
-- **Which comes first, thin or demanding?** We take the thinnest wall first, and among equal walls
-  the mold that needs the hottest iron. So a thick mold can be passed over for as long as thinner
-  ones keep coming, even if it needs hotter iron than they do.
-- **May a crew wait for iron that's too hot?** We say yes. Its arrival is planned for when the iron
-  has cooled into the mold's range. There's no longest wait.
-- **Which mold should fill such a wait?** The thinnest that fits, since thin castings go first. So a
-  thicker mold that could only have been poured in that wait may be left for the next ladle. Keeping
-  the wait for those would fill a few more molds where thick ones need hot iron too, but would give
-  some thin ones the last and coldest of it.
-- **May an easier mold go first if that would save it?** Not if it delays a thinner one, even one that
-  has time to spare. So a ladle can fill one mold where the other order would have filled two.
-- **Should a new thin mold change a run that's under way?** It waits for a crew's next report, and by
-  then thicker ones may have had the iron. The alternative is to change a run without telling its crew.
-- **Must the iron stay in range until the pour ends?** The spec says "on arrival", so only that is
-  required. A molder should allow for a long pour in the mold's lowest temperature.
-- **What happens to the molds of a crew that goes silent?** It keeps them, since it may have poured
-  them, until it or a supervisor reports on the ladle.
-- **Can a report be corrected?** Not a pour, a spill or a close, so a mistyped weight stays in the
-  books. A wrong reading is mended by sending another.
-- **What if a ladle held more than its crew claimed?** We refuse to book more than the claimed
-  weight, and have no way to top a ladle up.
+None.
 
 ## Rules that must always hold
 
@@ -46,6 +23,20 @@
 
 ## Other rules
 
+- The iron is predicted to cool in a straight line from the latest reading, at 10 °C a minute unless
+  the crew gives its ladle's own rate.
+- The thinnest wall goes first, and among equal walls the mold that needs the hottest iron. So a thick
+  mold can be passed over for as long as thinner ones keep coming, even if it needs hotter iron.
+- A crew waits for iron that's too hot to cool into a mold's range. There's no longest wait.
+- The thinnest mold that fits fills such a wait, even if a thicker one could only be poured then.
+- An easier mold never goes first if that delays a thinner one, even one that has time to spare. So a
+  ladle can fill one mold where the other order would have filled two.
+- A new mold, however thin, waits for a crew's next report, and doesn't change a run that's under way.
+- The iron only has to be in range on arrival. A molder should allow for a long pour in the mold's
+  lowest temperature.
+- A crew that goes silent keeps its molds until it or a supervisor reports on the ladle.
+- A pour, a spill or a close can't be corrected. A wrong reading is mended by sending another.
+- No more than a ladle's claimed weight can be booked, and a ladle can't be topped up.
 - Among equally demanding molds, the one that can be started soonest goes first, and then the oldest.
 - A mold stays with the ladle that it's assigned to, even if a later ladle would suit it better.
 - A new run starts from the time of the report, at the crew's last known position: that of its
@@ -58,6 +49,7 @@
 - Nobody else's new mold or claim changes a crew's run. A mold that's withdrawn, or that another
   crew has filled, is just taken out, and the other stops keep their times.
 - A ladle is opened even if no mold suits it, since its iron still has to be accounted for.
+- A later reading doesn't change the mark of a casting that's already booked.
 - A pour is recorded even if it's early, late or short, since it has happened. The casting is marked.
 - A report of pours is refused whole, for its first bad pour. Each is tested for `unknown_mold`,
   `not_waiting`, `wrong_grade`, `not_in_run`, `in_another_run`, `bad_time` and `not_enough_iron`, in

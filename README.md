@@ -6,7 +6,7 @@ and each casting's ladle. It's a JSON service over HTTP, which saves each change
 
 Thin, demanding castings get the iron first. If the iron is still too hot for one, the crew is told
 when to start, and meanwhile pours the most demanding molds that won't make it late. NOTES.md has
-the rules, and the questions that the foundry should answer, such as how fast its ladles really cool.
+the rules.
 
 ## Running it
 
@@ -89,7 +89,7 @@ A supervisor may use them all. A field with `?` can be left out.
 
 **Proved,** for every claim, reading, pour, spill, replan and close that's accepted:
 - The ladle's grade, kilograms, pace, reading and place are the ones that its crew reported, and
-  what a report leaves out stays as it was. After a pour, the crew is at the last mold that it filled.
+  what a report leaves out stays as it was. After pours, the crew is at the last mold in the report.
 - A new run starts at the time of the report. If the clock has been set back, it starts no earlier
   than the last run did, unless the report is a fresh reading.
 - A new run has only waiting molds that no other ladle holds. Any such mold that it leaves out is of
@@ -98,10 +98,11 @@ A supervisor may use them all. A field with `?` can be left out.
 - Each stop in a new run has the first time that it could have. At any earlier one, the iron would
   be too hot, the crew couldn't be there yet, or a stop that's at least as demanding would be in the
   way. So an easier mold only goes first in a time that a harder one in the run couldn't use.
-- Until it's closed, the ladle remembers each waiting mold that has been in its run, and makes none up.
+- Until it's closed, the ladle remembers each waiting mold that has been in its run, and no mold
+  that hasn't.
 - Each pour makes a casting that names its ladle and has the reported weight, and the ladle's
   `poured_kg` grows by just that much. Any `began_at` is the reported second, and lies between the
-  claim and the report. `in_window` is as it's described above, with a time or without.
+  claim and the start of the new run. `in_window` is as it's described above, with a time or without.
 
 **Proved,** for every route, and also checked on every change: a casting's record, a mold's needs, a
 ladle's crew, grade and first weight, and a closed ladle never change. Iron that's been booked as
@@ -130,7 +131,8 @@ cold a second later. A casting is shown with its own part, grade, ladle, weight,
 - That a valid report of pours is accepted, and which error each refusal gives. Generated shifts
   compare those, and every run, with books that are kept from the reports alone.
 - That ties go to the mold that can be started soonest and then to the oldest, and that nobody
-  else's report moves a crew's stops.
+  else's report moves a crew's stops or changes which waiting molds its ladle remembers.
 - That requests are read and replies written correctly, that a mold is stored as it was reported,
   which rows go into each list and total, and the exact `predicted_c` and `planned_c`.
+- That data from the last release still opens, and that a ladle in it counts from its saved run.
 - Who may do what, and that reports survive crashes, retries and races.

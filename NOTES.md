@@ -15,11 +15,17 @@ None.
 5. Two crews are never sent to the same mold, and nobody is sent to one that's poured or withdrawn.
 6. Every casting names the ladle that it came from, and that record never changes.
 7. When a run is planned, a thinner, more demanding casting never loses its iron or its turn to an
-   easier one. Every waiting mold that no other ladle holds is considered.
+   easier one. Every waiting mold that no other ladle or open order holds is considered.
 8. A casting with a `began_at` is `in_window` exactly when the iron is predicted within its range at
    that second.
-9. A crew can never book a mold that's in another ladle's run and has never been in its own ladle's.
+9. A crew can never book a mold that's reserved or in another ladle's run, and has never been in its
+   own ladle's.
 10. Every new run sets out from the crew's last known position.
+11. A reserved mold is in exactly one open order, and in no ladle's run.
+12. If nothing else on the floor changes, a ladle claimed with its order's figures, place and rates
+    gets exactly that order's molds, at those seconds, with no spare iron.
+13. An order keeps its grade, weight, temperature and times. It ends once, and then keeps the molds
+    that it had. It's never open from its `expires_at` on.
 
 ## Other rules
 
@@ -59,6 +65,15 @@ None.
 - A ladle that was saved with no record of its earlier runs counts from its saved run.
 - A pour of the wrong grade, or into a withdrawn mold, isn't a casting. Report that iron as a spill.
 - Runs are planned in whole seconds, and a report counts as made at the start of its second.
+- An order doesn't count on the molds in its crew's own open ladle. Closing that ladle frees them,
+  which changes the floor, so the next run may differ from the order.
+- A mold that's reserved by a crew's own order is out of bounds for its open ladle too, unless that
+  ladle has held it. Having been in an order doesn't count as having been in a ladle's run.
+- An order that has lapsed stays so if the clock is set back. One that's still open waits for the
+  clock to reach its `expires_at`.
+- A claim at or after `expires_at` is an ordinary claim, and the order stays `lapsed`.
+- A supervisor's order is for the supervisor's own account. Disabling an account leaves its order
+  open until that's cancelled or lapses.
 - Nothing is ever deleted. A withdrawn mold and a disabled account stay on record, and neither can
   be brought back. Someone who forgets their password needs a new account.
 - Only a head, who is a supervisor from the server's settings, can disable another supervisor. A head

@@ -7,6 +7,8 @@ pub type Degrees = Decimal(1)
 // Degrees Celsius a minute.
 pub type CoolingRate = Degrees where 0.1 <= it <= 500
 
+pub const usual_rate: CoolingRate = 10
+
 pub data Cooling { read_c: Celsius, read_at: Second, rate: CoolingRate }
 
 // A rate is in tenths of a degree a minute, so each second takes a whole number of these off.

@@ -68,8 +68,8 @@ pub data NewLadle is Json {
   temperature_c: Celsius,
   position: Position,
   label: Label? = none,
-  cooling_c_per_min: CoolingRate = 10,
-  walk_m_per_min: Pace = 50,
+  cooling_c_per_min: CoolingRate = cooling.usual_rate,
+  walk_m_per_min: Pace = walking.usual_pace,
 }
 
 pub fn claim_work(edit state: State, id: Str, crew_id: Str, new: NewLadle, now: Moment) -> Ladle {

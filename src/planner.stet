@@ -183,7 +183,7 @@ pub fn plan(outset: Outset, candidates: [Candidate]) -> List<Stop> {
 }
 
 // Sorts the thinnest wall first, and then the mold that needs the hottest iron.
-fn demand(needs: Needs) -> (Int, Int) { (needs.wall_mm.units, -needs.min_c) }
+pub fn demand(needs: Needs) -> (Int, Int) { (needs.wall_mm.units, -needs.min_c) }
 
 type Draft { outset: Outset, stops: List<Stop>, spare_kg: Amount }
   claim every stop in @stops {

@@ -1,5 +1,5 @@
 import ./samples { needs }
-import ./small_floors { SmallLadle, SmallMold, expect_thin_first, first_room, is_harder }
+import ./small_floors { SmallLadle, SmallMold, expect_thin_first, first_room, is_harder, numbered }
 
 // 100 kg at 1450 °C, which loses a degree every 6 seconds, and is carried a metre a second.
 const ladle = Outset {
@@ -8,10 +8,6 @@ const ladle = Outset {
   cooling: Cooling { read_c: 1450, read_at: 0, rate: 10 },
   pace: 60,
   start: Spot { position: Position { x_m: 0, y_m: 0 }, free_at: 0 },
-}
-
-fn numbered(molds: [Needs]) -> List<Candidate> {
-  List.filled_by(molds.size, i => Candidate { mold_id: "{i}", needs: molds[i] })
 }
 
 // Shows each stop as the mold's place in the list, and its time.

@@ -1,8 +1,9 @@
 // Molds and ladles for tests to generate, and slow, plain ways to judge a run.
 import ./cooling { Cooling }
+import ./furnace { NewOrder, Trial }
 import ./mold { Needs }
-import ./planner { Outset, Spot, Stop }
-import ./units { Position }
+import ./planner { Candidate, Outset, Spot, Stop }
+import ./units { Celsius, Position, Second }
 
 // These ranges are small, so that molds often tie, and compete for iron and for time.
 pub type Few = Int where 0 <= it <= 3
@@ -10,6 +11,7 @@ pub type Span = Int where 0 <= it <= 40
 
 pub data SmallMold { wall: Few, size: Few, coldest: Span, width: Span, x: Span, y: Few, other: Few }
 pub data SmallLadle { iron: Span, heat: Span, rate: Span, pace: Span, late: Span }
+pub data SmallRange { coolest: Span, narrowing: Span }
 
 pub fn SmallMold.needs(self) -> Needs {
   Needs {
@@ -35,6 +37,24 @@ pub fn SmallLadle.outset(self) -> Outset {
     pace: 100 - @pace * 2,
     start: Spot { position: Position { x_m: 0, y_m: 0 }, free_at: @late },
   }
+}
+
+// The furnace's range runs from too cold for any small mold to too hot for them all.
+pub fn SmallLadle.order(self, range: SmallRange) -> NewOrder {
+  outset = @outset()
+  NewOrder {
+    grade: if @late % 5 == 4 { "SG500/7" } else { "FG260" },
+    capacity_kg: max(outset.iron_kg, 1),
+    position: Position { x_m: @late - 20, y_m: 2 },
+    coolest_c: 1395 + range.coolest,
+    hottest_c: 1395 + range.coolest + 100 - range.narrowing * 5 / 2,
+    cooling_c_per_min: outset.cooling.rate,
+    walk_m_per_min: outset.pace,
+  }
+}
+
+pub fn numbered(molds: [Needs]) -> List<Candidate> {
+  List.filled_by(molds.size, i => Candidate { mold_id: "{i}", needs: molds[i] })
 }
 
 pub fn is_harder(a: Needs, b: Needs) -> Bool {
@@ -85,4 +105,42 @@ pub fn expect_thin_first(outset: Outset, run: [Stop]) {
     rivals = run.filter(it => it.mold_id != stop.mold_id and not is_harder(stop.needs, it.needs))
     expect first_room(outset, rivals, stop.needs) == stop.arrives_at
   }
+}
+
+pub fn full_ladle(wanted: NewOrder, celsius: Celsius, now: Second) -> Outset {
+  Outset {
+    grade: wanted.grade,
+    iron_kg: wanted.capacity_kg,
+    cooling: Cooling { read_c: celsius, read_at: now, rate: wanted.cooling_c_per_min },
+    pace: wanted.walk_m_per_min,
+    start: Spot { position: wanted.position, free_at: now },
+  }
+}
+
+// Takes the most demanding mold out of a run.
+fn take_hardest(edit run: List<Stop>) -> Needs? {
+  index = try run.find_where(stop => not run.any(other => is_harder(other.needs, stop.needs)))
+  run.remove(index).needs
+}
+
+fn is_better(take run: List<Stop>, take rival: List<Stop>) -> Bool {
+  loop {
+    own = take_hardest(edit run) else return false
+    other = take_hardest(edit rival) else return true
+    if is_harder(own, other) { return true }
+    if is_harder(other, own) { return false }
+  }
+}
+
+// What the furnace should tap. This calls the planner, but nothing of the furnace's.
+pub fn slow_best_trial(wanted: NewOrder, candidates: [Candidate], now: Second) -> Trial {
+  var trials = List<Trial>()
+  for celsius in wanted.coolest_c..=wanted.hottest_c {
+    if (celsius - wanted.coolest_c) % 5 != 0 and celsius != wanted.hottest_c { continue }
+    run = planner.plan(full_ladle(wanted, celsius, now), candidates)
+    trials.push(Trial { temperature_c: celsius, run })
+  }
+
+  trials.first_where(trial => not trials.any(other => is_better(other.run, trial.run)))
+    else panic("some run is unbeaten")
 }

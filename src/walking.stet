@@ -5,6 +5,8 @@ import ./units { Position }
 // Metres a minute.
 pub type Pace = Int where 1 <= it <= 600
 
+pub const usual_pace: Pace = 50
+
 // The claims' own definition of "there's time to walk there".
 pub spec fn can_walk(from: Position, to: Position, pace: Pace, seconds: Int) -> Bool {
   across = max(from.x_m, to.x_m) - min(from.x_m, to.x_m)

@@ -3,8 +3,10 @@ import error
 import json { Json }
 import ./access { Role }
 import ./cooling { Cooling, CoolingRate }
+import ./furnace { NewOrder }
 import ./ladle { Label, Ladle, Tap }
 import ./mold { Casting, Fate, Mold, Needs }
+import ./order { Order, Terms, Turn }
 import ./planner { Candidate, Spot }
 import ./state { State }
 import ./units { Amount, Celsius, Grade, Position, Second, Weight }
@@ -52,6 +54,36 @@ fn settle(edit state: State, id: Str, mold: Mold, take fate: Fate) {
   }
 
   state.molds.put(id, Mold { ..mold, fate })
+}
+
+// ## Orders
+
+// Reserves the molds of the best run that a full ladle could have, and returns the saved order.
+pub fn order_tap(edit state: State, id: Str, crew_id: Str, wanted: NewOrder, now: Moment) -> Order {
+  require not state.orders.has(id)
+
+  if state.open_order_of(crew_id) is not none {
+    fail error.conflict("Claim or cancel your last order first.", code: "tap_open")
+  }
+
+  second = now.seconds()
+  best = furnace.best_trial(wanted, candidates(state, none), second)
+  if best.run.is_empty() {
+    fail error.conflict("No ready mold suits that tap.", code: "nothing_to_pour")
+  }
+
+  terms = Terms {
+    crew_id,
+    grade: wanted.grade,
+    temperature_c: best.temperature_c,
+    weight_kg: best.run.sum(stop => stop.needs.weight_kg),
+    expires_at: Moment.from_seconds(second + wanted.hold_seconds),
+  }
+
+  turns = best.run.map(it => Turn { mold_id: it.mold_id, after_seconds: it.arrives_at - second })
+  placed = Order { terms, turns: Frozen.of(turns), status: :open }
+  state.orders.insert(id, placed)
+  placed
 }
 
 // ## A crew's reports
@@ -429,10 +461,11 @@ fn find_open(state: State, id: Str) -> Ladle {
 
 // ## Planning
 
-// Whether a mold waits, and no other ladle holds it.
-spec fn is_free_for(state: State, ladle_id: Str, mold_id: Str) -> Bool {
+// Whether a mold waits, isn't reserved, and no ladle holds it other than this one.
+spec fn is_free_for(state: State, ladle_id: Str?, mold_id: Str) -> Bool {
   state.molds.row(mold_id)?.fate == :waiting
-    and every other: Text { other == ladle_id or not state.is_held_by(other, mold_id) }
+    and (every other: Text { ladle_id == other or not state.is_held_by(other, mold_id) })
+    and every order_id: Text { not state.is_reserved_by(order_id, mold_id) }
 }
 
 // Whether a ladle's run has only free molds, with their true needs. None of them starts late for an
@@ -460,8 +493,9 @@ fn save_replanned(edit state: State, id: Str, take ladle: Ladle, now: Second) ->
   ladle
 }
 
-// The molds that a ladle may be given, oldest first: those that wait, and aren't in another's run.
-fn candidates(state: State, ladle_id: Str) -> List<Candidate> {
+// The molds that a ladle may be given, oldest first: those that wait, and aren't reserved or in
+// another's run. An order has no ladle yet.
+fn candidates(state: State, ladle_id: Str?) -> List<Candidate> {
   claim every it in result {
     is_free_for(state, ladle_id, it.mold_id) and state.molds.row(it.mold_id)?.needs == it.needs
   }
@@ -474,7 +508,8 @@ fn candidates(state: State, ladle_id: Str) -> List<Candidate> {
 
   var found = List<Candidate>()
   for row in state.molds.all_with_key(it => it.is_waiting, true) {
-    if state.ladle_assigned(row.key()) is some(holder) and holder != ladle_id { continue }
+    if state.ladle_assigned(row.key()) is some(holder) and ladle_id != holder { continue }
+    if state.order_reserving(row.key()) is not none { continue }
     found.push(Candidate { mold_id: row.key(), needs: row.value().needs })
   }
 

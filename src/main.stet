@@ -14,10 +14,12 @@ import ./ladle_routes
 import ./mold_routes
 import ./report_routes
 import ./state { database }
+import ./tap_routes
 
 fn add_routes(edit router: http.Router<Text>) {
   accounts.add_routes(edit router)
   mold_routes.add_routes(edit router)
+  tap_routes.add_routes(edit router)
   ladle_routes.add_routes(edit router)
   report_routes.add_routes(edit router)
   router.health("/healthz", () => true)

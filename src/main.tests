@@ -37,6 +37,7 @@ fn mold_json(
   max_c: Int = 1450,
   x_m: Int = 0,
   pour_seconds: Int = 30,
+  y_m: Int = 0,
 ) -> Text {
   json.object()
     .put("part", part)
@@ -46,7 +47,7 @@ fn mold_json(
     .put("max_c", max_c)
     .put("wall_mm", wall_mm)
     .put("pour_seconds", pour_seconds)
-    .object("position", json.object().put("x_m", x_m).put("y_m", 0))
+    .object("position", json.object().put("x_m", x_m).put("y_m", y_m))
     .finish()
 }
 
@@ -959,6 +960,141 @@ test "the supervisor sees the leftover metal of each grade, for any period" {
   })
 }
 
+// ## Ordering a tap
+
+// A mold that takes 10 seconds.
+fn quick_mold(
+  kg: Int = 20,
+  wall_mm: Int = 10,
+  min_c: Int = 1380,
+  max_c: Int = 1460,
+  x_m: Int = 0,
+  y_m: Int = 0,
+) -> Text {
+  mold_json("hub", "FG260", kg, wall_mm, min_c, max_c, x_m, pour_seconds: 10, y_m: y_m)
+}
+
+// `more` is added to the order's fields.
+fn order_json(kg: Int = 100, hottest_c: Int = 1480, more: Str = "") -> Text {
+  `{"grade":"FG260","position":{"x_m":0,"y_m":0},"coolest_c":1400,`
+    + "\"hottest_c\":{hottest_c},\"capacity_kg\":{kg}{more}}"
+}
+
+fn tap_path(order: Reply) -> Text { "/taps/{order.text_at("id")}" }
+
+// Each mold comes with its `after_seconds`.
+fn expect_order(order: Reply, kg: Int, celsius: Int, molds: [(Str, Int)]) {
+  expect order.json_at("weight_kg") == "{kg}.00" and order.int_at("temperature_c") == celsius
+  expect order.int_at("molds.size") == molds.size
+  for i, (id, seconds) in molds {
+    expect order.text_at("molds.{i}.mold_id") == id
+    expect order.int_at("molds.{i}.after_seconds") == seconds
+  }
+}
+
+fn ids_in(page: Reply) -> List<Text> {
+  List.filled_by(page.int_at("items.size"), i => page.text_at("items.{i}.id"))
+}
+
+test "an order tells the furnace what to tap, reserves its molds and books no iron" {
+  with_shift(Shift { molder, crew, head, .. } => {
+    a = report(molder, quick_mold(kg: 30, wall_mm: 3, min_c: 1420, x_m: 50))
+    b = report(molder, quick_mold(x_m: 50, y_m: 10))
+    wait(500ms)
+    order = crew.post("/taps", order_json())
+    expect order.status() == 201 and order.text_at("status") == "open"
+    expect_order(order, 50, 1430, [(a, 60), (b, 82)])
+    expect order.text_at("crew_id") == head.get("/people").text_at("people.2.id")
+    expect order.text_at("grade") == "FG260" and not order.contains("ladle_id")
+    expect order.text_at("expires_at") == "2027-03-01T09:11:00.000Z"
+    expect order.json_at("molds.1")
+      == "\{\"mold_id\":\"{b}\","
+        + `"part":"hub","position":{"x_m":50,"y_m":10},"weight_kg":20.00,"after_seconds":82}`
+
+    kill()
+    start([])
+    expect molder.get(tap_path(order)).body == order.body
+    expect molder.get("/taps/nothing").status() == 404
+    expect ids_in(molder.get("/molds?status=reserved")) == [a, b]
+    expect ids_in(molder.get("/molds?status=ready")) == []
+    for id in [a, b] {
+      shown = molder.get("/molds/{id}")
+      expect shown.text_at("status") == "reserved"
+        and shown.text_at("tap_id") == order.text_at("id")
+    }
+
+    expect head.get("/leftovers").json_at("grades") == "[]"
+  })
+}
+
+test "an order is for the thinnest mold that the furnace can reach, and not for the most iron" {
+  (hottest_c, tapped_c) = each((1480, 1445), (1442, 1442), (1440, 1400))
+  with_shift(Shift { molder, crew, .. } => {
+    (b, c) = (report(molder, quick_mold(kg: 25)), report(molder, quick_mold(kg: 25)))
+    a = report(molder, quick_mold(kg: 40, wall_mm: 3, min_c: 1441, max_c: 1470))
+    order = crew.post("/taps", order_json(kg: 50, hottest_c: hottest_c))
+    if hottest_c == 1440 {
+      expect_order(order, 50, tapped_c, [(b, 0), (c, 10)])
+    } else {
+      expect_order(order, 40, tapped_c, [(a, 0)])
+    }
+  })
+}
+
+test "an order is just hot enough for the crew's own pace and rate of cooling" {
+  (more, tapped_c, seconds) = each(
+    ("", 1415, 130),
+    (`,"cooling_c_per_min":5`, 1405, 130),
+    (`,"walk_m_per_min":25`, 1435, 250),
+  )
+  with_shift(Shift { molder, crew, .. } => {
+    a = report(molder, quick_mold(wall_mm: 3, min_c: 1400))
+    b = report(molder, quick_mold(min_c: 1390, x_m: 100))
+    expect_order(crew.post("/taps", order_json(more: more)), 40, tapped_c, [(a, 0), (b, seconds)])
+  })
+}
+
+test "an order that makes no sense, or is a molder's, is refused" {
+  with_shift(Shift { molder, crew, head, .. } => {
+    for _ in 0..2 { _ = report(molder, quick_mold()) }
+    for body in [
+      order_json(hottest_c: 1399),
+      order_json(hottest_c: 1501),
+      order_json(hottest_c: 2001).replace("1400", "1990"),
+      order_json(kg: 0),
+      order_json(kg: 500_001),
+      order_json(more: `,"hold_seconds":0`),
+      order_json(more: `,"hold_seconds":3601`),
+      order_json(more: `,"cooling_c_per_min":0`),
+      order_json(more: `,"walk_m_per_min":601`),
+      order_json(more: `,"weight_kg":20`),
+      order_json().replace("FG260", "fg 260"),
+      order_json().replace(`"coolest_c":1400,`, ""),
+    ] {
+      expect crew.post("/taps", body).status() == 400
+    }
+
+    expect molder.post("/taps", order_json()).status() == 403
+    expect crew.post("/taps", order_json(20, 1500, `,"hold_seconds":3600`)).status() == 201
+    expect head.post("/taps", order_json(20, 1400, `,"hold_seconds":1`)).status() == 201
+  })
+}
+
+test "no other order and no other account's ladle is given a reserved mold" {
+  with_shift(Shift { molder, crew, other_crew, .. } => {
+    molds = List.filled_by(3, _ => report(molder, quick_mold()))
+    order = crew.post("/taps", order_json(kg: 40))
+    expect_order(order, 40, 1400, [(molds[0], 0), (molds[1], 10)])
+    expect_refusal(crew.post("/taps", order_json()), "tap_open")
+
+    ladle = claim_ladle(other_crew)
+    expect run_of(other_crew.get(ladle)) == [molds[2]]
+    expect run_of(other_crew.post("{ladle}/replan", "")) == [molds[2]]
+    expect_refusal(other_crew.post("/taps", order_json()), "nothing_to_pour")
+    expect_refusal(crew.post("/taps", order_json()), "tap_open")
+  })
+}
+
 // ## Failures, strangers and generated requests
 
 test "nobody but its crew or a supervisor can report on a ladle" {
@@ -1002,6 +1138,9 @@ fn set_up_team(name: Str) -> Customer {
   (molder, crew) = (hire(head, "{name}-molder", "molder"), hire(head, "{name}-crew", "crew"))
   molds = List.filled_by(5, _ => report(molder, mold_json(part: "{name} casing")))
   _ = molder.delete("/molds/{molds[4]}")
+  for _ in 0..2 {
+    _ = report(molder, mold_json(part: "{name} hub", grade: "SG500/7"))
+  }
 
   // Both ladles are left with 99 kg, so that a copy of this close can work on the open one.
   finished = claim_ladle(crew, ladle_json(kg: 139))
@@ -1013,18 +1152,24 @@ fn set_up_team(name: Str) -> Customer {
   _ = crew.post("{ladle}/replan", "")
   _ = crew.post("{ladle}/replan", `{"position":{"x_m":5,"y_m":0}}`)
   _ = crew.delete("/molds/{molds[1]}")
+  _ = crew.post("/taps", order_json(kg: 40).replace("FG260", "SG500/7"))
   Customer {
     people: [crew, molder],
     staff: [head],
     staff_only: ["/people/*", "GET /ladles", "/castings", "/leftovers"],
-    refused: [(molder, "POST /ladles/*"), (crew, "POST /molds")],
+    refused: [(molder, "POST /ladles/*"), (molder, "POST /taps"), (crew, "POST /molds")],
   }
 }
 
-// Everyone works on one floor, so molds and the sight of a ladle are shared.
+// Everyone works on one floor, so molds and the sight of a ladle or an order are shared.
 test "no route lets a stranger in, or lets someone act outside their role or their ladle" {
   set_time_limit(5m)
-  access_test.run(with_server, set_up_team, [:shared("/molds/*"), :shared("GET /ladles/:id")])
+  access_test.run(with_server, set_up_team, [
+    :shared("/molds/*"),
+    :shared("GET /ladles/:id"),
+    :shared("GET /taps/*"),
+    :shared_reply("POST /taps"),
+  ])
 }
 
 // This sends thousands of requests, and fails if one breaks a rule in state.stet or gets a 500.

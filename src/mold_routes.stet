@@ -22,12 +22,13 @@ data NewMold is Json { part: Part, needs: format.Flat<Needs> }
 // Colder iron would be solid, so a mold that asks for it has been mistyped.
 type Molten = Int where 1100 <= it
 
-type Status = ready | assigned | poured | withdrawn
+type Status = ready | reserved | assigned | poured | withdrawn
 
 data MoldView is Json {
   id: Text,
   status: Status,
   ladle_id: Text?,
+  tap_id: Text?,
   part: Text,
   needs: format.Flat<Needs>,
   reported_by: Text,
@@ -36,7 +37,9 @@ data MoldView is Json {
 
 fn view(state: State, id: Str, stored: Mold) -> MoldView {
   ladle_id = stored.casting()?.ladle_id else state.ladle_assigned(id)
+  tap_id = state.order_reserving(id)
   status: Status = match stored.fate {
+    :waiting if tap_id is not none => :reserved
     :waiting => if ladle_id is none { :ready } else { :assigned }
     :poured(_) => :poured
     :withdrawn => :withdrawn
@@ -46,6 +49,7 @@ fn view(state: State, id: Str, stored: Mold) -> MoldView {
     id,
     status,
     ladle_id,
+    tap_id,
     part: stored.part,
     needs: format.Flat(stored.needs),
     reported_by: stored.reported_by,
@@ -80,7 +84,7 @@ data Wanted is http.Query {
 fn list(_: SignedIn<Text>, request: Request, wanted: Wanted) -> Page<MoldView> {
   database.read(request, state => {
     page = if wanted.status is some(status) {
-      rows = state.molds.all_with_key(it => it.is_waiting, status is :ready | :assigned)
+      rows = state.molds.all_with_key(it => it.is_waiting, status is :ready | :reserved | :assigned)
       rows.page(wanted.cursor, wanted.limit, (id, stored) => {
         shown = view(state, id, stored)
         if shown.status == status { shown } else { none }

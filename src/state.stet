@@ -4,6 +4,7 @@ import server/store
 import ./access
 import ./ladle { Ladle }
 import ./mold { Mold }
+import ./order { Order }
 
 // A quota, which bounds the work of planning a run.
 pub const max_waiting_molds = 10_000
@@ -51,9 +52,38 @@ pub LadleIndexes is store.Indexes<Text, Ladle> {
   }
 }
 
+pub data OrderIndexes { mold: store.Index<Text>, open_crew: store.Index<Text> }
+
+pub OrderIndexes is store.Indexes<Text, Order> {
+  fn add_keys(edit self, _id: Text, order: Order) {
+    claim every mold_id: Text {
+      @mold.has(mold_id)
+        == ((old self).mold.has(mold_id) or (order.status is :open and order.lists(mold_id)))
+    }
+
+    claim every crew_id: Text {
+      @open_crew.has(crew_id)
+        == ((old self).open_crew.has(crew_id)
+          or (order.status is :open and order.terms.crew_id == crew_id))
+    }
+
+    if order.status is not :open { return }
+
+    // The store refuses any change that would put a mold in two open orders.
+    for done, turn in order.turns.value {
+      invariant every earlier in order.turns[..done] { @mold.has(earlier.mold_id) }
+
+      @mold.add_unique(turn.mold_id)
+    }
+
+    @open_crew.add_unique(order.terms.crew_id)
+  }
+}
+
 pub type State {
   pub molds: store.Table<Text, Mold, store.InMemory, MoldIndexes> = store.Table(),
   pub ladles: store.Table<Text, Ladle, store.InMemory, LadleIndexes> = store.Table(),
+  pub orders: store.Table<Text, Order, store.InMemory, OrderIndexes> = store.Table(),
 }
 
 pub State is store.Tables
@@ -68,6 +98,23 @@ pub fn State.ladle_assigned(self, mold_id: Str) -> Text? {
 
   (ladle_id, _) = try @ladles.find(it => it.mold, mold_id)
   ladle_id
+}
+
+pub spec fn State.is_reserved_by(self, order_id: Str, mold_id: Str) -> Bool {
+  @orders.row(order_id) is some(order) and order.status is :open and order.lists(mold_id)
+}
+
+// A mold is reserved just while it's in an open order. Its own row doesn't repeat that either.
+pub fn State.order_reserving(self, mold_id: Str) -> Text? {
+  claim every order_id: Text { (result == order_id) == @is_reserved_by(order_id, mold_id) }
+
+  (order_id, _) = try @orders.find(it => it.mold, mold_id)
+  order_id
+}
+
+pub fn State.open_order_of(self, crew_id: Str) -> Text? {
+  (order_id, _) = try @orders.find(it => it.open_crew, crew_id)
+  order_id
 }
 
 fn State.has_true_stops(self, ladle: Ladle) -> Bool {
@@ -87,7 +134,7 @@ pub State is saved_state.Stored {
   keeps_members = true
 
   fn rules(before: State, after: State, edit tx: Tx) {
-    State { molds, ladles } = after  // A new table won't compile until it's listed here.
+    State { molds, ladles, orders: _ } = after  // A new table won't compile until it's listed here.
 
     only_fate_changes = molds.all_changes(before.molds, (_, old_mold, new_mold) => {
       was = old_mold else return true

@@ -1,0 +1,68 @@
+// The routes by which a crew orders a tap, and anyone looks at the orders.
+import error
+import json { Json }
+import server/http { Created, Reply, Request, Response, SignedIn }
+import server/verbs { Verbs }
+import ./access
+import ./dispatch
+import ./furnace { NewOrder }
+import ./order { Order, Turn }
+import ./state { database, State }
+import ./units { Kg, Position }
+
+pub fn add_routes(edit router: http.Router<Text>) {
+  router.write("POST /taps", place)
+  router.read("GET /taps/:id", show)
+}
+
+type Status = open
+
+data TurnView { mold_id: Text, part: Text, position: Position, weight_kg: Kg, after_seconds: Int }
+
+data OrderView is Json {
+  id: Text,
+  crew_id: Text,
+  status: Status,
+  grade: Text,
+  temperature_c: Int,
+  weight_kg: Kg,
+  expires_at: Moment,
+  molds: List<TurnView>,
+}
+
+fn view(state: State, id: Str, stored: Order) -> OrderView {
+  OrderView {
+    id,
+    crew_id: stored.terms.crew_id,
+    status: :open,
+    grade: stored.terms.grade,
+    temperature_c: stored.terms.temperature_c,
+    weight_kg: stored.terms.weight_kg,
+    expires_at: stored.terms.expires_at,
+    molds: stored.turns.map(turn => turn_view(state, turn)),
+  }
+}
+
+fn turn_view(state: State, turn: Turn) -> TurnView {
+  mold = state.molds.get(turn.mold_id) else panic("a mold is never removed")
+  TurnView {
+    mold_id: turn.mold_id,
+    part: mold.part,
+    position: mold.needs.position,
+    weight_kg: mold.needs.weight_kg,
+    after_seconds: turn.after_seconds,
+  }
+}
+
+fn place(caller: SignedIn<Text>, request: Request, wanted: NewOrder) -> Response {
+  access.permit(caller, :order_tap)
+  database.write(request, caller, (state, tx) => {
+    id = tx.new_id()
+    placed = dispatch.order_tap(edit state, id, tx.user_id, wanted, tx.now)
+    Created(view(state, id, placed)).respond()
+  })
+}
+
+fn show(_: SignedIn<Text>, request: Request, id: Str) -> OrderView {
+  database.read(request, state => view(state, id, error.found(state.orders.get(id))))
+}

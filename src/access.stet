@@ -1,5 +1,5 @@
-// Who may do what. Everyone works on one floor, so anyone who's signed in may look at its molds and
-// ladles.
+// Who may do what. Everyone works on one floor, so anyone who's signed in may look at its molds,
+// orders and ladles.
 import error
 import server/http { SignedIn }
 
@@ -44,9 +44,19 @@ pub fn permit(caller: SignedIn<Text>, action: Action) {
   }
 }
 
-// A supervisor can report on any ladle, as when its crew has gone home.
 pub fn permit_report(caller: SignedIn<Text>, crew_id: Str) {
-  if caller.id != crew_id and role_of(caller.role) is not :supervisor {
+  if not acts_for(caller, crew_id) {
     fail error.forbidden("That's another crew's ladle.", code: "not_your_ladle")
   }
+}
+
+pub fn permit_cancel(caller: SignedIn<Text>, crew_id: Str) {
+  if not acts_for(caller, crew_id) {
+    fail error.forbidden("That's another crew's order.", code: "not_your_tap")
+  }
+}
+
+// A supervisor can act for any crew, as when it has gone home.
+fn acts_for(caller: SignedIn<Text>, crew_id: Str) -> Bool {
+  caller.id == crew_id or role_of(caller.role) is :supervisor
 }

@@ -86,6 +86,15 @@ pub fn order_tap(edit state: State, id: Str, crew_id: Str, wanted: NewOrder, now
   placed
 }
 
+pub fn cancel_order(edit state: State, id: Str) {
+  placed = error.found(state.orders.get(id))
+  if placed.status is not :open {
+    fail error.conflict("That order has already ended.", code: "tap_ended")
+  }
+
+  state.orders.put(id, Order { ..placed, status: :cancelled })
+}
+
 // ## A crew's reports
 // Each of these returns the ladle as it's saved. A Ladle's own claims start from what's stored in
 // it, and the claims here tie that to what the crew reported.
@@ -131,6 +140,11 @@ pub fn claim_work(edit state: State, id: Str, crew_id: Str, new: NewLadle, now: 
 
   if state.ladles.count_by(it => it.open_crew, crew_id) > 0 {
     fail error.conflict("Close your last ladle first.", code: "ladle_open")
+  }
+
+  // Ending the order first makes its molds ready, so that they're planned like any others.
+  if state.open_order_of(crew_id) is some(order_id) {
+    _ = state.orders.update(order_id, placed => { placed.status = :claimed(id) })
   }
 
   tap = Tap {

@@ -2,6 +2,7 @@
 // 09:00 UTC on 2027-03-01.
 import json
 import tasks
+import time
 import server/access_test { Customer }
 import server/request_search
 import server/scenarios { Reply, TestClient, anonymous, as_user, kill, move_clock, start, wait }
@@ -992,11 +993,20 @@ fn expect_order(order: Reply, kg: Int, celsius: Int, molds: [(Str, Int)]) {
   }
 }
 
+// Counts each arrival from the second of the ladle's claim.
+fn seconds_to_stops(ladle: Reply) -> List<Int> {
+  claimed_at = time.parse(ladle.text_at("claimed_at")) else panic("that isn't a time")
+  List.filled_by(ladle.int_at("run.size"), i => {
+    arrival = time.parse(ladle.text_at("run.{i}.arrive_at")) else panic("that isn't a time")
+    arrival.seconds() - claimed_at.seconds()
+  })
+}
+
 fn ids_in(page: Reply) -> List<Text> {
   List.filled_by(page.int_at("items.size"), i => page.text_at("items.{i}.id"))
 }
 
-test "an order tells the furnace what to tap, reserves its molds and books no iron" {
+test "an order books no iron, and keeps its molds for the ladle that it describes" {
   with_shift(Shift { molder, crew, head, .. } => {
     a = report(molder, quick_mold(kg: 30, wall_mm: 3, min_c: 1420, x_m: 50))
     b = report(molder, quick_mold(x_m: 50, y_m: 10))
@@ -1024,6 +1034,17 @@ test "an order tells the furnace what to tap, reserves its molds and books no ir
     }
 
     expect head.get("/leftovers").json_at("grades") == "[]"
+
+    wait(2s)
+    ladle = crew.post("/ladles", ladle_json(kg: 50, celsius: 1430))
+    expect run_of(ladle) == [a, b] and ladle.json_at("spare_kg") == "0.00"
+    expect seconds_to_stops(ladle) == [60, 82]
+    claimed = crew.get(tap_path(order))
+    expect claimed.text_at("status") == "claimed"
+    expect claimed.text_at("ladle_id") == ladle.text_at("id")
+    expect ids_in(molder.get("/molds?status=assigned")) == [a, b]
+    expect not molder.get("/molds").contains("tap_id")
+    expect_refusal(crew.delete(tap_path(order)), "tap_ended")
   })
 }
 
@@ -1080,7 +1101,7 @@ test "an order that makes no sense, or is a molder's, is refused" {
   })
 }
 
-test "no other order and no other account's ladle is given a reserved mold" {
+test "no other order and no other account's ladle is given a mold while it's reserved" {
   with_shift(Shift { molder, crew, other_crew, .. } => {
     molds = List.filled_by(3, _ => report(molder, quick_mold()))
     order = crew.post("/taps", order_json(kg: 40))
@@ -1092,6 +1113,72 @@ test "no other order and no other account's ladle is given a reserved mold" {
     expect run_of(other_crew.post("{ladle}/replan", "")) == [molds[2]]
     expect_refusal(other_crew.post("/taps", order_json()), "nothing_to_pour")
     expect_refusal(crew.post("/taps", order_json()), "tap_open")
+    for stranger in [other_crew, molder] { expect stranger.delete(tap_path(order)).status() == 403 }
+
+    kill()
+    start([])
+    expect crew.delete(tap_path(order)).status() == 204
+    expect ids_in(molder.get("/molds?status=ready")) == molds[..2]
+    expect run_of(other_crew.get(ladle)) == [molds[2]]
+    expect run_of(other_crew.post("{ladle}/replan", "")) == molds
+  })
+}
+
+test "a supervisor can cancel an order, which then keeps its list and can't end again" {
+  with_shift(Shift { molder, crew, other_crew, head } => {
+    only = report(molder, quick_mold())
+    path = tap_path(crew.post("/taps", order_json()))
+    expect head.delete(path).status() == 204
+    expect_refusal(crew.delete(path), "tap_ended")
+    expect other_crew.delete(path).status() == 403
+    expect crew.delete("/taps/nothing").status() == 404
+
+    expect run_of(crew.post("/ladles", ladle_json())) == [only]
+    expect crew.delete("/molds/{only}").status() == 204
+    cancelled = crew.get(path)
+    expect cancelled.text_at("status") == "cancelled" and not cancelled.contains("ladle_id")
+    expect_order(cancelled, 20, 1400, [(only, 0)])
+  })
+}
+
+test "any claim ends its account's order, whose molds get no preference" {
+  grade = each("FG260", "SG500/7")
+  with_shift(Shift { molder, crew, .. } => {
+    (m1, m2) = (report(molder, quick_mold()), report(molder, quick_mold()))
+    order = crew.post("/taps", order_json())
+    thin = report(molder, quick_mold(wall_mm: 3))
+    expect crew.get(tap_path(order)).body == order.body
+
+    ladle = crew.post("/ladles", ladle_json(grade, kg: 40, celsius: 1400))
+    ready = ids_in(molder.get("/molds?status=ready"))
+    if grade == "FG260" {
+      expect run_of(ladle) == [thin, m1] and seconds_to_stops(ladle) == [0, 10] and ready == [m2]
+    } else {
+      expect run_of(ladle) == [] and ready == [m1, m2, thin]
+    }
+
+    claimed = crew.get(tap_path(order))
+    expect claimed.text_at("status") == "claimed"
+    expect_order(claimed, 40, 1400, [(m1, 0), (m2, 10)])
+  })
+}
+
+test "a crew can order while its last ladle is open, and that ladle isn't given the molds" {
+  with_shift(Shift { molder, crew, .. } => {
+    m1 = report(molder, quick_mold())
+    ladle = claim_ladle(crew, ladle_json(kg: 20))
+    m2 = report(molder, quick_mold())
+    order = crew.post("/taps", order_json())
+    expect_order(order, 20, 1400, [(m2, 0)])
+    expect run_of(crew.get(ladle)) == [m1]
+
+    tapped = ladle_json(kg: 20, celsius: 1400)
+    expect_refusal(crew.post("/ladles", tapped), "ladle_open")
+    expect crew.get(tap_path(order)).text_at("status") == "open"
+    expect molder.delete("/molds/{m1}").status() == 204
+    expect run_of(crew.post("{ladle}/replan", "")) == []
+    expect crew.post("{ladle}/close", `{"returned_kg":20}`).status() == 200
+    expect run_of(crew.post("/ladles", tapped)) == [m2]
   })
 }
 
@@ -1152,7 +1239,9 @@ fn set_up_team(name: Str) -> Customer {
   _ = crew.post("{ladle}/replan", "")
   _ = crew.post("{ladle}/replan", `{"position":{"x_m":5,"y_m":0}}`)
   _ = crew.delete("/molds/{molds[1]}")
-  _ = crew.post("/taps", order_json(kg: 40).replace("FG260", "SG500/7"))
+  ductile = order_json(kg: 40).replace("FG260", "SG500/7")
+  _ = crew.delete(tap_path(crew.post("/taps", ductile)))
+  _ = crew.post("/taps", ductile)
   Customer {
     people: [crew, molder],
     staff: [head],

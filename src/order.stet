@@ -13,11 +13,15 @@ pub data Terms {
 // `after_seconds` is the crew's arrival at the mold, counted from its claim.
 pub data Turn { mold_id: Text, after_seconds: Int }
 
-pub type Status = open
+pub type Status = open | claimed(ladle_id: Text) | cancelled
 
 // `turns` are in pouring order. They're frozen because each lookup copies the order.
 pub data Order { terms: Terms, turns: Frozen<List<Turn>>, status: Status }
 
 pub spec fn Order.lists(self, mold_id: Str) -> Bool {
   any turn in @turns.value { turn.mold_id == mold_id }
+}
+
+pub fn Order.ladle_id(self) -> Text? {
+  if @status is :claimed(id) { id } else { none }
 }

@@ -1,4 +1,4 @@
-// The routes by which a crew orders a tap, and anyone looks at the orders.
+// The routes by which a crew orders a tap or cancels it, and anyone looks at the orders.
 import error
 import json { Json }
 import server/http { Created, Reply, Request, Response, SignedIn }
@@ -13,9 +13,10 @@ import ./units { Kg, Position }
 pub fn add_routes(edit router: http.Router<Text>) {
   router.write("POST /taps", place)
   router.read("GET /taps/:id", show)
+  router.write("DELETE /taps/:id", cancel)
 }
 
-type Status = open
+type Status = open | claimed | cancelled
 
 data TurnView { mold_id: Text, part: Text, position: Position, weight_kg: Kg, after_seconds: Int }
 
@@ -23,6 +24,7 @@ data OrderView is Json {
   id: Text,
   crew_id: Text,
   status: Status,
+  ladle_id: Text?,
   grade: Text,
   temperature_c: Int,
   weight_kg: Kg,
@@ -34,7 +36,12 @@ fn view(state: State, id: Str, stored: Order) -> OrderView {
   OrderView {
     id,
     crew_id: stored.terms.crew_id,
-    status: :open,
+    status: match stored.status {
+      :open => :open
+      :claimed(_) => :claimed
+      :cancelled => :cancelled
+    },
+    ladle_id: stored.ladle_id(),
     grade: stored.terms.grade,
     temperature_c: stored.terms.temperature_c,
     weight_kg: stored.terms.weight_kg,
@@ -65,4 +72,12 @@ fn place(caller: SignedIn<Text>, request: Request, wanted: NewOrder) -> Response
 
 fn show(_: SignedIn<Text>, request: Request, id: Str) -> OrderView {
   database.read(request, state => view(state, id, error.found(state.orders.get(id))))
+}
+
+fn cancel(caller: SignedIn<Text>, request: Request, id: Str) -> Response {
+  database.write(request, caller, (state, _) => {
+    access.permit_cancel(caller, error.found(state.orders.get(id)).terms.crew_id)
+    dispatch.cancel_order(edit state, id)
+    http.empty(204)
+  })
 }

@@ -30,7 +30,7 @@ spec fn has_same_books(state: State, was: State, id: Str) -> Bool {
   before.closed_at is none and after.closed_at is none and after.has_booked(before, 0, 0, 0)
 }
 
-// Ends a mold's wait, and takes it out of any run that it's in.
+// Ends a mold's wait, and takes it out of any run or open order that it's in.
 fn settle(edit state: State, id: Str, mold: Mold, take fate: Fate) {
   claim state.molds.differs_only_at((old state).molds, id)
   claim state.molds.row(id) == Mold { ..mold, fate }
@@ -40,7 +40,7 @@ fn settle(edit state: State, id: Str, mold: Mold, take fate: Fate) {
       or has_same_books(state, old state, ladle_id)
   }
 
-  // Every other mold stays in the run that it's in.
+  // Every other mold stays in the run or the order that it's in.
   claim every ladle_id: Text {
     every other: Text {
       if other != id and (old state).is_held_by(ladle_id, other) {
@@ -49,8 +49,20 @@ fn settle(edit state: State, id: Str, mold: Mold, take fate: Fate) {
     }
   }
 
+  claim every order_id: Text {
+    every other: Text {
+      if other != id and (old state).is_reserved_by(order_id, other) {
+        state.is_reserved_by(order_id, other)
+      }
+    }
+  }
+
   if state.ladle_assigned(id) is some(ladle_id) {
     _ = state.ladles.update(ladle_id, assigned => assigned.skip(id))
+  }
+
+  if state.order_reserving(id) is some(order_id) {
+    _ = state.orders.update(order_id, placed => placed.skip(id))
   }
 
   state.molds.put(id, Mold { ..mold, fate })
@@ -361,7 +373,8 @@ pub fn record_pours(
       and has_only_settled(state, old state, ladle_id)
   }
 
-  // A crew never takes a mold from another ladle's run, unless its own has held it.
+  // A crew never takes a mold from another ladle's run or from an order, unless its own has held
+  // it.
   claim if succeeds and role is not :supervisor and (old state).ladles.row(ladle_id) is some(was) {
     every pour in pours {
       was.has_held(pour.mold_id) or is_free_for(old state, ladle_id, pour.mold_id)
@@ -391,7 +404,7 @@ pub fn record_pours(
 
     mold = state.molds.get(pour.mold_id)
       else fail error.conflict("There's no such mold.", code: "unknown_mold")
-    is_taken = state.ladle_assigned(pour.mold_id) is some(holder) and holder != ladle_id
+    is_taken = state.is_taken_from(ladle_id, pour.mold_id)
     casting = cast(ladle_id, planned, mold, pour, is_taken, role, now)
     drawn.pour(casting.poured_kg, mold.needs.position)
     settle(edit state, pour.mold_id, mold, :poured(casting))
@@ -400,7 +413,7 @@ pub fn record_pours(
   save_replanned(edit state, ladle_id, drawn, now.seconds())
 }
 
-// `is_taken` says whether the mold is in another ladle's run.
+// `is_taken` says whether the mold is reserved, or in another ladle's run.
 fn cast(
   ladle_id: Str,
   ladle: Ladle,
@@ -522,8 +535,7 @@ fn candidates(state: State, ladle_id: Str?) -> List<Candidate> {
 
   var found = List<Candidate>()
   for row in state.molds.all_with_key(it => it.is_waiting, true) {
-    if state.ladle_assigned(row.key()) is some(holder) and ladle_id != holder { continue }
-    if state.order_reserving(row.key()) is not none { continue }
+    if state.is_taken_from(ladle_id, row.key()) { continue }
     found.push(Candidate { mold_id: row.key(), needs: row.value().needs })
   }
 

@@ -1113,6 +1113,8 @@ test "no other order and no other account's ladle is given a mold while it's res
     expect run_of(other_crew.post("{ladle}/replan", "")) == [molds[2]]
     expect_refusal(other_crew.post("/taps", order_json()), "nothing_to_pour")
     expect_refusal(crew.post("/taps", order_json()), "tap_open")
+    off_run = pours_json([molds[0]], `,"off_run":true`)
+    expect_refusal(other_crew.post("{ladle}/pours", off_run), "in_another_run")
     for stranger in [other_crew, molder] { expect stranger.delete(tap_path(order)).status() == 403 }
 
     kill()
@@ -1179,6 +1181,43 @@ test "a crew can order while its last ladle is open, and that ladle isn't given 
     expect run_of(crew.post("{ladle}/replan", "")) == []
     expect crew.post("{ladle}/close", `{"returned_kg":20}`).status() == 200
     expect run_of(crew.post("/ladles", tapped)) == [m2]
+  })
+}
+
+test "a mold that's withdrawn or poured just leaves its order" {
+  with_shift(Shift { molder, crew, other_crew, head } => {
+    (m1, m2) = (report(molder, quick_mold()), report(molder, quick_mold()))
+    path = tap_path(crew.post("/taps", order_json()))
+    expect molder.delete("/molds/{m1}").status() == 204
+    expect_order(crew.get(path), 40, 1400, [(m2, 10)])
+
+    ladle = claim_ladle(other_crew)
+    expect run_of(other_crew.get(ladle)) == []
+    expect_refusal(head.post("{ladle}/pours", pours_json([m2])), "not_in_run")
+    expect head.post("{ladle}/pours", pours_json([m2], `,"off_run":true`)).status() == 200
+    expect source_of_casting(head) == ladle and not head.get("/molds").contains("tap_id")
+    expect_order(crew.get(path), 40, 1400, [])
+    expect crew.get(path).text_at("status") == "open"
+    expect_refusal(crew.post("/taps", order_json()), "tap_open")
+  })
+}
+
+test "a crew can report a reserved mold only if its ladle has held it, whoever's order it is" {
+  is_own_order = each(false, true)
+  with_shift(Shift { molder, crew, other_crew, .. } => {
+    dropped = report(molder, quick_mold(min_c: 1420))
+    ladle = claim_ladle(crew)
+    expect run_of(crew.post("{ladle}/readings", `{"temperature_c":1415}`)) == []
+    never_held = report(molder, quick_mold())
+    orderer = if is_own_order { crew } else { other_crew }
+    order = orderer.post("/taps", order_json())
+    expect_order(order, 40, 1420, [(dropped, 0), (never_held, 10)])
+
+    (path, off_run) = ("{ladle}/pours", `,"off_run":true`)
+    expect_refusal(crew.post(path, pours_json([dropped, never_held], off_run)), "in_another_run")
+    expect crew.get(tap_path(order)).body == order.body
+    expect crew.post(path, pours_json([dropped], off_run)).status() == 200
+    expect_order(crew.get(tap_path(order)), 40, 1420, [(never_held, 10)])
   })
 }
 

@@ -25,3 +25,8 @@ pub spec fn Order.lists(self, mold_id: Str) -> Bool {
 pub fn Order.ladle_id(self) -> Text? {
   if @status is :claimed(id) { id } else { none }
 }
+
+// Takes out a mold that no longer waits. The rest stays as it is, since the furnace has been told.
+pub fn Order.skip(edit self, mold_id: Str) {
+  @turns.edit_value(turns => turns.retain(turn => turn.mold_id != mold_id))
+}

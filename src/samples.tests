@@ -2,6 +2,7 @@
 import ./cooling { Cooling }
 import ./ladle { Ladle, Tap }
 import ./mold { Mold, Needs, Wall }
+import ./order { Order, Terms, Turn }
 import ./planner { Candidate, Spot }
 import ./units { Celsius, Grade, Metres, Position, Weight }
 
@@ -43,4 +44,18 @@ pub fn ladle_for(mold_ids: [Str], mold_needs: Needs = needs(), crew_id: Str = "k
   var full = Ladle(tap, Cooling { read_c: 1450, read_at: 0, rate: 10 }, start)
   full.replan(mold_ids.map(mold_id => Candidate { mold_id, needs: mold_needs }), 0)
   full
+}
+
+// An open order for these molds, which has ten minutes left.
+pub fn order_for(mold_ids: [Str], crew_id: Str = "kumar") -> Order {
+  terms = Terms {
+    crew_id,
+    grade: "FG260",
+    temperature_c: 1450,
+    weight_kg: 100,
+    expires_at: Moment.epoch() + 10m,
+  }
+
+  turns = List.filled_by(mold_ids.size, i => Turn { mold_id: mold_ids[i], after_seconds: i * 30 })
+  Order { terms, turns: Frozen.of(turns), status: :open }
 }

@@ -112,6 +112,12 @@ pub fn State.order_reserving(self, mold_id: Str) -> Text? {
   order_id
 }
 
+// Whether a mold is reserved, or is in the run of any ladle but this one.
+pub fn State.is_taken_from(self, ladle_id: Str?, mold_id: Str) -> Bool {
+  (@ladle_assigned(mold_id) is some(holder) and ladle_id != holder)
+    or @order_reserving(mold_id) is not none
+}
+
 pub fn State.open_order_of(self, crew_id: Str) -> Text? {
   (order_id, _) = try @orders.find(it => it.open_crew, crew_id)
   order_id
@@ -123,9 +129,18 @@ fn State.has_true_stops(self, ladle: Ladle) -> Bool {
   })
 }
 
-// Whether a mold is in no run, or has been in this ladle's.
+fn State.has_free_turns(self, order: Order) -> Bool {
+  if order.status is not :open { return true }
+  ids = order.turns.map(turn => turn.mold_id)
+  Set.of(ids).size == ids.size and ids.all(id => {
+    @molds.get(id)?.fate == :waiting and @ladles.count_by(it => it.mold, id) == 0
+  })
+}
+
+// Whether a mold is in no run and no open order, or has been in this ladle's run.
 fn State.may_have_filled(self, ladle_id: Str, mold_id: Str) -> Bool {
-  @ladle_assigned(mold_id) is none or (@ladles.get(ladle_id) is some(it) and it.has_held(mold_id))
+  (@ladle_assigned(mold_id) is none and @order_reserving(mold_id) is none)
+    or (@ladles.get(ladle_id) is some(it) and it.has_held(mold_id))
 }
 
 pub const database = saved_state.Database<State>.new()
@@ -134,7 +149,7 @@ pub State is saved_state.Stored {
   keeps_members = true
 
   fn rules(before: State, after: State, edit tx: Tx) {
-    State { molds, ladles, orders: _ } = after  // A new table won't compile until it's listed here.
+    State { molds, ladles, orders } = after  // A new table won't compile until it's listed here.
 
     only_fate_changes = molds.all_changes(before.molds, (_, old_mold, new_mold) => {
       was = old_mold else return true
@@ -166,6 +181,25 @@ pub State is saved_state.Stored {
     })
 
     tx.guard_rule("a run has only waiting molds, once each", stops_are_true and settled_are_skipped)
+
+    // This can be broken by a change to any of the three tables.
+    turns_are_free = orders.all_changes(before.orders, (_, _, new_order) => {
+      after.has_free_turns(new_order else return true)
+    })
+
+    stops_are_unreserved = ladles.all_changes(before.ladles, (_, _, new_ladle) => {
+      ladle = new_ladle else return true
+      ladle.run.all(stop => orders.count_by(it => it.mold, stop.mold_id) == 0)
+    })
+
+    settled_are_unreserved = molds.all_changes(before.molds, (id, _, new_mold) => {
+      new_mold?.fate == :waiting or orders.count_by(it => it.mold, id) == 0
+    })
+
+    tx.guard_rule(
+      "an open order has only waiting molds that are in no run, once each",
+      turns_are_free and stops_are_unreserved and settled_are_unreserved,
+    )
 
     // The prover can't follow this through a report of several pours, so it's only guarded here.
     // `dispatch.record_pours` claims the same in its own words.

@@ -158,3 +158,56 @@ test "a closed ladle never changes" {
   expect broken_by(floor, state => state.ladles.put("a", samples.ladle_for([])))
     == "a closed ladle never changes"
 }
+
+// ## Orders
+
+test "an open order has only waiting molds that are in no run, once each" {
+  rule = "an open order has only waiting molds that are in no run, once each"
+  var floor = with_molds(3)
+  floor.set_fate("m1", :withdrawn)
+  floor.ladles.insert("a", samples.ladle_for(["m2"]))
+  expect broken_by(floor, state => state.orders.insert("t", samples.order_for(["m0"]))) == ""
+  for wrong in [
+    samples.order_for(["m1"]),
+    samples.order_for(["m2"]),
+    samples.order_for(["missing"]),
+    samples.order_for(["m0", "m0"]),
+  ] {
+    expect broken_by(floor, state => state.orders.insert("t", wrong)) == rule
+  }
+
+  floor.orders.insert("t", samples.order_for(["m0"]))
+  expect broken_by(floor, state => state.set_fate("m0", :withdrawn)) == rule
+  expect broken_by(floor, state => state.ladles.put("a", samples.ladle_for(["m0"]))) == rule
+}
+
+test "no two open orders have the same mold or the same crew" {
+  var floor = State {}
+  floor.orders.insert("t", samples.order_for(["m0"]))
+  expect floor.orders.has_conflict("u", samples.order_for(["m0"], crew_id: "selvi"))
+  expect floor.orders.has_conflict("u", samples.order_for(["m1"]))
+  expect not floor.orders.has_conflict("u", samples.order_for(["m1"], crew_id: "selvi"))
+
+  floor.orders.put("t", Order { ..samples.order_for(["m0"]), status: :cancelled })
+  expect not floor.orders.has_conflict("u", samples.order_for(["m0"]))
+}
+
+// Books m0 as a casting from ladle "a", and takes it out of order "t".
+fn State.pour_reserved(edit self) {
+  expect @ladles.update("a", it => it.pour(40, samples.needs().position))
+  expect @orders.update("t", it => it.skip("m0"))
+  @set_fate("m0", :poured(casting_from_a()))
+}
+
+test "a crew only books a reserved mold if its ladle has held it" {
+  rule = "a crew only books another ladle's mold if its own has held it"
+  var floor = with_molds(1), dropped = samples.ladle_for(["m0"])
+  floor.ladles.insert("a", samples.ladle_for([]))
+  floor.orders.insert("t", samples.order_for(["m0"]))
+  expect broken_by(floor, state => state.pour_reserved()) == rule
+  expect broken_by(floor, state => state.pour_reserved(), role: :supervisor) == ""
+
+  dropped.replan([], 0)
+  floor.ladles.put("a", dropped)
+  expect broken_by(floor, state => state.pour_reserved()) == ""
+}

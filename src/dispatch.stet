@@ -9,15 +9,15 @@ import ./mold { Casting, Fate, Mold, Needs }
 import ./order { Order, Terms, Turn }
 import ./planner { Candidate, Spot }
 import ./state { State }
-import ./units { Amount, Celsius, Grade, Position, Second, Weight }
+import ./units { Amount, Celsius, Grade, Position, Weight }
 import ./walking { Pace }
 
 // ## Molds
 
-pub fn withdraw_mold(edit state: State, id: Str) {
+pub fn withdraw_mold(edit state: State, id: Str, now: Moment) {
   mold = error.found(state.molds.get(id))
   match mold.fate {
-    :waiting => settle(edit state, id, mold, :withdrawn)
+    :waiting => settle(edit state, id, mold, :withdrawn, now)
     :poured(_) => fail error.conflict("That mold has been poured.", code: "already_poured")
     :withdrawn => {}
   }
@@ -31,7 +31,7 @@ spec fn has_same_books(state: State, was: State, id: Str) -> Bool {
 }
 
 // Ends a mold's wait, and takes it out of any run or open order that it's in.
-fn settle(edit state: State, id: Str, mold: Mold, take fate: Fate) {
+fn settle(edit state: State, id: Str, mold: Mold, take fate: Fate, now: Moment) {
   claim state.molds.differs_only_at((old state).molds, id)
   claim state.molds.row(id) == Mold { ..mold, fate }
   claim state.ladles.has_same_origin((old state).ladles)
@@ -51,8 +51,8 @@ fn settle(edit state: State, id: Str, mold: Mold, take fate: Fate) {
 
   claim every order_id: Text {
     every other: Text {
-      if other != id and (old state).is_reserved_by(order_id, other) {
-        state.is_reserved_by(order_id, other)
+      if other != id and (old state).is_reserved_by(order_id, other, now) {
+        state.is_reserved_by(order_id, other, now)
       }
     }
   }
@@ -61,7 +61,7 @@ fn settle(edit state: State, id: Str, mold: Mold, take fate: Fate) {
     _ = state.ladles.update(ladle_id, assigned => assigned.skip(id))
   }
 
-  if state.order_reserving(id) is some(order_id) {
+  if state.order_reserving(id, now) is some(order_id) {
     _ = state.orders.update(order_id, placed => placed.skip(id))
   }
 
@@ -74,12 +74,12 @@ fn settle(edit state: State, id: Str, mold: Mold, take fate: Fate) {
 pub fn order_tap(edit state: State, id: Str, crew_id: Str, wanted: NewOrder, now: Moment) -> Order {
   require not state.orders.has(id)
 
-  if state.open_order_of(crew_id) is not none {
+  if state.open_order_of(crew_id, now) is not none {
     fail error.conflict("Claim or cancel your last order first.", code: "tap_open")
   }
 
   second = now.seconds()
-  best = furnace.best_trial(wanted, candidates(state, none), second)
+  best = furnace.best_trial(wanted, candidates(state, none, now), second)
   if best.run.is_empty() {
     fail error.conflict("No ready mold suits that tap.", code: "nothing_to_pour")
   }
@@ -98,9 +98,9 @@ pub fn order_tap(edit state: State, id: Str, crew_id: Str, wanted: NewOrder, now
   placed
 }
 
-pub fn cancel_order(edit state: State, id: Str) {
+pub fn cancel_order(edit state: State, id: Str, now: Moment) {
   placed = error.found(state.orders.get(id))
-  if placed.status is not :open {
+  if placed.status_at(now) is not :open {
     fail error.conflict("That order has already ended.", code: "tap_ended")
   }
 
@@ -128,7 +128,10 @@ pub data NewLadle is Json {
 pub fn claim_work(edit state: State, id: Str, crew_id: Str, new: NewLadle, now: Moment) -> Ladle {
   require not state.ladles.has(id)
   claim fails == ((old state).ladles.count_by(it => it.open_crew, crew_id) > 0)
-  claim if succeeds { state.ladles.row(id) == result and has_fair_run(state, id) }
+  claim if succeeds {
+    state.ladles.row(id) == result and has_fair_run(state, id, now)
+  }
+
   claim if succeeds {
     result.tap.crew_id == crew_id
       and result.tap.grade == new.grade
@@ -155,7 +158,7 @@ pub fn claim_work(edit state: State, id: Str, crew_id: Str, new: NewLadle, now: 
   }
 
   // Ending the order first makes its molds ready, so that they're planned like any others.
-  if state.open_order_of(crew_id) is some(order_id) {
+  if state.open_order_of(crew_id, now) is some(order_id) {
     _ = state.orders.update(order_id, placed => { placed.status = :claimed(id) })
   }
 
@@ -171,7 +174,7 @@ pub fn claim_work(edit state: State, id: Str, crew_id: Str, new: NewLadle, now: 
   second = now.seconds()
   reading = Cooling { read_c: new.temperature_c, read_at: second, rate: new.cooling_c_per_min }
   full = Ladle(tap, reading, Spot { position: new.position, free_at: second })
-  save_replanned(edit state, id, full, second)
+  save_replanned(edit state, id, full, now)
 }
 
 // What's left out stays as it was.
@@ -183,7 +186,10 @@ pub data Reading is Json {
 
 pub fn record_reading(edit state: State, id: Str, reading: Reading, now: Moment) -> Ladle {
   claim succeeds == has_open(old state, id)
-  claim if succeeds { state.ladles.row(id) == result and has_fair_run(state, id) }
+  claim if succeeds {
+    state.ladles.row(id) == result and has_fair_run(state, id, now)
+  }
+
   claim if succeeds and (old state).ladles.row(id) is some(was) {
     rate = reading.cooling_c_per_min else was.cooling.rate
     result.cooling.is_reading(reading.temperature_c, rate, now)
@@ -200,13 +206,16 @@ pub fn record_reading(edit state: State, id: Str, reading: Reading, now: Moment)
     Cooling { read_c: reading.temperature_c, read_at: now.seconds(), rate },
     reading.position else ladle.start.position,
   )
-  save_replanned(edit state, id, ladle, now.seconds())
+  save_replanned(edit state, id, ladle, now)
 }
 
 // For a crew that's been held up or has moved, or has iron to spare and hopes for new molds.
 pub fn replan(edit state: State, id: Str, position: Position?, now: Moment) -> Ladle {
   claim succeeds == has_open(old state, id)
-  claim if succeeds { state.ladles.row(id) == result and has_fair_run(state, id) }
+  claim if succeeds {
+    state.ladles.row(id) == result and has_fair_run(state, id, now)
+  }
+
   claim if succeeds and (old state).ladles.row(id) is some(was) {
     result.resumes(was, position else was.start.position, now)
       and result.has_booked(was, poured: 0, spilled: 0, returned: 0)
@@ -223,12 +232,15 @@ pub fn replan(edit state: State, id: Str, position: Position?, now: Moment) -> L
 
   var ladle = find_open(state, id)
   if position is some(here) { ladle.move_to(here) }
-  save_replanned(edit state, id, ladle, now.seconds())
+  save_replanned(edit state, id, ladle, now)
 }
 
 pub fn record_spill(edit state: State, id: Str, kg: Weight, now: Moment) -> Ladle {
   claim if succeeds { has_open(old state, id) }
-  claim if succeeds { state.ladles.row(id) == result and has_fair_run(state, id) }
+  claim if succeeds {
+    state.ladles.row(id) == result and has_fair_run(state, id, now)
+  }
+
   claim if (old state).ladles.row(id) is some(was) and was.closed_at is none {
     succeeds == (kg <= was.remaining_kg)
   }
@@ -240,7 +252,7 @@ pub fn record_spill(edit state: State, id: Str, kg: Weight, now: Moment) -> Ladl
 
   var ladle = find_open(state, id)
   ladle.spill(kg)
-  save_replanned(edit state, id, ladle, now.seconds())
+  save_replanned(edit state, id, ladle, now)
 }
 
 pub data Closing is Json { returned_kg: Amount, spilled_kg: Amount = 0 }
@@ -358,7 +370,7 @@ pub fn record_pours(
 ) -> Ladle {
   claim if succeeds { has_open(old state, ladle_id) }
   claim if succeeds {
-    state.ladles.row(ladle_id) == result and has_fair_run(state, ladle_id)
+    state.ladles.row(ladle_id) == result and has_fair_run(state, ladle_id, now)
   }
 
   claim if succeeds and (old state).ladles.row(ladle_id) is some(was) {
@@ -377,7 +389,7 @@ pub fn record_pours(
   // it.
   claim if succeeds and role is not :supervisor and (old state).ladles.row(ladle_id) is some(was) {
     every pour in pours {
-      was.has_held(pour.mold_id) or is_free_for(old state, ladle_id, pour.mold_id)
+      was.has_held(pour.mold_id) or is_free_for(old state, ladle_id, pour.mold_id, now)
     }
   }
 
@@ -396,7 +408,7 @@ pub fn record_pours(
     }
 
     invariant every id: Text {
-      if is_free_for(state, ladle_id, id) { is_free_for(old state, ladle_id, id) }
+      if is_free_for(state, ladle_id, id, now) { is_free_for(old state, ladle_id, id, now) }
     }
 
     invariant has_only_settled(state, old state, ladle_id)
@@ -404,13 +416,13 @@ pub fn record_pours(
 
     mold = state.molds.get(pour.mold_id)
       else fail error.conflict("There's no such mold.", code: "unknown_mold")
-    is_taken = state.is_taken_from(ladle_id, pour.mold_id)
+    is_taken = state.is_taken_from(ladle_id, pour.mold_id, now)
     casting = cast(ladle_id, planned, mold, pour, is_taken, role, now)
     drawn.pour(casting.poured_kg, mold.needs.position)
-    settle(edit state, pour.mold_id, mold, :poured(casting))
+    settle(edit state, pour.mold_id, mold, :poured(casting), now)
   }
 
-  save_replanned(edit state, ladle_id, drawn, now.seconds())
+  save_replanned(edit state, ladle_id, drawn, now)
 }
 
 // `is_taken` says whether the mold is reserved, or in another ladle's run.
@@ -489,53 +501,53 @@ fn find_open(state: State, id: Str) -> Ladle {
 // ## Planning
 
 // Whether a mold waits, isn't reserved, and no ladle holds it other than this one.
-spec fn is_free_for(state: State, ladle_id: Str?, mold_id: Str) -> Bool {
+spec fn is_free_for(state: State, ladle_id: Str?, mold_id: Str, now: Moment) -> Bool {
   state.molds.row(mold_id)?.fate == :waiting
     and (every other: Text { ladle_id == other or not state.is_held_by(other, mold_id) })
-    and every order_id: Text { not state.is_reserved_by(order_id, mold_id) }
+    and every order_id: Text { not state.is_reserved_by(order_id, mold_id, now) }
 }
 
 // Whether a ladle's run has only free molds, with their true needs. None of them starts late for an
 // easier one's sake, and any other free mold is only left out for ones at least as demanding.
-spec fn has_fair_run(state: State, id: Str) -> Bool {
+spec fn has_fair_run(state: State, id: Str, now: Moment) -> Bool {
   ladle = state.ladles.row(id) else return false
   (every stop in ladle.run {
-    is_free_for(state, id, stop.mold_id)
+    is_free_for(state, id, stop.mold_id, now)
       and state.molds.row(stop.mold_id)?.needs == stop.needs
       and planner.is_prompt(ladle.outset(), ladle.run, stop)
   })
     and every mold_id: Text {
-      if state.molds.row(mold_id) is some(mold) and is_free_for(state, id, mold_id) {
+      if state.molds.row(mold_id) is some(mold) and is_free_for(state, id, mold_id, now) {
         ladle.holds(mold_id) or planner.is_crowded_out(ladle.outset(), ladle.run, mold.needs)
       }
     }
 }
 
 // Gives a ladle a new run, and returns it as it's saved. Molds that it drops are free for others.
-fn save_replanned(edit state: State, id: Str, take ladle: Ladle, now: Second) -> Ladle {
-  claim has_fair_run(state, id)
+fn save_replanned(edit state: State, id: Str, take ladle: Ladle, now: Moment) -> Ladle {
+  claim has_fair_run(state, id, now)
 
-  ladle.replan(candidates(state, id), now)
+  ladle.replan(candidates(state, id, now), now.seconds())
   state.ladles.put(id, ladle)
   ladle
 }
 
 // The molds that a ladle may be given, oldest first: those that wait, and aren't reserved or in
 // another's run. An order has no ladle yet.
-fn candidates(state: State, ladle_id: Str?) -> List<Candidate> {
+fn candidates(state: State, ladle_id: Str?, now: Moment) -> List<Candidate> {
   claim every it in result {
-    is_free_for(state, ladle_id, it.mold_id) and state.molds.row(it.mold_id)?.needs == it.needs
+    is_free_for(state, ladle_id, it.mold_id, now) and state.molds.row(it.mold_id)?.needs == it.needs
   }
 
   claim every mold_id: Text {
-    if is_free_for(state, ladle_id, mold_id) {
+    if is_free_for(state, ladle_id, mold_id, now) {
       any it in result { it.mold_id == mold_id }
     }
   }
 
   var found = List<Candidate>()
   for row in state.molds.all_with_key(it => it.is_waiting, true) {
-    if state.is_taken_from(ladle_id, row.key()) { continue }
+    if state.is_taken_from(ladle_id, row.key(), now) { continue }
     found.push(Candidate { mold_id: row.key(), needs: row.value().needs })
   }
 

@@ -119,7 +119,7 @@ fn Shift.withdraw(edit self, id: Str) {
     some(booked) => if booked.source is none { "" } else { "already_poured" }
   }
 
-  if @attempt(refusal, (state, _) => withdraw_mold(edit state, id)) {
+  if @attempt(refusal, (state, now) => withdraw_mold(edit state, id, now)) {
     @molds[id].is_waiting = false
   }
 }

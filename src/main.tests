@@ -1221,6 +1221,78 @@ test "a crew can report a reserved mold only if its ladle has held it, whoever's
   })
 }
 
+// Time may pass while the server runs or while it's down. Or the clock may jump, so that the next
+// request comes before the server has saved any lapse.
+type Passing = running | down | jumping
+
+fn pass_time(how: Passing, span: Duration) {
+  if how is :down { kill() }
+  if how is :jumping { move_clock(span) } else { wait(span) }
+  if how is :down { start([]) }
+}
+
+test "an order lapses with nobody doing anything, and its molds are ready at once" {
+  how = each(Passing.all)
+  with_shift(Shift { molder, crew, .. } => {
+    only = report(molder, quick_mold())
+    path = tap_path(crew.post("/taps", order_json(more: `,"hold_seconds":2`)))
+    pass_time(how, 3s)
+    expect crew.get(path).text_at("status") == "lapsed"
+    shown = crew.get("/molds/{only}")
+    expect shown.text_at("status") == "ready" and not shown.contains("tap_id")
+    expect ids_in(crew.get("/molds?status=ready")) == [only]
+    expect ids_in(crew.get("/molds?status=reserved")) == []
+    expect_refusal(crew.delete(path), "tap_ended")
+
+    again = crew.post("/taps", order_json())
+    expect_order(again, 20, 1400, [(only, 0)])
+    expect_order(crew.get(path), 20, 1400, [(only, 0)])
+  })
+}
+
+test "an order lapses just when it said that it would, and stays so if the clock is set back" {
+  with_shift(Shift { molder, crew, .. } => {
+    only = report(molder, quick_mold())
+    wait(500ms)
+    path = tap_path(crew.post("/taps", order_json()))
+    wait(599400ms)
+    expect crew.get(path).text_at("status") == "open"
+    wait(200ms)
+    expect crew.get(path).text_at("status") == "lapsed"
+
+    wait(1s)
+    move_clock(-5m)
+    expect crew.get(path).text_at("status") == "lapsed"
+    expect crew.get("/molds/{only}").text_at("status") == "ready"
+  })
+}
+
+type AfterLapse = withdraw | replan | pour | own_claim
+
+test "whatever comes next finds a lapsed order's mold free, and leaves that order as it was" {
+  (how, next) = (each(Passing.all), each(AfterLapse.all))
+  with_shift(Shift { molder, crew, other_crew, .. } => {
+    only = report(molder, quick_mold())
+    path = tap_path(crew.post("/taps", order_json(more: `,"hold_seconds":100`)))
+    ladle = claim_ladle(other_crew)
+    pass_time(how, 101s)
+    match next {
+      :withdraw => expect molder.delete("/molds/{only}").status() == 204
+      :replan => expect run_of(other_crew.post("{ladle}/replan", "")) == [only]
+      :pour => {
+        off_run = pours_json([only], `,"off_run":true`)
+        expect other_crew.post("{ladle}/pours", off_run).status() == 200
+      }
+      :own_claim => expect run_of(crew.post("/ladles", ladle_json())) == [only]
+    }
+
+    move_clock(-90s)
+    lapsed = crew.get(path)
+    expect lapsed.text_at("status") == "lapsed" and not lapsed.contains("ladle_id")
+    expect_order(lapsed, 20, 1400, [(only, 0)])
+  })
+}
+
 // ## Failures, strangers and generated requests
 
 test "nobody but its crew or a supervisor can report on a ladle" {

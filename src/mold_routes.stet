@@ -35,9 +35,9 @@ data MoldView is Json {
   reported_at: Moment,
 }
 
-fn view(state: State, id: Str, stored: Mold) -> MoldView {
+fn view(state: State, id: Str, stored: Mold, now: Moment) -> MoldView {
   ladle_id = stored.casting()?.ladle_id else state.ladle_assigned(id)
-  tap_id = state.order_reserving(id)
+  tap_id = state.order_reserving(id, now)
   status: Status = match stored.fate {
     :waiting if tap_id is not none => :reserved
     :waiting => if ladle_id is none { :ready } else { :assigned }
@@ -71,7 +71,7 @@ fn report(caller: SignedIn<Text>, request: Request, new: NewMold) -> Response {
     }
 
     state.molds.insert(id, reported)
-    Created(view(state, id, reported)).respond()
+    Created(view(state, id, reported, tx.now)).respond()
   })
 }
 
@@ -82,15 +82,17 @@ data Wanted is http.Query {
 }
 
 fn list(_: SignedIn<Text>, request: Request, wanted: Wanted) -> Page<MoldView> {
+  now = Clock.now()
   database.read(request, state => {
     page = if wanted.status is some(status) {
       rows = state.molds.all_with_key(it => it.is_waiting, status is :ready | :reserved | :assigned)
       rows.page(wanted.cursor, wanted.limit, (id, stored) => {
-        shown = view(state, id, stored)
+        shown = view(state, id, stored, now)
         if shown.status == status { shown } else { none }
       })
     } else {
-      state.molds.all().page(wanted.cursor, wanted.limit, (id, stored) => view(state, id, stored))
+      rows = state.molds.all()
+      rows.page(wanted.cursor, wanted.limit, (id, stored) => view(state, id, stored, now))
     }
 
     paging.reply(page)
@@ -98,13 +100,14 @@ fn list(_: SignedIn<Text>, request: Request, wanted: Wanted) -> Page<MoldView> {
 }
 
 fn show(_: SignedIn<Text>, request: Request, id: Str) -> MoldView {
-  database.read(request, state => view(state, id, error.found(state.molds.get(id))))
+  now = Clock.now()
+  database.read(request, state => view(state, id, error.found(state.molds.get(id)), now))
 }
 
 fn withdraw(caller: SignedIn<Text>, request: Request, id: Str) -> Response {
   access.permit(caller, :withdraw_mold)
-  database.write(request, caller, (state, _) => {
-    dispatch.withdraw_mold(edit state, id)
+  database.write(request, caller, (state, tx) => {
+    dispatch.withdraw_mold(edit state, id, tx.now)
     http.empty(204)
   })
 }

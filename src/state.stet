@@ -52,7 +52,7 @@ pub LadleIndexes is store.Indexes<Text, Ladle> {
   }
 }
 
-pub data OrderIndexes { mold: store.Index<Text>, open_crew: store.Index<Text> }
+pub data OrderIndexes { mold: store.Index<Text>, open_crew: store.Index<Text>, lapses: store.Due }
 
 pub OrderIndexes is store.Indexes<Text, Order> {
   fn add_keys(edit self, _id: Text, order: Order) {
@@ -77,6 +77,7 @@ pub OrderIndexes is store.Indexes<Text, Order> {
     }
 
     @open_crew.add_unique(order.terms.crew_id)
+    @lapses.add(order.terms.expires_at)
   }
 }
 
@@ -100,27 +101,36 @@ pub fn State.ladle_assigned(self, mold_id: Str) -> Text? {
   ladle_id
 }
 
-pub spec fn State.is_reserved_by(self, order_id: Str, mold_id: Str) -> Bool {
-  @orders.row(order_id) is some(order) and order.status is :open and order.lists(mold_id)
+pub spec fn State.is_reserved_by(self, order_id: Str, mold_id: Str, now: Moment) -> Bool {
+  @orders.row(order_id) is some(order) and order.is_open_at(now) and order.lists(mold_id)
 }
 
 // A mold is reserved just while it's in an open order. Its own row doesn't repeat that either.
-pub fn State.order_reserving(self, mold_id: Str) -> Text? {
-  claim every order_id: Text { (result == order_id) == @is_reserved_by(order_id, mold_id) }
+pub fn State.order_reserving(self, mold_id: Str, now: Moment) -> Text? {
+  claim every order_id: Text {
+    (result == order_id) == @is_reserved_by(order_id, mold_id, now)
+  }
 
-  (order_id, _) = try @orders.find(it => it.mold, mold_id)
-  order_id
+  (order_id, order) = try @orders.find(it => it.mold, mold_id)
+  if order.status_at(now) is :open { order_id } else { none }
 }
 
 // Whether a mold is reserved, or is in the run of any ladle but this one.
-pub fn State.is_taken_from(self, ladle_id: Str?, mold_id: Str) -> Bool {
+pub fn State.is_taken_from(self, ladle_id: Str?, mold_id: Str, now: Moment) -> Bool {
   (@ladle_assigned(mold_id) is some(holder) and ladle_id != holder)
-    or @order_reserving(mold_id) is not none
+    or @order_reserving(mold_id, now) is not none
 }
 
-pub fn State.open_order_of(self, crew_id: Str) -> Text? {
-  (order_id, _) = try @orders.find(it => it.open_crew, crew_id)
-  order_id
+pub fn State.open_order_of(self, crew_id: Str, now: Moment) -> Text? {
+  (order_id, order) = try @orders.find(it => it.open_crew, crew_id)
+  if order.status_at(now) is :open { order_id } else { none }
+}
+
+// Makes each lapse final, so that setting the clock back can't open an order again.
+pub fn State.save_lapses(edit self, now: Moment) {
+  for id in @orders.all_by(it => it.lapses.index).through(now).keys() {
+    _ = @orders.update(id, order => { order.status = order.status_at(now) })
+  }
 }
 
 fn State.has_true_stops(self, ladle: Ladle) -> Bool {
@@ -138,8 +148,8 @@ fn State.has_free_turns(self, order: Order) -> Bool {
 }
 
 // Whether a mold is in no run and no open order, or has been in this ladle's run.
-fn State.may_have_filled(self, ladle_id: Str, mold_id: Str) -> Bool {
-  (@ladle_assigned(mold_id) is none and @order_reserving(mold_id) is none)
+fn State.may_have_filled(self, ladle_id: Str, mold_id: Str, now: Moment) -> Bool {
+  (@ladle_assigned(mold_id) is none and @order_reserving(mold_id, now) is none)
     or (@ladles.get(ladle_id) is some(it) and it.has_held(mold_id))
 }
 
@@ -147,6 +157,9 @@ pub const database = saved_state.Database<State>.new()
 
 pub State is saved_state.Stored {
   keeps_members = true
+
+  // Any change may have used a lapsed order's molds, so the lapse is saved along with it.
+  fn add_to_change(_before: State, edit after: State, edit tx: Tx) { after.save_lapses(tx.now) }
 
   fn rules(before: State, after: State, edit tx: Tx) {
     State { molds, ladles, orders } = after  // A new table won't compile until it's listed here.
@@ -201,6 +214,31 @@ pub State is saved_state.Stored {
       turns_are_free and stops_are_unreserved and settled_are_unreserved,
     )
 
+    orders_end_once = orders.all_changes(before.orders, (_, old_order, new_order) => {
+      was = old_order else return true
+      now = new_order else return false
+      if was.status_at(tx.now) is :open {
+        now.terms == was.terms and now.status is not :lapsed
+      } else {
+        now == Order { ..was, status: was.status_at(tx.now) }
+      }
+    })
+
+    kept_orders_end_once = tx.keeps_rule(
+      "an order keeps its terms, ends once, and only lapses when its time is up",
+      orders_end_once,
+    )
+    proved require kept_orders_end_once
+
+    turns_are_kept = orders.all_changes(before.orders, (_, old_order, new_order) => {
+      was = old_order else return true
+      now = new_order else return true
+      now.status is :lapsed
+        or now.turns.value == was.turns.filter(turn => molds.get(turn.mold_id)?.fate == :waiting)
+    })
+
+    tx.guard_rule("an order only loses the molds that no longer wait", turns_are_kept)
+
     // The prover can't follow this through a report of several pours, so it's only guarded here.
     // `dispatch.record_pours` claims the same in its own words.
     castings_add_up = molds.totals_match(
@@ -216,7 +254,7 @@ pub State is saved_state.Stored {
     books_own_molds = access.role_of(tx.role) is :supervisor
       or molds.all_changes(before.molds, (id, _, new_mold) => {
         casting = new_mold?.casting() else return true
-        before.may_have_filled(casting.ladle_id, id)
+        before.may_have_filled(casting.ladle_id, id, tx.now)
       })
 
     kept_books_own_molds = tx.keeps_rule(

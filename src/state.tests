@@ -211,3 +211,41 @@ test "a crew only books a reserved mold if its ladle has held it" {
   floor.ladles.put("a", dropped)
   expect broken_by(floor, state => state.pour_reserved()) == ""
 }
+
+fn State.set_status(edit self, status: order.Status) {
+  expect @orders.update("t", it => { it.status = status })
+}
+
+test "an order keeps its terms, ends once, and only lapses when its time is up" {
+  rule = "an order keeps its terms, ends once, and only lapses when its time is up"
+  var floor = with_molds(1), expired = samples.order_for(["m0"])
+  floor.orders.insert("t", samples.order_for(["m0"]))
+  expect broken_by(floor, state => state.set_status(:cancelled)) == ""
+  expect broken_by(floor, state => state.set_status(:lapsed)) == rule
+  expect broken_by(floor, state => state.orders.remove("t")) == rule
+  expect broken_by(floor, state => {
+    _ = state.orders.update("t", it => { it.terms.weight_kg = 40 })
+  }) == rule
+
+  expired.terms.expires_at = Moment.epoch()
+  floor.orders.put("t", expired)
+  expect broken_by(floor, state => state.set_status(:lapsed)) == ""
+  expect broken_by(floor, state => state.set_status(:claimed("a"))) == rule
+
+  // This is a lapsed order after the clock has been set back.
+  floor.orders.put("t", Order { ..samples.order_for(["m0"]), status: :lapsed })
+  expect broken_by(floor, state => state.set_status(:open)) == rule
+  expect broken_by(floor, state => { _ = state.orders.update("t", it => it.skip("m0")) }) == rule
+}
+
+test "an order only loses the molds that no longer wait" {
+  rule = "an order only loses the molds that no longer wait"
+  var floor = with_molds(2)
+  floor.orders.insert("t", samples.order_for(["m0"]))
+  expect broken_by(floor, state => state.orders.put("t", samples.order_for([]))) == rule
+  expect broken_by(floor, state => state.orders.put("t", samples.order_for(["m0", "m1"]))) == rule
+  expect broken_by(floor, state => {
+    state.orders.put("t", samples.order_for([]))
+    state.set_fate("m0", :withdrawn)
+  }) == ""
+}

@@ -2,6 +2,7 @@
 import error
 import json { Json }
 import server/http { Created, Reply, Request, Response, SignedIn }
+import server/jobs
 import server/verbs { Verbs }
 import ./access
 import ./dispatch
@@ -14,9 +15,18 @@ pub fn add_routes(edit router: http.Router<Text>) {
   router.write("POST /taps", place)
   router.read("GET /taps/:id", show)
   router.write("DELETE /taps/:id", cancel)
+
+  // This saves a lapse when nothing else is happening on the floor.
+  router.background(
+    () => jobs.when_due(
+      database,
+      state => state.orders.times(it => it.lapses),
+      (state, tx, _) => state.save_lapses(tx.now),
+    )
+  )
 }
 
-type Status = open | claimed | cancelled
+type Status = open | claimed | cancelled | lapsed
 
 data TurnView { mold_id: Text, part: Text, position: Position, weight_kg: Kg, after_seconds: Int }
 
@@ -32,14 +42,15 @@ data OrderView is Json {
   molds: List<TurnView>,
 }
 
-fn view(state: State, id: Str, stored: Order) -> OrderView {
+fn view(state: State, id: Str, stored: Order, now: Moment) -> OrderView {
   OrderView {
     id,
     crew_id: stored.terms.crew_id,
-    status: match stored.status {
+    status: match stored.status_at(now) {
       :open => :open
       :claimed(_) => :claimed
       :cancelled => :cancelled
+      :lapsed => :lapsed
     },
     ladle_id: stored.ladle_id(),
     grade: stored.terms.grade,
@@ -66,18 +77,19 @@ fn place(caller: SignedIn<Text>, request: Request, wanted: NewOrder) -> Response
   database.write(request, caller, (state, tx) => {
     id = tx.new_id()
     placed = dispatch.order_tap(edit state, id, tx.user_id, wanted, tx.now)
-    Created(view(state, id, placed)).respond()
+    Created(view(state, id, placed, tx.now)).respond()
   })
 }
 
 fn show(_: SignedIn<Text>, request: Request, id: Str) -> OrderView {
-  database.read(request, state => view(state, id, error.found(state.orders.get(id))))
+  now = Clock.now()
+  database.read(request, state => view(state, id, error.found(state.orders.get(id)), now))
 }
 
 fn cancel(caller: SignedIn<Text>, request: Request, id: Str) -> Response {
-  database.write(request, caller, (state, _) => {
+  database.write(request, caller, (state, tx) => {
     access.permit_cancel(caller, error.found(state.orders.get(id)).terms.crew_id)
-    dispatch.cancel_order(edit state, id)
+    dispatch.cancel_order(edit state, id, tx.now)
     http.empty(204)
   })
 }

@@ -1235,17 +1235,21 @@ test "an order lapses with nobody doing anything, and its molds are ready at onc
   how = each(Passing.all)
   with_shift(Shift { molder, crew, .. } => {
     only = report(molder, quick_mold())
-    path = tap_path(crew.post("/taps", order_json(more: `,"hold_seconds":2`)))
+    id = crew.post("/taps", order_json(more: `,"hold_seconds":2`)).text_at("id")
+    path = "/taps/{id}"
     pass_time(how, 3s)
     expect crew.get(path).text_at("status") == "lapsed"
     shown = crew.get("/molds/{only}")
     expect shown.text_at("status") == "ready" and not shown.contains("tap_id")
     expect ids_in(crew.get("/molds?status=ready")) == [only]
     expect ids_in(crew.get("/molds?status=reserved")) == []
+    expect ids_in(crew.get("/taps?status=open")) == []
+    expect ids_in(crew.get("/taps?status=lapsed")) == [id]
     expect_refusal(crew.delete(path), "tap_ended")
 
     again = crew.post("/taps", order_json())
     expect_order(again, 20, 1400, [(only, 0)])
+    expect ids_in(crew.get("/taps")) == [again.text_at("id"), id]
     expect_order(crew.get(path), 20, 1400, [(only, 0)])
   })
 }
@@ -1290,6 +1294,37 @@ test "whatever comes next finds a lapsed order's mold free, and leaves that orde
     lapsed = crew.get(path)
     expect lapsed.text_at("status") == "lapsed" and not lapsed.contains("ladle_id")
     expect_order(lapsed, 20, 1400, [(only, 0)])
+  })
+}
+
+test "orders are listed newest first, in pages and by status" {
+  with_shift(Shift { molder, crew, other_crew, head } => {
+    for _ in 0..3 { _ = report(molder, quick_mold()) }
+    lapsed = crew.post("/taps", order_json(20, more: `,"hold_seconds":1`)).text_at("id")
+    older = head.post("/taps", order_json(20)).text_at("id")
+    wait(2s)
+    cancelled = crew.post("/taps", order_json(20)).text_at("id")
+    expect crew.delete("/taps/{cancelled}").status() == 204
+    claimed = crew.post("/taps", order_json(20)).text_at("id")
+    _ = claim_ladle(crew, ladle_json(kg: 20))
+    newer = other_crew.post("/taps", order_json(20))
+
+    first = molder.get("/taps?limit=3")
+    second = molder.get("/taps?limit=3&cursor={first.text_at("next")}")
+    expect ids_in(first) == [newer.text_at("id"), claimed, cancelled]
+    expect ids_in(second) == [older, lapsed] and second.json_at("next") == "null"
+    expect first.json_at("items.0") == newer.body
+
+    open = molder.get("/taps?status=open&limit=1")
+    expect ids_in(open) == [newer.text_at("id")]
+    expect ids_in(molder.get("/taps?status=open&cursor={open.text_at("next")}")) == [older]
+    for (status, id) in [("claimed", claimed), ("cancelled", cancelled), ("lapsed", lapsed)] {
+      expect ids_in(molder.get("/taps?status={status}")) == [id]
+    }
+
+    for query in ["status=reserved", "limit=0", "limit=501"] {
+      expect molder.get("/taps?{query}").status() == 400
+    }
   })
 }
 

@@ -52,7 +52,12 @@ pub LadleIndexes is store.Indexes<Text, Ladle> {
   }
 }
 
-pub data OrderIndexes { mold: store.Index<Text>, open_crew: store.Index<Text>, lapses: store.Due }
+pub data OrderIndexes {
+  mold: store.Index<Text>,
+  open_crew: store.Index<Text>,
+  is_open: store.Index<Bool>,
+  lapses: store.Due,
+}
 
 pub OrderIndexes is store.Indexes<Text, Order> {
   fn add_keys(edit self, _id: Text, order: Order) {
@@ -67,6 +72,7 @@ pub OrderIndexes is store.Indexes<Text, Order> {
           or (order.status is :open and order.terms.crew_id == crew_id))
     }
 
+    @is_open.add(order.status is :open)
     if order.status is not :open { return }
 
     // The store refuses any change that would put a mold in two open orders.

@@ -8,11 +8,13 @@ import ./access
 import ./dispatch
 import ./furnace { NewOrder }
 import ./order { Order, Turn }
+import ./paging { Page, PageSize }
 import ./state { database, State }
 import ./units { Kg, Position }
 
 pub fn add_routes(edit router: http.Router<Text>) {
   router.write("POST /taps", place)
+  router.read("GET /taps", list)
   router.read("GET /taps/:id", show)
   router.write("DELETE /taps/:id", cancel)
 
@@ -27,6 +29,15 @@ pub fn add_routes(edit router: http.Router<Text>) {
 }
 
 type Status = open | claimed | cancelled | lapsed
+
+fn status_of(stored: Order, now: Moment) -> Status {
+  match stored.status_at(now) {
+    :open => :open
+    :claimed(_) => :claimed
+    :cancelled => :cancelled
+    :lapsed => :lapsed
+  }
+}
 
 data TurnView { mold_id: Text, part: Text, position: Position, weight_kg: Kg, after_seconds: Int }
 
@@ -46,12 +57,7 @@ fn view(state: State, id: Str, stored: Order, now: Moment) -> OrderView {
   OrderView {
     id,
     crew_id: stored.terms.crew_id,
-    status: match stored.status_at(now) {
-      :open => :open
-      :claimed(_) => :claimed
-      :cancelled => :cancelled
-      :lapsed => :lapsed
-    },
+    status: status_of(stored, now),
     ladle_id: stored.ladle_id(),
     grade: stored.terms.grade,
     temperature_c: stored.terms.temperature_c,
@@ -79,6 +85,33 @@ fn place(caller: SignedIn<Text>, request: Request, wanted: NewOrder) -> Response
     placed = dispatch.order_tap(edit state, id, tx.user_id, wanted, tx.now)
     Created(view(state, id, placed, tx.now)).respond()
   })
+}
+
+data Wanted is http.Query {
+  status: Status? = none,
+  cursor: Text = "",
+  limit: PageSize = paging.usual_size,
+}
+
+fn list(_: SignedIn<Text>, request: Request, wanted: Wanted) -> Page<OrderView> {
+  now = Clock.now()
+  database.read(request, state => {
+    page = if wanted.status == :open {
+      rows = state.orders.all_with_key(it => it.is_open, true).reversed()
+      rows.page(wanted.cursor, wanted.limit, (id, stored) => listed(state, id, stored, wanted, now))
+    } else {
+      // The index would miss an order whose lapse hasn't been saved yet.
+      rows = state.orders.all().reversed()
+      rows.page(wanted.cursor, wanted.limit, (id, stored) => listed(state, id, stored, wanted, now))
+    }
+
+    paging.reply(page)
+  })
+}
+
+fn listed(state: State, id: Str, stored: Order, wanted: Wanted, now: Moment) -> OrderView? {
+  if wanted.status is some(status) and status != status_of(stored, now) { return none }
+  view(state, id, stored, now)
 }
 
 fn show(_: SignedIn<Text>, request: Request, id: Str) -> OrderView {

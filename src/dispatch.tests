@@ -3,7 +3,9 @@
 import server/saved_state
 import ./planner { Outset, Stop }
 import ./samples
-import ./small_floors { Few, SmallLadle, SmallMold, Span, first_room, has_time, is_harder }
+import ./small_floors {
+  Few, SmallLadle, SmallMold, SmallRange, Span, first_room, has_time, is_harder,
+}
 import ./units { Kg }
 
 type Crew = kumar | selvi | raja
@@ -12,10 +14,14 @@ type Crew = kumar | selvi | raja
 type Step =
   | add_mold(SmallMold)
   | withdraw(mold: Span)
+  | order_tap(Crew, SmallLadle, SmallRange, hold: Span)
+  | cancel_order(order: Span)
   | claim_work(Crew, SmallLadle, x: Span)
+  | claim_ordered(Crew)  // just the ladle that its latest order describes
   | pour_next(Crew, count: Few, extra: Span, ages: [Span?; 4])
   | pour_off_run(Crew, mold: Span, is_confirmed: Bool, by_supervisor: Bool)
-  | pour_lost(Crew, mold: Span)  // one that was once in its run, and is now in another's
+  // one that was once in its run, and is now in another's or reserved
+  | pour_lost(Crew, mold: Span)
   | read(Crew, heat: Span, x: Span?, rate: Span?)
   | spill(Crew, size: Span)
   | replan(Crew, x: Span?)
@@ -44,6 +50,9 @@ data BookedLadle {
   is_open: Bool = true,
 }
 
+// `chosen_from` is the molds that were ready when it was placed.
+data BookedOrder { order: Order, wanted: NewOrder, chosen_from: List<Candidate> }
+
 type Shift {
   state: State = State {},
   now: Moment = Moment.epoch(),
@@ -51,12 +60,41 @@ type Shift {
   molds: Map<Text, BookedMold> = Map(),
   ladles: Map<Text, BookedLadle> = Map(),
   latest: Map<Crew, Text> = Map(),
+  orders: Map<Text, BookedOrder> = Map(),
 }
 
 fn Shift.run(self, id: Str) -> List<Stop> { @state.ladles.get(id)?.run else [] }
 
+fn Shift.open_orders(self) -> List<Text> {
+  @orders.keys().filter(id => {
+    @orders[id].order.status is :open and @now < @orders[id].order.terms.expires_at
+  })
+}
+
+fn Shift.open_order(self, crew: Crew) -> Text? {
+  @open_orders().first_where(id => @orders[id].order.terms.crew_id == crew.name)
+}
+
+fn Shift.orders_reserving(self, mold_id: Str) -> List<Text> {
+  @open_orders().filter(id => @orders[id].order.turns.any(turn => turn.mold_id == mold_id))
+}
+
+// A reserved mold counts as being in another run.
 fn Shift.is_in_another_run(self, ladle_id: Str, mold_id: Str) -> Bool {
   @ladles.keys().any(id => id != ladle_id and @run(id).any(stop => stop.mold_id == mold_id))
+    or not @orders_reserving(mold_id).is_empty()
+}
+
+fn Shift.ready_molds(self) -> List<Candidate> {
+  ids = @molds.keys().filter(id => @molds[id].is_waiting and not @is_in_another_run("", id))
+  ids.map(mold_id => Candidate { mold_id, needs: @molds[mold_id].needs })
+}
+
+fn Shift.leave_orders(edit self, mold_id: Str) {
+  for id in @orders_reserving(mold_id) {
+    edit booked = @orders[id].order
+    booked.turns = Frozen.of(booked.turns.filter(turn => turn.mold_id != mold_id))
+  }
 }
 
 // The id of one of the molds so far, or of the next, which doesn't exist yet.
@@ -84,9 +122,16 @@ fn Shift.attempt(
   }
 
   expect expected == ""
+  after.save_lapses(@now)
   saved_state.run_rules(@state, after, edit tx)
   expect tx.broken_rule is none
   @state = after
+  still_open = @open_orders()
+  for id in @orders.keys() {
+    edit booked = @orders[id].order
+    if booked.status is :open and not still_open.has(id) { booked.status = :lapsed }
+  }
+
   true
 }
 
@@ -121,19 +166,85 @@ fn Shift.withdraw(edit self, id: Str) {
 
   if @attempt(refusal, (state, now) => withdraw_mold(edit state, id, now)) {
     @molds[id].is_waiting = false
+    @leave_orders(id)
   }
 }
 
-fn Shift.claim_work(edit self, crew: Crew, small: SmallLadle, position: Position) -> Bool {
+fn Shift.order_tap(edit self, crew: Crew, wanted: NewOrder) {
+  (id, chosen_from) = ("t{@orders.size}", @ready_molds())
+  best = small_floors.slow_best_trial(wanted, chosen_from, 0)
+  refusal = if @open_order(crew) is not none {
+    "tap_open"
+  } else if best.run.is_empty() {
+    "nothing_to_pour"
+  } else {
+    ""
+  }
+
+  is_saved =
+    @attempt(refusal, (state, now) => { _ = order_tap(edit state, id, crew.name, wanted, now) })
+
+  if not is_saved { return }
+  terms = Terms {
+    crew_id: crew.name,
+    grade: wanted.grade,
+    temperature_c: best.temperature_c,
+    weight_kg: best.run.sum(stop => stop.needs.weight_kg),
+    expires_at: Moment.from_seconds(@now.seconds()) + wanted.hold_seconds * 1s,
+  }
+
+  turns = best.run.map(stop => Turn { mold_id: stop.mold_id, after_seconds: stop.arrives_at })
+  placed = Order { terms, turns: Frozen.of(turns), status: :open }
+  @orders[id] = BookedOrder { order: placed, wanted, chosen_from }
+}
+
+fn Shift.cancel_order(edit self, id: Str) {
+  refusal = if @open_orders().has(id) {
+    ""
+  } else if @orders.has(id) {
+    "tap_ended"
+  } else {
+    "not_found"
+  }
+
+  if @attempt(refusal, (state, now) => cancel_order(edit state, id, now)) {
+    @orders[id].order.status = :cancelled
+  }
+}
+
+// If the floor is as it was, the ladle has to get just the order's molds and times.
+fn Shift.claim_ordered(edit self, crew: Crew) -> Bool {
+  id = @open_order(crew) else return false
+  BookedOrder { order: placed, wanted, chosen_from } = copy @orders[id]
+  is_floor_unchanged = chosen_from.all(it => @molds[it.mold_id].is_waiting)
+    and @ready_molds() == chosen_from.filter(it => @orders_reserving(it.mold_id) != [id])
+  full = small_floors.full_ladle(wanted, placed.terms.temperature_c, @now.seconds())
+  if not @claim_work(crew, Outset { ..full, iron_kg: placed.terms.weight_kg }) { return false }
+
+  if is_floor_unchanged {
+    run = @run(@latest[crew])
+    expect run.map(it => (it.mold_id, it.arrives_at - @now.seconds()))
+      == placed.turns.map(it => (it.mold_id, it.after_seconds))
+    expect @state.ladles.get(@latest[crew])?.spare_kg() == 0
+  }
+
+  true
+}
+
+fn Shift.fresh_outset(self, small: SmallLadle, position: Position) -> Outset {
   var outset = small.outset()
   outset.cooling.read_at = @now.seconds()
   outset.start = Spot { position, free_at: @now.seconds() }
   if small.late % 5 == 4 { outset.grade = "SG500/7" }
+  outset
+}
+
+fn Shift.claim_work(edit self, crew: Crew, outset: Outset) -> Bool {
   new = NewLadle {
     grade: outset.grade,
     weight_kg: max(outset.iron_kg, 1),
     temperature_c: outset.cooling.read_c,
-    position,
+    position: outset.start.position,
     cooling_c_per_min: outset.cooling.rate,
     walk_m_per_min: outset.pace,
   }
@@ -151,6 +262,7 @@ fn Shift.claim_work(edit self, crew: Crew, small: SmallLadle, position: Position
   }
 
   @latest[crew] = id
+  if @open_order(crew) is some(order_id) { @orders[order_id].order.status = :claimed(id) }
   true
 }
 
@@ -196,6 +308,7 @@ fn Shift.pour(edit self, id: Str, pours: [Pour]) -> Bool {
     kg = pour.kg else needs.weight_kg
     in_window = is_in_window(@ladles[id].outset, needs, pour.began_at)
     @molds[pour.mold_id] = BookedMold { needs, is_waiting: false, source: id, kg, in_window }
+    @leave_orders(pour.mold_id)
     edit booked = @ladles[id]
     booked.poured_kg += kg
     booked.outset.iron_kg -= kg
@@ -256,7 +369,14 @@ fn Shift.apply(edit self, step: Step) -> Crew? {
   match step {
     :add_mold(small) => @add_mold(small.needs())
     :withdraw(number) => @withdraw(@pick_mold(number))
-    :claim_work(crew, small, x) => if @claim_work(crew, small, place(x)) { return crew }
+    :order_tap(crew, small, range, hold) => {
+      @order_tap(crew, NewOrder { ..small.order(range), hold_seconds: 121 - hold * 3 })
+    }
+    :cancel_order(number) => @cancel_order("t{number % (@orders.size + 1)}")
+    :claim_work(crew, small, x) => {
+      if @claim_work(crew, @fresh_outset(small, place(x))) { return crew }
+    }
+    :claim_ordered(crew) => if @claim_ordered(crew) { return crew }
     :pour_next(crew, count, extra, ages) => {
       stops = @run(@latest[crew])
       pours = List.filled_by(min(count + 1, stops.size), i => {
@@ -317,6 +437,7 @@ fn Shift.expect_agreement(self) {
     for stop in saved.run {
       expect not assigned.has(stop.mold_id)
       expect @molds[stop.mold_id].is_waiting and @molds[stop.mold_id].needs == stop.needs
+      expect @orders_reserving(stop.mold_id).is_empty()
       assigned.add(stop.mold_id)
     }
   }
@@ -326,7 +447,11 @@ fn Shift.expect_agreement(self) {
     expect (saved.fate is :waiting) == booked.is_waiting
     expect saved.casting()?.ladle_id == booked.source and saved.casting()?.poured_kg == booked.kg
     expect saved.casting()?.in_window == booked.in_window
+    expect @orders_reserving(id).size <= 1
+    expect @state.order_reserving(id, @now) == @orders_reserving(id).first()
   }
+
+  for id, booked in @orders { expect @state.orders.get(id) == booked.order }
 }
 
 fn expect_pourable(outset: Outset, run: [Stop]) {
@@ -345,6 +470,7 @@ fn Shift.expect_nothing_passed_over(self, ladle_id: Str) {
   assigned = Set.of(@ladles.keys().flat_map(id => @run(id).map(stop => stop.mold_id)))
   for id, booked in @molds {
     if not booked.is_waiting or assigned.has(id) { continue }
+    if not @orders_reserving(id).is_empty() { continue }
     rivals = @run(ladle_id).filter(stop => not is_harder(booked.needs, stop.needs))
     expect first_room(@ladles[ladle_id].outset, rivals, booked.needs) is none
   }
@@ -385,5 +511,30 @@ test "on any shift, each run suits what its crew reported, and the books match t
   for i, crew in Crew.all {
     shift.take_step(:close(crew, 0, false))
     shift.take_step(:claim_work(crew, ladles[i], 20))
+  }
+}
+
+// Here the crews begin with orders, so that most steps meet a reserved mold.
+test "on any shift, an order holds its molds until it ends, and its ladle gets what it was told" (
+  molds: [SmallMold; 10],
+  ladles: [SmallLadle; 3],
+  ranges: [SmallRange; 3],
+  holds: [Span; 3],
+  steps: List<Step>,
+) {
+  var shift = Shift {}
+  for i, crew in Crew.all { shift.take_step(:claim_work(crew, ladles[i], 20)) }
+  for small in molds { shift.take_step(:add_mold(small)) }
+  for i, crew in Crew.all {
+    shift.take_step(:order_tap(crew, ladles[i], ranges[i], holds[i]))
+  }
+
+  for step in steps { shift.take_step(step) }
+
+  for i, crew in Crew.all {
+    shift.take_step(:close(crew, 0, false))
+    shift.take_step(:order_tap(crew, ladles[i], ranges[i], 0))
+    shift.take_step(:wait(holds[i]))
+    shift.take_step(:claim_ordered(crew))
   }
 }

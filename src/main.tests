@@ -1328,6 +1328,40 @@ test "orders are listed newest first, in pages and by status" {
   })
 }
 
+test "crews that order and claim at the same time never get the same mold" {
+  with_shift(Shift { molder, crew, other_crew, head } => {
+    molds = List.filled_by(5, _ => report(molder, quick_mold()))
+    replies = simulate(only: [], () => tasks.map_index(4, i => match i {
+      0 | 1 => crew.post("/taps", order_json(40))
+      2 => other_crew.post("/taps", order_json(40))
+      else => head.post("/ladles", ladle_json(kg: 20))
+    }))
+
+    placed = replies[..3].filter(reply => reply.status() == 201)
+    expect placed.size == 2 and replies[2].status() == 201
+    ordered = placed.flat_map(it => List.filled_by(2, i => it.text_at("molds.{i}.mold_id")))
+    expect (ordered + run_of(replies[3])).sorted() == molds
+  })
+}
+
+test "when a claim races with a cancellation, the order ends in just one way" {
+  with_shift(Shift { molder, crew, head, .. } => {
+    only = report(molder, quick_mold())
+    path = tap_path(crew.post("/taps", order_json()))
+    replies = simulate(only: [], () => tasks.map_index(2, i => {
+      if i == 0 { crew.post("/ladles", ladle_json()) } else { head.delete(path) }
+    }))
+
+    expect run_of(replies[0]) == [only]
+    if replies[1].status() == 204 {
+      expect crew.get(path).text_at("status") == "cancelled"
+    } else {
+      expect_refusal(replies[1], "tap_ended")
+      expect crew.get(path).text_at("ladle_id") == replies[0].text_at("id")
+    }
+  })
+}
+
 // ## Failures, strangers and generated requests
 
 test "nobody but its crew or a supervisor can report on a ladle" {
@@ -1361,6 +1395,24 @@ test "whatever fails, an acknowledged report is kept, and a retry books its iron
     expect pour.post("{ladle}/pours", pours_json([poured])).status() == 200
     expect spill.post("{ladle}/spills", `{"kg":5}`).status() == 200
     expect crew.get(ladle).json_at("remaining_kg") == "55.00"
+  })
+}
+
+test "whatever fails, an acknowledged order is kept, and a retry places or cancels it once" {
+  with_shift(Shift { molder, crew, .. } => {
+    only = report(molder, quick_mold())
+    (orderer, body) =
+      (crew.with_header("idempotency-key", "tap"), order_json(more: `,"hold_seconds":3600`))
+    first = simulate(() => orderer.post("/taps", body))
+
+    saved = ids_in(crew.get("/taps"))
+    expect ids_in(crew.get("/molds?status=reserved")) == saved.map(_ => only)
+    if first.end is :status(201) { expect saved == [first.text_at("id")] }
+
+    retry = orderer.post("/taps", body)
+    expect retry.status() == 201 and ids_in(crew.get("/taps")) == [retry.text_at("id")]
+    canceller = crew.with_header("idempotency-key", "cancel")
+    for _ in 0..2 { expect canceller.delete(tap_path(retry)).status() == 204 }
   })
 }
 

@@ -3,7 +3,7 @@ import error
 import json { Json }
 import ./access { Role }
 import ./cooling { Cooling, CoolingRate }
-import ./furnace { NewOrder }
+import ./furnace { NewOrder, Trial }
 import ./ladle { Label, Ladle, Tap }
 import ./mold { Casting, Fate, Mold, Needs }
 import ./order { Order, Terms, Turn }
@@ -70,29 +70,43 @@ fn settle(edit state: State, id: Str, mold: Mold, take fate: Fate, now: Moment) 
 
 // ## Orders
 
-// Reserves the molds of the best run that a full ladle could have, and returns the saved order.
-pub fn order_tap(edit state: State, id: Str, crew_id: Str, wanted: NewOrder, now: Moment) -> Order {
+// Planning at every temperature can take a second on a full floor, which is longer than a change
+// may last. So this part of an order only reads, and `order_tap` then checks what it chose.
+pub fn choose_tap(state: State, wanted: NewOrder, now: Moment) -> Trial {
+  furnace.best_trial(wanted, candidates(state, none, now))
+}
+
+// Reserves the molds of the chosen run, and returns the order as it's saved. Returns none if a full
+// ladle would no longer get that run, and the tap then has to be chosen again.
+pub fn order_tap(
+  edit state: State,
+  id: Str,
+  crew_id: Str,
+  wanted: NewOrder,
+  chosen: Trial,
+  now: Moment,
+) -> Order? {
   require not state.orders.has(id)
 
   if state.open_order_of(crew_id, now) is not none {
     fail error.conflict("Claim or cancel your last order first.", code: "tap_open")
   }
 
-  second = now.seconds()
-  best = furnace.best_trial(wanted, candidates(state, none, now), second)
-  if best.run.is_empty() {
+  run = furnace.trial_at(chosen.temperature_c, wanted, candidates(state, none, now)).run
+  if run != chosen.run { return none }
+  if run.is_empty() {
     fail error.conflict("No ready mold suits that tap.", code: "nothing_to_pour")
   }
 
   terms = Terms {
     crew_id,
     grade: wanted.grade,
-    temperature_c: best.temperature_c,
-    weight_kg: best.run.sum(stop => stop.needs.weight_kg),
-    expires_at: Moment.from_seconds(second + wanted.hold_seconds),
+    temperature_c: chosen.temperature_c,
+    weight_kg: run.sum(stop => stop.needs.weight_kg),
+    expires_at: Moment.from_seconds(now.seconds() + wanted.hold_seconds),
   }
 
-  turns = best.run.map(it => Turn { mold_id: it.mold_id, after_seconds: it.arrives_at - second })
+  turns = run.map(stop => Turn { mold_id: stop.mold_id, after_seconds: stop.arrives_at })
   placed = Order { terms, turns: Frozen.of(turns), status: :open }
   state.orders.insert(id, placed)
   placed

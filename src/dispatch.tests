@@ -172,7 +172,7 @@ fn Shift.withdraw(edit self, id: Str) {
 
 fn Shift.order_tap(edit self, crew: Crew, wanted: NewOrder) {
   (id, chosen_from) = ("t{@orders.size}", @ready_molds())
-  best = small_floors.slow_best_trial(wanted, chosen_from, 0)
+  best = small_floors.slow_best_trial(wanted, chosen_from)
   refusal = if @open_order(crew) is not none {
     "tap_open"
   } else if best.run.is_empty() {
@@ -181,8 +181,11 @@ fn Shift.order_tap(edit self, crew: Crew, wanted: NewOrder) {
     ""
   }
 
-  is_saved =
-    @attempt(refusal, (state, now) => { _ = order_tap(edit state, id, crew.name, wanted, now) })
+  is_saved = @attempt(refusal, (state, now) => {
+    chosen = choose_tap(state, wanted, now)
+    placed = order_tap(edit state, id, crew.name, wanted, chosen, now)
+    expect placed is not none
+  })
 
   if not is_saved { return }
   terms = Terms {
@@ -537,4 +540,26 @@ test "on any shift, an order holds its molds until it ends, and its ladle gets w
     shift.take_step(:wait(holds[i]))
     shift.take_step(:claim_ordered(crew))
   }
+}
+
+test "whatever happens while a tap is chosen, it's only saved if a full ladle would get its run" (
+  molds: [SmallMold; 10],
+  small: SmallLadle,
+  range: SmallRange,
+  steps: [Step; 3],
+) {
+  var shift = Shift {}
+  for crew in Crew.all { shift.take_step(:claim_work(crew, small, 20)) }
+  for it in molds { shift.take_step(:add_mold(it)) }
+  wanted = small.order(range)
+  chosen = choose_tap(shift.state, wanted, shift.now)
+  for step in steps { shift.take_step(step) }
+
+  full = small_floors.full_ladle(wanted, chosen.temperature_c, 0)
+  is_unspoiled = planner.plan(full, shift.ready_molds()) == chosen.run
+  refusal = if is_unspoiled and chosen.run.is_empty() { "nothing_to_pour" } else { "" }
+  _ = shift.attempt(refusal, (state, now) => {
+    placed = order_tap(edit state, "late", "head", wanted, chosen, now)
+    expect (placed is not none) == is_unspoiled and state.orders.get("late") == placed
+  })
 }

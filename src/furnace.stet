@@ -3,7 +3,7 @@
 import json { Json }
 import ./cooling { Cooling, CoolingRate }
 import ./planner { Candidate, Outset, Spot, Stop }
-import ./units { Celsius, Grade, Position, Second, Weight }
+import ./units { Celsius, Grade, Position, Weight }
 import ./walking { Pace }
 
 pub type HoldSeconds = Int where 1 <= it <= 3_600
@@ -21,28 +21,28 @@ pub data NewOrder is Json {
 
 const step_c = 5
 
-// A temperature, and the run that a full ladle would get at it.
+// A temperature, and the run that a full ladle would get at it. Its times count from the claim.
 pub data Trial { temperature_c: Celsius, run: List<Stop> }
 
 // Returns the coolest trial whose run no other beats. `candidates` come oldest first.
-pub fn best_trial(wanted: NewOrder, candidates: [Candidate], now: Second) -> Trial {
-  var celsius = wanted.coolest_c, best = trial_at(celsius, wanted, candidates, now)
+pub fn best_trial(wanted: NewOrder, candidates: [Candidate]) -> Trial {
+  var celsius = wanted.coolest_c, best = trial_at(celsius, wanted, candidates)
   while celsius < wanted.hottest_c {
     celsius = min(celsius + step_c, wanted.hottest_c)
-    hotter = trial_at(celsius, wanted, candidates, now)
+    hotter = trial_at(celsius, wanted, candidates)
     if merit(hotter.run) > merit(best.run) { best = hotter }
   }
 
   best
 }
 
-fn trial_at(celsius: Celsius, wanted: NewOrder, candidates: [Candidate], now: Second) -> Trial {
+pub fn trial_at(celsius: Celsius, wanted: NewOrder, candidates: [Candidate]) -> Trial {
   full = Outset {
     grade: wanted.grade,
     iron_kg: wanted.capacity_kg,
-    cooling: Cooling { read_c: celsius, read_at: now, rate: wanted.cooling_c_per_min },
+    cooling: Cooling { read_c: celsius, read_at: 0, rate: wanted.cooling_c_per_min },
     pace: wanted.walk_m_per_min,
-    start: Spot { position: wanted.position, free_at: now },
+    start: Spot { position: wanted.position, free_at: 0 },
   }
 
   Trial { temperature_c: celsius, run: planner.plan(full, candidates) }

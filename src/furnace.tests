@@ -13,7 +13,7 @@ const usual = NewOrder {
 
 // Shows the temperature, and then each mold's place in the list.
 fn best_for(molds: [Needs], wanted: NewOrder = usual) -> Text {
-  best = best_trial(wanted, numbered(molds), 0)
+  best = best_trial(wanted, numbered(molds))
   "{best.temperature_c}: {best.run.map(stop => stop.mold_id).join(" ")}"
 }
 
@@ -50,7 +50,7 @@ test "on any floor, the best trial is the one that's found by trying every degre
   molds: List<SmallMold>,
 ) {
   (wanted, candidates) = (small.order(range), numbered(molds.map(it => it.needs())))
-  expect best_trial(wanted, candidates, 7) == small_floors.slow_best_trial(wanted, candidates, 7)
+  expect best_trial(wanted, candidates) == small_floors.slow_best_trial(wanted, candidates)
 }
 
 test "a ladle of just the best run's weight gets that run, whenever it's claimed" (
@@ -60,7 +60,7 @@ test "a ladle of just the best run's weight gets that run, whenever it's claimed
   later: u16,
 ) {
   (wanted, candidates) = (small.order(range), numbered(molds.map(it => it.needs())))
-  best = best_trial(wanted, candidates, 0)
+  best = best_trial(wanted, candidates)
   tapped = Outset {
     ..small_floors.full_ladle(wanted, best.temperature_c, later),
     iron_kg: best.run.sum(stop => stop.needs.weight_kg),

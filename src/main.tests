@@ -1333,7 +1333,7 @@ test "crews that order and claim at the same time never get the same mold" {
     molds = List.filled_by(5, _ => report(molder, quick_mold()))
     replies = simulate(only: [], () => tasks.map_index(4, i => match i {
       0 | 1 => crew.post("/taps", order_json(40))
-      2 => other_crew.post("/taps", order_json(40))
+      2 => other_crew.with_header("idempotency-key", "k").post("/taps", order_json(40))
       else => head.post("/ladles", ladle_json(kg: 20))
     }))
 

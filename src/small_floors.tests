@@ -133,11 +133,11 @@ fn is_better(take run: List<Stop>, take rival: List<Stop>) -> Bool {
 }
 
 // What the furnace should tap. This calls the planner, but nothing of the furnace's.
-pub fn slow_best_trial(wanted: NewOrder, candidates: [Candidate], now: Second) -> Trial {
+pub fn slow_best_trial(wanted: NewOrder, candidates: [Candidate]) -> Trial {
   var trials = List<Trial>()
   for celsius in wanted.coolest_c..=wanted.hottest_c {
     if (celsius - wanted.coolest_c) % 5 != 0 and celsius != wanted.hottest_c { continue }
-    run = planner.plan(full_ladle(wanted, celsius, now), candidates)
+    run = planner.plan(full_ladle(wanted, celsius, 0), candidates)
     trials.push(Trial { temperature_c: celsius, run })
   }
 

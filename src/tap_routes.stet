@@ -6,7 +6,7 @@ import server/jobs
 import server/verbs { Verbs }
 import ./access
 import ./dispatch
-import ./furnace { NewOrder }
+import ./furnace { NewOrder, Trial }
 import ./order { Order, Turn }
 import ./paging { Page, PageSize }
 import ./state { database, State }
@@ -80,11 +80,32 @@ fn turn_view(state: State, turn: Turn) -> TurnView {
 
 fn place(caller: SignedIn<Text>, request: Request, wanted: NewOrder) -> Response {
   access.permit(caller, :order_tap)
+
+  // This only goes round again if another change has spoiled the chosen run.
+  loop {
+    now = Clock.now()
+    chosen = database.read(request, state => dispatch.choose_tap(state, wanted, now))
+    if try_place(caller, request, wanted, chosen) is some(response) { return response }
+  }
+}
+
+fn try_place(
+  caller: SignedIn<Text>,
+  request: Request,
+  wanted: NewOrder,
+  chosen: Trial,
+) -> Response? {
   database.write(request, caller, (state, tx) => {
     id = tx.new_id()
-    placed = dispatch.order_tap(edit state, id, tx.user_id, wanted, tx.now)
+    placed = dispatch.order_tap(edit state, id, tx.user_id, wanted, chosen, tx.now) else {
+      tx.rollback()  // This lets the request make another write.
+      fail error.conflict(code: "floor_changed")
+    }
+
     Created(view(state, id, placed, tx.now)).respond()
-  })
+  }) catch error.Error { code: "floor_changed", .. } {
+    none
+  }
 }
 
 data Wanted is http.Query {

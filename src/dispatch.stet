@@ -30,11 +30,24 @@ spec fn has_same_books(state: State, was: State, id: Str) -> Bool {
   before.closed_at is none and after.closed_at is none and after.has_booked(before, 0, 0, 0)
 }
 
+// Whether the only orders to have changed are still open, on the same terms.
+spec fn has_same_orders(state: State, was: State, now: Moment) -> Bool {
+  state.orders.has_same_origin(was.orders) and every id: Text {
+    state.orders.row(id) == was.orders.row(id)
+      or (was.orders.row(id) is some(before)
+        and state.orders.row(id) is some(after)
+        and before.is_open_at(now)
+        and after.is_open_at(now)
+        and after.terms == before.terms)
+  }
+}
+
 // Ends a mold's wait, and takes it out of any run or open order that it's in.
 fn settle(edit state: State, id: Str, mold: Mold, take fate: Fate, now: Moment) {
   claim state.molds.differs_only_at((old state).molds, id)
   claim state.molds.row(id) == Mold { ..mold, fate }
   claim state.ladles.has_same_origin((old state).ladles)
+  claim has_same_orders(state, old state, now)
   claim every ladle_id: Text {
     identical(state.ladles.row(ladle_id), (old state).ladles.row(ladle_id))
       or has_same_books(state, old state, ladle_id)
@@ -397,6 +410,7 @@ pub fn record_pours(
       and result.has_booked(was, result.poured_kg.units - was.poured_kg.units, 0, 0)
       and has_cast(state, old state, ladle_id, result.poured_kg.units - was.poured_kg.units)
       and has_only_settled(state, old state, ladle_id)
+      and has_same_orders(state, old state, now)
   }
 
   // A crew never takes a mold from another ladle's run or from an order, unless its own has held
@@ -426,6 +440,7 @@ pub fn record_pours(
     }
 
     invariant has_only_settled(state, old state, ladle_id)
+    invariant has_same_orders(state, old state, now)
     invariant has_cast(state, old state, ladle_id, drawn.poured_kg.units - planned.poured_kg.units)
 
     mold = state.molds.get(pour.mold_id)
@@ -561,6 +576,12 @@ fn candidates(state: State, ladle_id: Str?, now: Moment) -> List<Candidate> {
 
   var found = List<Candidate>()
   for row in state.molds.all_with_key(it => it.is_waiting, true) {
+    invariant every mold_id: Text {
+      if is_free_for(state, ladle_id, mold_id, now) {
+        _rest.rows_left().has(mold_id) or any it in found { it.mold_id == mold_id }
+      }
+    }
+
     if state.is_taken_from(ladle_id, row.key(), now) { continue }
     found.push(Candidate { mold_id: row.key(), needs: row.value().needs })
   }

@@ -134,6 +134,16 @@ pub fn State.open_order_of(self, crew_id: Str, now: Moment) -> Text? {
 
 // Makes each lapse final, so that setting the clock back can't open an order again.
 pub fn State.save_lapses(edit self, now: Moment) {
+  claim identical(self, State { ..old self, orders: @orders })
+  claim @orders.has_same_origin((old self).orders)
+  claim every id: Text {
+    @orders.row(id) == (old self).orders.row(id)
+      or ((old self).orders.row(id) is some(was)
+        and was.status is :open
+        and now >= was.terms.expires_at
+        and @orders.row(id) == Order { ..was, status: :lapsed })
+  }
+
   for id in @orders.all_by(it => it.lapses.index).through(now).keys() {
     _ = @orders.update(id, order => { order.status = order.status_at(now) })
   }

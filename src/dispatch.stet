@@ -7,7 +7,7 @@ import ./furnace { NewOrder, Trial }
 import ./ladle { Label, Ladle, Tap }
 import ./mold { Casting, Fate, Mold, Needs }
 import ./order { Order, Terms, Turn }
-import ./planner { Candidate, Spot }
+import ./planner { Candidate, Outset, Spot, Stop }
 import ./state { State }
 import ./units { Amount, Celsius, Grade, Position, Weight }
 import ./walking { Pace }
@@ -89,6 +89,29 @@ pub fn choose_tap(state: State, wanted: NewOrder, now: Moment) -> Trial {
   furnace.best_trial(wanted, candidates(state, none, now))
 }
 
+// Whether a run is sound for this ladle and has only ready molds, with their true needs. It's as
+// fair to thin castings as a ladle's own run.
+spec fn is_fit_to_order(state: State, full: Outset, run: [Stop], now: Moment) -> Bool {
+  planner.is_walkable(full.start, full.pace, run)
+    and run.sum(stop => stop.needs.weight_kg.units) <= full.iron_kg.units
+    and (every stop in run {
+      is_free_for(state, none, stop.mold_id, now)
+        and state.molds.row(stop.mold_id)?.needs == stop.needs
+        and planner.suits(full.grade, full.cooling, stop.needs, stop.arrives_at)
+        and planner.is_prompt(full, run, stop)
+    })
+    and every mold_id: Text {
+      if state.molds.row(mold_id) is some(mold) and is_free_for(state, none, mold_id, now) {
+        (any stop in run { stop.mold_id == mold_id })
+          or planner.is_crowded_out(full, run, mold.needs)
+      }
+    }
+}
+
+spec fn has_open_order(state: State, crew_id: Str, now: Moment) -> Bool {
+  any id: Text { state.is_open_order(id, crew_id, now) }
+}
+
 // Reserves the molds of the chosen run, and returns the order as it's saved. Returns none if a full
 // ladle would no longer get that run, and the tap then has to be chosen again.
 pub fn order_tap(
@@ -100,6 +123,28 @@ pub fn order_tap(
   now: Moment,
 ) -> Order? {
   require not state.orders.has(id)
+  claim identical(state, State { ..old state, orders: state.orders })
+  claim state.orders.differs_only_at((old state).orders, id)
+  claim if has_open_order(old state, crew_id, now) {
+    fails
+  } else {
+    succeeds or chosen.run.is_empty()
+  }
+
+  claim if succeeds { state.orders.row(id) == result }
+  claim if succeeds and result is some(placed) {
+    is_fit_to_order(old state, wanted.full_ladle(placed.terms.temperature_c), chosen.run, now)
+      and placed.is_open_at(now)
+      and placed.terms.crew_id == crew_id
+      and placed.terms.grade == wanted.grade
+      and placed.terms.temperature_c == chosen.temperature_c
+      and placed.terms.weight_kg.units == chosen.run.sum(stop => stop.needs.weight_kg.units)
+      and placed.terms.expires_at.seconds() == now.seconds() + wanted.hold_seconds
+      and placed.turns.size == chosen.run.size
+      and every i, stop in chosen.run {
+        placed.turns[i].mold_id == stop.mold_id and placed.turns[i].after_seconds == stop.arrives_at
+      }
+  }
 
   if state.open_order_of(crew_id, now) is not none {
     fail error.conflict("Claim or cancel your last order first.", code: "tap_open")
@@ -126,6 +171,9 @@ pub fn order_tap(
 }
 
 pub fn cancel_order(edit state: State, id: Str, now: Moment) {
+  claim succeeds == ((old state).orders.row(id) is some(was) and was.is_open_at(now))
+  claim if succeeds { state.orders.row(id)?.status == :cancelled }
+
   placed = error.found(state.orders.get(id))
   if placed.status_at(now) is not :open {
     fail error.conflict("That order has already ended.", code: "tap_ended")
@@ -169,6 +217,15 @@ pub fn claim_work(edit state: State, id: Str, crew_id: Str, new: NewLadle, now: 
       and result.start == Spot { position: new.position, free_at: now.seconds() }
       and result.closed_at is none
       and every mold_id: Text { result.has_held(mold_id) == result.holds(mold_id) }
+  }
+
+  // An accepted claim ends its own account's open order, and no other.
+  claim every order_id: Text {
+    if succeeds and (old state).is_open_order(order_id, crew_id, now) {
+      state.orders.row(order_id)?.status is some(:claimed(ladle_id)) and ladle_id == id
+    } else {
+      state.orders.row(order_id) == (old state).orders.row(order_id)
+    }
   }
 
   // However slow a crew says that it is, it's never sent where it can't get in time.

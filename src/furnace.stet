@@ -24,10 +24,46 @@ const step_c = 5
 // A temperature, and the run that a full ladle would get at it. Its times count from the claim.
 pub data Trial { temperature_c: Celsius, run: List<Stop> }
 
+// For claims: the ladle that an order is planned for. `trial_at` builds its own.
+pub spec fn NewOrder.full_ladle(self, celsius: Celsius) -> Outset {
+  Outset {
+    grade: @grade,
+    iron_kg: @capacity_kg,
+    cooling: Cooling { read_c: celsius, read_at: 0, rate: @cooling_c_per_min },
+    pace: @walk_m_per_min,
+    start: Spot { position: @position, free_at: 0 },
+  }
+}
+
+pub spec fn NewOrder.allows(self, celsius: Int) -> Bool {
+  @coolest_c <= celsius <= @hottest_c and ((celsius - @coolest_c) % 5 == 0 or celsius == @hottest_c)
+}
+
+// Whether a run is worse than the best trial's, or only as good and no cooler.
+spec fn yields_to(best: Trial, other: Trial) -> Bool {
+  merit(other.run) < merit(best.run)
+    or (merit(other.run) == merit(best.run) and other.temperature_c >= best.temperature_c)
+}
+
 // Returns the coolest trial whose run no other beats. `candidates` come oldest first.
 pub fn best_trial(wanted: NewOrder, candidates: [Candidate]) -> Trial {
+  claim wanted.allows(result.temperature_c)
+  claim result == trial_at(result.temperature_c, wanted, candidates)
+  claim every other: Celsius {
+    if wanted.allows(other) { yields_to(result, trial_at(other, wanted, candidates)) }
+  }
+
   var celsius = wanted.coolest_c, best = trial_at(celsius, wanted, candidates)
   while celsius < wanted.hottest_c {
+    invariant wanted.allows(celsius) and wanted.allows(best.temperature_c)
+    invariant best.temperature_c <= celsius
+      and best == trial_at(best.temperature_c, wanted, candidates)
+    invariant every other: Celsius {
+      if wanted.allows(other) and other <= celsius {
+        yields_to(best, trial_at(other, wanted, candidates))
+      }
+    }
+
     celsius = min(celsius + step_c, wanted.hottest_c)
     hotter = trial_at(celsius, wanted, candidates)
     if merit(hotter.run) > merit(best.run) { best = hotter }
@@ -37,6 +73,9 @@ pub fn best_trial(wanted: NewOrder, candidates: [Candidate]) -> Trial {
 }
 
 pub fn trial_at(celsius: Celsius, wanted: NewOrder, candidates: [Candidate]) -> Trial {
+  claim result.temperature_c == celsius
+  claim result.run == planner.plan(wanted.full_ladle(celsius), candidates)
+
   full = Outset {
     grade: wanted.grade,
     iron_kg: wanted.capacity_kg,

@@ -127,7 +127,15 @@ pub fn State.is_taken_from(self, ladle_id: Str?, mold_id: Str, now: Moment) -> B
     or @order_reserving(mold_id, now) is not none
 }
 
+pub spec fn State.is_open_order(self, order_id: Str, crew_id: Str, now: Moment) -> Bool {
+  @orders.row(order_id) is some(order) and order.is_open_at(now) and order.terms.crew_id == crew_id
+}
+
 pub fn State.open_order_of(self, crew_id: Str, now: Moment) -> Text? {
+  claim every order_id: Text {
+    (result == order_id) == @is_open_order(order_id, crew_id, now)
+  }
+
   (order_id, order) = try @orders.find(it => it.open_crew, crew_id)
   if order.status_at(now) is :open { order_id } else { none }
 }

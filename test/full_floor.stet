@@ -1,5 +1,6 @@
 // Runs the built server on the largest floor that it allows: 10,000 waiting molds, and a run that's
-// one short of the longest, so that the planner tries every other mold in every gap.
+// one short of the longest, so that the planner tries every other mold in every gap. An order
+// does that at each of 21 temperatures.
 import exec
 import json { Json }
 import settings
@@ -13,6 +14,7 @@ data Saved is Json { id: Text }
 data Stop is Json { mold_id: Text }
 data Pour is Json { mold_id: Text, began_at: Moment }
 data Ladle is Json { id: Text, run: List<Stop>, remaining_kg: Kg }
+data Order is Json { id: Text, status: Text, weight_kg: Kg, molds: List<Stop> }
 data Pours is Json { pours: List<Pour> }
 data Castings is Json { items: List<Pour> }
 
@@ -56,6 +58,11 @@ const ladle_json = """
    "position": \{"x_m": 0, "y_m": 0}}
   """
 
+const order_json = """
+  \{"grade": "FG260", "capacity_kg": 1500, "coolest_c": 1400, "hottest_c": 1500,
+   "cooling_c_per_min": 1, "position": \{"x_m": 0, "y_m": 0}}
+  """
+
 fn main() {
   url = settings.url("URL") else panic("URL isn't set")
   var api = web.Client { site: web.site(url) }, server = start()
@@ -73,6 +80,11 @@ fn main() {
   session = crew.post_json<Session>("/login", `{"name":"kumar","password":"a long password"}`)
   crew.auth = web.bearer_from_secret(copy session.token, url)
 
+  ordering = Clock.monotonic()
+  order = crew.post_json<Order>("/taps", order_json)
+  Console.print("ordered {order.molds.size} molds in {Clock.monotonic() - ordering}")
+  if order.molds.size != pourable_molds { panic("the order has {order.molds.size} molds") }
+
   began = Clock.monotonic()
   ladle = crew.post_json<Ladle>("/ladles", ladle_json)
   Console.print("planned {ladle.run.size} stops in {Clock.monotonic() - began}")
@@ -88,5 +100,9 @@ fn main() {
   if api.get_json<Ladle>("/ladles/{ladle.id}").remaining_kg != 502 { panic("the iron is wrong") }
   castings = api.get_json<Castings>("/castings?ladle_id={ladle.id}&limit=500").items
   if castings.size != pourable_molds { panic("there are {castings.size} castings") }
+  if api.get_json<Order>("/taps/{order.id}") != Order { ..order, status: "claimed" } {
+    panic("the order is wrong")
+  }
+
   if exec.stop(server, :term, 10s) is not :exited(0) { panic("the server didn't stop cleanly") }
 }

@@ -13,6 +13,7 @@ data Molds is Json { items: List<Mold> }
 data Stop is Json { mold_id: Text }
 data Ladle is Json { id: Text, run: List<Stop> }
 data Pour is Json { mold_id: Text, off_run: Bool }
+data Order is Json { id: Text, molds: List<Stop> }
 data Pours is Json { pours: List<Pour> }
 data Casting is Json { ladle_id: Text, in_window: Bool, began_at: Moment? }
 data Castings is Json { items: List<Casting> }
@@ -21,6 +22,11 @@ const saved_files = embed "old_data/"
 
 const ladle_json = """
   \{"grade": "FG260", "weight_kg": 20, "temperature_c": 1450, "position": \{"x_m": 0, "y_m": 0}}
+  """
+
+const order_json = """
+  \{"grade": "FG260", "capacity_kg": 20, "coolest_c": 1400, "hottest_c": 1480,
+   "position": \{"x_m": 0, "y_m": 0}}
   """
 
 fn log_in(name: Str) -> web.Client {
@@ -54,7 +60,11 @@ fn main() {
   _ = head.request("/molds/{mistyped.id}", web.Request { method: "DELETE" })
   if head.get_json<Mold>("/molds/{mistyped.id}").status != "withdrawn" { panic("it still waits") }
 
-  // The other was only ever in the saved run, and that counts.
+  // An old mold can be reserved.
+  order = selvi.post_json<Order>("/taps", order_json)
+  if order.molds != [Stop { mold_id: held.id }] { panic("the order wasn't given the mold") }
+
+  // That mold was only ever in the saved run, and that counts.
   other = selvi.post_json<Ladle>("/ladles", ladle_json)
   if other.run != [Stop { mold_id: held.id }] { panic("the other crew wasn't given the mold") }
   pours = json.encode(Pours { pours: [Pour { mold_id: held.id, off_run: true }] })

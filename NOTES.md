@@ -65,6 +65,8 @@ None.
 - A ladle that was saved with no record of its earlier runs counts from its saved run.
 - A pour of the wrong grade, or into a withdrawn mold, isn't a casting. Report that iron as a spill.
 - Runs are planned in whole seconds, and a report counts as made at the start of its second.
+- An order's temperature is chosen from the floor as it stood during the request. A mold that's
+  reported or freed in that instant may be missed, if it only suits another temperature.
 - An order doesn't count on the molds in its crew's own open ladle. Closing that ladle frees them,
   which changes the floor, so the next run may differ from the order.
 - A mold that's reserved by a crew's own order is out of bounds for its open ladle too, unless that

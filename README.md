@@ -1,8 +1,9 @@
 # Pour While It's Hot
 
 A foundry dispatcher that gives each ladle crew a sequence of molds to fill before the iron cools.
-Molders report molds, a crew claims a run with its ladle, and the supervisor sees the leftover metal
-and each casting's ladle. It's a JSON service over HTTP, which saves each change before it replies.
+Molders report molds, a crew orders a tap and claims a run with its ladle, and the supervisor sees the
+leftover metal and each casting's ladle. It's a JSON service over HTTP, which saves each change
+before it replies.
 
 Thin, demanding castings get the iron first. If the iron is still too hot for one, the crew is told
 when to start, and meanwhile pours the most demanding molds that won't make it late. NOTES.md has
@@ -23,6 +24,8 @@ and password, and have the new head disable the old. It listens on `HOST` and `P
 
     MOLD=$(api /molds --json '{"part": "impeller", "grade": "FG260", "weight_kg": 42.5, "wall_mm": 4,
       "min_c": 1400, "max_c": 1450, "pour_seconds": 20, "position": {"x_m": 30, "y_m": 5}}' | field id)
+    api /taps --json '{"grade": "FG260", "capacity_kg": 100, "coolest_c": 1400, "hottest_c": 1480,
+      "position": {"x_m": 0, "y_m": 0}}'
     LADLE=$(api /ladles --json '{"grade": "FG260", "weight_kg": 100, "temperature_c": 1455,
       "position": {"x_m": 0, "y_m": 0}}' | field id)
     api /ladles/$LADLE
@@ -39,8 +42,11 @@ A supervisor may use them all. A field with `?` can be left out.
 | Route | Who | What it takes or does |
 |-|-|-|
 | `POST /molds` | molder | `part`, `grade`, `weight_kg` (with gates and risers), `wall_mm` (thinnest section), `min_c` (at least 1100), `max_c`, `pour_seconds`, `position` |
-| `GET /molds`, `GET /molds/:id` | all staff | Oldest first. `?status=` is `ready`, `assigned`, `poured` or `withdrawn` |
+| `GET /molds`, `GET /molds/:id` | all staff | Oldest first. `?status=` is `ready`, `reserved`, `assigned`, `poured` or `withdrawn` |
 | `DELETE /molds/:id` | all staff | Withdraws a mold that hasn't been poured |
+| `POST /taps` | crew | Orders a tap: `grade`, `capacity_kg`, `position`, `coolest_c`, `hottest_c` (0 to 100 above it), `cooling_c_per_min?` (10), `walk_m_per_min?` (50), `hold_seconds?` (600, up to 3600). One open order for each account |
+| `GET /taps`, `GET /taps/:id` | all staff | Newest first. `?status=` is `open`, `claimed`, `cancelled` or `lapsed` |
+| `DELETE /taps/:id` | its crew | Cancels an open order. One that has ended gets 409 `tap_ended` |
 | `POST /ladles` | crew | Claims a run: `grade`, `weight_kg`, `temperature_c`, `position`, `label?`, `cooling_c_per_min?` (10), `walk_m_per_min?` (50). One open ladle for each account |
 | `GET /ladles/:id` | all staff | The ladle's kilograms and its run |
 | `POST /ladles/:id/readings` | its crew | `temperature_c`, `position?`, `cooling_c_per_min?` |
@@ -55,12 +61,23 @@ A supervisor may use them all. A field with `?` can be left out.
 | `POST /login`, `POST /logout`, `PUT /password` | all staff | `name` and `password`; nothing; `old_password` and `new_password` |
 | `GET /healthz` | anyone | Says whether the server is up |
 
+- **Order a tap before you fill the ladle,** to learn its `temperature_c`, `weight_kg` and `molds`.
+  A full ladle's run is planned at `coolest_c`, each 5 °C step above it, and `hottest_c`. Runs are
+  compared from their most demanding mold down, a run that goes on beats one that ends, and ties go
+  to the coolest. You get 409 `tap_open` if you have an open order, or else `nothing_to_pour` if every
+  run is empty. Claiming without an order works too.
+- An open order's molds are `reserved` and show its `tap_id`. No ladle or other order is given them.
+  One that's withdrawn or poured just leaves the order, whose figures and times stay as they were.
+- **Your next accepted claim ends your order,** which then shows its `ladle_id`. The run is planned
+  from what you report, among the order's molds and the ready ones, with no preference. With no
+  claim, the order lapses at `expires_at`. Molds that are freed join other runs at their next report.
 - **Each reading, pour and spill replies with a new run,** which replaces the old one. So report all
   the molds that you've filled in one request, in the order that you poured them. If you filled one
   that isn't in the run, confirm it with `"off_run": true`. Report pours before a reading or a spill,
   which could otherwise free a mold that you've filled for another crew.
-- A mold that's in another ladle's run, and has never been in yours, gets 409 `in_another_run` even
-  with `off_run`. If you did fill it, ask a supervisor, who can report it on your ladle.
+- A mold that's reserved or in another ladle's run, and has never been in yours, gets 409
+  `in_another_run` even with `off_run`. If you did fill it, ask a supervisor, who can report it on
+  your ladle.
 - **Pour each stop between its `arrive_at` and its `pour_by`.** After that it's marked `is_overdue`,
   and you should take a reading.
 - **Give each pour's `began_at`,** written like `arrive_at`. Its casting shows that second, and is
@@ -73,10 +90,11 @@ A supervisor may use them all. A field with `?` can be left out.
 - Kilograms have up to two decimal places, and temperatures are whole °C. A grade is in capitals with
   no spaces. A position is `{"x_m", "y_m"}` in whole metres, and crews walk along those two axes.
 - Lists come as `{"items", "next"}`, and take `?limit=` (100, up to 500) and `?cursor=` (the last
-  `next`). Errors come as `{"error", "message"}`.
+  `next`). A page of long orders may end before its limit. Errors come as `{"error", "message"}`.
 - Send an `Idempotency-Key` header with each report, and a retry won't be booked twice.
 - Up to 10,000 molds can wait at once, and a run shows up to 500 stops at a time. At that size,
-  planning took about 0.2 seconds. All history is kept in memory as well as on disk.
+  planning took about 0.2 seconds, and an order about a second, during most of which other reports
+  go on. Orders that want the same molds take turns. All history is kept in memory as well as on disk.
 
 ## How we know it's right
 
@@ -92,9 +110,9 @@ A supervisor may use them all. A field with `?` can be left out.
   what a report leaves out stays as it was. After pours, the crew is at the last mold in the report.
 - A new run starts at the time of the report. If the clock has been set back, it starts no earlier
   than the last run did, unless the report is a fresh reading.
-- A new run has only waiting molds that no other ladle holds. Any such mold that it leaves out is of
-  another grade, or the stops that are at least as thin and demanding leave it no iron or no time, or
-  there are 500 of them. An easier mold is never the reason.
+- A new run has only waiting molds that no other ladle or open order holds. Any such mold that it
+  leaves out is of another grade, or the stops that are at least as thin and demanding leave it no
+  iron or no time, or there are 500 of them. An easier mold is never the reason.
 - Each stop in a new run has the first time that it could have. At any earlier one, the iron would
   be too hot, the crew couldn't be there yet, or a stop that's at least as demanding would be in the
   way. So an easier mold only goes first in a time that a harder one in the run couldn't use.
@@ -104,11 +122,24 @@ A supervisor may use them all. A field with `?` can be left out.
   `poured_kg` grows by just that much. Any `began_at` is the reported second, and lies between the
   claim and the start of the new run. `in_window` is as it's described above, with a time or without.
 
+**Proved,** for every order that's accepted:
+- Its molds were waiting, in no run and in no other open order. A full ladle at its temperature would
+  reach each of them in range at its `after_seconds`, and thin castings come first as in any run.
+- Its weight is their total, and fits the capacity. It expires `hold_seconds` after its own second.
+  Its account had no open order, and no mold, ladle or other order changes.
+- Its account's next accepted claim ends it, if it's still open, and no other claim does. It can be
+  cancelled just while it's open.
+
+**Proved** of the choice of temperature: it's one of those that are to be tried, no other's run ranks
+higher, and no cooler one's ranks as high. How two runs rank is only tested.
+
 **Proved,** for every route, and also checked on every change: a casting's record, a mold's needs, a
 ladle's crew, grade and first weight, and a closed ladle never change. Iron that's been booked as
-poured or spilled never comes back into a ladle. Only a supervisor can book a mold that's in another
-ladle's run, unless the ladle that it's booked to remembers it from a run of its own. No new mold has
-a `min_c` below 1100.
+poured or spilled never comes back into a ladle. Only a supervisor can book a mold that's reserved or
+in another ladle's run, unless the ladle that it's booked to remembers it from a run of its own. No
+new mold has a `min_c` below 1100. An order keeps its crew, grade, weight, temperature and
+`expires_at`. It can't lapse before that time or end in another way from then on, and once its end
+has been saved it never changes.
 
 **Proved** of what's shown: a ladle's kilograms, and its stops' molds, places and arrivals, are the
 stored ones. The iron is predicted to be in range from each `arrive_at` to its `pour_by`, and too
@@ -119,20 +150,28 @@ cold a second later. A casting is shown with its own part, grade, ladle, weight,
 - Thin castings come first when a run is planned. A mold that's reported or freed later, or iron
   that a withdrawal frees, isn't looked at until the crew's next report.
 - A run isn't proved to be the best one. Another order of equally demanding molds might fit more in.
+- An order's temperature is chosen just before it's saved. If the floor changes in between, it's
+  chosen again only if the run at that temperature has changed.
 - They start once a request has been read and handed to src/dispatch.stet, and end before a reply is
   written as JSON. They take the store's word for what its tables and indexes do.
 
 **Checked on every change,** which isn't saved if it breaks one of these:
 - No mold is in two runs, or twice in one. A run has only waiting molds, with their true needs.
+- No mold is in two open orders, twice in one, or in both an open order and a run. An open order has
+  only waiting molds, and an order only loses those that no longer wait.
 - What a ladle has poured is the weight of the castings that name it.
-- A crew has one open ladle at most, and at most 10,000 molds wait.
+- A crew has one open ladle and one open order at most, and at most 10,000 molds wait.
 
 **Only tested:**
 - That a valid report of pours is accepted, and which error each refusal gives. Generated shifts
   compare those, and every run, with books that are kept from the reports alone.
+- That a ladle claimed with its order's figures, place and rates, on an unchanged floor, gets just
+  that order's molds and times, with no spare iron. Generated shifts check that, which orders are
+  accepted, and each order's temperature against a slow, plain search.
+- That orders are shown correctly, and that a lapse is saved even if nothing else happens.
 - That ties go to the mold that can be started soonest and then to the oldest, and that nobody
   else's report moves a crew's stops or changes which waiting molds its ladle remembers.
 - That requests are read and replies written correctly, that a mold is stored as it was reported,
   which rows go into each list and total, and the exact `predicted_c` and `planned_c`.
-- That data from the last release still opens, and that a ladle in it counts from its saved run.
+- That data from an earlier release still opens, and that a ladle in it counts from its saved run.
 - Who may do what, and that reports survive crashes, retries and races.

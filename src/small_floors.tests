@@ -76,10 +76,11 @@ pub fn first_room(outset: Outset, run: [Stop], extra: Needs) -> Int? {
   if extra.grade != outset.grade { return none }
   if run.sum(stop => stop.needs.weight_kg) + extra.weight_kg > outset.iron_kg { return none }
 
-  // In 20 minutes, the hottest small ladle is too cold for any small mold.
-  for at in outset.cooling.read_at..=outset.cooling.read_at + 1200 {
+  // In 45 minutes, the hottest small ladle or order is too cold for any small mold.
+  for at in outset.cooling.read_at..=outset.cooling.read_at + 2700 {
     parts = parts_left(outset.cooling, at)
-    if not (extra.min_c * 600 <= parts <= extra.max_c * 600) { continue }
+    if parts < extra.min_c * 600 { break }
+    if parts > extra.max_c * 600 { continue }
     is_clear = run.all(stop => {
       gap = if stop.arrives_at <= at {
         at - stop.arrives_at - stop.needs.pour_seconds

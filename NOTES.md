@@ -2,7 +2,12 @@
 
 ## Open questions about the spec
 
-None.
+- **What should a correction do if it leaves too little iron for the run?** The ticket doesn't say,
+  and rule 3 doesn't let the run stand. For now it's accepted, and the stops that can't be filled are
+  dropped, as under "Other rules". One of those may be the stop that the crew is walking to.
+- **What if the corrected weight is less than what's been poured and spilled?** The ticket lists no
+  refusal for that, but the ladle would hold less than nothing. For now it gets 409
+  `not_enough_iron`. So a pour or a spill that was booked too high can keep out the true weight.
 
 ## Rules that must always hold
 
@@ -10,12 +15,13 @@ None.
 2. A mold is only assigned if the iron is predicted to be within its range when the crew arrives,
    allowing for the walking and pouring that come before it.
 3. No mold is planned for a ladle that can't fill it completely.
-4. Each ladle's kilograms equal those poured, spilled and returned, plus what's still in it. A
-   closed ladle has nothing in it.
+4. Each ladle's kilograms, as last corrected, equal those poured, spilled and returned, plus what's
+   still in it. That's never less than nothing, and a closed ladle has nothing in it.
 5. Two crews are never sent to the same mold, and nobody is sent to one that's poured or withdrawn.
 6. Every casting names the ladle that it came from, and that record never changes.
 7. When a run is planned, a thinner, more demanding casting never loses its iron or its turn to an
-   easier one. Every waiting mold that no other ladle or open order holds is considered.
+   easier one. Every waiting mold that no other ladle or open order holds is considered. Nor does it
+   lose its iron to an easier one when a correction cuts the run.
 8. A casting with a `began_at` is `in_window` exactly when the iron is predicted within its range at
    that second.
 9. A crew can never book a mold that's reserved or in another ladle's run, and has never been in its
@@ -26,6 +32,9 @@ None.
     gets exactly that order's molds, at those seconds, with no spare iron.
 13. An order keeps its grade, weight, temperature and times. It ends once, and then keeps the molds
     that it had. It's never open from its `expires_at` on.
+14. A ladle's `claimed_kg` never changes.
+15. A correction never changes a casting, or what has been poured or spilled.
+16. A correction never gives a crew a new stop, or changes a stop's time.
 
 ## Other rules
 
@@ -42,7 +51,13 @@ None.
   lowest temperature.
 - A crew that goes silent keeps its molds until it or a supervisor reports on the ladle.
 - A pour, a spill or a close can't be corrected. A wrong reading is mended by sending another.
-- No more than a ladle's claimed weight can be booked, and a ladle can't be topped up.
+- No more than a ladle's weight, as last corrected, can be booked.
+- If a correction leaves too little iron for the run, the iron goes to its stops from the most
+  demanding down, and among equals to the earliest. A stop that can't be filled from what's left is
+  dropped, and a lighter, easier one may then stay. Correcting the weight back doesn't restore it.
+- A mold that a correction drops is `ready` at once, and still counts as having been in that run.
+- A correction doesn't count as a report in the rules here. It frees no overdue stop that there's
+  iron for, and doesn't move the ladle's time.
 - Among equally demanding molds, the one that can be started soonest goes first, and then the oldest.
 - A mold stays with the ladle that it's assigned to, even if a later ladle would suit it better.
 - A new run starts from the time of the report, at the crew's last known position: that of its

@@ -182,6 +182,21 @@ pub fn plan(outset: Outset, candidates: [Candidate]) -> List<Stop> {
   draft.stops
 }
 
+// What's left of a run for a ladle that turns out to have only `iron_kg`. As in `plan`, the most
+// demanding molds get the iron first, and among equals the earliest. No stop moves.
+pub fn cut(run: [Stop], iron_kg: Amount) -> List<Stop> {
+  var kept = copy run, spare_kg = iron_kg
+  for stop in run.sorted_by(it => demand(it.needs)) {
+    if stop.needs.weight_kg <= spare_kg {
+      spare_kg -= stop.needs.weight_kg
+    } else {
+      _ = kept.remove(kept.find(stop) else panic("each stop is only dropped once"))
+    }
+  }
+
+  kept
+}
+
 // Sorts the thinnest wall first, and then the mold that needs the hottest iron.
 pub fn demand(needs: Needs) -> (Int, Int) { (needs.wall_mm.units, -needs.min_c) }
 

@@ -11,9 +11,11 @@ const ladle = Outset {
 }
 
 // Shows each stop as the mold's place in the list, and its time.
-fn run_for(molds: [Needs], outset: Outset = ladle) -> Text {
-  plan(outset, numbered(molds)).map(stop => "{stop.mold_id}@{stop.arrives_at}").join(" ")
+fn shown(run: [Stop]) -> Text {
+  run.map(stop => "{stop.mold_id}@{stop.arrives_at}").join(" ")
 }
+
+fn run_for(molds: [Needs], outset: Outset = ladle) -> Text { shown(plan(outset, numbered(molds))) }
 
 expect run_for([]) == ""
 expect run_for([needs(grade: "SG500/7"), needs()]) == "1@0"
@@ -59,6 +61,35 @@ test "a run has at most 500 stops" {
   expect plan(slow, numbered(List.filled(501, needs(kg: 0.1)))).size == 500
 }
 
+// ## Cutting a run
+
+fn cut_for(molds: [Needs], iron_kg: Amount) -> Text {
+  shown(cut(plan(ladle, numbered(molds)), iron_kg))
+}
+
+expect cut_for([], 0) == ""
+
+test "a cut keeps the stops that can still be filled to the top, and among equals the earliest" {
+  equals = [needs(x_m: 10), needs()]
+  expect cut_for(equals, 80) == "1@0 0@40"
+  expect cut_for(equals, 79.99) == "1@0"
+  expect cut_for(equals, 39.99) == ""
+}
+
+test "a cut drops an easier stop before a more demanding one, even if it comes first" {
+  for hard in [needs(wall_mm: 3, max_c: 1440), needs(min_c: 1400, max_c: 1440)] {
+    expect cut_for([hard, needs()], 80) == "1@0 0@60"
+    expect cut_for([hard, needs()], 79) == "0@60"
+  }
+}
+
+test "a cut gives an easier stop the iron that's too little for a thinner one" {
+  molds = [needs(kg: 30, wall_mm: 3), needs(kg: 50, wall_mm: 4), needs(kg: 10)]
+  expect cut_for(molds, 80) == "0@0 1@30"
+  expect cut_for(molds, 79) == "0@0 2@60"
+  expect cut_for(molds, 29) == "2@60"
+}
+
 // ## Generated floors
 
 test "a mold is left out only if those at least as demanding leave no room for it" (
@@ -102,4 +133,14 @@ test "easier molds change neither which harder ones are poured, nor when" (
   harder = candidates.filter(candidate => not is_harder(bar.needs(), candidate.needs))
   expect plan(outset, harder)
     == plan(outset, candidates).filter(stop => not is_harder(bar.needs(), stop.needs))
+}
+
+test "a cut keeps just the stops that the more demanding and the earlier ones leave iron for" (
+  small: SmallLadle,
+  molds: [SmallMold; 10],
+  lighter: SmallLadle,
+) {
+  run = plan(small.outset(), numbered(molds.map(it => it.needs())))
+  iron_kg = lighter.outset().iron_kg
+  expect cut(run, iron_kg) == small_floors.slow_cut(run, iron_kg)
 }

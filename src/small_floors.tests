@@ -3,7 +3,7 @@ import ./cooling { Cooling }
 import ./furnace { NewOrder, Trial }
 import ./mold { Needs }
 import ./planner { Candidate, Outset, Spot, Stop }
-import ./units { Celsius, Position, Second }
+import ./units { Celsius, Kg, Position, Second }
 
 // These ranges are small, so that molds often tie, and compete for iron and for time.
 pub type Few = Int where 0 <= it <= 3
@@ -122,6 +122,18 @@ pub fn full_ladle(wanted: NewOrder, celsius: Celsius, now: Second) -> Outset {
 fn take_hardest(edit run: List<Stop>) -> Needs? {
   index = try run.find_where(stop => not run.any(other => is_harder(other.needs, stop.needs)))
   run.remove(index).needs
+}
+
+// The stops that a ladle with only this much iron should keep. This calls nothing of the planner's.
+pub fn slow_cut(run: [Stop], iron_kg: Kg) -> List<Stop> {
+  var undecided = copy run, filled = List<Stop>()
+  while undecided.find_where(it => not undecided.any(other => is_harder(other.needs, it.needs)))
+      is some(index) {
+    stop = undecided.remove(index)
+    if filled.sum(it => it.needs.weight_kg) + stop.needs.weight_kg <= iron_kg { filled.push(stop) }
+  }
+
+  run.filter(stop => filled.has(stop))
 }
 
 fn is_better(take run: List<Stop>, take rival: List<Stop>) -> Bool {

@@ -339,6 +339,14 @@ pub fn record_spill(edit state: State, id: Str, kg: Weight, now: Moment) -> Ladl
   save_replanned(edit state, id, ladle, now)
 }
 
+// Unlike a report, this doesn't plan a new run. Any molds that it drops are free for others.
+pub fn correct_weight(edit state: State, id: Str, kg: Weight) -> Ladle {
+  var ladle = find_open(state, id)
+  ladle.correct_weight(kg)
+  state.ladles.put(id, ladle)
+  ladle
+}
+
 pub data Closing is Json { returned_kg: Amount, spilled_kg: Amount = 0 }
 
 pub fn close(edit state: State, id: Str, closing: Closing, now: Moment) -> Ladle {

@@ -10,6 +10,7 @@ import ./walking { Pace }
 pub type Label = Text where not it.is_blank() and it.size <= 200, "must be 1 to 200 bytes of text"
 
 // What a crew's claim settles for good. `label` is the foundry's own name, such as a heat number.
+// `weight_kg` is the figure that was claimed, and the books go by `Ladle.weight_kg`.
 pub data Tap {
   crew_id: Text,
   claimed_at: Moment,
@@ -29,13 +30,14 @@ pub type Ladle {
   pub readonly spilled_kg: Amount = 0,
   pub readonly returned_kg: Amount = 0,
   pub readonly closed_at: Moment? = none,
+  corrected_kg: Weight? = none,
 
   // The molds of its earlier runs. This is frozen because each lookup copies the ladle.
   earlier_molds: Frozen<Set<Text>> = Frozen.of(Set()),
 }
   // Every kilogram is accounted for.
-  claim @tap.weight_kg == @poured_kg + @spilled_kg + @returned_kg + @remaining_kg
-  claim if @closed_at is not none { @tap.weight_kg == @poured_kg + @spilled_kg + @returned_kg }
+  claim @weight_kg() == @poured_kg + @spilled_kg + @returned_kg + @remaining_kg
+  claim if @closed_at is not none { @weight_kg() == @poured_kg + @spilled_kg + @returned_kg }
 
   // Each mold has the ladle's grade, and the iron is within its range on arrival.
   claim every stop in @run {
@@ -76,6 +78,7 @@ pub spec fn Ladle.outset(self) -> Outset {
 // For claims: whether this is the same filling as `was`, with these amounts booked since.
 pub spec fn Ladle.has_booked(self, was: Ladle, poured: Int, spilled: Int, returned: Int) -> Bool {
   @tap == was.tap
+    and @weight_kg() == was.weight_kg()
     and @poured_kg.units == was.poured_kg.units + poured
     and @spilled_kg.units == was.spilled_kg.units + spilled
     and @returned_kg.units == was.returned_kg.units + returned
@@ -99,6 +102,9 @@ pub spec fn Ladle.resumes(self, was: Ladle, position: Position, now: Moment) -> 
 pub fn Ladle.new(take tap: Tap, cooling: Cooling, start: Spot) -> Ladle {
   Ladle { remaining_kg: tap.weight_kg, tap, cooling, start }
 }
+
+// What the ladle held when it was full, as last corrected.
+pub fn Ladle.weight_kg(self) -> Weight { @corrected_kg else @tap.weight_kg }
 
 // The iron that no mold in the run needs.
 pub fn Ladle.spare_kg(self) -> Amount { @remaining_kg - @run.sum(stop => stop.needs.weight_kg) }
@@ -192,6 +198,26 @@ pub fn Ladle.spill(edit self, kg: Weight) {
   @clear_run()
   @remaining_kg -= kg
   @spilled_kg += kg
+}
+
+// Takes `kg` as what the ladle held when it was full. The crew is acting on the run, so that only
+// loses the stops that can no longer be filled.
+pub fn Ladle.correct_weight(edit self, kg: Weight) {
+  proved require @is_open()
+
+  booked_kg = @weight_kg() - @remaining_kg
+  if kg < booked_kg {
+    fail error.conflict(
+      "That's less than the {booked_kg} kg that's already been poured or spilled.",
+      code: "not_enough_iron",
+    )
+  }
+
+  kept = planner.cut(@run, kg - booked_kg)
+  @clear_run()  // so that it remembers the stops that are dropped
+  @corrected_kg = kg
+  @remaining_kg = kg - booked_kg
+  @run = kept
 }
 
 // The crew has to account for exactly what's left, so that no difference is booked unseen.

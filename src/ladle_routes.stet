@@ -18,6 +18,7 @@ pub fn add_routes(edit router: http.Router<Text>) {
   router.write("POST /ladles/:id/readings", report_reading)
   router.write("POST /ladles/:id/replan", replan)
   router.write("POST /ladles/:id/spills", report_spill)
+  router.write("POST /ladles/:id/weight", correct_weight)
   router.write("POST /ladles/:id/close", close)
 }
 
@@ -35,7 +36,7 @@ fn show(_: SignedIn<Text>, request: Request, id: Str) -> LadleView {
   database.read(request, state => ladle_view.of(id, error.found(state.ladles.get(id)), now))
 }
 
-// Every report on a ladle goes through here, and gets the ladle as it is afterward.
+// Every report or correction goes through here, and gets the ladle as it is afterward.
 fn report(
   caller: SignedIn<Text>,
   request: Request,
@@ -78,6 +79,12 @@ data Spill is Json { kg: Weight }
 
 fn report_spill(caller: SignedIn<Text>, request: Request, id: Str, body: Spill) -> Response {
   report(caller, request, id, (state, tx) => dispatch.record_spill(edit state, id, body.kg, tx.now))
+}
+
+data Correction is Json { weight_kg: Weight }
+
+fn correct_weight(caller: SignedIn<Text>, request: Request, id: Str, body: Correction) -> Response {
+  report(caller, request, id, (state, _) => dispatch.correct_weight(edit state, id, body.weight_kg))
 }
 
 fn close(caller: SignedIn<Text>, request: Request, id: Str, body: Closing) -> Response {

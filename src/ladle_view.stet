@@ -30,6 +30,7 @@ pub data LadleView {
   closed_at: Moment?,
   grade: Text,
   weight_kg: Kg,
+  claimed_kg: Kg,
   poured_kg: Kg,
   spilled_kg: Kg,
   returned_kg: Kg,
@@ -55,7 +56,8 @@ spec fn shows(shown: StopView, stop: Stop, iron: Cooling, now: Moment) -> Bool {
 
 pub fn of(id: Str, stored: Ladle, now: Moment) -> LadleView {
   claim result.id == id and result.grade == stored.tap.grade
-  claim result.weight_kg == stored.tap.weight_kg
+  claim result.weight_kg == stored.weight_kg()
+    and result.claimed_kg == stored.tap.weight_kg
     and result.poured_kg == stored.poured_kg
     and result.spilled_kg == stored.spilled_kg
     and result.returned_kg == stored.returned_kg
@@ -83,7 +85,8 @@ pub fn of(id: Str, stored: Ladle, now: Moment) -> LadleView {
     claimed_at: stored.tap.claimed_at,
     closed_at: stored.closed_at,
     grade: stored.tap.grade,
-    weight_kg: stored.tap.weight_kg,
+    weight_kg: stored.weight_kg(),
+    claimed_kg: stored.tap.weight_kg,
     poured_kg: stored.poured_kg,
     spilled_kg: stored.spilled_kg,
     returned_kg: stored.returned_kg,

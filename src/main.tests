@@ -1362,6 +1362,165 @@ test "when a claim races with a cancellation, the order ends in just one way" {
   })
 }
 
+// ## Correcting a ladle's weight
+
+fn correct(client: TestClient, ladle: Str, kg: Str) -> Reply {
+  client.post("{ladle}/weight", "\{\"weight_kg\":{kg}}")
+}
+
+fn expect_weights(ladle: Reply, claimed: Str, weight: Str, remaining: Str, spare: Str) {
+  expect ladle.status() == 200
+  expect ladle.json_at("claimed_kg") == claimed and ladle.json_at("weight_kg") == weight
+  expect ladle.json_at("remaining_kg") == remaining and ladle.json_at("spare_kg") == spare
+}
+
+test "a correction's extra iron is spare until the crew's next report" {
+  with_shift(Shift { molder, crew, .. } => {
+    molds = List.filled_by(3, _ => report(molder, quick_mold()))
+    ladle = claim_ladle(crew, ladle_json(kg: 45))
+    before = crew.get(ladle)
+    expect_weights(before, claimed: "45.00", weight: "45.00", remaining: "45.00", spare: "5.00")
+
+    wait(2s)
+    after = correct(crew, ladle, "65")
+    expect_weights(after, claimed: "45.00", weight: "65.00", remaining: "65.00", spare: "25.00")
+    expect run_of(after) == molds[..2] and seconds_to_stops(after) == [0, 10]
+    expect after.json_at("reading") == before.json_at("reading")
+    expect ids_in(molder.get("/molds?status=ready")) == molds[2..]
+
+    replanned = crew.post("{ladle}/replan", "")
+    expect run_of(replanned) == molds and replanned.json_at("spare_kg") == "5.00"
+  })
+}
+
+test "a supervisor can correct a weight, and the leftovers go by that" {
+  with_shift(Shift { molder, crew, head, .. } => {
+    molds = List.filled_by(2, _ => report(molder, quick_mold()))
+    ladle = claim_ladle(crew)
+    before = crew.get(ladle)
+    after = correct(head, ladle, "80.5")
+    expect_weights(after, claimed: "100.00", weight: "80.50", remaining: "80.50", spare: "40.50")
+    expect run_of(after) == molds and after.json_at("run") == before.json_at("run")
+    expect head.get("/leftovers").json_at("grades")
+      == `[{"grade":"FG260","ladles":1,"weight_kg":80.50,"poured_kg":0.00,"spilled_kg":0.00,`
+        + `"returned_kg":0.00,"planned_kg":40.00,"spare_kg":40.50}]`
+  })
+}
+
+test "a ladle that held more than was claimed can be closed once it's corrected" {
+  with_shift(Shift { molder, crew, head, .. } => {
+    only = report(molder, quick_mold())
+    ladle = claim_ladle(crew, ladle_json(kg: 50))
+    expect crew.post("{ladle}/pours", pours_json([only])).status() == 200
+    expect crew.post("{ladle}/spills", `{"kg":2}`).status() == 200
+    castings = head.get("/castings").body
+    expect_refusal(crew.post("{ladle}/close", `{"returned_kg":31}`), "unbalanced")
+
+    expect correct(crew, ladle, "53").json_at("remaining_kg") == "31.00"
+    expect crew.post("{ladle}/close", `{"returned_kg":31}`).status() == 200
+    expect head.get("/castings").body == castings
+    expect head.get("/leftovers").json_at("grades.0")
+      == `{"grade":"FG260","ladles":1,"weight_kg":53.00,"poured_kg":20.00,"spilled_kg":2.00,`
+        + `"returned_kg":31.00,"planned_kg":0.00,"spare_kg":0.00}`
+    for kg in ["53", "54", "1"] { expect_refusal(correct(crew, ladle, kg), "ladle_closed") }
+  })
+}
+
+test "the last correction stands, even after a restart" {
+  with_shift(Shift { crew, head, .. } => {
+    ladle = claim_ladle(crew, ladle_json(kg: 500))
+    for kg in ["5", "50"] { expect correct(crew, ladle, kg).status() == 200 }
+
+    kill()
+    start([])
+    shown = crew.get(ladle)
+    expect_weights(shown, claimed: "500.00", weight: "50.00", remaining: "50.00", spare: "50.00")
+    expect head.get("/ladles").json_at("items.0") == shown.body
+    expect_refusal(crew.post("{ladle}/spills", `{"kg":50.01}`), "not_enough_iron")
+    expect crew.post("{ladle}/spills", `{"kg":50}`).status() == 200
+  })
+}
+
+test "a correction leaves the ladle's order as it was" {
+  with_shift(Shift { molder, crew, .. } => {
+    (m1, m2) = (report(molder, quick_mold()), report(molder, quick_mold()))
+    order = tap_path(crew.post("/taps", order_json()))
+    after = correct(crew, claim_ladle(crew, ladle_json(kg: 40, celsius: 1400)), "42")
+    expect run_of(after) == [m1, m2] and seconds_to_stops(after) == [0, 10]
+    expect after.json_at("spare_kg") == "2.00"
+    expect crew.get(order).text_at("status") == "claimed"
+    expect_order(crew.get(order), 40, 1400, [(m1, 0), (m2, 10)])
+  })
+}
+
+test "a correction that makes no sense, or is a stranger's, is refused" {
+  with_shift(Shift { molder, crew, other_crew, .. } => {
+    ladle = claim_ladle(crew, ladle_json(kg: 50))
+    for stranger in [other_crew, molder] { expect correct(stranger, ladle, "60").status() == 403 }
+    for kg in ["0", "-1", "500000.01", "1.005", "null"] {
+      expect correct(crew, ladle, kg).status() == 400
+    }
+
+    for body in ["", "\{}", `{"weight_kg":60,"position":{"x_m":5,"y_m":0}}`] {
+      expect crew.post("{ladle}/weight", body).status() == 400
+    }
+
+    expect correct(crew, "/ladles/nothing", "60").status() == 404
+    expect crew.get(ladle).json_at("weight_kg") == "50.00"
+    for kg in ["0.01", "500000.00"] { expect correct(crew, ladle, kg).json_at("weight_kg") == kg }
+  })
+}
+
+test "a correction that's sent again with its key doesn't undo a later one" {
+  with_shift(Shift { crew, .. } => {
+    ladle = claim_ladle(crew, ladle_json(kg: 50))
+    keyed = crew.with_header("idempotency-key", "k")
+    expect correct(keyed, ladle, "60").status() == 200
+    expect correct(crew, ladle, "70").status() == 200
+    expect correct(keyed, ladle, "60").status() == 200
+    expect crew.get(ladle).json_at("weight_kg") == "70.00"
+  })
+}
+
+test "a correction can't be less than what's been poured and spilled" {
+  with_shift(Shift { molder, crew, .. } => {
+    molds = List.filled_by(2, _ => report(molder, quick_mold()))
+    ladle = claim_ladle(crew, ladle_json(kg: 50))
+    expect crew.post("{ladle}/pours", pours_json([molds[0]])).status() == 200
+    before = crew.post("{ladle}/spills", `{"kg":2}`).body
+    refusal = correct(crew, ladle, "21.99")
+    expect_refusal(refusal, "not_enough_iron")
+    expect refusal.contains("22.00 kg") and crew.get(ladle).body == before
+
+    empty = correct(crew, ladle, "22")
+    expect_weights(empty, claimed: "50.00", weight: "22.00", remaining: "0.00", spare: "0.00")
+    expect run_of(empty) == []
+    expect crew.post("{ladle}/close", `{"returned_kg":0}`).status() == 200
+  })
+}
+
+test "a correction drops the thickest stop that it can't fill, and the crew can still report that" {
+  with_shift(Shift { molder, crew, other_crew, head } => {
+    // The thick mold fills the wait for the thin one.
+    (thick, thin) = (report(molder, quick_mold()), report(molder, quick_mold(20, 3, max_c: 1440)))
+    ladle = claim_ladle(crew, ladle_json(kg: 40))
+    expect run_of(crew.get(ladle)) == [thick, thin]
+    light = report(molder, quick_mold(kg: 5, wall_mm: 20))
+
+    wait(2s)
+    lighter = correct(head, ladle, "39.99")
+    expect run_of(lighter) == [thin] and seconds_to_stops(lighter) == [60]
+    expect ids_in(molder.get("/molds?status=ready")) == [thick, light]
+    expect correct(head, ladle, "40").json_at("run") == lighter.json_at("run")
+
+    other_ladle = claim_ladle(other_crew)
+    expect run_of(other_crew.get(other_ladle)) == [thick, light]
+    expect_refusal(crew.post("{ladle}/pours", pours_json([thick])), "not_in_run")
+    expect crew.post("{ladle}/pours", pours_json([thick], `,"off_run":true`)).status() == 200
+    expect source_of_casting(head) == ladle and run_of(other_crew.get(other_ladle)) == [light]
+  })
+}
+
 // ## Failures, strangers and generated requests
 
 test "nobody but its crew or a supervisor can report on a ladle" {
@@ -1431,7 +1590,8 @@ fn set_up_team(name: Str) -> Customer {
   finished = claim_ladle(crew, ladle_json(kg: 139))
   _ = crew.post("{finished}/pours", pours_json([molds[0]]))
   _ = crew.post("{finished}/close", `{"returned_kg":99}`)
-  ladle = claim_ladle(crew)
+  ladle = claim_ladle(crew, ladle_json(kg: 90))
+  _ = correct(crew, ladle, "100")
   _ = crew.post("{ladle}/readings", `{"temperature_c":1440}`)
   _ = crew.post("{ladle}/spills", `{"kg":1}`)
   _ = crew.post("{ladle}/replan", "")

@@ -131,11 +131,11 @@ fn GradeTotals.add(edit self, ladle: Ladle) {
     and @spilled_kg == old @spilled_kg + ladle.spilled_kg
     and @returned_kg == old @returned_kg + ladle.returned_kg
     and @planned_kg.units == old @planned_kg.units + ladle.run.sum(it => it.needs.weight_kg.units)
-    and @weight_kg == old @weight_kg + ladle.tap.weight_kg
+    and @weight_kg == old @weight_kg + ladle.weight_kg()
 
   spare_kg = ladle.spare_kg()
   @ladles += 1
-  @weight_kg += ladle.tap.weight_kg
+  @weight_kg += ladle.weight_kg()
   @poured_kg += ladle.poured_kg
   @spilled_kg += ladle.spilled_kg
   @returned_kg += ladle.returned_kg

@@ -24,6 +24,7 @@ type Step =
   | pour_lost(Crew, mold: Span)
   | read(Crew, heat: Span, x: Span?, rate: Span?)
   | spill(Crew, size: Span)
+  | correct_weight(Crew, size: Span)
   | replan(Crew, x: Span?)
   | close(Crew, spilled_share: Few, is_miscounted: Bool)
   | wait(seconds: Span)
@@ -43,6 +44,8 @@ data BookedMold {
 data BookedLadle {
   outset: Outset,
   claimed_at: Int,
+  claimed_kg: Kg,
+  weight_kg: Kg,
   ever_in_run: Set<Text> = Set(),
   poured_kg: Kg = 0,
   spilled_kg: Kg = 0,
@@ -262,6 +265,8 @@ fn Shift.claim_work(edit self, crew: Crew, outset: Outset) -> Bool {
   @ladles[id] = BookedLadle {
     outset: Outset { ..outset, iron_kg: new.weight_kg },
     claimed_at: @now.seconds(),
+    claimed_kg: new.weight_kg,
+    weight_kg: new.weight_kg,
   }
 
   @latest[crew] = id
@@ -352,6 +357,22 @@ fn Shift.spill(edit self, id: Str, kg: Weight) -> Bool {
   true
 }
 
+fn Shift.correct_weight(edit self, id: Str, kg: Weight) {
+  left_kg = @ladles[id].outset.iron_kg + kg - @ladles[id].weight_kg
+  refusal = if not @ladles[id].is_open {
+    "ladle_closed"
+  } else if left_kg < 0 {
+    "not_enough_iron"
+  } else {
+    ""
+  }
+
+  if @attempt(refusal, (state, _) => { _ = correct_weight(edit state, id, kg) }) {
+    @ladles[id].weight_kg = kg
+    @ladles[id].outset.iron_kg = left_kg
+  }
+}
+
 fn Shift.close(edit self, id: Str, spilled_share: Few, is_miscounted: Bool) {
   left_kg = @ladles[id].outset.iron_kg
   spilled_kg = Kg.units(left_kg.units * spilled_share / 3)
@@ -413,6 +434,7 @@ fn Shift.apply(edit self, step: Step) -> Crew? {
       if @read(@latest[crew], reading) { return crew }
     }
     :spill(crew, size) => if @spill(@latest[crew], Kg.units(1 + size * 200)) { return crew }
+    :correct_weight(crew, size) => { @correct_weight(@latest[crew], Kg.units(max(size * 250, 1))) }
     :replan(crew, x) => if @replan(@latest[crew], x.map(it => place(it))) { return crew }
     :close(crew, share, is_miscounted) => @close(@latest[crew], share, is_miscounted)
     :wait(seconds) => @now += seconds * 1500ms
@@ -430,6 +452,7 @@ fn Shift.expect_agreement(self) {
     saved = @state.ladles.get(id) else panic("the ladle wasn't saved")
     expect saved.poured_kg == booked.poured_kg and saved.spilled_kg == booked.spilled_kg
     expect saved.returned_kg == booked.returned_kg and saved.remaining_kg == booked.outset.iron_kg
+    expect saved.weight_kg() == booked.weight_kg and saved.tap.weight_kg == booked.claimed_kg
     expect saved.is_open() == booked.is_open
     if booked.is_open {
       waiting = @molds.keys().filter(it => @molds[it].is_waiting)
@@ -493,10 +516,12 @@ fn Shift.take_step(edit self, step: Step) {
     small_floors.expect_thin_first(@ladles[id].outset, @run(id))
   }
 
-  // Any other crew's run only loses the molds that no longer wait.
+  // Any other run only loses the molds that no longer wait, or that a correction leaves no iron
+  // for.
   for id, run in runs_before {
     if replanned == id or not @ladles[id].is_open { continue }
-    expect @run(id) == run.filter(stop => @molds[stop.mold_id].is_waiting)
+    waiting = run.filter(stop => @molds[stop.mold_id].is_waiting)
+    expect @run(id) == small_floors.slow_cut(waiting, @ladles[id].outset.iron_kg)
   }
 }
 

@@ -1521,6 +1521,31 @@ test "a correction drops the thickest stop that it can't fill, and the crew can 
   })
 }
 
+test "when a correction races with a pour and a claim, the iron and the mold are only used once" {
+  with_shift(Shift { molder, crew, other_crew, head } => {
+    only = report(molder, quick_mold())
+    ladle = claim_ladle(crew, ladle_json(kg: 20))
+    replies = simulate(only: [], () => tasks.map_index(3, i => match i {
+      0 => correct(head, ladle, "19")
+      1 => crew.post("{ladle}/pours", pours_json([only], `,"off_run":true`))
+      else => other_crew.post("/ladles", ladle_json())
+    }))
+
+    is_corrected = replies[0].status() == 200
+    expect_refusal(replies[if is_corrected { 1 } else { 0 }], "not_enough_iron")
+    after = crew.get(ladle)
+    expect run_of(after) == []
+    if is_corrected {
+      expect_weights(after, claimed: "20.00", weight: "19.00", remaining: "19.00", spare: "19.00")
+      status = if run_of(replies[2]) == [only] { "assigned" } else { "ready" }
+      expect molder.get("/molds/{only}").text_at("status") == status
+    } else {
+      expect_weights(after, claimed: "20.00", weight: "20.00", remaining: "0.00", spare: "0.00")
+      expect source_of_casting(head) == ladle and run_of(replies[2]) == []
+    }
+  })
+}
+
 // ## Failures, strangers and generated requests
 
 test "nobody but its crew or a supervisor can report on a ladle" {
@@ -1572,6 +1597,24 @@ test "whatever fails, an acknowledged order is kept, and a retry places or cance
     expect retry.status() == 201 and ids_in(crew.get("/taps")) == [retry.text_at("id")]
     canceller = crew.with_header("idempotency-key", "cancel")
     for _ in 0..2 { expect canceller.delete(tap_path(retry)).status() == 204 }
+  })
+}
+
+test "whatever fails, an acknowledged correction is kept, along with the cut in its run" {
+  with_shift(Shift { molder, crew, .. } => {
+    molds = List.filled_by(2, _ => report(molder, quick_mold()))
+    ladle = claim_ladle(crew, ladle_json(kg: 40))
+    keyed = crew.with_header("idempotency-key", "weight")
+    first = simulate(() => correct(keyed, ladle, "25"))
+
+    saved = crew.get(ladle)
+    is_corrected = saved.json_at("weight_kg") == "25.00"
+    expect run_of(saved) == molds[..if is_corrected { 1 } else { 2 }]
+    if first.end is :status(200) { expect is_corrected }
+
+    expect correct(keyed, ladle, "25").status() == 200
+    after = crew.get(ladle)
+    expect_weights(after, claimed: "40.00", weight: "25.00", remaining: "25.00", spare: "5.00")
   })
 }
 

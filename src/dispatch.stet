@@ -212,6 +212,7 @@ pub fn claim_work(edit state: State, id: Str, crew_id: Str, new: NewLadle, now: 
       and result.tap.grade == new.grade
       and result.tap.pace == new.walk_m_per_min
       and result.tap.weight_kg == new.weight_kg
+      and result.weight_kg() == new.weight_kg
       and result.remaining_kg == new.weight_kg
       and result.cooling.is_reading(new.temperature_c, new.cooling_c_per_min, now)
       and result.start == Spot { position: new.position, free_at: now.seconds() }
@@ -341,6 +342,24 @@ pub fn record_spill(edit state: State, id: Str, kg: Weight, now: Moment) -> Ladl
 
 // Unlike a report, this doesn't plan a new run. Any molds that it drops are free for others.
 pub fn correct_weight(edit state: State, id: Str, kg: Weight) -> Ladle {
+  claim if succeeds { has_open(old state, id) and state.ladles.row(id) == result }
+  claim if (old state).ladles.row(id) is some(was) and was.closed_at is none {
+    succeeds == (kg >= was.poured_kg + was.spilled_kg + was.returned_kg)
+  }
+
+  claim if succeeds and (old state).ladles.row(id) is some(was) {
+    result.is_corrected_from(was, kg)
+  }
+
+  // No mold, casting, order or other ladle changes.
+  claim identical(state, State { ..old state, ladles: state.ladles })
+  claim state.ladles.differs_only_at((old state).ladles, id)
+
+  // A crew that has the iron for its run is never disturbed.
+  claim if succeeds and (old state).ladles.row(id) is some(was) {
+    result.run == was.run or was.run.sum(it => it.needs.weight_kg.units) > result.remaining_kg.units
+  }
+
   var ladle = find_open(state, id)
   ladle.correct_weight(kg)
   state.ladles.put(id, ladle)

@@ -36,8 +36,11 @@ pub type Ladle {
   earlier_molds: Frozen<Set<Text>> = Frozen.of(Set()),
 }
   // Every kilogram is accounted for.
-  claim @weight_kg() == @poured_kg + @spilled_kg + @returned_kg + @remaining_kg
-  claim if @closed_at is not none { @weight_kg() == @poured_kg + @spilled_kg + @returned_kg }
+  claim (@corrected_kg else @tap.weight_kg)
+    == @poured_kg + @spilled_kg + @returned_kg + @remaining_kg
+  claim if @closed_at is not none {
+    (@corrected_kg else @tap.weight_kg) == @poured_kg + @spilled_kg + @returned_kg
+  }
 
   // Each mold has the ladle's grade, and the iron is within its range on arrival.
   claim every stop in @run {
@@ -97,6 +100,22 @@ pub spec fn Ladle.resumes(self, was: Ladle, position: Position, now: Moment) -> 
     and @start.position == position
     and @start.free_at == max(now.seconds(), was.start.free_at)
     and @remembers(was)
+}
+
+// For claims: whether this is `was` with another weight, and only as much of its run as that
+// allows.
+pub spec fn Ladle.is_corrected_from(self, was: Ladle, kg: Weight) -> Bool {
+  @weight_kg() == kg
+    and @remaining_kg.units - was.remaining_kg.units == kg.units - was.weight_kg().units
+    and planner.is_fair_cut(was.run, @remaining_kg, @run)
+    and @remembers(was)
+    and identical(self, Ladle {
+      ..was,
+      corrected_kg: @corrected_kg,
+      remaining_kg: @remaining_kg,
+      run: @run,
+      earlier_molds: @earlier_molds,
+    })
 }
 
 pub fn Ladle.new(take tap: Tap, cooling: Cooling, start: Spot) -> Ladle {
@@ -204,6 +223,7 @@ pub fn Ladle.spill(edit self, kg: Weight) {
 // loses the stops that can no longer be filled.
 pub fn Ladle.correct_weight(edit self, kg: Weight) {
   proved require @is_open()
+  claim if succeeds { @is_corrected_from(old self, kg) }
 
   booked_kg = @weight_kg() - @remaining_kg
   if kg < booked_kg {

@@ -44,6 +44,15 @@ pub spec fn is_walkable(start: Spot, pace: Pace, stops: [Stop]) -> Bool {
   }
 }
 
+// Whether any crew that has time for the stops of `was` has time for `stops`.
+pub spec fn stays_walkable(was: [Stop], stops: [Stop]) -> Bool {
+  every start: Spot {
+    every pace: Pace {
+      if is_walkable(start, pace, was) { is_walkable(start, pace, stops) }
+    }
+  }
+}
+
 pub spec fn is_among(stop: Stop, candidates: [Candidate]) -> Bool {
   any it in candidates { it.mold_id == stop.mold_id and it.needs == stop.needs }
 }
@@ -108,6 +117,19 @@ pub spec fn is_prompt(outset: Outset, stops: [Stop], stop: Stop) -> Bool {
         and not outranks(stop.needs, it.needs)
         and clashes(it, stop.needs, at, outset.pace)
     }
+  }
+}
+
+// The iron that's taken by the stops that are at least as demanding as a mold.
+spec fn rivals_units(stops: [Stop], needs: Needs) -> Int {
+  stops.sum(it => if outranks(needs, it.needs) { 0 } else { it.needs.weight_kg.units })
+}
+
+// Whether `stops` has only stops of `was`, at their times, and lacks just those that the ones at
+// least as demanding leave too little iron for. Easier stops aren't counted here either.
+pub spec fn is_fair_cut(was: [Stop], iron_kg: Amount, stops: [Stop]) -> Bool {
+  (every stop in stops { was.has(stop) }) and every stop in was {
+    stops.has(stop) or rivals_units(stops, stop.needs) + stop.needs.weight_kg.units > iron_kg.units
   }
 }
 
@@ -185,11 +207,33 @@ pub fn plan(outset: Outset, candidates: [Candidate]) -> List<Stop> {
 // What's left of a run for a ladle that turns out to have only `iron_kg`. As in `plan`, the most
 // demanding molds get the iron first, and among equals the earliest. No stop moves.
 pub fn cut(run: [Stop], iron_kg: Amount) -> List<Stop> {
-  var kept = copy run, spare_kg = iron_kg
-  for stop in run.sorted_by(it => demand(it.needs)) {
+  claim result.sum(stop => stop.needs.weight_kg.units) <= iron_kg.units
+  claim is_fair_cut(run, iron_kg, result)
+  claim if run.sum(stop => stop.needs.weight_kg.units) <= iron_kg.units { result == run }
+  claim stays_walkable(run, result)
+
+  var kept = copy run, spare_kg: Amount = iron_kg
+  by_demand = run.sorted_by(it => demand(it.needs))
+  spec var filled = List<Stop>()
+  for done, stop in by_demand {
+    invariant filled.sum(it => it.needs.weight_kg.units) + spare_kg.units == iron_kg.units
+    invariant every it in filled { by_demand[..done].has(it) }
+    invariant kept.sum(it => it.needs.weight_kg.units) + spare_kg.units
+      == iron_kg.units + by_demand[done..].sum(it => it.needs.weight_kg.units)
+    invariant every needs: Needs {
+      rivals_units(kept, needs)
+        == rivals_units(filled, needs) + rivals_units(by_demand[done..], needs)
+    }
+
+    invariant has_cut_fairly(run, iron_kg, kept, filled)
+    invariant stays_walkable(run, kept)
+
     if stop.needs.weight_kg <= spare_kg {
       spare_kg -= stop.needs.weight_kg
+      spec filled = filled + [stop]
     } else {
+      prove every it in filled { not outranks(stop.needs, it.needs) }
+      prove rivals_units(filled, stop.needs) == filled.sum(it => it.needs.weight_kg.units)
       _ = kept.remove(kept.find(stop) else panic("each stop is only dropped once"))
     }
   }

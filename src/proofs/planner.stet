@@ -186,3 +186,14 @@ proof fn groups_are_in_order(sorted: [Candidate]) {
     prove every j in 1..groups.size { is_no_harder(groups[j], groups[0]) }
   }
 }
+
+// ## Cutting a run
+
+// Whether the stops that are filled already account for each one that's been dropped.
+spec fn has_cut_fairly(run: [Stop], iron_kg: Amount, kept: [Stop], filled: [Stop]) -> Bool {
+  (every it in kept { run.has(it) })
+    and (every it in run {
+      kept.has(it) or rivals_units(filled, it.needs) + it.needs.weight_kg.units > iron_kg.units
+    })
+    and (kept == run or run.sum(it => it.needs.weight_kg.units) > iron_kg.units)
+}

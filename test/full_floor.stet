@@ -89,15 +89,26 @@ fn main() {
   ladle = crew.post_json<Ladle>("/ladles", ladle_json)
   Console.print("planned {ladle.run.size} stops in {Clock.monotonic() - began}")
   if ladle.run.size != pourable_molds { panic("the run has {ladle.run.size} stops") }
+
+  // The longest run is cut to its first stop, and the replan then has the iron for all of them.
+  correcting = Clock.monotonic()
+  cut = crew.post_json<Ladle>("/ladles/{ladle.id}/weight", `{"weight_kg":3}`)
+  Console.print("cut the run in {Clock.monotonic() - correcting}")
+  if cut.run != ladle.run[..1] { panic("the cut left {cut.run.size} stops") }
+  _ = crew.post_json<Ladle>("/ladles/{ladle.id}/weight", `{"weight_kg":500000}`)
+
   moved = crew.post_json<Ladle>("/ladles/{ladle.id}/replan", `{"position":{"x_m":6,"y_m":0}}`)
   began_at = Clock.now()
   pours = moved.run.map(stop => Pour { mold_id: stop.mold_id, began_at })
   _ = crew.post_json<Ladle>("/ladles/{ladle.id}/pours", json.encode(Pours { pours }))
 
-  // The pours are really on the disk.
+  // The correction and the pours are really on the disk.
   _ = exec.stop(server, :kill, 0s)
   server = start()
-  if api.get_json<Ladle>("/ladles/{ladle.id}").remaining_kg != 502 { panic("the iron is wrong") }
+  if api.get_json<Ladle>("/ladles/{ladle.id}").remaining_kg != 499_002 {
+    panic("the iron is wrong")
+  }
+
   castings = api.get_json<Castings>("/castings?ladle_id={ladle.id}&limit=500").items
   if castings.size != pourable_molds { panic("there are {castings.size} castings") }
   if api.get_json<Order>("/taps/{order.id}") != Order { ..order, status: "claimed" } {

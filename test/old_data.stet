@@ -1,17 +1,21 @@
 // Runs the built server on the data in old_data/, which was written before pours had times, ladles
-// remembered their earlier runs, or a mold's range had a floor. Kumar's ladle has poured one mold,
-// and its run has one of 1420 to 1460 °C and one that was mistyped as 135 to 145 °C.
+// remembered their earlier runs or could be corrected, or a mold's range had a floor. Kumar's ladle
+// has poured one mold, and its run has one of 1420 to 1460 °C and one that was mistyped as 135 to
+// 145 °C.
 import exec
 import io
 import json { Json }
 import settings
 import web
 
+type Kg = Decimal(2)
+
 data Session is Json { token: Text }
 data Mold is Json { id: Text, status: Text, ladle_id: Text?, min_c: Int, max_c: Int }
 data Molds is Json { items: List<Mold> }
 data Stop is Json { mold_id: Text }
 data Ladle is Json { id: Text, run: List<Stop> }
+data Weights is Json { claimed_kg: Kg, weight_kg: Kg, remaining_kg: Kg }
 data Pour is Json { mold_id: Text, off_run: Bool }
 data Order is Json { id: Text, molds: List<Stop> }
 data Pours is Json { pours: List<Pour> }
@@ -70,5 +74,14 @@ fn main() {
   pours = json.encode(Pours { pours: [Pour { mold_id: held.id, off_run: true }] })
   _ = kumar.post_json<Ladle>("/ladles/{ladle_id}/pours", pours)
   if head.get_json<Mold>("/molds/{held.id}").ladle_id != ladle_id { panic("its ladle is wrong") }
+
+  // An old ladle shows the weight that it was claimed with, and can be corrected.
+  saved = head.get_json<Weights>("/ladles/{ladle_id}")
+  if saved.claimed_kg != 100 or saved.weight_kg != 100 { panic("the old weight has changed") }
+  if kumar.post_json<Weights>("/ladles/{ladle_id}/weight", `{"weight_kg":103}`)
+      != Weights { claimed_kg: 100, weight_kg: 103, remaining_kg: saved.remaining_kg + 3 } {
+    panic("the correction is wrong")
+  }
+
   if exec.stop(server, :term, 10s) is not :exited(0) { panic("the server didn't stop cleanly") }
 }

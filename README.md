@@ -31,7 +31,8 @@ and password, and have the new head disable the old. It listens on `HOST` and `P
     api /ladles/$LADLE
     api /ladles/$LADLE/readings --json '{"temperature_c": 1440}'
     api /ladles/$LADLE/pours --json '{"pours": [{"mold_id": "'$MOLD'"}]}'
-    api /ladles/$LADLE/close --json '{"returned_kg": 56, "spilled_kg": 1.5}'
+    api /ladles/$LADLE/weight --json '{"weight_kg": 103}'
+    api /ladles/$LADLE/close --json '{"returned_kg": 59, "spilled_kg": 1.5}'
     api /castings
     api /leftovers
 
@@ -48,10 +49,11 @@ A supervisor may use them all. A field with `?` can be left out.
 | `GET /taps`, `GET /taps/:id` | all staff | Newest first. `?status=` is `open`, `claimed`, `cancelled` or `lapsed` |
 | `DELETE /taps/:id` | its crew | Cancels an open order. One that has ended gets 409 `tap_ended` |
 | `POST /ladles` | crew | Claims a run: `grade`, `weight_kg`, `temperature_c`, `position`, `label?`, `cooling_c_per_min?` (10), `walk_m_per_min?` (50). One open ladle for each account |
-| `GET /ladles/:id` | all staff | The ladle's kilograms and its run |
+| `GET /ladles/:id` | all staff | The ladle's kilograms and its run. `claimed_kg` is its `weight_kg` before any correction |
 | `POST /ladles/:id/readings` | its crew | `temperature_c`, `position?`, `cooling_c_per_min?` |
 | `POST /ladles/:id/pours` | its crew | `pours`, a list of `mold_id`, `kg?` (the mold's weight), `began_at?` and `off_run?` |
 | `POST /ladles/:id/spills` | its crew | `kg` |
+| `POST /ladles/:id/weight` | its crew | `weight_kg`, which is what the ladle really held when it was full |
 | `POST /ladles/:id/replan` | its crew | `position?`, or no body. Plans again from now, as after a delay or a move, or to pick up new molds |
 | `POST /ladles/:id/close` | its crew | `returned_kg` and `spilled_kg?`, which must add up to `remaining_kg` |
 | `GET /ladles` | supervisor | Newest first. `?status=` is `open` or `closed` |
@@ -75,6 +77,11 @@ A supervisor may use them all. A field with `?` can be left out.
   the molds that you've filled in one request, in the order that you poured them. If you filled one
   that isn't in the run, confirm it with `"off_run": true`. Report pours before a reading or a spill,
   which could otherwise free a mold that you've filled for another crew.
+- **Correct the weight before the close,** as often as you need to. `remaining_kg` moves by the same
+  amount, and everything later goes by the last figure, as do the leftovers. No new run is planned, so
+  extra iron is spare until your next report. If there's now too little for the run, it loses the
+  stops that can't be filled, with thin castings served first, and the rest keep their times. A
+  weight below what's been poured and spilled gets 409 `not_enough_iron`.
 - A mold that's reserved or in another ladle's run, and has never been in yours, gets 409
   `in_another_run` even with `off_run`. If you did fill it, ask a supervisor, who can report it on
   your ladle.
@@ -102,8 +109,8 @@ A supervisor may use them all. A field with `?` can be left out.
 - Each mold in its run has its grade, and the predicted temperature on arrival is within the mold's
   range. The arrivals leave time for all the walking and pouring before them.
 - It has enough iron left to fill every mold in its run completely.
-- Its kilograms equal those poured, spilled, returned and still in it, and none are still in it once
-  it's closed.
+- Its kilograms, as last corrected, equal those poured, spilled, returned and still in it, and none
+  are still in it once it's closed.
 
 **Proved,** for every claim, reading, pour, spill, replan and close that's accepted:
 - The ladle's grade, kilograms, pace, reading and place are the ones that its crew reported, and
@@ -122,6 +129,13 @@ A supervisor may use them all. A field with `?` can be left out.
   `poured_kg` grows by just that much. Any `began_at` is the reported second, and lies between the
   claim and the start of the new run. `in_window` is as it's described above, with a time or without.
 
+**Proved,** for every correction:
+- It's accepted just if the ladle is open, and the weight covers all that's been booked out of it.
+  That becomes the ladle's weight, and `remaining_kg` moves by the same amount.
+- The run gains no stop, and no stop's time changes. A stop is only dropped if the remaining ones
+  that are at least as demanding leave too little iron for it, and the ladle remembers its mold.
+- Nothing else changes in that ladle, or in any mold, casting, order or other ladle.
+
 **Proved,** for every order that's accepted:
 - Its molds were waiting, in no run and in no other open order. A full ladle at its temperature would
   reach each of them in range at its `after_seconds`, and thin castings come first as in any run.
@@ -134,7 +148,7 @@ A supervisor may use them all. A field with `?` can be left out.
 higher, and no cooler one's ranks as high. How two runs rank is only tested.
 
 **Proved,** for every route, and also checked on every change: a casting's record, a mold's needs, a
-ladle's crew, grade and first weight, and a closed ladle never change. Iron that's been booked as
+ladle's crew, grade and `claimed_kg`, and a closed ladle never change. Iron that's been booked as
 poured or spilled never comes back into a ladle. Only a supervisor can book a mold that's reserved or
 in another ladle's run, unless the ladle that it's booked to remembers it from a run of its own. No
 new mold has a `min_c` below 1100. An order keeps its crew, grade, weight, temperature and
@@ -171,7 +185,9 @@ cold a second later. A casting is shown with its own part, grade, ladle, weight,
 - That orders are shown correctly, and that a lapse is saved even if nothing else happens.
 - That ties go to the mold that can be started soonest and then to the oldest, and that nobody
   else's report moves a crew's stops or changes which waiting molds its ladle remembers.
+- That among equally demanding stops, a correction gives the iron to the earliest.
 - That requests are read and replies written correctly, that a mold is stored as it was reported,
   which rows go into each list and total, and the exact `predicted_c` and `planned_c`.
-- That data from an earlier release still opens, and that a ladle in it counts from its saved run.
-- Who may do what, and that reports survive crashes, retries and races.
+- That data from an earlier release still opens, and that a ladle in it counts from its saved run
+  and shows its `claimed_kg`.
+- Who may do what, and that reports and corrections survive crashes, retries and races.

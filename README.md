@@ -106,9 +106,9 @@ A supervisor may use them all. A field with `?` can be left out.
 ## How we know it's right
 
 **Proved,** for every ladle that the program can hold:
-- Each mold in its run has its grade, and the predicted temperature on arrival is within the mold's
-  range. The arrivals leave time for all the walking and pouring before them.
-- It has enough iron left to fill every mold in its run completely.
+- Each mold in its run has its grade, and the predicted temperature at the planned arrival is within
+  the mold's range. The arrivals leave time for all the walking and pouring before them.
+- Its `remaining_kg` is enough to fill every mold in its run completely.
 - Its kilograms, as last corrected, equal those poured, spilled, returned and still in it, and none
   are still in it once it's closed.
 
@@ -117,9 +117,9 @@ A supervisor may use them all. A field with `?` can be left out.
   what a report leaves out stays as it was. After pours, the crew is at the last mold in the report.
 - A new run starts at the time of the report. If the clock has been set back, it starts no earlier
   than the last run did, unless the report is a fresh reading.
-- A new run has only waiting molds that no other ladle or open order holds. Any such mold that it
-  leaves out is of another grade, or the stops that are at least as thin and demanding leave it no
-  iron or no time, or there are 500 of them. An easier mold is never the reason.
+- A new run has only waiting molds that no other ladle or open order holds.
+- Such a mold is never left out for an easier one. It's left out only if the ladle couldn't pour it
+  anyway, or if stops that are at least as demanding take its iron, its time or all 500 places.
 - Each stop in a new run has the first time that it could have. At any earlier one, the iron would
   be too hot, the crew couldn't be there yet, or a stop that's at least as demanding would be in the
   way. So an easier mold only goes first in a time that a harder one in the run couldn't use.
@@ -130,30 +130,34 @@ A supervisor may use them all. A field with `?` can be left out.
   claim and the start of the new run. `in_window` is as it's described above, with a time or without.
 
 **Proved,** for every correction:
-- It's accepted just if the ladle is open, and the weight covers all that's been booked out of it.
+- It's accepted exactly when the ladle is open and the weight covers what's been poured and spilled.
   That becomes the ladle's weight, and `remaining_kg` moves by the same amount.
 - The run gains no stop, and no stop's time changes. A stop is only dropped if the remaining ones
   that are at least as demanding leave too little iron for it, and the ladle remembers its mold.
-- Nothing else changes in that ladle, or in any mold, casting, order or other ladle.
+- A dropped stop's mold becomes free for other crews. Nothing else changes in that ladle, or in any
+  mold, casting, order or other ladle.
 
 **Proved,** for every order that's accepted:
 - Its molds were waiting, in no run and in no other open order. A full ladle at its temperature would
   reach each of them in range at its `after_seconds`, and thin castings come first as in any run.
 - Its weight is their total, and fits the capacity. It expires `hold_seconds` after its own second.
-  Its account had no open order, and no mold, ladle or other order changes.
+- Its account had no open order. It reserves its molds, and changes nothing else.
 - Its account's next accepted claim ends it, if it's still open, and no other claim does. It can be
-  cancelled just while it's open.
+  cancelled exactly while it's open.
 
-**Proved** of the choice of temperature: it's one of those that are to be tried, no other's run ranks
-higher, and no cooler one's ranks as high. How two runs rank is only tested.
+**Proved** of the search for a temperature: of those that are to be tried, it picks the one whose run
+ranks highest, and the coolest in a tie. It's only tested that runs are ranked as described above,
+that the search is given all the ready molds, and that the order gets the temperature that it picked.
 
-**Proved,** for every route, and also checked on every change: a casting's record, a mold's needs, a
-ladle's crew, grade and `claimed_kg`, and a closed ladle never change. Iron that's been booked as
-poured or spilled never comes back into a ladle. Only a supervisor can book a mold that's reserved or
-in another ladle's run, unless the ladle that it's booked to remembers it from a run of its own. No
-new mold has a `min_c` below 1100. An order keeps its crew, grade, weight, temperature and
-`expires_at`. It can't lapse before that time or end in another way from then on, and once its end
-has been saved it never changes.
+**Proved,** for every route, and also checked on every change:
+- A casting's record, a mold's needs, and a ladle's crew, grade and `claimed_kg` never change. Nor
+  does a closed ladle.
+- A ladle's `poured_kg` and `spilled_kg` never go down.
+- A crew can't book a mold that's reserved or in another ladle's run, unless it has been in its own
+  ladle's run. A supervisor can.
+- No new mold has a `min_c` below 1100.
+- An order keeps its crew, grade, weight, temperature and `expires_at`. It can't lapse before that
+  time, or end in another way from then on. Once its end has been saved, it never changes.
 
 **Proved** of what's shown: a ladle's kilograms, and its stops' molds, places and arrivals, are the
 stored ones. The iron is predicted to be in range from each `arrive_at` to its `pour_by`, and too
@@ -161,13 +165,18 @@ cold a second later. A casting is shown with its own part, grade, ladle, weight,
 
 **Where the proofs stop:**
 - The prediction is a straight line, and nothing proves that real iron follows it.
+- They go by what's been reported. Until a pour is reported, its mold counts as waiting and its iron
+  as still in the ladle. So a correction can free a filled mold for another crew, and keep a stop that
+  the real iron won't fill. It can also keep an overdue stop, and drop an easier one that's in time.
+- Without a `began_at`, `in_window` doesn't show that the iron was ever in the mold's range.
 - Thin castings come first when a run is planned. A mold that's reported or freed later, or iron
   that a withdrawal frees, isn't looked at until the crew's next report.
 - A run isn't proved to be the best one. Another order of equally demanding molds might fit more in.
 - An order's temperature is chosen just before it's saved. If the floor changes in between, it's
-  chosen again only if the run at that temperature has changed.
-- They start once a request has been read and handed to src/dispatch.stet, and end before a reply is
-  written as JSON. They take the store's word for what its tables and indexes do.
+  chosen again only if the run at that temperature has changed. Nothing proves that this ends, and
+  on a large floor a steady stream of new molds can make an order fail with 503 (see REVIEWS.md).
+- The proofs start once a request has been read, allowed and handed to src/dispatch.stet. They end
+  before a reply is written as JSON, and take the store's word for what its tables and indexes do.
 
 **Checked on every change,** which isn't saved if it breaks one of these:
 - No mold is in two runs, or twice in one. A run has only waiting molds, with their true needs.

@@ -70,3 +70,67 @@ The foundry has already accepted the rules behind the rest:
 9. **A thin mold with time to spare can shut out a thicker one.** With a 4 mm mold of 60 seconds that
    needs 1300 °C, and a 10 mm one that needs 1445 °C, the run had only the first. Both fit the other
    way round.
+
+## 2027-01-09, at 42fe2b9
+
+This one looked where the review above didn't, and has the same defaults. The code hasn't changed
+since, so that review's bugs and questions still stand.
+
+### What was tried
+
+The clock was set back in the tests' simulation of the server. The rest was on the built one:
+- Steps back of 50 seconds to a day, across claims, readings, pours and orders.
+- Data from three earlier releases, stopped or killed. It all opened, and each of those releases then
+  refused the corrected data and left it whole.
+- Orders on 400 odd floors, against real claims at each temperature. Three copies of one keyed order
+  at once, from twelve crews. A lapse while the server was down.
+- A history of 102,000 ladles and 408,000 castings, which restarted in 1.4 seconds. One ladle that
+  poured 10,000 molds. The slowest order, on a full floor of varied molds, took 2.9 seconds.
+- A journal that can't grow, 3,900 keyed pours in 512 MB of memory, and the 10,001st mold.
+- Misspelled and repeated fields, chunked bodies, Tamil names, new passwords and a replaced head.
+
+No data was lost, and nothing panicked.
+
+### Bugs
+
+**1. For up to a minute after a small step back of the clock, even a fresh reading doesn't cool.**
+This one is small: at the usual rate, the iron counts as at most 10 °C too hot.
+- Input: a mold needs 1440 to 1460 °C. X claims at 09:01:00, and the clock is then set back 50
+  seconds. X at once sends a reading of 1441 °C. 45 seconds later it replans, and reports the mold
+  with `off_run` and no time.
+- Right answer: an empty run, and `in_window` false, since the iron is down to 1433.5 °C. NOTES.md
+  says that a ladle's time only stands still until "the crew sends a fresh reading". A step of 70
+  seconds did give that answer.
+- What it did: it dated the reading 09:01:00, 50 seconds ahead of the clock. The replan gave the mold
+  at a `predicted_c` of 1441, and the casting was `in_window`. A ladle that was first claimed after
+  the step didn't cool either.
+
+### For the owner to decide
+
+These follow README.md, NOTES.md and the tickets, but could hurt. The worst is first.
+
+1. **An order leaves almost no margin,** since ties go to the coolest. For one 4 mm mold of 1420 to
+   1460 °C, a furnace of 1400 to 1480 °C was told 1420. The stop's `pour_by` was its `arrive_at`, and
+   it was overdue a second after the claim. On 100 random floors of 20 molds, an order's tightest stop
+   had 12 seconds to spare at the median, and never over 29. Iron that was 3 °C under the order lost
+   an ordered mold on 66 of them. Should an order allow some degrees or seconds?
+2. **A supervisor who books an earlier pour moves the crew back to that mold.** X is at (100, 0),
+   where its one stop is a 4 mm mold that needs 1440 °C. A supervisor books a mold at (0, 0) on X's
+   ladle, as `in_another_run` advises. X's run lost the thin mold beside it, and had one at (0, 0) for
+   that same second, which also needs 1440 °C. That's a 120-second walk, and the iron would be 1430 °C.
+3. **A spill can't say where the crew is.** A mold at (10, 0) needs 1447 °C. X walks there, arrives on
+   time at T+12, and reports a 1 kg spill. The run was empty, as if X had the walk still to make. A
+   reading of 1448 °C left it empty, until it was sent with a `position`.
+4. **A filled mold can be left with no ladle for good.** X fills three molds, and a molder withdraws
+   the second before X reports. The whole report got 409 `not_waiting`, which doesn't say which mold,
+   and a supervisor couldn't book that one either. Likewise, once a supervisor had closed a ladle, its
+   unreported pour got 409 `ladle_closed`, and Y's claim was sent to that mold.
+5. **A retry can send two crews to one mold.** X has 45 kg and two stops, and sends a reading with an
+   `Idempotency-Key`. The office corrects the weight to 35, and Y's claim gets the dropped mold. X's
+   retry got the first reply, with both stops, as a repeat always does.
+6. **A large step back of the clock hides cold iron, or refuses true times.** With the clock set back
+   an hour after the claim, a replan 30 minutes later still predicted 1450 °C and not 1150, and the
+   casting was `in_window`. With it set back 5 minutes and a fresh reading, a `began_at` of the new
+   `arrive_at` got 409 `bad_time`, and so did the second of the claim. Only a pour with no time passed.
+7. **A mistyped pour is final.** A pour of 0.2 kg that was meant as 20 left a good casting `is_short`.
+   Reporting the other 19.8 kg got 409 `not_waiting`, so that can only be booked as spilled or returned.

@@ -1521,6 +1521,48 @@ test "a correction drops the thickest stop that it can't fill, and the crew can 
   })
 }
 
+test "a correction doesn't free a mold that the crew may have filled, even for a thinner one" {
+  with_shift(Shift { molder, crew, other_crew, head } => {
+    a = report(molder, mold_json(kg: 20, min_c: 1380, max_c: 1460, pour_seconds: 2))
+    b = report(molder, quick_mold(wall_mm: 4, max_c: 1430))
+    wait(500ms)
+    ladle = claim_ladle(crew, ladle_json(kg: 45))
+    expect run_of(crew.get(ladle)) == [a, b] and seconds_to_stops(crew.get(ladle)) == [0, 120]
+
+    wait(5s)
+    lighter = correct(head, ladle, "35")
+    expect run_of(lighter) == [a] and seconds_to_stops(lighter) == [0]
+    expect lighter.json_at("spare_kg") == "15.00"
+    expect run_of(other_crew.post("/ladles", ladle_json(kg: 50))) == [b]
+
+    poured = crew.post("{ladle}/pours", pours_json([a]))
+    expect poured.json_at("remaining_kg") == "15.00" and run_of(poured) == []
+  })
+}
+
+test "a correction serves each stop first from the second of its arrival, earliest first" {
+  (seconds, kg, kept): (Int, Str, List<Int>) = each(
+    (11, "45", [18, 120]),
+    (12, "45", [12, 120]),
+    (18, "45", [12, 18]),
+    (18, "35", [12]),
+    (18, "15", []),
+  )
+
+  with_shift(Shift { molder, crew, head, .. } => {
+    a = report(molder, mold_json(kg: 20, min_c: 1380, max_c: 1460, x_m: 10, pour_seconds: 2))
+    c = report(molder, mold_json("hub", "FG260", 20, 6, 1380, 1447, x_m: 10, pour_seconds: 2))
+    b = report(molder, quick_mold(wall_mm: 4, max_c: 1430))
+    wait(500ms)
+    ladle = claim_ladle(crew, ladle_json(kg: 65))
+    planned = crew.get(ladle)
+    expect run_of(planned) == [a, c, b] and seconds_to_stops(planned) == [12, 18, 120]
+
+    wait(seconds * 1s)
+    expect seconds_to_stops(correct(head, ladle, kg)) == kept
+  })
+}
+
 test "when a correction races with a pour and a claim, the iron and the mold are only used once" {
   with_shift(Shift { molder, crew, other_crew, head } => {
     only = report(molder, quick_mold())

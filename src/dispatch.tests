@@ -521,7 +521,8 @@ fn Shift.take_step(edit self, step: Step) {
   for id, run in runs_before {
     if replanned == id or not @ladles[id].is_open { continue }
     waiting = run.filter(stop => @molds[stop.mold_id].is_waiting)
-    expect @run(id) == small_floors.slow_cut(waiting, @ladles[id].outset.iron_kg)
+    Outset { iron_kg, start, .. } = @ladles[id].outset
+    expect @run(id) == small_floors.slow_cut(waiting, iron_kg, max(@now.seconds(), start.free_at))
   }
 }
 
@@ -540,6 +541,31 @@ test "on any shift, each run suits what its crew reported, and the books match t
     shift.take_step(:close(crew, 0, false))
     shift.take_step(:claim_work(crew, ladles[i], 20))
   }
+}
+
+test "if a crew keeps to its run unreported, a correction frees nothing that it has filled" (
+  molds: [SmallMold; 10],
+  small: SmallLadle,
+  seconds: [Span; 3],
+  size: Span,
+) {
+  var shift = Shift {}
+  for it in molds { shift.take_step(:add_mold(it)) }
+  shift.take_step(:claim_work(:kumar, small, 20))
+  id = shift.latest[:kumar]
+  planned = shift.run(id)
+  for it in seconds { shift.take_step(:wait(it)) }
+  shift.take_step(:correct_weight(:kumar, size))
+
+  var really_left_kg = shift.ladles[id].weight_kg
+  for stop in planned {
+    if stop.arrives_at > shift.now.seconds() or stop.needs.weight_kg > really_left_kg { continue }
+    really_left_kg -= stop.needs.weight_kg
+    expect shift.run(id).has(stop)
+  }
+
+  ahead = shift.run(id).filter(stop => stop.arrives_at > shift.now.seconds())
+  expect ahead.sum(stop => stop.needs.weight_kg) <= really_left_kg
 }
 
 // Here the crews begin with orders, so that most steps meet a reserved mold.

@@ -142,5 +142,5 @@ test "a cut keeps just the stops that the more demanding and the earlier ones le
 ) {
   run = plan(small.outset(), numbered(molds.map(it => it.needs())))
   iron_kg = lighter.outset().iron_kg
-  expect cut(run, iron_kg) == small_floors.slow_cut(run, iron_kg)
+  expect cut(run, iron_kg) == small_floors.slow_cut(run, iron_kg, now: -1)
 }

@@ -124,11 +124,16 @@ fn take_hardest(edit run: List<Stop>) -> Needs? {
   run.remove(index).needs
 }
 
+// Which of these stops, in pouring order, is the next to be given iron in a correction.
+fn next_served(stops: [Stop], now: Int) -> Int? {
+  stops.find_where(it => it.arrives_at <= now)
+    else stops.find_where(it => not stops.any(other => is_harder(other.needs, it.needs)))
+}
+
 // The stops that a ladle with only this much iron should keep. This calls nothing of the planner's.
-pub fn slow_cut(run: [Stop], iron_kg: Kg) -> List<Stop> {
+pub fn slow_cut(run: [Stop], iron_kg: Kg, now: Int) -> List<Stop> {
   var undecided = copy run, filled = List<Stop>()
-  while undecided.find_where(it => not undecided.any(other => is_harder(other.needs, it.needs)))
-      is some(index) {
+  while next_served(undecided, now) is some(index) {
     stop = undecided.remove(index)
     if filled.sum(it => it.needs.weight_kg) + stop.needs.weight_kg <= iron_kg { filled.push(stop) }
   }

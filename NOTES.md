@@ -2,12 +2,7 @@
 
 ## Open questions about the spec
 
-- **What should a correction do if it leaves too little iron for the run?** The ticket doesn't say,
-  and rule 3 doesn't let the run stand. For now it's accepted, and the stops that can't be filled are
-  dropped, as under "Other rules". One of those may be the stop that the crew is walking to.
-- **What if the corrected weight is less than what's been poured and spilled?** The ticket lists no
-  refusal for that, but the ladle would hold less than nothing. For now it gets 409
-  `not_enough_iron`. So a pour or a spill that was booked too high can keep out the true weight.
+None.
 
 ## Rules that must always hold
 
@@ -21,7 +16,7 @@
 6. Every casting names the ladle that it came from, and that record never changes.
 7. When a run is planned, a thinner, more demanding casting never loses its iron or its turn to an
    easier one. Every waiting mold that no other ladle or open order holds is considered. Nor does it
-   lose its iron to an easier one when a correction cuts the run.
+   lose its iron to an easier one when a correction cuts the run, unless that one's time has come.
 8. A casting with a `began_at` is `in_window` exactly when the iron is predicted within its range at
    that second.
 9. A crew can never book a mold that's reserved or in another ladle's run, and has never been in its
@@ -35,6 +30,7 @@
 14. A ladle's `claimed_kg` never changes.
 15. A correction never changes a casting, or what has been poured or spilled.
 16. A correction never gives a crew a new stop, or changes a stop's time.
+17. In a correction, a stop whose time has come never loses its iron to a later one.
 
 ## Other rules
 
@@ -52,9 +48,10 @@
 - A crew that goes silent keeps its molds until it or a supervisor reports on the ladle.
 - A pour, a spill or a close can't be corrected. A wrong reading is mended by sending another.
 - No more than a ladle's weight, as last corrected, can be booked.
-- If a correction leaves too little iron for the run, the iron goes to its stops from the most
-  demanding down, and among equals to the earliest. A stop that can't be filled from what's left is
-  dropped, and a lighter, easier one may then stay. Correcting the weight back doesn't restore it.
+- If a correction leaves too little iron for the run, the iron goes first to the stops whose
+  `arrive_at` has come, earliest first, even if they're overdue. It then goes to the others from the
+  most demanding down, and among equals to the earliest. A stop that can't be filled from what's left
+  is dropped, and a lighter one may then stay. Correcting the weight back doesn't restore it.
 - A mold that a correction drops is `ready` at once, and still counts as having been in that run.
 - A correction doesn't count as a report in the rules here. It frees no overdue stop that there's
   iron for, and doesn't move the ladle's time.
@@ -62,9 +59,9 @@
 - A mold stays with the ladle that it's assigned to, even if a later ladle would suit it better.
 - A new run starts from the time of the report, at the crew's last known position: that of its
   claim, its last pour, or a reading or a replan that gave one.
-- If the server's clock is set back, a ladle's time stands still at its latest report, both for its
-  run and for marking castings, until the clock catches up or the crew sends a fresh reading. A
-  pour's `began_at` may be as late as that time.
+- If the server's clock is set back, a ladle's time stands still at its latest report, for its run,
+  its corrections and its castings' marks, until the clock catches up or the crew sends a fresh
+  reading. A pour's `began_at` may be as late as that time.
 - The times in a report of pours may come in any order. The next run starts from the time of the
   report, at the mold that's listed last.
 - Nobody else's new mold or claim changes a crew's run. A mold that's withdrawn, or that another

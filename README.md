@@ -80,8 +80,10 @@ A supervisor may use them all. A field with `?` can be left out.
 - **Correct the weight before the close,** as often as you need to. `remaining_kg` moves by the same
   amount, and everything later goes by the last figure, as do the leftovers. No new run is planned, so
   extra iron is spare until your next report. If there's now too little for the run, it loses the
-  stops that can't be filled, with thin castings served first, and the rest keep their times. A
-  weight below what's been poured and spilled gets 409 `not_enough_iron`.
+  stops that can't be filled, and the rest keep their times. Stops whose `arrive_at` has come are
+  served first, earliest first, and then thin castings. So a mold that's filled early, and not yet
+  reported, can still be freed for another crew. A weight below what's been poured and spilled gets
+  409 `not_enough_iron`.
 - A mold that's reserved or in another ladle's run, and has never been in yours, gets 409
   `in_another_run` even with `off_run`. If you did fill it, ask a supervisor, who can report it on
   your ladle.
@@ -132,10 +134,11 @@ A supervisor may use them all. A field with `?` can be left out.
 **Proved,** for every correction:
 - It's accepted exactly when the ladle is open and the weight covers what's been poured and spilled.
   That becomes the ladle's weight, and `remaining_kg` moves by the same amount.
-- The run gains no stop, and no stop's time changes. A stop is only dropped if the remaining ones
-  that are at least as demanding leave too little iron for it, and the ladle remembers its mold.
-- A dropped stop's mold becomes free for other crews. Nothing else changes in that ladle, or in any
-  mold, casting, order or other ladle.
+- The run gains no stop, and no stop's time changes. A stop whose time has come is only dropped if
+  the earlier ones that remain leave too little iron for it. Any other is only dropped for those
+  whose time has come, and those that are at least as demanding.
+- A dropped stop's mold becomes free for other crews, and the ladle remembers it. Nothing else
+  changes in that ladle, or in any mold, casting, order or other ladle.
 
 **Proved,** for every order that's accepted:
 - Its molds were waiting, in no run and in no other open order. A full ladle at its temperature would
@@ -166,8 +169,9 @@ cold a second later. A casting is shown with its own part, grade, ladle, weight,
 **Where the proofs stop:**
 - The prediction is a straight line, and nothing proves that real iron follows it.
 - They go by what's been reported. Until a pour is reported, its mold counts as waiting and its iron
-  as still in the ladle. So a correction can free a filled mold for another crew, and keep a stop that
-  the real iron won't fill. It can also keep an overdue stop, and drop an easier one that's in time.
+  as still in the ladle. So a correction can free a mold that was filled before its `arrive_at`,
+  and keep a stop that the real iron won't fill. It can also keep an overdue stop that was never
+  filled, and drop a thinner one that's in time.
 - Without a `began_at`, `in_window` doesn't show that the iron was ever in the mold's range.
 - Thin castings come first when a run is planned. A mold that's reported or freed later, or iron
   that a withdrawal frees, isn't looked at until the crew's next report.
@@ -194,7 +198,7 @@ cold a second later. A casting is shown with its own part, grade, ladle, weight,
 - That orders are shown correctly, and that a lapse is saved even if nothing else happens.
 - That ties go to the mold that can be started soonest and then to the oldest, and that nobody
   else's report moves a crew's stops or changes which waiting molds its ladle remembers.
-- That among equally demanding stops, a correction gives the iron to the earliest.
+- That among equally demanding stops that are still to come, a correction gives the iron to the earliest.
 - That requests are read and replies written correctly, that a mold is stored as it was reported,
   which rows go into each list and total, and the exact `predicted_c` and `planned_c`.
 - That data from an earlier release still opens, and that a ladle in it counts from its saved run

@@ -340,15 +340,20 @@ pub fn record_spill(edit state: State, id: Str, kg: Weight, now: Moment) -> Ladl
   save_replanned(edit state, id, ladle, now)
 }
 
+// The iron that's taken by the stops that begin no later than `at`.
+spec fn units_by(run: [Stop], at: Int) -> Int {
+  run.sum(it => if it.arrives_at <= at { it.needs.weight_kg.units } else { 0 })
+}
+
 // Unlike a report, this doesn't plan a new run. Any molds that it drops are free for others.
-pub fn correct_weight(edit state: State, id: Str, kg: Weight) -> Ladle {
+pub fn correct_weight(edit state: State, id: Str, kg: Weight, now: Moment) -> Ladle {
   claim if succeeds { has_open(old state, id) and state.ladles.row(id) == result }
   claim if (old state).ladles.row(id) is some(was) and was.closed_at is none {
     succeeds == (kg >= was.poured_kg + was.spilled_kg + was.returned_kg)
   }
 
   claim if succeeds and (old state).ladles.row(id) is some(was) {
-    result.is_corrected_from(was, kg)
+    result.is_corrected_from(was, kg, now.seconds())
   }
 
   // No mold, casting, order or other ladle changes.
@@ -360,8 +365,18 @@ pub fn correct_weight(edit state: State, id: Str, kg: Weight) -> Ladle {
     result.run == was.run or was.run.sum(it => it.needs.weight_kg.units) > result.remaining_kg.units
   }
 
+  // A mold that the crew may have filled is only freed if the iron ran out before it was full.
+  claim if succeeds and (old state).ladles.row(id) is some(was) {
+    every stop in was.run {
+      if stop.arrives_at <= now.seconds() and not result.run.has(stop) {
+        units_by(result.run, stop.arrives_at) + stop.needs.weight_kg.units
+          > result.remaining_kg.units
+      }
+    }
+  }
+
   var ladle = find_open(state, id)
-  ladle.correct_weight(kg)
+  ladle.correct_weight(kg, now.seconds())
   state.ladles.put(id, ladle)
   ladle
 }

@@ -367,7 +367,7 @@ fn Shift.correct_weight(edit self, id: Str, kg: Weight) {
     ""
   }
 
-  if @attempt(refusal, (state, _) => { _ = correct_weight(edit state, id, kg) }) {
+  if @attempt(refusal, (state, now) => { _ = correct_weight(edit state, id, kg, now) }) {
     @ladles[id].weight_kg = kg
     @ladles[id].outset.iron_kg = left_kg
   }

@@ -104,10 +104,10 @@ pub spec fn Ladle.resumes(self, was: Ladle, position: Position, now: Moment) -> 
 
 // For claims: whether this is `was` with another weight, and only as much of its run as that
 // allows.
-pub spec fn Ladle.is_corrected_from(self, was: Ladle, kg: Weight) -> Bool {
+pub spec fn Ladle.is_corrected_from(self, was: Ladle, kg: Weight, now: Second) -> Bool {
   @weight_kg() == kg
     and @remaining_kg.units - was.remaining_kg.units == kg.units - was.weight_kg().units
-    and planner.is_fair_cut(was.run, @remaining_kg, @run)
+    and planner.is_fair_cut(was.run, @remaining_kg, max(now, was.start.free_at), @run)
     and @remembers(was)
     and identical(self, Ladle {
       ..was,
@@ -221,9 +221,9 @@ pub fn Ladle.spill(edit self, kg: Weight) {
 
 // Takes `kg` as what the ladle held when it was full. The crew is acting on the run, so that only
 // loses the stops that can no longer be filled.
-pub fn Ladle.correct_weight(edit self, kg: Weight) {
+pub fn Ladle.correct_weight(edit self, kg: Weight, now: Second) {
   proved require @is_open()
-  claim if succeeds { @is_corrected_from(old self, kg) }
+  claim if succeeds { @is_corrected_from(old self, kg, now) }
 
   booked_kg = @weight_kg() - @remaining_kg
   if kg < booked_kg {
@@ -233,7 +233,7 @@ pub fn Ladle.correct_weight(edit self, kg: Weight) {
     )
   }
 
-  kept = planner.cut(@run, kg - booked_kg)
+  kept = planner.cut(@run, kg - booked_kg, @time_at(now))
   @clear_run()  // so that it remembers the stops that are dropped
   @corrected_kg = kg
   @remaining_kg = kg - booked_kg

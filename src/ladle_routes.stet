@@ -84,7 +84,9 @@ fn report_spill(caller: SignedIn<Text>, request: Request, id: Str, body: Spill) 
 data Correction is Json { weight_kg: Weight }
 
 fn correct_weight(caller: SignedIn<Text>, request: Request, id: Str, body: Correction) -> Response {
-  report(caller, request, id, (state, _) => dispatch.correct_weight(edit state, id, body.weight_kg))
+  report(caller, request, id, (state, tx) => {
+    dispatch.correct_weight(edit state, id, body.weight_kg, tx.now)
+  })
 }
 
 fn close(caller: SignedIn<Text>, request: Request, id: Str, body: Closing) -> Response {

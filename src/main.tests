@@ -1501,8 +1501,9 @@ test "a correction can't be less than what's been poured and spilled" {
 
 test "a correction drops the thickest stop that it can't fill, and the crew can still report that" {
   with_shift(Shift { molder, crew, other_crew, head } => {
-    // The thick mold fills the wait for the thin one.
-    (thick, thin) = (report(molder, quick_mold()), report(molder, quick_mold(20, 3, max_c: 1440)))
+    // The thick mold fills the wait for the thin one, and the crew is 12 seconds from it.
+    thick = report(molder, quick_mold(x_m: 10))
+    thin = report(molder, quick_mold(20, 3, max_c: 1440))
     ladle = claim_ladle(crew, ladle_json(kg: 40))
     expect run_of(crew.get(ladle)) == [thick, thin]
     light = report(molder, quick_mold(kg: 5, wall_mm: 20))

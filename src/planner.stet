@@ -120,16 +120,25 @@ pub spec fn is_prompt(outset: Outset, stops: [Stop], stop: Stop) -> Bool {
   }
 }
 
-// The iron that's taken by the stops that are at least as demanding as a mold.
-spec fn rivals_units(stops: [Stop], needs: Needs) -> Int {
-  stops.sum(it => if outranks(needs, it.needs) { 0 } else { it.needs.weight_kg.units })
+// Whether a cut has to give iron to `a` before `b`.
+spec fn is_served_before(a: Stop, b: Stop, now: Int) -> Bool {
+  if a.arrives_at <= now {
+    a.arrives_at < b.arrives_at
+  } else {
+    b.arrives_at > now and outranks(a.needs, b.needs)
+  }
 }
 
-// Whether `stops` has only stops of `was`, at their times, and lacks just those that the ones at
-// least as demanding leave too little iron for. Easier stops aren't counted here either.
-pub spec fn is_fair_cut(was: [Stop], iron_kg: Amount, stops: [Stop]) -> Bool {
+// The iron that's taken by the stops that needn't give way to this one.
+spec fn rivals_units(stops: [Stop], stop: Stop, now: Int) -> Int {
+  stops.sum(it => if is_served_before(stop, it, now) { 0 } else { it.needs.weight_kg.units })
+}
+
+// Whether `stops` has only stops of `was`, at their times, and lacks just those that there's too
+// little iron for. The stops that have to give way to one aren't counted against it.
+pub spec fn is_fair_cut(was: [Stop], iron_kg: Amount, now: Int, stops: [Stop]) -> Bool {
   (every stop in stops { was.has(stop) }) and every stop in was {
-    stops.has(stop) or rivals_units(stops, stop.needs) + stop.needs.weight_kg.units > iron_kg.units
+    stops.has(stop) or rivals_units(stops, stop, now) + stop.needs.weight_kg.units > iron_kg.units
   }
 }
 
@@ -204,41 +213,47 @@ pub fn plan(outset: Outset, candidates: [Candidate]) -> List<Stop> {
   draft.stops
 }
 
-// What's left of a run for a ladle that turns out to have only `iron_kg`. As in `plan`, the most
-// demanding molds get the iron first, and among equals the earliest. No stop moves.
-pub fn cut(run: [Stop], iron_kg: Amount) -> List<Stop> {
+// What's left of a run for a ladle that turns out to have only `iron_kg`. No stop moves.
+pub fn cut(run: [Stop], iron_kg: Amount, now: Second) -> List<Stop> {
   claim result.sum(stop => stop.needs.weight_kg.units) <= iron_kg.units
-  claim is_fair_cut(run, iron_kg, result)
+  claim is_fair_cut(run, iron_kg, now, result)
   claim if run.sum(stop => stop.needs.weight_kg.units) <= iron_kg.units { result == run }
   claim stays_walkable(run, result)
 
   var kept = copy run, spare_kg: Amount = iron_kg
-  by_demand = run.sorted_by(it => demand(it.needs))
+  queue = run.sorted_by(it => place_in_cut(it, now))
   spec var filled = List<Stop>()
-  for done, stop in by_demand {
+  for done, stop in queue {
     invariant filled.sum(it => it.needs.weight_kg.units) + spare_kg.units == iron_kg.units
-    invariant every it in filled { by_demand[..done].has(it) }
+    invariant every it in filled { queue[..done].has(it) }
     invariant kept.sum(it => it.needs.weight_kg.units) + spare_kg.units
-      == iron_kg.units + by_demand[done..].sum(it => it.needs.weight_kg.units)
-    invariant every needs: Needs {
-      rivals_units(kept, needs)
-        == rivals_units(filled, needs) + rivals_units(by_demand[done..], needs)
+      == iron_kg.units + queue[done..].sum(it => it.needs.weight_kg.units)
+    invariant every it: Stop {
+      rivals_units(kept, it, now)
+        == rivals_units(filled, it, now) + rivals_units(queue[done..], it, now)
     }
 
-    invariant has_cut_fairly(run, iron_kg, kept, filled)
+    invariant has_cut_fairly(run, iron_kg, now, kept, filled)
     invariant stays_walkable(run, kept)
 
     if stop.needs.weight_kg <= spare_kg {
       spare_kg -= stop.needs.weight_kg
       spec filled = filled + [stop]
     } else {
-      prove every it in filled { not outranks(stop.needs, it.needs) }
-      prove rivals_units(filled, stop.needs) == filled.sum(it => it.needs.weight_kg.units)
+      prove every it in filled { not is_served_before(stop, it, now) }
+      prove rivals_units(filled, stop, now) == filled.sum(it => it.needs.weight_kg.units)
       _ = kept.remove(kept.find(stop) else panic("each stop is only dropped once"))
     }
   }
 
   kept
+}
+
+// A stop whose time has come may already have been filled, so those sort first, in their order.
+// The rest follow as in `plan`, and equals keep their order in the run.
+fn place_in_cut(stop: Stop, now: Second) -> (Int, Int, Int) {
+  (wall, coolness) = demand(stop.needs)
+  if stop.arrives_at <= now { (0, stop.arrives_at, 0) } else { (1, wall, coolness) }
 }
 
 // Sorts the thinnest wall first, and then the mold that needs the hottest iron.

@@ -63,8 +63,9 @@ test "a run has at most 500 stops" {
 
 // ## Cutting a run
 
-fn cut_for(molds: [Needs], iron_kg: Amount) -> Text {
-  shown(cut(plan(ladle, numbered(molds)), iron_kg))
+// Unless it's given a time, this cuts the run before its first stop.
+fn cut_for(molds: [Needs], iron_kg: Amount, now: Second = -1) -> Text {
+  shown(cut(plan(ladle, numbered(molds)), iron_kg, now))
 }
 
 expect cut_for([], 0) == ""
@@ -88,6 +89,15 @@ test "a cut gives an easier stop the iron that's too little for a thinner one" {
   expect cut_for(molds, 80) == "0@0 1@30"
   expect cut_for(molds, 79) == "0@0 2@60"
   expect cut_for(molds, 29) == "2@60"
+}
+
+test "a cut serves a stop whose time has come first, and drops it only if it can't be filled" {
+  molds = [needs(kg: 30, wall_mm: 3, max_c: 1440), needs()]
+  expect cut_for(molds, 69, now: -1) == "0@60"
+  for now in [0, 60, 1_000_000_000] {
+    expect cut_for(molds, 69, now) == "1@0"
+    expect cut_for(molds, 39, now) == "0@60"
+  }
 }
 
 // ## Generated floors
@@ -135,12 +145,14 @@ test "easier molds change neither which harder ones are poured, nor when" (
     == plan(outset, candidates).filter(stop => not is_harder(bar.needs(), stop.needs))
 }
 
-test "a cut keeps just the stops that the more demanding and the earlier ones leave iron for" (
+test "a cut keeps just the stops that those ahead of them leave iron for, whenever it's made" (
   small: SmallLadle,
   molds: [SmallMold; 10],
   lighter: SmallLadle,
 ) {
   run = plan(small.outset(), numbered(molds.map(it => it.needs())))
   iron_kg = lighter.outset().iron_kg
-  expect cut(run, iron_kg) == small_floors.slow_cut(run, iron_kg, now: -1)
+  for now in run.flat_map(stop => [stop.arrives_at - 1, stop.arrives_at]) {
+    expect cut(run, iron_kg, now) == small_floors.slow_cut(run, iron_kg, now)
+  }
 }

@@ -190,10 +190,16 @@ proof fn groups_are_in_order(sorted: [Candidate]) {
 // ## Cutting a run
 
 // Whether the stops that are filled already account for each one that's been dropped.
-spec fn has_cut_fairly(run: [Stop], iron_kg: Amount, kept: [Stop], filled: [Stop]) -> Bool {
+spec fn has_cut_fairly(
+  run: [Stop],
+  iron_kg: Amount,
+  now: Int,
+  kept: [Stop],
+  filled: [Stop],
+) -> Bool {
   (every it in kept { run.has(it) })
     and (every it in run {
-      kept.has(it) or rivals_units(filled, it.needs) + it.needs.weight_kg.units > iron_kg.units
+      kept.has(it) or rivals_units(filled, it, now) + it.needs.weight_kg.units > iron_kg.units
     })
     and (kept == run or run.sum(it => it.needs.weight_kg.units) > iron_kg.units)
 }

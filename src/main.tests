@@ -515,6 +515,54 @@ test "a mold in another crew's run is left for that crew, unless a supervisor bo
   })
 }
 
+test "a supervisor who books a mold that's far behind a crew doesn't send it back there" {
+  with_shift(Shift { molder, crew, other_crew, head } => {
+    e = report(molder, quick_mold())
+    expect run_of(other_crew.post("/ladles", ladle_json(kg: 20))) == [e]
+    f = report(molder, quick_mold(wall_mm: 4, min_c: 1440, x_m: 100))
+    n = report(molder, quick_mold(wall_mm: 4, min_c: 1440))
+    wait(500ms)
+    ladle = claim_ladle(crew, ladle_json().replace(`"x_m":0`, `"x_m":100`))
+    expect run_of(crew.get(ladle)) == [f]
+
+    (path, off_run) = ("{ladle}/pours", pours_json([e], `,"off_run":true`))
+    refusal = crew.post(path, off_run)
+    expect_refusal(refusal, "in_another_run")
+    expect refusal.text_at("message")
+      == "That mold is in another ladle's run. If you did fill it, ask a supervisor to book it."
+
+    wait(5s)
+    booked = head.post(path, off_run)
+    expect booked.json_at("remaining_kg") == "80.00"
+    expect run_of(booked) == [f] and seconds_to_stops(booked) == [5]
+    expect molder.get("/molds/{n}").text_at("status") == "ready"
+  })
+}
+
+type Booking = for_crew | by_crew | from_run(off_run: Bool) | on_own_ladle
+
+test "every pour moves the crew, unless it's booked on its behalf from outside its run" {
+  (booking, seconds): (Booking, Int) = each(
+    (:for_crew, 24),
+    (:by_crew, 12),
+    (:from_run(false), 12),
+    (:from_run(true), 12),
+    (:on_own_ladle, 12),
+  )
+
+  with_shift(Shift { molder, crew, head, .. } => {
+    wait(500ms)
+    ladle = claim_ladle(if booking is :on_own_ladle { head } else { crew })
+    (g, h) = (report(molder, quick_mold(x_m: 10)), report(molder, quick_mold(x_m: 20)))
+    if booking is :from_run(_) { expect run_of(crew.post("{ladle}/replan", "")) == [g, h] }
+
+    reporter = if booking is :by_crew { crew } else { head }
+    more = if booking is :from_run(false) { "" } else { `,"off_run":true` }
+    booked = reporter.post("{ladle}/pours", pours_json([g], more))
+    expect run_of(booked) == [h] and seconds_to_stops(booked) == [seconds]
+  })
+}
+
 test "when two crews report a mold while it's being withdrawn, just one of the three is booked" {
   with_shift(shift => {
     Shift { molder, crew, other_crew, head } = shift

@@ -10,6 +10,9 @@ import ./units { Kg }
 
 type Crew = kumar | selvi | raja
 
+// Who sends a report of pours. A supervisor can carry a ladle too.
+type Sender = its_crew | a_supervisor | its_crew_as_supervisor
+
 // A step that names a crew is about its latest ladle, which may be closed.
 type Step =
   | add_mold(SmallMold)
@@ -19,7 +22,9 @@ type Step =
   | claim_work(Crew, SmallLadle, x: Span)
   | claim_ordered(Crew)  // just the ladle that its latest order describes
   | pour_next(Crew, count: Few, extra: Span, ages: [Span?; 4])
-  | pour_off_run(Crew, mold: Span, is_confirmed: Bool, by_supervisor: Bool)
+  | pour_off_run(Crew, mold: Span, is_confirmed: Bool, by: Sender)
+  // waiting molds of its grade, each from its run or from outside it
+  | pour_mixed(Crew, molds: [(Bool, Span); 3], by: Sender)
   // one that was once in its run, and is now in another's or reserved
   | pour_lost(Crew, mold: Span)
   | read(Crew, heat: Span, x: Span?, rate: Span?)
@@ -60,6 +65,7 @@ type Shift {
   state: State = State {},
   now: Moment = Moment.epoch(),
   role: Role = :crew,  // of whoever takes this step
+  user_id: Text = "",  // the same, if it's a report of pours
   molds: Map<Text, BookedMold> = Map(),
   ladles: Map<Text, BookedLadle> = Map(),
   latest: Map<Crew, Text> = Map(),
@@ -118,7 +124,7 @@ fn Shift.attempt(
   expected: Str,
   change: fn(edit State, Moment) fails error.Error,
 ) -> Bool {
-  var after = copy @state, tx = saved_state.fake_tx("kumar", @now, @role.rank)
+  var after = copy @state, tx = saved_state.fake_tx(@user_id, @now, @role.rank)
   change(edit after, @now) catch e {
     expect expected == if e.status == 404 { "not_found" } else { e.code }
     return false
@@ -305,7 +311,11 @@ fn is_in_window(outset: Outset, needs: Needs, began_at: Moment?) -> Bool {
     and small_floors.parts_left(outset.cooling, earliest) >= needs.min_c * 600
 }
 
-fn Shift.pour(edit self, id: Str, pours: [Pour]) -> Bool {
+fn Shift.pour(edit self, crew: Crew, pours: [Pour], by: Sender = :its_crew) -> Bool {
+  id = @latest[crew]
+  planned = @run(id).map(stop => stop.mold_id)
+  if by is not :its_crew { @role = :supervisor }
+  @user_id = if by is :a_supervisor { "head" } else { crew.name }
   (refusal, role) = (@pour_refusal(id, pours), @role)
   if not @report(id, refusal, (state, now) => record_pours(edit state, id, pours, role, now)) {
     return false
@@ -320,10 +330,30 @@ fn Shift.pour(edit self, id: Str, pours: [Pour]) -> Bool {
     edit booked = @ladles[id]
     booked.poured_kg += kg
     booked.outset.iron_kg -= kg
-    booked.outset.start.position = needs.position
+    if by is not :a_supervisor or planned.has(pour.mold_id) {
+      booked.outset.start.position = needs.position
+    }
   }
 
   true
+}
+
+// Each pick says whether its mold is in the ladle's run, and which of those it is.
+fn Shift.mixed_pours(self, id: Str, picks: [(Bool, Span)]) -> List<Pour> {
+  var pours = List<Pour>()
+  for (is_in_run, number) in picks {
+    choices = @molds.keys().filter(it => {
+      @molds[it].is_waiting
+        and @molds[it].needs.grade == @ladles[id].outset.grade
+        and @run(id).any(stop => stop.mold_id == it) == is_in_run
+        and not pours.any(pour => pour.mold_id == it)
+    })
+
+    if choices.is_empty() { continue }
+    pours.push(Pour { mold_id: choices[number % choices.size], kg: 1, off_run: true })
+  }
+
+  pours
 }
 
 fn Shift.read(edit self, id: Str, reading: Reading) -> Bool {
@@ -412,17 +442,20 @@ fn Shift.apply(edit self, step: Step) -> Crew? {
         }
       })
 
-      if not pours.is_empty() and @pour(@latest[crew], pours) { return crew }
+      if not pours.is_empty() and @pour(crew, pours) { return crew }
     }
-    :pour_off_run(crew, number, off_run, by_supervisor) => {
-      if by_supervisor { @role = :supervisor }
-      if @pour(@latest[crew], [Pour { mold_id: @pick_mold(number), off_run }]) { return crew }
+    :pour_off_run(crew, number, off_run, by) => {
+      if @pour(crew, [Pour { mold_id: @pick_mold(number), off_run }], by) { return crew }
+    }
+    :pour_mixed(crew, molds, by) => {
+      pours = @mixed_pours(@latest[crew], molds)
+      if not pours.is_empty() and @pour(crew, pours, by) { return crew }
     }
     :pour_lost(crew, number) => {
       id = @latest[crew]
       lost = @ladles[id].ever_in_run.keys().filter(mold_id => @is_in_another_run(id, mold_id))
       if lost.is_empty() { return none }
-      if @pour(id, [Pour { mold_id: lost[number % lost.size], off_run: true }]) { return crew }
+      if @pour(crew, [Pour { mold_id: lost[number % lost.size], off_run: true }]) { return crew }
     }
     :read(crew, heat, x, rate) => {
       reading = Reading {
@@ -454,6 +487,7 @@ fn Shift.expect_agreement(self) {
     expect saved.returned_kg == booked.returned_kg and saved.remaining_kg == booked.outset.iron_kg
     expect saved.weight_kg() == booked.weight_kg and saved.tap.weight_kg == booked.claimed_kg
     expect saved.is_open() == booked.is_open
+    expect saved.start.position == booked.outset.start.position
     if booked.is_open {
       waiting = @molds.keys().filter(it => @molds[it].is_waiting)
       expect waiting.all(it => saved.has_held(it) == booked.ever_in_run.has(it))

@@ -287,6 +287,21 @@ pub State is saved_state.Stored {
     )
     proved require kept_books_own_molds
 
+    crew_stays_put = ladles.all_changes(before.ladles, (_, old_ladle, new_ladle) => {
+      was = old_ladle else return true
+      now = new_ladle else return true
+      is_booked_by_another = now.poured_kg != was.poured_kg and tx.user_id != was.tap.crew_id
+      not is_booked_by_another
+        or now.start.position == was.start.position
+        or was.run.any(stop => stop.needs.position == now.start.position)
+    })
+
+    kept_crew_stays_put = tx.keeps_rule(
+      "a pour that's booked for a crew only moves it to a stop of its run",
+      crew_stays_put,
+    )
+    proved require kept_crew_stays_put
+
     tap_is_fixed = ladles.all_changes(before.ladles, (_, old_ladle, new_ladle) => {
       was = old_ladle else return true
       new_ladle is some(now) and now.tap == was.tap

@@ -130,6 +130,19 @@ test "a crew only books another ladle's mold if its own has held it" {
   expect broken_by(floor, state => state.pour_from_a()) == ""
 }
 
+test "a pour that's booked for a crew only moves it to a stop of its run" {
+  rule = "a pour that's booked for a crew only moves it to a stop of its run"
+  for (crew_id, x_m, broken) in [("selvi", 0, ""), ("selvi", 5, ""), ("selvi", 9, rule), ("kumar", 9, "")] {
+    var floor = with_molds(1)
+    floor.molds.insert("planned", Mold { ..samples.waiting_mold(), needs: samples.needs(x_m: 5) })
+    floor.ladles.insert("a", samples.ladle_for(["planned"], samples.needs(x_m: 5), crew_id))
+    expect broken_by(floor, role: :supervisor, state => {
+      expect state.ladles.update("a", it => it.pour(40, samples.needs(x_m: x_m).position))
+      state.set_fate("m0", :poured(casting_from_a()))
+    }) == broken
+  }
+}
+
 test "a ladle keeps its crew, its grade and its first weight" {
   rule = "a ladle keeps its crew, its grade and its first weight"
   var floor = State {}

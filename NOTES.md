@@ -31,6 +31,7 @@ None.
 15. A correction never changes a casting, or what has been poured or spilled.
 16. A correction never gives a crew a new stop, or changes a stop's time.
 17. In a correction, a stop whose time has come never loses its iron to a later one.
+18. Booking a mold from outside a crew's run, on its behalf, never moves that crew.
 
 ## Other rules
 
@@ -58,12 +59,13 @@ None.
 - Among equally demanding molds, the one that can be started soonest goes first, and then the oldest.
 - A mold stays with the ladle that it's assigned to, even if a later ladle would suit it better.
 - A new run starts from the time of the report, at the crew's last known position: that of its
-  claim, its last pour, or a reading or a replan that gave one.
+  claim, its last pour that moved it, or a reading or a replan that gave one.
 - If the server's clock is set back, a ladle's time stands still at its latest report, for its run,
   its corrections and its castings' marks, until the clock catches up or the crew sends a fresh
   reading. A pour's `began_at` may be as late as that time.
 - The times in a report of pours may come in any order. The next run starts from the time of the
-  report, at the mold that's listed last.
+  report, at the last mold in the list that moves the crew. That goes by the run as it was before the
+  report, so a mold that had already been dropped counts as outside it.
 - Nobody else's new mold or claim changes a crew's run. A mold that's withdrawn, or that another
   crew has filled, is just taken out, and the other stops keep their times.
 - A ladle is opened even if no mold suits it, since its iron still has to be accounted for.

@@ -87,6 +87,9 @@ A supervisor may use them all. A field with `?` can be left out.
 - A mold that's reserved or in another ladle's run, and has never been in yours, gets 409
   `in_another_run` even with `off_run`. If you did fill it, ask a supervisor, who can report it on
   your ladle.
+- Each pour moves the crew to its mold, except one that a supervisor books on someone else's ladle
+  from outside its run. If no pour in a report moves the crew, the new run starts where it was last
+  known to be. **A crew that's elsewhere must replan with its `position`.**
 - **Pour each stop between its `arrive_at` and its `pour_by`.** After that it's marked `is_overdue`,
   and you should take a reading.
 - **Give each pour's `began_at`,** written like `arrive_at`. Its casting shows that second, and is
@@ -116,7 +119,8 @@ A supervisor may use them all. A field with `?` can be left out.
 
 **Proved,** for every claim, reading, pour, spill, replan and close that's accepted:
 - The ladle's grade, kilograms, pace, reading and place are the ones that its crew reported, and
-  what a report leaves out stays as it was. After pours, the crew is at the last mold in the report.
+  what a report leaves out stays as it was. After pours, the crew is at the report's last mold that
+  moves it, or else where it was.
 - A new run starts at the time of the report. If the clock has been set back, it starts no earlier
   than the last run did, unless the report is a fresh reading.
 - A new run has only waiting molds that no other ladle or open order holds.
@@ -158,6 +162,7 @@ that the search is given all the ready molds, and that the order gets the temper
 - A ladle's `poured_kg` and `spilled_kg` never go down.
 - A crew can't book a mold that's reserved or in another ladle's run, unless it has been in its own
   ladle's run. A supervisor can.
+- A pour that someone else books on a ladle leaves the crew where it was, or at a stop of its run.
 - No new mold has a `min_c` below 1100.
 - An order keeps its crew, grade, weight, temperature and `expires_at`. It can't lapse before that
   time, or end in another way from then on. Once its end has been saved, it never changes.

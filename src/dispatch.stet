@@ -449,9 +449,11 @@ spec fn is_booked(state: State, pour: Pour, ladle_id: Str, ladle: Ladle, now: Mo
     and is_record_of(casting, pour, mold.needs, ladle, now)
 }
 
-// Where the crew is once it has made these pours.
-spec fn position_after(state: State, ladle: Ladle, pours: [Pour]) -> Position {
-  last = pours.last() else return ladle.start.position
+// Where the crew is once these pours are booked. One that someone else reports from outside its run
+// says nothing about that.
+spec fn position_after(state: State, ladle: Ladle, pours: [Pour], user_id: Str) -> Position {
+  last = pours.last_where(pour => user_id == ladle.tap.crew_id or ladle.holds(pour.mold_id))
+    else return ladle.start.position
   state.molds.row(last.mold_id)?.needs.position else ladle.start.position
 }
 
@@ -486,11 +488,13 @@ spec fn units_from(mold: Mold, ladle_id: Str) -> Int {
   if mold.fate is :poured(it) and it.ladle_id == ladle_id { it.poured_kg.units } else { 0 }
 }
 
-// Turns each mold into a casting from this ladle, and plans the rest of the run from the last one.
+// Turns each mold into a casting from this ladle, and plans the rest of the run from the last one
+// that moves the crew. `user_id` and `role` are those of whoever sent the report.
 pub fn record_pours(
   edit state: State,
   ladle_id: Str,
   pours: [Pour],
+  user_id: Str,
   role: Role,
   now: Moment,
 ) -> Ladle {
@@ -504,7 +508,7 @@ pub fn record_pours(
   }
 
   claim if succeeds and (old state).ladles.row(ladle_id) is some(was) {
-    result.resumes(was, position_after(state, was, pours), now)
+    result.resumes(was, position_after(state, was, pours, user_id), now)
       and result.poured_kg >= was.poured_kg
       and result.has_booked(was, result.poured_kg.units - was.poured_kg.units, 0, 0)
       and has_cast(state, old state, ladle_id, result.poured_kg.units - was.poured_kg.units)
@@ -529,13 +533,17 @@ pub fn record_pours(
   var drawn = copy planned
   for done, pour in pours {
     invariant every earlier in pours[..done] { is_booked(state, earlier, ladle_id, planned, now) }
-    invariant drawn.start.position == position_after(state, planned, pours[..done])
+    invariant drawn.start.position == position_after(state, planned, pours[..done], user_id)
     invariant drawn.remembers(planned) and every id: Text {
       if drawn.holds(id) { planned.holds(id) }
     }
 
     invariant every id: Text {
       if is_free_for(state, ladle_id, id, now) { is_free_for(old state, ladle_id, id, now) }
+    }
+
+    invariant role is :supervisor or every earlier in pours[..done] {
+      planned.has_held(earlier.mold_id) or is_free_for(old state, ladle_id, earlier.mold_id, now)
     }
 
     invariant has_only_settled(state, old state, ladle_id)
@@ -546,11 +554,18 @@ pub fn record_pours(
       else fail error.conflict("There's no such mold.", code: "unknown_mold")
     is_taken = state.is_taken_from(ladle_id, pour.mold_id, now)
     casting = cast(ladle_id, planned, mold, pour, is_taken, role, now)
-    drawn.pour(casting.poured_kg, mold.needs.position)
+    is_there = moves_crew(pour, planned, user_id)
+    drawn.pour(casting.poured_kg, if is_there { mold.needs.position } else { drawn.start.position })
     settle(edit state, pour.mold_id, mold, :poured(casting), now)
   }
 
   save_replanned(edit state, ladle_id, drawn, now)
+}
+
+// A supervisor who books a mold from outside a crew's run is catching up on an earlier pour, and
+// the crew may be anywhere by now.
+fn moves_crew(pour: Pour, ladle: Ladle, user_id: Str) -> Bool {
+  user_id == ladle.tap.crew_id or ladle.run.any(stop => stop.mold_id == pour.mold_id)
 }
 
 // `is_taken` says whether the mold is reserved, or in another ladle's run.

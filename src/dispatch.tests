@@ -316,11 +316,12 @@ fn Shift.pour(edit self, crew: Crew, pours: [Pour], by: Sender = :its_crew) -> B
   planned = @run(id).map(stop => stop.mold_id)
   if by is not :its_crew { @role = :supervisor }
   @user_id = if by is :a_supervisor { "head" } else { crew.name }
-  (refusal, role) = (@pour_refusal(id, pours), @role)
-  if not @report(id, refusal, (state, now) => record_pours(edit state, id, pours, role, now)) {
-    return false
-  }
+  (refusal, user_id, role) = (@pour_refusal(id, pours), @user_id, @role)
+  is_saved = @report(id, refusal, (state, now) => {
+    record_pours(edit state, id, pours, user_id, role, now)
+  })
 
+  if not is_saved { return false }
   for pour in pours {
     needs = @molds[pour.mold_id].needs
     kg = pour.kg else needs.weight_kg

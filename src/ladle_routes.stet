@@ -54,7 +54,7 @@ data Pours is Json { pours: PourList }
 
 fn report_pours(caller: SignedIn<Text>, request: Request, id: Str, body: Pours) -> Response {
   report(caller, request, id, (state, tx) => {
-    dispatch.record_pours(edit state, id, body.pours, access.role_of(tx.role), tx.now)
+    dispatch.record_pours(edit state, id, body.pours, tx.user_id, access.role_of(tx.role), tx.now)
   })
 }
 

@@ -293,7 +293,7 @@ pub State is saved_state.Stored {
       is_booked_by_another = now.poured_kg != was.poured_kg and tx.user_id != was.tap.crew_id
       not is_booked_by_another
         or now.start.position == was.start.position
-        or was.run.any(stop => stop.needs.position == now.start.position)
+        or was.run.any(stop => molds.get(stop.mold_id)?.needs.position == now.start.position)
     })
 
     kept_crew_stays_put = tx.keeps_rule(

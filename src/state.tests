@@ -132,7 +132,12 @@ test "a crew only books another ladle's mold if its own has held it" {
 
 test "a pour that's booked for a crew only moves it to a stop of its run" {
   rule = "a pour that's booked for a crew only moves it to a stop of its run"
-  for (crew_id, x_m, broken) in [("selvi", 0, ""), ("selvi", 5, ""), ("selvi", 9, rule), ("kumar", 9, "")] {
+  for (crew_id, x_m, broken) in [
+    ("selvi", 0, ""),
+    ("selvi", 5, ""),
+    ("selvi", 9, rule),
+    ("kumar", 9, ""),
+  ] {
     var floor = with_molds(1)
     floor.molds.insert("planned", Mold { ..samples.waiting_mold(), needs: samples.needs(x_m: 5) })
     floor.ladles.insert("a", samples.ladle_for(["planned"], samples.needs(x_m: 5), crew_id))

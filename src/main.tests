@@ -1269,6 +1269,18 @@ test "a crew can report a reserved mold only if its ladle has held it, whoever's
   })
 }
 
+test "a crew that reports a reserved mold is told about the order, and not about a ladle" {
+  with_shift(Shift { molder, crew, other_crew, .. } => {
+    ladle = claim_ladle(crew, ladle_json(kg: 45))
+    a = report(molder, quick_mold())
+    expect_order(other_crew.post("/taps", order_json()), 20, 1400, [(a, 0)])
+    refusal = crew.post("{ladle}/pours", pours_json([a], `,"off_run":true`))
+    expect_refusal(refusal, "in_another_run")
+    expect refusal.text_at("message")
+      == "A tap order has reserved that mold. If you did fill it, ask a supervisor to book it."
+  })
+}
+
 // Time may pass while the server runs or while it's down. Or the clock may jump, so that the next
 // request comes before the server has saved any lapse.
 type Passing = running | down | jumping

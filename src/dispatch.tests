@@ -117,7 +117,15 @@ fn Shift.began_at(self, id: Str, age: Span) -> Moment {
   @now + 1s - (since_claim + 1100ms) * age / 40
 }
 
-// Makes a change as the server would, and returns whether it was saved. The refusal's code, or ""
+// A refusal's code. Where one code has two causes, this adds those that its message gives.
+fn reason_for(refusal: error.Error) -> Text {
+  if refusal.status == 404 { return "not_found" }
+  if refusal.code != "in_another_run" { return refusal.code }
+  blamed = ["tap order", "ladle"].filter(holder => refusal.public_message().contains(holder))
+  "in_another_run: {blamed.join(", ")}"
+}
+
+// Makes a change as the server would, and returns whether it was saved. The refusal's reason, or ""
 // for none, has to be the one that's expected.
 fn Shift.attempt(
   edit self,
@@ -126,7 +134,7 @@ fn Shift.attempt(
 ) -> Bool {
   var after = copy @state, tx = saved_state.fake_tx(@user_id, @now, @role.rank)
   change(edit after, @now) catch e {
-    expect expected == if e.status == 404 { "not_found" } else { e.code }
+    expect expected == reason_for(e)
     return false
   }
 
@@ -290,7 +298,11 @@ fn Shift.pour_refusal(self, id: Str, pours: [Pour]) -> Text {
     is_in_run = @run(id).any(stop => stop.mold_id == pour.mold_id)
     if not is_in_run and not pour.off_run { return "not_in_run" }
     may_take = @role is :supervisor or @ladles[id].ever_in_run.has(pour.mold_id)
-    if @is_in_another_run(id, pour.mold_id) and not may_take { return "in_another_run" }
+    if @is_in_another_run(id, pour.mold_id) and not may_take {
+      holder = if @orders_reserving(pour.mold_id).is_empty() { "ladle" } else { "tap order" }
+      return "in_another_run: {holder}"
+    }
+
     if pour.began_at is some(began) {
       is_too_late = began.seconds() > max(@now.seconds(), outset.start.free_at)
       if began.seconds() < @ladles[id].claimed_at or is_too_late { return "bad_time" }

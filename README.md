@@ -85,8 +85,8 @@ A supervisor may use them all. A field with `?` can be left out.
   reported, can still be freed for another crew. A weight below what's been poured and spilled gets
   409 `not_enough_iron`.
 - A mold that's reserved or in another ladle's run, and has never been in yours, gets 409
-  `in_another_run` even with `off_run`. If you did fill it, ask a supervisor, who can report it on
-  your ladle.
+  `in_another_run` even with `off_run`, and the message says which. If you did fill it, ask a
+  supervisor, who can report it on your ladle.
 - Each pour moves the crew to its mold, except one that a supervisor books on someone else's ladle
   from outside its run. If no pour in a report moves the crew, the new run starts where it was last
   known to be. **A crew that's elsewhere must replan with its `position`.**

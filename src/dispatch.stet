@@ -552,8 +552,8 @@ pub fn record_pours(
 
     mold = state.molds.get(pour.mold_id)
       else fail error.conflict("There's no such mold.", code: "unknown_mold")
-    is_taken = state.is_taken_from(ladle_id, pour.mold_id, now)
-    casting = cast(ladle_id, planned, mold, pour, is_taken, role, now)
+    holder = other_holder(state, ladle_id, pour.mold_id, now)
+    casting = cast(ladle_id, planned, mold, pour, holder, role, now)
     is_there = moves_crew(pour, planned, user_id)
     drawn.pour(casting.poured_kg, if is_there { mold.needs.position } else { drawn.start.position })
     settle(edit state, pour.mold_id, mold, :poured(casting), now)
@@ -568,13 +568,33 @@ fn moves_crew(pour: Pour, ladle: Ladle, user_id: Str) -> Bool {
   user_id == ladle.tap.crew_id or ladle.run.any(stop => stop.mold_id == pour.mold_id)
 }
 
-// `is_taken` says whether the mold is reserved, or in another ladle's run.
+type Holder = tap_order | another_ladle
+
+// What keeps a mold from this ladle, if anything does.
+fn other_holder(state: State, ladle_id: Str, mold_id: Str, now: Moment) -> Holder? {
+  if not state.is_taken_from(ladle_id, mold_id, now) { return none }
+  if state.order_reserving(mold_id, now) is none { :another_ladle } else { :tap_order }
+}
+
+fn refusal_for(holder: Holder) -> error.Error {
+  match holder {
+    :tap_order => error.conflict(
+      "A tap order has reserved that mold. If you did fill it, ask a supervisor to book it.",
+      code: "in_another_run",
+    )
+    :another_ladle => error.conflict(
+      "That mold is in another ladle's run. If you did fill it, ask a supervisor to book it.",
+      code: "in_another_run",
+    )
+  }
+}
+
 fn cast(
   ladle_id: Str,
   ladle: Ladle,
   mold: Mold,
   pour: Pour,
-  is_taken: Bool,
+  holder: Holder?,
   role: Role,
   now: Moment,
 ) -> Casting {
@@ -582,7 +602,7 @@ fn cast(
     == (mold.fate is :waiting
       and mold.needs.grade == ladle.tap.grade
       and (pour.off_run or any it in ladle.run { it.mold_id == pour.mold_id })
-      and (not is_taken or ladle.has_held(pour.mold_id) or role is :supervisor)
+      and (holder is none or ladle.has_held(pour.mold_id) or role is :supervisor)
       and has_possible_time(pour, ladle, now))
   claim if succeeds {
     result.ladle_id == ladle_id and is_record_of(result, pour, mold.needs, ladle, now)
@@ -602,11 +622,10 @@ fn cast(
     fail error.conflict("That mold isn't in this ladle's run.", code: "not_in_run")
   }
 
-  if is_taken and not ladle.has_held(pour.mold_id) and not access.may(role, :book_others_mold) {
-    fail error.conflict(
-      "That mold is in another ladle's run. If you did fill it, ask a supervisor to book it.",
-      code: "in_another_run",
-    )
+  if holder is some(other)
+      and not ladle.has_held(pour.mold_id)
+      and not access.may(role, :book_others_mold) {
+    fail refusal_for(other)
   }
 
   at = ladle.time_at(now.seconds())

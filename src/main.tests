@@ -5,7 +5,9 @@ import tasks
 import time
 import server/access_test { Customer }
 import server/request_search
-import server/scenarios { Reply, TestClient, anonymous, as_user, kill, move_clock, start, wait }
+import server/scenarios {
+  Reply, TestClient, anonymous, as_user, kill, move_clock, set_disk_fault, start, wait,
+}
 import ./small_floors
 
 with scenarios
@@ -1401,6 +1403,62 @@ test "crews that order and claim at the same time never get the same mold" {
     expect placed.size == 2 and replies[2].status() == 201
     ordered = placed.flat_map(it => List.filled_by(2, i => it.text_at("molds.{i}.mold_id")))
     expect (ordered + run_of(replies[3])).sorted() == molds
+  })
+}
+
+// Ways to keep changing the run that an order would get.
+type Bustle = reporting | withdrawing | pouring | planning
+
+// Keeps the floor busy for eight seconds. `molds` are its 80 oldest, and `ladle` has an empty run.
+fn keep_busy(head: TestClient, how: Bustle, molds: [Text], ladle: Str) {
+  _ = tasks.map_index(80, max_tasks: 80, i => {
+    wait(i * 100ms)
+    reply = match how {
+      :reporting => head.post("/molds", quick_mold(wall_mm: 199 - i))
+      :withdrawing => head.delete("/molds/{molds[i]}")
+      :pouring => head.post("{ladle}/pours", pours_json([molds[i]], `,"kg":0.01,"off_run":true`))
+      :planning => {
+        _ = correct(head, ladle, "{20 * (i + 1)}")
+        head.post("{ladle}/replan", "")
+      }
+    }
+
+    expect reply.status() < 300
+  })
+}
+
+test "an order is answered in a few seconds, whatever other people keep doing" {
+  how = each(Bustle.all)
+  set_time_limit(2m)
+  with_shift(Shift { molder, crew, other_crew, head } => {
+    slow_cooling = ladle_json(kg: 1).replace(`"grade"`, `"cooling_c_per_min":1,"grade"`)
+    ladle = claim_ladle(other_crew, slow_cooling)
+    molds = List.filled_by(82, _ => report(molder, quick_mold(wall_mm: 200)))
+
+    // A scene's work takes no time. With a slow disk, what an order reads is still out of date.
+    set_disk_fault(:slow(250ms))
+    _ = tasks.all(
+      () => keep_busy(head, how, molds, ladle),
+      () => {
+        wait(1s)
+        began = Clock.monotonic()
+        order = crew.post("/taps", order_json(kg: 40))
+        expect order.status() == 201 and order.int_at("molds.size") == 2
+        expect Clock.monotonic() - began < 5s
+      },
+    )
+  })
+}
+
+test "orders that want the same molds take turns, and each gets its own temperature" {
+  with_shift(Shift { molder, crew, other_crew, head } => {
+    thinnest = report(molder, quick_mold(wall_mm: 3, min_c: 1420))
+    thin = report(molder, quick_mold(wall_mm: 4, min_c: 1450))
+    thick = report(molder, quick_mold())
+    crews = [crew, other_crew, head]
+    orders = simulate(only: [], () => tasks.map(crews, it => it.post("/taps", order_json(kg: 20))))
+    expect orders.map(it => (it.int_at("temperature_c"), it.text_at("molds.0.mold_id"))).sorted()
+      == [(1400, thick), (1420, thinnest), (1450, thin)]
   })
 }
 

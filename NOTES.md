@@ -32,6 +32,7 @@ None.
 16. A correction never gives a crew a new stop, or changes a stop's time.
 17. In a correction, a stop whose time has come never loses its iron to a later one.
 18. Booking a mold from outside a crew's run, on its behalf, never moves that crew.
+19. An order is answered however busy the floor stays.
 
 ## Other rules
 
@@ -79,8 +80,11 @@ None.
 - A ladle that was saved with no record of its earlier runs counts from its saved run.
 - A pour of the wrong grade, or into a withdrawn mold, isn't a casting. Report that iron as a spill.
 - Runs are planned in whole seconds, and a report counts as made at the start of its second.
-- An order's temperature is chosen from the floor as it stood during the request. A mold that's
-  reported or freed in that instant may be missed, if it only suits another temperature.
+- An order's temperature is chosen from the floor as it stood at some moment of the request, and so
+  is `nothing_to_pour`. Its molds go by the floor when it's saved. A mold that's reported or freed in
+  between may be missed, if it only suits another temperature.
+- An order that loses one of its chosen molds before it's saved chooses its temperature again. Two
+  seconds into the request, it only does so if no ready mold suits the one that it has.
 - An order doesn't count on the molds in its crew's own open ladle. Closing that ladle frees them,
   which changes the floor, so the next run may differ from the order.
 - A mold that's reserved by a crew's own order is out of bounds for its open ladle too, unless that

@@ -105,8 +105,9 @@ A supervisor may use them all. A field with `?` can be left out.
   `next`). A page of long orders may end before its limit. Errors come as `{"error", "message"}`.
 - Send an `Idempotency-Key` header with each report, and a retry won't be booked twice.
 - Up to 10,000 molds can wait at once, and a run shows up to 500 stops at a time. At that size,
-  planning took about 0.2 seconds, and an order about a second, during most of which other reports
-  go on. Orders that want the same molds take turns. All history is kept in memory as well as on disk.
+  planning took about 0.2 seconds, and an order one to three, during most of which other reports
+  go on. Orders that want the same molds take turns, and a busy floor only adds a few seconds. All
+  history is kept in memory as well as on disk.
 
 ## How we know it's right
 
@@ -148,13 +149,16 @@ A supervisor may use them all. A field with `?` can be left out.
 - Its molds were waiting, in no run and in no other open order. A full ladle at its temperature would
   reach each of them in range at its `after_seconds`, and thin castings come first as in any run.
 - Its weight is their total, and fits the capacity. It expires `hold_seconds` after its own second.
+- Its temperature is the one that was chosen beforehand, or else the search's pick as it's saved.
 - Its account had no open order. It reserves its molds, and changes nothing else.
 - Its account's next accepted claim ends it, if it's still open, and no other claim does. It can be
   cancelled exactly while it's open.
 
 **Proved** of the search for a temperature: of those that are to be tried, it picks the one whose run
 ranks highest, and the coolest in a tie. It's only tested that runs are ranked as described above,
-that the search is given all the ready molds, and that the order gets the temperature that it picked.
+that the search is given all the ready molds, and that the route passes on what it picked. It's proved
+that an account with no open order is only refused one if the search found no run, either beforehand
+or as the order was to be saved.
 
 **Proved,** for every route, and also checked on every change:
 - A casting's record, a mold's needs, and a ladle's crew, grade and `claimed_kg` never change. Nor
@@ -181,9 +185,8 @@ cold a second later. A casting is shown with its own part, grade, ladle, weight,
 - Thin castings come first when a run is planned. A mold that's reported or freed later, or iron
   that a withdrawal frees, isn't looked at until the crew's next report.
 - A run isn't proved to be the best one. Another order of equally demanding molds might fit more in.
-- An order's temperature is chosen just before it's saved. If the floor changes in between, it's
-  chosen again only if the run at that temperature has changed. Nothing proves that this ends, and
-  on a large floor a steady stream of new molds can make an order fail with 503 (see REVIEWS.md).
+- An order's temperature is chosen just before it's saved. If the floor changes in between, another
+  temperature may have become better.
 - The proofs start once a request has been read, allowed and handed to src/dispatch.stet. They end
   before a reply is written as JSON, and take the store's word for what its tables and indexes do.
 
@@ -200,6 +203,7 @@ cold a second later. A casting is shown with its own part, grade, ladle, weight,
 - That a ladle claimed with its order's figures, place and rates, on an unchanged floor, gets just
   that order's molds and times, with no spare iron. Generated shifts check that, which orders are
   accepted, and each order's temperature against a slow, plain search.
+- That an order is answered in a few seconds on a busy floor, and that orders take turns.
 - That orders are shown correctly, and that a lapse is saved even if nothing else happens.
 - That ties go to the mold that can be started soonest and then to the oldest, and that nobody
   else's report moves a crew's stops or changes which waiting molds its ladle remembers.

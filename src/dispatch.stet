@@ -83,10 +83,17 @@ fn settle(edit state: State, id: Str, mold: Mold, take fate: Fate, now: Moment) 
 
 // ## Orders
 
-// Planning at every temperature can take a second on a full floor, which is longer than a change
-// may last. So this part of an order only reads, and `order_tap` then checks what it chose.
+// Planning at every temperature can take seconds on a full floor, and other reports wait for a
+// change. So this part of an order only reads, and the floor may be different by `order_tap`.
 pub fn choose_tap(state: State, wanted: NewOrder, now: Moment) -> Trial {
   furnace.best_trial(wanted, candidates(state, none, now))
+}
+
+// Whether any mold that a temperature was chosen for is no longer ready.
+pub fn has_lost_molds(state: State, chosen: Trial, now: Moment) -> Bool {
+  chosen.run.any(stop => {
+    state.molds.get(stop.mold_id)?.fate != :waiting or state.is_taken_from(none, stop.mold_id, now)
+  })
 }
 
 // Whether a run is sound for this ladle and has only ready molds, with their true needs. It's as
@@ -108,12 +115,22 @@ spec fn is_fit_to_order(state: State, full: Outset, run: [Stop], now: Moment) ->
     }
 }
 
+// The run that a full ladle would now get at the chosen temperature. If there's none, another
+// temperature may still have one. It's chosen on this same floor, so that it can't be spoiled too.
+fn confirm_tap(state: State, wanted: NewOrder, celsius: Celsius, now: Moment) -> Trial {
+  claim is_fit_to_order(state, wanted.full_ladle(result.temperature_c), result.run, now)
+
+  ready = candidates(state, none, now)
+  trial = furnace.trial_at(celsius, wanted, ready)
+  if not trial.run.is_empty() { return trial }
+  furnace.trial_at(choose_tap(state, wanted, now).temperature_c, wanted, ready)
+}
+
 spec fn has_open_order(state: State, crew_id: Str, now: Moment) -> Bool {
   any id: Text { state.is_open_order(id, crew_id, now) }
 }
 
-// Reserves the molds of the chosen run, and returns the order as it's saved. Returns none if a full
-// ladle would no longer get that run, and the tap then has to be chosen again.
+// Reserves the molds that suit the chosen temperature now, and returns the order as it's saved.
 pub fn order_tap(
   edit state: State,
   id: Str,
@@ -121,28 +138,33 @@ pub fn order_tap(
   wanted: NewOrder,
   chosen: Trial,
   now: Moment,
-) -> Order? {
+) -> Order {
   require not state.orders.has(id)
+  spec tap = confirm_tap(old state, wanted, chosen.temperature_c, now)
+  spec best_now = choose_tap(old state, wanted, now)
   claim identical(state, State { ..old state, orders: state.orders })
   claim state.orders.differs_only_at((old state).orders, id)
+
+  // However the floor has changed, there has to have been nothing to pour, either then or now.
   claim if has_open_order(old state, crew_id, now) {
     fails
   } else {
-    succeeds or chosen.run.is_empty()
+    succeeds or chosen.run.is_empty() or best_now.run.is_empty()
   }
 
   claim if succeeds { state.orders.row(id) == result }
-  claim if succeeds and result is some(placed) {
-    is_fit_to_order(old state, wanted.full_ladle(placed.terms.temperature_c), chosen.run, now)
-      and placed.is_open_at(now)
-      and placed.terms.crew_id == crew_id
-      and placed.terms.grade == wanted.grade
-      and placed.terms.temperature_c == chosen.temperature_c
-      and placed.terms.weight_kg.units == chosen.run.sum(stop => stop.needs.weight_kg.units)
-      and placed.terms.expires_at.seconds() == now.seconds() + wanted.hold_seconds
-      and placed.turns.size == chosen.run.size
-      and every i, stop in chosen.run {
-        placed.turns[i].mold_id == stop.mold_id and placed.turns[i].after_seconds == stop.arrives_at
+  claim if succeeds { tap.temperature_c == chosen.temperature_c or tap == best_now }
+  claim if succeeds {
+    is_fit_to_order(old state, wanted.full_ladle(result.terms.temperature_c), tap.run, now)
+      and result.is_open_at(now)
+      and result.terms.crew_id == crew_id
+      and result.terms.grade == wanted.grade
+      and result.terms.temperature_c == tap.temperature_c
+      and result.terms.weight_kg.units == tap.run.sum(stop => stop.needs.weight_kg.units)
+      and result.terms.expires_at.seconds() == now.seconds() + wanted.hold_seconds
+      and result.turns.size == tap.run.size
+      and every i, stop in tap.run {
+        result.turns[i].mold_id == stop.mold_id and result.turns[i].after_seconds == stop.arrives_at
       }
   }
 
@@ -150,16 +172,14 @@ pub fn order_tap(
     fail error.conflict("Claim or cancel your last order first.", code: "tap_open")
   }
 
-  run = furnace.trial_at(chosen.temperature_c, wanted, candidates(state, none, now)).run
-  if run != chosen.run { return none }
-  if run.is_empty() {
-    fail error.conflict("No ready mold suits that tap.", code: "nothing_to_pour")
-  }
+  if chosen.run.is_empty() { fail nothing_to_pour() }
+  Trial { temperature_c, run } = confirm_tap(state, wanted, chosen.temperature_c, now)
+  if run.is_empty() { fail nothing_to_pour() }
 
   terms = Terms {
     crew_id,
     grade: wanted.grade,
-    temperature_c: chosen.temperature_c,
+    temperature_c,
     weight_kg: run.sum(stop => stop.needs.weight_kg),
     expires_at: Moment.from_seconds(now.seconds() + wanted.hold_seconds),
   }
@@ -168,6 +188,10 @@ pub fn order_tap(
   placed = Order { terms, turns: Frozen.of(turns), status: :open }
   state.orders.insert(id, placed)
   placed
+}
+
+fn nothing_to_pour() -> error.Error {
+  error.conflict("No ready mold suits that tap.", code: "nothing_to_pour")
 }
 
 pub fn cancel_order(edit state: State, id: Str, now: Moment) {

@@ -200,8 +200,7 @@ fn Shift.order_tap(edit self, crew: Crew, wanted: NewOrder) {
 
   is_saved = @attempt(refusal, (state, now) => {
     chosen = choose_tap(state, wanted, now)
-    placed = order_tap(edit state, id, crew.name, wanted, chosen, now)
-    expect placed is not none
+    _ = order_tap(edit state, id, crew.name, wanted, chosen, now)
   })
 
   if not is_saved { return }
@@ -640,11 +639,12 @@ test "on any shift, an order holds its molds until it ends, and its ladle gets w
   }
 }
 
-test "whatever happens while a tap is chosen, it's only saved if a full ladle would get its run" (
+test "whatever happens while a tap is chosen, it's saved with the run that a full ladle would get" (
   molds: [SmallMold; 10],
   small: SmallLadle,
   range: SmallRange,
   steps: [Step; 3],
+  is_swept: Bool,
 ) {
   var shift = Shift {}
   for crew in Crew.all { shift.take_step(:claim_work(crew, small, 20)) }
@@ -653,11 +653,45 @@ test "whatever happens while a tap is chosen, it's only saved if a full ladle wo
   chosen = choose_tap(shift.state, wanted, shift.now)
   for step in steps { shift.take_step(step) }
 
+  // The molds that suit the chosen temperature may all have gone.
   full = small_floors.full_ladle(wanted, chosen.temperature_c, 0)
-  is_unspoiled = planner.plan(full, shift.ready_molds()) == chosen.run
-  refusal = if is_unspoiled and chosen.run.is_empty() { "nothing_to_pour" } else { "" }
+  if is_swept {
+    for it in shift.ready_molds() {
+      if first_room(full, [], it.needs) is not none { shift.withdraw(it.mold_id) }
+    }
+  }
+
+  ready = shift.ready_molds()
+  expect has_lost_molds(shift.state, chosen, shift.now)
+    == chosen.run.any(stop => not ready.any(it => it.mold_id == stop.mold_id))
+
+  var expected = Trial { ..chosen, run: planner.plan(full, ready) }
+  if expected.run.is_empty() { expected = small_floors.slow_best_trial(wanted, ready) }
+  refusal = if chosen.run.is_empty() or expected.run.is_empty() { "nothing_to_pour" } else { "" }
   _ = shift.attempt(refusal, (state, now) => {
     placed = order_tap(edit state, "late", "head", wanted, chosen, now)
-    expect (placed is not none) == is_unspoiled and state.orders.get("late") == placed
+    expect state.orders.get("late") == placed
+    expect placed.terms.temperature_c == expected.temperature_c
+    expect placed.turns.map(it => (it.mold_id, it.after_seconds))
+      == expected.run.map(it => (it.mold_id, Int(it.arrives_at)))
   })
+}
+
+test "an order whose molds have all gone is given another temperature, if one has a run" {
+  var shift = Shift {}
+  shift.add_mold(samples.needs(kg: 100, wall_mm: 3))
+  shift.add_mold(samples.needs(min_c: 1441))
+  wanted = NewOrder {
+    grade: "FG260",
+    capacity_kg: 100,
+    position: samples.needs().position,
+    coolest_c: 1400,
+    hottest_c: 1480,
+  }
+
+  chosen = choose_tap(shift.state, wanted, shift.now)
+  expect chosen.temperature_c == 1400
+  shift.withdraw("m000")
+  placed = order_tap(edit shift.state, "t", "kumar", wanted, chosen, shift.now)
+  expect placed.terms.temperature_c == 1445 and placed.turns.map(it => it.mold_id) == ["m001"]
 }

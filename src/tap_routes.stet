@@ -13,7 +13,8 @@ import ./state { database, State }
 import ./units { Kg, Position }
 
 pub fn add_routes(edit router: http.Router<Text>) {
-  router.write("POST /taps", place)
+  // A change usually gets a second, but an order's may have to search every temperature.
+  router.with(http.Options { cpu: 10s }, group => group.write("POST /taps", place))
   router.read("GET /taps", list)
   router.read("GET /taps/:id", show)
   router.write("DELETE /taps/:id", cancel)
@@ -78,30 +79,37 @@ fn turn_view(state: State, turn: Turn) -> TurnView {
   }
 }
 
+// For this long, an order that loses a mold chooses its temperature again, so that orders which
+// want the same molds each get the best of what's left. After that it keeps its latest choice.
+const time_to_choose = 2s
+
 fn place(caller: SignedIn<Text>, request: Request, wanted: NewOrder) -> Response {
   access.permit(caller, :order_tap)
-
-  // This only goes round again if another change has spoiled the chosen run.
+  began = Clock.monotonic()
   loop {
     now = Clock.now()
     chosen = database.read(request, state => dispatch.choose_tap(state, wanted, now))
-    if try_place(caller, request, wanted, chosen) is some(response) { return response }
+    is_final = Clock.monotonic() - began >= time_to_choose
+    if try_place(caller, request, wanted, chosen, is_final) is some(response) { return response }
   }
 }
 
+// Returns none if the temperature should be chosen again.
 fn try_place(
   caller: SignedIn<Text>,
   request: Request,
   wanted: NewOrder,
   chosen: Trial,
+  is_final: Bool,
 ) -> Response? {
   database.write(request, caller, (state, tx) => {
-    id = tx.new_id()
-    placed = dispatch.order_tap(edit state, id, tx.user_id, wanted, chosen, tx.now) else {
+    if not is_final and dispatch.has_lost_molds(state, chosen, tx.now) {
       tx.rollback()  // This lets the request make another write.
       fail error.conflict(code: "floor_changed")
     }
 
+    id = tx.new_id()
+    placed = dispatch.order_tap(edit state, id, tx.user_id, wanted, chosen, tx.now)
     Created(view(state, id, placed, tx.now)).respond()
   }) catch error.Error { code: "floor_changed", .. } {
     none

@@ -979,6 +979,37 @@ test "after the clock is set back, a crew can still report a pour at the time th
   })
 }
 
+test "the iron cools from a reading that follows a small step back of the clock" {
+  with_shift(Shift { molder, crew, head, .. } => {
+    a = report(molder, quick_mold(min_c: 1440))
+    wait(500ms)
+    ladle = claim_ladle(crew, ladle_json(kg: 50))
+    move_clock(-50s)
+    expect run_of(crew.post("{ladle}/readings", `{"temperature_c":1441}`)) == [a]
+
+    wait(45s)
+    expect run_of(crew.post("{ladle}/replan", "")) == []
+    expect not pour_is_in_window(head, ladle, a)
+  })
+}
+
+test "a pour can have begun as early as a reading that the clock puts before the claim" {
+  with_shift(Shift { molder, crew, head, .. } => {
+    a = report(molder, quick_mold())
+    wait(500ms)
+    ladle = claim_ladle(crew, ladle_json(kg: 50))
+    move_clock(-5m)
+    fresh = crew.post("{ladle}/readings", `{"temperature_c":1450}`)
+    expect fresh.text_at("run.0.arrive_at") == "2027-03-01T08:56:00.000Z"
+
+    wait(10s)
+    path = "{ladle}/pours"
+    expect_refusal(crew.post(path, timed_pours_json([(a, "08:55:59.000")])), "bad_time")
+    expect crew.post(path, timed_pours_json([(a, "08:56:00.000")])).status() == 200
+    expect head.get("/castings").json_at("items.0.in_window") == "true"
+  })
+}
+
 fn ladle_weights(page: Reply) -> List<Text> {
   List.filled_by(page.int_at("items.size"), i => page.json_at("items.{i}.weight_kg"))
 }

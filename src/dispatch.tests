@@ -111,10 +111,12 @@ fn Shift.pick_mold(self, number: Int) -> Text { "m{(number % (@molds.size + 1)).
 
 fn place(x: Span) -> Position { Position { x_m: x - 20, y_m: 2 } }
 
-// A time from just after now back to just before a ladle's claim.
+fn BookedLadle.earliest_pour(self) -> Int { min(@claimed_at, @outset.cooling.read_at) }
+
+// A time from just after now back to just before a ladle's earliest pour.
 fn Shift.began_at(self, id: Str, age: Span) -> Moment {
-  since_claim = @now - Moment.from_seconds(@ladles[id].claimed_at)
-  @now + 1s - (since_claim + 1100ms) * age / 40
+  span = @now - Moment.from_seconds(@ladles[id].earliest_pour())
+  @now + 1s - (span + 1100ms) * age / 40
 }
 
 // A refusal's code. Where one code has two causes, this adds those that its message gives.
@@ -304,7 +306,7 @@ fn Shift.pour_refusal(self, id: Str, pours: [Pour]) -> Text {
 
     if pour.began_at is some(began) {
       is_too_late = began.seconds() > max(@now.seconds(), outset.start.free_at)
-      if began.seconds() < @ladles[id].claimed_at or is_too_late { return "bad_time" }
+      if began.seconds() < @ladles[id].earliest_pour() or is_too_late { return "bad_time" }
     }
 
     left_kg -= pour.kg else booked.needs.weight_kg

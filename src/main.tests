@@ -1010,6 +1010,78 @@ test "a pour can have begun as early as a reading that the clock puts before the
   })
 }
 
+// Takes a new ladle through every kind of report, with the clock set back just before it's claimed
+// or read. Returns what the crew and the supervisor are told, with times counted from that second.
+fn story_after_step(shift: Shift, step: Duration, is_read: Bool, seconds: Int) -> List<Text> {
+  Shift { molder, crew, head, .. } = shift
+  molds = [
+    report(molder, quick_mold(wall_mm: 3, min_c: 1448)),
+    report(molder, quick_mold(wall_mm: 4, max_c: 1440)),
+    report(molder, quick_mold(min_c: 1440, x_m: 10)),
+    report(molder, quick_mold(min_c: 1446, x_m: 500)),
+  ]
+
+  wait(Clock.now().round_up(1s) - Clock.now() + 100ms)
+  if not is_read { move_clock(-step) }
+  ladle = claim_ladle(crew)
+  if is_read { move_clock(-step) }
+  start_at = Clock.now().round_down(1s)
+  var replies = List<Reply>()
+  if is_read {
+    replies.push(crew.post("{ladle}/readings", `{"temperature_c":1450}`))
+  }
+
+  wait(seconds * 1s)
+  replies.push(correct(crew, ladle, "45"))
+  replies.push(correct(crew, ladle, "100"))
+  replies.push(crew.post("{ladle}/replan", ""))
+  wait(1s)
+  replies.push(crew.post("{ladle}/spills", `{"kg":1}`))
+  wait(1s)
+  path = "{ladle}/pours"
+  for began in [start_at - 1s, Clock.now() + 1s, start_at] {
+    replies.push(
+      crew.post(path, pours_json([molds[0]], ",\"off_run\":true,\"began_at\":\"{began}\""))
+    )
+  }
+
+  var story = replies.map(reply => told(reply, molds, start_at))
+  story.push("in window: {pour_is_in_window(head, ladle, molds[3])}")
+  left_kg = crew.get(ladle).json_at("remaining_kg")
+  expect crew.post("{ladle}/close", "\{\"returned_kg\":{left_kg}}").status() == 200
+  for id in molds[1..3] { expect molder.delete("/molds/{id}").status() == 204 }
+  story
+}
+
+// A refusal, or else each stop's place in `molds`, its time from `start_at` and its state.
+fn told(reply: Reply, molds: [Text], start_at: Moment) -> Text {
+  if reply.status() == 409 { return reply.text_at("error") }
+  stops = List.filled_by(reply.int_at("run.size"), i => {
+    mold = molds.find(reply.text_at("run.{i}.mold_id")) else panic("that's another mold")
+    arrival = time.parse(reply.text_at("run.{i}.arrive_at")) else panic("that isn't a time")
+    (celsius, is_overdue) =
+      (reply.json_at("run.{i}.predicted_c"), reply.json_at("run.{i}.is_overdue"))
+    "{mold} after {arrival - start_at} at {celsius}, overdue: {is_overdue}"
+  })
+
+  stops.join("; ")
+}
+
+type StepBack = Int where 1 <= it <= 120  // seconds, on both sides of the store's one minute
+
+test "from a claim or a reading on, it's as if the clock had never been set back" (
+  step: StepBack,
+  is_read: Bool,
+  seconds: small_floors.Span,
+) {
+  set_time_limit(2m)
+  with_shift(shift => {
+    usual = story_after_step(shift, 0s, is_read, seconds)
+    expect story_after_step(shift, step * 1s, is_read, seconds) == usual
+    expect story_after_step(shift, step * 1h, is_read, seconds) == usual
+  })
+}
+
 fn ladle_weights(page: Reply) -> List<Text> {
   List.filled_by(page.int_at("items.size"), i => page.json_at("items.{i}.weight_kg"))
 }

@@ -64,6 +64,7 @@ None.
 - If the server's clock is set back, a ladle's time stands still at its latest report, for its run,
   its corrections and its castings' marks, until the clock catches up or the crew sends a fresh
   reading. A pour's `began_at` may be as late as that time.
+- The iron cools from a claim or a reading that follows a step back of any size.
 - The times in a report of pours may come in any order. The next run starts from the time of the
   report, at the last mold in the list that moves the crew. That goes by the run as it was before the
   report, so a mold that had already been dropped counts as outside it.

@@ -94,9 +94,10 @@ A supervisor may use them all. A field with `?` can be left out.
   and you should take a reading.
 - **Give each pour's `began_at`,** written like `arrive_at`. Its casting shows that second, and is
   `in_window` exactly when the iron is predicted within the mold's range then, on the line through
-  the latest reading. A time before the second of the claim, or after that of the report, gets 409
-  `bad_time`. Without a time, `in_window` is false if the pour was reported while the iron was
-  predicted too hot, or over a pour's length after it became too cold.
+  the latest reading. A time before the second of the claim or of the latest reading, whichever is
+  earlier, or after that of the report, gets 409 `bad_time`. Without a time, `in_window` is false if
+  the pour was reported while the iron was predicted too hot, or over a pour's length after it became
+  too cold.
 - A casting `is_short` if it got less than its mold's weight.
 - Leftover metal is `returned_kg` for closed ladles, and `spare_kg` for what open ones have no mold for.
 - Kilograms have up to two decimal places, and temperatures are whole °C. A grade is in capitals with
@@ -134,7 +135,8 @@ A supervisor may use them all. A field with `?` can be left out.
   that hasn't.
 - Each pour makes a casting that names its ladle and has the reported weight, and the ladle's
   `poured_kg` grows by just that much. Any `began_at` is the reported second, and lies between the
-  claim and the start of the new run. `in_window` is as it's described above, with a time or without.
+  claim or the latest reading and the start of the new run. `in_window` is as it's described above,
+  with a time or without.
 
 **Proved,** for every correction:
 - It's accepted exactly when the ladle is open and the weight covers what's been poured and spilled.
@@ -204,6 +206,7 @@ cold a second later. A casting is shown with its own part, grade, ladle, weight,
   that order's molds and times, with no spare iron. Generated shifts check that, which orders are
   accepted, and each order's temperature against a slow, plain search.
 - That an order is answered in a few seconds on a busy floor, and that orders take turns.
+- That each report is dated by the clock, so that the iron cools after the clock has been set back.
 - That orders are shown correctly, and that a lapse is saved even if nothing else happens.
 - That ties go to the mold that can be started soonest and then to the oldest, and that nobody
   else's report moves a crew's stops or changes which waiting molds its ladle remembers.

@@ -210,6 +210,11 @@ pub fn cancel_order(edit state: State, id: Str, now: Moment) {
 // Each of these returns the ladle as it's saved. A Ladle's own claims start from what's stored in
 // it, and the claims here tie that to what the crew reported.
 
+// The time of a report, which is told in two ways. After the clock is set back by up to a minute,
+// the store's time stands still until the clock catches up. Orders and records go by that, as the
+// store's rules do. But the iron goes on cooling, so all that's predicted goes by the clock.
+pub data Now { stored: Moment, clock: Moment }
+
 spec fn has_open(state: State, id: Str) -> Bool {
   state.ladles.row(id) is some(ladle) and ladle.closed_at is none
 }
@@ -224,29 +229,30 @@ pub data NewLadle is Json {
   walk_m_per_min: Pace = walking.usual_pace,
 }
 
-pub fn claim_work(edit state: State, id: Str, crew_id: Str, new: NewLadle, now: Moment) -> Ladle {
+pub fn claim_work(edit state: State, id: Str, crew_id: Str, new: NewLadle, now: Now) -> Ladle {
   require not state.ladles.has(id)
   claim fails == ((old state).ladles.count_by(it => it.open_crew, crew_id) > 0)
   claim if succeeds {
-    state.ladles.row(id) == result and has_fair_run(state, id, now)
+    state.ladles.row(id) == result and has_fair_run(state, id, now.stored)
   }
 
   claim if succeeds {
     result.tap.crew_id == crew_id
+      and result.tap.claimed_at == now.clock
       and result.tap.grade == new.grade
       and result.tap.pace == new.walk_m_per_min
       and result.tap.weight_kg == new.weight_kg
       and result.weight_kg() == new.weight_kg
       and result.remaining_kg == new.weight_kg
-      and result.cooling.is_reading(new.temperature_c, new.cooling_c_per_min, now)
-      and result.start == Spot { position: new.position, free_at: now.seconds() }
+      and result.cooling.is_reading(new.temperature_c, new.cooling_c_per_min, now.clock)
+      and result.start == Spot { position: new.position, free_at: now.clock.seconds() }
       and result.closed_at is none
       and every mold_id: Text { result.has_held(mold_id) == result.holds(mold_id) }
   }
 
   // An accepted claim ends its own account's open order, and no other.
   claim every order_id: Text {
-    if succeeds and (old state).is_open_order(order_id, crew_id, now) {
+    if succeeds and (old state).is_open_order(order_id, crew_id, now.stored) {
       state.orders.row(order_id)?.status is some(:claimed(ladle_id)) and ladle_id == id
     } else {
       state.orders.row(order_id) == (old state).orders.row(order_id)
@@ -256,7 +262,7 @@ pub fn claim_work(edit state: State, id: Str, crew_id: Str, new: NewLadle, now: 
   // However slow a crew says that it is, it's never sent where it can't get in time.
   claim if succeeds {
     planner.is_walkable(
-      Spot { position: new.position, free_at: now.seconds() },
+      Spot { position: new.position, free_at: now.clock.seconds() },
       new.walk_m_per_min,
       result.run,
     )
@@ -267,20 +273,20 @@ pub fn claim_work(edit state: State, id: Str, crew_id: Str, new: NewLadle, now: 
   }
 
   // Ending the order first makes its molds ready, so that they're planned like any others.
-  if state.open_order_of(crew_id, now) is some(order_id) {
+  if state.open_order_of(crew_id, now.stored) is some(order_id) {
     _ = state.orders.update(order_id, placed => { placed.status = :claimed(id) })
   }
 
   tap = Tap {
     crew_id,
-    claimed_at: now,
+    claimed_at: now.clock,
     label: new.label,
     grade: new.grade,
     weight_kg: new.weight_kg,
     pace: new.walk_m_per_min,
   }
 
-  second = now.seconds()
+  second = now.clock.seconds()
   reading = Cooling { read_c: new.temperature_c, read_at: second, rate: new.cooling_c_per_min }
   full = Ladle(tap, reading, Spot { position: new.position, free_at: second })
   save_replanned(edit state, id, full, now)
@@ -293,17 +299,17 @@ pub data Reading is Json {
   cooling_c_per_min: CoolingRate? = none,
 }
 
-pub fn record_reading(edit state: State, id: Str, reading: Reading, now: Moment) -> Ladle {
+pub fn record_reading(edit state: State, id: Str, reading: Reading, now: Now) -> Ladle {
   claim succeeds == has_open(old state, id)
   claim if succeeds {
-    state.ladles.row(id) == result and has_fair_run(state, id, now)
+    state.ladles.row(id) == result and has_fair_run(state, id, now.stored)
   }
 
   claim if succeeds and (old state).ladles.row(id) is some(was) {
     rate = reading.cooling_c_per_min else was.cooling.rate
-    result.cooling.is_reading(reading.temperature_c, rate, now)
+    result.cooling.is_reading(reading.temperature_c, rate, now.clock)
       and result.start.position == (reading.position else was.start.position)
-      and result.start.free_at == now.seconds()
+      and result.start.free_at == now.clock.seconds()
       and result.has_booked(was, poured: 0, spilled: 0, returned: 0)
       and result.closed_at is none
       and result.remembers(was)
@@ -312,28 +318,28 @@ pub fn record_reading(edit state: State, id: Str, reading: Reading, now: Moment)
   var ladle = find_open(state, id)
   rate = reading.cooling_c_per_min else ladle.cooling.rate
   ladle.take_reading(
-    Cooling { read_c: reading.temperature_c, read_at: now.seconds(), rate },
+    Cooling { read_c: reading.temperature_c, read_at: now.clock.seconds(), rate },
     reading.position else ladle.start.position,
   )
   save_replanned(edit state, id, ladle, now)
 }
 
 // For a crew that's been held up or has moved, or has iron to spare and hopes for new molds.
-pub fn replan(edit state: State, id: Str, position: Position?, now: Moment) -> Ladle {
+pub fn replan(edit state: State, id: Str, position: Position?, now: Now) -> Ladle {
   claim succeeds == has_open(old state, id)
   claim if succeeds {
-    state.ladles.row(id) == result and has_fair_run(state, id, now)
+    state.ladles.row(id) == result and has_fair_run(state, id, now.stored)
   }
 
   claim if succeeds and (old state).ladles.row(id) is some(was) {
-    result.resumes(was, position else was.start.position, now)
+    result.resumes(was, position else was.start.position, now.clock)
       and result.has_booked(was, poured: 0, spilled: 0, returned: 0)
   }
 
   // A crew that gives its position is never sent where it can't get in time.
   claim if succeeds and position is some(here) {
     planner.is_walkable(
-      Spot { position: here, free_at: now.seconds() },
+      Spot { position: here, free_at: now.clock.seconds() },
       result.tap.pace,
       result.run,
     )
@@ -344,10 +350,10 @@ pub fn replan(edit state: State, id: Str, position: Position?, now: Moment) -> L
   save_replanned(edit state, id, ladle, now)
 }
 
-pub fn record_spill(edit state: State, id: Str, kg: Weight, now: Moment) -> Ladle {
+pub fn record_spill(edit state: State, id: Str, kg: Weight, now: Now) -> Ladle {
   claim if succeeds { has_open(old state, id) }
   claim if succeeds {
-    state.ladles.row(id) == result and has_fair_run(state, id, now)
+    state.ladles.row(id) == result and has_fair_run(state, id, now.stored)
   }
 
   claim if (old state).ladles.row(id) is some(was) and was.closed_at is none {
@@ -355,7 +361,7 @@ pub fn record_spill(edit state: State, id: Str, kg: Weight, now: Moment) -> Ladl
   }
 
   claim if succeeds and (old state).ladles.row(id) is some(was) {
-    result.resumes(was, was.start.position, now)
+    result.resumes(was, was.start.position, now.clock)
       and result.has_booked(was, poured: 0, spilled: kg.units, returned: 0)
   }
 
@@ -370,14 +376,14 @@ spec fn units_by(run: [Stop], at: Int) -> Int {
 }
 
 // Unlike a report, this doesn't plan a new run. Any molds that it drops are free for others.
-pub fn correct_weight(edit state: State, id: Str, kg: Weight, now: Moment) -> Ladle {
+pub fn correct_weight(edit state: State, id: Str, kg: Weight, now: Now) -> Ladle {
   claim if succeeds { has_open(old state, id) and state.ladles.row(id) == result }
   claim if (old state).ladles.row(id) is some(was) and was.closed_at is none {
     succeeds == (kg >= was.poured_kg + was.spilled_kg + was.returned_kg)
   }
 
   claim if succeeds and (old state).ladles.row(id) is some(was) {
-    result.is_corrected_from(was, kg, now.seconds())
+    result.is_corrected_from(was, kg, now.clock.seconds())
   }
 
   // No mold, casting, order or other ladle changes.
@@ -392,7 +398,7 @@ pub fn correct_weight(edit state: State, id: Str, kg: Weight, now: Moment) -> La
   // A mold that the crew may have filled is only freed if the iron ran out before it was full.
   claim if succeeds and (old state).ladles.row(id) is some(was) {
     every stop in was.run {
-      if stop.arrives_at <= now.seconds() and not result.run.has(stop) {
+      if stop.arrives_at <= now.clock.seconds() and not result.run.has(stop) {
         units_by(result.run, stop.arrives_at) + stop.needs.weight_kg.units
           > result.remaining_kg.units
       }
@@ -400,7 +406,7 @@ pub fn correct_weight(edit state: State, id: Str, kg: Weight, now: Moment) -> La
   }
 
   var ladle = find_open(state, id)
-  ladle.correct_weight(kg, now.seconds())
+  ladle.correct_weight(kg, now.clock.seconds())
   state.ladles.put(id, ladle)
   ladle
 }
@@ -431,42 +437,38 @@ pub fn close(edit state: State, id: Str, closing: Closing, now: Moment) -> Ladle
 // it isn't in the run, as when it was dropped before the crew could report it.
 pub data Pour { mold_id: Text, kg: Weight? = none, off_run: Bool = false, began_at: Moment? = none }
 
-// Whether a pour gives no time, or one from the second of the claim to that of the report.
-spec fn has_possible_time(pour: Pour, ladle: Ladle, now: Moment) -> Bool {
+// Whether a pour gives no time, or one from the second of the claim or of the latest reading to
+// that of the report.
+spec fn has_possible_time(pour: Pour, ladle: Ladle, now: Now) -> Bool {
   began = pour.began_at else return true
-  ladle.tap.claimed_at.seconds() <= began.seconds() <= max(now.seconds(), ladle.start.free_at)
+  (began.seconds() >= ladle.tap.claimed_at.seconds() or began.seconds() >= ladle.cooling.read_at)
+    and began.seconds() <= max(now.clock.seconds(), ladle.start.free_at)
 }
 
 // Whether the iron was within a mold's range as its pour began. If the crew didn't say when that
 // was, it could have been up to a pour's length before the report.
-spec fn was_in_window(pour: Pour, needs: Needs, ladle: Ladle, now: Moment) -> Bool {
+spec fn was_in_window(pour: Pour, needs: Needs, ladle: Ladle, now: Now) -> Bool {
   if pour.began_at is some(began) {
     return ladle.cooling.is_between(needs.min_c, needs.max_c, began.seconds())
   }
 
-  at = max(now.seconds(), ladle.start.free_at)
+  at = max(now.clock.seconds(), ladle.start.free_at)
   was_too_hot = ladle.cooling.is_above(needs.max_c, at)
   was_too_cold = ladle.cooling.is_below(needs.min_c, at - needs.pour_seconds)
   not (was_too_hot or was_too_cold)
 }
 
 // Whether a casting is a true record of a pour from this ladle.
-spec fn is_record_of(
-  casting: Casting,
-  pour: Pour,
-  needs: Needs,
-  ladle: Ladle,
-  now: Moment,
-) -> Bool {
+spec fn is_record_of(casting: Casting, pour: Pour, needs: Needs, ladle: Ladle, now: Now) -> Bool {
   needs.grade == ladle.tap.grade
     and casting.poured_kg == (pour.kg else needs.weight_kg)
-    and casting.reported_at == now
+    and casting.reported_at == now.stored
     and casting.began_at?.seconds() == pour.began_at?.seconds()
     and has_possible_time(pour, ladle, now)
     and casting.in_window == was_in_window(pour, needs, ladle, now)
 }
 
-spec fn is_booked(state: State, pour: Pour, ladle_id: Str, ladle: Ladle, now: Moment) -> Bool {
+spec fn is_booked(state: State, pour: Pour, ladle_id: Str, ladle: Ladle, now: Now) -> Bool {
   state.molds.row(pour.mold_id) is some(mold)
     and mold.fate is :poured(casting)
     and casting.ladle_id == ladle_id
@@ -520,11 +522,11 @@ pub fn record_pours(
   pours: [Pour],
   user_id: Str,
   role: Role,
-  now: Moment,
+  now: Now,
 ) -> Ladle {
   claim if succeeds { has_open(old state, ladle_id) }
   claim if succeeds {
-    state.ladles.row(ladle_id) == result and has_fair_run(state, ladle_id, now)
+    state.ladles.row(ladle_id) == result and has_fair_run(state, ladle_id, now.stored)
   }
 
   claim if succeeds and (old state).ladles.row(ladle_id) is some(was) {
@@ -532,19 +534,19 @@ pub fn record_pours(
   }
 
   claim if succeeds and (old state).ladles.row(ladle_id) is some(was) {
-    result.resumes(was, position_after(state, was, pours, user_id), now)
+    result.resumes(was, position_after(state, was, pours, user_id), now.clock)
       and result.poured_kg >= was.poured_kg
       and result.has_booked(was, result.poured_kg.units - was.poured_kg.units, 0, 0)
       and has_cast(state, old state, ladle_id, result.poured_kg.units - was.poured_kg.units)
       and has_only_settled(state, old state, ladle_id)
-      and has_same_orders(state, old state, now)
+      and has_same_orders(state, old state, now.stored)
   }
 
   // A crew never takes a mold from another ladle's run or from an order, unless its own has held
   // it.
   claim if succeeds and role is not :supervisor and (old state).ladles.row(ladle_id) is some(was) {
     every pour in pours {
-      was.has_held(pour.mold_id) or is_free_for(old state, ladle_id, pour.mold_id, now)
+      was.has_held(pour.mold_id) or is_free_for(old state, ladle_id, pour.mold_id, now.stored)
     }
   }
 
@@ -563,24 +565,27 @@ pub fn record_pours(
     }
 
     invariant every id: Text {
-      if is_free_for(state, ladle_id, id, now) { is_free_for(old state, ladle_id, id, now) }
+      if is_free_for(state, ladle_id, id, now.stored) {
+        is_free_for(old state, ladle_id, id, now.stored)
+      }
     }
 
     invariant role is :supervisor or every earlier in pours[..done] {
-      planned.has_held(earlier.mold_id) or is_free_for(old state, ladle_id, earlier.mold_id, now)
+      planned.has_held(earlier.mold_id)
+        or is_free_for(old state, ladle_id, earlier.mold_id, now.stored)
     }
 
     invariant has_only_settled(state, old state, ladle_id)
-    invariant has_same_orders(state, old state, now)
+    invariant has_same_orders(state, old state, now.stored)
     invariant has_cast(state, old state, ladle_id, drawn.poured_kg.units - planned.poured_kg.units)
 
     mold = state.molds.get(pour.mold_id)
       else fail error.conflict("There's no such mold.", code: "unknown_mold")
-    holder = other_holder(state, ladle_id, pour.mold_id, now)
+    holder = other_holder(state, ladle_id, pour.mold_id, now.stored)
     casting = cast(ladle_id, planned, mold, pour, holder, role, now)
     is_there = moves_crew(pour, planned, user_id)
     drawn.pour(casting.poured_kg, if is_there { mold.needs.position } else { drawn.start.position })
-    settle(edit state, pour.mold_id, mold, :poured(casting), now)
+    settle(edit state, pour.mold_id, mold, :poured(casting), now.stored)
   }
 
   save_replanned(edit state, ladle_id, drawn, now)
@@ -620,7 +625,7 @@ fn cast(
   pour: Pour,
   holder: Holder?,
   role: Role,
-  now: Moment,
+  now: Now,
 ) -> Casting {
   claim succeeds
     == (mold.fate is :waiting
@@ -652,9 +657,9 @@ fn cast(
     fail refusal_for(other)
   }
 
-  at = ladle.time_at(now.seconds())
+  at = ladle.time_at(now.clock.seconds())
   began = pour.began_at?.seconds()
-  if began is some(second) and not (ladle.tap.claimed_at.seconds() <= second <= at) {
+  if began is some(second) and not (ladle.earliest_pour() <= second <= at) {
     fail error.conflict(
       "A pour can't have begun before its ladle's claim, or after its report.",
       code: "bad_time",
@@ -665,7 +670,7 @@ fn cast(
   Casting {
     ladle_id,
     poured_kg: pour.kg else needs.weight_kg,
-    reported_at: now,
+    reported_at: now.stored,
     planned_c: stop.map(it => ladle.cooling.predicted(it.arrives_at)),
     in_window: match began {
       some(second) => window.opens <= second <= window.closes
@@ -710,10 +715,10 @@ spec fn has_fair_run(state: State, id: Str, now: Moment) -> Bool {
 }
 
 // Gives a ladle a new run, and returns it as it's saved. Molds that it drops are free for others.
-fn save_replanned(edit state: State, id: Str, take ladle: Ladle, now: Moment) -> Ladle {
-  claim has_fair_run(state, id, now)
+fn save_replanned(edit state: State, id: Str, take ladle: Ladle, now: Now) -> Ladle {
+  claim has_fair_run(state, id, now.stored)
 
-  ladle.replan(candidates(state, id, now), now.seconds())
+  ladle.replan(candidates(state, id, now.stored), now.clock.seconds())
   state.ladles.put(id, ladle)
   ladle
 }

@@ -129,13 +129,9 @@ fn reason_for(refusal: error.Error) -> Text {
 
 // Makes a change as the server would, and returns whether it was saved. The refusal's reason, or ""
 // for none, has to be the one that's expected.
-fn Shift.attempt(
-  edit self,
-  expected: Str,
-  change: fn(edit State, Moment) fails error.Error,
-) -> Bool {
+fn Shift.attempt(edit self, expected: Str, change: fn(edit State, Now) fails error.Error) -> Bool {
   var after = copy @state, tx = saved_state.fake_tx(@user_id, @now, @role.rank)
-  change(edit after, @now) catch e {
+  change(edit after, Now { stored: @now, clock: @now }) catch e {
     expect expected == reason_for(e)
     return false
   }
@@ -159,7 +155,7 @@ fn Shift.report(
   edit self,
   id: Str,
   expected: Str,
-  change: fn(edit State, Moment) -> Ladle fails error.Error,
+  change: fn(edit State, Now) -> Ladle fails error.Error,
 ) -> Bool {
   refusal = if @ladles[id].is_open { expected } else { "ladle_closed" }
   if not @attempt(refusal, (state, now) => { _ = change(edit state, now) }) { return false }
@@ -183,7 +179,7 @@ fn Shift.withdraw(edit self, id: Str) {
     some(booked) => if booked.source is none { "" } else { "already_poured" }
   }
 
-  if @attempt(refusal, (state, now) => withdraw_mold(edit state, id, now)) {
+  if @attempt(refusal, (state, now) => withdraw_mold(edit state, id, now.stored)) {
     @molds[id].is_waiting = false
     @leave_orders(id)
   }
@@ -201,8 +197,8 @@ fn Shift.order_tap(edit self, crew: Crew, wanted: NewOrder) {
   }
 
   is_saved = @attempt(refusal, (state, now) => {
-    chosen = choose_tap(state, wanted, now)
-    _ = order_tap(edit state, id, crew.name, wanted, chosen, now)
+    chosen = choose_tap(state, wanted, now.stored)
+    _ = order_tap(edit state, id, crew.name, wanted, chosen, now.stored)
   })
 
   if not is_saved { return }
@@ -228,7 +224,7 @@ fn Shift.cancel_order(edit self, id: Str) {
     "not_found"
   }
 
-  if @attempt(refusal, (state, now) => cancel_order(edit state, id, now)) {
+  if @attempt(refusal, (state, now) => cancel_order(edit state, id, now.stored)) {
     @orders[id].order.status = :cancelled
   }
 }
@@ -423,7 +419,7 @@ fn Shift.close(edit self, id: Str, spilled_share: Few, is_miscounted: Bool) {
   returned_kg = left_kg - spilled_kg + Kg.units(if is_miscounted { 1 } else { 0 })
   (closing, refusal) =
     (Closing { returned_kg, spilled_kg }, if is_miscounted { "unbalanced" } else { "" })
-  if not @report(id, refusal, (state, now) => close(edit state, id, closing, now)) { return }
+  if not @report(id, refusal, (state, now) => close(edit state, id, closing, now.stored)) { return }
 
   edit booked = @ladles[id]
   booked.spilled_kg += spilled_kg
@@ -671,7 +667,7 @@ test "whatever happens while a tap is chosen, it's saved with the run that a ful
   if expected.run.is_empty() { expected = small_floors.slow_best_trial(wanted, ready) }
   refusal = if chosen.run.is_empty() or expected.run.is_empty() { "nothing_to_pour" } else { "" }
   _ = shift.attempt(refusal, (state, now) => {
-    placed = order_tap(edit state, "late", "head", wanted, chosen, now)
+    placed = order_tap(edit state, "late", "head", wanted, chosen, now.stored)
     expect state.orders.get("late") == placed
     expect placed.terms.temperature_c == expected.temperature_c
     expect placed.turns.map(it => (it.mold_id, it.after_seconds))

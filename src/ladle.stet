@@ -131,6 +131,10 @@ pub fn Ladle.spare_kg(self) -> Amount { @remaining_kg - @run.sum(stop => stop.ne
 // The time to predict from. A clock that's set back doesn't make the iron hotter again.
 pub fn Ladle.time_at(self, now: Second) -> Second { max(now, @start.free_at) }
 
+// The first second in which a pour can have begun. A reading is only before the claim if the clock
+// was set back in between.
+pub fn Ladle.earliest_pour(self) -> Second { min(@tap.claimed_at.seconds(), @cooling.read_at) }
+
 // Replaces the run with one that sets out now, from where the crew was last known to be.
 pub fn Ladle.replan(edit self, candidates: [Candidate], now: Second) {
   claim @start.free_at == max(now, old @start.free_at) and @start.position == old @start.position

@@ -2,10 +2,10 @@
 import error
 import json { Json }
 import server/http { Created, Reply, Request, Response, SignedIn }
-import server/saved_state
+import server/saved_state { Tx }
 import server/verbs { Verbs }
 import ./access
-import ./dispatch { Closing, NewLadle, Pour, Reading }
+import ./dispatch { Closing, NewLadle, Now, Pour, Reading }
 import ./ladle { Ladle }
 import ./ladle_view { LadleView }
 import ./state { database, State }
@@ -22,12 +22,15 @@ pub fn add_routes(edit router: http.Router<Text>) {
   router.write("POST /ladles/:id/close", close)
 }
 
+// The clock is only used where it's behind the store's time, so the two are usually the same.
+fn now_in(tx: Tx) -> Now { Now { stored: tx.now, clock: min(Clock.now(), tx.now) } }
+
 fn claim_work(caller: SignedIn<Text>, request: Request, new: NewLadle) -> Response {
   access.permit(caller, :claim_work)
   database.write(request, caller, (state, tx) => {
-    id = tx.new_id()
-    ladle = dispatch.claim_work(edit state, id, tx.user_id, new, tx.now)
-    Created(ladle_view.of(id, ladle, tx.now)).respond()
+    (id, now) = (tx.new_id(), now_in(tx))
+    ladle = dispatch.claim_work(edit state, id, tx.user_id, new, now)
+    Created(ladle_view.of(id, ladle, now.clock)).respond()
   })
 }
 
@@ -41,11 +44,12 @@ fn report(
   caller: SignedIn<Text>,
   request: Request,
   id: Str,
-  apply: saved_state.Edit<State, Ladle>,
+  apply: pure fn(edit State, Tx, Now) -> Ladle fails error.Error,
 ) -> Response {
   database.write(request, caller, (state, tx) => {
     access.permit_report(caller, error.found(state.ladles.get(id)).tap.crew_id)
-    http.json_of(200, ladle_view.of(id, apply(edit state, edit tx), tx.now))
+    now = now_in(tx)
+    http.json_of(200, ladle_view.of(id, apply(edit state, tx, now), now.clock))
   })
 }
 
@@ -53,13 +57,13 @@ type PourList = List<Pour> where not it.is_empty(), "can't be empty"
 data Pours is Json { pours: PourList }
 
 fn report_pours(caller: SignedIn<Text>, request: Request, id: Str, body: Pours) -> Response {
-  report(caller, request, id, (state, tx) => {
-    dispatch.record_pours(edit state, id, body.pours, tx.user_id, access.role_of(tx.role), tx.now)
+  report(caller, request, id, (state, tx, now) => {
+    dispatch.record_pours(edit state, id, body.pours, tx.user_id, access.role_of(tx.role), now)
   })
 }
 
 fn report_reading(caller: SignedIn<Text>, request: Request, id: Str, body: Reading) -> Response {
-  report(caller, request, id, (state, tx) => dispatch.record_reading(edit state, id, body, tx.now))
+  report(caller, request, id, (state, _, now) => dispatch.record_reading(edit state, id, body, now))
 }
 
 data Replan is Json { position: Position? = none }
@@ -72,23 +76,25 @@ fn replan(
   body: http.Later<Replan>,
 ) -> Response {
   position = if sent.bytes.is_empty() { none } else { body.read().position }
-  report(caller, request, id, (state, tx) => dispatch.replan(edit state, id, position, tx.now))
+  report(caller, request, id, (state, _, now) => dispatch.replan(edit state, id, position, now))
 }
 
 data Spill is Json { kg: Weight }
 
 fn report_spill(caller: SignedIn<Text>, request: Request, id: Str, body: Spill) -> Response {
-  report(caller, request, id, (state, tx) => dispatch.record_spill(edit state, id, body.kg, tx.now))
+  report(caller, request, id, (state, _, now) => {
+    dispatch.record_spill(edit state, id, body.kg, now)
+  })
 }
 
 data Correction is Json { weight_kg: Weight }
 
 fn correct_weight(caller: SignedIn<Text>, request: Request, id: Str, body: Correction) -> Response {
-  report(caller, request, id, (state, tx) => {
-    dispatch.correct_weight(edit state, id, body.weight_kg, tx.now)
+  report(caller, request, id, (state, _, now) => {
+    dispatch.correct_weight(edit state, id, body.weight_kg, now)
   })
 }
 
 fn close(caller: SignedIn<Text>, request: Request, id: Str, body: Closing) -> Response {
-  report(caller, request, id, (state, tx) => dispatch.close(edit state, id, body, tx.now))
+  report(caller, request, id, (state, _, now) => dispatch.close(edit state, id, body, now.stored))
 }

@@ -1436,6 +1436,20 @@ test "an order lapses just when it said that it would, and stays so if the clock
   })
 }
 
+test "a claim just after a small step back of the clock ends an order, unless that had lapsed" {
+  (seconds, status) = each((99, "claimed"), (101, "lapsed"))
+  with_shift(Shift { molder, crew, .. } => {
+    only = report(molder, quick_mold())
+    wait(500ms)
+    path = tap_path(crew.post("/taps", order_json(more: `,"hold_seconds":100`)))
+    move_clock(seconds * 1s)
+    _ = report(molder, mold_json(grade: "SG500/7"))  // The store's time stands at its last change.
+    move_clock(-50s)
+    expect run_of(crew.post("/ladles", ladle_json())) == [only]
+    expect crew.get(path).text_at("status") == status
+  })
+}
+
 type AfterLapse = withdraw | replan | pour | own_claim
 
 test "whatever comes next finds a lapsed order's mold free, and leaves that order as it was" {

@@ -6,7 +6,8 @@ import time
 import server/access_test { Customer }
 import server/request_search
 import server/scenarios {
-  Reply, TestClient, anonymous, as_user, kill, move_clock, set_disk_fault, start, wait,
+  Reply, TestClient, anonymous, as_user, checkpoint, kill, move_clock, send_sigterm, set_disk_fault,
+  start, wait,
 }
 import ./small_floors
 
@@ -96,6 +97,29 @@ test "a head supervisor who has been replaced can be shut out" {
     leaver_id = successor.get("/people").text_at("people.0.id")
     expect successor.delete("/people/{leaver_id}").status() == 204
     expect leaver.get("/castings").status() == 401
+    expect try_login("head", "head password").status() == 403
+  })
+}
+
+// Starts the server again with this name in its settings, and says whether it warned about that.
+fn warns_about(name: Str) -> Bool {
+  send_sigterm()
+  since = checkpoint()
+  start(["ADMIN_NAME={name}", "ADMIN_PASSWORD={name} password"])
+  since.was_logged("no working admin")
+}
+
+test "a restart only warns about the head's account if it doesn't work" {
+  with_server(() => {
+    expect not warns_about("head")
+    _ = hire(log_in("head"), "devi", "supervisor")
+
+    expect not warns_about("nila")
+    successor = log_in("nila")
+    leaver_id = successor.get("/people").text_at("people.0.id")
+    expect successor.delete("/people/{leaver_id}").status() == 204
+
+    expect warns_about("head")
     expect try_login("head", "head password").status() == 403
   })
 }

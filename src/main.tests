@@ -124,6 +124,50 @@ test "a restart only warns about the head's account if it doesn't work" {
   })
 }
 
+type Name = plain | capital | email
+
+// The first two are the same account.
+fn Name.typed(self) -> Text {
+  match self {
+    :plain => "nila"
+    :capital => "Nila"
+    :email => "nila@foundry.example"
+  }
+}
+
+type Event = start_as(Name) | hire(Name, access.Role) | disable(Name)
+
+test "whoever has come and gone, a start warns just when its name isn't a working head's" (
+  events: [Event; 6],
+) {
+  set_time_limit(2m)
+  with_server(() => {
+    // This says of each name that's taken whether it's a working head's.
+    var is_working = Map<Text, Bool>(), ids = Map<Text, Text>(), latest = log_in("head")
+    for event in events {
+      match event {
+        :start_as(name) => {
+          key = name.typed().lower_ascii()
+          expect warns_about(name.typed()) == (is_working.get(key) == false)
+          if is_working.has(key) { continue }
+          is_working[key] = true
+          ids[key] = try_login(name.typed(), "{name.typed()} password").text_at("id")
+          latest = log_in(name.typed())
+        }
+        :hire(name, role) => {
+          added = latest.post("/people", person_json(name.typed(), role.name))
+          if added.status() == 201 { is_working[name.typed().lower_ascii()] = false }
+        }
+        :disable(name) => {
+          key = name.typed().lower_ascii()
+          id = ids.get(key) else continue
+          if latest.delete("/people/{id}").status() == 204 { is_working[key] = false }
+        }
+      }
+    }
+  })
+}
+
 type StaffChange = new_head | restart | new_worker(access.Role)
 
 test "whoever has come before, the latest head can do every job and shut out anyone else" (

@@ -15,8 +15,9 @@ the rules.
     ADMIN_NAME=head ADMIN_PASSWORD='a long password' tmp/main
 
 Those two settings make the head supervisor's account. To replace the head, start it with a new name
-and password, and have the new head disable the old. It listens on `HOST` and `PORT`
-(127.0.0.1:8080), and saves its data in the folder `DATA` (data/). In another shell:
+and password, and have the new head disable the old. If the name is a disabled head's, or someone
+else's, it logs a warning and adds nobody. It listens on `HOST` and `PORT` (127.0.0.1:8080), and
+saves its data in the folder `DATA` (data/). In another shell:
 
     api() { p=$1; shift; curl -s "127.0.0.1:8080$p" -H "Authorization: Bearer $TOKEN" "$@"; echo; }
     field() { grep -o "\"$1\":\"[^\"]*" | head -1 | cut -d'"' -f4; }

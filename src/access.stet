@@ -10,6 +10,9 @@ pub table Role | rank: Int {
   supervisor   | 2
 }
 
+// Every head has at least this rank, and nobody else does.
+pub const first_head_rank = Role.supervisor.rank + 1
+
 // The rank for a new supervisor from the server's settings. They outrank everyone else, even an
 // earlier head, and so can manage their accounts.
 pub fn head_rank(ranks_in_use: [Int]) -> Int {

@@ -29,6 +29,20 @@ fn sign_in(request: http.SignInRequest) -> auth.SignIn<Text> {
   members.identify_caller(request, database.members())
 }
 
+// Adds the head whose name is in the settings. If that name is taken, the library adds nobody, and
+// warns unless the account works and has at least the rank that it's given. So any head's will do.
+fn add_head() {
+  staff = database.members()
+  is_taken = settings.text("ADMIN_NAME") is some(name) and staff.by_name(name) is not none
+  rank = if is_taken {
+    access.first_head_rank
+  } else {
+    access.head_rank(staff.list().items.map(member => member.role))
+  }
+
+  members.add_admin_from_env("ADMIN_NAME", "ADMIN_PASSWORD", database, role: rank)
+}
+
 fn main() {
   system.private_file_modes()  // so that this machine's other users can't read what it saves
   host = settings.host("HOST") else "127.0.0.1"
@@ -42,8 +56,7 @@ fn main() {
   // Check the settings first, since opening the data may upgrade it, and that can't be undone.
   http_config.validate(host)
   with saved_state.Store = database.open() {
-    head_rank = access.head_rank(database.members().list().items.map(member => member.role))
-    members.add_admin_from_env("ADMIN_NAME", "ADMIN_PASSWORD", database, role: head_rank)
+    add_head()
     cores.each(config.core_count(port), _ => {
       http.serve(
         host,

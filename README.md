@@ -184,6 +184,7 @@ cold a second later. A casting is shown with its own part, grade, ladle, weight,
   as still in the ladle. So a correction can free a mold that was filled before its `arrive_at`,
   and keep a stop that the real iron won't fill. It can also keep an overdue stop that was never
   filled, and drop a thinner one that's in time.
+- After the clock is set back, the iron counts as hotter than it is until the crew's next reading.
 - Without a `began_at`, `in_window` doesn't show that the iron was ever in the mold's range.
 - Thin castings come first when a run is planned. A mold that's reported or freed later, or iron
   that a withdrawal frees, isn't looked at until the crew's next report.
@@ -208,10 +209,12 @@ cold a second later. A casting is shown with its own part, grade, ladle, weight,
   accepted, and each order's temperature against a slow, plain search.
 - That an order is answered in a few seconds on a busy floor, and that orders take turns.
 - That each report is dated by the clock, so that the iron cools after the clock has been set back.
+- That a start warns just when the name in the settings isn't a working head's.
 - That orders are shown correctly, and that a lapse is saved even if nothing else happens.
 - That ties go to the mold that can be started soonest and then to the oldest, and that nobody
   else's report moves a crew's stops or changes which waiting molds its ladle remembers.
-- That among equally demanding stops that are still to come, a correction gives the iron to the earliest.
+- That among equally demanding stops that are still to come, a correction gives the iron to the
+  earliest.
 - That requests are read and replies written correctly, that a mold is stored as it was reported,
   which rows go into each list and total, and the exact `predicted_c` and `planned_c`.
 - That data from an earlier release still opens, and that a ladle in it counts from its saved run

@@ -209,6 +209,36 @@ test "people can change their own password" {
   })
 }
 
+test "logging out ends one session, and the crew's other can still close its ladle" {
+  with_shift(Shift { crew, .. } => {
+    second_session = log_in("kumar")
+    ladle = claim_ladle(crew, ladle_json(kg: 50))
+    expect crew.post("/logout", "").status() == 204
+    expect crew.get(ladle).status() == 401
+    expect second_session.post("{ladle}/close", `{"returned_kg":50}`).status() == 200
+  })
+}
+
+test "a disabled crew keeps its molds until a supervisor closes its ladle and cancels its order" {
+  with_shift(Shift { molder, crew, other_crew, head } => {
+    a = report(molder, quick_mold())
+    ladle = claim_ladle(crew, ladle_json(kg: 20))
+    expect run_of(crew.get(ladle)) == [a]
+    b = report(molder, quick_mold())
+    order = crew.post("/taps", order_json(kg: 20))
+    expect head.delete("/people/{order.text_at("crew_id")}").status() == 204
+
+    expect molder.get("/molds/{a}").text_at("status") == "assigned"
+    expect molder.get("/molds/{b}").text_at("status") == "reserved"
+    other_ladle = claim_ladle(other_crew, ladle_json(kg: 50))
+    expect run_of(other_crew.get(other_ladle)) == []
+
+    expect head.post("{ladle}/close", `{"returned_kg":20}`).status() == 200
+    expect head.delete(tap_path(order)).status() == 204
+    expect run_of(other_crew.post("{other_ladle}/replan", "")) == [a, b]
+  })
+}
+
 // ## Molds
 
 test "a mold is saved once for each idempotency key, even across a crash" {
@@ -506,6 +536,32 @@ test "a report with one bad pour saves none of them" {
   })
 }
 
+test "a report with several faults is refused for the first fault of its first bad pour" {
+  with_shift(Shift { molder, crew, other_crew, head } => {
+    e = report(molder, quick_mold())
+    expect run_of(other_crew.post("/ladles", ladle_json(kg: 20))) == [e]
+    wait(500ms)
+    path = "{claim_ladle(crew, ladle_json(kg: 50))}/pours"
+    d = report(molder, quick_mold().replace("FG260", "SG500/7"))
+    r = report(molder, quick_mold())
+
+    // Each of these is also too heavy, and begins a second before the claim.
+    faults = `,"kg":60,"began_at":"2027-03-01T09:00:59Z"`
+    for (id, more, code) in [
+      (d, "", "wrong_grade"),
+      (e, "", "not_in_run"),
+      (e, `,"off_run":true`, "in_another_run"),
+      (r, `,"off_run":true`, "bad_time"),
+    ] {
+      expect_refusal(crew.post(path, pours_json([id], faults + more)), code)
+    }
+
+    too_heavy_first = pours_json([r, "nothing"], `,"kg":60,"off_run":true`)
+    expect_refusal(crew.post(path, too_heavy_first), "not_enough_iron")
+    expect head.get("/castings").int_at("items.size") == 0
+  })
+}
+
 test "a mold that was filled off the run is recorded, and no other crew goes to it" {
   with_shift(Shift { molder, crew, other_crew, .. } => {
     ladle = claim_ladle(crew)
@@ -630,6 +686,27 @@ test "every pour moves the crew, unless it's booked on its behalf from outside i
     more = if booking is :from_run(false) { "" } else { `,"off_run":true` }
     booked = reporter.post("{ladle}/pours", pours_json([g], more))
     expect run_of(booked) == [h] and seconds_to_stops(booked) == [seconds]
+  })
+}
+
+test "a supervisor's report of a stop and then another mold leaves the crew at the stop" {
+  with_shift(Shift { molder, crew, head, .. } => {
+    (g, h) = (report(molder, quick_mold(x_m: 10)), report(molder, quick_mold(x_m: 20)))
+    wait(500ms)
+    ladle = claim_ladle(crew)
+    expect run_of(crew.get(ladle)) == [g, h]
+    e = report(molder, quick_mold(x_m: 100))
+
+    wait(30s)
+    pours = "\{\"pours\":[\{\"mold_id\":\"{g}\"},\{\"mold_id\":\"{e}\",\"off_run\":true}]}"
+    booked = head.post("{ladle}/pours", pours)
+    expect booked.json_at("remaining_kg") == "60.00"
+    expect run_of(booked) == [h] and seconds_to_stops(booked) == [30 + 12]
+
+    castings = head.get("/castings")
+    expect castings.text_at("items.1.mold_id") == g and castings.text_at("items.0.mold_id") == e
+    expect castings.json_at("items.1.planned_c") == "1448.0"
+    expect not castings.json_at("items.0").contains("planned_c")
   })
 }
 
@@ -1182,6 +1259,30 @@ test "the supervisor sees the leftover metal of each grade, for any period" {
   })
 }
 
+test "castings and ladles are listed in pages, with the newest ladle first" {
+  with_shift(Shift { molder, crew, other_crew, head } => {
+    [a, b, c] = List.filled_by(3, _ => report(molder, quick_mold())) else panic("there are three")
+    older = claim_ladle(crew, ladle_json(kg: 40))
+    newer = claim_ladle(other_crew, ladle_json(kg: 20))
+    expect other_crew.post("{newer}/pours", pours_json([c])).status() == 200
+    expect crew.post("{older}/pours", pours_json([a])).status() == 200
+    wait(1s)
+    expect crew.post("{older}/pours", pours_json([b])).status() == 200
+
+    castings = head.get("/castings?limit=2")
+    expect castings.int_at("items.size") == 2
+    expect castings.text_at("items.0.mold_id") == c and castings.text_at("items.1.mold_id") == b
+    rest = head.get("/castings?limit=2&cursor={castings.text_at("next")}")
+    expect rest.int_at("items.size") == 1 and rest.text_at("items.0.mold_id") == a
+    expect rest.json_at("next") == "null"
+
+    ladles = head.get("/ladles?limit=1")
+    expect ids_in(ladles).map(id => "/ladles/{id}") == [newer]
+    last = head.get("/ladles?limit=1&cursor={ladles.text_at("next")}")
+    expect ids_in(last).map(id => "/ladles/{id}") == [older] and last.json_at("next") == "null"
+  })
+}
+
 // ## Ordering a tap
 
 // A mold that takes 10 seconds.
@@ -1402,6 +1503,24 @@ test "a crew can order while its last ladle is open, and that ladle isn't given 
     expect run_of(crew.post("{ladle}/replan", "")) == []
     expect crew.post("{ladle}/close", `{"returned_kg":20}`).status() == 200
     expect run_of(crew.post("/ladles", tapped)) == [m2]
+  })
+}
+
+test "a thinner mold that's freed by closing the last ladle can take an ordered one's place" {
+  with_shift(Shift { molder, crew, .. } => {
+    a = report(molder, quick_mold(wall_mm: 4))
+    ladle = claim_ladle(crew, ladle_json(kg: 20))
+    expect run_of(crew.get(ladle)) == [a]
+    b = report(molder, quick_mold())
+    order = crew.post("/taps", order_json(kg: 20))
+    expect_order(order, 20, 1400, [(b, 0)])
+
+    expect crew.post("{ladle}/close", `{"returned_kg":20}`).status() == 200
+    expect run_of(crew.post("/ladles", ladle_json(kg: 20, celsius: 1400))) == [a]
+    expect molder.get("/molds/{b}").text_at("status") == "ready"
+    claimed = crew.get(tap_path(order))
+    expect claimed.text_at("status") == "claimed"
+    expect_order(claimed, 20, 1400, [(b, 0)])
   })
 }
 
@@ -1841,6 +1960,22 @@ test "a correction doesn't free a mold that the crew may have filled, even for a
 
     poured = crew.post("{ladle}/pours", pours_json([a]))
     expect poured.json_at("remaining_kg") == "15.00" and run_of(poured) == []
+  })
+}
+
+test "a correction keeps an overdue stop ahead of a thinner one, until the crew replans" {
+  with_shift(Shift { molder, crew, .. } => {
+    a = report(molder, quick_mold(min_c: 1450))
+    b = report(molder, quick_mold(wall_mm: 4, max_c: 1430))
+    wait(500ms)
+    ladle = claim_ladle(crew, ladle_json(kg: 45))
+    expect run_of(crew.get(ladle)) == [a, b] and seconds_to_stops(crew.get(ladle)) == [0, 120]
+
+    wait(2s)
+    lighter = correct(crew, ladle, "35")
+    expect run_of(lighter) == [a] and lighter.json_at("run.0.is_overdue") == "true"
+    expect molder.get("/molds/{b}").text_at("status") == "ready"
+    expect run_of(crew.post("{ladle}/replan", "")) == [b]
   })
 }
 

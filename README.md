@@ -191,7 +191,7 @@ cold a second later. A casting is shown with its own part, grade, ladle, weight,
 - A run isn't proved to be the best one. Another order of equally demanding molds might fit more in.
 - An order's temperature is chosen just before it's saved. If the floor changes in between, another
   temperature may have become better.
-- The proofs start once a request has been read, allowed and handed to src/dispatch.stet. They end
+- The proofs start once a request has been read, allowed and handed to src/dispatch/. They end
   before a reply is written as JSON, and take the store's word for what its tables and indexes do.
 
 **Checked on every change,** which isn't saved if it breaks one of these:

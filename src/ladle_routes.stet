@@ -5,7 +5,9 @@ import server/http { Created, Reply, Request, Response, SignedIn }
 import server/saved_state { Tx }
 import server/verbs { Verbs }
 import ./access
-import ./dispatch { Closing, NewLadle, Now, Pour, Reading }
+import ./dispatch/pouring { Pour }
+import ./dispatch/report_time { Now }
+import ./dispatch/reports { Closing, NewLadle, Reading }
 import ./ladle { Ladle }
 import ./ladle_view { LadleView }
 import ./state { database, State }
@@ -29,7 +31,7 @@ fn claim_work(caller: SignedIn<Text>, request: Request, new: NewLadle) -> Respon
   access.permit(caller, :claim_work)
   database.write(request, caller, (state, tx) => {
     (id, now) = (tx.new_id(), now_in(tx))
-    ladle = dispatch.claim_work(edit state, id, tx.user_id, new, now)
+    ladle = reports.claim_work(edit state, id, tx.user_id, new, now)
     Created(ladle_view.of(id, ladle, now.clock)).respond()
   })
 }
@@ -58,12 +60,12 @@ data Pours is Json { pours: PourList }
 
 fn report_pours(caller: SignedIn<Text>, request: Request, id: Str, body: Pours) -> Response {
   report(caller, request, id, (state, tx, now) => {
-    dispatch.record_pours(edit state, id, body.pours, tx.user_id, access.role_of(tx.role), now)
+    pouring.record_pours(edit state, id, body.pours, tx.user_id, access.role_of(tx.role), now)
   })
 }
 
 fn report_reading(caller: SignedIn<Text>, request: Request, id: Str, body: Reading) -> Response {
-  report(caller, request, id, (state, _, now) => dispatch.record_reading(edit state, id, body, now))
+  report(caller, request, id, (state, _, now) => reports.record_reading(edit state, id, body, now))
 }
 
 data Replan is Json { position: Position? = none }
@@ -76,14 +78,14 @@ fn replan(
   body: http.Later<Replan>,
 ) -> Response {
   position = if sent.bytes.is_empty() { none } else { body.read().position }
-  report(caller, request, id, (state, _, now) => dispatch.replan(edit state, id, position, now))
+  report(caller, request, id, (state, _, now) => reports.replan(edit state, id, position, now))
 }
 
 data Spill is Json { kg: Weight }
 
 fn report_spill(caller: SignedIn<Text>, request: Request, id: Str, body: Spill) -> Response {
   report(caller, request, id, (state, _, now) => {
-    dispatch.record_spill(edit state, id, body.kg, now)
+    reports.record_spill(edit state, id, body.kg, now)
   })
 }
 
@@ -91,10 +93,10 @@ data Correction is Json { weight_kg: Weight }
 
 fn correct_weight(caller: SignedIn<Text>, request: Request, id: Str, body: Correction) -> Response {
   report(caller, request, id, (state, _, now) => {
-    dispatch.correct_weight(edit state, id, body.weight_kg, now)
+    reports.correct_weight(edit state, id, body.weight_kg, now)
   })
 }
 
 fn close(caller: SignedIn<Text>, request: Request, id: Str, body: Closing) -> Response {
-  report(caller, request, id, (state, _, now) => dispatch.close(edit state, id, body, now.stored))
+  report(caller, request, id, (state, _, now) => reports.close(edit state, id, body, now.stored))
 }

@@ -5,7 +5,7 @@ import json { Json }
 import server/http { Created, Reply, Request, Response, SignedIn }
 import server/verbs { Verbs }
 import ./access
-import ./dispatch
+import ./dispatch/settling
 import ./mold { Mold, Needs, Part }
 import ./paging { Page, PageSize }
 import ./state { database, State }
@@ -107,7 +107,7 @@ fn show(_: SignedIn<Text>, request: Request, id: Str) -> MoldView {
 fn withdraw(caller: SignedIn<Text>, request: Request, id: Str) -> Response {
   access.permit(caller, :withdraw_mold)
   database.write(request, caller, (state, tx) => {
-    dispatch.withdraw_mold(edit state, id, tx.now)
+    settling.withdraw_mold(edit state, id, tx.now)
     http.empty(204)
   })
 }

@@ -264,7 +264,7 @@ pub State is saved_state.Stored {
     tx.guard_rule("an order only loses the molds that no longer wait", turns_are_kept)
 
     // The prover can't follow this through a report of several pours, so it's only guarded here.
-    // `dispatch.record_pours` claims the same in its own words.
+    // `pouring.record_pours` claims the same in its own words.
     castings_add_up = molds.totals_match(
       before.molds,
       key: mold => mold.casting()?.ladle_id else "",

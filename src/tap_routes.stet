@@ -5,7 +5,7 @@ import server/http { Created, Reply, Request, Response, SignedIn }
 import server/jobs
 import server/verbs { Verbs }
 import ./access
-import ./dispatch
+import ./dispatch/ordering
 import ./furnace { NewOrder, Trial }
 import ./order { Order, Turn }
 import ./paging { Page, PageSize }
@@ -88,7 +88,7 @@ fn place(caller: SignedIn<Text>, request: Request, wanted: NewOrder) -> Response
   began = Clock.monotonic()
   loop {
     now = Clock.now()
-    chosen = database.read(request, state => dispatch.choose_tap(state, wanted, now))
+    chosen = database.read(request, state => ordering.choose_tap(state, wanted, now))
     is_final = Clock.monotonic() - began >= time_to_choose
     if try_place(caller, request, wanted, chosen, is_final) is some(response) { return response }
   }
@@ -103,13 +103,13 @@ fn try_place(
   is_final: Bool,
 ) -> Response? {
   database.write(request, caller, (state, tx) => {
-    if not is_final and dispatch.has_lost_molds(state, chosen, tx.now) {
+    if not is_final and ordering.has_lost_molds(state, chosen, tx.now) {
       tx.rollback()  // This lets the request make another write.
       fail error.conflict(code: "floor_changed")
     }
 
     id = tx.new_id()
-    placed = dispatch.order_tap(edit state, id, tx.user_id, wanted, chosen, tx.now)
+    placed = ordering.order_tap(edit state, id, tx.user_id, wanted, chosen, tx.now)
     Created(view(state, id, placed, tx.now)).respond()
   }) catch error.Error { code: "floor_changed", .. } {
     none
@@ -151,7 +151,7 @@ fn show(_: SignedIn<Text>, request: Request, id: Str) -> OrderView {
 fn cancel(caller: SignedIn<Text>, request: Request, id: Str) -> Response {
   database.write(request, caller, (state, tx) => {
     access.permit_cancel(caller, error.found(state.orders.get(id)).terms.crew_id)
-    dispatch.cancel_order(edit state, id, tx.now)
+    ordering.cancel_order(edit state, id, tx.now)
     http.empty(204)
   })
 }

@@ -1,12 +1,25 @@
 // Generated shifts, in which three crews compete for molds. The books are kept here too, from the
 // reports alone. They say which reports have to be refused, and every run is judged against them.
+import error
 import server/saved_state
-import ./planner { Outset, Stop }
-import ./samples
-import ./small_floors {
+import ../access { Role }
+import ../cooling
+import ../furnace { NewOrder, Trial }
+import ../ladle { Ladle }
+import ../mold { Mold, Needs }
+import ../order { Order, Terms, Turn }
+import ../planner { Candidate, Outset, Spot, Stop }
+import ../samples
+import ../small_floors {
   Few, SmallLadle, SmallMold, SmallRange, Span, first_room, has_time, is_harder,
 }
-import ./units { Kg }
+import ../state { State }
+import ../units { Kg, Position, Weight }
+import ./ordering
+import ./pouring { Pour }
+import ./report_time { Now }
+import ./reports { Closing, NewLadle, Reading }
+import ./settling
 
 type Crew = kumar | selvi | raja
 
@@ -179,7 +192,7 @@ fn Shift.withdraw(edit self, id: Str) {
     some(booked) => if booked.source is none { "" } else { "already_poured" }
   }
 
-  if @attempt(refusal, (state, now) => withdraw_mold(edit state, id, now.stored)) {
+  if @attempt(refusal, (state, now) => settling.withdraw_mold(edit state, id, now.stored)) {
     @molds[id].is_waiting = false
     @leave_orders(id)
   }
@@ -197,8 +210,8 @@ fn Shift.order_tap(edit self, crew: Crew, wanted: NewOrder) {
   }
 
   is_saved = @attempt(refusal, (state, now) => {
-    chosen = choose_tap(state, wanted, now.stored)
-    _ = order_tap(edit state, id, crew.name, wanted, chosen, now.stored)
+    chosen = ordering.choose_tap(state, wanted, now.stored)
+    _ = ordering.order_tap(edit state, id, crew.name, wanted, chosen, now.stored)
   })
 
   if not is_saved { return }
@@ -224,7 +237,7 @@ fn Shift.cancel_order(edit self, id: Str) {
     "not_found"
   }
 
-  if @attempt(refusal, (state, now) => cancel_order(edit state, id, now.stored)) {
+  if @attempt(refusal, (state, now) => ordering.cancel_order(edit state, id, now.stored)) {
     @orders[id].order.status = :cancelled
   }
 }
@@ -269,7 +282,7 @@ fn Shift.claim_work(edit self, crew: Crew, outset: Outset) -> Bool {
   id = "l{@ladles.size}"
   is_busy = @latest.get(crew) is some(last) and @ladles[last].is_open
   is_saved = @attempt(if is_busy { "ladle_open" } else { "" }, (state, now) => {
-    _ = claim_work(edit state, id, crew.name, new, now)
+    _ = reports.claim_work(edit state, id, crew.name, new, now)
   })
 
   if not is_saved { return false }
@@ -327,7 +340,7 @@ fn Shift.pour(edit self, crew: Crew, pours: [Pour], by: Sender = :its_crew) -> B
   @user_id = if by is :a_supervisor { "head" } else { crew.name }
   (refusal, user_id, role) = (@pour_refusal(id, pours), @user_id, @role)
   is_saved = @report(id, refusal, (state, now) => {
-    record_pours(edit state, id, pours, user_id, role, now)
+    pouring.record_pours(edit state, id, pours, user_id, role, now)
   })
 
   if not is_saved { return false }
@@ -367,7 +380,7 @@ fn Shift.mixed_pours(self, id: Str, picks: [(Bool, Span)]) -> List<Pour> {
 }
 
 fn Shift.read(edit self, id: Str, reading: Reading) -> Bool {
-  if not @report(id, "", (state, now) => record_reading(edit state, id, reading, now)) {
+  if not @report(id, "", (state, now) => reports.record_reading(edit state, id, reading, now)) {
     return false
   }
 
@@ -381,14 +394,17 @@ fn Shift.read(edit self, id: Str, reading: Reading) -> Bool {
 }
 
 fn Shift.replan(edit self, id: Str, position: Position?) -> Bool {
-  if not @report(id, "", (state, now) => replan(edit state, id, position, now)) { return false }
+  if not @report(id, "", (state, now) => reports.replan(edit state, id, position, now)) {
+    return false
+  }
+
   if position is some(here) { @ladles[id].outset.start.position = here }
   true
 }
 
 fn Shift.spill(edit self, id: Str, kg: Weight) -> Bool {
   refusal = if kg > @ladles[id].outset.iron_kg { "not_enough_iron" } else { "" }
-  if not @report(id, refusal, (state, now) => record_spill(edit state, id, kg, now)) {
+  if not @report(id, refusal, (state, now) => reports.record_spill(edit state, id, kg, now)) {
     return false
   }
 
@@ -407,7 +423,7 @@ fn Shift.correct_weight(edit self, id: Str, kg: Weight) {
     ""
   }
 
-  if @attempt(refusal, (state, now) => { _ = correct_weight(edit state, id, kg, now) }) {
+  if @attempt(refusal, (state, now) => { _ = reports.correct_weight(edit state, id, kg, now) }) {
     @ladles[id].weight_kg = kg
     @ladles[id].outset.iron_kg = left_kg
   }
@@ -419,7 +435,9 @@ fn Shift.close(edit self, id: Str, spilled_share: Few, is_miscounted: Bool) {
   returned_kg = left_kg - spilled_kg + Kg.units(if is_miscounted { 1 } else { 0 })
   (closing, refusal) =
     (Closing { returned_kg, spilled_kg }, if is_miscounted { "unbalanced" } else { "" })
-  if not @report(id, refusal, (state, now) => close(edit state, id, closing, now.stored)) { return }
+  if not @report(id, refusal, (state, now) => reports.close(edit state, id, closing, now.stored)) {
+    return
+  }
 
   edit booked = @ladles[id]
   booked.spilled_kg += spilled_kg
@@ -648,7 +666,7 @@ test "whatever happens while a tap is chosen, it's saved with the run that a ful
   for crew in Crew.all { shift.take_step(:claim_work(crew, small, 20)) }
   for it in molds { shift.take_step(:add_mold(it)) }
   wanted = small.order(range)
-  chosen = choose_tap(shift.state, wanted, shift.now)
+  chosen = ordering.choose_tap(shift.state, wanted, shift.now)
   for step in steps { shift.take_step(step) }
 
   // The molds that suit the chosen temperature may all have gone.
@@ -660,14 +678,14 @@ test "whatever happens while a tap is chosen, it's saved with the run that a ful
   }
 
   ready = shift.ready_molds()
-  expect has_lost_molds(shift.state, chosen, shift.now)
+  expect ordering.has_lost_molds(shift.state, chosen, shift.now)
     == chosen.run.any(stop => not ready.any(it => it.mold_id == stop.mold_id))
 
   var expected = Trial { ..chosen, run: planner.plan(full, ready) }
   if expected.run.is_empty() { expected = small_floors.slow_best_trial(wanted, ready) }
   refusal = if chosen.run.is_empty() or expected.run.is_empty() { "nothing_to_pour" } else { "" }
   _ = shift.attempt(refusal, (state, now) => {
-    placed = order_tap(edit state, "late", "head", wanted, chosen, now.stored)
+    placed = ordering.order_tap(edit state, "late", "head", wanted, chosen, now.stored)
     expect state.orders.get("late") == placed
     expect placed.terms.temperature_c == expected.temperature_c
     expect placed.turns.map(it => (it.mold_id, it.after_seconds))
@@ -687,9 +705,9 @@ test "an order whose molds have all gone is given another temperature, if one ha
     hottest_c: 1480,
   }
 
-  chosen = choose_tap(shift.state, wanted, shift.now)
+  chosen = ordering.choose_tap(shift.state, wanted, shift.now)
   expect chosen.temperature_c == 1400
   shift.withdraw("m000")
-  placed = order_tap(edit shift.state, "t", "kumar", wanted, chosen, shift.now)
+  placed = ordering.order_tap(edit shift.state, "t", "kumar", wanted, chosen, shift.now)
   expect placed.terms.temperature_c == 1445 and placed.turns.map(it => it.mold_id) == ["m001"]
 }

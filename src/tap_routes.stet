@@ -6,14 +6,14 @@ import server/jobs
 import server/verbs { Verbs }
 import ./access
 import ./dispatch/ordering
-import ./furnace { NewOrder, Trial }
+import ./furnace { NewOrder }
 import ./order { Order, Turn }
 import ./paging { Page, PageSize }
 import ./state { database, State }
 import ./units { Kg, Position }
 
 pub fn add_routes(edit router: http.Router<Text>) {
-  // A change usually gets a second, but an order's may have to search every temperature.
+  // A change usually gets a second, but an order's may have to search. See dispatch/ordering.stet.
   router.with(http.Options { cpu: 10s }, group => group.write("POST /taps", place))
   router.read("GET /taps", list)
   router.read("GET /taps/:id", show)
@@ -79,41 +79,11 @@ fn turn_view(state: State, turn: Turn) -> TurnView {
   }
 }
 
-// For this long, an order that loses a mold chooses its temperature again, so that orders which
-// want the same molds each get the best of what's left. After that it keeps its latest choice.
-const time_to_choose = 2s
-
 fn place(caller: SignedIn<Text>, request: Request, wanted: NewOrder) -> Response {
   access.permit(caller, :order_tap)
-  began = Clock.monotonic()
-  loop {
-    now = Clock.now()
-    chosen = database.read(request, state => ordering.choose_tap(state, wanted, now))
-    is_final = Clock.monotonic() - began >= time_to_choose
-    if try_place(caller, request, wanted, chosen, is_final) is some(response) { return response }
-  }
-}
-
-// Returns none if the temperature should be chosen again.
-fn try_place(
-  caller: SignedIn<Text>,
-  request: Request,
-  wanted: NewOrder,
-  chosen: Trial,
-  is_final: Bool,
-) -> Response? {
-  database.write(request, caller, (state, tx) => {
-    if not is_final and ordering.has_lost_molds(state, chosen, tx.now) {
-      tx.rollback()  // This lets the request make another write.
-      fail error.conflict(code: "floor_changed")
-    }
-
-    id = tx.new_id()
-    placed = ordering.order_tap(edit state, id, tx.user_id, wanted, chosen, tx.now)
-    Created(view(state, id, placed, tx.now)).respond()
-  }) catch error.Error { code: "floor_changed", .. } {
-    none
-  }
+  ordering.place(caller, request, wanted, (state, id, placed, now) => {
+    Created(view(state, id, placed, now)).respond()
+  })
 }
 
 data Wanted is http.Query {

@@ -210,8 +210,8 @@ fn Shift.order_tap(edit self, crew: Crew, wanted: NewOrder) {
   }
 
   is_saved = @attempt(refusal, (state, now) => {
-    chosen = ordering.choose_tap(state, wanted, now.stored)
-    _ = ordering.order_tap(edit state, id, crew.name, wanted, chosen, now.stored)
+    chosen = ordering.choose_temperature(state, wanted, now.stored)
+    _ = ordering.save_order(edit state, id, crew.name, wanted, chosen, now.stored)
   })
 
   if not is_saved { return }
@@ -666,7 +666,7 @@ test "whatever happens while a tap is chosen, it's saved with the run that a ful
   for crew in Crew.all { shift.take_step(:claim_work(crew, small, 20)) }
   for it in molds { shift.take_step(:add_mold(it)) }
   wanted = small.order(range)
-  chosen = ordering.choose_tap(shift.state, wanted, shift.now)
+  chosen = ordering.choose_temperature(shift.state, wanted, shift.now)
   for step in steps { shift.take_step(step) }
 
   // The molds that suit the chosen temperature may all have gone.
@@ -685,7 +685,7 @@ test "whatever happens while a tap is chosen, it's saved with the run that a ful
   if expected.run.is_empty() { expected = small_floors.slow_best_trial(wanted, ready) }
   refusal = if chosen.run.is_empty() or expected.run.is_empty() { "nothing_to_pour" } else { "" }
   _ = shift.attempt(refusal, (state, now) => {
-    placed = ordering.order_tap(edit state, "late", "head", wanted, chosen, now.stored)
+    placed = ordering.save_order(edit state, "late", "head", wanted, chosen, now.stored)
     expect state.orders.get("late") == placed
     expect placed.terms.temperature_c == expected.temperature_c
     expect placed.turns.map(it => (it.mold_id, it.after_seconds))
@@ -705,9 +705,9 @@ test "an order whose molds have all gone is given another temperature, if one ha
     hottest_c: 1480,
   }
 
-  chosen = ordering.choose_tap(shift.state, wanted, shift.now)
+  chosen = ordering.choose_temperature(shift.state, wanted, shift.now)
   expect chosen.temperature_c == 1400
   shift.withdraw("m000")
-  placed = ordering.order_tap(edit shift.state, "t", "kumar", wanted, chosen, shift.now)
+  placed = ordering.save_order(edit shift.state, "t", "kumar", wanted, chosen, shift.now)
   expect placed.terms.temperature_c == 1445 and placed.turns.map(it => it.mold_id) == ["m001"]
 }

@@ -104,10 +104,10 @@ pub spec fn Ladle.resumes(self, was: Ladle, position: Position, now: Moment) -> 
 
 // For claims: whether this is `was` with another weight, and only as much of its run as that
 // allows.
-pub spec fn Ladle.is_corrected_from(self, was: Ladle, kg: Weight, now: Second) -> Bool {
+pub spec fn Ladle.is_corrected_from(self, was: Ladle, kg: Weight, second: Second) -> Bool {
   @weight_kg() == kg
     and @remaining_kg.units - was.remaining_kg.units == kg.units - was.weight_kg().units
-    and planner.is_fair_cut(was.run, @remaining_kg, max(now, was.start.free_at), @run)
+    and planner.is_fair_cut(was.run, @remaining_kg, max(second, was.start.free_at), @run)
     and @remembers(was)
     and identical(self, Ladle {
       ..was,
@@ -129,15 +129,15 @@ pub fn Ladle.weight_kg(self) -> Weight { @corrected_kg else @tap.weight_kg }
 pub fn Ladle.spare_kg(self) -> Amount { @remaining_kg - @run.sum(stop => stop.needs.weight_kg) }
 
 // The time to predict from. A clock that's set back doesn't make the iron hotter again.
-pub fn Ladle.time_at(self, now: Second) -> Second { max(now, @start.free_at) }
+pub fn Ladle.time_at(self, second: Second) -> Second { max(second, @start.free_at) }
 
 // The first second in which a pour can have begun. A reading is only before the claim if the clock
 // was set back in between.
 pub fn Ladle.earliest_pour(self) -> Second { min(@tap.claimed_at.seconds(), @cooling.read_at) }
 
-// Replaces the run with one that sets out now, from where the crew was last known to be.
-pub fn Ladle.replan(edit self, candidates: [Candidate], now: Second) {
-  claim @start.free_at == max(now, old @start.free_at) and @start.position == old @start.position
+// Replaces the run with one that sets out at `second`, from where the crew was last known to be.
+pub fn Ladle.replan(edit self, candidates: [Candidate], second: Second) {
+  claim @start.free_at == max(second, old @start.free_at) and @start.position == old @start.position
   claim identical(self, Ladle {
     ..old self,
     start: @start,
@@ -154,7 +154,7 @@ pub fn Ladle.replan(edit self, candidates: [Candidate], now: Second) {
   }
 
   @clear_run()
-  @start.free_at = @time_at(now)
+  @start.free_at = @time_at(second)
   outset = Outset {
     grade: @tap.grade,
     iron_kg: @remaining_kg,
@@ -225,9 +225,9 @@ pub fn Ladle.spill(edit self, kg: Weight) {
 
 // Takes `kg` as what the ladle held when it was full. The crew is acting on the run, so that only
 // loses the stops that can no longer be filled.
-pub fn Ladle.correct_weight(edit self, kg: Weight, now: Second) {
+pub fn Ladle.correct_weight(edit self, kg: Weight, second: Second) {
   proved require @is_open()
-  claim if succeeds { @is_corrected_from(old self, kg, now) }
+  claim if succeeds { @is_corrected_from(old self, kg, second) }
 
   booked_kg = @weight_kg() - @remaining_kg
   if kg < booked_kg {
@@ -237,7 +237,7 @@ pub fn Ladle.correct_weight(edit self, kg: Weight, now: Second) {
     )
   }
 
-  kept = planner.cut(@run, kg - booked_kg, @time_at(now))
+  kept = planner.cut(@run, kg - booked_kg, @time_at(second))
   @clear_run()  // so that it remembers the stops that are dropped
   @corrected_kg = kg
   @remaining_kg = kg - booked_kg

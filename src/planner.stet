@@ -121,24 +121,25 @@ pub spec fn is_prompt(outset: Outset, stops: [Stop], stop: Stop) -> Bool {
 }
 
 // Whether a cut has to give iron to `a` before `b`.
-spec fn is_served_before(a: Stop, b: Stop, now: Int) -> Bool {
-  if a.arrives_at <= now {
+spec fn is_served_before(a: Stop, b: Stop, second: Int) -> Bool {
+  if a.arrives_at <= second {
     a.arrives_at < b.arrives_at
   } else {
-    b.arrives_at > now and outranks(a.needs, b.needs)
+    b.arrives_at > second and outranks(a.needs, b.needs)
   }
 }
 
 // The iron that's taken by the stops that needn't give way to this one.
-spec fn rivals_units(stops: [Stop], stop: Stop, now: Int) -> Int {
-  stops.sum(it => if is_served_before(stop, it, now) { 0 } else { it.needs.weight_kg.units })
+spec fn rivals_units(stops: [Stop], stop: Stop, second: Int) -> Int {
+  stops.sum(it => if is_served_before(stop, it, second) { 0 } else { it.needs.weight_kg.units })
 }
 
 // Whether `stops` has only stops of `was`, at their times, and lacks just those that there's too
 // little iron for. The stops that have to give way to one aren't counted against it.
-pub spec fn is_fair_cut(was: [Stop], iron_kg: Amount, now: Int, stops: [Stop]) -> Bool {
+pub spec fn is_fair_cut(was: [Stop], iron_kg: Amount, second: Int, stops: [Stop]) -> Bool {
   (every stop in stops { was.has(stop) }) and every stop in was {
-    stops.has(stop) or rivals_units(stops, stop, now) + stop.needs.weight_kg.units > iron_kg.units
+    stops.has(stop)
+      or rivals_units(stops, stop, second) + stop.needs.weight_kg.units > iron_kg.units
   }
 }
 
@@ -213,15 +214,16 @@ pub fn plan(outset: Outset, candidates: [Candidate]) -> List<Stop> {
   draft.stops
 }
 
-// What's left of a run for a ladle that turns out to have only `iron_kg`. No stop moves.
-pub fn cut(run: [Stop], iron_kg: Amount, now: Second) -> List<Stop> {
+// What's left of a run for a ladle that turns out at `second` to have only `iron_kg`. No stop
+// moves.
+pub fn cut(run: [Stop], iron_kg: Amount, second: Second) -> List<Stop> {
   claim result.sum(stop => stop.needs.weight_kg.units) <= iron_kg.units
-  claim is_fair_cut(run, iron_kg, now, result)
+  claim is_fair_cut(run, iron_kg, second, result)
   claim if run.sum(stop => stop.needs.weight_kg.units) <= iron_kg.units { result == run }
   claim stays_walkable(run, result)
 
   var kept = copy run, spare_kg: Amount = iron_kg
-  queue = run.sorted_by(it => place_in_cut(it, now))
+  queue = run.sorted_by(it => place_in_cut(it, second))
   spec var filled = List<Stop>()
   for done, stop in queue {
     invariant filled.sum(it => it.needs.weight_kg.units) + spare_kg.units == iron_kg.units
@@ -229,19 +231,19 @@ pub fn cut(run: [Stop], iron_kg: Amount, now: Second) -> List<Stop> {
     invariant kept.sum(it => it.needs.weight_kg.units) + spare_kg.units
       == iron_kg.units + queue[done..].sum(it => it.needs.weight_kg.units)
     invariant every it: Stop {
-      rivals_units(kept, it, now)
-        == rivals_units(filled, it, now) + rivals_units(queue[done..], it, now)
+      rivals_units(kept, it, second)
+        == rivals_units(filled, it, second) + rivals_units(queue[done..], it, second)
     }
 
-    invariant has_cut_fairly(run, iron_kg, now, kept, filled)
+    invariant has_cut_fairly(run, iron_kg, second, kept, filled)
     invariant stays_walkable(run, kept)
 
     if stop.needs.weight_kg <= spare_kg {
       spare_kg -= stop.needs.weight_kg
       spec filled = filled + [stop]
     } else {
-      prove every it in filled { not is_served_before(stop, it, now) }
-      prove rivals_units(filled, stop, now) == filled.sum(it => it.needs.weight_kg.units)
+      prove every it in filled { not is_served_before(stop, it, second) }
+      prove rivals_units(filled, stop, second) == filled.sum(it => it.needs.weight_kg.units)
       _ = kept.remove(kept.find(stop) else panic("each stop is only dropped once"))
     }
   }
@@ -251,9 +253,9 @@ pub fn cut(run: [Stop], iron_kg: Amount, now: Second) -> List<Stop> {
 
 // A stop whose time has come may already have been filled, so those sort first, in their order.
 // The rest follow as in `plan`, and equals keep their order in the run.
-fn place_in_cut(stop: Stop, now: Second) -> (Int, Int, Int) {
+fn place_in_cut(stop: Stop, second: Second) -> (Int, Int, Int) {
   (wall, coolness) = demand(stop.needs)
-  if stop.arrives_at <= now { (0, stop.arrives_at, 0) } else { (1, wall, coolness) }
+  if stop.arrives_at <= second { (0, stop.arrives_at, 0) } else { (1, wall, coolness) }
 }
 
 // Sorts the thinnest wall first, and then the mold that needs the hottest iron.

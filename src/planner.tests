@@ -64,8 +64,8 @@ test "a run has at most 500 stops" {
 // ## Cutting a run
 
 // Unless it's given a time, this cuts the run before its first stop.
-fn cut_for(molds: [Needs], iron_kg: Amount, now: Second = -1) -> Text {
-  shown(cut(plan(ladle, numbered(molds)), iron_kg, now))
+fn cut_for(molds: [Needs], iron_kg: Amount, second: Second = -1) -> Text {
+  shown(cut(plan(ladle, numbered(molds)), iron_kg, second))
 }
 
 expect cut_for([], 0) == ""
@@ -93,10 +93,10 @@ test "a cut gives an easier stop the iron that's too little for a thinner one" {
 
 test "a cut serves a stop whose time has come first, and drops it only if it can't be filled" {
   molds = [needs(kg: 30, wall_mm: 3, max_c: 1440), needs()]
-  expect cut_for(molds, 69, now: -1) == "0@60"
-  for now in [0, 60, 1_000_000_000] {
-    expect cut_for(molds, 69, now) == "1@0"
-    expect cut_for(molds, 39, now) == "0@60"
+  expect cut_for(molds, 69, second: -1) == "0@60"
+  for second in [0, 60, 1_000_000_000] {
+    expect cut_for(molds, 69, second) == "1@0"
+    expect cut_for(molds, 39, second) == "0@60"
   }
 }
 
@@ -152,7 +152,7 @@ test "a cut keeps just the stops that those ahead of them leave iron for, whenev
 ) {
   run = plan(small.outset(), numbered(molds.map(it => it.needs())))
   iron_kg = lighter.outset().iron_kg
-  for now in run.flat_map(stop => [stop.arrives_at - 1, stop.arrives_at]) {
-    expect cut(run, iron_kg, now) == small_floors.slow_cut(run, iron_kg, now)
+  for second in run.flat_map(stop => [stop.arrives_at - 1, stop.arrives_at]) {
+    expect cut(run, iron_kg, second) == small_floors.slow_cut(run, iron_kg, second)
   }
 }

@@ -108,13 +108,13 @@ pub fn expect_thin_first(outset: Outset, run: [Stop]) {
   }
 }
 
-pub fn full_ladle(wanted: NewOrder, celsius: Celsius, now: Second) -> Outset {
+pub fn full_ladle(wanted: NewOrder, celsius: Celsius, second: Second) -> Outset {
   Outset {
     grade: wanted.grade,
     iron_kg: wanted.capacity_kg,
-    cooling: Cooling { read_c: celsius, read_at: now, rate: wanted.cooling_c_per_min },
+    cooling: Cooling { read_c: celsius, read_at: second, rate: wanted.cooling_c_per_min },
     pace: wanted.walk_m_per_min,
-    start: Spot { position: wanted.position, free_at: now },
+    start: Spot { position: wanted.position, free_at: second },
   }
 }
 
@@ -125,15 +125,15 @@ fn take_hardest(edit run: List<Stop>) -> Needs? {
 }
 
 // Which of these stops, in pouring order, is the next to be given iron in a correction.
-fn next_served(stops: [Stop], now: Int) -> Int? {
-  stops.find_where(it => it.arrives_at <= now)
+fn next_served(stops: [Stop], second: Int) -> Int? {
+  stops.find_where(it => it.arrives_at <= second)
     else stops.find_where(it => not stops.any(other => is_harder(other.needs, it.needs)))
 }
 
 // The stops that a ladle with only this much iron should keep. This calls nothing of the planner's.
-pub fn slow_cut(run: [Stop], iron_kg: Kg, now: Int) -> List<Stop> {
+pub fn slow_cut(run: [Stop], iron_kg: Kg, second: Int) -> List<Stop> {
   var undecided = copy run, filled = List<Stop>()
-  while next_served(undecided, now) is some(index) {
+  while next_served(undecided, second) is some(index) {
     stop = undecided.remove(index)
     if filled.sum(it => it.needs.weight_kg) + stop.needs.weight_kg <= iron_kg { filled.push(stop) }
   }

@@ -190,7 +190,9 @@ pub State is saved_state.Stored {
 
     only_fate_changes = molds.all_changes(before.molds, (_, old_mold, new_mold) => {
       was = old_mold else return true
-      was.fate is :waiting and new_mold is some(now) and now == Mold { ..was, fate: now.fate }
+      was.fate is :waiting
+        and new_mold is some(changed)
+        and changed == Mold { ..was, fate: changed.fate }
     })
 
     kept_only_fate_changes =
@@ -240,11 +242,11 @@ pub State is saved_state.Stored {
 
     orders_end_once = orders.all_changes(before.orders, (_, old_order, new_order) => {
       was = old_order else return true
-      now = new_order else return false
+      changed = new_order else return false
       if was.status_at(tx.now) is :open {
-        now.terms == was.terms and now.status is not :lapsed
+        changed.terms == was.terms and changed.status is not :lapsed
       } else {
-        now == Order { ..was, status: was.status_at(tx.now) }
+        changed == Order { ..was, status: was.status_at(tx.now) }
       }
     })
 
@@ -256,9 +258,10 @@ pub State is saved_state.Stored {
 
     turns_are_kept = orders.all_changes(before.orders, (_, old_order, new_order) => {
       was = old_order else return true
-      now = new_order else return true
-      now.status is :lapsed
-        or now.turns.value == was.turns.filter(turn => molds.get(turn.mold_id)?.fate == :waiting)
+      changed = new_order else return true
+      changed.status is :lapsed
+        or changed.turns.value
+          == was.turns.filter(turn => molds.get(turn.mold_id)?.fate == :waiting)
     })
 
     tx.guard_rule("an order only loses the molds that no longer wait", turns_are_kept)
@@ -289,11 +292,11 @@ pub State is saved_state.Stored {
 
     crew_stays_put = ladles.all_changes(before.ladles, (_, old_ladle, new_ladle) => {
       was = old_ladle else return true
-      now = new_ladle else return true
-      is_booked_by_another = now.poured_kg != was.poured_kg and tx.user_id != was.tap.crew_id
+      changed = new_ladle else return true
+      is_booked_by_another = changed.poured_kg != was.poured_kg and tx.user_id != was.tap.crew_id
       not is_booked_by_another
-        or now.start.position == was.start.position
-        or was.run.any(stop => molds.get(stop.mold_id)?.needs.position == now.start.position)
+        or changed.start.position == was.start.position
+        or was.run.any(stop => molds.get(stop.mold_id)?.needs.position == changed.start.position)
     })
 
     kept_crew_stays_put = tx.keeps_rule(
@@ -304,7 +307,7 @@ pub State is saved_state.Stored {
 
     tap_is_fixed = ladles.all_changes(before.ladles, (_, old_ladle, new_ladle) => {
       was = old_ladle else return true
-      new_ladle is some(now) and now.tap == was.tap
+      new_ladle is some(changed) and changed.tap == was.tap
     })
 
     kept_tap_is_fixed =
@@ -313,7 +316,9 @@ pub State is saved_state.Stored {
 
     books_only_grow = ladles.all_changes(before.ladles, (_, old_ladle, new_ladle) => {
       was = old_ladle else return true
-      new_ladle is some(now) and now.poured_kg >= was.poured_kg and now.spilled_kg >= was.spilled_kg
+      new_ladle is some(changed)
+        and changed.poured_kg >= was.poured_kg
+        and changed.spilled_kg >= was.spilled_kg
     })
 
     kept_books_only_grow =

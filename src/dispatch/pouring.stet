@@ -5,7 +5,7 @@ import ../ladle { Ladle }
 import ../mold { Casting, Mold, Needs }
 import ../state { State }
 import ../units { Position, Weight }
-import ./report_time { Now }
+import ./report_time { ReportTime }
 import ./reports { find_open, has_open }
 import ./runs { has_fair_run, is_free_for, save_replanned }
 import ./settling { has_same_books, has_same_orders, settle }
@@ -22,31 +22,31 @@ pub fn record_pours(
   pours: [Pour],
   user_id: Str,
   role: Role,
-  now: Now,
+  when: ReportTime,
 ) -> Ladle {
   claim if succeeds { has_open(old state, ladle_id) }
   claim if succeeds {
-    state.ladles.row(ladle_id) == result and has_fair_run(state, ladle_id, now.stored)
+    state.ladles.row(ladle_id) == result and has_fair_run(state, ladle_id, when.stored)
   }
 
   claim if succeeds and (old state).ladles.row(ladle_id) is some(was) {
-    every pour in pours { is_booked(state, pour, ladle_id, was, now) }
+    every pour in pours { is_booked(state, pour, ladle_id, was, when) }
   }
 
   claim if succeeds and (old state).ladles.row(ladle_id) is some(was) {
-    result.resumes(was, position_after(state, was, pours, user_id), now.clock)
+    result.resumes(was, position_after(state, was, pours, user_id), when.clock)
       and result.poured_kg >= was.poured_kg
       and result.has_booked(was, result.poured_kg.units - was.poured_kg.units, 0, 0)
       and has_cast(state, old state, ladle_id, result.poured_kg.units - was.poured_kg.units)
       and has_only_settled(state, old state, ladle_id)
-      and has_same_orders(state, old state, now.stored)
+      and has_same_orders(state, old state, when.stored)
   }
 
   // A crew never takes a mold from another ladle's run or from an order, unless its own has held
   // it.
   claim if succeeds and role is not :supervisor and (old state).ladles.row(ladle_id) is some(was) {
     every pour in pours {
-      was.has_held(pour.mold_id) or is_free_for(old state, ladle_id, pour.mold_id, now.stored)
+      was.has_held(pour.mold_id) or is_free_for(old state, ladle_id, pour.mold_id, when.stored)
     }
   }
 
@@ -58,37 +58,37 @@ pub fn record_pours(
   planned = find_open(state, ladle_id)
   var drawn = copy planned
   for done, pour in pours {
-    invariant every earlier in pours[..done] { is_booked(state, earlier, ladle_id, planned, now) }
+    invariant every earlier in pours[..done] { is_booked(state, earlier, ladle_id, planned, when) }
     invariant drawn.start.position == position_after(state, planned, pours[..done], user_id)
     invariant drawn.remembers(planned) and every id: Text {
       if drawn.holds(id) { planned.holds(id) }
     }
 
     invariant every id: Text {
-      if is_free_for(state, ladle_id, id, now.stored) {
-        is_free_for(old state, ladle_id, id, now.stored)
+      if is_free_for(state, ladle_id, id, when.stored) {
+        is_free_for(old state, ladle_id, id, when.stored)
       }
     }
 
     invariant role is :supervisor or every earlier in pours[..done] {
       planned.has_held(earlier.mold_id)
-        or is_free_for(old state, ladle_id, earlier.mold_id, now.stored)
+        or is_free_for(old state, ladle_id, earlier.mold_id, when.stored)
     }
 
     invariant has_only_settled(state, old state, ladle_id)
-    invariant has_same_orders(state, old state, now.stored)
+    invariant has_same_orders(state, old state, when.stored)
     invariant has_cast(state, old state, ladle_id, drawn.poured_kg.units - planned.poured_kg.units)
 
     mold = state.molds.get(pour.mold_id)
       else fail error.conflict("There's no such mold.", code: "unknown_mold")
-    holder = other_holder(state, ladle_id, pour.mold_id, now.stored)
-    casting = cast(ladle_id, planned, mold, pour, holder, role, now)
+    holder = other_holder(state, ladle_id, pour.mold_id, when.stored)
+    casting = cast(ladle_id, planned, mold, pour, holder, role, when)
     is_there = moves_crew(pour, planned, user_id)
     drawn.pour(casting.poured_kg, if is_there { mold.needs.position } else { drawn.start.position })
-    settle(edit state, pour.mold_id, mold, :poured(casting), now.stored)
+    settle(edit state, pour.mold_id, mold, :poured(casting), when.stored)
   }
 
-  save_replanned(edit state, ladle_id, drawn, now)
+  save_replanned(edit state, ladle_id, drawn, when)
 }
 
 // A supervisor who books a mold from outside a crew's run is catching up on an earlier pour, and
@@ -125,16 +125,16 @@ fn cast(
   pour: Pour,
   holder: Holder?,
   role: Role,
-  now: Now,
+  when: ReportTime,
 ) -> Casting {
   claim succeeds
     == (mold.fate is :waiting
       and mold.needs.grade == ladle.tap.grade
       and (pour.off_run or any it in ladle.run { it.mold_id == pour.mold_id })
       and (holder is none or ladle.has_held(pour.mold_id) or role is :supervisor)
-      and has_possible_time(pour, ladle, now))
+      and has_possible_time(pour, ladle, when))
   claim if succeeds {
-    result.ladle_id == ladle_id and is_record_of(result, pour, mold.needs, ladle, now)
+    result.ladle_id == ladle_id and is_record_of(result, pour, mold.needs, ladle, when)
   }
 
   needs = mold.needs
@@ -157,7 +157,7 @@ fn cast(
     fail refusal_for(other)
   }
 
-  at = ladle.time_at(now.clock.seconds())
+  at = ladle.time_at(when.clock.seconds())
   began = pour.began_at?.seconds()
   if began is some(second) and not (ladle.earliest_pour() <= second <= at) {
     fail error.conflict(
@@ -170,7 +170,7 @@ fn cast(
   Casting {
     ladle_id,
     poured_kg: pour.kg else needs.weight_kg,
-    reported_at: now.stored,
+    reported_at: when.stored,
     planned_c: stop.map(it => ladle.cooling.predicted(it.arrives_at)),
     in_window: match began {
       some(second) => window.opens <= second <= window.closes
@@ -184,40 +184,46 @@ fn cast(
 
 // Whether a pour gives no time, or one from the second of the claim or of the latest reading to
 // that of the report.
-spec fn has_possible_time(pour: Pour, ladle: Ladle, now: Now) -> Bool {
+spec fn has_possible_time(pour: Pour, ladle: Ladle, when: ReportTime) -> Bool {
   began = pour.began_at else return true
   (began.seconds() >= ladle.tap.claimed_at.seconds() or began.seconds() >= ladle.cooling.read_at)
-    and began.seconds() <= max(now.clock.seconds(), ladle.start.free_at)
+    and began.seconds() <= max(when.clock.seconds(), ladle.start.free_at)
 }
 
 // Whether the iron was within a mold's range as its pour began. If the crew didn't say when that
 // was, it could have been up to a pour's length before the report.
-spec fn was_in_window(pour: Pour, needs: Needs, ladle: Ladle, now: Now) -> Bool {
+spec fn was_in_window(pour: Pour, needs: Needs, ladle: Ladle, when: ReportTime) -> Bool {
   if pour.began_at is some(began) {
     return ladle.cooling.is_between(needs.min_c, needs.max_c, began.seconds())
   }
 
-  at = max(now.clock.seconds(), ladle.start.free_at)
+  at = max(when.clock.seconds(), ladle.start.free_at)
   was_too_hot = ladle.cooling.is_above(needs.max_c, at)
   was_too_cold = ladle.cooling.is_below(needs.min_c, at - needs.pour_seconds)
   not (was_too_hot or was_too_cold)
 }
 
 // Whether a casting is a true record of a pour from this ladle.
-spec fn is_record_of(casting: Casting, pour: Pour, needs: Needs, ladle: Ladle, now: Now) -> Bool {
+spec fn is_record_of(
+  casting: Casting,
+  pour: Pour,
+  needs: Needs,
+  ladle: Ladle,
+  when: ReportTime,
+) -> Bool {
   needs.grade == ladle.tap.grade
     and casting.poured_kg == (pour.kg else needs.weight_kg)
-    and casting.reported_at == now.stored
+    and casting.reported_at == when.stored
     and casting.began_at?.seconds() == pour.began_at?.seconds()
-    and has_possible_time(pour, ladle, now)
-    and casting.in_window == was_in_window(pour, needs, ladle, now)
+    and has_possible_time(pour, ladle, when)
+    and casting.in_window == was_in_window(pour, needs, ladle, when)
 }
 
-spec fn is_booked(state: State, pour: Pour, ladle_id: Str, ladle: Ladle, now: Now) -> Bool {
+spec fn is_booked(state: State, pour: Pour, ladle_id: Str, ladle: Ladle, when: ReportTime) -> Bool {
   state.molds.row(pour.mold_id) is some(mold)
     and mold.fate is :poured(casting)
     and casting.ladle_id == ladle_id
-    and is_record_of(casting, pour, mold.needs, ladle, now)
+    and is_record_of(casting, pour, mold.needs, ladle, when)
 }
 
 // Where the crew is once these pours are booked. One that someone else reports from outside its run
@@ -237,8 +243,8 @@ spec fn has_only_settled(state: State, was: State, ladle_id: Str) -> Bool {
       state.molds.row(id) == was.molds.row(id)
         or (was.molds.row(id) is some(mold)
           and mold.fate is :waiting
-          and state.molds.row(id) is some(now)
-          and now == Mold { ..mold, fate: now.fate })
+          and state.molds.row(id) is some(settled)
+          and settled == Mold { ..mold, fate: settled.fate })
     })
     and every id: Text {
       id == ladle_id

@@ -9,7 +9,7 @@ import ../planner { Spot, Stop }
 import ../state { State }
 import ../units { Amount, Celsius, Grade, Position, Weight }
 import ../walking { Pace }
-import ./report_time { Now }
+import ./report_time { ReportTime }
 import ./runs { has_fair_run, save_replanned }
 
 internal spec fn has_open(state: State, id: Str) -> Bool {
@@ -37,30 +37,36 @@ pub data NewLadle is Json {
   walk_m_per_min: Pace = walking.usual_pace,
 }
 
-pub fn claim_work(edit state: State, id: Str, crew_id: Str, new: NewLadle, now: Now) -> Ladle {
+pub fn claim_work(
+  edit state: State,
+  id: Str,
+  crew_id: Str,
+  new: NewLadle,
+  when: ReportTime,
+) -> Ladle {
   require not state.ladles.has(id)
   claim fails == ((old state).ladles.count_by(it => it.open_crew, crew_id) > 0)
   claim if succeeds {
-    state.ladles.row(id) == result and has_fair_run(state, id, now.stored)
+    state.ladles.row(id) == result and has_fair_run(state, id, when.stored)
   }
 
   claim if succeeds {
     result.tap.crew_id == crew_id
-      and result.tap.claimed_at == now.clock
+      and result.tap.claimed_at == when.clock
       and result.tap.grade == new.grade
       and result.tap.pace == new.walk_m_per_min
       and result.tap.weight_kg == new.weight_kg
       and result.weight_kg() == new.weight_kg
       and result.remaining_kg == new.weight_kg
-      and result.cooling.is_reading(new.temperature_c, new.cooling_c_per_min, now.clock)
-      and result.start == Spot { position: new.position, free_at: now.clock.seconds() }
+      and result.cooling.is_reading(new.temperature_c, new.cooling_c_per_min, when.clock)
+      and result.start == Spot { position: new.position, free_at: when.clock.seconds() }
       and result.closed_at is none
       and every mold_id: Text { result.has_held(mold_id) == result.holds(mold_id) }
   }
 
   // An accepted claim ends its own account's open order, and no other.
   claim every order_id: Text {
-    if succeeds and (old state).is_open_order(order_id, crew_id, now.stored) {
+    if succeeds and (old state).is_open_order(order_id, crew_id, when.stored) {
       state.orders.row(order_id)?.status is some(:claimed(ladle_id)) and ladle_id == id
     } else {
       state.orders.row(order_id) == (old state).orders.row(order_id)
@@ -70,7 +76,7 @@ pub fn claim_work(edit state: State, id: Str, crew_id: Str, new: NewLadle, now: 
   // However slow a crew says that it is, it's never sent where it can't get in time.
   claim if succeeds {
     planner.is_walkable(
-      Spot { position: new.position, free_at: now.clock.seconds() },
+      Spot { position: new.position, free_at: when.clock.seconds() },
       new.walk_m_per_min,
       result.run,
     )
@@ -81,23 +87,23 @@ pub fn claim_work(edit state: State, id: Str, crew_id: Str, new: NewLadle, now: 
   }
 
   // Ending the order first makes its molds ready, so that they're planned like any others.
-  if state.open_order_of(crew_id, now.stored) is some(order_id) {
+  if state.open_order_of(crew_id, when.stored) is some(order_id) {
     _ = state.orders.update(order_id, placed => { placed.status = :claimed(id) })
   }
 
   tap = Tap {
     crew_id,
-    claimed_at: now.clock,
+    claimed_at: when.clock,
     label: new.label,
     grade: new.grade,
     weight_kg: new.weight_kg,
     pace: new.walk_m_per_min,
   }
 
-  second = now.clock.seconds()
+  second = when.clock.seconds()
   reading = Cooling { read_c: new.temperature_c, read_at: second, rate: new.cooling_c_per_min }
   full = Ladle(tap, reading, Spot { position: new.position, free_at: second })
-  save_replanned(edit state, id, full, now)
+  save_replanned(edit state, id, full, when)
 }
 
 // ## Readings, replans and spills
@@ -109,17 +115,17 @@ pub data Reading is Json {
   cooling_c_per_min: CoolingRate? = none,
 }
 
-pub fn record_reading(edit state: State, id: Str, reading: Reading, now: Now) -> Ladle {
+pub fn record_reading(edit state: State, id: Str, reading: Reading, when: ReportTime) -> Ladle {
   claim succeeds == has_open(old state, id)
   claim if succeeds {
-    state.ladles.row(id) == result and has_fair_run(state, id, now.stored)
+    state.ladles.row(id) == result and has_fair_run(state, id, when.stored)
   }
 
   claim if succeeds and (old state).ladles.row(id) is some(was) {
     rate = reading.cooling_c_per_min else was.cooling.rate
-    result.cooling.is_reading(reading.temperature_c, rate, now.clock)
+    result.cooling.is_reading(reading.temperature_c, rate, when.clock)
       and result.start.position == (reading.position else was.start.position)
-      and result.start.free_at == now.clock.seconds()
+      and result.start.free_at == when.clock.seconds()
       and result.has_booked(was, poured: 0, spilled: 0, returned: 0)
       and result.closed_at is none
       and result.remembers(was)
@@ -128,28 +134,28 @@ pub fn record_reading(edit state: State, id: Str, reading: Reading, now: Now) ->
   var ladle = find_open(state, id)
   rate = reading.cooling_c_per_min else ladle.cooling.rate
   ladle.take_reading(
-    Cooling { read_c: reading.temperature_c, read_at: now.clock.seconds(), rate },
+    Cooling { read_c: reading.temperature_c, read_at: when.clock.seconds(), rate },
     reading.position else ladle.start.position,
   )
-  save_replanned(edit state, id, ladle, now)
+  save_replanned(edit state, id, ladle, when)
 }
 
 // For a crew that's been held up or has moved, or has iron to spare and hopes for new molds.
-pub fn replan(edit state: State, id: Str, position: Position?, now: Now) -> Ladle {
+pub fn replan(edit state: State, id: Str, position: Position?, when: ReportTime) -> Ladle {
   claim succeeds == has_open(old state, id)
   claim if succeeds {
-    state.ladles.row(id) == result and has_fair_run(state, id, now.stored)
+    state.ladles.row(id) == result and has_fair_run(state, id, when.stored)
   }
 
   claim if succeeds and (old state).ladles.row(id) is some(was) {
-    result.resumes(was, position else was.start.position, now.clock)
+    result.resumes(was, position else was.start.position, when.clock)
       and result.has_booked(was, poured: 0, spilled: 0, returned: 0)
   }
 
   // A crew that gives its position is never sent where it can't get in time.
   claim if succeeds and position is some(here) {
     planner.is_walkable(
-      Spot { position: here, free_at: now.clock.seconds() },
+      Spot { position: here, free_at: when.clock.seconds() },
       result.tap.pace,
       result.run,
     )
@@ -157,13 +163,13 @@ pub fn replan(edit state: State, id: Str, position: Position?, now: Now) -> Ladl
 
   var ladle = find_open(state, id)
   if position is some(here) { ladle.move_to(here) }
-  save_replanned(edit state, id, ladle, now)
+  save_replanned(edit state, id, ladle, when)
 }
 
-pub fn record_spill(edit state: State, id: Str, kg: Weight, now: Now) -> Ladle {
+pub fn record_spill(edit state: State, id: Str, kg: Weight, when: ReportTime) -> Ladle {
   claim if succeeds { has_open(old state, id) }
   claim if succeeds {
-    state.ladles.row(id) == result and has_fair_run(state, id, now.stored)
+    state.ladles.row(id) == result and has_fair_run(state, id, when.stored)
   }
 
   claim if (old state).ladles.row(id) is some(was) and was.closed_at is none {
@@ -171,13 +177,13 @@ pub fn record_spill(edit state: State, id: Str, kg: Weight, now: Now) -> Ladle {
   }
 
   claim if succeeds and (old state).ladles.row(id) is some(was) {
-    result.resumes(was, was.start.position, now.clock)
+    result.resumes(was, was.start.position, when.clock)
       and result.has_booked(was, poured: 0, spilled: kg.units, returned: 0)
   }
 
   var ladle = find_open(state, id)
   ladle.spill(kg)
-  save_replanned(edit state, id, ladle, now)
+  save_replanned(edit state, id, ladle, when)
 }
 
 // ## Correcting the weight
@@ -188,14 +194,14 @@ spec fn units_by(run: [Stop], at: Int) -> Int {
 }
 
 // Unlike a report, this doesn't plan a new run. Any molds that it drops are free for others.
-pub fn correct_weight(edit state: State, id: Str, kg: Weight, now: Now) -> Ladle {
+pub fn correct_weight(edit state: State, id: Str, kg: Weight, when: ReportTime) -> Ladle {
   claim if succeeds { has_open(old state, id) and state.ladles.row(id) == result }
   claim if (old state).ladles.row(id) is some(was) and was.closed_at is none {
     succeeds == (kg >= was.poured_kg + was.spilled_kg + was.returned_kg)
   }
 
   claim if succeeds and (old state).ladles.row(id) is some(was) {
-    result.is_corrected_from(was, kg, now.clock.seconds())
+    result.is_corrected_from(was, kg, when.clock.seconds())
   }
 
   // No mold, casting, order or other ladle changes.
@@ -210,7 +216,7 @@ pub fn correct_weight(edit state: State, id: Str, kg: Weight, now: Now) -> Ladle
   // A mold that the crew may have filled is only freed if the iron ran out before it was full.
   claim if succeeds and (old state).ladles.row(id) is some(was) {
     every stop in was.run {
-      if stop.arrives_at <= now.clock.seconds() and not result.run.has(stop) {
+      if stop.arrives_at <= when.clock.seconds() and not result.run.has(stop) {
         units_by(result.run, stop.arrives_at) + stop.needs.weight_kg.units
           > result.remaining_kg.units
       }
@@ -218,7 +224,7 @@ pub fn correct_weight(edit state: State, id: Str, kg: Weight, now: Now) -> Ladle
   }
 
   var ladle = find_open(state, id)
-  ladle.correct_weight(kg, now.clock.seconds())
+  ladle.correct_weight(kg, when.clock.seconds())
   state.ladles.put(id, ladle)
   ladle
 }

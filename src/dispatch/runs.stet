@@ -2,7 +2,7 @@
 import ../ladle { Ladle }
 import ../planner { Candidate }
 import ../state { State }
-import ./report_time { Now }
+import ./report_time { ReportTime }
 
 // Whether a mold waits, isn't reserved, and no ladle holds it other than this one.
 internal spec fn is_free_for(state: State, ladle_id: Str?, mold_id: Str, now: Moment) -> Bool {
@@ -28,10 +28,15 @@ internal spec fn has_fair_run(state: State, id: Str, now: Moment) -> Bool {
 }
 
 // Gives a ladle a new run, and returns it as it's saved. Molds that it drops are free for others.
-internal fn save_replanned(edit state: State, id: Str, take ladle: Ladle, now: Now) -> Ladle {
-  claim has_fair_run(state, id, now.stored)
+internal fn save_replanned(
+  edit state: State,
+  id: Str,
+  take ladle: Ladle,
+  when: ReportTime,
+) -> Ladle {
+  claim has_fair_run(state, id, when.stored)
 
-  ladle.replan(candidates(state, id, now.stored), now.clock.seconds())
+  ladle.replan(candidates(state, id, when.stored), when.clock.seconds())
   state.ladles.put(id, ladle)
   ladle
 }

@@ -17,7 +17,7 @@ import ../state { State }
 import ../units { Kg, Position, Weight }
 import ./ordering
 import ./pouring { Pour }
-import ./report_time { Now }
+import ./report_time { ReportTime }
 import ./reports { Closing, NewLadle, Reading }
 import ./settling
 
@@ -142,9 +142,13 @@ fn reason_for(refusal: error.Error) -> Text {
 
 // Makes a change as the server would, and returns whether it was saved. The refusal's reason, or ""
 // for none, has to be the one that's expected.
-fn Shift.attempt(edit self, expected: Str, change: fn(edit State, Now) fails error.Error) -> Bool {
+fn Shift.attempt(
+  edit self,
+  expected: Str,
+  change: fn(edit State, ReportTime) fails error.Error,
+) -> Bool {
   var after = copy @state, tx = saved_state.fake_tx(@user_id, @now, @role.rank)
-  change(edit after, Now { stored: @now, clock: @now }) catch e {
+  change(edit after, ReportTime { stored: @now, clock: @now }) catch e {
     expect expected == reason_for(e)
     return false
   }
@@ -168,10 +172,10 @@ fn Shift.report(
   edit self,
   id: Str,
   expected: Str,
-  change: fn(edit State, Now) -> Ladle fails error.Error,
+  change: fn(edit State, ReportTime) -> Ladle fails error.Error,
 ) -> Bool {
   refusal = if @ladles[id].is_open { expected } else { "ladle_closed" }
-  if not @attempt(refusal, (state, now) => { _ = change(edit state, now) }) { return false }
+  if not @attempt(refusal, (state, when) => { _ = change(edit state, when) }) { return false }
   edit start = @ladles[id].outset.start
   start.free_at = max(start.free_at, @now.seconds())
   true
@@ -192,7 +196,7 @@ fn Shift.withdraw(edit self, id: Str) {
     some(booked) => if booked.source is none { "" } else { "already_poured" }
   }
 
-  if @attempt(refusal, (state, now) => settling.withdraw_mold(edit state, id, now.stored)) {
+  if @attempt(refusal, (state, when) => settling.withdraw_mold(edit state, id, when.stored)) {
     @molds[id].is_waiting = false
     @leave_orders(id)
   }
@@ -209,9 +213,9 @@ fn Shift.order_tap(edit self, crew: Crew, wanted: NewOrder) {
     ""
   }
 
-  is_saved = @attempt(refusal, (state, now) => {
-    chosen = ordering.choose_temperature(state, wanted, now.stored)
-    _ = ordering.save_order(edit state, id, crew.name, wanted, chosen, now.stored)
+  is_saved = @attempt(refusal, (state, when) => {
+    chosen = ordering.choose_temperature(state, wanted, when.stored)
+    _ = ordering.save_order(edit state, id, crew.name, wanted, chosen, when.stored)
   })
 
   if not is_saved { return }
@@ -237,7 +241,7 @@ fn Shift.cancel_order(edit self, id: Str) {
     "not_found"
   }
 
-  if @attempt(refusal, (state, now) => ordering.cancel_order(edit state, id, now.stored)) {
+  if @attempt(refusal, (state, when) => ordering.cancel_order(edit state, id, when.stored)) {
     @orders[id].order.status = :cancelled
   }
 }
@@ -281,8 +285,8 @@ fn Shift.claim_work(edit self, crew: Crew, outset: Outset) -> Bool {
 
   id = "l{@ladles.size}"
   is_busy = @latest.get(crew) is some(last) and @ladles[last].is_open
-  is_saved = @attempt(if is_busy { "ladle_open" } else { "" }, (state, now) => {
-    _ = reports.claim_work(edit state, id, crew.name, new, now)
+  is_saved = @attempt(if is_busy { "ladle_open" } else { "" }, (state, when) => {
+    _ = reports.claim_work(edit state, id, crew.name, new, when)
   })
 
   if not is_saved { return false }
@@ -339,8 +343,8 @@ fn Shift.pour(edit self, crew: Crew, pours: [Pour], by: Sender = :its_crew) -> B
   if by is not :its_crew { @role = :supervisor }
   @user_id = if by is :a_supervisor { "head" } else { crew.name }
   (refusal, user_id, role) = (@pour_refusal(id, pours), @user_id, @role)
-  is_saved = @report(id, refusal, (state, now) => {
-    pouring.record_pours(edit state, id, pours, user_id, role, now)
+  is_saved = @report(id, refusal, (state, when) => {
+    pouring.record_pours(edit state, id, pours, user_id, role, when)
   })
 
   if not is_saved { return false }
@@ -380,7 +384,7 @@ fn Shift.mixed_pours(self, id: Str, picks: [(Bool, Span)]) -> List<Pour> {
 }
 
 fn Shift.read(edit self, id: Str, reading: Reading) -> Bool {
-  if not @report(id, "", (state, now) => reports.record_reading(edit state, id, reading, now)) {
+  if not @report(id, "", (state, when) => reports.record_reading(edit state, id, reading, when)) {
     return false
   }
 
@@ -394,7 +398,7 @@ fn Shift.read(edit self, id: Str, reading: Reading) -> Bool {
 }
 
 fn Shift.replan(edit self, id: Str, position: Position?) -> Bool {
-  if not @report(id, "", (state, now) => reports.replan(edit state, id, position, now)) {
+  if not @report(id, "", (state, when) => reports.replan(edit state, id, position, when)) {
     return false
   }
 
@@ -404,7 +408,7 @@ fn Shift.replan(edit self, id: Str, position: Position?) -> Bool {
 
 fn Shift.spill(edit self, id: Str, kg: Weight) -> Bool {
   refusal = if kg > @ladles[id].outset.iron_kg { "not_enough_iron" } else { "" }
-  if not @report(id, refusal, (state, now) => reports.record_spill(edit state, id, kg, now)) {
+  if not @report(id, refusal, (state, when) => reports.record_spill(edit state, id, kg, when)) {
     return false
   }
 
@@ -423,7 +427,7 @@ fn Shift.correct_weight(edit self, id: Str, kg: Weight) {
     ""
   }
 
-  if @attempt(refusal, (state, now) => { _ = reports.correct_weight(edit state, id, kg, now) }) {
+  if @attempt(refusal, (state, when) => { _ = reports.correct_weight(edit state, id, kg, when) }) {
     @ladles[id].weight_kg = kg
     @ladles[id].outset.iron_kg = left_kg
   }
@@ -435,7 +439,11 @@ fn Shift.close(edit self, id: Str, spilled_share: Few, is_miscounted: Bool) {
   returned_kg = left_kg - spilled_kg + Kg.units(if is_miscounted { 1 } else { 0 })
   (closing, refusal) =
     (Closing { returned_kg, spilled_kg }, if is_miscounted { "unbalanced" } else { "" })
-  if not @report(id, refusal, (state, now) => reports.close(edit state, id, closing, now.stored)) {
+  if not @report(
+    id,
+    refusal,
+    (state, when) => reports.close(edit state, id, closing, when.stored),
+  ) {
     return
   }
 
@@ -684,8 +692,8 @@ test "whatever happens while a tap is chosen, it's saved with the run that a ful
   var expected = Trial { ..chosen, run: planner.plan(full, ready) }
   if expected.run.is_empty() { expected = small_floors.slow_best_trial(wanted, ready) }
   refusal = if chosen.run.is_empty() or expected.run.is_empty() { "nothing_to_pour" } else { "" }
-  _ = shift.attempt(refusal, (state, now) => {
-    placed = ordering.save_order(edit state, "late", "head", wanted, chosen, now.stored)
+  _ = shift.attempt(refusal, (state, when) => {
+    placed = ordering.save_order(edit state, "late", "head", wanted, chosen, when.stored)
     expect state.orders.get("late") == placed
     expect placed.terms.temperature_c == expected.temperature_c
     expect placed.turns.map(it => (it.mold_id, it.after_seconds))

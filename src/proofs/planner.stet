@@ -193,13 +193,13 @@ proof fn groups_are_in_order(sorted: [Candidate]) {
 spec fn has_cut_fairly(
   run: [Stop],
   iron_kg: Amount,
-  now: Int,
+  second: Int,
   kept: [Stop],
   filled: [Stop],
 ) -> Bool {
   (every it in kept { run.has(it) })
     and (every it in run {
-      kept.has(it) or rivals_units(filled, it, now) + it.needs.weight_kg.units > iron_kg.units
+      kept.has(it) or rivals_units(filled, it, second) + it.needs.weight_kg.units > iron_kg.units
     })
     and (kept == run or run.sum(it => it.needs.weight_kg.units) > iron_kg.units)
 }

@@ -10,8 +10,8 @@ import ./walking { Pace }
 pub type Label = Text where not it.is_blank() and it.size <= 200, "must be 1 to 200 bytes of text"
 
 // What a crew's claim settles for good. `label` is the foundry's own name, such as a heat number.
-// `weight_kg` is the figure that was claimed, and the books go by `Ladle.weight_kg`.
-pub data Tap {
+// `weight_kg` is what clients see as `claimed_kg`, and the books go by `Ladle.weight_kg`.
+pub data Claim {
   crew_id: Text,
   claimed_at: Moment,
   label: Label?,
@@ -21,7 +21,7 @@ pub data Tap {
 }
 
 pub type Ladle {
-  pub readonly tap: Tap,
+  pub readonly claimed: Claim,
   pub readonly cooling: Cooling,
   pub readonly start: Spot,  // where and when the run begins
   pub readonly run: List<Stop> = [],
@@ -36,19 +36,19 @@ pub type Ladle {
   earlier_molds: Frozen<Set<Text>> = Frozen.of(Set()),
 }
   // Every kilogram is accounted for.
-  claim (@corrected_kg else @tap.weight_kg)
+  claim (@corrected_kg else @claimed.weight_kg)
     == @poured_kg + @spilled_kg + @returned_kg + @remaining_kg
   claim if @closed_at is not none {
-    (@corrected_kg else @tap.weight_kg) == @poured_kg + @spilled_kg + @returned_kg
+    (@corrected_kg else @claimed.weight_kg) == @poured_kg + @spilled_kg + @returned_kg
   }
 
   // Each mold has the ladle's grade, and the iron is within its range on arrival.
   claim every stop in @run {
-    planner.suits(@tap.grade, @cooling, stop.needs, stop.arrives_at)
+    planner.suits(@claimed.grade, @cooling, stop.needs, stop.arrives_at)
   }
 
   // Those arrivals leave time for the walking and pouring before them.
-  claim planner.is_walkable(@start, @tap.pace, @run)
+  claim planner.is_walkable(@start, @claimed.pace, @run)
 
   // There's enough iron to fill every mold in the run.
   claim @run.sum(stop => stop.needs.weight_kg.units) <= @remaining_kg.units
@@ -56,7 +56,9 @@ pub type Ladle {
   // Until it's closed, it remembers each waiting mold that has been in its run, and makes none up.
   claim every method except [skip, close] { @remembers(old self) }
 
-pub Ladle is store.Row
+// Saved data calls the claim "tap", so that name has to stay here. It has nothing to do with an
+// order.
+pub Ladle is store.Row { claimed as "tap" }
 
 pub spec fn Ladle.holds(self, mold_id: Str) -> Bool {
   any stop in @run { stop.mold_id == mold_id }
@@ -70,17 +72,17 @@ pub fn Ladle.has_held(self, mold_id: Str) -> Bool {
 // For claims: what a run has to be planned from. `replan` builds its own, and is checked by this.
 pub spec fn Ladle.outset(self) -> Outset {
   Outset {
-    grade: @tap.grade,
+    grade: @claimed.grade,
     iron_kg: @remaining_kg,
     cooling: @cooling,
-    pace: @tap.pace,
+    pace: @claimed.pace,
     start: @start,
   }
 }
 
 // For claims: whether this is the same filling as `was`, with these amounts booked since.
 pub spec fn Ladle.has_booked(self, was: Ladle, poured: Int, spilled: Int, returned: Int) -> Bool {
-  @tap == was.tap
+  @claimed == was.claimed
     and @weight_kg() == was.weight_kg()
     and @poured_kg.units == was.poured_kg.units + poured
     and @spilled_kg.units == was.spilled_kg.units + spilled
@@ -118,12 +120,12 @@ pub spec fn Ladle.is_corrected_from(self, was: Ladle, kg: Weight, second: Second
     })
 }
 
-pub fn Ladle.new(take tap: Tap, cooling: Cooling, start: Spot) -> Ladle {
-  Ladle { remaining_kg: tap.weight_kg, tap, cooling, start }
+pub fn Ladle.new(take claimed: Claim, cooling: Cooling, start: Spot) -> Ladle {
+  Ladle { remaining_kg: claimed.weight_kg, claimed, cooling, start }
 }
 
 // What the ladle held when it was full, as last corrected.
-pub fn Ladle.weight_kg(self) -> Weight { @corrected_kg else @tap.weight_kg }
+pub fn Ladle.weight_kg(self) -> Weight { @corrected_kg else @claimed.weight_kg }
 
 // The iron that no mold in the run needs.
 pub fn Ladle.spare_kg(self) -> Amount { @remaining_kg - @run.sum(stop => stop.needs.weight_kg) }
@@ -133,7 +135,7 @@ pub fn Ladle.time_at(self, second: Second) -> Second { max(second, @start.free_a
 
 // The first second in which a pour can have begun. A reading is only before the claim if the clock
 // was set back in between.
-pub fn Ladle.earliest_pour(self) -> Second { min(@tap.claimed_at.seconds(), @cooling.read_at) }
+pub fn Ladle.earliest_pour(self) -> Second { min(@claimed.claimed_at.seconds(), @cooling.read_at) }
 
 // Replaces the run with one that sets out at `second`, from where the crew was last known to be.
 pub fn Ladle.replan(edit self, candidates: [Candidate], second: Second) {
@@ -156,10 +158,10 @@ pub fn Ladle.replan(edit self, candidates: [Candidate], second: Second) {
   @clear_run()
   @start.free_at = @time_at(second)
   outset = Outset {
-    grade: @tap.grade,
+    grade: @claimed.grade,
     iron_kg: @remaining_kg,
     cooling: @cooling,
-    pace: @tap.pace,
+    pace: @claimed.pace,
     start: @start,
   }
 

@@ -46,7 +46,7 @@ fn report(
   apply: pure fn(edit State, Tx, ReportTime) -> Ladle fails error.Error,
 ) -> Response {
   database.write(request, caller, (state, tx) => {
-    access.permit_report(caller, error.found(state.ladles.get(id)).tap.crew_id)
+    access.permit_report(caller, error.found(state.ladles.get(id)).claimed.crew_id)
     when = report_time.of(tx)
     http.json_of(200, ladle_view.of(id, apply(edit state, tx, when), when.clock))
   })

@@ -55,9 +55,9 @@ spec fn shows(shown: StopView, stop: Stop, iron: Cooling, now: Moment) -> Bool {
 }
 
 pub fn of(id: Str, stored: Ladle, now: Moment) -> LadleView {
-  claim result.id == id and result.grade == stored.tap.grade
+  claim result.id == id and result.grade == stored.claimed.grade
   claim result.weight_kg == stored.weight_kg()
-    and result.claimed_kg == stored.tap.weight_kg
+    and result.claimed_kg == stored.claimed.weight_kg
     and result.poured_kg == stored.poured_kg
     and result.spilled_kg == stored.spilled_kg
     and result.returned_kg == stored.returned_kg
@@ -80,13 +80,13 @@ pub fn of(id: Str, stored: Ladle, now: Moment) -> LadleView {
 
   LadleView {
     id,
-    label: stored.tap.label,
-    crew_id: stored.tap.crew_id,
-    claimed_at: stored.tap.claimed_at,
+    label: stored.claimed.label,
+    crew_id: stored.claimed.crew_id,
+    claimed_at: stored.claimed.claimed_at,
     closed_at: stored.closed_at,
-    grade: stored.tap.grade,
+    grade: stored.claimed.grade,
     weight_kg: stored.weight_kg(),
-    claimed_kg: stored.tap.weight_kg,
+    claimed_kg: stored.claimed.weight_kg,
     poured_kg: stored.poured_kg,
     spilled_kg: stored.spilled_kg,
     returned_kg: stored.returned_kg,

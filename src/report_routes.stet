@@ -65,7 +65,7 @@ fn casting_view(state: State, mold_id: Str, stored: Mold) -> CastingView? {
       and shown.part == stored.part
       and shown.grade == stored.needs.grade
       and shown.ladle_id == casting.ladle_id
-      and shown.crew_id == state.ladles.row(casting.ladle_id)?.tap.crew_id
+      and shown.crew_id == state.ladles.row(casting.ladle_id)?.claimed.crew_id
       and shown.began_at == casting.began_at
       and shown.reported_at == casting.reported_at
       and shown.poured_kg == casting.poured_kg
@@ -80,8 +80,8 @@ fn casting_view(state: State, mold_id: Str, stored: Mold) -> CastingView? {
     part: stored.part,
     grade: stored.needs.grade,
     ladle_id: casting.ladle_id,
-    ladle_label: source.tap.label,
-    crew_id: source.tap.crew_id,
+    ladle_label: source.claimed.label,
+    crew_id: source.claimed.crew_id,
     poured_kg: casting.poured_kg,
     is_short: casting.poured_kg < stored.needs.weight_kg,
     began_at: casting.began_at,
@@ -155,7 +155,8 @@ fn leftovers(_: Staff<Text>, request: Request, period: Period) -> Leftovers {
     if period.to is some(to) { rows = rows.before(to) }
     for row in take rows {
       ladle = row.value()
-      by_grade.get_or_insert(ladle.tap.grade, GradeTotals { grade: ladle.tap.grade }).add(ladle)
+      by_grade.get_or_insert(ladle.claimed.grade, GradeTotals { grade: ladle.claimed.grade })
+        .add(ladle)
     }
 
     Leftovers { grades: by_grade.values().sorted_by(totals => totals.grade[..]) }

@@ -1,6 +1,6 @@
 // Values that several modules' tests start from.
 import ./cooling { Cooling }
-import ./ladle { Ladle, Tap }
+import ./ladle { Ladle, Claim }
 import ./mold { Mold, Needs, Wall }
 import ./order { Order, Terms, Turn }
 import ./planner { Candidate, Spot }
@@ -31,7 +31,7 @@ pub fn waiting_mold() -> Mold {
 
 // 100 kg at 1450 °C, with a run that's planned over these molds.
 pub fn ladle_for(mold_ids: [Str], mold_needs: Needs = needs(), crew_id: Str = "kumar") -> Ladle {
-  tap = Tap {
+  claimed = Claim {
     crew_id,
     claimed_at: Moment.epoch(),
     label: none,
@@ -41,7 +41,7 @@ pub fn ladle_for(mold_ids: [Str], mold_needs: Needs = needs(), crew_id: Str = "k
   }
 
   start = Spot { position: Position { x_m: 0, y_m: 0 }, free_at: 0 }
-  var full = Ladle(tap, Cooling { read_c: 1450, read_at: 0, rate: 10 }, start)
+  var full = Ladle(claimed, Cooling { read_c: 1450, read_at: 0, rate: 10 }, start)
   full.replan(mold_ids.map(mold_id => Candidate { mold_id, needs: mold_needs }), 0)
   full
 }

@@ -36,7 +36,8 @@ pub LadleIndexes is store.Indexes<Text, Ladle> {
 
     claim every crew_id: Text {
       @open_crew.has(crew_id)
-        == ((old self).open_crew.has(crew_id) or (ladle.is_open() and ladle.tap.crew_id == crew_id))
+        == ((old self).open_crew.has(crew_id)
+          or (ladle.is_open() and ladle.claimed.crew_id == crew_id))
     }
 
     // The store refuses any change that would put a mold in two runs.
@@ -46,9 +47,9 @@ pub LadleIndexes is store.Indexes<Text, Ladle> {
       @mold.add_unique(stop.mold_id)
     }
 
-    if ladle.is_open() { @open_crew.add_unique(ladle.tap.crew_id) }
+    if ladle.is_open() { @open_crew.add_unique(ladle.claimed.crew_id) }
     @is_open.add(ladle.is_open())
-    @claimed_at.add(ladle.tap.claimed_at)
+    @claimed_at.add(ladle.claimed.claimed_at)
   }
 }
 
@@ -293,7 +294,8 @@ pub State is saved_state.Stored {
     crew_stays_put = ladles.all_changes(before.ladles, (_, old_ladle, new_ladle) => {
       was = old_ladle else return true
       changed = new_ladle else return true
-      is_booked_by_another = changed.poured_kg != was.poured_kg and tx.user_id != was.tap.crew_id
+      is_booked_by_another =
+        changed.poured_kg != was.poured_kg and tx.user_id != was.claimed.crew_id
       not is_booked_by_another
         or changed.start.position == was.start.position
         or was.run.any(stop => molds.get(stop.mold_id)?.needs.position == changed.start.position)
@@ -305,14 +307,14 @@ pub State is saved_state.Stored {
     )
     proved require kept_crew_stays_put
 
-    tap_is_fixed = ladles.all_changes(before.ladles, (_, old_ladle, new_ladle) => {
+    claim_is_fixed = ladles.all_changes(before.ladles, (_, old_ladle, new_ladle) => {
       was = old_ladle else return true
-      new_ladle is some(changed) and changed.tap == was.tap
+      new_ladle is some(changed) and changed.claimed == was.claimed
     })
 
-    kept_tap_is_fixed =
-      tx.keeps_rule("a ladle keeps its crew, its grade and its first weight", tap_is_fixed)
-    proved require kept_tap_is_fixed
+    kept_claim_is_fixed =
+      tx.keeps_rule("a ladle keeps its crew, its grade and its first weight", claim_is_fixed)
+    proved require kept_claim_is_fixed
 
     books_only_grow = ladles.all_changes(before.ladles, (_, old_ladle, new_ladle) => {
       was = old_ladle else return true

@@ -153,7 +153,7 @@ test "a ladle keeps its crew, its grade and its first weight" {
   var floor = State {}
   full = samples.ladle_for([])
   floor.ladles.insert("a", full)
-  heavier = Ladle(ladle.Tap { ..full.tap, weight_kg: 101 }, full.cooling, full.start)
+  heavier = Ladle(ladle.Claim { ..full.claimed, weight_kg: 101 }, full.cooling, full.start)
   expect broken_by(floor, state => state.ladles.put("a", heavier)) == rule
   expect broken_by(floor, state => state.ladles.remove("a")) == rule
 }

@@ -94,7 +94,7 @@ pub fn record_pours(
 // A supervisor who books a mold from outside a crew's run is catching up on an earlier pour, and
 // the crew may be anywhere by now.
 fn moves_crew(pour: Pour, ladle: Ladle, user_id: Str) -> Bool {
-  user_id == ladle.tap.crew_id or ladle.run.any(stop => stop.mold_id == pour.mold_id)
+  user_id == ladle.claimed.crew_id or ladle.run.any(stop => stop.mold_id == pour.mold_id)
 }
 
 type Holder = tap_order | another_ladle
@@ -129,7 +129,7 @@ fn cast(
 ) -> Casting {
   claim succeeds
     == (mold.fate is :waiting
-      and mold.needs.grade == ladle.tap.grade
+      and mold.needs.grade == ladle.claimed.grade
       and (pour.off_run or any it in ladle.run { it.mold_id == pour.mold_id })
       and (holder is none or ladle.has_held(pour.mold_id) or role is :supervisor)
       and has_possible_time(pour, ladle, when))
@@ -143,7 +143,7 @@ fn cast(
     fail error.conflict("That mold has been poured or withdrawn.", code: "not_waiting")
   }
 
-  if needs.grade != ladle.tap.grade {
+  if needs.grade != ladle.claimed.grade {
     fail error.conflict("That mold is for another grade.", code: "wrong_grade")
   }
 
@@ -186,7 +186,8 @@ fn cast(
 // that of the report.
 spec fn has_possible_time(pour: Pour, ladle: Ladle, when: ReportTime) -> Bool {
   began = pour.began_at else return true
-  (began.seconds() >= ladle.tap.claimed_at.seconds() or began.seconds() >= ladle.cooling.read_at)
+  (began.seconds() >= ladle.claimed.claimed_at.seconds()
+      or began.seconds() >= ladle.cooling.read_at)
     and began.seconds() <= max(when.clock.seconds(), ladle.start.free_at)
 }
 
@@ -211,7 +212,7 @@ spec fn is_record_of(
   ladle: Ladle,
   when: ReportTime,
 ) -> Bool {
-  needs.grade == ladle.tap.grade
+  needs.grade == ladle.claimed.grade
     and casting.poured_kg == (pour.kg else needs.weight_kg)
     and casting.reported_at == when.stored
     and casting.began_at?.seconds() == pour.began_at?.seconds()
@@ -229,7 +230,7 @@ spec fn is_booked(state: State, pour: Pour, ladle_id: Str, ladle: Ladle, when: R
 // Where the crew is once these pours are booked. One that someone else reports from outside its run
 // says nothing about that.
 spec fn position_after(state: State, ladle: Ladle, pours: [Pour], user_id: Str) -> Position {
-  last = pours.last_where(pour => user_id == ladle.tap.crew_id or ladle.holds(pour.mold_id))
+  last = pours.last_where(pour => user_id == ladle.claimed.crew_id or ladle.holds(pour.mold_id))
     else return ladle.start.position
   state.molds.row(last.mold_id)?.needs.position else ladle.start.position
 }

@@ -4,7 +4,7 @@
 import error
 import json { Json }
 import ../cooling { Cooling, CoolingRate }
-import ../ladle { Label, Ladle, Tap }
+import ../ladle { Label, Ladle, Claim }
 import ../planner { Spot, Stop }
 import ../state { State }
 import ../units { Amount, Celsius, Grade, Position, Weight }
@@ -51,11 +51,11 @@ pub fn claim_work(
   }
 
   claim if succeeds {
-    result.tap.crew_id == crew_id
-      and result.tap.claimed_at == when.clock
-      and result.tap.grade == new.grade
-      and result.tap.pace == new.walk_m_per_min
-      and result.tap.weight_kg == new.weight_kg
+    result.claimed.crew_id == crew_id
+      and result.claimed.claimed_at == when.clock
+      and result.claimed.grade == new.grade
+      and result.claimed.pace == new.walk_m_per_min
+      and result.claimed.weight_kg == new.weight_kg
       and result.weight_kg() == new.weight_kg
       and result.remaining_kg == new.weight_kg
       and result.cooling.is_reading(new.temperature_c, new.cooling_c_per_min, when.clock)
@@ -91,7 +91,7 @@ pub fn claim_work(
     _ = state.orders.update(order_id, placed => { placed.status = :claimed(id) })
   }
 
-  tap = Tap {
+  claimed = Claim {
     crew_id,
     claimed_at: when.clock,
     label: new.label,
@@ -102,7 +102,7 @@ pub fn claim_work(
 
   second = when.clock.seconds()
   reading = Cooling { read_c: new.temperature_c, read_at: second, rate: new.cooling_c_per_min }
-  full = Ladle(tap, reading, Spot { position: new.position, free_at: second })
+  full = Ladle(claimed, reading, Spot { position: new.position, free_at: second })
   save_replanned(edit state, id, full, when)
 }
 
@@ -156,7 +156,7 @@ pub fn replan(edit state: State, id: Str, position: Position?, when: ReportTime)
   claim if succeeds and position is some(here) {
     planner.is_walkable(
       Spot { position: here, free_at: when.clock.seconds() },
-      result.tap.pace,
+      result.claimed.pace,
       result.run,
     )
   }

@@ -521,7 +521,7 @@ fn Shift.expect_agreement(self) {
     saved = @state.ladles.get(id) else panic("the ladle wasn't saved")
     expect saved.poured_kg == booked.poured_kg and saved.spilled_kg == booked.spilled_kg
     expect saved.returned_kg == booked.returned_kg and saved.remaining_kg == booked.outset.iron_kg
-    expect saved.weight_kg() == booked.weight_kg and saved.tap.weight_kg == booked.claimed_kg
+    expect saved.weight_kg() == booked.weight_kg and saved.claimed.weight_kg == booked.claimed_kg
     expect saved.is_open() == booked.is_open
     expect saved.start.position == booked.outset.start.position
     if booked.is_open {

@@ -30,12 +30,12 @@ pub fn role_of(rank: Int) -> Role {
 
 claim every role: Role { role_of(role.rank) == role }
 
-pub type Action = report_mold | withdraw_mold | order_tap | claim_work | book_others_mold
+pub type Action = report_mold | withdraw_mold | place_order | claim_work | book_others_mold
 
 pub table may(role: Role, action: Action) -> Bool {
   :supervisor | _              => true
   :molder     | :report_mold   => true
-  :crew       | :order_tap     => true
+  :crew       | :place_order   => true
   :crew       | :claim_work    => true
   _           | :withdraw_mold => true  // Whoever sees that a mold is damaged can stop it.
   _           | _              => false

@@ -56,8 +56,7 @@ pub type Ladle {
   // Until it's closed, it remembers each waiting mold that has been in its run, and makes none up.
   claim every method except [skip, close] { @remembers(old self) }
 
-// Saved data calls the claim "tap", so that name has to stay here. It has nothing to do with an
-// order.
+// Saved data calls the claim "tap", so that name has to stay here, though it isn't an order.
 pub Ladle is store.Row { claimed as "tap" }
 
 pub spec fn Ladle.holds(self, mold_id: Str) -> Bool {

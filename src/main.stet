@@ -12,16 +12,16 @@ import ./access
 import ./accounts
 import ./ladle_routes
 import ./mold_routes
-import ./report_routes
+import ./order_routes
 import ./state { database }
-import ./tap_routes
+import ./supervisor_routes
 
 fn add_routes(edit router: http.Router<Text>) {
   accounts.add_routes(edit router)
   mold_routes.add_routes(edit router)
-  tap_routes.add_routes(edit router)
+  order_routes.add_routes(edit router)
   ladle_routes.add_routes(edit router)
-  report_routes.add_routes(edit router)
+  supervisor_routes.add_routes(edit router)
   router.health("/healthz", () => true)
 }
 

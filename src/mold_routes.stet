@@ -28,7 +28,7 @@ data MoldView is Json {
   id: Text,
   status: Status,
   ladle_id: Text?,
-  tap_id: Text?,
+  tap_id: Text?,  // the order that has reserved it
   part: Text,
   needs: format.Flat<Needs>,
   reported_by: Text,
@@ -37,9 +37,9 @@ data MoldView is Json {
 
 fn view(state: State, id: Str, stored: Mold, now: Moment) -> MoldView {
   ladle_id = stored.casting()?.ladle_id else state.ladle_assigned(id)
-  tap_id = state.order_reserving(id, now)
+  order_id = state.order_reserving(id, now)
   status: Status = match stored.fate {
-    :waiting if tap_id is not none => :reserved
+    :waiting if order_id is not none => :reserved
     :waiting => if ladle_id is none { :ready } else { :assigned }
     :poured(_) => :poured
     :withdrawn => :withdrawn
@@ -49,7 +49,7 @@ fn view(state: State, id: Str, stored: Mold, now: Moment) -> MoldView {
     id,
     status,
     ladle_id,
-    tap_id,
+    tap_id: order_id,
     part: stored.part,
     needs: format.Flat(stored.needs),
     reported_by: stored.reported_by,

@@ -1,4 +1,5 @@
 // A crew's order for a tap of the furnace, which keeps some molds for it while it's open.
+// Clients know an order as a tap, as in /taps and `tap_id`. The code always calls it an order.
 import ./units { Celsius, Grade, Weight }
 
 // What the furnace has been told, and for whom. None of it ever changes.

@@ -97,17 +97,17 @@ fn moves_crew(pour: Pour, ladle: Ladle, user_id: Str) -> Bool {
   user_id == ladle.claimed.crew_id or ladle.run.any(stop => stop.mold_id == pour.mold_id)
 }
 
-type Holder = tap_order | another_ladle
+type Holder = an_order | another_ladle
 
 // What keeps a mold from this ladle, if anything does.
 fn other_holder(state: State, ladle_id: Str, mold_id: Str, now: Moment) -> Holder? {
   if not state.is_taken_from(ladle_id, mold_id, now) { return none }
-  if state.order_reserving(mold_id, now) is none { :another_ladle } else { :tap_order }
+  if state.order_reserving(mold_id, now) is none { :another_ladle } else { :an_order }
 }
 
 fn refusal_for(holder: Holder) -> error.Error {
   match holder {
-    :tap_order => error.conflict(
+    :an_order => error.conflict(
       "A tap order has reserved that mold. If you did fill it, ask a supervisor to book it.",
       code: "in_another_run",
     )

@@ -30,7 +30,7 @@ type Sender = its_crew | a_supervisor | its_crew_as_supervisor
 type Step =
   | add_mold(SmallMold)
   | withdraw(mold: Span)
-  | order_tap(Crew, SmallLadle, SmallRange, hold: Span)
+  | place_order(Crew, SmallLadle, SmallRange, hold: Span)
   | cancel_order(order: Span)
   | claim_work(Crew, SmallLadle, x: Span)
   | claim_ordered(Crew)  // just the ladle that its latest order describes
@@ -202,7 +202,7 @@ fn Shift.withdraw(edit self, id: Str) {
   }
 }
 
-fn Shift.order_tap(edit self, crew: Crew, wanted: NewOrder) {
+fn Shift.place_order(edit self, crew: Crew, wanted: NewOrder) {
   (id, chosen_from) = ("t{@orders.size}", @ready_molds())
   best = small_floors.slow_best_trial(wanted, chosen_from)
   refusal = if @open_order(crew) is not none {
@@ -459,8 +459,8 @@ fn Shift.apply(edit self, step: Step) -> Crew? {
   match step {
     :add_mold(small) => @add_mold(small.needs())
     :withdraw(number) => @withdraw(@pick_mold(number))
-    :order_tap(crew, small, range, hold) => {
-      @order_tap(crew, NewOrder { ..small.order(range), hold_seconds: 121 - hold * 3 })
+    :place_order(crew, small, range, hold) => {
+      @place_order(crew, NewOrder { ..small.order(range), hold_seconds: 121 - hold * 3 })
     }
     :cancel_order(number) => @cancel_order("t{number % (@orders.size + 1)}")
     :claim_work(crew, small, x) => {
@@ -650,14 +650,14 @@ test "on any shift, an order holds its molds until it ends, and its ladle gets w
   for i, crew in Crew.all { shift.take_step(:claim_work(crew, ladles[i], 20)) }
   for small in molds { shift.take_step(:add_mold(small)) }
   for i, crew in Crew.all {
-    shift.take_step(:order_tap(crew, ladles[i], ranges[i], holds[i]))
+    shift.take_step(:place_order(crew, ladles[i], ranges[i], holds[i]))
   }
 
   for step in steps { shift.take_step(step) }
 
   for i, crew in Crew.all {
     shift.take_step(:close(crew, 0, false))
-    shift.take_step(:order_tap(crew, ladles[i], ranges[i], 0))
+    shift.take_step(:place_order(crew, ladles[i], ranges[i], 0))
     shift.take_step(:wait(holds[i]))
     shift.take_step(:claim_ordered(crew))
   }

@@ -80,7 +80,7 @@ fn turn_view(state: State, turn: Turn) -> TurnView {
 }
 
 fn place(caller: SignedIn<Text>, request: Request, wanted: NewOrder) -> Response {
-  access.permit(caller, :order_tap)
+  access.permit(caller, :place_order)
   ordering.place(caller, request, wanted, (state, id, placed, now) => {
     Created(view(state, id, placed, now)).respond()
   })

@@ -1,7 +1,7 @@
 // The stored data, and the rules that every change to it has to follow.
 import server/saved_state { Tx }
 import server/store
-import ./access
+import ./access { Role }
 import ./ladle { Ladle }
 import ./mold { Mold }
 import ./order { Order }
@@ -158,10 +158,222 @@ pub fn State.save_lapses(edit self, now: Moment) {
   }
 }
 
+// ## The rules
+
+pub const database = saved_state.Database<State>.new()
+
+pub State is saved_state.Stored {
+  keeps_members = true
+
+  // Any change may have used a lapsed order's molds, so the lapse is saved along with it.
+  fn add_to_change(_before: State, edit after: State, edit tx: Tx) { after.save_lapses(tx.now) }
+
+  // A change that breaks a rule isn't saved. Some rules are also proved of every route. The rest
+  // are only guarded, as are the unique indexes above.
+  fn rules(before: State, after: State, edit tx: Tx) {
+    // A new table won't compile until it's listed here.
+    State { molds: _, ladles: _, orders: _ } = after
+
+    // Molds, proved
+    kept_needs = tx.keeps_rule(
+      "a mold's needs never change, and its fate is settled once",
+      only_fates_change(before, after),
+    )
+    proved require kept_needs
+
+    kept_heat =
+      tx.keeps_rule("a new mold takes no iron below 1100 degrees", new_molds_are_hot(before, after))
+    proved require kept_heat
+
+    kept_holders = tx.keeps_rule(
+      "a crew only books a mold that's reserved or in another run if its own ladle has held it",
+      books_own_molds(before, after, access.role_of(tx.role), tx.now),
+    )
+    proved require kept_holders
+
+    // Molds, only guarded
+    tx.guard_rule(
+      "at most 10,000 molds wait at once",
+      after.molds.count_by(it => it.is_waiting, true) <= max_waiting_molds,
+      message: "Too many molds are waiting. Pour or withdraw some first.",
+    )
+
+    // Ladles, proved
+    kept_claims = tx.keeps_rule(
+      "a ladle keeps its crew, its grade and its first weight",
+      claims_are_fixed(before, after),
+    )
+    proved require kept_claims
+
+    kept_books = tx.keeps_rule(
+      "iron that's poured or spilled never comes back",
+      books_only_grow(before, after),
+    )
+    proved require kept_books
+
+    kept_closed = tx.keeps_rule("a closed ladle never changes", closing_is_final(before, after))
+    proved require kept_closed
+
+    kept_places = tx.keeps_rule(
+      "a pour that's booked for a crew only moves it to a stop of its run",
+      crews_stay_put(before, after, tx.user_id),
+    )
+    proved require kept_places
+
+    // Ladles, only guarded
+    tx.guard_rule("a run has only waiting molds, once each", runs_are_true(before, after))
+    tx.guard_rule(
+      "what a ladle has poured is the weight of its castings",
+      castings_add_up(before, after),
+    )
+
+    // Orders, proved
+    kept_terms = tx.keeps_rule(
+      "an order keeps its terms, ends once, and only lapses when its time is up",
+      orders_end_once(before, after, tx.now),
+    )
+    proved require kept_terms
+
+    // Orders, only guarded
+    tx.guard_rule(
+      "an open order has only waiting molds that are in no run, once each",
+      reservations_are_true(before, after),
+    )
+    tx.guard_rule(
+      "an order only loses the molds that no longer wait",
+      turns_are_kept(before, after),
+    )
+  }
+}
+
+// ## The rules on molds, in full
+
+fn only_fates_change(before: State, after: State) -> Bool {
+  after.molds.all_changes(before.molds, (_, old_mold, new_mold) => {
+    was = old_mold else return true
+    was.fate is :waiting
+      and new_mold is some(changed)
+      and changed == Mold { ..was, fate: changed.fate }
+  })
+}
+
+// This isn't part of `Needs`, since molds that were saved with a lower range still have to open.
+fn new_molds_are_hot(before: State, after: State) -> Bool {
+  after.molds.all_changes(before.molds, (_, old_mold, new_mold) => {
+    added = new_mold else return true
+    old_mold is not none or added.needs.min_c >= 1100
+  })
+}
+
+fn books_own_molds(before: State, after: State, role: Role, now: Moment) -> Bool {
+  role is :supervisor or after.molds.all_changes(before.molds, (id, _, new_mold) => {
+    casting = new_mold?.casting() else return true
+    before.may_have_filled(casting.ladle_id, id, now)
+  })
+}
+
+// Whether a mold is in no run and no open order, or has been in this ladle's run.
+fn State.may_have_filled(self, ladle_id: Str, mold_id: Str, now: Moment) -> Bool {
+  (@ladle_assigned(mold_id) is none and @order_reserving(mold_id, now) is none)
+    or (@ladles.get(ladle_id) is some(it) and it.has_held(mold_id))
+}
+
+// ## The rules on ladles, in full
+
+fn claims_are_fixed(before: State, after: State) -> Bool {
+  after.ladles.all_changes(before.ladles, (_, old_ladle, new_ladle) => {
+    was = old_ladle else return true
+    new_ladle is some(changed) and changed.claimed == was.claimed
+  })
+}
+
+fn books_only_grow(before: State, after: State) -> Bool {
+  after.ladles.all_changes(before.ladles, (_, old_ladle, new_ladle) => {
+    was = old_ladle else return true
+    new_ladle is some(changed)
+      and changed.poured_kg >= was.poured_kg
+      and changed.spilled_kg >= was.spilled_kg
+  })
+}
+
+fn closing_is_final(before: State, after: State) -> Bool {
+  after.ladles.all_old_rows(before.ladles, ladle => ladle.is_open())
+}
+
+fn crews_stay_put(before: State, after: State, user_id: Str) -> Bool {
+  after.ladles.all_changes(before.ladles, (_, old_ladle, new_ladle) => {
+    was = old_ladle else return true
+    changed = new_ladle else return true
+    is_booked_by_another = changed.poured_kg != was.poured_kg and user_id != was.claimed.crew_id
+    position = changed.start.position
+    not is_booked_by_another
+      or position == was.start.position
+      or was.run.any(stop => after.molds.get(stop.mold_id)?.needs.position == position)
+  })
+}
+
+// This can be broken by a change to a ladle or to a mold.
+fn runs_are_true(before: State, after: State) -> Bool {
+  stops_are_true = after.ladles.all_changes(before.ladles, (_, _, new_ladle) => {
+    after.has_true_stops(new_ladle else return true)
+  })
+
+  settled_are_skipped = after.molds.all_changes(before.molds, (id, _, new_mold) => {
+    new_mold?.fate == :waiting or after.ladles.count_by(it => it.mold, id) == 0
+  })
+
+  stops_are_true and settled_are_skipped
+}
+
 fn State.has_true_stops(self, ladle: Ladle) -> Bool {
   Set.of(ladle.run.map(stop => stop.mold_id)).size == ladle.run.size and ladle.run.all(stop => {
     @molds.get(stop.mold_id) is some(mold) and mold.fate is :waiting and mold.needs == stop.needs
   })
+}
+
+// The prover can't follow this through a report of several pours, so it's only guarded here.
+// `pouring.record_pours` claims the same in its own words.
+fn castings_add_up(before: State, after: State) -> Bool {
+  after.molds.totals_match(
+    before.molds,
+    key: mold => mold.casting()?.ladle_id else "",
+    amount: mold => mold.casting()?.poured_kg.units else 0,
+    totals: after.ladles,
+    totals_before: before.ladles,
+    total: ladle => ladle.poured_kg.units,
+  )
+}
+
+// ## The rules on orders, in full
+
+fn orders_end_once(before: State, after: State, now: Moment) -> Bool {
+  after.orders.all_changes(before.orders, (_, old_order, new_order) => {
+    was = old_order else return true
+    changed = new_order else return false
+    if was.status_at(now) is :open {
+      changed.terms == was.terms and changed.status is not :lapsed
+    } else {
+      changed == Order { ..was, status: was.status_at(now) }
+    }
+  })
+}
+
+// This can be broken by a change to any of the three tables.
+fn reservations_are_true(before: State, after: State) -> Bool {
+  turns_are_free = after.orders.all_changes(before.orders, (_, _, new_order) => {
+    after.has_free_turns(new_order else return true)
+  })
+
+  stops_are_unreserved = after.ladles.all_changes(before.ladles, (_, _, new_ladle) => {
+    ladle = new_ladle else return true
+    ladle.run.all(stop => after.orders.count_by(it => it.mold, stop.mold_id) == 0)
+  })
+
+  settled_are_unreserved = after.molds.all_changes(before.molds, (id, _, new_mold) => {
+    new_mold?.fate == :waiting or after.orders.count_by(it => it.mold, id) == 0
+  })
+
+  turns_are_free and stops_are_unreserved and settled_are_unreserved
 }
 
 fn State.has_free_turns(self, order: Order) -> Bool {
@@ -172,169 +384,12 @@ fn State.has_free_turns(self, order: Order) -> Bool {
   })
 }
 
-// Whether a mold is in no run and no open order, or has been in this ladle's run.
-fn State.may_have_filled(self, ladle_id: Str, mold_id: Str, now: Moment) -> Bool {
-  (@ladle_assigned(mold_id) is none and @order_reserving(mold_id, now) is none)
-    or (@ladles.get(ladle_id) is some(it) and it.has_held(mold_id))
-}
-
-pub const database = saved_state.Database<State>.new()
-
-pub State is saved_state.Stored {
-  keeps_members = true
-
-  // Any change may have used a lapsed order's molds, so the lapse is saved along with it.
-  fn add_to_change(_before: State, edit after: State, edit tx: Tx) { after.save_lapses(tx.now) }
-
-  fn rules(before: State, after: State, edit tx: Tx) {
-    State { molds, ladles, orders } = after  // A new table won't compile until it's listed here.
-
-    only_fate_changes = molds.all_changes(before.molds, (_, old_mold, new_mold) => {
-      was = old_mold else return true
-      was.fate is :waiting
-        and new_mold is some(changed)
-        and changed == Mold { ..was, fate: changed.fate }
-    })
-
-    kept_only_fate_changes =
-      tx.keeps_rule("a mold's needs never change, and its fate is settled once", only_fate_changes)
-    proved require kept_only_fate_changes
-
-    // This isn't part of `Needs`, since molds that were saved with a lower range still have to
-    // open.
-    new_molds_are_hot = molds.all_changes(before.molds, (_, old_mold, new_mold) => {
-      added = new_mold else return true
-      old_mold is not none or added.needs.min_c >= 1100
-    })
-
-    kept_new_molds_are_hot =
-      tx.keeps_rule("a new mold takes no iron below 1100 degrees", new_molds_are_hot)
-    proved require kept_new_molds_are_hot
-
-    // This can be broken by a change to either table.
-    stops_are_true = ladles.all_changes(before.ladles, (_, _, new_ladle) => {
-      after.has_true_stops(new_ladle else return true)
-    })
-
-    settled_are_skipped = molds.all_changes(before.molds, (id, _, new_mold) => {
-      new_mold?.fate == :waiting or ladles.count_by(it => it.mold, id) == 0
-    })
-
-    tx.guard_rule("a run has only waiting molds, once each", stops_are_true and settled_are_skipped)
-
-    // This can be broken by a change to any of the three tables.
-    turns_are_free = orders.all_changes(before.orders, (_, _, new_order) => {
-      after.has_free_turns(new_order else return true)
-    })
-
-    stops_are_unreserved = ladles.all_changes(before.ladles, (_, _, new_ladle) => {
-      ladle = new_ladle else return true
-      ladle.run.all(stop => orders.count_by(it => it.mold, stop.mold_id) == 0)
-    })
-
-    settled_are_unreserved = molds.all_changes(before.molds, (id, _, new_mold) => {
-      new_mold?.fate == :waiting or orders.count_by(it => it.mold, id) == 0
-    })
-
-    tx.guard_rule(
-      "an open order has only waiting molds that are in no run, once each",
-      turns_are_free and stops_are_unreserved and settled_are_unreserved,
-    )
-
-    orders_end_once = orders.all_changes(before.orders, (_, old_order, new_order) => {
-      was = old_order else return true
-      changed = new_order else return false
-      if was.status_at(tx.now) is :open {
-        changed.terms == was.terms and changed.status is not :lapsed
-      } else {
-        changed == Order { ..was, status: was.status_at(tx.now) }
-      }
-    })
-
-    kept_orders_end_once = tx.keeps_rule(
-      "an order keeps its terms, ends once, and only lapses when its time is up",
-      orders_end_once,
-    )
-    proved require kept_orders_end_once
-
-    turns_are_kept = orders.all_changes(before.orders, (_, old_order, new_order) => {
-      was = old_order else return true
-      changed = new_order else return true
-      changed.status is :lapsed
-        or changed.turns.value
-          == was.turns.filter(turn => molds.get(turn.mold_id)?.fate == :waiting)
-    })
-
-    tx.guard_rule("an order only loses the molds that no longer wait", turns_are_kept)
-
-    // The prover can't follow this through a report of several pours, so it's only guarded here.
-    // `pouring.record_pours` claims the same in its own words.
-    castings_add_up = molds.totals_match(
-      before.molds,
-      key: mold => mold.casting()?.ladle_id else "",
-      amount: mold => mold.casting()?.poured_kg.units else 0,
-      totals: ladles,
-      totals_before: before.ladles,
-      total: ladle => ladle.poured_kg.units,
-    )
-    tx.guard_rule("what a ladle has poured is the weight of its castings", castings_add_up)
-
-    books_own_molds = access.role_of(tx.role) is :supervisor
-      or molds.all_changes(before.molds, (id, _, new_mold) => {
-        casting = new_mold?.casting() else return true
-        before.may_have_filled(casting.ladle_id, id, tx.now)
-      })
-
-    kept_books_own_molds = tx.keeps_rule(
-      "a crew only books another ladle's mold if its own has held it",
-      books_own_molds,
-    )
-    proved require kept_books_own_molds
-
-    crew_stays_put = ladles.all_changes(before.ladles, (_, old_ladle, new_ladle) => {
-      was = old_ladle else return true
-      changed = new_ladle else return true
-      is_booked_by_another =
-        changed.poured_kg != was.poured_kg and tx.user_id != was.claimed.crew_id
-      not is_booked_by_another
-        or changed.start.position == was.start.position
-        or was.run.any(stop => molds.get(stop.mold_id)?.needs.position == changed.start.position)
-    })
-
-    kept_crew_stays_put = tx.keeps_rule(
-      "a pour that's booked for a crew only moves it to a stop of its run",
-      crew_stays_put,
-    )
-    proved require kept_crew_stays_put
-
-    claim_is_fixed = ladles.all_changes(before.ladles, (_, old_ladle, new_ladle) => {
-      was = old_ladle else return true
-      new_ladle is some(changed) and changed.claimed == was.claimed
-    })
-
-    kept_claim_is_fixed =
-      tx.keeps_rule("a ladle keeps its crew, its grade and its first weight", claim_is_fixed)
-    proved require kept_claim_is_fixed
-
-    books_only_grow = ladles.all_changes(before.ladles, (_, old_ladle, new_ladle) => {
-      was = old_ladle else return true
-      new_ladle is some(changed)
-        and changed.poured_kg >= was.poured_kg
-        and changed.spilled_kg >= was.spilled_kg
-    })
-
-    kept_books_only_grow =
-      tx.keeps_rule("iron that's poured or spilled never comes back", books_only_grow)
-    proved require kept_books_only_grow
-
-    closed_is_final = ladles.all_old_rows(before.ladles, ladle => ladle.is_open())
-    kept_closed_is_final = tx.keeps_rule("a closed ladle never changes", closed_is_final)
-    proved require kept_closed_is_final
-
-    tx.guard_rule(
-      "at most 10,000 molds wait at once",
-      molds.count_by(it => it.is_waiting, true) <= max_waiting_molds,
-      message: "Too many molds are waiting. Pour or withdraw some first.",
-    )
-  }
+fn turns_are_kept(before: State, after: State) -> Bool {
+  after.orders.all_changes(before.orders, (_, old_order, new_order) => {
+    was = old_order else return true
+    changed = new_order else return true
+    changed.status is :lapsed
+      or changed.turns.value
+        == was.turns.filter(turn => after.molds.get(turn.mold_id)?.fate == :waiting)
+  })
 }

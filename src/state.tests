@@ -118,7 +118,7 @@ fn State.pour_from_a(edit self) {
 }
 
 test "a crew only books another ladle's mold if its own has held it" {
-  rule = "a crew only books another ladle's mold if its own has held it"
+  rule = "a crew only books a mold that's reserved or in another run if its own ladle has held it"
   var floor = with_molds(1), dropped = samples.ladle_for(["m0"])
   floor.ladles.insert("a", samples.ladle_for([]))
   floor.ladles.insert("b", samples.ladle_for(["m0"], crew_id: "selvi"))
@@ -218,7 +218,7 @@ fn State.pour_reserved(edit self) {
 }
 
 test "a crew only books a reserved mold if its ladle has held it" {
-  rule = "a crew only books another ladle's mold if its own has held it"
+  rule = "a crew only books a mold that's reserved or in another run if its own ladle has held it"
   var floor = with_molds(1), dropped = samples.ladle_for(["m0"])
   floor.ladles.insert("a", samples.ladle_for([]))
   floor.orders.insert("t", samples.order_for(["m0"]))

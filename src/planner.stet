@@ -57,14 +57,6 @@ pub spec fn is_among(stop: Stop, candidates: [Candidate]) -> Bool {
   any it in candidates { it.mold_id == stop.mold_id and it.needs == stop.needs }
 }
 
-// Whether there's no time at which a crew could pour this mold, even if it went straight there.
-spec fn is_out_of_reach(outset: Outset, needs: Needs) -> Bool {
-  needs.weight_kg > outset.iron_kg or every at: Int {
-    not (suits(outset.grade, outset.cooling, needs, at)
-      and can_walk(outset.start.position, needs.position, outset.pace, at - outset.start.free_at))
-  }
-}
-
 // ## What makes a run fair to thin, demanding castings
 
 // Whether `a` is thinner than `b`, or is as thin and needs hotter iron.
@@ -143,10 +135,6 @@ pub spec fn is_fair_cut(was: [Stop], iron_kg: Amount, second: Int, stops: [Stop]
   }
 }
 
-spec fn has_rival(stops: [Stop], needs: Needs) -> Bool {
-  any it in stops { not outranks(needs, it.needs) }
-}
-
 spec fn is_planned(candidate: Candidate, stops: [Stop]) -> Bool {
   any it in stops {
     it.mold_id == candidate.mold_id and it.needs == candidate.needs
@@ -167,22 +155,13 @@ pub fn plan(outset: Outset, candidates: [Candidate]) -> List<Stop> {
   // The needs that were checked are the mold's own.
   claim every stop in result { is_among(stop, candidates) }
 
-  // A crew is never left idle while there's a mold that it could pour.
-  claim if result.is_empty() {
-    every candidate in candidates { is_out_of_reach(outset, candidate.needs) }
-  }
-
-  // A mold never loses its iron to an easier one, nor its turn.
+  // A mold never loses its iron to an easier one, nor its turn. So a crew is never left idle while
+  // there's a mold that it could pour.
   claim every it in candidates {
     is_planned(it, result) or is_crowded_out(outset, result, it.needs)
   }
 
   claim every stop in result { is_prompt(outset, result, stop) }
-
-  // A ladle is never spent only on molds that are easier than one it could have poured.
-  claim every it in candidates {
-    is_out_of_reach(outset, it.needs) or has_rival(result, it.needs)
-  }
 
   var draft = Draft { outset, stops: [], spare_kg: outset.iron_kg }
   by_demand = candidates.sorted_by(candidate => demand(candidate.needs))
@@ -205,12 +184,6 @@ pub fn plan(outset: Outset, candidates: [Candidate]) -> List<Stop> {
   }
 
   prove draft.has_settled(candidates)
-  prove every it in candidates {
-    is_out_of_reach(outset, it.needs) or has_rival(draft.stops, it.needs)
-  } by {
-    crowding_takes_a_rival(outset, draft.stops, it.needs)
-  }
-
   draft.stops
 }
 

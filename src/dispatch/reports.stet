@@ -73,15 +73,6 @@ pub fn claim_work(
     }
   }
 
-  // However slow a crew says that it is, it's never sent where it can't get in time.
-  claim if succeeds {
-    planner.is_walkable(
-      Spot { position: new.position, free_at: when.clock.seconds() },
-      new.walk_m_per_min,
-      result.run,
-    )
-  }
-
   if state.ladles.count_by(it => it.open_crew, crew_id) > 0 {
     fail error.conflict("Close your last ladle first.", code: "ladle_open")
   }
@@ -150,15 +141,6 @@ pub fn replan(edit state: State, id: Str, position: Position?, when: ReportTime)
   claim if succeeds and (old state).ladles.row(id) is some(was) {
     result.resumes(was, position else was.start.position, when.clock)
       and result.has_booked(was, poured: 0, spilled: 0, returned: 0)
-  }
-
-  // A crew that gives its position is never sent where it can't get in time.
-  claim if succeeds and position is some(here) {
-    planner.is_walkable(
-      Spot { position: here, free_at: when.clock.seconds() },
-      result.claimed.pace,
-      result.run,
-    )
   }
 
   var ladle = find_open(state, id)

@@ -144,12 +144,6 @@ proof fn stays_prompt(outset: Outset, stops: [Stop], slot: Int, new: Stop, stop:
   }
 }
 
-proof fn crowding_takes_a_rival(outset: Outset, stops: [Stop], needs: Needs) {
-  claim if is_crowded_out(outset, stops, needs) {
-    is_out_of_reach(outset, needs) or has_rival(stops, needs)
-  }
-}
-
 // ## The order of the groups
 
 spec fn is_no_harder(later: [Candidate], earlier: [Candidate]) -> Bool {

@@ -1,6 +1,5 @@
 // These tests run the real server on a simulated network, disk and clock. Each begins just after
 // 09:00 UTC on 2027-03-01.
-import json
 import tasks
 import time
 import server/access_test { Customer }
@@ -9,50 +8,21 @@ import server/scenarios {
   Reply, TestClient, anonymous, as_user, checkpoint, kill, move_clock, send_sigterm, set_disk_fault,
   start, wait,
 }
+import ./scenes/support/replies {
+  expect_order, expect_refusal, expect_weights, ids_in, run_of, seconds_to_stops, source_of_casting,
+  tap_path,
+}
+import ./scenes/support/requests {
+  claim_ladle, correct, ladle_json, mold_json, order_json, person_json, pours_json, quick_mold,
+  report, small_mold, timed_pours_json,
+}
+import ./scenes/support/setup { Shift, hire, log_in, try_login, with_shift }
 import ./small_floors
 
 with scenarios
 
-fn with_server(scenario: fn()) {
+pub fn with_server(scenario: fn()) {
   scenarios.run(main, settings: ["ADMIN_NAME=head", "ADMIN_PASSWORD=head password"], scenario)
-}
-
-fn try_login(name: Str, password: Str) -> Reply {
-  anonymous().post("/login", json.object().put("name", name).put("password", password).finish())
-}
-
-fn log_in(name: Str) -> TestClient { as_user(name).with_login(try_login(name, "{name} password")) }
-
-fn person_json(name: Str, role: Str) -> Text {
-  json.object().put("name", name).put("password", "{name} password").put("role", role).finish()
-}
-
-fn hire(head: TestClient, name: Str, role: Str) -> TestClient {
-  expect head.post("/people", person_json(name, role)).status() == 201
-  log_in(name)
-}
-
-fn mold_json(
-  part: Str = "pump casing",
-  grade: Str = "FG260",
-  kg: Int = 40,
-  wall_mm: Int = 10,
-  min_c: Int = 1350,
-  max_c: Int = 1450,
-  x_m: Int = 0,
-  pour_seconds: Int = 30,
-  y_m: Int = 0,
-) -> Text {
-  json.object()
-    .put("part", part)
-    .put("grade", grade)
-    .put("weight_kg", kg)
-    .put("min_c", min_c)
-    .put("max_c", max_c)
-    .put("wall_mm", wall_mm)
-    .put("pour_seconds", pour_seconds)
-    .object("position", json.object().put("x_m", x_m).put("y_m", y_m))
-    .finish()
 }
 
 // ## People
@@ -293,9 +263,6 @@ test "a mold can't ask for iron that would be solid" {
   })
 }
 
-// Returns the new mold's id.
-fn report(molder: TestClient, body: Str) -> Text { molder.post("/molds", body).text_at("id") }
-
 test "molds are listed oldest first, in pages, and a withdrawn one is no longer ready" {
   with_server(() => {
     head = log_in("head")
@@ -316,38 +283,6 @@ test "molds are listed oldest first, in pages, and a withdrawn one is no longer 
 }
 
 // ## Claiming work
-
-data Shift { head: TestClient, molder: TestClient, crew: TestClient, other_crew: TestClient }
-
-// The scene begins at exactly 09:01:00.
-fn with_shift(scene: fn(Shift)) {
-  with_server(() => {
-    head = log_in("head")
-    shift = Shift {
-      head,
-      molder: hire(head, "mala", "molder"),
-      crew: hire(head, "kumar", "crew"),
-      other_crew: hire(head, "selvi", "crew"),
-    }
-
-    wait(Clock.now().round_up(1m) - Clock.now())
-    scene(shift)
-  })
-}
-
-// A ladle that loses a degree every 6 seconds, and is carried 50 metres a minute.
-fn ladle_json(grade: Str = "FG260", kg: Int = 100, celsius: Int = 1450) -> Text {
-  json.object()
-    .put("grade", grade)
-    .put("weight_kg", kg)
-    .put("temperature_c", celsius)
-    .object("position", json.object().put("x_m", 0).put("y_m", 0))
-    .finish()
-}
-
-fn run_of(ladle: Reply) -> List<Text> {
-  List.filled_by(ladle.int_at("run.size"), i => ladle.text_at("run.{i}.mold_id"))
-}
 
 test "a crew is given the molds that suit its ladle, thinnest first" {
   with_shift(Shift { molder, crew, .. } => {
@@ -444,21 +379,6 @@ test "a withdrawn mold leaves its run, and the other stops keep their times" {
 }
 
 // ## Pouring
-
-// Returns the path of the crew's new ladle.
-fn claim_ladle(crew: TestClient, body: Str = ladle_json()) -> Text {
-  "/ladles/{crew.post("/ladles", body).text_at("id")}"
-}
-
-// `more` is added to each pour's fields.
-fn pours_json(mold_ids: [Str], more: Str = "") -> Text {
-  pours = mold_ids.map(id => "\{\"mold_id\":\"{id}\"{more}}")
-  "\{\"pours\":[{pours.join(",")}]}"
-}
-
-fn expect_refusal(reply: Reply, code: Str) {
-  expect reply.status() == 409 and reply.text_at("error") == code
-}
 
 test "a pour makes a casting, and the run goes on from that mold" {
   with_shift(Shift { molder, crew, .. } => {
@@ -606,11 +526,6 @@ test "a crew can't report another's mold because its last ladle held it" {
       "in_another_run",
     )
   })
-}
-
-// The path of the ladle that the newest casting names.
-fn source_of_casting(head: TestClient) -> Text {
-  "/ladles/{head.get("/castings").text_at("items.0.ladle_id")}"
 }
 
 test "a mold in another crew's run is left for that crew, unless a supervisor books it" {
@@ -1006,25 +921,10 @@ test "setting the clock back doesn't clear a casting whose iron was known to be 
   })
 }
 
-// A mold that takes 20 kg and one second.
-fn small_mold(wall_mm: Int = 10, min_c: Int = 1380, max_c: Int = 1460, x_m: Int = 0) -> Text {
-  mold_json(kg: 20, wall_mm: wall_mm, min_c: min_c, max_c: max_c, x_m: x_m, pour_seconds: 1)
-}
-
 // Claims a ladle that loses a degree each second, halfway through the second that begins 09:01:00.
 fn claim_fast_cooling(crew: TestClient) -> Text {
   wait(500ms)
   claim_ladle(crew, ladle_json().replace(`"grade"`, `"cooling_c_per_min":60,"grade"`))
-}
-
-// Each pour is a mold's id, and the time of day at which it was begun, if it gives one.
-fn timed_pours_json(pours: [(Str, Str?)]) -> Text {
-  items = pours.map(((id, began)) => {
-    more = if began is some(time) { ",\"began_at\":\"2027-03-01T{time}Z\"" } else { "" }
-    "\{\"mold_id\":\"{id}\"{more}}"
-  })
-
-  "\{\"pours\":[{items.join(",")}]}"
 }
 
 test "molds that were poured on time and reported together are in their windows" {
@@ -1284,49 +1184,6 @@ test "castings and ladles are listed in pages, with the newest ladle first" {
 }
 
 // ## Ordering a tap
-
-// A mold that takes 10 seconds.
-fn quick_mold(
-  kg: Int = 20,
-  wall_mm: Int = 10,
-  min_c: Int = 1380,
-  max_c: Int = 1460,
-  x_m: Int = 0,
-  y_m: Int = 0,
-) -> Text {
-  mold_json("hub", "FG260", kg, wall_mm, min_c, max_c, x_m, pour_seconds: 10, y_m: y_m)
-}
-
-// `more` is added to the order's fields.
-fn order_json(kg: Int = 100, hottest_c: Int = 1480, more: Str = "") -> Text {
-  `{"grade":"FG260","position":{"x_m":0,"y_m":0},"coolest_c":1400,`
-    + "\"hottest_c\":{hottest_c},\"capacity_kg\":{kg}{more}}"
-}
-
-fn tap_path(order: Reply) -> Text { "/taps/{order.text_at("id")}" }
-
-// Each mold comes with its `after_seconds`.
-fn expect_order(order: Reply, kg: Int, celsius: Int, molds: [(Str, Int)]) {
-  expect order.json_at("weight_kg") == "{kg}.00" and order.int_at("temperature_c") == celsius
-  expect order.int_at("molds.size") == molds.size
-  for i, (id, seconds) in molds {
-    expect order.text_at("molds.{i}.mold_id") == id
-    expect order.int_at("molds.{i}.after_seconds") == seconds
-  }
-}
-
-// Counts each arrival from the second of the ladle's claim.
-fn seconds_to_stops(ladle: Reply) -> List<Int> {
-  claimed_at = time.parse(ladle.text_at("claimed_at")) else panic("that isn't a time")
-  List.filled_by(ladle.int_at("run.size"), i => {
-    arrival = time.parse(ladle.text_at("run.{i}.arrive_at")) else panic("that isn't a time")
-    arrival.seconds() - claimed_at.seconds()
-  })
-}
-
-fn ids_in(page: Reply) -> List<Text> {
-  List.filled_by(page.int_at("items.size"), i => page.text_at("items.{i}.id"))
-}
 
 test "an order books no iron, and keeps its molds for the ladle that it describes" {
   with_shift(Shift { molder, crew, head, .. } => {
@@ -1785,16 +1642,6 @@ test "when a claim races with a cancellation, the order ends in just one way" {
 }
 
 // ## Correcting a ladle's weight
-
-fn correct(client: TestClient, ladle: Str, kg: Str) -> Reply {
-  client.post("{ladle}/weight", "\{\"weight_kg\":{kg}}")
-}
-
-fn expect_weights(ladle: Reply, claimed: Str, weight: Str, remaining: Str, spare: Str) {
-  expect ladle.status() == 200
-  expect ladle.json_at("claimed_kg") == claimed and ladle.json_at("weight_kg") == weight
-  expect ladle.json_at("remaining_kg") == remaining and ladle.json_at("spare_kg") == spare
-}
 
 test "a correction's extra iron is spare until the crew's next report" {
   with_shift(Shift { molder, crew, .. } => {

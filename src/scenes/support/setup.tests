@@ -1,0 +1,36 @@
+// Starts a scene with a head, a molder and two crews, who are all logged in.
+import json
+import server/scenarios { Reply, TestClient, anonymous, as_user, wait }
+import /src/main { with_server }
+import ./requests { person_json }
+
+pub data Shift { head: TestClient, molder: TestClient, crew: TestClient, other_crew: TestClient }
+
+// The scene begins at exactly 09:01:00.
+pub fn with_shift(scene: fn(Shift)) {
+  with_server(() => {
+    head = log_in("head")
+    shift = Shift {
+      head,
+      molder: hire(head, "mala", "molder"),
+      crew: hire(head, "kumar", "crew"),
+      other_crew: hire(head, "selvi", "crew"),
+    }
+
+    wait(Clock.now().round_up(1m) - Clock.now())
+    scene(shift)
+  })
+}
+
+pub fn try_login(name: Str, password: Str) -> Reply {
+  anonymous().post("/login", json.object().put("name", name).put("password", password).finish())
+}
+
+pub fn log_in(name: Str) -> TestClient {
+  as_user(name).with_login(try_login(name, "{name} password"))
+}
+
+pub fn hire(head: TestClient, name: Str, role: Str) -> TestClient {
+  expect head.post("/people", person_json(name, role)).status() == 201
+  log_in(name)
+}

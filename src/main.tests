@@ -10,11 +10,11 @@ import server/scenarios {
 }
 import ./scenes/support/replies {
   expect_order, expect_refusal, expect_weights, ids_in, run_of, seconds_to_stops, source_of_casting,
-  tap_path,
+  order_path,
 }
 import ./scenes/support/requests {
-  claim_ladle, correct, ladle_json, mold_json, order_json, person_json, pours_json, quick_mold,
-  report, small_mold, timed_pours_json,
+  claim_ladle, correct, ladle_json, mold_json, order_json, person_json, pours_json, report_mold,
+  timed_pours_json,
 }
 import ./scenes/support/setup { Shift, hire, log_in, try_login, with_shift }
 import ./small_floors
@@ -191,10 +191,10 @@ test "logging out ends one session, and the crew's other can still close its lad
 
 test "a disabled crew keeps its molds until a supervisor closes its ladle and cancels its order" {
   with_shift(Shift { molder, crew, other_crew, head } => {
-    a = report(molder, quick_mold())
+    a = report_mold(molder)
     ladle = claim_ladle(crew, ladle_json(kg: 20))
     expect run_of(crew.get(ladle)) == [a]
-    b = report(molder, quick_mold())
+    b = report_mold(molder)
     order = crew.post("/taps", order_json(kg: 20))
     expect head.delete("/people/{order.text_at("crew_id")}").status() == 204
 
@@ -204,7 +204,7 @@ test "a disabled crew keeps its molds until a supervisor closes its ladle and ca
     expect run_of(other_crew.get(other_ladle)) == []
 
     expect head.post("{ladle}/close", `{"returned_kg":20}`).status() == 200
-    expect head.delete(tap_path(order)).status() == 204
+    expect head.delete(order_path(order)).status() == 204
     expect run_of(other_crew.post("{other_ladle}/replan", "")) == [a, b]
   })
 }
@@ -214,13 +214,13 @@ test "a disabled crew keeps its molds until a supervisor closes its ladle and ca
 test "a mold is saved once for each idempotency key, even across a crash" {
   with_server(() => {
     head = log_in("head").with_header("idempotency-key", "k")
-    first = head.post("/molds", mold_json())
+    first = head.post("/molds", mold_json(kg: 40))
     expect first.status() == 201 and first.json_at("weight_kg") == "40.00"
 
     kill()
     start([])
-    expect head.post("/molds", mold_json()).text_at("id") == first.text_at("id")
-    expect anonymous().post("/molds", mold_json()).status() == 401
+    expect head.post("/molds", mold_json(kg: 40)).text_at("id") == first.text_at("id")
+    expect anonymous().post("/molds", mold_json(kg: 40)).status() == 401
   })
 }
 
@@ -234,11 +234,11 @@ test "a mold that makes no sense is refused" {
       mold_json(kg: 0),
       mold_json(kg: 500_001),
       mold_json(wall_mm: 0),
-      mold_json(min_c: 1451),
+      mold_json(min_c: 1461),
       mold_json(max_c: 14_500),
       mold_json(x_m: 10_001),
-      mold_json().replace(`"weight_kg":40`, `"weight_kg":40.001`),
-      mold_json().replace(`"pour_seconds":30`, `"pour_seconds":0`),
+      mold_json(kg: 40.001),
+      mold_json(pour_seconds: 0),
     ] {
       expect head.post("/molds", body).status() == 400
     }
@@ -266,7 +266,7 @@ test "a mold can't ask for iron that would be solid" {
 test "molds are listed oldest first, in pages, and a withdrawn one is no longer ready" {
   with_server(() => {
     head = log_in("head")
-    ids = List.filled_by(3, _ => report(head, mold_json()))
+    ids = List.filled_by(3, _ => report_mold(head))
     for _ in 0..2 { expect head.delete("/molds/{ids[1]}").status() == 204 }
     expect head.get("/molds/{ids[1]}").text_at("status") == "withdrawn"
     expect head.get("/molds").int_at("items.size") == 3
@@ -286,11 +286,12 @@ test "molds are listed oldest first, in pages, and a withdrawn one is no longer 
 
 test "a crew is given the molds that suit its ladle, thinnest first" {
   with_shift(Shift { molder, crew, .. } => {
-    thick = report(molder, mold_json(wall_mm: 25, x_m: 25))
-    thin = report(molder, mold_json(wall_mm: 4, min_c: 1420, x_m: 50))
-    _ = report(molder, mold_json(grade: "SG500/7"))
-    _ = report(molder, mold_json(kg: 101, wall_mm: 3))
-    _ = report(molder, mold_json(wall_mm: 3, min_c: 1441, x_m: 50))
+    thick = report_mold(molder, mold_json(kg: 40, wall_mm: 25, x_m: 25))
+    thin =
+      report_mold(molder, mold_json(kg: 40, wall_mm: 4, min_c: 1420, x_m: 50, pour_seconds: 30))
+    _ = report_mold(molder, mold_json(grade: "SG500/7"))
+    _ = report_mold(molder, mold_json(kg: 101, wall_mm: 3))
+    _ = report_mold(molder, mold_json(wall_mm: 3, min_c: 1441, x_m: 50))
 
     expect molder.post("/ladles", ladle_json()).status() == 403
     ladle = crew.post("/ladles", ladle_json())
@@ -317,11 +318,9 @@ test "a crew is given the molds that suit its ladle, thinnest first" {
 
 test "a run is planned from the crew's own place, pace and rate of cooling" {
   with_shift(Shift { molder, crew, .. } => {
-    near = report(molder, mold_json(min_c: 1440, x_m: 70))
-    _ = report(molder, mold_json(wall_mm: 4, min_c: 1440, x_m: 71))
-    body = `{"grade":"FG260","weight_kg":100,"temperature_c":1450,"position":{"x_m":30,"y_m":10},`
-      + `"walk_m_per_min":25,"cooling_c_per_min":5}`
-    ladle = crew.post("/ladles", body)
+    near = report_mold(molder, mold_json(min_c: 1440, x_m: 70))
+    _ = report_mold(molder, mold_json(wall_mm: 4, min_c: 1440, x_m: 71))
+    ladle = crew.post("/ladles", ladle_json(x_m: 30, y_m: 10, c_per_min: 5, m_per_min: 25))
     expect run_of(ladle) == [near]
     expect ladle.text_at("run.0.arrive_at") == "2027-03-01T09:03:00.000Z"
   })
@@ -332,16 +331,14 @@ test "a mold and a ladle are stored, planned and shown just as they were reporte
     wait(100ms)  // The server's clock can be a millisecond behind the scene's.
     needs = `"grade":"SG500/7","weight_kg":12.34,"min_c":1380,"max_c":1460,"wall_mm":4.5,`
       + `"pour_seconds":17,"position":{"x_m":-20,"y_m":35}`
-    ids = List.filled_by(2, _ => report(molder, `{"part":"hub",` + needs + "}"))
+    ids = List.filled_by(2, _ => report_mold(molder, `{"part":"hub",` + needs + "}"))
     people = head.get("/people")
     shown = crew.get("/molds/{ids[0]}")
     expect shown.body.contains(`"part":"hub",` + needs)
     expect shown.text_at("reported_by") == people.text_at("people.1.id")
     expect shown.text_at("reported_at").starts_with("2027-03-01T09:01:00")
 
-    body = `{"grade":"SG500/7","weight_kg":30,"temperature_c":1455,"cooling_c_per_min":7.5,`
-      + `"position":{"x_m":-5,"y_m":0}}`
-    path = claim_ladle(crew, body)
+    path = claim_ladle(crew, ladle_json("SG500/7", kg: 30, celsius: 1455, x_m: -5, c_per_min: 7.5))
     ladle = crew.get(path)
     expect ladle.text_at("crew_id") == people.text_at("people.2.id")
     expect ladle.json_at("reading")
@@ -361,7 +358,7 @@ test "a mold and a ladle are stored, planned and shown just as they were reporte
 
 test "crews that claim at the same time share the molds between them" {
   with_shift(Shift { molder, crew, other_crew, .. } => {
-    molds = List.filled_by(3, _ => report(molder, mold_json()))
+    molds = List.filled_by(3, _ => report_mold(molder, mold_json(kg: 40)))
     crews = [crew, other_crew]
     ladles = simulate(only: [], () => tasks.map(crews, it => it.post("/ladles", ladle_json())))
     expect (run_of(ladles[0]) + run_of(ladles[1])).sorted() == molds
@@ -370,7 +367,7 @@ test "crews that claim at the same time share the molds between them" {
 
 test "a withdrawn mold leaves its run, and the other stops keep their times" {
   with_shift(Shift { molder, crew, .. } => {
-    (first, second) = (report(molder, mold_json()), report(molder, mold_json()))
+    (first, second) = (report_mold(molder), report_mold(molder))
     ladle = crew.post("/ladles", ladle_json())
     expect crew.delete("/molds/{first}").status() == 204
     after = crew.get("/ladles/{ladle.text_at("id")}")
@@ -382,8 +379,8 @@ test "a withdrawn mold leaves its run, and the other stops keep their times" {
 
 test "a pour makes a casting, and the run goes on from that mold" {
   with_shift(Shift { molder, crew, .. } => {
-    first = report(molder, mold_json(wall_mm: 4, x_m: 50))
-    second = report(molder, mold_json(x_m: 75))
+    first = report_mold(molder, mold_json(kg: 40, wall_mm: 4, x_m: 50))
+    second = report_mold(molder, mold_json(x_m: 75))
     ladle = claim_ladle(crew)
     wait(100s)
     after = crew.post("{ladle}/pours", pours_json([first]))
@@ -404,9 +401,12 @@ test "a crew that has to wait for the thinnest mold pours the next thinnest befo
   with_shift(Shift { molder, crew, .. } => {
     // The iron is too hot for the thinnest until 09:02:00, and too cold for the rest after
     // 09:02:30.
-    thick = List.filled_by(2, _ => report(molder, mold_json(kg: 10, wall_mm: 25, min_c: 1435)))
-    thin = report(molder, mold_json(kg: 10, wall_mm: 4, min_c: 1435))
-    thinnest = report(molder, mold_json(kg: 10, wall_mm: 3, max_c: 1440))
+    thick = List.filled_by(
+      2,
+      _ => report_mold(molder, mold_json(wall_mm: 25, min_c: 1435, pour_seconds: 30)),
+    )
+    thin = report_mold(molder, mold_json(wall_mm: 4, min_c: 1435, pour_seconds: 30))
+    thinnest = report_mold(molder, mold_json(wall_mm: 3, max_c: 1440, pour_seconds: 30))
     ladle = claim_ladle(crew)
     first_run = run_of(crew.get(ladle))
 
@@ -427,7 +427,8 @@ test "a crew that has to wait for the thinnest mold pours the next thinnest befo
 
 test "a mold that takes more than its weight can cost the next one its place" {
   with_shift(Shift { molder, crew, .. } => {
-    (first, second) = (report(molder, mold_json()), report(molder, mold_json()))
+    (first, second) =
+      (report_mold(molder, mold_json(kg: 40)), report_mold(molder, mold_json(kg: 40)))
     ladle = claim_ladle(crew)
     expect run_of(crew.post("{ladle}/pours", pours_json([first], `,"kg":60.01`))) == []
     expect molder.get("/molds/{second}").text_at("status") == "ready"
@@ -436,8 +437,8 @@ test "a mold that takes more than its weight can cost the next one its place" {
 
 test "a report with one bad pour saves none of them" {
   with_shift(Shift { molder, crew, other_crew, head } => {
-    molds = List.filled_by(3, _ => report(molder, mold_json()))
-    ductile = report(molder, mold_json(grade: "SG500/7"))
+    molds = List.filled_by(3, _ => report_mold(molder, mold_json(kg: 40)))
+    ductile = report_mold(molder, mold_json(grade: "SG500/7"))
     ladle = claim_ladle(crew)
     (before, path) = (crew.get(ladle).body, "{ladle}/pours")
     expect_refusal(crew.post(path, pours_json([molds[0], molds[2]])), "not_in_run")
@@ -458,12 +459,12 @@ test "a report with one bad pour saves none of them" {
 
 test "a report with several faults is refused for the first fault of its first bad pour" {
   with_shift(Shift { molder, crew, other_crew, head } => {
-    e = report(molder, quick_mold())
+    e = report_mold(molder)
     expect run_of(other_crew.post("/ladles", ladle_json(kg: 20))) == [e]
     wait(500ms)
     path = "{claim_ladle(crew, ladle_json(kg: 50))}/pours"
-    d = report(molder, quick_mold().replace("FG260", "SG500/7"))
-    r = report(molder, quick_mold())
+    d = report_mold(molder, mold_json(grade: "SG500/7"))
+    r = report_mold(molder)
 
     // Each of these is also too heavy, and begins a second before the claim.
     faults = `,"kg":60,"began_at":"2027-03-01T09:00:59Z"`
@@ -485,7 +486,7 @@ test "a report with several faults is refused for the first fault of its first b
 test "a mold that was filled off the run is recorded, and no other crew goes to it" {
   with_shift(Shift { molder, crew, other_crew, .. } => {
     ladle = claim_ladle(crew)
-    filled = report(molder, mold_json())
+    filled = report_mold(molder)
     after = crew.post("{ladle}/pours", pours_json([filled], `,"off_run":true`))
     expect molder.get("/molds/{filled}").text_at("ladle_id") == after.text_at("id")
     expect run_of(other_crew.post("/ladles", ladle_json())) == []
@@ -495,7 +496,7 @@ test "a mold that was filled off the run is recorded, and no other crew goes to 
 // Has a reading drop the first crew's only mold, which the other is then given. Returns that mold's
 // id, and the paths of the two ladles.
 fn hand_over_mold(shift: Shift) -> (Text, Text, Text) {
-  dropped = report(shift.molder, small_mold(min_c: 1420))
+  dropped = report_mold(shift.molder, mold_json(min_c: 1420))
   ladle = claim_ladle(shift.crew)
   expect run_of(shift.crew.post("{ladle}/readings", `{"temperature_c":1415}`)) == []
   other_ladle = claim_ladle(shift.other_crew)
@@ -531,9 +532,9 @@ test "a crew can't report another's mold because its last ladle held it" {
 test "a mold in another crew's run is left for that crew, unless a supervisor books it" {
   is_overruled = each(false, true)
   with_shift(Shift { molder, crew, other_crew, head } => {
-    held = report(molder, small_mold())
+    held = report_mold(molder)
     (ladle, other_ladle) = (claim_ladle(crew), claim_ladle(other_crew))
-    free = report(molder, small_mold())
+    free = report_mold(molder)
     (before, other_before) = (crew.get(ladle).body, other_crew.get(other_ladle).body)
     path = "{other_ladle}/pours"
     for reporter in [other_crew, head] {
@@ -558,12 +559,12 @@ test "a mold in another crew's run is left for that crew, unless a supervisor bo
 
 test "a supervisor who books a mold that's far behind a crew doesn't send it back there" {
   with_shift(Shift { molder, crew, other_crew, head } => {
-    e = report(molder, quick_mold())
+    e = report_mold(molder)
     expect run_of(other_crew.post("/ladles", ladle_json(kg: 20))) == [e]
-    f = report(molder, quick_mold(wall_mm: 4, min_c: 1440, x_m: 100))
-    n = report(molder, quick_mold(wall_mm: 4, min_c: 1440))
+    f = report_mold(molder, mold_json(wall_mm: 4, min_c: 1440, x_m: 100))
+    n = report_mold(molder, mold_json(wall_mm: 4, min_c: 1440))
     wait(500ms)
-    ladle = claim_ladle(crew, ladle_json().replace(`"x_m":0`, `"x_m":100`))
+    ladle = claim_ladle(crew, ladle_json(x_m: 100))
     expect run_of(crew.get(ladle)) == [f]
 
     (path, off_run) = ("{ladle}/pours", pours_json([e], `,"off_run":true`))
@@ -594,7 +595,7 @@ test "every pour moves the crew, unless it's booked on its behalf from outside i
   with_shift(Shift { molder, crew, head, .. } => {
     wait(500ms)
     ladle = claim_ladle(if booking is :on_own_ladle { head } else { crew })
-    (g, h) = (report(molder, quick_mold(x_m: 10)), report(molder, quick_mold(x_m: 20)))
+    (g, h) = (report_mold(molder, mold_json(x_m: 10)), report_mold(molder, mold_json(x_m: 20)))
     if booking is :from_run(_) { expect run_of(crew.post("{ladle}/replan", "")) == [g, h] }
 
     reporter = if booking is :by_crew { crew } else { head }
@@ -606,11 +607,11 @@ test "every pour moves the crew, unless it's booked on its behalf from outside i
 
 test "a supervisor's report of a stop and then another mold leaves the crew at the stop" {
   with_shift(Shift { molder, crew, head, .. } => {
-    (g, h) = (report(molder, quick_mold(x_m: 10)), report(molder, quick_mold(x_m: 20)))
+    (g, h) = (report_mold(molder, mold_json(x_m: 10)), report_mold(molder, mold_json(x_m: 20)))
     wait(500ms)
     ladle = claim_ladle(crew)
     expect run_of(crew.get(ladle)) == [g, h]
-    e = report(molder, quick_mold(x_m: 100))
+    e = report_mold(molder, mold_json(x_m: 100))
 
     wait(30s)
     pours = "\{\"pours\":[\{\"mold_id\":\"{g}\"},\{\"mold_id\":\"{e}\",\"off_run\":true}]}"
@@ -652,7 +653,8 @@ test "when two crews report a mold while it's being withdrawn, just one of the t
 test "a colder reading cuts the run short, and a hotter one extends it" {
   with_shift(Shift { molder, crew, .. } => {
     // Each takes 5 degrees to pour, so iron at 1450 reaches three of them.
-    molds = List.filled_by(5, _ => report(molder, mold_json(kg: 10, min_c: 1440, max_c: 1480)))
+    body = mold_json(kg: 10, min_c: 1440, max_c: 1480, pour_seconds: 30)
+    molds = List.filled_by(5, _ => report_mold(molder, body))
     ladle = claim_ladle(crew)
     expect run_of(crew.get(ladle)) == molds[..3]
 
@@ -668,7 +670,7 @@ test "a colder reading cuts the run short, and a hotter one extends it" {
 
 test "a reading can correct the crew's position and the rate of cooling" {
   with_shift(Shift { molder, crew, .. } => {
-    far = report(molder, mold_json(min_c: 1440, x_m: 100))
+    far = report_mold(molder, mold_json(min_c: 1440, x_m: 100))
     path = "{claim_ladle(crew)}/readings"
     expect run_of(crew.post(path, `{"temperature_c":1450}`)) == []
     expect run_of(crew.post(path, `{"temperature_c":1450,"cooling_c_per_min":5}`)) == [far]
@@ -679,8 +681,8 @@ test "a reading can correct the crew's position and the rate of cooling" {
 
 test "a reading, a spill or a replan leaves the crew where it last poured" {
   with_shift(Shift { molder, crew, .. } => {
-    first = report(molder, mold_json(wall_mm: 4, x_m: 100))
-    _ = report(molder, mold_json(x_m: 0))
+    first = report_mold(molder, mold_json(wall_mm: 4, x_m: 100))
+    _ = report_mold(molder, mold_json(x_m: 0))
     ladle = claim_ladle(crew)
     wait(150s)
     expect crew.post("{ladle}/pours", pours_json([first])).status() == 200
@@ -698,7 +700,7 @@ test "a reading, a spill or a replan leaves the crew where it last poured" {
 
 test "a replan sets out from where the crew says that it is, on the same reading" {
   with_shift(Shift { molder, crew, .. } => {
-    only = report(molder, small_mold(x_m: 50))
+    only = report_mold(molder, mold_json(x_m: 50))
     wait(500ms)
     claimed = crew.post("/ladles", ladle_json())
     expect claimed.text_at("run.0.arrive_at") == "2027-03-01T09:02:00.000Z"
@@ -725,7 +727,7 @@ test "whichever report gives a position, it's refused or later runs set out from
 ) {
   set_time_limit(2m)
   with_shift(Shift { molder, crew, .. } => {
-    target = report(molder, small_mold(wall_mm: 3))
+    target = report_mold(molder, mold_json(wall_mm: 3))
     wait(500ms)
     ladle = claim_ladle(crew, ladle_json(kg: 200))
     var known_x_m = 0
@@ -735,7 +737,8 @@ test "whichever report gives a position, it's refused or later runs set out from
         :replan => []
         :spills => [`"kg":1`]
         :pours => {
-          filled = report(molder, small_mold(min_c: 1460, x_m: 45))  // This never joins the run.
+          // This never joins the run.
+          filled = report_mold(molder, mold_json(min_c: 1460, x_m: 45))
           ["\"pours\":[\{\"mold_id\":\"{filled}\",\"off_run\":true}]"]
         }
       }
@@ -756,7 +759,7 @@ test "whichever report gives a position, it's refused or later runs set out from
 
 test "a replan whose body makes no sense is refused, and changes nothing" {
   with_shift(Shift { molder, crew, .. } => {
-    _ = report(molder, small_mold(x_m: 50))
+    _ = report_mold(molder, mold_json(x_m: 50))
     ladle = claim_ladle(crew)
     before = crew.get(ladle).body
     wait(5s)
@@ -781,7 +784,7 @@ test "a replan whose body makes no sense is refused, and changes nothing" {
 
 test "setting the clock back doesn't make the iron hotter, and a fresh reading starts afresh" {
   with_shift(Shift { molder, crew, .. } => {
-    only = report(molder, mold_json(min_c: 1440))
+    only = report_mold(molder, mold_json(min_c: 1440))
     ladle = claim_ladle(crew)
     wait(5m)
     expect run_of(crew.post("{ladle}/replan", "")) == []
@@ -798,7 +801,7 @@ test "setting the clock back doesn't make the iron hotter, and a fresh reading s
 
 test "a silent crew keeps its molds until its run is planned again" {
   with_shift(Shift { molder, crew, other_crew, head } => {
-    held = report(molder, mold_json())
+    held = report_mold(molder)
     ladle = claim_ladle(crew)
     wait(1h)
     other_ladle = claim_ladle(other_crew)
@@ -814,7 +817,8 @@ test "a silent crew keeps its molds until its run is planned again" {
 
 test "a spill drops the molds that can no longer be filled, thickest first" {
   with_shift(Shift { molder, crew, .. } => {
-    (thick, thin) = (report(molder, mold_json()), report(molder, mold_json(wall_mm: 4)))
+    thick = report_mold(molder, mold_json(kg: 40))
+    thin = report_mold(molder, mold_json(kg: 40, wall_mm: 4))
     path = "{claim_ladle(crew)}/spills"
     expect run_of(crew.post(path, `{"kg":20}`)) == [thin, thick]
     expect run_of(crew.post(path, `{"kg":0.01}`)) == [thin]
@@ -825,7 +829,8 @@ test "a spill drops the molds that can no longer be filled, thickest first" {
 
 test "a ladle closes only when its kilograms add up, and its molds go to the next" {
   with_shift(Shift { molder, crew, .. } => {
-    (first, second) = (report(molder, mold_json()), report(molder, mold_json()))
+    (first, second) =
+      (report_mold(molder, mold_json(kg: 40)), report_mold(molder, mold_json(kg: 40)))
     ladle = claim_ladle(crew)
     expect crew.post("{ladle}/pours", pours_json([first])).status() == 200
     expect crew.post("{ladle}/spills", `{"kg":2.5}`).status() == 200
@@ -848,7 +853,7 @@ test "a ladle closes only when its kilograms add up, and its molds go to the nex
 
 test "when a pour races with a close, just one of them is booked" {
   with_shift(Shift { molder, crew, head, .. } => {
-    only = report(molder, mold_json())
+    only = report_mold(molder)
     ladle = claim_ladle(crew)
     statuses = simulate(only: [], () => tasks.map_index(2, i => {
       if i == 0 {
@@ -868,8 +873,9 @@ test "when a pour races with a close, just one of them is booked" {
 
 test "the supervisor sees each casting's ladle, and which castings are suspect" {
   with_shift(Shift { molder, crew, other_crew, head } => {
-    molds = List.filled_by(3, _ => report(molder, mold_json()))
-    first = claim_ladle(crew, ladle_json().replace(`"grade"`, `"label":"heat 17","grade"`))
+    molds =
+      List.filled_by(3, _ => report_mold(molder, mold_json(kg: 40, min_c: 1350, pour_seconds: 30)))
+    first = claim_ladle(crew, ladle_json(label: "heat 17"))
     second = claim_ladle(other_crew)
     wait(630s)  // The iron left the molds' range one pour ago.
     _ = other_crew.post("{second}/pours", pours_json([molds[2]], `,"kg":39`))
@@ -901,7 +907,7 @@ fn pour_is_in_window(head: TestClient, ladle: Str, mold_id: Str) -> Bool {
 
 test "a casting is marked if it's reported while the iron is too hot" {
   with_shift(Shift { molder, crew, head, .. } => {
-    molds = List.filled_by(2, _ => report(molder, mold_json(max_c: 1440)))
+    molds = List.filled_by(2, _ => report_mold(molder, mold_json(max_c: 1440)))
     ladle = claim_ladle(crew)
     wait(59s)
     expect not pour_is_in_window(head, ladle, molds[0])
@@ -912,7 +918,7 @@ test "a casting is marked if it's reported while the iron is too hot" {
 
 test "setting the clock back doesn't clear a casting whose iron was known to be too cold" {
   with_shift(Shift { molder, crew, head, .. } => {
-    cold = report(molder, mold_json(min_c: 1440))
+    cold = report_mold(molder, mold_json(min_c: 1440))
     ladle = claim_ladle(crew)
     wait(5m)
     expect run_of(crew.post("{ladle}/replan", "")) == []
@@ -924,12 +930,13 @@ test "setting the clock back doesn't clear a casting whose iron was known to be 
 // Claims a ladle that loses a degree each second, halfway through the second that begins 09:01:00.
 fn claim_fast_cooling(crew: TestClient) -> Text {
   wait(500ms)
-  claim_ladle(crew, ladle_json().replace(`"grade"`, `"cooling_c_per_min":60,"grade"`))
+  claim_ladle(crew, ladle_json(c_per_min: 60))
 }
 
 test "molds that were poured on time and reported together are in their windows" {
   with_shift(Shift { molder, crew, head, .. } => {
-    (a, b) = (report(molder, small_mold(wall_mm: 3, min_c: 1448)), report(molder, small_mold()))
+    a = report_mold(molder, mold_json(wall_mm: 3, min_c: 1448, pour_seconds: 1))
+    b = report_mold(molder, mold_json(pour_seconds: 1))
     ladle = claim_fast_cooling(crew)
     planned = crew.get(ladle)
     expect run_of(planned) == [a, b]
@@ -957,7 +964,8 @@ test "a pour is judged by the start of the second in which it began, or else by 
   )
 
   with_shift(Shift { molder, crew, head, .. } => {
-    (a, b) = (report(molder, small_mold(wall_mm: 3, min_c: 1448)), report(molder, small_mold()))
+    a = report_mold(molder, mold_json(wall_mm: 3, min_c: 1448, pour_seconds: 1))
+    b = report_mold(molder, mold_json(pour_seconds: 1))
     ladle = claim_fast_cooling(crew)
     wait(6s)
     expect crew.post("{ladle}/pours", timed_pours_json([(a, began), (b, none)])).status() == 200
@@ -979,7 +987,7 @@ test "a casting that was begun too hot is marked, going by the latest reading" {
     ("09:01:03.000", true, true),
   )
   with_shift(Shift { molder, crew, head, .. } => {
-    c = report(molder, small_mold(min_c: 1400, max_c: 1446))
+    c = report_mold(molder, mold_json(min_c: 1400, max_c: 1446))
     ladle = claim_fast_cooling(crew)
     wait(6s)
     if is_read_again {
@@ -993,7 +1001,7 @@ test "a casting that was begun too hot is marked, going by the latest reading" {
 
 test "a pour can't have begun before its ladle's claim or after its report" {
   with_shift(Shift { molder, crew, head, .. } => {
-    (first, second) = (report(molder, small_mold()), report(molder, small_mold()))
+    (first, second) = (report_mold(molder), report_mold(molder))
     ladle = claim_fast_cooling(crew)
     wait(6s)
     (before, path) = (crew.get(ladle).body, "{ladle}/pours")
@@ -1012,7 +1020,7 @@ test "a pour can't have begun before its ladle's claim or after its report" {
 
 test "after the clock is set back, a crew can still report a pour at the time that it was given" {
   with_shift(Shift { molder, crew, head, .. } => {
-    only = report(molder, small_mold())
+    only = report_mold(molder)
     ladle = claim_ladle(crew)
     wait(300500ms)
     expect crew.post("{ladle}/replan", "").text_at("run.0.arrive_at") == "2027-03-01T09:06:00.000Z"
@@ -1026,7 +1034,7 @@ test "after the clock is set back, a crew can still report a pour at the time th
 
 test "the iron cools from a reading that follows a small step back of the clock" {
   with_shift(Shift { molder, crew, head, .. } => {
-    a = report(molder, quick_mold(min_c: 1440))
+    a = report_mold(molder, mold_json(min_c: 1440))
     wait(500ms)
     ladle = claim_ladle(crew, ladle_json(kg: 50))
     move_clock(-50s)
@@ -1040,7 +1048,7 @@ test "the iron cools from a reading that follows a small step back of the clock"
 
 test "a pour can have begun as early as a reading that the clock puts before the claim" {
   with_shift(Shift { molder, crew, head, .. } => {
-    a = report(molder, quick_mold())
+    a = report_mold(molder)
     wait(500ms)
     ladle = claim_ladle(crew, ladle_json(kg: 50))
     move_clock(-5m)
@@ -1060,10 +1068,10 @@ test "a pour can have begun as early as a reading that the clock puts before the
 fn story_after_step(shift: Shift, step: Duration, is_read: Bool, seconds: Int) -> List<Text> {
   Shift { molder, crew, head, .. } = shift
   molds = [
-    report(molder, quick_mold(wall_mm: 3, min_c: 1448)),
-    report(molder, quick_mold(wall_mm: 4, max_c: 1440)),
-    report(molder, quick_mold(min_c: 1440, x_m: 10)),
-    report(molder, quick_mold(min_c: 1446, x_m: 500)),
+    report_mold(molder, mold_json(wall_mm: 3, min_c: 1448)),
+    report_mold(molder, mold_json(wall_mm: 4, max_c: 1440)),
+    report_mold(molder, mold_json(min_c: 1440, x_m: 10)),
+    report_mold(molder, mold_json(min_c: 1446, x_m: 500)),
   ]
 
   wait(Clock.now().round_up(1s) - Clock.now() + 100ms)
@@ -1133,7 +1141,7 @@ fn ladle_weights(page: Reply) -> List<Text> {
 
 test "the supervisor sees the leftover metal of each grade, for any period" {
   with_shift(Shift { molder, crew, other_crew, head } => {
-    molds = List.filled_by(2, _ => report(molder, mold_json()))
+    molds = List.filled_by(2, _ => report_mold(molder, mold_json(kg: 40)))
     first = claim_ladle(crew)
     _ = crew.post("{first}/pours", pours_json([molds[0]]))
     _ = crew.post("{first}/close", `{"returned_kg":57,"spilled_kg":3}`)
@@ -1161,7 +1169,7 @@ test "the supervisor sees the leftover metal of each grade, for any period" {
 
 test "castings and ladles are listed in pages, with the newest ladle first" {
   with_shift(Shift { molder, crew, other_crew, head } => {
-    [a, b, c] = List.filled_by(3, _ => report(molder, quick_mold())) else panic("there are three")
+    [a, b, c] = List.filled_by(3, _ => report_mold(molder)) else panic("there are three")
     older = claim_ladle(crew, ladle_json(kg: 40))
     newer = claim_ladle(other_crew, ladle_json(kg: 20))
     expect other_crew.post("{newer}/pours", pours_json([c])).status() == 200
@@ -1187,8 +1195,8 @@ test "castings and ladles are listed in pages, with the newest ladle first" {
 
 test "an order books no iron, and keeps its molds for the ladle that it describes" {
   with_shift(Shift { molder, crew, head, .. } => {
-    a = report(molder, quick_mold(kg: 30, wall_mm: 3, min_c: 1420, x_m: 50))
-    b = report(molder, quick_mold(x_m: 50, y_m: 10))
+    a = report_mold(molder, mold_json(kg: 30, wall_mm: 3, min_c: 1420, x_m: 50))
+    b = report_mold(molder, mold_json(x_m: 50, y_m: 10))
     wait(500ms)
     order = crew.post("/taps", order_json())
     expect order.status() == 201 and order.text_at("status") == "open"
@@ -1202,7 +1210,7 @@ test "an order books no iron, and keeps its molds for the ladle that it describe
 
     kill()
     start([])
-    expect molder.get(tap_path(order)).body == order.body
+    expect molder.get(order_path(order)).body == order.body
     expect molder.get("/taps/nothing").status() == 404
     expect ids_in(molder.get("/molds?status=reserved")) == [a, b]
     expect ids_in(molder.get("/molds?status=ready")) == []
@@ -1218,20 +1226,20 @@ test "an order books no iron, and keeps its molds for the ladle that it describe
     ladle = crew.post("/ladles", ladle_json(kg: 50, celsius: 1430))
     expect run_of(ladle) == [a, b] and ladle.json_at("spare_kg") == "0.00"
     expect seconds_to_stops(ladle) == [60, 82]
-    claimed = crew.get(tap_path(order))
+    claimed = crew.get(order_path(order))
     expect claimed.text_at("status") == "claimed"
     expect claimed.text_at("ladle_id") == ladle.text_at("id")
     expect ids_in(molder.get("/molds?status=assigned")) == [a, b]
     expect not molder.get("/molds").contains("tap_id")
-    expect_refusal(crew.delete(tap_path(order)), "tap_ended")
+    expect_refusal(crew.delete(order_path(order)), "tap_ended")
   })
 }
 
 test "an order is for the thinnest mold that the furnace can reach, and not for the most iron" {
   (hottest_c, tapped_c) = each((1480, 1445), (1442, 1442), (1440, 1400))
   with_shift(Shift { molder, crew, .. } => {
-    (b, c) = (report(molder, quick_mold(kg: 25)), report(molder, quick_mold(kg: 25)))
-    a = report(molder, quick_mold(kg: 40, wall_mm: 3, min_c: 1441, max_c: 1470))
+    (b, c) = (report_mold(molder, mold_json(kg: 25)), report_mold(molder, mold_json(kg: 25)))
+    a = report_mold(molder, mold_json(kg: 40, wall_mm: 3, min_c: 1441, max_c: 1470))
     order = crew.post("/taps", order_json(kg: 50, hottest_c: hottest_c))
     if hottest_c == 1440 {
       expect_order(order, 50, tapped_c, [(b, 0), (c, 10)])
@@ -1242,47 +1250,51 @@ test "an order is for the thinnest mold that the furnace can reach, and not for 
 }
 
 test "an order is just hot enough for the crew's own pace and rate of cooling" {
-  (more, tapped_c, seconds) = each(
-    ("", 1415, 130),
-    (`,"cooling_c_per_min":5`, 1405, 130),
-    (`,"walk_m_per_min":25`, 1435, 250),
+  (body, tapped_c, seconds) = each(
+    (order_json(), 1415, 130),
+    (order_json(c_per_min: 5), 1405, 130),
+    (order_json(m_per_min: 25), 1435, 250),
   )
   with_shift(Shift { molder, crew, .. } => {
-    a = report(molder, quick_mold(wall_mm: 3, min_c: 1400))
-    b = report(molder, quick_mold(min_c: 1390, x_m: 100))
-    expect_order(crew.post("/taps", order_json(more: more)), 40, tapped_c, [(a, 0), (b, seconds)])
+    a = report_mold(molder, mold_json(wall_mm: 3, min_c: 1400))
+    b = report_mold(molder, mold_json(min_c: 1390, x_m: 100))
+    expect_order(crew.post("/taps", body), 40, tapped_c, [(a, 0), (b, seconds)])
   })
 }
 
 test "an order that makes no sense, or is a molder's, is refused" {
   with_shift(Shift { molder, crew, head, .. } => {
-    for _ in 0..2 { _ = report(molder, quick_mold()) }
+    for _ in 0..2 { _ = report_mold(molder) }
     for body in [
       order_json(hottest_c: 1399),
       order_json(hottest_c: 1501),
-      order_json(hottest_c: 2001).replace("1400", "1990"),
+      order_json(coolest_c: 1990, hottest_c: 2001),
       order_json(kg: 0),
       order_json(kg: 500_001),
-      order_json(more: `,"hold_seconds":0`),
-      order_json(more: `,"hold_seconds":3601`),
-      order_json(more: `,"cooling_c_per_min":0`),
-      order_json(more: `,"walk_m_per_min":601`),
-      order_json(more: `,"weight_kg":20`),
-      order_json().replace("FG260", "fg 260"),
-      order_json().replace(`"coolest_c":1400,`, ""),
+      order_json(hold_seconds: 0),
+      order_json(hold_seconds: 3601),
+      order_json(c_per_min: 0),
+      order_json(m_per_min: 601),
+      order_json(grade: "fg 260"),
+      // One has a field too many, and one has no `coolest_c`.
+      `{"grade":"FG260","capacity_kg":100,"coolest_c":1400,"hottest_c":1480,"weight_kg":20,`
+        + `"position":{"x_m":0,"y_m":0}}`,
+      `{"grade":"FG260","capacity_kg":100,"hottest_c":1480,"position":{"x_m":0,"y_m":0}}`,
     ] {
       expect crew.post("/taps", body).status() == 400
     }
 
     expect molder.post("/taps", order_json()).status() == 403
-    expect crew.post("/taps", order_json(20, 1500, `,"hold_seconds":3600`)).status() == 201
-    expect head.post("/taps", order_json(20, 1400, `,"hold_seconds":1`)).status() == 201
+    most = order_json(kg: 20, hottest_c: 1500, hold_seconds: 3600)
+    least = order_json(kg: 20, hottest_c: 1400, hold_seconds: 1)
+    expect crew.post("/taps", most).status() == 201
+    expect head.post("/taps", least).status() == 201
   })
 }
 
 test "no other order and no other account's ladle is given a mold while it's reserved" {
   with_shift(Shift { molder, crew, other_crew, .. } => {
-    molds = List.filled_by(3, _ => report(molder, quick_mold()))
+    molds = List.filled_by(3, _ => report_mold(molder))
     order = crew.post("/taps", order_json(kg: 40))
     expect_order(order, 40, 1400, [(molds[0], 0), (molds[1], 10)])
     expect_refusal(crew.post("/taps", order_json()), "tap_open")
@@ -1294,11 +1306,13 @@ test "no other order and no other account's ladle is given a mold while it's res
     expect_refusal(crew.post("/taps", order_json()), "tap_open")
     off_run = pours_json([molds[0]], `,"off_run":true`)
     expect_refusal(other_crew.post("{ladle}/pours", off_run), "in_another_run")
-    for stranger in [other_crew, molder] { expect stranger.delete(tap_path(order)).status() == 403 }
+    for stranger in [other_crew, molder] {
+      expect stranger.delete(order_path(order)).status() == 403
+    }
 
     kill()
     start([])
-    expect crew.delete(tap_path(order)).status() == 204
+    expect crew.delete(order_path(order)).status() == 204
     expect ids_in(molder.get("/molds?status=ready")) == molds[..2]
     expect run_of(other_crew.get(ladle)) == [molds[2]]
     expect run_of(other_crew.post("{ladle}/replan", "")) == molds
@@ -1307,8 +1321,8 @@ test "no other order and no other account's ladle is given a mold while it's res
 
 test "a supervisor can cancel an order, which then keeps its list and can't end again" {
   with_shift(Shift { molder, crew, other_crew, head } => {
-    only = report(molder, quick_mold())
-    path = tap_path(crew.post("/taps", order_json()))
+    only = report_mold(molder)
+    path = order_path(crew.post("/taps", order_json()))
     expect head.delete(path).status() == 204
     expect_refusal(crew.delete(path), "tap_ended")
     expect other_crew.delete(path).status() == 403
@@ -1325,10 +1339,10 @@ test "a supervisor can cancel an order, which then keeps its list and can't end 
 test "any claim ends its account's order, whose molds get no preference" {
   grade = each("FG260", "SG500/7")
   with_shift(Shift { molder, crew, .. } => {
-    (m1, m2) = (report(molder, quick_mold()), report(molder, quick_mold()))
+    (m1, m2) = (report_mold(molder), report_mold(molder))
     order = crew.post("/taps", order_json())
-    thin = report(molder, quick_mold(wall_mm: 3))
-    expect crew.get(tap_path(order)).body == order.body
+    thin = report_mold(molder, mold_json(wall_mm: 3))
+    expect crew.get(order_path(order)).body == order.body
 
     ladle = crew.post("/ladles", ladle_json(grade, kg: 40, celsius: 1400))
     ready = ids_in(molder.get("/molds?status=ready"))
@@ -1338,7 +1352,7 @@ test "any claim ends its account's order, whose molds get no preference" {
       expect run_of(ladle) == [] and ready == [m1, m2, thin]
     }
 
-    claimed = crew.get(tap_path(order))
+    claimed = crew.get(order_path(order))
     expect claimed.text_at("status") == "claimed"
     expect_order(claimed, 40, 1400, [(m1, 0), (m2, 10)])
   })
@@ -1346,16 +1360,16 @@ test "any claim ends its account's order, whose molds get no preference" {
 
 test "a crew can order while its last ladle is open, and that ladle isn't given the molds" {
   with_shift(Shift { molder, crew, .. } => {
-    m1 = report(molder, quick_mold())
+    m1 = report_mold(molder)
     ladle = claim_ladle(crew, ladle_json(kg: 20))
-    m2 = report(molder, quick_mold())
+    m2 = report_mold(molder)
     order = crew.post("/taps", order_json())
     expect_order(order, 20, 1400, [(m2, 0)])
     expect run_of(crew.get(ladle)) == [m1]
 
     tapped = ladle_json(kg: 20, celsius: 1400)
     expect_refusal(crew.post("/ladles", tapped), "ladle_open")
-    expect crew.get(tap_path(order)).text_at("status") == "open"
+    expect crew.get(order_path(order)).text_at("status") == "open"
     expect molder.delete("/molds/{m1}").status() == 204
     expect run_of(crew.post("{ladle}/replan", "")) == []
     expect crew.post("{ladle}/close", `{"returned_kg":20}`).status() == 200
@@ -1365,17 +1379,17 @@ test "a crew can order while its last ladle is open, and that ladle isn't given 
 
 test "a thinner mold that's freed by closing the last ladle can take an ordered one's place" {
   with_shift(Shift { molder, crew, .. } => {
-    a = report(molder, quick_mold(wall_mm: 4))
+    a = report_mold(molder, mold_json(wall_mm: 4))
     ladle = claim_ladle(crew, ladle_json(kg: 20))
     expect run_of(crew.get(ladle)) == [a]
-    b = report(molder, quick_mold())
+    b = report_mold(molder)
     order = crew.post("/taps", order_json(kg: 20))
     expect_order(order, 20, 1400, [(b, 0)])
 
     expect crew.post("{ladle}/close", `{"returned_kg":20}`).status() == 200
     expect run_of(crew.post("/ladles", ladle_json(kg: 20, celsius: 1400))) == [a]
     expect molder.get("/molds/{b}").text_at("status") == "ready"
-    claimed = crew.get(tap_path(order))
+    claimed = crew.get(order_path(order))
     expect claimed.text_at("status") == "claimed"
     expect_order(claimed, 20, 1400, [(b, 0)])
   })
@@ -1383,8 +1397,8 @@ test "a thinner mold that's freed by closing the last ladle can take an ordered 
 
 test "a mold that's withdrawn or poured just leaves its order" {
   with_shift(Shift { molder, crew, other_crew, head } => {
-    (m1, m2) = (report(molder, quick_mold()), report(molder, quick_mold()))
-    path = tap_path(crew.post("/taps", order_json()))
+    (m1, m2) = (report_mold(molder), report_mold(molder))
+    path = order_path(crew.post("/taps", order_json()))
     expect molder.delete("/molds/{m1}").status() == 204
     expect_order(crew.get(path), 40, 1400, [(m2, 10)])
 
@@ -1402,26 +1416,26 @@ test "a mold that's withdrawn or poured just leaves its order" {
 test "a crew can report a reserved mold only if its ladle has held it, whoever's order it is" {
   is_own_order = each(false, true)
   with_shift(Shift { molder, crew, other_crew, .. } => {
-    dropped = report(molder, quick_mold(min_c: 1420))
+    dropped = report_mold(molder, mold_json(min_c: 1420))
     ladle = claim_ladle(crew)
     expect run_of(crew.post("{ladle}/readings", `{"temperature_c":1415}`)) == []
-    never_held = report(molder, quick_mold())
+    never_held = report_mold(molder)
     orderer = if is_own_order { crew } else { other_crew }
     order = orderer.post("/taps", order_json())
     expect_order(order, 40, 1420, [(dropped, 0), (never_held, 10)])
 
     (path, off_run) = ("{ladle}/pours", `,"off_run":true`)
     expect_refusal(crew.post(path, pours_json([dropped, never_held], off_run)), "in_another_run")
-    expect crew.get(tap_path(order)).body == order.body
+    expect crew.get(order_path(order)).body == order.body
     expect crew.post(path, pours_json([dropped], off_run)).status() == 200
-    expect_order(crew.get(tap_path(order)), 40, 1420, [(never_held, 10)])
+    expect_order(crew.get(order_path(order)), 40, 1420, [(never_held, 10)])
   })
 }
 
 test "a crew that reports a reserved mold is told about the order, and not about a ladle" {
   with_shift(Shift { molder, crew, other_crew, .. } => {
     ladle = claim_ladle(crew, ladle_json(kg: 45))
-    a = report(molder, quick_mold())
+    a = report_mold(molder)
     expect_order(other_crew.post("/taps", order_json()), 20, 1400, [(a, 0)])
     refusal = crew.post("{ladle}/pours", pours_json([a], `,"off_run":true`))
     expect_refusal(refusal, "in_another_run")
@@ -1443,8 +1457,8 @@ fn pass_time(how: Passing, span: Duration) {
 test "an order lapses with nobody doing anything, and its molds are ready at once" {
   how = each(Passing.all)
   with_shift(Shift { molder, crew, .. } => {
-    only = report(molder, quick_mold())
-    id = crew.post("/taps", order_json(more: `,"hold_seconds":2`)).text_at("id")
+    only = report_mold(molder)
+    id = crew.post("/taps", order_json(hold_seconds: 2)).text_at("id")
     path = "/taps/{id}"
     pass_time(how, 3s)
     expect crew.get(path).text_at("status") == "lapsed"
@@ -1465,9 +1479,9 @@ test "an order lapses with nobody doing anything, and its molds are ready at onc
 
 test "an order lapses just when it said that it would, and stays so if the clock is set back" {
   with_shift(Shift { molder, crew, .. } => {
-    only = report(molder, quick_mold())
+    only = report_mold(molder)
     wait(500ms)
-    path = tap_path(crew.post("/taps", order_json()))
+    path = order_path(crew.post("/taps", order_json()))
     wait(599400ms)
     expect crew.get(path).text_at("status") == "open"
     wait(200ms)
@@ -1483,11 +1497,13 @@ test "an order lapses just when it said that it would, and stays so if the clock
 test "a claim just after a small step back of the clock ends an order, unless that had lapsed" {
   (seconds, status) = each((99, "claimed"), (101, "lapsed"))
   with_shift(Shift { molder, crew, .. } => {
-    only = report(molder, quick_mold())
+    only = report_mold(molder)
     wait(500ms)
-    path = tap_path(crew.post("/taps", order_json(more: `,"hold_seconds":100`)))
+    path = order_path(crew.post("/taps", order_json(hold_seconds: 100)))
     move_clock(seconds * 1s)
-    _ = report(molder, mold_json(grade: "SG500/7"))  // The store's time stands at its last change.
+
+    // The store's time stands at its last change.
+    _ = report_mold(molder, mold_json(grade: "SG500/7"))
     move_clock(-50s)
     expect run_of(crew.post("/ladles", ladle_json())) == [only]
     expect crew.get(path).text_at("status") == status
@@ -1499,8 +1515,8 @@ type AfterLapse = withdraw | replan | pour | own_claim
 test "whatever comes next finds a lapsed order's mold free, and leaves that order as it was" {
   (how, next) = (each(Passing.all), each(AfterLapse.all))
   with_shift(Shift { molder, crew, other_crew, .. } => {
-    only = report(molder, quick_mold())
-    path = tap_path(crew.post("/taps", order_json(more: `,"hold_seconds":100`)))
+    only = report_mold(molder)
+    path = order_path(crew.post("/taps", order_json(hold_seconds: 100)))
     ladle = claim_ladle(other_crew)
     pass_time(how, 101s)
     match next {
@@ -1522,15 +1538,15 @@ test "whatever comes next finds a lapsed order's mold free, and leaves that orde
 
 test "orders are listed newest first, in pages and by status" {
   with_shift(Shift { molder, crew, other_crew, head } => {
-    for _ in 0..3 { _ = report(molder, quick_mold()) }
-    lapsed = crew.post("/taps", order_json(20, more: `,"hold_seconds":1`)).text_at("id")
-    older = head.post("/taps", order_json(20)).text_at("id")
+    for _ in 0..3 { _ = report_mold(molder) }
+    lapsed = crew.post("/taps", order_json(kg: 20, hold_seconds: 1)).text_at("id")
+    older = head.post("/taps", order_json(kg: 20)).text_at("id")
     wait(2s)
-    cancelled = crew.post("/taps", order_json(20)).text_at("id")
+    cancelled = crew.post("/taps", order_json(kg: 20)).text_at("id")
     expect crew.delete("/taps/{cancelled}").status() == 204
-    claimed = crew.post("/taps", order_json(20)).text_at("id")
+    claimed = crew.post("/taps", order_json(kg: 20)).text_at("id")
     _ = claim_ladle(crew, ladle_json(kg: 20))
-    newer = other_crew.post("/taps", order_json(20))
+    newer = other_crew.post("/taps", order_json(kg: 20))
 
     first = molder.get("/taps?limit=3")
     second = molder.get("/taps?limit=3&cursor={first.text_at("next")}")
@@ -1553,10 +1569,10 @@ test "orders are listed newest first, in pages and by status" {
 
 test "crews that order and claim at the same time never get the same mold" {
   with_shift(Shift { molder, crew, other_crew, head } => {
-    molds = List.filled_by(5, _ => report(molder, quick_mold()))
+    molds = List.filled_by(5, _ => report_mold(molder))
     replies = simulate(only: [], () => tasks.map_index(4, i => match i {
-      0 | 1 => crew.post("/taps", order_json(40))
-      2 => other_crew.with_header("idempotency-key", "k").post("/taps", order_json(40))
+      0 | 1 => crew.post("/taps", order_json(kg: 40))
+      2 => other_crew.with_header("idempotency-key", "k").post("/taps", order_json(kg: 40))
       else => head.post("/ladles", ladle_json(kg: 20))
     }))
 
@@ -1575,7 +1591,7 @@ fn keep_busy(head: TestClient, how: Bustle, molds: [Text], ladle: Str) {
   _ = tasks.map_index(80, max_tasks: 80, i => {
     wait(i * 100ms)
     reply = match how {
-      :reporting => head.post("/molds", quick_mold(wall_mm: 199 - i))
+      :reporting => head.post("/molds", mold_json(wall_mm: 199 - i))
       :withdrawing => head.delete("/molds/{molds[i]}")
       :pouring => head.post("{ladle}/pours", pours_json([molds[i]], `,"kg":0.01,"off_run":true`))
       :planning => {
@@ -1592,9 +1608,8 @@ test "an order is answered in a few seconds, whatever other people keep doing" {
   how = each(Bustle.all)
   set_time_limit(2m)
   with_shift(Shift { molder, crew, other_crew, head } => {
-    slow_cooling = ladle_json(kg: 1).replace(`"grade"`, `"cooling_c_per_min":1,"grade"`)
-    ladle = claim_ladle(other_crew, slow_cooling)
-    molds = List.filled_by(82, _ => report(molder, quick_mold(wall_mm: 200)))
+    ladle = claim_ladle(other_crew, ladle_json(kg: 1, c_per_min: 1))
+    molds = List.filled_by(82, _ => report_mold(molder, mold_json(wall_mm: 200)))
 
     // A scene's work takes no time. With a slow disk, what an order reads is still out of date.
     set_disk_fault(:slow(250ms))
@@ -1613,9 +1628,9 @@ test "an order is answered in a few seconds, whatever other people keep doing" {
 
 test "orders that want the same molds take turns, and each gets its own temperature" {
   with_shift(Shift { molder, crew, other_crew, head } => {
-    thinnest = report(molder, quick_mold(wall_mm: 3, min_c: 1420))
-    thin = report(molder, quick_mold(wall_mm: 4, min_c: 1450))
-    thick = report(molder, quick_mold())
+    thinnest = report_mold(molder, mold_json(wall_mm: 3, min_c: 1420))
+    thin = report_mold(molder, mold_json(wall_mm: 4, min_c: 1450))
+    thick = report_mold(molder)
     crews = [crew, other_crew, head]
     orders = simulate(only: [], () => tasks.map(crews, it => it.post("/taps", order_json(kg: 20))))
     expect orders.map(it => (it.int_at("temperature_c"), it.text_at("molds.0.mold_id"))).sorted()
@@ -1625,8 +1640,8 @@ test "orders that want the same molds take turns, and each gets its own temperat
 
 test "when a claim races with a cancellation, the order ends in just one way" {
   with_shift(Shift { molder, crew, head, .. } => {
-    only = report(molder, quick_mold())
-    path = tap_path(crew.post("/taps", order_json()))
+    only = report_mold(molder)
+    path = order_path(crew.post("/taps", order_json()))
     replies = simulate(only: [], () => tasks.map_index(2, i => {
       if i == 0 { crew.post("/ladles", ladle_json()) } else { head.delete(path) }
     }))
@@ -1645,7 +1660,7 @@ test "when a claim races with a cancellation, the order ends in just one way" {
 
 test "a correction's extra iron is spare until the crew's next report" {
   with_shift(Shift { molder, crew, .. } => {
-    molds = List.filled_by(3, _ => report(molder, quick_mold()))
+    molds = List.filled_by(3, _ => report_mold(molder))
     ladle = claim_ladle(crew, ladle_json(kg: 45))
     before = crew.get(ladle)
     expect_weights(before, claimed: "45.00", weight: "45.00", remaining: "45.00", spare: "5.00")
@@ -1664,7 +1679,7 @@ test "a correction's extra iron is spare until the crew's next report" {
 
 test "a supervisor can correct a weight, and the leftovers go by that" {
   with_shift(Shift { molder, crew, head, .. } => {
-    molds = List.filled_by(2, _ => report(molder, quick_mold()))
+    molds = List.filled_by(2, _ => report_mold(molder))
     ladle = claim_ladle(crew)
     before = crew.get(ladle)
     after = correct(head, ladle, "80.5")
@@ -1678,7 +1693,7 @@ test "a supervisor can correct a weight, and the leftovers go by that" {
 
 test "a ladle that held more than was claimed can be closed once it's corrected" {
   with_shift(Shift { molder, crew, head, .. } => {
-    only = report(molder, quick_mold())
+    only = report_mold(molder)
     ladle = claim_ladle(crew, ladle_json(kg: 50))
     expect crew.post("{ladle}/pours", pours_json([only])).status() == 200
     expect crew.post("{ladle}/spills", `{"kg":2}`).status() == 200
@@ -1712,8 +1727,8 @@ test "the last correction stands, even after a restart" {
 
 test "a correction leaves the ladle's order as it was" {
   with_shift(Shift { molder, crew, .. } => {
-    (m1, m2) = (report(molder, quick_mold()), report(molder, quick_mold()))
-    order = tap_path(crew.post("/taps", order_json()))
+    (m1, m2) = (report_mold(molder), report_mold(molder))
+    order = order_path(crew.post("/taps", order_json()))
     after = correct(crew, claim_ladle(crew, ladle_json(kg: 40, celsius: 1400)), "42")
     expect run_of(after) == [m1, m2] and seconds_to_stops(after) == [0, 10]
     expect after.json_at("spare_kg") == "2.00"
@@ -1753,7 +1768,7 @@ test "a correction that's sent again with its key doesn't undo a later one" {
 
 test "a correction can't be less than what's been poured and spilled" {
   with_shift(Shift { molder, crew, .. } => {
-    molds = List.filled_by(2, _ => report(molder, quick_mold()))
+    molds = List.filled_by(2, _ => report_mold(molder))
     ladle = claim_ladle(crew, ladle_json(kg: 50))
     expect crew.post("{ladle}/pours", pours_json([molds[0]])).status() == 200
     before = crew.post("{ladle}/spills", `{"kg":2}`).body
@@ -1771,11 +1786,11 @@ test "a correction can't be less than what's been poured and spilled" {
 test "a correction drops the thickest stop that it can't fill, and the crew can still report that" {
   with_shift(Shift { molder, crew, other_crew, head } => {
     // The thick mold fills the wait for the thin one, and the crew is 12 seconds from it.
-    thick = report(molder, quick_mold(x_m: 10))
-    thin = report(molder, quick_mold(20, 3, max_c: 1440))
+    thick = report_mold(molder, mold_json(x_m: 10))
+    thin = report_mold(molder, mold_json(wall_mm: 3, max_c: 1440))
     ladle = claim_ladle(crew, ladle_json(kg: 40))
     expect run_of(crew.get(ladle)) == [thick, thin]
-    light = report(molder, quick_mold(kg: 5, wall_mm: 20))
+    light = report_mold(molder, mold_json(kg: 5, wall_mm: 20))
 
     wait(2s)
     lighter = correct(head, ladle, "39.99")
@@ -1793,8 +1808,8 @@ test "a correction drops the thickest stop that it can't fill, and the crew can 
 
 test "a correction doesn't free a mold that the crew may have filled, even for a thinner one" {
   with_shift(Shift { molder, crew, other_crew, head } => {
-    a = report(molder, mold_json(kg: 20, min_c: 1380, max_c: 1460, pour_seconds: 2))
-    b = report(molder, quick_mold(wall_mm: 4, max_c: 1430))
+    a = report_mold(molder, mold_json(pour_seconds: 2))
+    b = report_mold(molder, mold_json(wall_mm: 4, max_c: 1430))
     wait(500ms)
     ladle = claim_ladle(crew, ladle_json(kg: 45))
     expect run_of(crew.get(ladle)) == [a, b] and seconds_to_stops(crew.get(ladle)) == [0, 120]
@@ -1812,8 +1827,8 @@ test "a correction doesn't free a mold that the crew may have filled, even for a
 
 test "a correction keeps an overdue stop ahead of a thinner one, until the crew replans" {
   with_shift(Shift { molder, crew, .. } => {
-    a = report(molder, quick_mold(min_c: 1450))
-    b = report(molder, quick_mold(wall_mm: 4, max_c: 1430))
+    a = report_mold(molder, mold_json(min_c: 1450))
+    b = report_mold(molder, mold_json(wall_mm: 4, max_c: 1430))
     wait(500ms)
     ladle = claim_ladle(crew, ladle_json(kg: 45))
     expect run_of(crew.get(ladle)) == [a, b] and seconds_to_stops(crew.get(ladle)) == [0, 120]
@@ -1836,9 +1851,9 @@ test "a correction serves each stop first from the second of its arrival, earlie
   )
 
   with_shift(Shift { molder, crew, head, .. } => {
-    a = report(molder, mold_json(kg: 20, min_c: 1380, max_c: 1460, x_m: 10, pour_seconds: 2))
-    c = report(molder, mold_json("hub", "FG260", 20, 6, 1380, 1447, x_m: 10, pour_seconds: 2))
-    b = report(molder, quick_mold(wall_mm: 4, max_c: 1430))
+    a = report_mold(molder, mold_json(x_m: 10, pour_seconds: 2))
+    c = report_mold(molder, mold_json(wall_mm: 6, max_c: 1447, x_m: 10, pour_seconds: 2))
+    b = report_mold(molder, mold_json(wall_mm: 4, max_c: 1430))
     wait(500ms)
     ladle = claim_ladle(crew, ladle_json(kg: 65))
     planned = crew.get(ladle)
@@ -1851,7 +1866,7 @@ test "a correction serves each stop first from the second of its arrival, earlie
 
 test "when a correction races with a pour and a claim, the iron and the mold are only used once" {
   with_shift(Shift { molder, crew, other_crew, head } => {
-    only = report(molder, quick_mold())
+    only = report_mold(molder)
     ladle = claim_ladle(crew, ladle_json(kg: 20))
     replies = simulate(only: [], () => tasks.map_index(3, i => match i {
       0 => correct(head, ladle, "19")
@@ -1890,7 +1905,7 @@ test "nobody but its crew or a supervisor can report on a ladle" {
 // This runs many times, each with a crash, a power loss or a disk fault at another point.
 test "whatever fails, an acknowledged report is kept, and a retry books its iron once" {
   with_shift(Shift { molder, crew, head, .. } => {
-    poured = report(molder, mold_json())
+    poured = report_mold(molder, mold_json(kg: 40))
     ladle = claim_ladle(crew)
     pour = crew.with_header("idempotency-key", "pour")
     spill = crew.with_header("idempotency-key", "spill")
@@ -1912,9 +1927,8 @@ test "whatever fails, an acknowledged report is kept, and a retry books its iron
 
 test "whatever fails, an acknowledged order is kept, and a retry places or cancels it once" {
   with_shift(Shift { molder, crew, .. } => {
-    only = report(molder, quick_mold())
-    (orderer, body) =
-      (crew.with_header("idempotency-key", "tap"), order_json(more: `,"hold_seconds":3600`))
+    only = report_mold(molder)
+    (orderer, body) = (crew.with_header("idempotency-key", "tap"), order_json(hold_seconds: 3600))
     first = simulate(() => orderer.post("/taps", body))
 
     saved = ids_in(crew.get("/taps"))
@@ -1924,13 +1938,13 @@ test "whatever fails, an acknowledged order is kept, and a retry places or cance
     retry = orderer.post("/taps", body)
     expect retry.status() == 201 and ids_in(crew.get("/taps")) == [retry.text_at("id")]
     canceller = crew.with_header("idempotency-key", "cancel")
-    for _ in 0..2 { expect canceller.delete(tap_path(retry)).status() == 204 }
+    for _ in 0..2 { expect canceller.delete(order_path(retry)).status() == 204 }
   })
 }
 
 test "whatever fails, an acknowledged correction is kept, along with the cut in its run" {
   with_shift(Shift { molder, crew, .. } => {
-    molds = List.filled_by(2, _ => report(molder, quick_mold()))
+    molds = List.filled_by(2, _ => report_mold(molder))
     ladle = claim_ladle(crew, ladle_json(kg: 40))
     keyed = crew.with_header("idempotency-key", "weight")
     first = simulate(() => correct(keyed, ladle, "25"))
@@ -1951,10 +1965,10 @@ test "whatever fails, an acknowledged correction is kept, along with the cut in 
 fn set_up_team(name: Str) -> Customer {
   head = log_in("head")
   (molder, crew) = (hire(head, "{name}-molder", "molder"), hire(head, "{name}-crew", "crew"))
-  molds = List.filled_by(5, _ => report(molder, mold_json(part: "{name} casing")))
+  molds = List.filled_by(5, _ => report_mold(molder, mold_json(kg: 40, part: "{name} casing")))
   _ = molder.delete("/molds/{molds[4]}")
   for _ in 0..2 {
-    _ = report(molder, mold_json(part: "{name} hub", grade: "SG500/7"))
+    _ = report_mold(molder, mold_json("SG500/7", kg: 40, part: "{name} hub"))
   }
 
   // Both ladles are left with 99 kg, so that a copy of this close can work on the open one.
@@ -1968,8 +1982,8 @@ fn set_up_team(name: Str) -> Customer {
   _ = crew.post("{ladle}/replan", "")
   _ = crew.post("{ladle}/replan", `{"position":{"x_m":5,"y_m":0}}`)
   _ = crew.delete("/molds/{molds[1]}")
-  ductile = order_json(kg: 40).replace("FG260", "SG500/7")
-  _ = crew.delete(tap_path(crew.post("/taps", ductile)))
+  ductile = order_json("SG500/7", kg: 40)
+  _ = crew.delete(order_path(crew.post("/taps", ductile)))
   _ = crew.post("/taps", ductile)
   Customer {
     people: [crew, molder],

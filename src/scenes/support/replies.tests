@@ -29,7 +29,7 @@ pub fn expect_weights(ladle: Reply, claimed: Str, weight: Str, remaining: Str, s
   expect ladle.json_at("remaining_kg") == remaining and ladle.json_at("spare_kg") == spare
 }
 
-pub fn tap_path(order: Reply) -> Text { "/taps/{order.text_at("id")}" }
+pub fn order_path(order: Reply) -> Text { "/taps/{order.text_at("id")}" }
 
 // Each mold comes with its `after_seconds`.
 pub fn expect_order(order: Reply, kg: Int, celsius: Int, molds: [(Str, Int)]) {

@@ -1,4 +1,6 @@
-// Builds the requests that the scenes send.
+// The one way to build each request that the scenes send. Only a body that has to be misshapen, or
+// whose exact text matters, is written out in its test. An optional field is only sent if it's
+// given.
 import json
 import server/scenarios { Reply, TestClient }
 
@@ -6,16 +8,19 @@ pub fn person_json(name: Str, role: Str) -> Text {
   json.object().put("name", name).put("password", "{name} password").put("role", role).finish()
 }
 
+fn position(x_m: Int, y_m: Int) -> json.Writer { json.object().put("x_m", x_m).put("y_m", y_m) }
+
+// Weights are floats here, so that a test can send one that the server has to refuse.
 pub fn mold_json(
-  part: Str = "pump casing",
   grade: Str = "FG260",
-  kg: Int = 40,
+  kg: F64 = 20,
   wall_mm: Int = 10,
-  min_c: Int = 1350,
-  max_c: Int = 1450,
+  min_c: Int = 1380,
+  max_c: Int = 1460,
   x_m: Int = 0,
-  pour_seconds: Int = 30,
   y_m: Int = 0,
+  pour_seconds: Int = 10,
+  part: Str = "hub",
 ) -> Text {
   json.object()
     .put("part", part)
@@ -25,49 +30,61 @@ pub fn mold_json(
     .put("max_c", max_c)
     .put("wall_mm", wall_mm)
     .put("pour_seconds", pour_seconds)
-    .object("position", json.object().put("x_m", x_m).put("y_m", y_m))
+    .object("position", position(x_m, y_m))
     .finish()
-}
-
-// A mold that takes 20 kg and one second.
-pub fn small_mold(wall_mm: Int = 10, min_c: Int = 1380, max_c: Int = 1460, x_m: Int = 0) -> Text {
-  mold_json(kg: 20, wall_mm: wall_mm, min_c: min_c, max_c: max_c, x_m: x_m, pour_seconds: 1)
-}
-
-// A mold that takes 10 seconds.
-pub fn quick_mold(
-  kg: Int = 20,
-  wall_mm: Int = 10,
-  min_c: Int = 1380,
-  max_c: Int = 1460,
-  x_m: Int = 0,
-  y_m: Int = 0,
-) -> Text {
-  mold_json("hub", "FG260", kg, wall_mm, min_c, max_c, x_m, pour_seconds: 10, y_m: y_m)
 }
 
 // Returns the new mold's id.
-pub fn report(molder: TestClient, body: Str) -> Text { molder.post("/molds", body).text_at("id") }
-
-// `more` is added to the order's fields.
-pub fn order_json(kg: Int = 100, hottest_c: Int = 1480, more: Str = "") -> Text {
-  `{"grade":"FG260","position":{"x_m":0,"y_m":0},"coolest_c":1400,`
-    + "\"hottest_c\":{hottest_c},\"capacity_kg\":{kg}{more}}"
+pub fn report_mold(molder: TestClient, body: Str = mold_json()) -> Text {
+  molder.post("/molds", body).text_at("id")
 }
 
-// A ladle that loses a degree every 6 seconds, and is carried 50 metres a minute.
-pub fn ladle_json(grade: Str = "FG260", kg: Int = 100, celsius: Int = 1450) -> Text {
-  json.object()
+// At the server's usual rates, a ladle loses a degree every 6 seconds, and goes 50 metres a minute.
+pub fn ladle_json(
+  grade: Str = "FG260",
+  kg: F64 = 100,
+  celsius: Int = 1450,
+  x_m: Int = 0,
+  y_m: Int = 0,
+  c_per_min: F64? = none,
+  m_per_min: Int? = none,
+  label: Str? = none,
+) -> Text {
+  var body = json.object()
     .put("grade", grade)
     .put("weight_kg", kg)
     .put("temperature_c", celsius)
-    .object("position", json.object().put("x_m", 0).put("y_m", 0))
-    .finish()
+    .object("position", position(x_m, y_m))
+  if c_per_min is some(rate) { body = body.put("cooling_c_per_min", rate) }
+  if m_per_min is some(pace) { body = body.put("walk_m_per_min", pace) }
+  if label is some(text) { body = body.put("label", text) }
+  body.finish()
 }
 
 // Returns the path of the crew's new ladle.
 pub fn claim_ladle(crew: TestClient, body: Str = ladle_json()) -> Text {
   "/ladles/{crew.post("/ladles", body).text_at("id")}"
+}
+
+pub fn order_json(
+  grade: Str = "FG260",
+  kg: F64 = 100,
+  coolest_c: Int = 1400,
+  hottest_c: Int = 1480,
+  c_per_min: F64? = none,
+  m_per_min: Int? = none,
+  hold_seconds: Int? = none,
+) -> Text {
+  var body = json.object()
+    .put("grade", grade)
+    .put("capacity_kg", kg)
+    .put("coolest_c", coolest_c)
+    .put("hottest_c", hottest_c)
+    .object("position", position(0, 0))
+  if c_per_min is some(rate) { body = body.put("cooling_c_per_min", rate) }
+  if m_per_min is some(pace) { body = body.put("walk_m_per_min", pace) }
+  if hold_seconds is some(seconds) { body = body.put("hold_seconds", seconds) }
+  body.finish()
 }
 
 // `more` is added to each pour's fields.

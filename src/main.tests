@@ -13,10 +13,10 @@ import ./scenes/support/replies {
   order_path,
 }
 import ./scenes/support/requests {
-  claim_ladle, correct, ladle_json, mold_json, order_json, person_json, pours_json, report_mold,
-  timed_pours_json,
+  claim_ladle, close_ladle, correct_weight, ladle_json, mold_json, order_json, person_json, pour,
+  replan, report_mold, report_pours, report_reading, report_spill,
 }
-import ./scenes/support/setup { Shift, hire, log_in, try_login, with_shift }
+import ./scenes/support/setup { Shift, hire, log_in, today_at, try_login, with_shift }
 import ./small_floors
 
 with scenarios
@@ -185,7 +185,7 @@ test "logging out ends one session, and the crew's other can still close its lad
     ladle = claim_ladle(crew, ladle_json(kg: 50))
     expect crew.post("/logout", "").status() == 204
     expect crew.get(ladle).status() == 401
-    expect second_session.post("{ladle}/close", `{"returned_kg":50}`).status() == 200
+    expect close_ladle(second_session, ladle, returned_kg: 50).status() == 200
   })
 }
 
@@ -203,9 +203,9 @@ test "a disabled crew keeps its molds until a supervisor closes its ladle and ca
     other_ladle = claim_ladle(other_crew, ladle_json(kg: 50))
     expect run_of(other_crew.get(other_ladle)) == []
 
-    expect head.post("{ladle}/close", `{"returned_kg":20}`).status() == 200
+    expect close_ladle(head, ladle, returned_kg: 20).status() == 200
     expect head.delete(order_path(order)).status() == 204
-    expect run_of(other_crew.post("{other_ladle}/replan", "")) == [a, b]
+    expect run_of(replan(other_crew, other_ladle)) == [a, b]
   })
 }
 
@@ -259,7 +259,7 @@ test "a mold can't ask for iron that would be solid" {
 
     // A ladle's own temperatures have no such floor.
     ladle = claim_ladle(head, ladle_json(celsius: 0))
-    expect head.post("{ladle}/readings", `{"temperature_c":145}`).status() == 200
+    expect report_reading(head, ladle, 145).status() == 200
   })
 }
 
@@ -350,7 +350,7 @@ test "a mold and a ladle are stored, planned and shown just as they were reporte
         + `"pour_by":"2027-03-01T09:11:00.000Z","is_overdue":false}`
 
     wait(1m)
-    closed = crew.post("{path}/close", `{"returned_kg":30}`)
+    closed = close_ladle(crew, path, returned_kg: 30)
     expect closed.text_at("claimed_at").starts_with("2027-03-01T09:01:00")
     expect closed.text_at("closed_at").starts_with("2027-03-01T09:02:00")
   })
@@ -383,7 +383,7 @@ test "a pour makes a casting, and the run goes on from that mold" {
     second = report_mold(molder, mold_json(x_m: 75))
     ladle = claim_ladle(crew)
     wait(100s)
-    after = crew.post("{ladle}/pours", pours_json([first]))
+    after = report_pours(crew, ladle, [pour(first)])
     expect after.json_at("poured_kg") == "40.00" and after.json_at("remaining_kg") == "60.00"
     expect run_of(after) == [second]
     expect after.text_at("run.0.arrive_at") == "2027-03-01T09:03:10.000Z"
@@ -392,7 +392,7 @@ test "a pour makes a casting, and the run goes on from that mold" {
     expect casting.text_at("status") == "poured"
     expect casting.text_at("ladle_id") == after.text_at("id")
     expect molder.get("/molds?status=poured").text_at("items.0.id") == first
-    expect_refusal(crew.post("{ladle}/pours", pours_json([first])), "not_waiting")
+    expect_refusal(report_pours(crew, ladle, [pour(first)]), "not_waiting")
     expect_refusal(molder.delete("/molds/{first}"), "already_poured")
   })
 }
@@ -414,7 +414,7 @@ test "a crew that has to wait for the thinnest mold pours the next thinnest befo
     for seconds in [31s, 60s] {
       next = run_of(crew.get(ladle))[0]
       wait(seconds)
-      expect crew.post("{ladle}/pours", pours_json([next])).status() == 200
+      expect report_pours(crew, ladle, [pour(next)]).status() == 200
     }
 
     for id in [thin, thinnest] {
@@ -430,7 +430,7 @@ test "a mold that takes more than its weight can cost the next one its place" {
     (first, second) =
       (report_mold(molder, mold_json(kg: 40)), report_mold(molder, mold_json(kg: 40)))
     ladle = claim_ladle(crew)
-    expect run_of(crew.post("{ladle}/pours", pours_json([first], `,"kg":60.01`))) == []
+    expect run_of(report_pours(crew, ladle, [pour(first, kg: 60.01)])) == []
     expect molder.get("/molds/{second}").text_at("status") == "ready"
   })
 }
@@ -440,20 +440,23 @@ test "a report with one bad pour saves none of them" {
     molds = List.filled_by(3, _ => report_mold(molder, mold_json(kg: 40)))
     ductile = report_mold(molder, mold_json(grade: "SG500/7"))
     ladle = claim_ladle(crew)
-    (before, path) = (crew.get(ladle).body, "{ladle}/pours")
-    expect_refusal(crew.post(path, pours_json([molds[0], molds[2]])), "not_in_run")
-    expect_refusal(crew.post(path, pours_json([molds[0], molds[0]])), "not_waiting")
-    expect_refusal(crew.post(path, pours_json([molds[0], "nothing"])), "unknown_mold")
-    expect_refusal(crew.post(path, pours_json([ductile], `,"off_run":true`)), "wrong_grade")
-    both = [Str(molds[0]), molds[1]]
-    expect_refusal(crew.post(path, pours_json(both, `,"kg":50.01`)), "not_enough_iron")
-    expect crew.post(path, pours_json([])).status() == 400
+    before = crew.get(ladle).body
+    expect_refusal(report_pours(crew, ladle, [pour(molds[0]), pour(molds[2])]), "not_in_run")
+    expect_refusal(report_pours(crew, ladle, [pour(molds[0]), pour(molds[0])]), "not_waiting")
+    expect_refusal(report_pours(crew, ladle, [pour(molds[0]), pour("nothing")]), "unknown_mold")
+    expect_refusal(report_pours(crew, ladle, [pour(ductile, off_run: true)]), "wrong_grade")
+    expect_refusal(
+      report_pours(crew, ladle, [pour(molds[0], kg: 50.01), pour(molds[1], kg: 50.01)]),
+      "not_enough_iron",
+    )
+    expect report_pours(crew, ladle, []).status() == 400
     for stranger in [molder, other_crew] {
-      expect stranger.post(path, pours_json(both)).status() == 403
+      expect report_pours(stranger, ladle, [pour(molds[0]), pour(molds[1])]).status() == 403
     }
 
     expect crew.get(ladle).body == before
-    expect head.post(path, pours_json(both)).json_at("poured_kg") == "80.00"
+    expect report_pours(head, ladle, [pour(molds[0]), pour(molds[1])]).json_at("poured_kg")
+      == "80.00"
   })
 }
 
@@ -462,23 +465,23 @@ test "a report with several faults is refused for the first fault of its first b
     e = report_mold(molder)
     expect run_of(other_crew.post("/ladles", ladle_json(kg: 20))) == [e]
     wait(500ms)
-    path = "{claim_ladle(crew, ladle_json(kg: 50))}/pours"
+    ladle = claim_ladle(crew, ladle_json(kg: 50))
     d = report_mold(molder, mold_json(grade: "SG500/7"))
     r = report_mold(molder)
 
     // Each of these is also too heavy, and begins a second before the claim.
-    faults = `,"kg":60,"began_at":"2027-03-01T09:00:59Z"`
-    for (id, more, code) in [
-      (d, "", "wrong_grade"),
-      (e, "", "not_in_run"),
-      (e, `,"off_run":true`, "in_another_run"),
-      (r, `,"off_run":true`, "bad_time"),
+    for (id, off_run, code) in [
+      (d, false, "wrong_grade"),
+      (e, false, "not_in_run"),
+      (e, true, "in_another_run"),
+      (r, true, "bad_time"),
     ] {
-      expect_refusal(crew.post(path, pours_json([id], faults + more)), code)
+      faulty = pour(id, kg: 60, off_run: off_run, began_at: today_at("09:00:59"))
+      expect_refusal(report_pours(crew, ladle, [faulty]), code)
     }
 
-    too_heavy_first = pours_json([r, "nothing"], `,"kg":60,"off_run":true`)
-    expect_refusal(crew.post(path, too_heavy_first), "not_enough_iron")
+    too_heavy = pour(r, kg: 60, off_run: true)
+    expect_refusal(report_pours(crew, ladle, [too_heavy, pour("nothing")]), "not_enough_iron")
     expect head.get("/castings").int_at("items.size") == 0
   })
 }
@@ -487,7 +490,7 @@ test "a mold that was filled off the run is recorded, and no other crew goes to 
   with_shift(Shift { molder, crew, other_crew, .. } => {
     ladle = claim_ladle(crew)
     filled = report_mold(molder)
-    after = crew.post("{ladle}/pours", pours_json([filled], `,"off_run":true`))
+    after = report_pours(crew, ladle, [pour(filled, off_run: true)])
     expect molder.get("/molds/{filled}").text_at("ladle_id") == after.text_at("id")
     expect run_of(other_crew.post("/ladles", ladle_json())) == []
   })
@@ -498,7 +501,7 @@ test "a mold that was filled off the run is recorded, and no other crew goes to 
 fn hand_over_mold(shift: Shift) -> (Text, Text, Text) {
   dropped = report_mold(shift.molder, mold_json(min_c: 1420))
   ladle = claim_ladle(shift.crew)
-  expect run_of(shift.crew.post("{ladle}/readings", `{"temperature_c":1415}`)) == []
+  expect run_of(report_reading(shift.crew, ladle, 1415)) == []
   other_ladle = claim_ladle(shift.other_crew)
   expect run_of(shift.other_crew.get(other_ladle)) == [dropped]
   (dropped, ladle, other_ladle)
@@ -509,9 +512,8 @@ test "a crew can report a mold that was dropped from its run and given to anothe
     (dropped, ladle, other_ladle) = hand_over_mold(shift)
     kill()
     start([])
-    path = "{ladle}/pours"
-    expect_refusal(shift.crew.post(path, pours_json([dropped])), "not_in_run")
-    expect shift.crew.post(path, pours_json([dropped], `,"off_run":true`)).status() == 200
+    expect_refusal(report_pours(shift.crew, ladle, [pour(dropped)]), "not_in_run")
+    expect report_pours(shift.crew, ladle, [pour(dropped, off_run: true)]).status() == 200
     expect source_of_casting(shift.head) == ladle
     expect run_of(shift.other_crew.get(other_ladle)) == []
   })
@@ -520,10 +522,10 @@ test "a crew can report a mold that was dropped from its run and given to anothe
 test "a crew can't report another's mold because its last ladle held it" {
   with_shift(shift => {
     (dropped, ladle, _) = hand_over_mold(shift)
-    expect shift.crew.post("{ladle}/close", `{"returned_kg":100}`).status() == 200
-    path = "{claim_ladle(shift.crew)}/pours"
+    expect close_ladle(shift.crew, ladle, returned_kg: 100).status() == 200
+    next_ladle = claim_ladle(shift.crew)
     expect_refusal(
-      shift.crew.post(path, pours_json([dropped], `,"off_run":true`)),
+      report_pours(shift.crew, next_ladle, [pour(dropped, off_run: true)]),
       "in_another_run",
     )
   })
@@ -536,22 +538,22 @@ test "a mold in another crew's run is left for that crew, unless a supervisor bo
     (ladle, other_ladle) = (claim_ladle(crew), claim_ladle(other_crew))
     free = report_mold(molder)
     (before, other_before) = (crew.get(ladle).body, other_crew.get(other_ladle).body)
-    path = "{other_ladle}/pours"
     for reporter in [other_crew, head] {
-      expect_refusal(reporter.post(path, pours_json([held])), "not_in_run")
+      expect_refusal(report_pours(reporter, other_ladle, [pour(held)]), "not_in_run")
     }
 
-    refusal = other_crew.post(path, pours_json([free, held], `,"off_run":true`))
+    refusal =
+      report_pours(other_crew, other_ladle, [pour(free, off_run: true), pour(held, off_run: true)])
     expect_refusal(refusal, "in_another_run")
     expect refusal.text_at("message").contains("supervisor")
     expect crew.get(ladle).body == before and other_crew.get(other_ladle).body == other_before
     expect head.get("/castings").int_at("items.size") == 0
 
     if is_overruled {
-      expect head.post(path, pours_json([held], `,"off_run":true`)).status() == 200
+      expect report_pours(head, other_ladle, [pour(held, off_run: true)]).status() == 200
       expect source_of_casting(head) == other_ladle and run_of(crew.get(ladle)) == []
     } else {
-      expect crew.post("{ladle}/pours", pours_json([held])).status() == 200
+      expect report_pours(crew, ladle, [pour(held)]).status() == 200
       expect source_of_casting(head) == ladle
     }
   })
@@ -567,14 +569,13 @@ test "a supervisor who books a mold that's far behind a crew doesn't send it bac
     ladle = claim_ladle(crew, ladle_json(x_m: 100))
     expect run_of(crew.get(ladle)) == [f]
 
-    (path, off_run) = ("{ladle}/pours", pours_json([e], `,"off_run":true`))
-    refusal = crew.post(path, off_run)
+    refusal = report_pours(crew, ladle, [pour(e, off_run: true)])
     expect_refusal(refusal, "in_another_run")
     expect refusal.text_at("message")
       == "That mold is in another ladle's run. If you did fill it, ask a supervisor to book it."
 
     wait(5s)
-    booked = head.post(path, off_run)
+    booked = report_pours(head, ladle, [pour(e, off_run: true)])
     expect booked.json_at("remaining_kg") == "80.00"
     expect run_of(booked) == [f] and seconds_to_stops(booked) == [5]
     expect molder.get("/molds/{n}").text_at("status") == "ready"
@@ -596,11 +597,11 @@ test "every pour moves the crew, unless it's booked on its behalf from outside i
     wait(500ms)
     ladle = claim_ladle(if booking is :on_own_ladle { head } else { crew })
     (g, h) = (report_mold(molder, mold_json(x_m: 10)), report_mold(molder, mold_json(x_m: 20)))
-    if booking is :from_run(_) { expect run_of(crew.post("{ladle}/replan", "")) == [g, h] }
+    if booking is :from_run(_) { expect run_of(replan(crew, ladle)) == [g, h] }
 
     reporter = if booking is :by_crew { crew } else { head }
-    more = if booking is :from_run(false) { "" } else { `,"off_run":true` }
-    booked = reporter.post("{ladle}/pours", pours_json([g], more))
+    off_run = booking is not :from_run(false)
+    booked = report_pours(reporter, ladle, [pour(g, off_run: off_run)])
     expect run_of(booked) == [h] and seconds_to_stops(booked) == [seconds]
   })
 }
@@ -614,8 +615,7 @@ test "a supervisor's report of a stop and then another mold leaves the crew at t
     e = report_mold(molder, mold_json(x_m: 100))
 
     wait(30s)
-    pours = "\{\"pours\":[\{\"mold_id\":\"{g}\"},\{\"mold_id\":\"{e}\",\"off_run\":true}]}"
-    booked = head.post("{ladle}/pours", pours)
+    booked = report_pours(head, ladle, [pour(g), pour(e, off_run: true)])
     expect booked.json_at("remaining_kg") == "60.00"
     expect run_of(booked) == [h] and seconds_to_stops(booked) == [30 + 12]
 
@@ -633,7 +633,7 @@ test "when two crews report a mold while it's being withdrawn, just one of the t
     (crews, ladles) = ([crew, other_crew], [first, second])
     statuses = simulate(only: [], () => tasks.map_index(3, i => {
       if i == 2 { return molder.delete("/molds/{only}").status() }
-      crews[i].post("{ladles[i]}/pours", pours_json([only], `,"off_run":true`)).status()
+      report_pours(crews[i], ladles[i], [pour(only, off_run: true)]).status()
     }))
 
     expect statuses.count(status => status == 409) == 2
@@ -658,11 +658,11 @@ test "a colder reading cuts the run short, and a hotter one extends it" {
     ladle = claim_ladle(crew)
     expect run_of(crew.get(ladle)) == molds[..3]
 
-    expect run_of(crew.post("{ladle}/readings", `{"temperature_c":1444}`)) == molds[..1]
+    expect run_of(report_reading(crew, ladle, 1444)) == molds[..1]
     expect molder.get("/molds/{molds[1]}").text_at("status") == "ready"
 
     wait(1m)
-    hotter = crew.post("{ladle}/readings", `{"temperature_c":1460}`)
+    hotter = report_reading(crew, ladle, 1460)
     expect run_of(hotter) == molds and hotter.json_at("run.4.predicted_c") == "1440.0"
     expect hotter.text_at("reading.taken_at") == "2027-03-01T09:02:00.000Z"
   })
@@ -671,11 +671,11 @@ test "a colder reading cuts the run short, and a hotter one extends it" {
 test "a reading can correct the crew's position and the rate of cooling" {
   with_shift(Shift { molder, crew, .. } => {
     far = report_mold(molder, mold_json(min_c: 1440, x_m: 100))
-    path = "{claim_ladle(crew)}/readings"
-    expect run_of(crew.post(path, `{"temperature_c":1450}`)) == []
-    expect run_of(crew.post(path, `{"temperature_c":1450,"cooling_c_per_min":5}`)) == [far]
-    expect run_of(crew.post(path, `{"temperature_c":1449}`)) == []
-    expect run_of(crew.post(path, `{"temperature_c":1445,"position":{"x_m":50,"y_m":0}}`)) == [far]
+    ladle = claim_ladle(crew)
+    expect run_of(report_reading(crew, ladle, 1450)) == []
+    expect run_of(report_reading(crew, ladle, 1450, c_per_min: 5)) == [far]
+    expect run_of(report_reading(crew, ladle, 1449)) == []
+    expect run_of(report_reading(crew, ladle, 1445, x_m: 50)) == [far]
   })
 }
 
@@ -685,13 +685,13 @@ test "a reading, a spill or a replan leaves the crew where it last poured" {
     _ = report_mold(molder, mold_json(x_m: 0))
     ladle = claim_ladle(crew)
     wait(150s)
-    expect crew.post("{ladle}/pours", pours_json([first])).status() == 200
+    expect report_pours(crew, ladle, [pour(first)]).status() == 200
 
     // The other mold is two minutes back along the aisle.
     for reply in [
-      crew.post("{ladle}/readings", `{"temperature_c":1425}`),
-      crew.post("{ladle}/spills", `{"kg":1}`),
-      crew.post("{ladle}/replan", ""),
+      report_reading(crew, ladle, 1425),
+      report_spill(crew, ladle, 1),
+      replan(crew, ladle),
     ] {
       expect reply.text_at("run.0.arrive_at") == "2027-03-01T09:05:30.000Z"
     }
@@ -705,12 +705,14 @@ test "a replan sets out from where the crew says that it is, on the same reading
     claimed = crew.post("/ladles", ladle_json())
     expect claimed.text_at("run.0.arrive_at") == "2027-03-01T09:02:00.000Z"
 
-    path = "/ladles/{claimed.text_at("id")}/replan"
-    far = crew.post(path, `{"position":{"x_m":-500,"y_m":0}}`)
+    ladle = "/ladles/{claimed.text_at("id")}"
+    far = replan(crew, ladle, x_m: -500)
     expect run_of(far) == [] and far.json_at("reading") == claimed.json_at("reading")
+
+    // Once the crew has given its place, no body and an empty one both leave it there.
     for i, body in [`{"position":{"x_m":50,"y_m":0}}`, "", "\{}"] {
       wait(1s)
-      near = crew.post(path, body)
+      near = crew.post("{ladle}/replan", body)
       expect run_of(near) == [only] and near.json_at("reading") == claimed.json_at("reading")
       expect near.text_at("run.0.arrive_at") == "2027-03-01T09:01:0{i + 1}.000Z"
       kill()
@@ -787,13 +789,13 @@ test "setting the clock back doesn't make the iron hotter, and a fresh reading s
     only = report_mold(molder, mold_json(min_c: 1440))
     ladle = claim_ladle(crew)
     wait(5m)
-    expect run_of(crew.post("{ladle}/replan", "")) == []
+    expect run_of(replan(crew, ladle)) == []
 
     move_clock(-270s)  // The store itself hides a step back of up to a minute.
-    expect run_of(crew.post("{ladle}/replan", "")) == []
-    expect run_of(crew.post("{ladle}/spills", `{"kg":1}`)) == []
+    expect run_of(replan(crew, ladle)) == []
+    expect run_of(report_spill(crew, ladle, 1)) == []
 
-    fresh = crew.post("{ladle}/readings", `{"temperature_c":1441}`)
+    fresh = report_reading(crew, ladle, 1441)
     expect run_of(fresh) == [only]
     expect fresh.text_at("run.0.arrive_at") == "2027-03-01T09:01:30.000Z"
   })
@@ -807,9 +809,9 @@ test "a silent crew keeps its molds until its run is planned again" {
     other_ladle = claim_ladle(other_crew)
     expect run_of(other_crew.get(other_ladle)) == []
 
-    expect other_crew.post("{ladle}/replan", "").status() == 403
-    expect run_of(head.post("{ladle}/replan", "")) == []
-    expect run_of(other_crew.post("{other_ladle}/replan", "")) == [held]
+    expect replan(other_crew, ladle).status() == 403
+    expect run_of(replan(head, ladle)) == []
+    expect run_of(replan(other_crew, other_ladle)) == [held]
   })
 }
 
@@ -819,11 +821,11 @@ test "a spill drops the molds that can no longer be filled, thickest first" {
   with_shift(Shift { molder, crew, .. } => {
     thick = report_mold(molder, mold_json(kg: 40))
     thin = report_mold(molder, mold_json(kg: 40, wall_mm: 4))
-    path = "{claim_ladle(crew)}/spills"
-    expect run_of(crew.post(path, `{"kg":20}`)) == [thin, thick]
-    expect run_of(crew.post(path, `{"kg":0.01}`)) == [thin]
-    expect_refusal(crew.post(path, `{"kg":80}`), "not_enough_iron")
-    expect crew.post(path, `{"kg":-1}`).status() == 400
+    ladle = claim_ladle(crew)
+    expect run_of(report_spill(crew, ladle, 20)) == [thin, thick]
+    expect run_of(report_spill(crew, ladle, 0.01)) == [thin]
+    expect_refusal(report_spill(crew, ladle, 80), "not_enough_iron")
+    expect report_spill(crew, ladle, -1).status() == 400
   })
 }
 
@@ -832,21 +834,23 @@ test "a ladle closes only when its kilograms add up, and its molds go to the nex
     (first, second) =
       (report_mold(molder, mold_json(kg: 40)), report_mold(molder, mold_json(kg: 40)))
     ladle = claim_ladle(crew)
-    expect crew.post("{ladle}/pours", pours_json([first])).status() == 200
-    expect crew.post("{ladle}/spills", `{"kg":2.5}`).status() == 200
+    expect report_pours(crew, ladle, [pour(first)]).status() == 200
+    expect report_spill(crew, ladle, 2.5).status() == 200
     expect_refusal(crew.post("/ladles", ladle_json()), "ladle_open")
-    for wrong in [`{"returned_kg":57.49}`, `{"returned_kg":57.5,"spilled_kg":0.01}`] {
-      refusal = crew.post("{ladle}/close", wrong)
+    for refusal in [
+      close_ladle(crew, ladle, 57.49),
+      close_ladle(crew, ladle, 57.5, spilled_kg: 0.01),
+    ] {
       expect_refusal(refusal, "unbalanced")
       expect refusal.contains("57.50 kg")
     }
 
-    closed = crew.post("{ladle}/close", `{"returned_kg":56,"spilled_kg":1.5}`)
+    closed = close_ladle(crew, ladle, returned_kg: 56, spilled_kg: 1.5)
     expect closed.json_at("poured_kg") == "40.00" and closed.json_at("spilled_kg") == "4.00"
     expect closed.json_at("returned_kg") == "56.00" and closed.json_at("remaining_kg") == "0.00"
     expect run_of(closed) == []
-    expect_refusal(crew.post("{ladle}/close", `{"returned_kg":0}`), "ladle_closed")
-    expect_refusal(crew.post("{ladle}/pours", pours_json([second])), "ladle_closed")
+    expect_refusal(close_ladle(crew, ladle, returned_kg: 0), "ladle_closed")
+    expect_refusal(report_pours(crew, ladle, [pour(second)]), "ladle_closed")
     expect run_of(crew.post("/ladles", ladle_json())) == [second]
   })
 }
@@ -856,11 +860,9 @@ test "when a pour races with a close, just one of them is booked" {
     only = report_mold(molder)
     ladle = claim_ladle(crew)
     statuses = simulate(only: [], () => tasks.map_index(2, i => {
-      if i == 0 {
-        return crew.post("{ladle}/pours", pours_json([only])).status()
-      }
+      if i == 0 { return report_pours(crew, ladle, [pour(only)]).status() }
 
-      head.post("{ladle}/close", `{"returned_kg":100}`).status()
+      close_ladle(head, ladle, returned_kg: 100).status()
     }))
 
     expect statuses.sorted() == [200, 409]
@@ -878,9 +880,9 @@ test "the supervisor sees each casting's ladle, and which castings are suspect" 
     first = claim_ladle(crew, ladle_json(label: "heat 17"))
     second = claim_ladle(other_crew)
     wait(630s)  // The iron left the molds' range one pour ago.
-    _ = other_crew.post("{second}/pours", pours_json([molds[2]], `,"kg":39`))
+    _ = report_pours(other_crew, second, [pour(molds[2], kg: 39)])
     wait(1s)
-    first_id = crew.post("{first}/pours", pours_json([molds[0], molds[1]])).text_at("id")
+    first_id = report_pours(crew, first, [pour(molds[0]), pour(molds[1])]).text_at("id")
 
     all = head.get("/castings")
     expect all.int_at("items.size") == 3 and all.text_at("items.0.mold_id") == molds[2]
@@ -898,7 +900,7 @@ test "the supervisor sees each casting's ladle, and which castings are suspect" 
 
 // Reports a pour, and returns its casting's `in_window`.
 fn pour_is_in_window(head: TestClient, ladle: Str, mold_id: Str) -> Bool {
-  expect head.post("{ladle}/pours", pours_json([mold_id], `,"off_run":true`)).status() == 200
+  expect report_pours(head, ladle, [pour(mold_id, off_run: true)]).status() == 200
   all = head.get("/castings")
   ids = List.filled_by(all.int_at("items.size"), i => all.text_at("items.{i}.mold_id"))
   index = ids.find(mold_id) else panic("the casting isn't listed")
@@ -921,7 +923,7 @@ test "setting the clock back doesn't clear a casting whose iron was known to be 
     cold = report_mold(molder, mold_json(min_c: 1440))
     ladle = claim_ladle(crew)
     wait(5m)
-    expect run_of(crew.post("{ladle}/replan", "")) == []
+    expect run_of(replan(crew, ladle)) == []
     move_clock(-270s)
     expect not pour_is_in_window(head, ladle, cold)
   })
@@ -944,8 +946,8 @@ test "molds that were poured on time and reported together are in their windows"
     expect planned.text_at("run.1.arrive_at") == "2027-03-01T09:01:01.000Z"
 
     wait(6s)
-    pours = timed_pours_json([(a, "09:01:00.000"), (b, "09:01:01.000")])
-    expect crew.post("{ladle}/pours", pours).status() == 200
+    pours = [pour(a, began_at: today_at("09:01:00")), pour(b, began_at: today_at("09:01:01"))]
+    expect report_pours(crew, ladle, pours).status() == 200
     kill()
     start([])
     all = head.get("/castings")
@@ -968,7 +970,8 @@ test "a pour is judged by the start of the second in which it began, or else by 
     b = report_mold(molder, mold_json(pour_seconds: 1))
     ladle = claim_fast_cooling(crew)
     wait(6s)
-    expect crew.post("{ladle}/pours", timed_pours_json([(a, began), (b, none)])).status() == 200
+    pours = [pour(a, began_at: began.map(it => today_at(it))), pour(b)]
+    expect report_pours(crew, ladle, pours).status() == 200
     all = head.get("/castings")
     expect all.json_at("items.1.in_window") == "{in_window}"
     expect all.json_at("items.0.in_window") == "true"
@@ -990,11 +993,9 @@ test "a casting that was begun too hot is marked, going by the latest reading" {
     c = report_mold(molder, mold_json(min_c: 1400, max_c: 1446))
     ladle = claim_fast_cooling(crew)
     wait(6s)
-    if is_read_again {
-      expect crew.post("{ladle}/readings", `{"temperature_c":1440}`).status() == 200
-    }
+    if is_read_again { expect report_reading(crew, ladle, 1440).status() == 200 }
 
-    expect crew.post("{ladle}/pours", timed_pours_json([(c, began)])).status() == 200
+    expect report_pours(crew, ladle, [pour(c, began_at: today_at(began))]).status() == 200
     expect head.get("/castings").json_at("items.0.in_window") == "{in_window}"
   })
 }
@@ -1004,17 +1005,19 @@ test "a pour can't have begun before its ladle's claim or after its report" {
     (first, second) = (report_mold(molder), report_mold(molder))
     ladle = claim_fast_cooling(crew)
     wait(6s)
-    (before, path) = (crew.get(ladle).body, "{ladle}/pours")
+    before = crew.get(ladle).body
+    at_claim = today_at("09:01:00")
     for wrong in ["09:00:59.000", "09:00:59.999", "09:01:07.000", "10:01:00.000"] {
-      pours = timed_pours_json([(first, "09:01:00.000"), (second, wrong)])
-      expect_refusal(crew.post(path, pours), "bad_time")
+      pours = [pour(first, began_at: at_claim), pour(second, began_at: today_at(wrong))]
+      expect_refusal(report_pours(crew, ladle, pours), "bad_time")
     }
 
-    expect crew.post(path, timed_pours_json([(first, "soon")])).status() == 400
+    no_time = "\{\"pours\":[\{\"mold_id\":\"{first}\",\"began_at\":\"soon\"}]}"
+    expect crew.post("{ladle}/pours", no_time).status() == 400
     expect head.get("/castings").int_at("items.size") == 0 and crew.get(ladle).body == before
 
-    ends = timed_pours_json([(first, "09:01:06.999"), (second, "09:01:00.000")])
-    expect crew.post(path, ends).json_at("poured_kg") == "40.00"
+    ends = [pour(first, began_at: today_at("09:01:06.999")), pour(second, began_at: at_claim)]
+    expect report_pours(crew, ladle, ends).json_at("poured_kg") == "40.00"
   })
 }
 
@@ -1023,11 +1026,11 @@ test "after the clock is set back, a crew can still report a pour at the time th
     only = report_mold(molder)
     ladle = claim_ladle(crew)
     wait(300500ms)
-    expect crew.post("{ladle}/replan", "").text_at("run.0.arrive_at") == "2027-03-01T09:06:00.000Z"
+    expect replan(crew, ladle).text_at("run.0.arrive_at") == "2027-03-01T09:06:00.000Z"
     move_clock(-270s)
-    path = "{ladle}/pours"
-    expect_refusal(crew.post(path, timed_pours_json([(only, "09:06:01.000")])), "bad_time")
-    expect crew.post(path, timed_pours_json([(only, "09:06:00.000")])).status() == 200
+    (given, later) = (today_at("09:06:00"), today_at("09:06:01"))
+    expect_refusal(report_pours(crew, ladle, [pour(only, began_at: later)]), "bad_time")
+    expect report_pours(crew, ladle, [pour(only, began_at: given)]).status() == 200
     expect head.get("/castings").json_at("items.0.in_window") == "true"
   })
 }
@@ -1038,10 +1041,10 @@ test "the iron cools from a reading that follows a small step back of the clock"
     wait(500ms)
     ladle = claim_ladle(crew, ladle_json(kg: 50))
     move_clock(-50s)
-    expect run_of(crew.post("{ladle}/readings", `{"temperature_c":1441}`)) == [a]
+    expect run_of(report_reading(crew, ladle, 1441)) == [a]
 
     wait(45s)
-    expect run_of(crew.post("{ladle}/replan", "")) == []
+    expect run_of(replan(crew, ladle)) == []
     expect not pour_is_in_window(head, ladle, a)
   })
 }
@@ -1052,13 +1055,13 @@ test "a pour can have begun as early as a reading that the clock puts before the
     wait(500ms)
     ladle = claim_ladle(crew, ladle_json(kg: 50))
     move_clock(-5m)
-    fresh = crew.post("{ladle}/readings", `{"temperature_c":1450}`)
+    fresh = report_reading(crew, ladle, 1450)
     expect fresh.text_at("run.0.arrive_at") == "2027-03-01T08:56:00.000Z"
 
     wait(10s)
-    path = "{ladle}/pours"
-    expect_refusal(crew.post(path, timed_pours_json([(a, "08:55:59.000")])), "bad_time")
-    expect crew.post(path, timed_pours_json([(a, "08:56:00.000")])).status() == 200
+    (read_at, earlier) = (today_at("08:56:00"), today_at("08:55:59"))
+    expect_refusal(report_pours(crew, ladle, [pour(a, began_at: earlier)]), "bad_time")
+    expect report_pours(crew, ladle, [pour(a, began_at: read_at)]).status() == 200
     expect head.get("/castings").json_at("items.0.in_window") == "true"
   })
 }
@@ -1080,28 +1083,23 @@ fn story_after_step(shift: Shift, step: Duration, is_read: Bool, seconds: Int) -
   if is_read { move_clock(-step) }
   start_at = Clock.now().round_down(1s)
   var replies = List<Reply>()
-  if is_read {
-    replies.push(crew.post("{ladle}/readings", `{"temperature_c":1450}`))
-  }
+  if is_read { replies.push(report_reading(crew, ladle, 1450)) }
 
   wait(seconds * 1s)
-  replies.push(correct(crew, ladle, "45"))
-  replies.push(correct(crew, ladle, "100"))
-  replies.push(crew.post("{ladle}/replan", ""))
+  replies.push(correct_weight(crew, ladle, 45))
+  replies.push(correct_weight(crew, ladle, 100))
+  replies.push(replan(crew, ladle))
   wait(1s)
-  replies.push(crew.post("{ladle}/spills", `{"kg":1}`))
+  replies.push(report_spill(crew, ladle, 1))
   wait(1s)
-  path = "{ladle}/pours"
   for began in [start_at - 1s, Clock.now() + 1s, start_at] {
-    replies.push(
-      crew.post(path, pours_json([molds[0]], ",\"off_run\":true,\"began_at\":\"{began}\""))
-    )
+    replies.push(report_pours(crew, ladle, [pour(molds[0], off_run: true, began_at: began)]))
   }
 
   var story = replies.map(reply => told(reply, molds, start_at))
   story.push("in window: {pour_is_in_window(head, ladle, molds[3])}")
-  left_kg = crew.get(ladle).json_at("remaining_kg")
-  expect crew.post("{ladle}/close", "\{\"returned_kg\":{left_kg}}").status() == 200
+  left_kg = crew.get(ladle).json_at("remaining_kg").to_float() else panic("that isn't a weight")
+  expect close_ladle(crew, ladle, returned_kg: left_kg).status() == 200
   for id in molds[1..3] { expect molder.delete("/molds/{id}").status() == 204 }
   story
 }
@@ -1143,8 +1141,8 @@ test "the supervisor sees the leftover metal of each grade, for any period" {
   with_shift(Shift { molder, crew, other_crew, head } => {
     molds = List.filled_by(2, _ => report_mold(molder, mold_json(kg: 40)))
     first = claim_ladle(crew)
-    _ = crew.post("{first}/pours", pours_json([molds[0]]))
-    _ = crew.post("{first}/close", `{"returned_kg":57,"spilled_kg":3}`)
+    _ = report_pours(crew, first, [pour(molds[0])])
+    _ = close_ladle(crew, first, returned_kg: 57, spilled_kg: 3)
     wait(1m)
     _ = claim_ladle(other_crew, ladle_json(grade: "SG500/7", kg: 70))
     _ = claim_ladle(crew, ladle_json(kg: 50))
@@ -1172,10 +1170,10 @@ test "castings and ladles are listed in pages, with the newest ladle first" {
     [a, b, c] = List.filled_by(3, _ => report_mold(molder)) else panic("there are three")
     older = claim_ladle(crew, ladle_json(kg: 40))
     newer = claim_ladle(other_crew, ladle_json(kg: 20))
-    expect other_crew.post("{newer}/pours", pours_json([c])).status() == 200
-    expect crew.post("{older}/pours", pours_json([a])).status() == 200
+    expect report_pours(other_crew, newer, [pour(c)]).status() == 200
+    expect report_pours(crew, older, [pour(a)]).status() == 200
     wait(1s)
-    expect crew.post("{older}/pours", pours_json([b])).status() == 200
+    expect report_pours(crew, older, [pour(b)]).status() == 200
 
     castings = head.get("/castings?limit=2")
     expect castings.int_at("items.size") == 2
@@ -1301,11 +1299,11 @@ test "no other order and no other account's ladle is given a mold while it's res
 
     ladle = claim_ladle(other_crew)
     expect run_of(other_crew.get(ladle)) == [molds[2]]
-    expect run_of(other_crew.post("{ladle}/replan", "")) == [molds[2]]
+    expect run_of(replan(other_crew, ladle)) == [molds[2]]
     expect_refusal(other_crew.post("/taps", order_json()), "nothing_to_pour")
     expect_refusal(crew.post("/taps", order_json()), "tap_open")
-    off_run = pours_json([molds[0]], `,"off_run":true`)
-    expect_refusal(other_crew.post("{ladle}/pours", off_run), "in_another_run")
+    refusal = report_pours(other_crew, ladle, [pour(molds[0], off_run: true)])
+    expect_refusal(refusal, "in_another_run")
     for stranger in [other_crew, molder] {
       expect stranger.delete(order_path(order)).status() == 403
     }
@@ -1315,7 +1313,7 @@ test "no other order and no other account's ladle is given a mold while it's res
     expect crew.delete(order_path(order)).status() == 204
     expect ids_in(molder.get("/molds?status=ready")) == molds[..2]
     expect run_of(other_crew.get(ladle)) == [molds[2]]
-    expect run_of(other_crew.post("{ladle}/replan", "")) == molds
+    expect run_of(replan(other_crew, ladle)) == molds
   })
 }
 
@@ -1371,8 +1369,8 @@ test "a crew can order while its last ladle is open, and that ladle isn't given 
     expect_refusal(crew.post("/ladles", tapped), "ladle_open")
     expect crew.get(order_path(order)).text_at("status") == "open"
     expect molder.delete("/molds/{m1}").status() == 204
-    expect run_of(crew.post("{ladle}/replan", "")) == []
-    expect crew.post("{ladle}/close", `{"returned_kg":20}`).status() == 200
+    expect run_of(replan(crew, ladle)) == []
+    expect close_ladle(crew, ladle, returned_kg: 20).status() == 200
     expect run_of(crew.post("/ladles", tapped)) == [m2]
   })
 }
@@ -1386,7 +1384,7 @@ test "a thinner mold that's freed by closing the last ladle can take an ordered 
     order = crew.post("/taps", order_json(kg: 20))
     expect_order(order, 20, 1400, [(b, 0)])
 
-    expect crew.post("{ladle}/close", `{"returned_kg":20}`).status() == 200
+    expect close_ladle(crew, ladle, returned_kg: 20).status() == 200
     expect run_of(crew.post("/ladles", ladle_json(kg: 20, celsius: 1400))) == [a]
     expect molder.get("/molds/{b}").text_at("status") == "ready"
     claimed = crew.get(order_path(order))
@@ -1404,8 +1402,8 @@ test "a mold that's withdrawn or poured just leaves its order" {
 
     ladle = claim_ladle(other_crew)
     expect run_of(other_crew.get(ladle)) == []
-    expect_refusal(head.post("{ladle}/pours", pours_json([m2])), "not_in_run")
-    expect head.post("{ladle}/pours", pours_json([m2], `,"off_run":true`)).status() == 200
+    expect_refusal(report_pours(head, ladle, [pour(m2)]), "not_in_run")
+    expect report_pours(head, ladle, [pour(m2, off_run: true)]).status() == 200
     expect source_of_casting(head) == ladle and not head.get("/molds").contains("tap_id")
     expect_order(crew.get(path), 40, 1400, [])
     expect crew.get(path).text_at("status") == "open"
@@ -1418,16 +1416,16 @@ test "a crew can report a reserved mold only if its ladle has held it, whoever's
   with_shift(Shift { molder, crew, other_crew, .. } => {
     dropped = report_mold(molder, mold_json(min_c: 1420))
     ladle = claim_ladle(crew)
-    expect run_of(crew.post("{ladle}/readings", `{"temperature_c":1415}`)) == []
+    expect run_of(report_reading(crew, ladle, 1415)) == []
     never_held = report_mold(molder)
     orderer = if is_own_order { crew } else { other_crew }
     order = orderer.post("/taps", order_json())
     expect_order(order, 40, 1420, [(dropped, 0), (never_held, 10)])
 
-    (path, off_run) = ("{ladle}/pours", `,"off_run":true`)
-    expect_refusal(crew.post(path, pours_json([dropped, never_held], off_run)), "in_another_run")
+    both = [pour(dropped, off_run: true), pour(never_held, off_run: true)]
+    expect_refusal(report_pours(crew, ladle, both), "in_another_run")
     expect crew.get(order_path(order)).body == order.body
-    expect crew.post(path, pours_json([dropped], off_run)).status() == 200
+    expect report_pours(crew, ladle, [pour(dropped, off_run: true)]).status() == 200
     expect_order(crew.get(order_path(order)), 40, 1420, [(never_held, 10)])
   })
 }
@@ -1437,7 +1435,7 @@ test "a crew that reports a reserved mold is told about the order, and not about
     ladle = claim_ladle(crew, ladle_json(kg: 45))
     a = report_mold(molder)
     expect_order(other_crew.post("/taps", order_json()), 20, 1400, [(a, 0)])
-    refusal = crew.post("{ladle}/pours", pours_json([a], `,"off_run":true`))
+    refusal = report_pours(crew, ladle, [pour(a, off_run: true)])
     expect_refusal(refusal, "in_another_run")
     expect refusal.text_at("message")
       == "A tap order has reserved that mold. If you did fill it, ask a supervisor to book it."
@@ -1521,11 +1519,8 @@ test "whatever comes next finds a lapsed order's mold free, and leaves that orde
     pass_time(how, 101s)
     match next {
       :withdraw => expect molder.delete("/molds/{only}").status() == 204
-      :replan => expect run_of(other_crew.post("{ladle}/replan", "")) == [only]
-      :pour => {
-        off_run = pours_json([only], `,"off_run":true`)
-        expect other_crew.post("{ladle}/pours", off_run).status() == 200
-      }
+      :replan => expect run_of(replan(other_crew, ladle)) == [only]
+      :pour => expect report_pours(other_crew, ladle, [pour(only, off_run: true)]).status() == 200
       :own_claim => expect run_of(crew.post("/ladles", ladle_json())) == [only]
     }
 
@@ -1593,10 +1588,10 @@ fn keep_busy(head: TestClient, how: Bustle, molds: [Text], ladle: Str) {
     reply = match how {
       :reporting => head.post("/molds", mold_json(wall_mm: 199 - i))
       :withdrawing => head.delete("/molds/{molds[i]}")
-      :pouring => head.post("{ladle}/pours", pours_json([molds[i]], `,"kg":0.01,"off_run":true`))
+      :pouring => report_pours(head, ladle, [pour(molds[i], kg: 0.01, off_run: true)])
       :planning => {
-        _ = correct(head, ladle, "{20 * (i + 1)}")
-        head.post("{ladle}/replan", "")
+        _ = correct_weight(head, ladle, F64(20 * (i + 1)))
+        replan(head, ladle)
       }
     }
 
@@ -1666,13 +1661,13 @@ test "a correction's extra iron is spare until the crew's next report" {
     expect_weights(before, claimed: "45.00", weight: "45.00", remaining: "45.00", spare: "5.00")
 
     wait(2s)
-    after = correct(crew, ladle, "65")
+    after = correct_weight(crew, ladle, 65)
     expect_weights(after, claimed: "45.00", weight: "65.00", remaining: "65.00", spare: "25.00")
     expect run_of(after) == molds[..2] and seconds_to_stops(after) == [0, 10]
     expect after.json_at("reading") == before.json_at("reading")
     expect ids_in(molder.get("/molds?status=ready")) == molds[2..]
 
-    replanned = crew.post("{ladle}/replan", "")
+    replanned = replan(crew, ladle)
     expect run_of(replanned) == molds and replanned.json_at("spare_kg") == "5.00"
   })
 }
@@ -1682,7 +1677,7 @@ test "a supervisor can correct a weight, and the leftovers go by that" {
     molds = List.filled_by(2, _ => report_mold(molder))
     ladle = claim_ladle(crew)
     before = crew.get(ladle)
-    after = correct(head, ladle, "80.5")
+    after = correct_weight(head, ladle, 80.5)
     expect_weights(after, claimed: "100.00", weight: "80.50", remaining: "80.50", spare: "40.50")
     expect run_of(after) == molds and after.json_at("run") == before.json_at("run")
     expect head.get("/leftovers").json_at("grades")
@@ -1695,33 +1690,35 @@ test "a ladle that held more than was claimed can be closed once it's corrected"
   with_shift(Shift { molder, crew, head, .. } => {
     only = report_mold(molder)
     ladle = claim_ladle(crew, ladle_json(kg: 50))
-    expect crew.post("{ladle}/pours", pours_json([only])).status() == 200
-    expect crew.post("{ladle}/spills", `{"kg":2}`).status() == 200
+    expect report_pours(crew, ladle, [pour(only)]).status() == 200
+    expect report_spill(crew, ladle, 2).status() == 200
     castings = head.get("/castings").body
-    expect_refusal(crew.post("{ladle}/close", `{"returned_kg":31}`), "unbalanced")
+    expect_refusal(close_ladle(crew, ladle, returned_kg: 31), "unbalanced")
 
-    expect correct(crew, ladle, "53").json_at("remaining_kg") == "31.00"
-    expect crew.post("{ladle}/close", `{"returned_kg":31}`).status() == 200
+    expect correct_weight(crew, ladle, 53).json_at("remaining_kg") == "31.00"
+    expect close_ladle(crew, ladle, returned_kg: 31).status() == 200
     expect head.get("/castings").body == castings
     expect head.get("/leftovers").json_at("grades.0")
       == `{"grade":"FG260","ladles":1,"weight_kg":53.00,"poured_kg":20.00,"spilled_kg":2.00,`
         + `"returned_kg":31.00,"planned_kg":0.00,"spare_kg":0.00}`
-    for kg in ["53", "54", "1"] { expect_refusal(correct(crew, ladle, kg), "ladle_closed") }
+    for kg in [53.0, 54.0, 1.0] {
+      expect_refusal(correct_weight(crew, ladle, kg), "ladle_closed")
+    }
   })
 }
 
 test "the last correction stands, even after a restart" {
   with_shift(Shift { crew, head, .. } => {
     ladle = claim_ladle(crew, ladle_json(kg: 500))
-    for kg in ["5", "50"] { expect correct(crew, ladle, kg).status() == 200 }
+    for kg in [5.0, 50.0] { expect correct_weight(crew, ladle, kg).status() == 200 }
 
     kill()
     start([])
     shown = crew.get(ladle)
     expect_weights(shown, claimed: "500.00", weight: "50.00", remaining: "50.00", spare: "50.00")
     expect head.get("/ladles").json_at("items.0") == shown.body
-    expect_refusal(crew.post("{ladle}/spills", `{"kg":50.01}`), "not_enough_iron")
-    expect crew.post("{ladle}/spills", `{"kg":50}`).status() == 200
+    expect_refusal(report_spill(crew, ladle, 50.01), "not_enough_iron")
+    expect report_spill(crew, ladle, 50).status() == 200
   })
 }
 
@@ -1729,7 +1726,7 @@ test "a correction leaves the ladle's order as it was" {
   with_shift(Shift { molder, crew, .. } => {
     (m1, m2) = (report_mold(molder), report_mold(molder))
     order = order_path(crew.post("/taps", order_json()))
-    after = correct(crew, claim_ladle(crew, ladle_json(kg: 40, celsius: 1400)), "42")
+    after = correct_weight(crew, claim_ladle(crew, ladle_json(kg: 40, celsius: 1400)), 42)
     expect run_of(after) == [m1, m2] and seconds_to_stops(after) == [0, 10]
     expect after.json_at("spare_kg") == "2.00"
     expect crew.get(order).text_at("status") == "claimed"
@@ -1740,18 +1737,22 @@ test "a correction leaves the ladle's order as it was" {
 test "a correction that makes no sense, or is a stranger's, is refused" {
   with_shift(Shift { molder, crew, other_crew, .. } => {
     ladle = claim_ladle(crew, ladle_json(kg: 50))
-    for stranger in [other_crew, molder] { expect correct(stranger, ladle, "60").status() == 403 }
-    for kg in ["0", "-1", "500000.01", "1.005", "null"] {
-      expect correct(crew, ladle, kg).status() == 400
+    for stranger in [other_crew, molder] {
+      expect correct_weight(stranger, ladle, 60).status() == 403
     }
 
-    for body in ["", "\{}", `{"weight_kg":60,"position":{"x_m":5,"y_m":0}}`] {
+    for kg in [0.0, -1.0, 500_000.01, 1.005] {
+      expect correct_weight(crew, ladle, kg).status() == 400
+    }
+
+    for body in ["", "\{}", `{"weight_kg":null}`, `{"weight_kg":60,"position":{"x_m":5,"y_m":0}}`] {
       expect crew.post("{ladle}/weight", body).status() == 400
     }
 
-    expect correct(crew, "/ladles/nothing", "60").status() == 404
+    expect correct_weight(crew, "/ladles/nothing", 60).status() == 404
     expect crew.get(ladle).json_at("weight_kg") == "50.00"
-    for kg in ["0.01", "500000.00"] { expect correct(crew, ladle, kg).json_at("weight_kg") == kg }
+    expect correct_weight(crew, ladle, 0.01).json_at("weight_kg") == "0.01"
+    expect correct_weight(crew, ladle, 500_000).json_at("weight_kg") == "500000.00"
   })
 }
 
@@ -1759,9 +1760,9 @@ test "a correction that's sent again with its key doesn't undo a later one" {
   with_shift(Shift { crew, .. } => {
     ladle = claim_ladle(crew, ladle_json(kg: 50))
     keyed = crew.with_header("idempotency-key", "k")
-    expect correct(keyed, ladle, "60").status() == 200
-    expect correct(crew, ladle, "70").status() == 200
-    expect correct(keyed, ladle, "60").status() == 200
+    expect correct_weight(keyed, ladle, 60).status() == 200
+    expect correct_weight(crew, ladle, 70).status() == 200
+    expect correct_weight(keyed, ladle, 60).status() == 200
     expect crew.get(ladle).json_at("weight_kg") == "70.00"
   })
 }
@@ -1770,16 +1771,16 @@ test "a correction can't be less than what's been poured and spilled" {
   with_shift(Shift { molder, crew, .. } => {
     molds = List.filled_by(2, _ => report_mold(molder))
     ladle = claim_ladle(crew, ladle_json(kg: 50))
-    expect crew.post("{ladle}/pours", pours_json([molds[0]])).status() == 200
-    before = crew.post("{ladle}/spills", `{"kg":2}`).body
-    refusal = correct(crew, ladle, "21.99")
+    expect report_pours(crew, ladle, [pour(molds[0])]).status() == 200
+    before = report_spill(crew, ladle, 2).body
+    refusal = correct_weight(crew, ladle, 21.99)
     expect_refusal(refusal, "not_enough_iron")
     expect refusal.contains("22.00 kg") and crew.get(ladle).body == before
 
-    empty = correct(crew, ladle, "22")
+    empty = correct_weight(crew, ladle, 22)
     expect_weights(empty, claimed: "50.00", weight: "22.00", remaining: "0.00", spare: "0.00")
     expect run_of(empty) == []
-    expect crew.post("{ladle}/close", `{"returned_kg":0}`).status() == 200
+    expect close_ladle(crew, ladle, returned_kg: 0).status() == 200
   })
 }
 
@@ -1793,15 +1794,15 @@ test "a correction drops the thickest stop that it can't fill, and the crew can 
     light = report_mold(molder, mold_json(kg: 5, wall_mm: 20))
 
     wait(2s)
-    lighter = correct(head, ladle, "39.99")
+    lighter = correct_weight(head, ladle, 39.99)
     expect run_of(lighter) == [thin] and seconds_to_stops(lighter) == [60]
     expect ids_in(molder.get("/molds?status=ready")) == [thick, light]
-    expect correct(head, ladle, "40").json_at("run") == lighter.json_at("run")
+    expect correct_weight(head, ladle, 40).json_at("run") == lighter.json_at("run")
 
     other_ladle = claim_ladle(other_crew)
     expect run_of(other_crew.get(other_ladle)) == [thick, light]
-    expect_refusal(crew.post("{ladle}/pours", pours_json([thick])), "not_in_run")
-    expect crew.post("{ladle}/pours", pours_json([thick], `,"off_run":true`)).status() == 200
+    expect_refusal(report_pours(crew, ladle, [pour(thick)]), "not_in_run")
+    expect report_pours(crew, ladle, [pour(thick, off_run: true)]).status() == 200
     expect source_of_casting(head) == ladle and run_of(other_crew.get(other_ladle)) == [light]
   })
 }
@@ -1815,12 +1816,12 @@ test "a correction doesn't free a mold that the crew may have filled, even for a
     expect run_of(crew.get(ladle)) == [a, b] and seconds_to_stops(crew.get(ladle)) == [0, 120]
 
     wait(5s)
-    lighter = correct(head, ladle, "35")
+    lighter = correct_weight(head, ladle, 35)
     expect run_of(lighter) == [a] and seconds_to_stops(lighter) == [0]
     expect lighter.json_at("spare_kg") == "15.00"
     expect run_of(other_crew.post("/ladles", ladle_json(kg: 50))) == [b]
 
-    poured = crew.post("{ladle}/pours", pours_json([a]))
+    poured = report_pours(crew, ladle, [pour(a)])
     expect poured.json_at("remaining_kg") == "15.00" and run_of(poured) == []
   })
 }
@@ -1834,21 +1835,16 @@ test "a correction keeps an overdue stop ahead of a thinner one, until the crew 
     expect run_of(crew.get(ladle)) == [a, b] and seconds_to_stops(crew.get(ladle)) == [0, 120]
 
     wait(2s)
-    lighter = correct(crew, ladle, "35")
+    lighter = correct_weight(crew, ladle, 35)
     expect run_of(lighter) == [a] and lighter.json_at("run.0.is_overdue") == "true"
     expect molder.get("/molds/{b}").text_at("status") == "ready"
-    expect run_of(crew.post("{ladle}/replan", "")) == [b]
+    expect run_of(replan(crew, ladle)) == [b]
   })
 }
 
 test "a correction serves each stop first from the second of its arrival, earliest first" {
-  (seconds, kg, kept): (Int, Str, List<Int>) = each(
-    (11, "45", [18, 120]),
-    (12, "45", [12, 120]),
-    (18, "45", [12, 18]),
-    (18, "35", [12]),
-    (18, "15", []),
-  )
+  (seconds, kg, kept): (Int, F64, List<Int>) =
+    each((11, 45, [18, 120]), (12, 45, [12, 120]), (18, 45, [12, 18]), (18, 35, [12]), (18, 15, []))
 
   with_shift(Shift { molder, crew, head, .. } => {
     a = report_mold(molder, mold_json(x_m: 10, pour_seconds: 2))
@@ -1860,7 +1856,7 @@ test "a correction serves each stop first from the second of its arrival, earlie
     expect run_of(planned) == [a, c, b] and seconds_to_stops(planned) == [12, 18, 120]
 
     wait(seconds * 1s)
-    expect seconds_to_stops(correct(head, ladle, kg)) == kept
+    expect seconds_to_stops(correct_weight(head, ladle, kg)) == kept
   })
 }
 
@@ -1869,8 +1865,8 @@ test "when a correction races with a pour and a claim, the iron and the mold are
     only = report_mold(molder)
     ladle = claim_ladle(crew, ladle_json(kg: 20))
     replies = simulate(only: [], () => tasks.map_index(3, i => match i {
-      0 => correct(head, ladle, "19")
-      1 => crew.post("{ladle}/pours", pours_json([only], `,"off_run":true`))
+      0 => correct_weight(head, ladle, 19)
+      1 => report_pours(crew, ladle, [pour(only, off_run: true)])
       else => other_crew.post("/ladles", ladle_json())
     }))
 
@@ -1895,9 +1891,9 @@ test "nobody but its crew or a supervisor can report on a ladle" {
   with_shift(Shift { molder, crew, other_crew, .. } => {
     ladle = claim_ladle(crew)
     for stranger in [molder, other_crew] {
-      expect stranger.post("{ladle}/readings", `{"temperature_c":1400}`).status() == 403
-      expect stranger.post("{ladle}/spills", `{"kg":1}`).status() == 403
-      expect stranger.post("{ladle}/close", `{"returned_kg":100}`).status() == 403
+      expect report_reading(stranger, ladle, 1400).status() == 403
+      expect report_spill(stranger, ladle, 1).status() == 403
+      expect close_ladle(stranger, ladle, returned_kg: 100).status() == 403
     }
   })
 }
@@ -1907,10 +1903,10 @@ test "whatever fails, an acknowledged report is kept, and a retry books its iron
   with_shift(Shift { molder, crew, head, .. } => {
     poured = report_mold(molder, mold_json(kg: 40))
     ladle = claim_ladle(crew)
-    pour = crew.with_header("idempotency-key", "pour")
-    spill = crew.with_header("idempotency-key", "spill")
+    pourer = crew.with_header("idempotency-key", "pour")
+    spiller = crew.with_header("idempotency-key", "spill")
     (pour_reply, spill_reply) = simulate(() => {
-      (pour.post("{ladle}/pours", pours_json([poured])), spill.post("{ladle}/spills", `{"kg":5}`))
+      (report_pours(pourer, ladle, [pour(poured)]), report_spill(spiller, ladle, 5))
     })
 
     saved = crew.get(ladle)
@@ -1919,8 +1915,8 @@ test "whatever fails, an acknowledged report is kept, and a retry books its iron
     if pour_reply.end is :status(200) { expect is_booked }
     if spill_reply.end is :status(200) { expect saved.json_at("spilled_kg") == "5.00" }
 
-    expect pour.post("{ladle}/pours", pours_json([poured])).status() == 200
-    expect spill.post("{ladle}/spills", `{"kg":5}`).status() == 200
+    expect report_pours(pourer, ladle, [pour(poured)]).status() == 200
+    expect report_spill(spiller, ladle, 5).status() == 200
     expect crew.get(ladle).json_at("remaining_kg") == "55.00"
   })
 }
@@ -1947,14 +1943,14 @@ test "whatever fails, an acknowledged correction is kept, along with the cut in 
     molds = List.filled_by(2, _ => report_mold(molder))
     ladle = claim_ladle(crew, ladle_json(kg: 40))
     keyed = crew.with_header("idempotency-key", "weight")
-    first = simulate(() => correct(keyed, ladle, "25"))
+    first = simulate(() => correct_weight(keyed, ladle, 25))
 
     saved = crew.get(ladle)
     is_corrected = saved.json_at("weight_kg") == "25.00"
     expect run_of(saved) == molds[..if is_corrected { 1 } else { 2 }]
     if first.end is :status(200) { expect is_corrected }
 
-    expect correct(keyed, ladle, "25").status() == 200
+    expect correct_weight(keyed, ladle, 25).status() == 200
     after = crew.get(ladle)
     expect_weights(after, claimed: "40.00", weight: "25.00", remaining: "25.00", spare: "5.00")
   })
@@ -1973,14 +1969,14 @@ fn set_up_team(name: Str) -> Customer {
 
   // Both ladles are left with 99 kg, so that a copy of this close can work on the open one.
   finished = claim_ladle(crew, ladle_json(kg: 139))
-  _ = crew.post("{finished}/pours", pours_json([molds[0]]))
-  _ = crew.post("{finished}/close", `{"returned_kg":99}`)
+  _ = report_pours(crew, finished, [pour(molds[0])])
+  _ = close_ladle(crew, finished, returned_kg: 99)
   ladle = claim_ladle(crew, ladle_json(kg: 90))
-  _ = correct(crew, ladle, "100")
-  _ = crew.post("{ladle}/readings", `{"temperature_c":1440}`)
-  _ = crew.post("{ladle}/spills", `{"kg":1}`)
-  _ = crew.post("{ladle}/replan", "")
-  _ = crew.post("{ladle}/replan", `{"position":{"x_m":5,"y_m":0}}`)
+  _ = correct_weight(crew, ladle, 100)
+  _ = report_reading(crew, ladle, 1440)
+  _ = report_spill(crew, ladle, 1)
+  _ = replan(crew, ladle)
+  _ = replan(crew, ladle, x_m: 5)
   _ = crew.delete("/molds/{molds[1]}")
   ductile = order_json("SG500/7", kg: 40)
   _ = crew.delete(order_path(crew.post("/taps", ductile)))

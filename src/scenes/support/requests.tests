@@ -1,7 +1,7 @@
 // The one way to build each request that the scenes send. Only a body that has to be misshapen, or
 // whose exact text matters, is written out in its test. An optional field is only sent if it's
 // given.
-import json
+import json { Json }
 import server/scenarios { Reply, TestClient }
 
 pub fn person_json(name: Str, role: Str) -> Text {
@@ -87,22 +87,58 @@ pub fn order_json(
   body.finish()
 }
 
-// `more` is added to each pour's fields.
-pub fn pours_json(mold_ids: [Str], more: Str = "") -> Text {
-  pours = mold_ids.map(id => "\{\"mold_id\":\"{id}\"{more}}")
-  "\{\"pours\":[{pours.join(",")}]}"
+// ## Reports on a ladle
+// Each takes the path that `claim_ladle` returned.
+
+pub data Pour is Json { mold_id: Text, kg: F64?, off_run: Bool?, began_at: Moment? }
+
+pub fn pour(
+  mold_id: Str,
+  kg: F64? = none,
+  off_run: Bool? = none,
+  began_at: Moment? = none,
+) -> Pour {
+  Pour { mold_id, kg, off_run, began_at }
 }
 
-// Each pour is a mold's id, and the time of day at which it was begun, if it gives one.
-pub fn timed_pours_json(pours: [(Str, Str?)]) -> Text {
-  items = pours.map(((id, began)) => {
-    more = if began is some(time) { ",\"began_at\":\"2027-03-01T{time}Z\"" } else { "" }
-    "\{\"mold_id\":\"{id}\"{more}}"
-  })
-
-  "\{\"pours\":[{items.join(",")}]}"
+pub fn report_pours(client: TestClient, ladle: Str, take pours: List<Pour>) -> Reply {
+  client.post("{ladle}/pours", json.object().put("pours", pours).finish())
 }
 
-pub fn correct(client: TestClient, ladle: Str, kg: Str) -> Reply {
-  client.post("{ladle}/weight", "\{\"weight_kg\":{kg}}")
+pub fn report_reading(
+  client: TestClient,
+  ladle: Str,
+  celsius: Int,
+  x_m: Int? = none,
+  c_per_min: F64? = none,
+) -> Reply {
+  var body = json.object().put("temperature_c", celsius)
+  if x_m is some(x) { body = body.object("position", position(x, 0)) }
+  if c_per_min is some(rate) { body = body.put("cooling_c_per_min", rate) }
+  client.post("{ladle}/readings", body.finish())
+}
+
+pub fn report_spill(client: TestClient, ladle: Str, kg: F64) -> Reply {
+  client.post("{ladle}/spills", json.object().put("kg", kg).finish())
+}
+
+// Without a place, this sends no body at all.
+pub fn replan(client: TestClient, ladle: Str, x_m: Int? = none) -> Reply {
+  body = x_m.map(x => json.object().object("position", position(x, 0)).finish())
+  client.post("{ladle}/replan", body else "")
+}
+
+pub fn correct_weight(client: TestClient, ladle: Str, kg: F64) -> Reply {
+  client.post("{ladle}/weight", json.object().put("weight_kg", kg).finish())
+}
+
+pub fn close_ladle(
+  client: TestClient,
+  ladle: Str,
+  returned_kg: F64,
+  spilled_kg: F64? = none,
+) -> Reply {
+  var body = json.object().put("returned_kg", returned_kg)
+  if spilled_kg is some(kg) { body = body.put("spilled_kg", kg) }
+  client.post("{ladle}/close", body.finish())
 }

@@ -1,5 +1,6 @@
 // Starts a scene with a head, a molder and two crews, who are all logged in.
 import json
+import time
 import server/scenarios { Reply, TestClient, anonymous, as_user, wait }
 import /src/main { with_server }
 import ./requests { person_json }
@@ -33,4 +34,9 @@ pub fn log_in(name: Str) -> TestClient {
 pub fn hire(head: TestClient, name: Str, role: Str) -> TestClient {
   expect head.post("/people", person_json(name, role)).status() == 201
   log_in(name)
+}
+
+// A time of day such as "09:01:00", on the day that every scene begins.
+pub fn today_at(time_of_day: Str) -> Moment {
+  time.parse("2027-03-01T{time_of_day}Z") else panic("that isn't a time")
 }

@@ -328,7 +328,6 @@ test "a run is planned from the crew's own place, pace and rate of cooling" {
 
 test "a mold and a ladle are stored, planned and shown just as they were reported" {
   with_shift(Shift { molder, crew, head, .. } => {
-    wait(100ms)  // The server's clock can be a millisecond behind the scene's.
     needs = `"grade":"SG500/7","weight_kg":12.34,"min_c":1380,"max_c":1460,"wall_mm":4.5,`
       + `"pour_seconds":17,"position":{"x_m":-20,"y_m":35}`
     ids = List.filled_by(2, _ => report_mold(molder, `{"part":"hub",` + needs + "}"))
@@ -464,7 +463,6 @@ test "a report with several faults is refused for the first fault of its first b
   with_shift(Shift { molder, crew, other_crew, head } => {
     e = report_mold(molder)
     expect run_of(other_crew.post("/ladles", ladle_json(kg: 20))) == [e]
-    wait(500ms)
     ladle = claim_ladle(crew, ladle_json(kg: 50))
     d = report_mold(molder, mold_json(grade: "SG500/7"))
     r = report_mold(molder)
@@ -565,7 +563,6 @@ test "a supervisor who books a mold that's far behind a crew doesn't send it bac
     expect run_of(other_crew.post("/ladles", ladle_json(kg: 20))) == [e]
     f = report_mold(molder, mold_json(wall_mm: 4, min_c: 1440, x_m: 100))
     n = report_mold(molder, mold_json(wall_mm: 4, min_c: 1440))
-    wait(500ms)
     ladle = claim_ladle(crew, ladle_json(x_m: 100))
     expect run_of(crew.get(ladle)) == [f]
 
@@ -594,7 +591,6 @@ test "every pour moves the crew, unless it's booked on its behalf from outside i
   )
 
   with_shift(Shift { molder, crew, head, .. } => {
-    wait(500ms)
     ladle = claim_ladle(if booking is :on_own_ladle { head } else { crew })
     (g, h) = (report_mold(molder, mold_json(x_m: 10)), report_mold(molder, mold_json(x_m: 20)))
     if booking is :from_run(_) { expect run_of(replan(crew, ladle)) == [g, h] }
@@ -609,7 +605,6 @@ test "every pour moves the crew, unless it's booked on its behalf from outside i
 test "a supervisor's report of a stop and then another mold leaves the crew at the stop" {
   with_shift(Shift { molder, crew, head, .. } => {
     (g, h) = (report_mold(molder, mold_json(x_m: 10)), report_mold(molder, mold_json(x_m: 20)))
-    wait(500ms)
     ladle = claim_ladle(crew)
     expect run_of(crew.get(ladle)) == [g, h]
     e = report_mold(molder, mold_json(x_m: 100))
@@ -701,7 +696,6 @@ test "a reading, a spill or a replan leaves the crew where it last poured" {
 test "a replan sets out from where the crew says that it is, on the same reading" {
   with_shift(Shift { molder, crew, .. } => {
     only = report_mold(molder, mold_json(x_m: 50))
-    wait(500ms)
     claimed = crew.post("/ladles", ladle_json())
     expect claimed.text_at("run.0.arrive_at") == "2027-03-01T09:02:00.000Z"
 
@@ -730,7 +724,6 @@ test "whichever report gives a position, it's refused or later runs set out from
   set_time_limit(2m)
   with_shift(Shift { molder, crew, .. } => {
     target = report_mold(molder, mold_json(wall_mm: 3))
-    wait(500ms)
     ladle = claim_ladle(crew, ladle_json(kg: 200))
     var known_x_m = 0
     for (kind, x_m) in reports {
@@ -929,17 +922,11 @@ test "setting the clock back doesn't clear a casting whose iron was known to be 
   })
 }
 
-// Claims a ladle that loses a degree each second, halfway through the second that begins 09:01:00.
-fn claim_fast_cooling(crew: TestClient) -> Text {
-  wait(500ms)
-  claim_ladle(crew, ladle_json(c_per_min: 60))
-}
-
 test "molds that were poured on time and reported together are in their windows" {
   with_shift(Shift { molder, crew, head, .. } => {
     a = report_mold(molder, mold_json(wall_mm: 3, min_c: 1448, pour_seconds: 1))
     b = report_mold(molder, mold_json(pour_seconds: 1))
-    ladle = claim_fast_cooling(crew)
+    ladle = claim_ladle(crew, ladle_json(c_per_min: 60))
     planned = crew.get(ladle)
     expect run_of(planned) == [a, b]
     expect planned.text_at("run.0.arrive_at") == "2027-03-01T09:01:00.000Z"
@@ -968,7 +955,7 @@ test "a pour is judged by the start of the second in which it began, or else by 
   with_shift(Shift { molder, crew, head, .. } => {
     a = report_mold(molder, mold_json(wall_mm: 3, min_c: 1448, pour_seconds: 1))
     b = report_mold(molder, mold_json(pour_seconds: 1))
-    ladle = claim_fast_cooling(crew)
+    ladle = claim_ladle(crew, ladle_json(c_per_min: 60))
     wait(6s)
     pours = [pour(a, began_at: began.map(it => today_at(it))), pour(b)]
     expect report_pours(crew, ladle, pours).status() == 200
@@ -991,7 +978,7 @@ test "a casting that was begun too hot is marked, going by the latest reading" {
   )
   with_shift(Shift { molder, crew, head, .. } => {
     c = report_mold(molder, mold_json(min_c: 1400, max_c: 1446))
-    ladle = claim_fast_cooling(crew)
+    ladle = claim_ladle(crew, ladle_json(c_per_min: 60))
     wait(6s)
     if is_read_again { expect report_reading(crew, ladle, 1440).status() == 200 }
 
@@ -1003,7 +990,7 @@ test "a casting that was begun too hot is marked, going by the latest reading" {
 test "a pour can't have begun before its ladle's claim or after its report" {
   with_shift(Shift { molder, crew, head, .. } => {
     (first, second) = (report_mold(molder), report_mold(molder))
-    ladle = claim_fast_cooling(crew)
+    ladle = claim_ladle(crew, ladle_json(c_per_min: 60))
     wait(6s)
     before = crew.get(ladle).body
     at_claim = today_at("09:01:00")
@@ -1025,7 +1012,7 @@ test "after the clock is set back, a crew can still report a pour at the time th
   with_shift(Shift { molder, crew, head, .. } => {
     only = report_mold(molder)
     ladle = claim_ladle(crew)
-    wait(300500ms)
+    wait(5m)
     expect replan(crew, ladle).text_at("run.0.arrive_at") == "2027-03-01T09:06:00.000Z"
     move_clock(-270s)
     (given, later) = (today_at("09:06:00"), today_at("09:06:01"))
@@ -1038,7 +1025,6 @@ test "after the clock is set back, a crew can still report a pour at the time th
 test "the iron cools from a reading that follows a small step back of the clock" {
   with_shift(Shift { molder, crew, head, .. } => {
     a = report_mold(molder, mold_json(min_c: 1440))
-    wait(500ms)
     ladle = claim_ladle(crew, ladle_json(kg: 50))
     move_clock(-50s)
     expect run_of(report_reading(crew, ladle, 1441)) == [a]
@@ -1052,7 +1038,6 @@ test "the iron cools from a reading that follows a small step back of the clock"
 test "a pour can have begun as early as a reading that the clock puts before the claim" {
   with_shift(Shift { molder, crew, head, .. } => {
     a = report_mold(molder)
-    wait(500ms)
     ladle = claim_ladle(crew, ladle_json(kg: 50))
     move_clock(-5m)
     fresh = report_reading(crew, ladle, 1450)
@@ -1077,6 +1062,7 @@ fn story_after_step(shift: Shift, step: Duration, is_read: Bool, seconds: Int) -
     report_mold(molder, mold_json(min_c: 1446, x_m: 500)),
   ]
 
+  // Requests take time, so each story starts afresh, early in a second.
   wait(Clock.now().round_up(1s) - Clock.now() + 100ms)
   if not is_read { move_clock(-step) }
   ladle = claim_ladle(crew)
@@ -1195,7 +1181,6 @@ test "an order books no iron, and keeps its molds for the ladle that it describe
   with_shift(Shift { molder, crew, head, .. } => {
     a = report_mold(molder, mold_json(kg: 30, wall_mm: 3, min_c: 1420, x_m: 50))
     b = report_mold(molder, mold_json(x_m: 50, y_m: 10))
-    wait(500ms)
     order = crew.post("/taps", order_json())
     expect order.status() == 201 and order.text_at("status") == "open"
     expect_order(order, 50, 1430, [(a, 60), (b, 82)])
@@ -1478,9 +1463,8 @@ test "an order lapses with nobody doing anything, and its molds are ready at onc
 test "an order lapses just when it said that it would, and stays so if the clock is set back" {
   with_shift(Shift { molder, crew, .. } => {
     only = report_mold(molder)
-    wait(500ms)
     path = order_path(crew.post("/taps", order_json()))
-    wait(599400ms)
+    wait(599400ms)  // This ends a tenth of a second before its `expires_at`.
     expect crew.get(path).text_at("status") == "open"
     wait(200ms)
     expect crew.get(path).text_at("status") == "lapsed"
@@ -1496,7 +1480,6 @@ test "a claim just after a small step back of the clock ends an order, unless th
   (seconds, status) = each((99, "claimed"), (101, "lapsed"))
   with_shift(Shift { molder, crew, .. } => {
     only = report_mold(molder)
-    wait(500ms)
     path = order_path(crew.post("/taps", order_json(hold_seconds: 100)))
     move_clock(seconds * 1s)
 
@@ -1811,7 +1794,6 @@ test "a correction doesn't free a mold that the crew may have filled, even for a
   with_shift(Shift { molder, crew, other_crew, head } => {
     a = report_mold(molder, mold_json(pour_seconds: 2))
     b = report_mold(molder, mold_json(wall_mm: 4, max_c: 1430))
-    wait(500ms)
     ladle = claim_ladle(crew, ladle_json(kg: 45))
     expect run_of(crew.get(ladle)) == [a, b] and seconds_to_stops(crew.get(ladle)) == [0, 120]
 
@@ -1830,7 +1812,6 @@ test "a correction keeps an overdue stop ahead of a thinner one, until the crew 
   with_shift(Shift { molder, crew, .. } => {
     a = report_mold(molder, mold_json(min_c: 1450))
     b = report_mold(molder, mold_json(wall_mm: 4, max_c: 1430))
-    wait(500ms)
     ladle = claim_ladle(crew, ladle_json(kg: 45))
     expect run_of(crew.get(ladle)) == [a, b] and seconds_to_stops(crew.get(ladle)) == [0, 120]
 
@@ -1850,7 +1831,6 @@ test "a correction serves each stop first from the second of its arrival, earlie
     a = report_mold(molder, mold_json(x_m: 10, pour_seconds: 2))
     c = report_mold(molder, mold_json(wall_mm: 6, max_c: 1447, x_m: 10, pour_seconds: 2))
     b = report_mold(molder, mold_json(wall_mm: 4, max_c: 1430))
-    wait(500ms)
     ladle = claim_ladle(crew, ladle_json(kg: 65))
     planned = crew.get(ladle)
     expect run_of(planned) == [a, c, b] and seconds_to_stops(planned) == [12, 18, 120]
@@ -1898,9 +1878,12 @@ test "nobody but its crew or a supervisor can report on a ladle" {
   })
 }
 
+// A scene that starts then overlaps the server's own writes, and so has more points to fail at.
+const on_the_minute = 0s
+
 // This runs many times, each with a crash, a power loss or a disk fault at another point.
 test "whatever fails, an acknowledged report is kept, and a retry books its iron once" {
-  with_shift(Shift { molder, crew, head, .. } => {
+  with_shift(on_the_minute, Shift { molder, crew, head, .. } => {
     poured = report_mold(molder, mold_json(kg: 40))
     ladle = claim_ladle(crew)
     pourer = crew.with_header("idempotency-key", "pour")
@@ -1922,7 +1905,7 @@ test "whatever fails, an acknowledged report is kept, and a retry books its iron
 }
 
 test "whatever fails, an acknowledged order is kept, and a retry places or cancels it once" {
-  with_shift(Shift { molder, crew, .. } => {
+  with_shift(on_the_minute, Shift { molder, crew, .. } => {
     only = report_mold(molder)
     (orderer, body) = (crew.with_header("idempotency-key", "tap"), order_json(hold_seconds: 3600))
     first = simulate(() => orderer.post("/taps", body))
@@ -1939,7 +1922,7 @@ test "whatever fails, an acknowledged order is kept, and a retry places or cance
 }
 
 test "whatever fails, an acknowledged correction is kept, along with the cut in its run" {
-  with_shift(Shift { molder, crew, .. } => {
+  with_shift(on_the_minute, Shift { molder, crew, .. } => {
     molds = List.filled_by(2, _ => report_mold(molder))
     ladle = claim_ladle(crew, ladle_json(kg: 40))
     keyed = crew.with_header("idempotency-key", "weight")

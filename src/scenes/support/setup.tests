@@ -7,8 +7,10 @@ import ./requests { person_json }
 
 pub data Shift { head: TestClient, molder: TestClient, crew: TestClient, other_crew: TestClient }
 
-// The scene begins at exactly 09:01:00.
-pub fn with_shift(scene: fn(Shift)) {
+// The scene begins halfway through the second of 09:01:00. The server's clock can be a millisecond
+// behind the scene's, and each request takes about ten, so this keeps them all in that second. It
+// also shows up any time that isn't rounded down to the start of its second.
+pub fn with_shift(past_minute: Duration = 500ms, scene: fn(Shift)) {
   with_server(() => {
     head = log_in("head")
     shift = Shift {
@@ -18,7 +20,7 @@ pub fn with_shift(scene: fn(Shift)) {
       other_crew: hire(head, "selvi", "crew"),
     }
 
-    wait(Clock.now().round_up(1m) - Clock.now())
+    wait(Clock.now().round_up(1m) + past_minute - Clock.now())
     scene(shift)
   })
 }

@@ -1,6 +1,7 @@
 // Reads the server's replies.
 import time
 import server/scenarios { Reply, TestClient }
+import ./requests { pour, report_pours }
 
 pub fn expect_refusal(reply: Reply, code: Str) {
   expect reply.status() == 409 and reply.text_at("error") == code
@@ -44,4 +45,13 @@ pub fn expect_order(order: Reply, kg: Int, celsius: Int, molds: [(Str, Int)]) {
 // The path of the ladle that the newest casting names.
 pub fn source_of_casting(head: TestClient) -> Text {
   "/ladles/{head.get("/castings").text_at("items.0.ladle_id")}"
+}
+
+// Reports a pour, and returns its casting's `in_window`.
+pub fn pour_is_in_window(head: TestClient, ladle: Str, mold_id: Str) -> Bool {
+  expect report_pours(head, ladle, [pour(mold_id, off_run: true)]).status() == 200
+  all = head.get("/castings")
+  ids = List.filled_by(all.int_at("items.size"), i => all.text_at("items.{i}.mold_id"))
+  index = ids.find(mold_id) else panic("the casting isn't listed")
+  all.json_at("items.{index}.in_window") == "true"
 }

@@ -2,7 +2,7 @@
 import json
 import time
 import server/scenarios { Reply, TestClient, anonymous, as_user, wait }
-import /src/main { with_server }
+import ../../main { with_server }
 import ./requests { person_json }
 
 pub data Shift { head: TestClient, molder: TestClient, crew: TestClient, other_crew: TestClient }
